@@ -1,0 +1,18 @@
+# Notes
+
+## Open questions
+- **Which worlds should homework have to work in?** SPEC.md only says "solvable". A robot with no
+  memory has no short program for every solvable world, so every learner would fail. So a mentor
+  picks an exercise, which makes a promise about its worlds. One of them promises nothing more.
+- **Does "simplest" mean the simplest of all possible worlds?** Here it's the simplest that
+  stripping finds, from the simplest of the worlds that failed.
+- **Which line is responsible for tokens that were left, or for running out of steps?** SPEC.md
+  doesn't say, and no one line need be wrong. README.md gives the rule that was chosen.
+
+## Rules that must always hold
+1. Every world's outcome and step count are exactly what a plain interpreter gives.
+2. The world that I'm shown can be solved, within the steps that my program was allowed.
+3. My program really fails in the world that I'm shown, in the way that the report says.
+4. Running out of steps is never reported as a crash or as leaving tokens, nor the other way round.
+5. I'm never marked in a world that breaks my exercise's promise, so a right answer always passes.
+6. The same program and options get the same report, on any computer.
