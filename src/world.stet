@@ -1,0 +1,101 @@
+// An eight-by-eight world, held as bitmasks.
+
+pub const side = 8
+
+// Squares are numbered from the top left, so the one at a row and column is side * row + column.
+pub type Square = Int where 0 <= it < side * side
+
+// A set of squares, with a bit for each.
+pub type Squares = u64
+
+// North is up. The cases go clockwise, and the columns give the change that one move makes.
+pub table Direction | rows: Int | columns: Int | arrow: Str {
+  north             | -1        | 0            | "^"
+  east              | 0         | 1            | ">"
+  south             | 1         | 0            | "v"
+  west              | 0         | -1           | "<"
+}
+
+// A wall fills a whole square. Everything outside the grid counts as a wall too.
+pub data World { walls: Squares, tokens: Squares, start: Square, facing: Direction }
+
+const west_column: Squares = 0x0101_0101_0101_0101
+const east_column: Squares = 0x8080_8080_8080_8080
+
+pub fn only(square: Square) -> Squares { u64(1) << square }
+
+pub fn has(squares: Squares, square: Square) -> Bool { (squares >> square) & 1 == 1 }
+
+// Moves each square one place. Those that would leave the grid are dropped.
+pub inline fn shifted(squares: Squares, direction: Direction) -> Squares {
+  match direction {
+    :north => squares >> side
+    :east => (squares & ~east_column) <<% 1
+    :south => squares <<% side
+    :west => (squares & ~west_column) >> 1
+  }
+}
+
+// Returns the squares that share a side with one of these.
+pub fn beside(squares: Squares) -> Squares {
+  claim every square in 0..64 {
+    is_in(result, square)
+      == (is_in(squares, square - side)
+        or is_in(squares, square + side)
+        or (square % side > 0 and is_in(squares, square - 1))
+        or (square % side < side - 1 and is_in(squares, square + 1)))
+  } by bits
+
+  shifted(squares, :north)
+    | shifted(squares, :east)
+    | shifted(squares, :south)
+    | shifted(squares, :west)
+}
+
+// Returns the squares that the robot can walk to.
+pub fn World.reachable(self) -> Squares {
+  claim every square in 0..64 {
+    if is_in(result, square) { can_walk(self, square, 63) }
+  }
+
+  var reached = only(@start) & ~@walls
+  for moves in 0..63 {
+    invariant every square in 0..64 {
+      if is_in(reached, square) { can_walk(self, square, moves) }
+    }
+
+    further = reached | (beside(reached) & ~@walls)
+    if further == reached { break }
+    reached = further
+  }
+
+  reached
+}
+
+// A world is solvable if the robot isn't inside a wall, and can walk to every token.
+pub fn World.is_solvable(self) -> Bool {
+  claim if result { can_walk_to_every_token(self) }
+
+  not has(@walls, @start) and @tokens & ~@reachable() == 0
+}
+
+pub spec fn can_walk_to_every_token(world: World) -> Bool {
+  not is_in(world.walls, world.start) and every square in 0..64 {
+    if is_in(world.tokens, square) { can_walk(world, square, 63) }
+  }
+}
+
+// Says whether the robot can get to a square in at most that many moves, without touching a wall
+// or crossing an edge.
+pub spec fn can_walk(world: World, to: Int, moves: Int) -> Bool {
+  if not (0 <= to < 64) or is_in(world.walls, to) or moves < 0 { return false }
+  to == world.start
+    or can_walk(world, to - side, moves - 1)
+    or can_walk(world, to + side, moves - 1)
+    or (to % side > 0 and can_walk(world, to - 1, moves - 1))
+    or (to % side < side - 1 and can_walk(world, to + 1, moves - 1))
+}
+
+pub spec fn is_in(squares: Squares, square: Int) -> Bool {
+  0 <= square < 64 and (squares >> square) & 1 == 1
+}
