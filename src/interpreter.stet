@@ -1,0 +1,96 @@
+// The plain interpreter, which defines what a program does. It follows the statements in one world,
+// by rows and columns.
+import ./program { Action, Question, Statement }
+import ./world { Direction, Square, Squares, World, has, only, side }
+
+pub table Outcome | words: Str {
+  collected       | "collected every token"
+  crashed         | "crashed"
+  left_tokens     | "left tokens behind"
+  out_of_steps    | "ran out of steps"
+}
+
+// A step is one action, one question or one round of a repeat. A move that crashes is a step too.
+pub data Ending { outcome: Outcome, steps: u32 }
+
+pub data Robot { square: Square, facing: Direction, tokens_left: Squares }
+
+pub fn run(statements: [Statement], world: World, max_steps: u32) -> Ending {
+  robot = Robot { square: world.start, facing: world.facing, tokens_left: world.tokens }
+  var state = Run { walls: world.walls, max_steps, robot, steps: 0 }
+  state.block(statements) catch outcome { return Ending { outcome, steps: state.steps } }
+  outcome: Outcome = if state.robot.tokens_left == 0 { :collected } else { :left_tokens }
+  Ending { outcome, steps: state.steps }
+}
+
+// The methods fail with an Outcome if the robot stops before the end of the program.
+type Run { walls: Squares, max_steps: u32, robot: Robot, steps: u32 }
+
+fn Run.block(edit self, statements: [Statement]) {
+  for statement in statements {
+    match statement.kind {
+      :act(action) => @act(action)
+      :branch(question, if_yes, if_no) => if @ask(question) {
+        @block(if_yes)
+      } else {
+        @block(if_no)
+      }
+      :while_loop(question, body) => while @ask(question) { @block(body) }
+      :repeat_loop(rounds, body) => for _ in 0..rounds {
+        @count_step()
+        @block(body)
+      }
+    }
+  }
+}
+
+fn Run.act(edit self, action: Action) {
+  @count_step()
+  match action {
+    :move => @robot.square = @open_neighbor(@robot.facing) else fail Outcome.crashed
+    :turn_left => @robot.facing = left_of(@robot.facing)
+    :turn_right => @robot.facing = right_of(@robot.facing)
+    :take_token => @robot.tokens_left &= ~only(@robot.square)
+  }
+}
+
+fn Run.ask(edit self, question: Question) -> Bool {
+  @count_step()
+  reading = match question.sensor {
+    :wall_ahead => @open_neighbor(@robot.facing) is none
+    :wall_left => @open_neighbor(left_of(@robot.facing)) is none
+    :wall_right => @open_neighbor(right_of(@robot.facing)) is none
+    :token_here => has(@robot.tokens_left, @robot.square)
+    :tokens_remain => @robot.tokens_left != 0
+  }
+
+  reading != question.is_negated
+}
+
+fn Run.count_step(edit self) {
+  if @steps == @max_steps { fail Outcome.out_of_steps }
+  @steps += 1
+}
+
+// Returns the square next to the robot, unless it's a wall or off the grid.
+fn Run.open_neighbor(self, direction: Direction) -> Square? {
+  row = @robot.square / side + direction.rows
+  column = @robot.square % side + direction.columns
+  if not (0 <= row < side and 0 <= column < side) { return none }
+  square = side * row + column
+  if has(@walls, square) { none } else { square }
+}
+
+table left_of(direction: Direction) -> Direction {
+  :north => :west
+  :east  => :north
+  :south => :east
+  :west  => :south
+}
+
+table right_of(direction: Direction) -> Direction {
+  :north => :east
+  :east  => :south
+  :south => :west
+  :west  => :north
+}
