@@ -1,0 +1,10 @@
+# A right answer to the cave exercise: keep your left hand on the wall.
+take
+while tokens remain
+  turn left
+  while wall ahead
+    turn right
+  end
+  move
+  take
+end

@@ -1,0 +1,92 @@
+// The kinds of world that homework can be set in, and how they're generated.
+import random
+import ./world { Direction, Squares, World, beside, can_walk_to_every_token, only, shifted }
+
+pub table Exercise | promise: Str {
+  corridor         | "Every token is straight ahead of the robot, before the first wall."
+  room             | "There are no walls, apart from the edge."
+  cave             | "Following the wall from the top left corner passes every token."
+  wild             | "Walls can be anywhere, but the robot can walk to every token."
+}
+
+const edge: Squares = 0xff81_8181_8181_81ff
+
+// Says whether it's fair to mark homework in this world.
+pub fn Exercise.allows(self, world: World) -> Bool {
+  claim if result { world.tokens != 0 and can_walk_to_every_token(world) }
+
+  is_layout_fair = match self {
+    :corridor | :wild => true
+    :room => world.walls == 0
+    :cave =>
+      world.start == 0 and world.facing == :east and joined_to_edge(world.walls) == world.walls
+  }
+
+  is_layout_fair
+    and world.tokens != 0
+    and world.tokens & ~@token_places(world) == 0
+    and world.is_solvable()
+}
+
+// Returns the world with this number. It depends on nothing else, so any core can make it.
+pub fn Exercise.generate(self, seed: u64, number: Size) -> World {
+  claim @allows(result) and can_walk_to_every_token(result)
+
+  var rng = random.stream(seed, number)
+  loop {
+    var draft = @layout(edit rng)
+    draft.tokens = scattered(edit rng) & @token_places(draft) & draft.reachable()
+    if @allows(draft) { return draft }
+  }
+}
+
+// Places the walls and the robot.
+fn Exercise.layout(self, edit rng: random.Rng) -> World {
+  if self == :cave {
+    walls = joined_to_edge(scattered(edit rng) & ~only(0))
+    return World { walls, tokens: 0, start: 0, facing: :east }
+  }
+
+  start = rng.below(64)
+  walls = if self == :room { 0 } else { scattered(edit rng) & ~only(start) }
+  World { walls, tokens: 0, start, facing: Direction.all[rng.below(4)] }
+}
+
+fn Exercise.token_places(self, world: World) -> Squares {
+  match self {
+    :corridor => line_of_sight(world)
+    :cave => edge | beside(world.walls)
+    :room | :wild => ~world.walls
+  }
+}
+
+// Picks a half, a quarter, an eighth or a sixteenth of the squares, since some mistakes only show
+// in a crowded world, and some in a bare one.
+fn scattered(edit rng: random.Rng) -> Squares {
+  var squares = rng.next()
+  for _ in 0..rng.below(4) { squares &= rng.next() }
+  squares
+}
+
+// Returns the robot's square, and those in front of it as far as the first wall.
+fn line_of_sight(world: World) -> Squares {
+  var seen: Squares = 0, next = only(world.start)
+  while next != 0 {
+    seen |= next
+    next = shifted(next, world.facing) & ~world.walls
+  }
+
+  seen
+}
+
+// Leaves out the islands, which a robot that follows the outer wall would never reach. Walls that
+// meet at a corner are joined, since the robot can't pass between them.
+fn joined_to_edge(walls: Squares) -> Squares {
+  var joined = walls & edge
+  loop {
+    wide = joined | shifted(joined, :east) | shifted(joined, :west)
+    further = walls & (wide | shifted(wide, :north) | shifted(wide, :south))
+    if further == joined { return joined }
+    joined = further
+  }
+}

@@ -1,0 +1,47 @@
+import ./drawings { drawn }
+import ./interpreter
+import ./program
+
+const corridor_answer: [u8] = embed "../examples/corridor.robot"
+const room_answer: [u8] = embed "../examples/room.robot"
+const cave_answer: [u8] = embed "../examples/cave.robot"
+
+test "no exercise allows a world that's unsolvable, or has no token" {
+  exercise = each(Exercise.all)
+  expect exercise.allows(drawn(">o"))
+  expect not exercise.allows(drawn(each(">", ">#o/#")))
+}
+
+test "each exercise keeps its promise" {
+  expect Exercise.corridor.allows(drawn("/.v#/.o/.#"))
+  expect not Exercise.corridor.allows(drawn(each(">#o", "o>", ">/o", ".......>/o")))
+  expect Exercise.room.allows(drawn("/.v//.....o"))
+  expect not Exercise.room.allows(drawn(">o//..#"))
+  expect Exercise.cave.allows(drawn(">.#/...#/...o"))
+  expect not Exercise.cave.allows(drawn(each(">o//..#", ">/.o", ".>o", "vo")))
+  expect Exercise.wild.allows(drawn("/.v/..#/.....o"))
+}
+
+test "a right answer collects every token" (seed: u64) {
+  (exercise, answer) = each(
+    (Exercise.corridor, corridor_answer),
+    (Exercise.room, room_answer),
+    (Exercise.cave, cave_answer),
+  )
+  statements = program.parse(answer.utf8_lossy())
+  for number in 0..20 {
+    expect interpreter.run(statements, exercise.generate(seed, number), 10_000).outcome
+      == :collected
+  }
+}
+
+test "worlds are varied" {
+  exercise = each(Exercise.all)
+  worlds = List.filled_by(1000, number => exercise.generate(1, number))
+  expect Set.of(worlds).size > 950
+  expect worlds.any(world => world.tokens == only(world.start)) or exercise != :corridor
+  expect worlds.any(world => world.tokens.count_ones() == 1)
+  expect worlds.any(world => world.tokens.count_ones() >= 5)
+  expect worlds.any(world => world.walls.count_ones() > 25) or exercise == :room
+  expect exercise.generate(2, 0) != worlds[0]
+}
