@@ -1,0 +1,57 @@
+// Flattens a program into instructions, so that a robot's place in it is just a number.
+import ./program { Action, Question, Statement }
+
+// An instruction goes on to the next one, unless it jumps. Each `exit` is further on in the code.
+pub type Instruction =
+  | act(Action)
+  | ask(Question, exit: Size)  // jumps if the answer is no
+  | set_rounds(counter: Size, rounds: u32)
+  | next_round(counter: Size, exit: Size)  // jumps if no rounds are left
+  | jump(to: Size)
+  | halt
+
+// Repeats need separate counters only if one is inside the other.
+pub type Code { pub readonly instructions: List<Instruction>, pub readonly counter_count: Size }
+
+pub fn compile(statements: [Statement]) -> Code {
+  var code = Code { instructions: [], counter_count: 0 }
+  code.add_block(statements, 0)
+  code.instructions.push(:halt)
+  code
+}
+
+fn Code.add_block(edit self, statements: [Statement], free_counter: Size) {
+  for statement in statements {
+    match statement.kind {
+      :act(action) => @instructions.push(:act(action))
+      :branch(question, if_yes, if_no) => {
+        start = @reserve()
+        @add_block(if_yes, free_counter)
+        past_else = if if_no.is_empty() { none } else { @reserve() }
+        @instructions[start] = :ask(question, @instructions.size)
+        @add_block(if_no, free_counter)
+        if past_else is some(at) { @instructions[at] = :jump(@instructions.size) }
+      }
+      :while_loop(question, body) => {
+        start = @reserve()
+        @add_block(body, free_counter)
+        @instructions.push(:jump(start))
+        @instructions[start] = :ask(question, @instructions.size)
+      }
+      :repeat_loop(rounds, body) => {
+        @counter_count = max(@counter_count, free_counter + 1)
+        @instructions.push(:set_rounds(free_counter, rounds))
+        start = @reserve()
+        @add_block(body, free_counter + 1)
+        @instructions.push(:jump(start))
+        @instructions[start] = :next_round(free_counter, @instructions.size)
+      }
+    }
+  }
+}
+
+// Leaves room for an instruction whose target isn't known yet.
+fn Code.reserve(edit self) -> Size {
+  @instructions.push(:halt)
+  @instructions.size - 1
+}

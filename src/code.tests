@@ -1,0 +1,21 @@
+fn compiled(source: Str) -> Code { compile(program.parse(source.replace(";", "\n"))) }
+
+const wall_ahead = Question { sensor: :wall_ahead }
+
+test "an if only jumps over an else that's there" {
+  expect compiled("if wall ahead; move; end").instructions
+    == [:ask(wall_ahead, 2), :act(:move), :halt]
+  expect compiled("if wall ahead; else; move; end").instructions
+    == [:ask(wall_ahead, 2), :jump(3), :act(:move), :halt]
+}
+
+test "a loop jumps back to its test" {
+  expect compiled("while wall ahead; end").instructions == [:ask(wall_ahead, 2), :jump(0), :halt]
+  expect compiled("repeat 3; end").instructions
+    == [:set_rounds(0, 3), :next_round(0, 3), :jump(1), :halt]
+}
+
+test "repeats share a counter unless they're nested" {
+  expect compiled("repeat 2; end; repeat 2; end").counter_count == 1
+  expect compiled("repeat 2; if wall left; repeat 2; end; end; end").counter_count == 2
+}
