@@ -1,0 +1,75 @@
+import ./exercise { Exercise }
+import ./program { Statement }
+import ./random_programs { any_program }
+import ./world { Direction }
+
+const cave_answer: [u8] = embed "../examples/cave.robot"
+const room_answer: [u8] = embed "../examples/room.robot"
+
+fn expect_same(statements: [Statement], worlds: [World], max_steps: u32) {
+  expect run(code.compile(statements), worlds, max_steps)
+    == worlds.map(world => interpreter.run(statements, world, max_steps))
+}
+
+fn mixed_worlds(seed: u64, count: Size) -> List<World> {
+  List.filled_by(count, number => Exercise.all[number % 4].generate(seed, number))
+}
+
+test "random programs end as they do in the plain interpreter" (seed: u64, count: u8, limit: u8) {
+  sample = any_program(seed)
+  trace(sample.source)
+  expect_same(sample.statements, mixed_worlds(seed, count), 3 * u32(limit))
+}
+
+test "so they do in worlds that no exercise would make" (seed: u64, worlds: List<World>) {
+  expect_same(any_program(seed).statements, worlds, 300)
+}
+
+test "three hundred fixed programs agree, and between them end in every way" {
+  set_time_limit(120s)
+  worlds = mixed_worlds(1, 70)
+  var outcomes = Set<Outcome>()
+  for seed in u64(0)..300 {
+    statements = any_program(seed).statements
+    expect_same(statements, worlds, 100)
+    for world in worlds {
+      outcomes.add(interpreter.run(statements, world, 100).outcome)
+    }
+  }
+
+  expect outcomes.size == Outcome.all.size
+}
+
+test "every sensor and action agrees on every square, facing every way" {
+  walls: u64 = each(0, 0x55aa_55aa_55aa_55aa, 0x1248_8421_3c00_0690)
+  worlds = List.filled_by(256, i => World {
+    walls,
+    tokens: world.only(i / 4),
+    start: i / 4,
+    facing: Direction.all[i % 4],
+  })
+
+  for sensor in program.Sensor.all {
+    for action in program.Action.all {
+      expect_same(program.parse("{action.words}\nif {sensor.words}\ntake\nend"), worlds, 9)
+    }
+  }
+}
+
+test "long runs agree, whether or not the lanes are all filled" {
+  answer = program.parse(each(cave_answer, room_answer).utf8_lossy())
+  expect_same(answer, mixed_worlds(2, each(0, 1, 64, 65, 200)), 1000)
+}
+
+test "they agree at every limit on the steps" {
+  answer = program.parse(cave_answer.utf8_lossy() + "repeat 3\nmove\nend")
+  worlds = mixed_worlds(3, 12)
+  for max_steps in u32(0)..80 { expect_same(answer, worlds, max_steps) }
+}
+
+test "long programs and large repeats agree" {
+  padding = "turn left\n".repeat(each(58, 59, 60, 200))
+  source = "repeat 300\nif wall ahead\n{padding}else\nmove\nend\nend\ntake"
+  expect_same(program.parse(source), mixed_worlds(4, 8), 3000)
+  expect_same(program.parse("repeat 2\nrepeat 300\nend\nend"), mixed_worlds(4, 70), 3000)
+}
