@@ -1,0 +1,24 @@
+import ./program
+
+// It crashes, goes round for ever or leaves tokens in some caves, and works in others.
+const unreliable = "take\nif wall right\nwhile tokens remain\nend\nend\nrepeat 4\nmove\ntake\nend"
+
+test "each world is counted once, under the plain interpreter's outcome" {
+  world_count = each(1, batch_size, 2 * batch_size + 1)
+  statements = program.parse(unreliable)
+  marks = mark(code.compile(statements), Settings {
+    exercise: :cave,
+    world_count,
+    seed: 7,
+    max_steps: 500,
+  })
+
+  outcomes = List.filled_by(world_count, number => {
+    interpreter.run(statements, Exercise.cave.generate(7, number), 500).outcome
+  })
+
+  for outcome in Outcome.all {
+    expect marks.count(outcome) == outcomes.count(found => found == outcome)
+    expect marks.count(outcome) > 0 or world_count == 1
+  }
+}
