@@ -30,7 +30,8 @@ pub fn Exercise.allows(self, world: World) -> Bool {
 
 // Returns the world with this number. It depends on nothing else, so any core can make it.
 pub fn Exercise.generate(self, seed: u64, number: Size) -> World {
-  claim @allows(result) and can_walk_to_every_token(result)
+  claim @allows(result)
+  claim result.tokens != 0 and can_walk_to_every_token(result)
 
   var rng = random.stream(seed, number)
   loop {

@@ -22,3 +22,26 @@ test "each world is counted once, under the plain interpreter's outcome" {
     expect marks.count(outcome) > 0 or world_count == 1
   }
 }
+
+test "the simplest failures are kept, from whichever batch" {
+  world_count = 2 * batch_size + 500
+  statements = program.parse(unreliable)
+  var expected = List<(Int, u32, Size)>()
+  for number in 0..world_count {
+    cave = Exercise.cave.generate(7, number)
+    ending = interpreter.run(statements, cave, 500)
+    if ending.outcome != :collected {
+      expected.push(((cave.walls | cave.tokens).count_ones(), ending.steps, number))
+    }
+  }
+
+  marks = mark(code.compile(statements), Settings {
+    exercise: :cave,
+    world_count,
+    seed: 7,
+    max_steps: 500,
+  })
+
+  expect marks.simplest_failures.map(failure => failure.world)
+    == expected.sorted()[..failures_kept].map(entry => Exercise.cave.generate(7, entry.2))
+}

@@ -52,6 +52,11 @@ pub fn beside(squares: Squares) -> Squares {
     | shifted(squares, :west)
 }
 
+// Returns the same world, with no wall or token on this square.
+pub fn World.cleared(self, square: Square) -> World {
+  World { ..self, walls: @walls & ~only(square), tokens: @tokens & ~only(square) }
+}
+
 // Returns the squares that the robot can walk to.
 pub fn World.reachable(self) -> Squares {
   claim every square in 0..64 {

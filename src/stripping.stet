@@ -1,0 +1,60 @@
+// Makes a failing world simpler, by taking away the walls and tokens that don't matter.
+import parallel
+import ./code { Code }
+import ./failure { Failure }
+import ./interpreter
+import ./lanes
+import ./marking { Settings }
+import ./program { Statement }
+import ./world { World, has }
+
+// Strips each of the failures, and returns the one that ends up simplest.
+pub fn simplest(statements: [Statement], settings: Settings, failures: [Failure]) -> Failure? {
+  claim (result is none) == failures.is_empty()
+  claim if result is some(shown) {
+    interpreter.run(statements, shown.world, settings.max_steps) == shown.ending
+  }
+
+  compiled = code.compile(statements)
+  stripped = parallel.map(failures, failure => strip(compiled, settings, failure))
+  best = try stripped.min_by(failure => failure.complexity())
+  if interpreter.run(statements, best.world, settings.max_steps) != best.ending {
+    panic("the lanes and the plain interpreter disagree")
+  }
+
+  best
+}
+
+fn strip(code: Code, settings: Settings, failure: Failure) -> Failure {
+  // Stripping never changes what kind of failure it is, or leaves the exercise.
+  claim result.ending.outcome == failure.ending.outcome
+  claim if settings.exercise.allows(failure.world) { settings.exercise.allows(result.world) }
+
+  var current = failure
+  while strip_one(code, settings, current) is some(simpler) { current = simpler }
+  current
+}
+
+// Tries the world without each of its walls and tokens. There are at most 64 of those, so they all
+// run at once. Of the worlds that still fail in the same way, it returns the quickest.
+fn strip_one(code: Code, settings: Settings, failure: Failure) -> Failure? {
+  claim if result is some(simpler) {
+    simpler.ending.outcome == failure.ending.outcome and settings.exercise.allows(simpler.world)
+  }
+
+  var candidates = List<World>()
+  for square in 0..64 {
+    if not has(failure.world.walls | failure.world.tokens, square) { continue }
+    candidate = failure.world.cleared(square)
+    if settings.exercise.allows(candidate) { candidates.push(candidate) }
+  }
+
+  var best: Failure? = none
+  for i, ending in lanes.run(code, candidates, settings.max_steps) {
+    if ending.outcome != failure.ending.outcome { continue }
+    if best is some(quicker) and quicker.ending.steps <= ending.steps { continue }
+    best = Failure.of(candidates[i], ending)
+  }
+
+  best
+}
