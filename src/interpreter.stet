@@ -15,10 +15,28 @@ pub data Ending { outcome: Outcome, steps: u32 }
 
 pub data Robot { square: Square, facing: Direction, tokens_left: Squares }
 
+pub type Event =
+  | acted(Action)
+  | crashed
+  | asked_if(answer: Bool)
+  | asked_while(answer: Bool)
+  | began_round(Size)  // counted from 1
+
+// Steps are counted from 1, and `robot` is how the step left it.
+pub data Step { number: u32, line: Size, event: Event, robot: Robot }
+
+pub fn Robot.at_start(world: World) -> Robot {
+  Robot { square: world.start, facing: world.facing, tokens_left: world.tokens }
+}
+
 pub fn run(statements: [Statement], world: World, max_steps: u32) -> Ending {
-  robot = Robot { square: world.start, facing: world.facing, tokens_left: world.tokens }
-  var state = Run { walls: world.walls, max_steps, robot, steps: 0 }
-  state.block(statements) catch outcome { return Ending { outcome, steps: state.steps } }
+  follow(statements, world, max_steps, _ => {})
+}
+
+// Runs a program, and passes each step to `watch`.
+pub fn follow(statements: [Statement], world: World, max_steps: u32, watch: fn(Step)) -> Ending {
+  var state = Run { walls: world.walls, max_steps, robot: Robot.at_start(world), steps: 0 }
+  state.block(statements, watch) catch outcome { return Ending { outcome, steps: state.steps } }
   outcome: Outcome = if state.robot.tokens_left == 0 { :collected } else { :left_tokens }
   Ending { outcome, steps: state.steps }
 }
@@ -26,32 +44,45 @@ pub fn run(statements: [Statement], world: World, max_steps: u32) -> Ending {
 // The methods fail with an Outcome if the robot stops before the end of the program.
 type Run { walls: Squares, max_steps: u32, robot: Robot, steps: u32 }
 
-fn Run.block(edit self, statements: [Statement]) {
+fn Run.block(edit self, statements: [Statement], watch: fn(Step)) {
   for statement in statements {
+    line = statement.line
     match statement.kind {
-      :act(action) => @act(action)
-      :branch(question, if_yes, if_no) => if @ask(question) {
-        @block(if_yes)
-      } else {
-        @block(if_no)
+      :act(action) => {
+        event = @act(action)
+        watch(@step(line, event))
+        if event == :crashed { fail Outcome.crashed }
       }
-      :while_loop(question, body) => while @ask(question) { @block(body) }
-      :repeat_loop(rounds, body) => for _ in 0..rounds {
+      :branch(question, if_yes, if_no) => {
+        answer = @ask(question)
+        watch(@step(line, :asked_if(answer)))
+        if answer { @block(if_yes, watch) } else { @block(if_no, watch) }
+      }
+      :while_loop(question, body) => loop {
+        answer = @ask(question)
+        watch(@step(line, :asked_while(answer)))
+        if not answer { break }
+        @block(body, watch)
+      }
+      :repeat_loop(rounds, body) => for round in 1..=Int(rounds) {
         @count_step()
-        @block(body)
+        watch(@step(line, :began_round(round)))
+        @block(body, watch)
       }
     }
   }
 }
 
-fn Run.act(edit self, action: Action) {
+fn Run.act(edit self, action: Action) -> Event {
   @count_step()
   match action {
-    :move => @robot.square = @open_neighbor(@robot.facing) else fail Outcome.crashed
+    :move => @robot.square = @open_neighbor(@robot.facing) else return :crashed
     :turn_left => @robot.facing = left_of(@robot.facing)
     :turn_right => @robot.facing = right_of(@robot.facing)
     :take_token => @robot.tokens_left &= ~only(@robot.square)
   }
+
+  :acted(action)
 }
 
 fn Run.ask(edit self, question: Question) -> Bool {
@@ -70,6 +101,10 @@ fn Run.ask(edit self, question: Question) -> Bool {
 fn Run.count_step(edit self) {
   if @steps == @max_steps { fail Outcome.out_of_steps }
   @steps += 1
+}
+
+fn Run.step(self, line: Size, event: Event) -> Step {
+  Step { number: @steps, line, event, robot: @robot }
 }
 
 // Returns the square next to the robot, unless it's a wall or off the grid.

@@ -58,3 +58,22 @@ test "the last step that's allowed counts in full" {
 test "empty loops run out of steps" {
   expect ending(each("while wall left; end", "repeat 4294967295; end"), ">") == (:out_of_steps, 100)
 }
+
+test "a watcher sees each step once" {
+  source = "repeat 2\nif wall ahead\nend\nwhile token here\nend\nmove\nend"
+  var seen = List<(u32, Size, Event, Square)>()
+  _ = follow(program.parse(source), drawn(">.#"), 100, step => {
+    seen.push((step.number, step.line, step.event, step.robot.square))
+  })
+
+  expect seen == [
+    (1, 1, :began_round(1), 0),
+    (2, 2, :asked_if(false), 0),
+    (3, 4, :asked_while(false), 0),
+    (4, 6, :acted(:move), 1),
+    (5, 1, :began_round(2), 1),
+    (6, 2, :asked_if(true), 1),
+    (7, 4, :asked_while(false), 1),
+    (8, 6, :crashed, 1),
+  ]
+}

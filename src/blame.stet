@@ -1,0 +1,85 @@
+// Works out which line is responsible for a failure.
+import ./failure { Failure }
+import ./interpreter { Robot, Step, follow }
+import ./program { Statement }
+import ./world { Square, Squares, World, has }
+
+pub type Cause =
+  | crash
+  | walked_off(token: Square)
+  | ended_early
+  | endless_loop(same_as_step: u32)
+  | too_slow
+
+// `step` is the one at which the mistake shows. Only a program with no statements has no line.
+pub data Blame { cause: Cause, line: Size?, step: u32 }
+
+pub fn find(statements: [Statement], failure: Failure) -> Blame {
+  (world, steps) = (failure.world, failure.ending.steps)
+  var last: Step? = none
+  _ = follow(statements, world, steps, step => last = step)
+
+  match failure.ending.outcome {
+    :crashed => Blame { cause: :crash, line: last?.line, step: steps }
+    :left_tokens => {
+      tokens_left = last?.robot.tokens_left else world.tokens
+      first_walk_off(statements, world, steps, tokens_left)
+        else Blame { cause: :ended_early, line: statements.last()?.line, step: steps }
+    }
+    :out_of_steps => first_endless_loop(statements, world, steps) else Blame {
+      cause: :too_slow,
+      line: busiest_loop(statements, world, steps) else last?.line,
+      step: steps,
+    }
+    :collected => panic("a Failure is never a success")
+  }
+}
+
+// Finds the first move away from a token that's never taken.
+fn first_walk_off(
+  statements: [Statement],
+  world: World,
+  steps: u32,
+  never_taken: Squares,
+) -> Blame? {
+  var found: Blame? = none, previous = world.start
+  _ = follow(statements, world, steps, step => {
+    if found is none and step.robot.square != previous and has(never_taken, previous) {
+      found = Blame { cause: :walked_off(previous), line: step.line, step: step.number }
+    }
+
+    previous = step.robot.square
+  })
+
+  found
+}
+
+// A robot remembers nothing. So if a while begins two of its rounds with the robot and the tokens
+// just the same, it will go on doing so for ever.
+fn first_endless_loop(statements: [Statement], world: World, steps: u32) -> Blame? {
+  var found: Blame? = none, rounds_by_line = Map<Size, Map<Robot, u32>>()
+  _ = follow(statements, world, steps, step => {
+    if found is not none { return }
+    :asked_while(goes_round) = step.event else return
+    edit rounds = rounds_by_line.get_or_insert(step.line, Map())
+    if not goes_round {
+      rounds.clear()
+    } else if rounds.get(step.robot) is some(earlier) {
+      found = Blame { cause: :endless_loop(earlier), line: step.line, step: step.number }
+    } else {
+      rounds[step.robot] = step.number
+    }
+  })
+
+  found
+}
+
+// Returns the line of the loop that went round most often.
+fn busiest_loop(statements: [Statement], world: World, steps: u32) -> Size? {
+  var rounds_by_line = Map<Size, Int>()
+  _ = follow(statements, world, steps, step => {
+    if step.event is :asked_while(true) | :began_round(_) { rounds_by_line.increment(step.line) }
+  })
+
+  rounds_by_line.entry_list().max_by(entry => entry.value)?.key
+}

@@ -1,0 +1,57 @@
+import ./drawings { drawn }
+import ./exercise { Exercise }
+import ./random_programs { any_program }
+
+// Semicolons stand for line breaks.
+fn blamed(source: Str, drawing: Str) -> Blame? {
+  statements = program.parse(source.replace(";", "\n"))
+  start = drawn(drawing)
+  find(statements, try Failure.of(start, interpreter.run(statements, start, 100)))
+}
+
+test "a crash is the fault of its move" {
+  expect blamed("move; move; move", ">o#") == Blame { cause: :crash, line: 2, step: 2 }
+}
+
+test "a token that's left is the fault of the first move away from it" {
+  expect blamed("move; move; move; take", ">ooo")
+    == Blame { cause: :walked_off(1), line: 2, step: 2 }
+}
+
+test "leaving a token is no fault if the robot comes back for it" {
+  expect blamed("move; move; repeat 2; turn left; end; move; take", ">o.o")
+    == Blame { cause: :ended_early, line: 7, step: 8 }
+}
+
+test "a token that's never passed is the fault of the last statement" {
+  expect blamed("take; while not wall ahead; take; move; end", ">o#")
+    == Blame { cause: :ended_early, line: 2, step: 5 }
+  expect blamed("", ">o") == Blame { cause: :ended_early, line: none, step: 0 }
+}
+
+test "the loop that never ends is blamed, and not one inside or around it" {
+  expect blamed("while tokens remain; while not wall ahead; move; end; end", ">o#")
+    == Blame { cause: :endless_loop(5), line: 1, step: 7 }
+  expect blamed("while tokens remain; move; while token here; turn left; end; end", ">o")
+    == Blame { cause: :endless_loop(3), line: 3, step: 11 }
+}
+
+test "a loop that ends each time isn't called endless" {
+  expect blamed("repeat 99; while wall ahead; turn right; end; turn left; end", "^o")?.cause
+    == :too_slow
+}
+
+test "a slow program is the fault of its busiest loop, or else of where it had got to" {
+  expect blamed("repeat 2; repeat 999; end; end", ">o")
+    == Blame { cause: :too_slow, line: 2, step: 100 }
+  expect blamed("take;".repeat(101), ">o") == Blame { cause: :too_slow, line: 100, step: 100 }
+}
+
+test "a loop that's called endless doesn't end with more steps" (seed: u64) {
+  statements = any_program(seed).statements
+  start = Exercise.wild.generate(seed, 0)
+  failure = Failure.of(start, interpreter.run(statements, start, 100)) else return
+  if find(statements, failure).cause is :endless_loop(_) {
+    expect interpreter.run(statements, start, 5000).outcome == :out_of_steps
+  }
+}
