@@ -6,7 +6,9 @@ import ./code
 import ./exercise { Exercise }
 import ./marking { Marks, Settings, StepLimit, WorldCount }
 import ./program
+import ./replay
 import ./report
+import ./stripping
 
 // Runs a robot program in many worlds, and shows the simplest one where it goes wrong.
 data Options {
@@ -52,7 +54,11 @@ fn main() -> u8 {
   }
 
   marks = marking.mark(code.compile(statements), settings)
-  text = report.summary(marks, settings)
+  var text = report.summary(marks, settings)
+  if stripping.simplest(statements, settings, marks.simplest_failures) is some(failure) {
+    text.add("\n{replay.text(source, statements, failure)}")
+  }
+
   io.with_stdout(add => add(text)) catch e { return give_up("the report was cut short: {e}") }
   exit_code(marks)
 }

@@ -41,7 +41,6 @@ pub data SyntaxError { line: Size, problem: Problem }
 // This keeps the recursion here, and in all that walks a program, well within the stack.
 const max_nesting = 200
 
-// A line that isn't blank, in lower case, with single spaces and no comment.
 data Line { number: Size, words: Text }
 
 pub fn parse(source: Str) -> List<Statement> {
@@ -55,11 +54,16 @@ pub fn parse(source: Str) -> List<Statement> {
   statements
 }
 
+// Returns a line in lower case, with single spaces and no comment.
+pub fn words_of(line: Str) -> Text {
+  (code, _) = line.cut('#')
+  code.lower_ascii().words().list().join(" ")
+}
+
 fn significant_lines(source: Str) -> Deque<Line> {
   var lines = Deque<Line>()
   for index, text in source.lines() {
-    (code, _) = text.cut('#')
-    words = code.lower_ascii().words().list().join(" ")
+    words = words_of(text)
     if not words.is_empty() { lines.push_back(Line { number: index + 1, words }) }
   }
 

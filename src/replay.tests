@@ -1,0 +1,95 @@
+import ./code
+import ./drawings { drawn }
+import ./exercise { Exercise }
+import ./marking { Settings }
+import ./random_programs { any_program }
+import ./stripping
+import ./world { Direction, World }
+
+// Semicolons stand for line breaks.
+fn replayed(short_source: Str, drawing: Str) -> Text {
+  source = short_source.replace(";", "\n")
+  statements = program.parse(source)
+  start = drawn(drawing)
+  failure = Failure.of(start, interpreter.run(statements, start, 1000)) else panic("it has to fail")
+  text(source, statements, failure)
+}
+
+test "each cause has its explanation" {
+  (source, drawing, expected) = each(
+    ("move;move", ">o#", "Line 2: the robot moves east from B1, and hits a wall."),
+    ("move;move", ">o", "Line 2: the robot walks away from the token on B1, and never takes it."),
+    ("take", ">o", "Line 1: the program ends after this, with a token still on B1."),
+    ("repeat 0;end", ">o/o", "Line 1: the program ends after this, with tokens still on B1, A2."),
+    ("# nothing", ">o", "The program has no commands, so the robot takes nothing."),
+    (
+      "while tokens remain;turn left;end",
+      ">o",
+      "Line 1: this loop never ends. At step 9, everything is as it was at step 1.",
+    ),
+    (
+      "repeat 5000;end",
+      ">o",
+      "Line 1: the program is still going after 1,000 steps. It might end if it had more.",
+    ),
+  )
+  expect replayed(source, drawing).lines().last() == expected
+}
+
+test "a long run and a long program are cut short, around the mistake" {
+  lines = replayed("{"take;".repeat(50)}move{";take".repeat(50)}", ">#/o").lines()
+  expect lines.count(line => line.ends_with("nothing here")) == 11
+  expect lines.count(line => line.ends_with("| take")) == 24
+  expect lines.count(line => line.trim() == "...") == 3
+  expect lines.filter(line => line.starts_with("=>"))
+    == ["=>   51    51  move                     CRASH", "=>   51 | move"]
+}
+
+test "a run of twelve steps is shown whole" {
+  expect not replayed("repeat 12;end", ">o").contains("...")
+  expect replayed("repeat 13;end", ">o").contains("...")
+}
+
+test "a comment can't send codes to the terminal" {
+  expect replayed("\ttake # \u{1b}[2J", ">o").contains("1 |     take # \u{fffd}[2J\n")
+}
+
+// Reads the first picture, as a learner would.
+fn pictured_world(report: Str) -> World {
+  var result = World { walls: 0, tokens: 0, start: 0, facing: :north }
+  for row, line in report.lines()[5..13] {
+    for column in 0..8 {
+      cell = line[6 + 3 * column..8 + 3 * column]
+      square = 8 * row + column
+      if cell.has('#') { result.walls |= only(square) }
+      if cell.has('o') { result.tokens |= only(square) }
+      if "^>v<".find(cell[0]) is some(way) {
+        result = World { ..result, start: square, facing: Direction.all[way] }
+      }
+    }
+  }
+
+  result
+}
+
+test "the world that's printed is fair, and the program fails there as the text says" (
+  seed: u64,
+  exercise: Exercise,
+) {
+  sample = any_program(seed)
+  settings = Settings { exercise, world_count: 4, seed, max_steps: 500 }
+  marks = marking.mark(code.compile(sample.statements), settings)
+  failure = stripping.simplest(sample.statements, settings, marks.simplest_failures) else {
+    expect marks.count(:collected) == 4
+    return
+  }
+
+  report = text(sample.source, sample.statements, failure)
+  shown = pictured_world(report)
+  outcome = interpreter.run(sample.statements, shown, 500).outcome
+  expect exercise.allows(shown)
+  expect outcome != :collected and marks.count(outcome) > 0
+  expect report.lines()[0].ends_with("where it {outcome.words}.")
+  expect report.lines().count(line => line.starts_with("=>") and line.contains(" | "))
+    == min(sample.statements.size, 1)
+}
