@@ -1,6 +1,6 @@
 // The kinds of world that homework can be set in, and how they're generated.
 import random
-import ./world { Direction, Squares, World, beside, can_walk_to_every_token, only, shifted }
+import ./world { Direction, Squares, World, beside, can_walk_to_every_token, only, shifted, side }
 
 pub table Exercise | promise: Str {
   corridor         | "Every token is straight ahead of the robot, before the first wall."
@@ -36,7 +36,11 @@ pub fn Exercise.generate(self, seed: u64, number: Size) -> World {
   var rng = random.stream(seed, number)
   loop {
     var draft = @layout(edit rng)
-    draft.tokens = scattered(edit rng) & @token_places(draft) & draft.reachable()
+    places = @token_places(draft)
+
+    // Most random corridors are a square or two long, so the longer ones are favored.
+    if self == :corridor and places.count_ones() <= rng.below(side) { continue }
+    draft.tokens = scattered(edit rng) & places & draft.reachable()
     if @allows(draft) { return draft }
   }
 }

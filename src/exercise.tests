@@ -45,3 +45,8 @@ test "worlds are varied" {
   expect worlds.any(world => world.walls.count_ones() > 25) or exercise == :room
   expect exercise.generate(2, 0) != worlds[0]
 }
+
+test "corridors of every length are common" {
+  lengths = List.filled_by(1000, n => line_of_sight(Exercise.corridor.generate(1, n)).count_ones())
+  for length in 1..=side { expect 40 < lengths.count(found => found == length) < 250 }
+}
