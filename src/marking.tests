@@ -45,3 +45,22 @@ test "the simplest failures are kept, from whichever batch" {
   expect marks.simplest_failures.map(failure => failure.world)
     == expected.sorted()[..failures_kept].map(entry => Exercise.cave.generate(7, entry.2))
 }
+
+// Each line has an example's name, an exercise, and the count of each outcome. test/run.sh expects
+// the same counts from the built program, since only that uses real vector instructions.
+const plain_counts: [u8] = embed "../test/plain_counts.txt"
+const examples = embed "../examples/"
+
+test "the counts that the built program has to match are the plain interpreter's" {
+  line = each(plain_counts.utf8_lossy().lines().map(text => "{text}"))
+  fields = line.words().list()
+  (_, source) = examples.first_where(file => file.0 == "{fields[0]}.robot") else panic("no example")
+  kind = Exercise.from_name(fields[1]) else panic("no exercise")
+  statements = program.parse(source.utf8_lossy())
+  var counts = [0; 4]
+  for number in 0..3000 {
+    counts[Int(interpreter.run(statements, kind.generate(1, number), 500).outcome)] += 1
+  }
+
+  expect fields[2..].join(" ") == counts.map(count => "{count}").join(" ")
+}

@@ -80,10 +80,11 @@ fn listing(lines: [Str], responsible: Size) -> Text {
   first = max(responsible - context_lines, 1)
   last = min(responsible + context_lines, lines.size)
   var result = if first > 1 { "    ...\n" } else { "" }
+  width = max("{last}".size, 4)
   for number in first..=last {
     // A comment could hold codes that take over the mentor's terminal.
     shown = printf.replace_control_chars(lines[number - 1].replace("\t", "    "))
-    row = "{marker(number == responsible)}{"{number}".pad_start(4)} | {shown}"
+    row = "{marker(number == responsible)}{"{number}".pad_start(width)} | {shown}"
     result.add("{row.trim_end()}\n")
   }
 

@@ -77,10 +77,11 @@ test "the world that's printed is fair, and the program fails there as the text 
   exercise: Exercise,
 ) {
   sample = any_program(seed)
-  settings = Settings { exercise, world_count: 4, seed, max_steps: 500 }
+  world_count = Int(seed % 4) + 1
+  settings = Settings { exercise, world_count, seed, max_steps: 500 }
   marks = marking.mark(code.compile(sample.statements), settings)
   failure = stripping.simplest(sample.statements, settings, marks.simplest_failures) else {
-    expect marks.count(:collected) == 4
+    expect marks.count(:collected) == world_count
     return
   }
 
