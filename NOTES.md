@@ -16,3 +16,14 @@
 4. Running out of steps is never reported as a crash or as leaving tokens, nor the other way round.
 5. I'm never marked in a world that breaks my exercise's promise, so a right answer always passes.
 6. The same program and options get the same report, on any computer.
+
+## Other rules
+- The robot carries on after its last token, so it can still crash or run out of steps.
+- A program that ends on its last allowed step hasn't run out of steps. A move that crashes is a step.
+- Ifs and loops nest at most 200 deep. A repeat's count and `--steps` go up to 4,294,967,295.
+- Only the first mistake in a program's text is reported, with its line.
+- A comment can hold any bytes. Control characters in it are shown as U+FFFD.
+- A replay has the first 3 steps, the last 9 up to the mistake, and 12 lines of the program on each
+  side of the marked one. For an endless loop, it stops where the robot first repeats itself.
+- One example is shown, even if the program fails in several ways. The counts are of the worlds as
+  they were generated, before any stripping.
