@@ -1,6 +1,5 @@
 // Sixty-four robots, each in its own world and its own SIMD lane. An action takes a mask, and
 // leaves the other lanes as they were.
-import arrays
 import masks { bitmask_x64 }
 import ./lane_masks { ByteRow, Lane, Lanes, has_lane, lane_count, with_lane }
 import ./program { Sensor }
@@ -98,7 +97,8 @@ pub inline fn Fleet.turn_right(edit self, lanes: Lanes, turns: QuarterTurns) {
 // Returns the lanes that crashed. Those robots stay where they were.
 pub inline fn Fleet.move(edit self, lanes: Lanes) -> Lanes {
   crashed = lanes & @walled_after(0)
-  going = arrays.map(@facing, facing => facing & lanes & ~crashed)
+  var going = copy @facing
+  for way in 0..4 { going[way] &= lanes & ~crashed }
   for k in 0..lane_count {
     var row = @rows[k], column = @columns[k]
     row = if has_lane(going[north], k) { row -% 1 } else { row }
