@@ -1,0 +1,6 @@
+# Copies the length of the example.
+repeat 5
+  take
+  move
+end
+take

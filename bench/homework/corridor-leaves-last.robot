@@ -1,0 +1,5 @@
+# Forgets the last square.
+while not wall ahead
+  take
+  move
+end

@@ -1,0 +1,8 @@
+# Right, and looks before it takes.
+while tokens remain
+  if token here
+    take
+  else
+    move
+  end
+end
