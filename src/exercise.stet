@@ -1,6 +1,8 @@
 // The kinds of world that homework can be set in, and how they're generated.
 import random
-import ./world { Direction, Squares, World, beside, can_walk_to_every_token, only, shifted, side }
+import ./world {
+  Direction, Squares, World, beside, can_walk_to_every_token, edge, only, shifted, side,
+}
 
 pub table Exercise | promise: Str {
   corridor         | "Every token is straight ahead of the robot, before the first wall."
@@ -8,8 +10,6 @@ pub table Exercise | promise: Str {
   cave             | "Following the wall from the top left corner passes every token."
   wild             | "Walls can be anywhere, but the robot can walk to every token."
 }
-
-const edge: Squares = 0xff81_8181_8181_81ff
 
 // Says whether it's fair to mark homework in this world.
 pub fn Exercise.allows(self, world: World) -> Bool {
@@ -28,7 +28,8 @@ pub fn Exercise.allows(self, world: World) -> Bool {
     and world.is_solvable()
 }
 
-// Returns the world with this number. It depends on nothing else, so any core can make it.
+// Returns the world with this number. It depends on nothing else, so any core can make it. The
+// module generator makes the same worlds faster, and has to change along with this.
 pub fn Exercise.generate(self, seed: u64, number: Size) -> World {
   claim @allows(result)
   claim result.tokens != 0 and can_walk_to_every_token(result)

@@ -1,11 +1,13 @@
 // Runs a program in all of an exercise's worlds, and counts how it ends.
 import parallel
+import ./batch { Batch }
 import ./code { Code }
 import ./exercise { Exercise }
 import ./failure { Failure }
-import ./interpreter { Outcome }
+import ./generator { Generator }
+import ./interpreter { Ending, Outcome }
 import ./lanes
-import ./world { World }
+import ./planes { lane_count }
 
 pub type WorldCount = Int where it >= 1, "must be at least 1"
 
@@ -17,25 +19,34 @@ pub data Settings { exercise: Exercise, world_count: WorldCount, seed: u64, max_
 
 pub type Marks {
   counts: [Size; 4] = [0; 4],
-  pub readonly simplest_failures: List<Failure> = [],  // simplest first, and ties in world order
+  simplest: List<Failed> = [],  // in the order of their ranks
 }
+
+// A failure in the world with this number. Its clutter is its count of walls and tokens.
+data Failed { number: Size, clutter: Int, ending: Ending }
+
+// Failures rank as in Failure.complexity, and ties are in world order.
+fn Failed.rank(self) -> (Int, u32, Size) { (@clutter, @ending.steps, @number) }
 
 // The simplest failure doesn't always strip down the furthest, so several are kept.
 const failures_kept = 32
 
-// Lanes stand idle at the end of a batch, so it's many times the size of a fleet. Only a batch on
-// each core is in memory at a time.
-const batch_size = 2048
-
-// The number is fixed, so that the marks don't depend on how many cores there are.
-const part_count = 64
+// The worlds are cut into parts for the cores to share. The marks don't depend on where.
+const max_parts = 64
+const min_part_size = 8 * lane_count
 
 pub fn mark(code: Code, settings: Settings) -> Marks {
+  part_size = max(settings.world_count.ceil_div(max_parts), min_part_size)
   parallel.fold(
-    settings.world_count.ceil_div(batch_size),
-    part_count,
+    settings.world_count.ceil_div(part_size),
+    max_parts,
     Marks {},
-    (edit marks, batch) => marks.add(mark_batch(code, settings, batch * batch_size)),
+    (edit marks, part) => {
+      first = part * part_size
+      marks.add(
+        mark_part(code, settings, first, first + min(part_size, settings.world_count - first))
+      )
+    },
     (edit marks, take part) => marks.add(part),
   )
 }
@@ -43,28 +54,40 @@ pub fn mark(code: Code, settings: Settings) -> Marks {
 // Returns the number of worlds where the program ended this way.
 pub fn Marks.count(self, outcome: Outcome) -> Size { @counts[Int(outcome)] }
 
-fn mark_batch(code: Code, settings: Settings, first: Size) -> Marks {
-  var worlds = List<World>()
-  for number in first..min(first + batch_size, settings.world_count) {
-    worlds.push(settings.exercise.generate(settings.seed, number))
-  }
+// Returns the simplest failures, simplest first. Their worlds are made again by the plain
+// generator, whose worlds are proved to be solvable.
+pub fn Marks.simplest_failures(self, settings: Settings) -> List<Failure> {
+  @simplest.filter_map(failed => {
+    Failure.of(settings.exercise.generate(settings.seed, failed.number), failed.ending)
+  })
+}
 
-  var marks = Marks {}
-  for i, ending in lanes.run(code, worlds, settings.max_steps) {
-    marks.counts[Int(ending.outcome)] += 1
-    if Failure.of(worlds[i], ending) is some(failure) { marks.keep_if_simple(failure) }
-  }
+fn mark_part(code: Code, settings: Settings, first: Int, end: Int) -> Marks {
+  var generator = Generator.new(settings.exercise, settings.seed, first, end)
+  var marks = Marks {}, batch = Batch {}
+  loop {
+    generator.fill(edit batch)
+    if batch.size == 0 { return marks }
 
-  marks
+    worlds = List.filled_by(min(batch.size, lane_count), i => batch.world(i))
+    for i, ending in lanes.run(code, worlds, settings.max_steps) {
+      marks.counts[Int(ending.outcome)] += 1
+      if ending.outcome == :collected { continue }
+      clutter = (batch.walls[i] | batch.tokens[i]).count_ones()
+      marks.keep_if_simple(Failed { number: Int(batch.numbers[i]), clutter, ending })
+    }
+
+    batch.keep_overflow()
+  }
 }
 
 fn Marks.add(edit self, other: Marks) {
   for i, count in other.counts { @counts[i] += count }
-  for failure in other.simplest_failures { @keep_if_simple(failure) }
+  for failed in other.simplest { @keep_if_simple(failed) }
 }
 
-fn Marks.keep_if_simple(edit self, failure: Failure) {
-  rank = @simplest_failures.partition_point(kept => kept.complexity() <= failure.complexity())
-  @simplest_failures.insert(rank, failure)
-  @simplest_failures.truncate(failures_kept)
+fn Marks.keep_if_simple(edit self, failed: Failed) {
+  if @simplest.get(failures_kept - 1) is some(last) and last.rank() < failed.rank() { return }
+  @simplest.insert(@simplest.partition_point(kept => kept.rank() < failed.rank()), failed)
+  @simplest.truncate(failures_kept)
 }

@@ -4,7 +4,7 @@ import ./program
 const unreliable = "take\nif wall right\nwhile tokens remain\nend\nend\nrepeat 4\nmove\ntake\nend"
 
 test "each world is counted once, under the plain interpreter's outcome" {
-  world_count = each(1, batch_size, 2 * batch_size + 1)
+  world_count = each(1, min_part_size, 2 * min_part_size + 1)
   statements = program.parse(unreliable)
   marks = mark(code.compile(statements), Settings {
     exercise: :cave,
@@ -23,8 +23,8 @@ test "each world is counted once, under the plain interpreter's outcome" {
   }
 }
 
-test "the simplest failures are kept, from whichever batch" {
-  world_count = 2 * batch_size + 500
+test "the simplest failures are kept, from whichever part" {
+  world_count = 2 * min_part_size + 500
   statements = program.parse(unreliable)
   var expected = List<(Int, u32, Size)>()
   for number in 0..world_count {
@@ -35,14 +35,9 @@ test "the simplest failures are kept, from whichever batch" {
     }
   }
 
-  marks = mark(code.compile(statements), Settings {
-    exercise: :cave,
-    world_count,
-    seed: 7,
-    max_steps: 500,
-  })
-
-  expect marks.simplest_failures.map(failure => failure.world)
+  settings = Settings { exercise: :cave, world_count, seed: 7, max_steps: 500 }
+  marks = mark(code.compile(statements), settings)
+  expect marks.simplest_failures(settings).map(failure => failure.world)
     == expected.sorted()[..failures_kept].map(entry => Exercise.cave.generate(7, entry.2))
 }
 

@@ -19,8 +19,9 @@ pub table Direction | rows: Int | columns: Int | arrow: Str {
 // A wall fills a whole square. Everything outside the grid counts as a wall too.
 pub data World { walls: Squares, tokens: Squares, start: Square, facing: Direction }
 
-const west_column: Squares = 0x0101_0101_0101_0101
-const east_column: Squares = 0x8080_8080_8080_8080
+pub const edge: Squares = 0xff81_8181_8181_81ff
+pub const west_column: Squares = 0x0101_0101_0101_0101
+pub const east_column: Squares = 0x8080_8080_8080_8080
 
 pub fn only(square: Square) -> Squares { u64(1) << square }
 

@@ -1,0 +1,14 @@
+// A row is a vector with a 64-bit number for each of several worlds.
+
+// That's two AVX-512 vectors, so that the processor has one to work on while it waits for the
+// other.
+pub const row_size = 16
+
+pub type Row = [u64; row_size]
+pub type RowIndex = Int where 0 <= it < row_size
+
+pub inline fn row_of(item: fn(RowIndex) -> u64) -> Row {
+  var row = [u64(0); row_size]
+  for k in 0..row_size { row[k] = item(k) }
+  row
+}
