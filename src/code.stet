@@ -10,11 +10,14 @@ pub type Instruction =
   | jump(to: Size)
   | halt
 
-// Repeats need separate counters only if one is inside the other.
-pub type Code { pub readonly instructions: List<Instruction>, pub readonly counter_count: Size }
+// Repeats need separate counters only if one is inside the other. A counter's width is in bits.
+pub type Code {
+  pub readonly instructions: List<Instruction>,
+  pub readonly counter_widths: List<Size>,
+}
 
 pub fn compile(statements: [Statement]) -> Code {
-  var code = Code { instructions: [], counter_count: 0 }
+  var code = Code { instructions: [], counter_widths: [] }
   code.add_block(statements, 0)
   code.instructions.push(:halt)
   code
@@ -39,7 +42,8 @@ fn Code.add_block(edit self, statements: [Statement], free_counter: Size) {
         @instructions[start] = :ask(question, @instructions.size)
       }
       :repeat_loop(rounds, body) => {
-        @counter_count = max(@counter_count, free_counter + 1)
+        if free_counter == @counter_widths.size { @counter_widths.push(0) }
+        @counter_widths[free_counter] = max(@counter_widths[free_counter], rounds.bit_width())
         @instructions.push(:set_rounds(free_counter, rounds))
         start = @reserve()
         @add_block(body, free_counter + 1)

@@ -16,6 +16,6 @@ test "a loop jumps back to its test" {
 }
 
 test "repeats share a counter unless they're nested" {
-  expect compiled("repeat 2; end; repeat 2; end").counter_count == 1
-  expect compiled("repeat 2; if wall left; repeat 2; end; end; end").counter_count == 2
+  expect compiled("repeat 8; end; repeat 2; end").counter_widths == [4]
+  expect compiled("repeat 2; if wall left; repeat 7; end; end; end").counter_widths == [2, 3]
 }

@@ -59,7 +59,7 @@ fn Machine.new(code: Code) -> Machine {
   Machine {
     fleet: Fleet.new(),
     steps_left: Counters.new(),
-    rounds_left: List.filled(code.counter_count, Counters.new()),
+    rounds_left: List.filled(code.counter_widths.size, Counters.new()),
     waiting: Waiting.new(code.instructions.size),
   }
 }

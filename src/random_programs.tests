@@ -36,7 +36,7 @@ fn Writer.statement(edit self, depth: Int) -> Statement {
   kind: program.Kind = if choice == 6 {
     :while_loop(@question("while"), @block(depth - 1))
   } else if choice == 7 {
-    rounds = u32(@rng.below(6))
+    rounds = u32(@rng.below(if @rng.chance(0.25) { 40 } else { 6 }))
     @lines.push("repeat {rounds}")
     :repeat_loop(rounds, @block(depth - 1))
   } else {
