@@ -29,6 +29,13 @@ pub fn Batch.world(self, at: Size) -> World {
   }
 }
 
+pub fn Batch.push(edit self, world: World) {
+  @walls[@size] = world.walls
+  @tokens[@size] = world.tokens
+  @robots[@size] = packed_robot(u64(world.start), u64(Int(world.facing)))
+  @size += 1
+}
+
 pub inline fn Batch.copy_world(edit self, from: Size, to: Size) {
   @walls[to] = @walls[from]
   @tokens[to] = @tokens[from]

@@ -1,52 +1,77 @@
-// A 32-bit counter for each lane, for the steps or the rounds that it has left.
-import masks { bitmask_x64 }
-import ./lane_masks { ByteRow, Lane, Lanes, has_lane, lane_count }
-
-// A lane's count is its `ready` plus its `reserve`. Counting down only touches the row of bytes,
-// which is a quarter of the work, and that's topped up when a lane's byte runs dry.
-pub type Counters { ready: ByteRow, reserve: [u32; lane_count], with_reserve: Lanes }
-
-const max_ready: u32 = 255
-
-pub fn Counters.new() -> Counters {
-  Counters { ready: [0; lane_count], reserve: [0; lane_count], with_reserve: 0 }
+// A number for each lane, such as the steps that it has taken or the rounds that it has left.
+import ./planes {
+  Lane, Plane, all_lanes, both, differing, either, has_lane, no_lanes, pick, without,
 }
 
-pub inline fn Counters.get(self, lane: Lane) -> u32 { @reserve[lane] + @ready[lane] }
+// The numbers are in binary, with a plane for each bit and the lowest first.
+pub type Counter { pub readonly bits: List<Plane> }
 
-pub inline fn Counters.set(edit self, lanes: Lanes, count: u32) {
-  ready = u8(min(count, max_ready))
-  reserve = count - ready
-  for k in 0..lane_count {
-    @ready[k] = if has_lane(lanes, k) { ready } else { @ready[k] }
-  }
+pub fn Counter.new(width: Size) -> Counter { Counter { bits: List.filled(width, no_lanes) } }
 
-  for k in 0..lane_count {
-    @reserve[k] = if has_lane(lanes, k) { reserve } else { @reserve[k] }
-  }
-
-  @with_reserve = if reserve > 0 { @with_reserve | lanes } else { @with_reserve & ~lanes }
+pub inline fn Counter.clear(edit self) {
+  for edit plane in @bits { plane = no_lanes }
 }
 
-// Takes one from each of these lanes' counts, and returns the lanes that had one to give.
-pub inline fn Counters.count_down(edit self, lanes: Lanes) -> Lanes {
-  dry = lanes & bitmask_x64(k => @ready[k] == 0)
-  able = (lanes & ~dry) | (dry & @with_reserve)
-  if dry & @with_reserve != 0 { @top_up() }
-  for k in 0..lane_count {
-    @ready[k] = if has_lane(able, k) { @ready[k] -% 1 } else { @ready[k] }
-  }
-
-  able
+pub fn Counter.get(self, lane: Lane) -> Int {
+  var number = 0
+  for i, plane in @bits { number += Int(has_lane(plane, lane)) << i }
+  number
 }
 
-simd fn Counters.top_up(edit self) {
-  for k in 0..lane_count {
-    count = @get(k)
-    ready = min(count, max_ready)
-    @ready[k] = u8(ready)
-    @reserve[k] = count - ready
+// These lanes' numbers have to be 0 already.
+pub inline fn Counter.start(edit self, lanes: Plane, number: u32) {
+  var rest = number
+  while rest != 0 {
+    i = rest.trailing_zeros()
+    @bits[i] = either(@bits[i], lanes)
+    rest &= rest - 1
+  }
+}
+
+// These lanes' numbers have to be at least `amount`.
+pub inline fn Counter.subtract(edit self, lanes: Plane, amount: u32) {
+  var borrow = no_lanes, rest = amount
+  for edit plane in @bits {
+    part = if rest & 1 == 1 { lanes } else { no_lanes }
+    changed = differing(part, borrow)
+    borrow = pick(changed, planes.opposite(plane), borrow)
+    plane = differing(plane, changed)
+    rest >>= 1
+  }
+}
+
+// Adds each lane's own amount. The sums have to fit in `width` bits, and in the counter.
+pub inline fn Counter.add<n>(edit self, amounts: [Plane; n], width: Size) {
+  require n <= @bits.size, width <= @bits.size
+
+  var carry = no_lanes
+  for i in 0..n {
+    changed = differing(amounts[i], carry)
+    carry = pick(changed, @bits[i], carry)
+    @bits[i] = differing(@bits[i], changed)
   }
 
-  @with_reserve = bitmask_x64(k => @reserve[k] != 0)
+  for i in n..width {
+    plane = copy @bits[i]
+    @bits[i] = differing(plane, carry)
+    carry = both(plane, carry)
+  }
+}
+
+// Returns the lanes whose numbers need more than this many bits.
+pub inline fn Counter.wider_than(self, width: Size) -> Plane {
+  var lanes = no_lanes
+  for i in width..@bits.size { lanes = either(lanes, @bits[i]) }
+  lanes
+}
+
+// The limit has to fit in the counter.
+pub inline fn Counter.above(self, limit: u32) -> Plane {
+  var lanes = no_lanes, rest = limit
+  for plane in @bits {
+    lanes = if rest & 1 == 1 { both(lanes, plane) } else { either(lanes, plane) }
+    rest >>= 1
+  }
+
+  lanes
 }

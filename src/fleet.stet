@@ -1,132 +1,207 @@
-// Sixty-four robots, each in its own world and its own SIMD lane. An action takes a mask, and
+// 512 robots, each in its own world and its own one-bit SIMD lane. An action takes a mask, and
 // leaves the other lanes as they were.
-import masks { bitmask_x64 }
-import ./lane_masks { ByteRow, Lane, Lanes, has_lane, lane_count, with_lane }
-import ./program { Sensor }
-import ./world { World, side }
+//
+// Color the grid like a chessboard, and every move changes a robot's color. The fleet only attends
+// to the robots on one color at a time, which halves the squares that it has to look through.
+import ./batch { Batch }
+import ./planes {
+  Plane, Planes, all_lanes, both, bytes_to_planes, differing, either, no_lanes, opposite, pick,
+  to_planes, without,
+}
+import ./world { side }
 
-// A world's bitmask is cut into its eight bytes, one for each row of the grid, and
-// `grid[row][lane]` is one of those. So a lane is a byte wide, and a vector holds eight times as
-// many worlds.
-type Grids = [ByteRow; side]
+// It's (row + column) % 2.
+pub type Color = Int where 0 <= it < 2
 
-// What takes one bit for each robot is kept as Lanes, so the whole fleet turns or senses in a few
-// ordinary instructions. The arrays of four are in Direction's order.
+// Each of these is a number in binary, with the lowest bit first. Directions go as in Direction.
+pub data Robots { column: [Plane; 3], row: [Plane; 3], facing: [Plane; 2] }
+
 pub type Fleet {
-  open: Grids = [[0; lane_count]; side],  // the squares that aren't walls
-  tokens: Grids = [[0; lane_count]; side],
-  rows: ByteRow = [0; lane_count],
-  columns: ByteRow = [0; lane_count],  // only the bit for the robot's column is set
-  facing: [Lanes; 4] = [0; 4],
-  blocked: [Lanes; 4] = [0; 4],
-  on_token: Lanes = 0,
-  with_tokens_left: Lanes = 0,
+  walls: Planes = [no_lanes; 64],
+  tokens: Planes = [no_lanes; 64],
+  with_tokens_on: [Plane; 2] = [no_lanes; 2],  // by color
+  pub readonly robots: Robots = Robots {
+    column: [no_lanes; 3],
+    row: [no_lanes; 3],
+    facing: [no_lanes; 2],
+  },
 }
 
-const north = 0
-const east = 1
-const south = 2
-const west = 3
-
-type QuarterTurns = Int where 0 <= it < 4
+// What the robots on one color can see. It means nothing in the other lanes.
+pub data View {
+  walls: [Plane; 4],  // ahead, right, behind and left
+  token_here: Plane,
+  token_elsewhere: Plane,
+  other_token_on_color: Plane,
+}
 
 pub fn Fleet.new() -> Fleet { Fleet {} }
 
-// Puts a world in a lane. Call `look_around` before that robot senses or acts.
-pub inline fn Fleet.load(edit self, lane: Lane, world: World) {
-  for row in 0..side {
-    @open[row][lane] = u8.wrap(~world.walls >> (side * row))
-    @tokens[row][lane] = u8.wrap(world.tokens >> (side * row))
+pub simd fn Fleet.load(edit self, batch: Batch) {
+  to_planes(lane => batch.walls[lane], edit @walls)
+  to_planes(lane => batch.tokens[lane], edit @tokens)
+  bits = bytes_to_planes(lane => batch.robots[lane])
+  @robots = Robots {
+    column: [bits[0], bits[1], bits[2]],
+    row: [bits[3], bits[4], bits[5]],
+    facing: [bits[6], bits[7]],
   }
 
-  @rows[lane] = u8(world.start / side)
-  @columns[lane] = u8(1) << (world.start % side)
-  for way in 0..4 {
-    @facing[way] = with_lane(@facing[way], lane, Int(world.facing) == way)
+  for color in 0..2 {
+    var any = no_lanes
+    for i in 0..32 { any = either(any, @tokens[square_of(color, i / 4, i % 4)]) }
+    @with_tokens_on[color] = any
   }
-
-  @with_tokens_left = with_lane(@with_tokens_left, lane, world.tokens != 0)
 }
 
-// Works out what's around each robot. Nothing is open beyond an edge, since a row that's off the
-// grid is never picked, and a column's bit is shifted out of its byte.
-pub inline fn Fleet.look_around(edit self) {
-  var above = [u8(0); lane_count], level = [u8(0); lane_count], below = [u8(0); lane_count]
-  var tokens = [u8(0); lane_count]
+pub inline fn Fleet.on_second_color(self) -> Plane { differing(@robots.row[0], @robots.column[0]) }
+
+pub inline fn Fleet.with_tokens_left(self) -> Plane {
+  either(@with_tokens_on[0], @with_tokens_on[1])
+}
+
+// A row has four pairs of squares, and each pair has one square of each color.
+inline fn square_of(color: Color, row: Size, pair: Size) -> Size {
+  require row < side, pair < 4
+
+  side * row + 2 * pair + ((row & 1) ^ color)
+}
+
+pub inline fn Fleet.look(self, color: Color) -> View {
+  (token_here, other_token_on_color) = @find_tokens(color)
+  View {
+    walls: @find_walls(1 - color),
+    token_here,
+    token_elsewhere: either(other_token_on_color, @with_tokens_on[1 - color]),
+    other_token_on_color,
+  }
+}
+
+// Returns the lanes that have a token under the robot, and those that have another on this color.
+inline fn Fleet.find_tokens(self, color: Color) -> (Plane, Plane) {
+  (rows, pairs) = (@robots.in_each_row(), @robots.in_each_pair())
+  var in_row = [no_lanes; 4], others = no_lanes
+  for pair in 0..4 {
+    in_row[pair] = @robots.for_row(row => @tokens[square_of(color, row, pair)])
+    others = either(others, without(in_row[pair], pairs[pair]))
+  }
+
   for row in 0..side {
-    for k in 0..lane_count {
-      above[k] = if @rows[k] == u8(row + 1) { @open[row][k] } else { above[k] }
-      level[k] = if @rows[k] == u8(row) { @open[row][k] } else { level[k] }
-      below[k] = if @rows[k] == u8.wrap(row - 1) { @open[row][k] } else { below[k] }
-      tokens[k] = if @rows[k] == u8(row) { @tokens[row][k] } else { tokens[k] }
+    var any = no_lanes
+    for pair in 0..4 { any = either(any, @tokens[square_of(color, row, pair)]) }
+    others = pick(rows[row], others, either(others, any))
+  }
+
+  (@robots.for_pair(pair => in_row[pair]), others)
+}
+
+// `color` is that of the squares beside the robots. Beyond an edge, every lane has a wall.
+inline fn Fleet.find_walls(self, color: Color) -> [Plane; 4] {
+  var in_column = [all_lanes; side + 2], in_row = [all_lanes; 4 + 2]
+  for row in 0..side {
+    in_column[row + 1] = @robots.for_pair(pair => @walls[square_of(color, row, pair)])
+  }
+
+  for pair in 0..4 {
+    in_row[pair + 1] = @robots.for_row(row => @walls[square_of(color, row, pair)])
+  }
+
+  // One of the squares to the east and west is in the robot's own pair.
+  is_east_of_pair = @robots.column[0]
+  partner = @robots.for_pair(pair => in_row[pair + 1])
+  by_direction = [
+    @robots.for_row(row => in_column[row]),
+    pick(is_east_of_pair, @robots.for_pair(pair => in_row[pair + 2]), partner),
+    @robots.for_row(row => in_column[row + 2]),
+    pick(is_east_of_pair, partner, @robots.for_pair(pair => in_row[pair])),
+  ]
+
+  var walls = [no_lanes; 4]
+  for turns in 0..4 {
+    walls[turns] = one_of_four(@robots.facing, way => by_direction[(way + turns) % 4])
+  }
+
+  walls
+}
+
+pub inline fn Fleet.take_tokens(edit self, color: Color, view: View, lanes: Plane) {
+  (rows, pairs) = (@robots.in_each_row(), @robots.in_each_pair())
+  for pair in 0..4 {
+    taking = both(lanes, pairs[pair])
+    for row in 0..side {
+      square = square_of(color, row, pair)
+      @tokens[square] = without(@tokens[square], both(taking, rows[row]))
     }
   }
 
-  @blocked[north] = bitmask_x64(k => above[k] & @columns[k] == 0)
-  @blocked[east] = bitmask_x64(k => level[k] & (@columns[k] <<% 1) == 0)
-  @blocked[south] = bitmask_x64(k => below[k] & @columns[k] == 0)
-  @blocked[west] = bitmask_x64(k => level[k] & (@columns[k] >> 1) == 0)
-  @on_token = bitmask_x64(k => tokens[k] & @columns[k] != 0)
+  // The view means nothing for a robot that's on the other color, but then it takes nothing.
+  @with_tokens_on[color] = pick(lanes, view.other_token_on_color, @with_tokens_on[color])
 }
 
-// Returns the lanes where the sensor says yes.
-pub inline fn Fleet.sense(self, sensor: Sensor) -> Lanes {
-  match sensor {
-    :wall_ahead => @walled_after(0)
-    :wall_right => @walled_after(1)
-    :wall_left => @walled_after(3)
-    :token_here => @on_token
-    :tokens_remain => @with_tokens_left
-  }
-}
-
-// Returns the lanes whose robots would face a wall after turning right this far.
-inline fn Fleet.walled_after(self, turns: QuarterTurns) -> Lanes {
-  var walled: Lanes = 0
-  for way in 0..4 { walled |= @facing[way] & @blocked[(way + turns) % 4] }
-  walled
-}
-
-pub inline fn Fleet.turn_right(edit self, lanes: Lanes, turns: QuarterTurns) {
-  before = @facing
-  for way in 0..4 {
-    @facing[way] = (before[way] & ~lanes) | (before[(way + 4 - turns) % 4] & lanes)
-  }
-}
-
-// Returns the lanes that crashed. Those robots stay where they were.
-pub inline fn Fleet.move(edit self, lanes: Lanes) -> Lanes {
-  crashed = lanes & @walled_after(0)
-  var going = copy @facing
-  for way in 0..4 { going[way] &= lanes & ~crashed }
-  for k in 0..lane_count {
-    var row = @rows[k], column = @columns[k]
-    row = if has_lane(going[north], k) { row -% 1 } else { row }
-    row = if has_lane(going[south], k) { row +% 1 } else { row }
-    column = if has_lane(going[east], k) { column <<% 1 } else { column }
-    column = if has_lane(going[west], k) { column >> 1 } else { column }
-    (@rows[k], @columns[k]) = (row, column)
+// Turns each robot right by its own number of quarter turns, and then moves those in `moving`.
+// Returns the lanes that crashed, whose robots are no longer anywhere in particular.
+pub inline fn Fleet.turn_and_move(
+  edit self,
+  view: View,
+  turns: [Plane; 2],
+  moving: Plane,
+) -> Plane {
+  [low, high] = @robots.facing
+  facing = [differing(low, turns[0]), differing(differing(high, turns[1]), both(low, turns[0]))]
+  is_north_or_west = opposite(differing(facing[0], facing[1]))
+  @robots = Robots {
+    column: stepped(@robots.column, both(moving, facing[0]), is_north_or_west),
+    row: stepped(@robots.row, without(moving, facing[0]), is_north_or_west),
+    facing,
   }
 
-  @look_around()
-  crashed
+  both(moving, one_of_four(turns, way => view.walls[way]))
 }
 
-pub inline fn Fleet.take_tokens(edit self, lanes: Lanes) {
-  if lanes & @on_token == 0 { return }
-
-  var taken = [u8(0); lane_count], left = [u8(0); lane_count]
-  for k in 0..lane_count {
-    taken[k] = if has_lane(lanes, k) { @columns[k] } else { 0 }
+// Adds one to the numbers in these lanes, or takes one away.
+inline fn stepped(bits: [Plane; 3], lanes: Plane, is_downward: Plane) -> [Plane; 3] {
+  var result = bits, carry = lanes
+  for i in 0..3 {
+    result[i] = differing(bits[i], carry)
+    carry = both(carry, differing(bits[i], is_downward))
   }
 
+  result
+}
+
+// Gives each lane its bit of the plane for its robot's row.
+inline fn Robots.for_row(self, plane: fn(Size) -> Plane) -> Plane {
+  low_bits = [@row[0], @row[1]]
+  pick(@row[2], one_of_four(low_bits, row => plane(row + 4)), one_of_four(low_bits, plane))
+}
+
+inline fn Robots.for_pair(self, plane: fn(Size) -> Plane) -> Plane {
+  one_of_four([@column[1], @column[2]], plane)
+}
+
+inline fn one_of_four(bits: [Plane; 2], plane: fn(Size) -> Plane) -> Plane {
+  pick(bits[1], pick(bits[0], plane(3), plane(2)), pick(bits[0], plane(1), plane(0)))
+}
+
+inline fn Robots.in_each_row(self) -> [Plane; side] {
+  var rows = [no_lanes; side]
   for row in 0..side {
-    for k in 0..lane_count {
-      @tokens[row][k] &= if @rows[k] == u8(row) { ~taken[k] } else { 0xff }
-      left[k] |= @tokens[row][k]
-    }
+    rows[row] =
+      both(both(matching(@row[0], row & 1), matching(@row[1], row & 2)), matching(@row[2], row & 4))
   }
 
-  @on_token &= ~lanes
-  @with_tokens_left = bitmask_x64(k => left[k] != 0)
+  rows
+}
+
+inline fn Robots.in_each_pair(self) -> [Plane; 4] {
+  var pairs = [no_lanes; 4]
+  for pair in 0..4 {
+    pairs[pair] = both(matching(@column[1], pair & 1), matching(@column[2], pair & 2))
+  }
+
+  pairs
+}
+
+inline fn matching(plane: Plane, bit: Int) -> Plane {
+  if bit != 0 { plane } else { opposite(plane) }
 }

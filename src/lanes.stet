@@ -1,150 +1,220 @@
 // Runs one program in many worlds at once, one in each lane of a Fleet.
 //
-// Each instruction has a mask of the lanes that are waiting at it. A sweep goes down the code, and
-// runs each instruction for all of its lanes together. A branch splits a mask, and the halves join
-// up again where their paths meet. A finished robot is in no mask, and between sweeps its lane is
-// given the next world.
+// Each place in the program has a mask of the lanes that are waiting there. In a turn, that place's
+// rules split its mask by what the robots can see, and then all the robots turn, take and move
+// together. A finished robot is in no mask.
+//
+// Turns are for the fleet's two colors in turn. So a robot that doesn't move rests for the next
+// one.
+import ./batch { Batch }
 import ./code { Code }
-import ./counters { Counters }
-import ./fleet { Fleet }
+import ./counters { Counter }
+import ./fleet { Color, Fleet, View }
 import ./interpreter { Ending, Outcome }
-import ./lane_masks { Lane, Lanes, each_lane, has_lane, lane_count, only_lane }
+import ./planes {
+  Lane, Plane, both, either, has_lane, is_empty, lane_count, lanes_below, no_lanes, plane_of,
+  without,
+}
+import ./rules { Change, Rule, Rulebook, steps_width }
+import ./waiting { Waiting }
 import ./world { World }
 
-// A loop goes round again at once if it has this many lanes. With fewer, it waits for the next
-// sweep, so that a few stuck robots don't hold up the rest. This only affects the speed.
-const busy_loop_lanes = 16
-
 // Returns how the program ends in each world.
-pub simd fn run(code: Code, worlds: [World], max_steps: u32) -> List<Ending> {
-  var machine = Machine.new(code), endings = List<Ending>()
-  var world_in_lane = [0; lane_count], running: Lanes = 0
-  endings.reserve(worlds.size)
-  while running != 0 or endings.size < worlds.size {
-    var loaded: Lanes = 0
-    each_lane(~running, lane => {
-      world = worlds.get(endings.size) else return
-      machine.fleet.load(lane, world)
-      loaded |= only_lane(lane)
-      world_in_lane[lane] = endings.size
-      endings.push(Ending { outcome: :out_of_steps, steps: 0 })  // It's filled in below.
-    })
-
-    machine.fleet.look_around()
-    machine.steps_left.set(loaded, max_steps)
-    machine.waiting.add(0, loaded)
-
-    var stopped = Stopped {}
-    while stopped.lanes() == 0 { stopped = machine.sweep(code) }
-
-    each_lane(stopped.lanes(), lane => {
-      steps = max_steps - machine.steps_left.get(lane)
-      endings[world_in_lane[lane]] = Ending { outcome: machine.outcome(stopped, lane), steps }
-    })
-
-    running = (running | loaded) & ~stopped.lanes()
+pub fn run(code: Code, worlds: [World], max_steps: u32) -> List<Ending> {
+  var machine = Machine.new(code, max_steps), endings = List<Ending>()
+  for chunk in worlds.chunks(lane_count) {
+    var batch = Batch {}
+    for world in chunk { batch.push(world) }
+    outcomes = machine.run(code, batch)
+    for lane in 0..chunk.size { endings.push(machine.ending(outcomes, lane)) }
   }
 
   endings
 }
 
-type Machine { fleet: Fleet, steps_left: Counters, rounds_left: List<Counters>, waiting: Waiting }
+// The lanes that ended in each way.
+pub data Outcomes { collected: Plane, crashed: Plane, left_tokens: Plane, out_of_steps: Plane }
 
-// The lanes that finished in one sweep.
-data Stopped { halted: Lanes = 0, crashed: Lanes = 0, out_of_steps: Lanes = 0 }
-
-fn Stopped.lanes(self) -> Lanes { @halted | @crashed | @out_of_steps }
-
-fn Machine.new(code: Code) -> Machine {
-  Machine {
-    fleet: Fleet.new(),
-    steps_left: Counters.new(),
-    rounds_left: List.filled(code.counter_widths.size, Counters.new()),
-    waiting: Waiting.new(code.instructions.size),
+pub inline fn Outcomes.lanes(self, outcome: Outcome) -> Plane {
+  match outcome {
+    :collected => @collected
+    :crashed => @crashed
+    :left_tokens => @left_tokens
+    :out_of_steps => @out_of_steps
   }
 }
 
-inline fn Machine.sweep(edit self, code: Code) -> Stopped {
-  var stopped = Stopped {}, from: Size = 0
-  while @waiting.first_from(from) is some(at) {
-    from = at + 1
-    lanes = @waiting.remove(at)
-    match code.instructions[at] {
-      :act(action) => {
-        acting = @count_step(lanes, edit stopped)
-        match action {
-          :move => stopped.crashed |= @fleet.move(acting)
-          :turn_left => @fleet.turn_right(acting, 3)
-          :turn_right => @fleet.turn_right(acting, 1)
-          :take_token => @fleet.take_tokens(acting)
-        }
+pub inline fn Outcomes.failed(self) -> Plane {
+  either(either(@crashed, @left_tokens), @out_of_steps)
+}
 
-        @waiting.add(at + 1, acting & ~stopped.crashed)
+// A machine is for one program, which has to be passed to each call of `run`.
+pub type Machine {
+  fleet: Fleet,
+  rulebook: Rulebook,
+  readings: List<Plane>,
+  waiting: [Waiting; 2],  // for the next turn of each color
+  rounds_left: List<Counter>,
+  steps: Counter,
+  max_steps: u32,
+}
+
+pub fn Machine.new(code: Code, max_steps: u32) -> Machine {
+  rulebook = Rulebook.new(code)
+  Machine {
+    fleet: Fleet.new(),
+    readings: List.filled(rules.reading_count(code), no_lanes),
+    waiting: [Waiting.new(rulebook.place_count()), Waiting.new(rulebook.place_count())],
+    rulebook,
+    rounds_left: code.counter_widths.map(width => Counter.new(width)),
+
+    // A robot is stopped as soon as a rule has taken it past the limit.
+    steps: Counter.new((u64(max_steps) + (1 << steps_width)).bit_width()),
+    max_steps,
+  }
+}
+
+// Returns how a lane ended in the latest run.
+pub fn Machine.ending(self, outcomes: Outcomes, lane: Lane) -> Ending {
+  outcome = Outcome.all.first_where(way => has_lane(outcomes.lanes(way), lane))
+    else panic("the lane had no world")
+  Ending {
+    outcome,
+    steps: if outcome == :out_of_steps { @max_steps } else { u32(@steps.get(lane)) },
+  }
+}
+
+// What the robots do in one turn. The numbers are in binary, with the lowest bit first.
+data Deeds {
+  turns: [Plane; 2] = [no_lanes; 2],
+  steps: [Plane; steps_width] = [no_lanes; steps_width],
+  taking: Plane = no_lanes,
+  moving: Plane = no_lanes,
+  halting: Plane = no_lanes,
+  spinning: Plane = no_lanes,
+  most_steps: Size = 0,
+}
+
+// Runs the batch's worlds, apart from any overflow.
+pub simd fn Machine.run(edit self, code: Code, batch: Batch) -> Outcomes {
+  loaded = lanes_below(min(batch.size, lane_count))
+  @start(batch, loaded)
+
+  var running = loaded, halted = no_lanes, crashed = no_lanes, color: Color = 0, most_steps = 0
+  while not is_empty(running) {
+    @work_out_rules(code, color, running)
+    view = @fleet.look(color)
+    deeds = @follow_rules(color, view, running)
+    @fleet.take_tokens(color, view, deeds.taking)
+    crashing = @fleet.turn_and_move(view, deeds.turns, deeds.moving)
+    halted = either(halted, deeds.halting)
+    crashed = either(crashed, crashing)
+    running = without(running, either(either(crashing, deeds.halting), deeds.spinning))
+
+    most_steps += deeds.most_steps
+    @steps.add(deeds.steps, min(u64(most_steps).bit_width(), @steps.bits.size))
+    if most_steps > @max_steps {
+      too_slow = @steps.above(@max_steps)
+      running = without(running, too_slow)
+      halted = without(halted, too_slow)
+      crashed = without(crashed, too_slow)
+    }
+
+    color = 1 - color
+  }
+
+  Outcomes {
+    collected: without(halted, @fleet.with_tokens_left()),
+    crashed,
+    left_tokens: both(halted, @fleet.with_tokens_left()),
+    out_of_steps: without(loaded, either(halted, crashed)),
+  }
+}
+
+inline fn Machine.start(edit self, batch: Batch, loaded: Plane) {
+  @fleet.load(batch)
+  @steps.clear()
+  for edit counter in @rounds_left { counter.clear() }
+  for edit reading in @readings { reading = no_lanes }
+  for edit places in @waiting { places.clear() }
+  @waiting[0].add(rules.start, without(loaded, @fleet.on_second_color()))
+  @waiting[0].add(rules.rest_then_start, both(loaded, @fleet.on_second_color()))
+}
+
+// Sees that there are rules wherever a robot is waiting.
+inline fn Machine.work_out_rules(edit self, code: Code, color: Color, running: Plane) {
+  for i in 0..@waiting[color].places.size {
+    place = @waiting[color].places[i]
+    if @rulebook.rules_at(place).is_empty()
+        and not is_empty(both(@waiting[color].at(place), running)) {
+      @add_rules(code, place)
+    }
+  }
+}
+
+fn Machine.add_rules(edit self, code: Code, place: Size) {
+  @rulebook.work_out(code, place)
+  for edit places in @waiting { places.grow_to(@rulebook.place_count()) }
+}
+
+inline fn Machine.follow_rules(edit self, color: Color, view: View, running: Plane) -> Deeds {
+  for turns in 0..4 { @readings[turns] = view.walls[turns] }
+  @readings[rules.token_here] = view.token_here
+  @readings[rules.token_anywhere] = either(view.token_here, view.token_elsewhere)
+  @readings[rules.token_elsewhere] = view.token_elsewhere
+
+  var deeds = Deeds {}
+  for i in 0..@waiting[color].places.size {
+    place = @waiting[color].places[i]
+    var rest = both(@waiting[color].at(place), running)
+    if is_empty(rest) { continue }
+
+    for rule in @rulebook.rules_at(place) {
+      var lanes = rest
+      for condition in rule.conditions {
+        flip = if condition.answer { 0 } else { ~u64(0) }
+        lanes = both(lanes, plane_of(k => @readings[condition.reading][k] ^ flip))
       }
-      :ask(question, exit) => {
-        asking = @count_step(lanes, edit stopped)
-        reading = @fleet.sense(question.sensor)
-        yes = if question.is_negated { ~reading } else { reading }
-        @waiting.add(at + 1, asking & yes)
-        @waiting.add(exit, asking & ~yes)
-      }
-      :set_rounds(counter, rounds) => {
-        @rounds_left[counter].set(lanes, rounds)
-        @waiting.add(at + 1, lanes)
-      }
-      :next_round(counter, exit) => {
-        looping = @rounds_left[counter].count_down(lanes)
-        @waiting.add(at + 1, @count_step(looping, edit stopped))
-        @waiting.add(exit, lanes & ~looping)
-      }
-      :jump(to) => {
-        @waiting.add(to, lanes)
-        if lanes.count_ones() >= busy_loop_lanes { from = min(from, to) }
-      }
-      :halt => stopped.halted = lanes
+
+      rest = without(rest, lanes)
+      deeds.add(rule, lanes)
+      if rule.next is :move(next) | :stay(next) { @waiting[1 - color].add(next, lanes) }
+      for change in rule.changes { apply(change, lanes, edit @rounds_left, edit @readings) }
     }
   }
 
-  stopped
+  @waiting[color].clear()
+  deeds
 }
 
-// Returns the lanes that may take the step, and stops the others.
-inline fn Machine.count_step(edit self, lanes: Lanes, edit stopped: Stopped) -> Lanes {
-  able = @steps_left.count_down(lanes)
-  stopped.out_of_steps |= lanes & ~able
-  able
-}
-
-inline fn Machine.outcome(self, stopped: Stopped, lane: Lane) -> Outcome {
-  if has_lane(stopped.out_of_steps, lane) { return :out_of_steps }
-  if has_lane(stopped.crashed, lane) { return :crashed }
-  if has_lane(@fleet.sense(:tokens_remain), lane) { :left_tokens } else { :collected }
-}
-
-// The lanes that are waiting at each instruction. `occupied` has a bit for each instruction that
-// has any, so that a sweep can skip the code where no robot is.
-type Waiting { lanes: List<Lanes>, occupied: List<u64> }
-
-fn Waiting.new(size: Size) -> Waiting {
-  Waiting { lanes: List.filled(size, u64(0)), occupied: List.filled(size / 64 + 1, u64(0)) }
-}
-
-inline fn Waiting.add(edit self, at: Size, lanes: Lanes) {
-  @lanes[at] |= lanes
-  @occupied[at / 64] |= u64(Int(lanes != 0)) << (at % 64)
-}
-
-inline fn Waiting.remove(edit self, at: Size) -> Lanes {
-  @occupied[at / 64] &= ~(u64(1) << (at % 64))
-  replace(edit @lanes[at], 0)
-}
-
-inline fn Waiting.first_from(self, from: Size) -> Size? {
-  var word = from / 64, bits = @occupied[word] & (~u64(0) <<% (from % 64))
-  while bits == 0 {
-    word += 1
-    bits = try @occupied.get(word)
+inline fn Deeds.add(edit self, rule: Rule, lanes: Plane) {
+  for bit in 0..2 {
+    if (rule.turns >> bit) & 1 == 1 { @turns[bit] = either(@turns[bit], lanes) }
   }
 
-  64 * word + bits.trailing_zeros()
+  for bit in 0..steps_width {
+    if (rule.steps >> bit) & 1 == 1 { @steps[bit] = either(@steps[bit], lanes) }
+  }
+
+  if rule.takes_token { @taking = either(@taking, lanes) }
+  match rule.next {
+    :move(_) => @moving = either(@moving, lanes)
+    :stay(_) => {}
+    :halt => @halting = either(@halting, lanes)
+    :spin => @spinning = either(@spinning, lanes)
+  }
+
+  @most_steps = max(@most_steps, rule.steps)
+}
+
+// The readings can change at once, since these lanes have already found their rule.
+inline fn apply(change: Change, lanes: Plane, edit rounds_left: [Counter], edit readings: [Plane]) {
+  edit counter = rounds_left[change.counter()]
+  match change {
+    :start(_, rounds) => counter.start(lanes, rounds)
+    :spend(_, rounds) => counter.subtract(lanes, rounds)
+  }
+
+  readings[rules.has_a_round(change.counter())] = counter.wider_than(0)
+  readings[rules.has_many_rounds(change.counter())] = counter.wider_than(rules.many_rounds_width)
 }

@@ -6,8 +6,8 @@ import ./exercise { Exercise }
 import ./failure { Failure }
 import ./generator { Generator }
 import ./interpreter { Ending, Outcome }
-import ./lanes
-import ./planes { lane_count }
+import ./lanes { Machine }
+import ./planes { Plane, both, count_lanes, each_lane, lane_count, lanes_where }
 
 pub type WorldCount = Int where it >= 1, "must be at least 1"
 
@@ -64,21 +64,30 @@ pub fn Marks.simplest_failures(self, settings: Settings) -> List<Failure> {
 
 fn mark_part(code: Code, settings: Settings, first: Int, end: Int) -> Marks {
   var generator = Generator.new(settings.exercise, settings.seed, first, end)
-  var marks = Marks {}, batch = Batch {}
+  var machine = Machine.new(code, settings.max_steps), marks = Marks {}, batch = Batch {}
   loop {
     generator.fill(edit batch)
     if batch.size == 0 { return marks }
 
-    worlds = List.filled_by(min(batch.size, lane_count), i => batch.world(i))
-    for i, ending in lanes.run(code, worlds, settings.max_steps) {
-      marks.counts[Int(ending.outcome)] += 1
-      if ending.outcome == :collected { continue }
-      clutter = (batch.walls[i] | batch.tokens[i]).count_ones()
-      marks.keep_if_simple(Failed { number: Int(batch.numbers[i]), clutter, ending })
+    outcomes = machine.run(code, batch)
+    for outcome in Outcome.all {
+      marks.counts[Int(outcome)] += count_lanes(outcomes.lanes(outcome))
     }
+
+    each_lane(both(outcomes.failed(), marks.simple_enough(batch)), lane => {
+      clutter = (batch.walls[lane] | batch.tokens[lane]).count_ones()
+      ending = machine.ending(outcomes, lane)
+      marks.keep_if_simple(Failed { number: Int(batch.numbers[lane]), clutter, ending })
+    })
 
     batch.keep_overflow()
   }
+}
+
+// Returns the lanes whose worlds are bare enough that a failure there might be kept.
+simd fn Marks.simple_enough(self, batch: Batch) -> Plane {
+  most = @simplest.get(failures_kept - 1)?.clutter else 64
+  lanes_where(lane => (batch.walls[lane] | batch.tokens[lane]).count_ones() <= most)
 }
 
 fn Marks.add(edit self, other: Marks) {

@@ -47,9 +47,54 @@ pub inline fn has_lane(lanes: Plane, lane: Lane) -> Bool {
   (lanes[lane % word_count] >> (lane / word_count)) & 1 == 1
 }
 
+pub inline fn count_lanes(lanes: Plane) -> Size {
+  var count: u64 = 0
+  for k in 0..word_count { count +%= u64(lanes[k].count_ones()) }
+  Int(count)
+}
+
+pub inline fn each_lane(lanes: Plane, visit: fn(Lane)) {
+  for k in 0..word_count {
+    var rest = lanes[k]
+    while rest != 0 {
+      visit(word_count * rest.trailing_zeros() + k)
+      rest &= rest - 1
+    }
+  }
+}
+
+pub inline fn lanes_where(is_in: fn(Lane) -> Bool) -> Plane {
+  var lanes = no_lanes
+  for i in 0..64 {
+    lanes = either(lanes, plane_of(k => if is_in(word_count * i + k) { u64(1) << i } else { 0 }))
+  }
+
+  lanes
+}
+
+pub inline fn lanes_below(count: Size) -> Plane {
+  require count <= lane_count
+
+  plane_of(k => {
+    bits = (count + word_count - 1 - k) / word_count
+    if bits == 64 { ~u64(0) } else { (u64(1) << bits) - 1 }
+  })
+}
+
 // Turns a number for each lane into planes.
 pub inline fn to_planes(number: fn(Lane) -> u64, edit planes: Planes) {
   transpose(i => plane_of(k => number(word_count * i + k)), edit planes)
+}
+
+// The same, for numbers below 256.
+pub inline fn bytes_to_planes(byte: fn(Lane) -> u64) -> [Plane; 8] {
+  var block = [no_lanes; 8]
+  for i in 0..64 {
+    block[i % 8] = either(block[i % 8], plane_of(k => byte(word_count * i + k) <<% (i / 8 * 8)))
+  }
+
+  transpose_block(edit block, 1, low_bits)
+  block
 }
 
 // Turns planes back into a number for each lane.

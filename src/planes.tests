@@ -14,3 +14,18 @@ test "each bit of each lane's number goes to its plane, and comes back" {
   from_planes(planes, edit back)
   expect back == numbers
 }
+
+test "bytes go to the same planes as whole numbers" {
+  var planes = [no_lanes; 64]
+  to_planes(lane => u64(lane * 37 % 251), edit planes)
+  expect bytes_to_planes(lane => u64(lane * 37 % 251))[..] == planes[..8]
+}
+
+test "the first lanes can be listed and counted" {
+  count = each(0, 1, 7, 8, 9, 504, 505, lane_count)
+  var found = List<Int>()
+  each_lane(lanes_below(count), lane => found.push(lane))
+  expect found.sorted() == List.filled_by(count, lane => lane)
+  expect count_lanes(lanes_below(count)) == count
+  expect lanes_where(lane => lane < count) == lanes_below(count)
+}

@@ -254,7 +254,7 @@ fn Path.put(edit self, change: Change) {
   }
 }
 
-fn Change.counter(self) -> Size {
+pub inline fn Change.counter(self) -> Size {
   match self {
     :start(counter, _) | :spend(counter, _) => counter
   }
