@@ -14,12 +14,17 @@ pub type Instruction =
 pub type Code {
   pub readonly instructions: List<Instruction>,
   pub readonly counter_widths: List<Size>,
+  pub readonly asks_token_here: Bool = false,
 }
 
 pub fn compile(statements: [Statement]) -> Code {
   var code = Code { instructions: [], counter_widths: [] }
   code.add_block(statements, 0)
   code.instructions.push(:halt)
+  code.asks_token_here = code.instructions.any(instruction => {
+    instruction is :ask(question, _) and question.sensor == :token_here
+  })
+
   code
 }
 

@@ -14,17 +14,17 @@ import ./world { side }
 pub type Color = Int where 0 <= it < 2
 
 // Each of these is a number in binary, with the lowest bit first. Directions go as in Direction.
-pub data Robots { column: [Plane; 3], row: [Plane; 3], facing: [Plane; 2] }
+pub data Robots {
+  column: [Plane; 3] = [no_lanes; 3],
+  row: [Plane; 3] = [no_lanes; 3],
+  facing: [Plane; 2] = [no_lanes; 2],
+}
 
 pub type Fleet {
   walls: Planes = [no_lanes; 64],
   tokens: Planes = [no_lanes; 64],
   with_tokens_on: [Plane; 2] = [no_lanes; 2],  // by color
-  pub readonly robots: Robots = Robots {
-    column: [no_lanes; 3],
-    row: [no_lanes; 3],
-    facing: [no_lanes; 2],
-  },
+  pub readonly robots: Robots = Robots {},
 }
 
 // What the robots on one color can see. It means nothing in the other lanes.
@@ -167,6 +167,20 @@ inline fn stepped(bits: [Plane; 3], lanes: Plane, is_downward: Plane) -> [Plane;
   }
 
   result
+}
+
+pub inline fn Robots.differing_from(self, other: Robots) -> Plane {
+  var lanes = no_lanes
+  for i in 0..3 {
+    lanes = either(lanes, differing(@column[i], other.column[i]))
+  }
+
+  for i in 0..3 { lanes = either(lanes, differing(@row[i], other.row[i])) }
+  for i in 0..2 {
+    lanes = either(lanes, differing(@facing[i], other.facing[i]))
+  }
+
+  lanes
 }
 
 // Gives each lane its bit of the plane for its robot's row.

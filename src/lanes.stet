@@ -11,6 +11,7 @@ import ./code { Code }
 import ./counters { Counter }
 import ./fleet { Color, Fleet, View }
 import ./interpreter { Ending, Outcome }
+import ./lookout { Lookout }
 import ./planes {
   Lane, Plane, both, either, has_lane, is_empty, lane_count, lanes_below, no_lanes, plane_of,
   without,
@@ -55,18 +56,21 @@ pub type Machine {
   readings: List<Plane>,
   waiting: [Waiting; 2],  // for the next turn of each color
   rounds_left: List<Counter>,
+  lookouts: [Lookout; 2],  // for each color's turns
   steps: Counter,
   max_steps: u32,
 }
 
 pub fn Machine.new(code: Code, max_steps: u32) -> Machine {
   rulebook = Rulebook.new(code)
+  rounds_left = code.counter_widths.map(width => Counter.new(width))
   Machine {
     fleet: Fleet.new(),
     readings: List.filled(rules.reading_count(code), no_lanes),
     waiting: [Waiting.new(rulebook.place_count()), Waiting.new(rulebook.place_count())],
     rulebook,
-    rounds_left: code.counter_widths.map(width => Counter.new(width)),
+    lookouts: [Lookout.new(rounds_left), Lookout.new(rounds_left)],
+    rounds_left,
 
     // A robot is stopped as soon as a rule has taken it past the limit.
     steps: Counter.new((u64(max_steps) + (1 << steps_width)).bit_width()),
@@ -100,12 +104,15 @@ pub simd fn Machine.run(edit self, code: Code, batch: Batch) -> Outcomes {
   loaded = lanes_below(min(batch.size, lane_count))
   @start(batch, loaded)
 
-  var running = loaded, halted = no_lanes, crashed = no_lanes, color: Color = 0, most_steps = 0
+  var running = loaded, halted = no_lanes, crashed = no_lanes, turn: Size = 0, most_steps = 0
   while not is_empty(running) {
+    color = turn & 1
+    running = without(running, @in_endless_loops(turn))
     @work_out_rules(code, color, running)
     view = @fleet.look(color)
     deeds = @follow_rules(color, view, running)
     @fleet.take_tokens(color, view, deeds.taking)
+    @note_tokens_taken(code, view, deeds.taking)
     crashing = @fleet.turn_and_move(view, deeds.turns, deeds.moving)
     halted = either(halted, deeds.halting)
     crashed = either(crashed, crashing)
@@ -120,7 +127,7 @@ pub simd fn Machine.run(edit self, code: Code, batch: Batch) -> Outcomes {
       crashed = without(crashed, too_slow)
     }
 
-    color = 1 - color
+    turn += 1
   }
 
   Outcomes {
@@ -137,8 +144,34 @@ inline fn Machine.start(edit self, batch: Batch, loaded: Plane) {
   for edit counter in @rounds_left { counter.clear() }
   for edit reading in @readings { reading = no_lanes }
   for edit places in @waiting { places.clear() }
+  for edit lookout in @lookouts { lookout.clear() }
   @waiting[0].add(rules.start, without(loaded, @fleet.on_second_color()))
   @waiting[0].add(rules.rest_then_start, both(loaded, @fleet.on_second_color()))
+}
+
+// A lookout only spots a loop that the robot was already in when it last remembered, and that
+// fits before it next does. So one remembers often, and the other leaves long gaps.
+inline fn Machine.in_endless_loops(edit self, turn: Size) -> Plane {
+  color = turn & 1
+  edit lookout = @lookouts[color]
+  lanes = lookout.repeating(@fleet.robots, @waiting[color], @rounds_left)
+  if is_due(turn) {
+    lookout.remember(@fleet.robots, @waiting[color], @rounds_left)
+  }
+
+  lanes
+}
+
+inline fn is_due(turn: Size) -> Bool {
+  if turn & 1 == 0 { turn >= 4 and u64(turn).is_power_of_two() } else { turn == 9 or turn == 97 }
+}
+
+// Going over the same squares again takes no more tokens. So a program that never asks whether
+// there's one here can only be changed by the robot taking its last.
+inline fn Machine.note_tokens_taken(edit self, code: Code, view: View, taking: Plane) {
+  took = both(taking, view.token_here)
+  changed = if code.asks_token_here { took } else { without(took, view.token_elsewhere) }
+  for color in 0..2 { @lookouts[color].forget(changed) }
 }
 
 // Sees that there are rules wherever a robot is waiting.

@@ -73,3 +73,28 @@ test "long programs and large repeats agree" {
   expect_same(program.parse(source), mixed_worlds(4, 8), 3000)
   expect_same(program.parse("repeat 2\nrepeat 300\nend\nend"), mixed_worlds(4, 70), 3000)
 }
+
+// Without the lookouts, each of these would take billions of steps.
+test "an endless loop is spotted, however many steps are allowed" {
+  body = each(
+    "turn left",
+    "if wall ahead;turn right;else;move;end",
+    "repeat 9;if not wall ahead;move;end;end;turn left",
+    "turn left;while wall ahead;turn right;end;move;if token here;turn right;end",
+  )
+  statements = program.parse("while tokens remain;{body};end".replace(";", "\n"))
+  for ending in run(code.compile(statements), mixed_worlds(5, 100), u32.max_value()) {
+    expect ending == Ending { outcome: :out_of_steps, steps: u32.max_value() }
+  }
+}
+
+test "a robot that goes round again isn't endless if its tokens or its rounds have changed" {
+  lap = "repeat 2;while not wall ahead;move;end;turn left;turn left;end"
+  source = each(
+    "while tokens remain;while not token here;if wall ahead;turn left;else;move;end;end;take;{lap};end",
+    "while tokens remain;{lap};take;if wall ahead;turn left;turn left;else;move;end;end",
+    "while tokens remain;if wall ahead;turn left;turn left;else;move;end;take;end;{lap};{lap}",
+    "repeat 20;if not wall ahead;move;end;turn left;end",
+  )
+  expect_same(program.parse(source.replace(";", "\n")), mixed_worlds(6, 200), 2000)
+}
