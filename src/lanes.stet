@@ -6,6 +6,7 @@
 //
 // Turns are for the fleet's two colors in turn. So a robot that doesn't move rests for the next
 // one.
+import hint
 import ./batch { Batch }
 import ./code { Code }
 import ./counters { Counter }
@@ -13,10 +14,10 @@ import ./fleet { Color, Fleet, View }
 import ./interpreter { Ending, Outcome }
 import ./lookout { Lookout }
 import ./planes {
-  Lane, Plane, both, either, has_lane, is_empty, lane_count, lanes_below, no_lanes, plane_of,
-  without,
+  Lane, Plane, both, either, has_lane, is_empty, lane_count, lanes_below, no_lanes, without,
 }
-import ./rules { Change, Rule, Rulebook, steps_width }
+import ./plans { Deeds, Plan }
+import ./rules { Change, Rulebook, steps_width }
 import ./waiting { Waiting }
 import ./world { World }
 
@@ -53,6 +54,7 @@ pub inline fn Outcomes.failed(self) -> Plane {
 pub type Machine {
   fleet: Fleet,
   rulebook: Rulebook,
+  plans: List<Plan>,  // for each of the rulebook's places
   readings: List<Plane>,
   waiting: [Waiting; 2],  // for the next turn of each color
   rounds_left: List<Counter>,
@@ -68,6 +70,7 @@ pub fn Machine.new(code: Code, max_steps: u32) -> Machine {
     fleet: Fleet.new(),
     readings: List.filled(rules.reading_count(code), no_lanes),
     waiting: [Waiting.new(rulebook.place_count()), Waiting.new(rulebook.place_count())],
+    plans: List.filled(rulebook.place_count(), Plan {}),
     rulebook,
     lookouts: [Lookout.new(rounds_left), Lookout.new(rounds_left)],
     rounds_left,
@@ -88,17 +91,6 @@ pub fn Machine.ending(self, outcomes: Outcomes, lane: Lane) -> Ending {
   }
 }
 
-// What the robots do in one turn. The numbers are in binary, with the lowest bit first.
-data Deeds {
-  turns: [Plane; 2] = [no_lanes; 2],
-  steps: [Plane; steps_width] = [no_lanes; steps_width],
-  taking: Plane = no_lanes,
-  moving: Plane = no_lanes,
-  halting: Plane = no_lanes,
-  spinning: Plane = no_lanes,
-  most_steps: Size = 0,
-}
-
 // Runs the batch's worlds, apart from any overflow.
 pub simd fn Machine.run(edit self, code: Code, batch: Batch) -> Outcomes {
   loaded = lanes_below(min(batch.size, lane_count))
@@ -108,9 +100,10 @@ pub simd fn Machine.run(edit self, code: Code, batch: Batch) -> Outcomes {
   while not is_empty(running) {
     color = turn & 1
     running = without(running, @in_endless_loops(turn))
-    @work_out_rules(code, color, running)
+    @work_out_plans(code, color, running)
     view = @fleet.look(color)
-    deeds = @follow_rules(color, view, running)
+    @take_readings(view)
+    (deeds, turn_steps) = @follow_plans(color, running)
     @fleet.take_tokens(color, view, deeds.taking)
     @note_tokens_taken(code, view, deeds.taking)
     crashing = @fleet.turn_and_move(view, deeds.turns, deeds.moving)
@@ -118,7 +111,7 @@ pub simd fn Machine.run(edit self, code: Code, batch: Batch) -> Outcomes {
     crashed = either(crashed, crashing)
     running = without(running, either(either(crashing, deeds.halting), deeds.spinning))
 
-    most_steps += deeds.most_steps
+    most_steps += turn_steps
     @steps.add(deeds.steps, min(u64(most_steps).bit_width(), @steps.bits.size))
     if most_steps > @max_steps {
       too_slow = @steps.above(@max_steps)
@@ -174,70 +167,49 @@ inline fn Machine.note_tokens_taken(edit self, code: Code, view: View, taking: P
   for color in 0..2 { @lookouts[color].forget(changed) }
 }
 
-// Sees that there are rules wherever a robot is waiting.
-inline fn Machine.work_out_rules(edit self, code: Code, color: Color, running: Plane) {
+// Returns what the robots do, and the most steps that any of them can have taken.
+inline fn Machine.follow_plans(edit self, color: Color, running: Plane) -> (Deeds, Size) {
+  var deeds = Deeds {}, most_steps: Size = 0
   for i in 0..@waiting[color].places.size {
     place = @waiting[color].places[i]
-    if @rulebook.rules_at(place).is_empty()
-        and not is_empty(both(@waiting[color].at(place), running)) {
-      @add_rules(code, place)
-    }
-  }
-}
+    var undecided = both(@waiting[color].at(place), running)
+    if is_empty(undecided) { continue }
 
-fn Machine.add_rules(edit self, code: Code, place: Size) {
-  @rulebook.work_out(code, place)
-  for edit places in @waiting { places.grow_to(@rulebook.place_count()) }
-}
-
-inline fn Machine.follow_rules(edit self, color: Color, view: View, running: Plane) -> Deeds {
-  for turns in 0..4 { @readings[turns] = view.walls[turns] }
-  @readings[rules.token_here] = view.token_here
-  @readings[rules.token_anywhere] = either(view.token_here, view.token_elsewhere)
-  @readings[rules.token_elsewhere] = view.token_elsewhere
-
-  var deeds = Deeds {}
-  for i in 0..@waiting[color].places.size {
-    place = @waiting[color].places[i]
-    var rest = both(@waiting[color].at(place), running)
-    if is_empty(rest) { continue }
-
-    for rule in @rulebook.rules_at(place) {
-      var lanes = rest
-      for condition in rule.conditions {
-        flip = if condition.answer { 0 } else { ~u64(0) }
-        lanes = both(lanes, plane_of(k => @readings[condition.reading][k] ^ flip))
-      }
-
-      rest = without(rest, lanes)
-      deeds.add(rule, lanes)
-      if rule.next is :move(next) | :stay(next) { @waiting[1 - color].add(next, lanes) }
-      for change in rule.changes { apply(change, lanes, edit @rounds_left, edit @readings) }
+    plan = @plans[place]
+    most_steps = max(most_steps, plan.most_steps)
+    for group in plan.groups {
+      lanes = group.follow(@readings, edit undecided, edit deeds)
+      if group.next is :move(next) | :stay(next) { @waiting[1 - color].add(next, lanes) }
+      for change in group.changes { apply(change, lanes, edit @rounds_left, edit @readings) }
     }
   }
 
   @waiting[color].clear()
-  deeds
+  (deeds, most_steps)
 }
 
-inline fn Deeds.add(edit self, rule: Rule, lanes: Plane) {
-  for bit in 0..2 {
-    if (rule.turns >> bit) & 1 == 1 { @turns[bit] = either(@turns[bit], lanes) }
+// Sees that there's a plan wherever a robot is waiting.
+simd fn Machine.work_out_plans(edit self, code: Code, color: Color, running: Plane) {
+  for i in 0..@waiting[color].places.size {
+    place = @waiting[color].places[i]
+    if @plans[place].groups.is_empty() and not is_empty(both(@waiting[color].at(place), running)) {
+      @add_plan(code, place)
+    }
   }
+}
 
-  for bit in 0..steps_width {
-    if (rule.steps >> bit) & 1 == 1 { @steps[bit] = either(@steps[bit], lanes) }
-  }
+fn Machine.add_plan(edit self, code: Code, place: Size) {
+  hint.no_inline()
+  @plans[place] = Plan.of(@rulebook.rules_at(code, place))
+  @plans.grow_to(@rulebook.place_count(), Plan {})
+  for edit places in @waiting { places.grow_to(@rulebook.place_count()) }
+}
 
-  if rule.takes_token { @taking = either(@taking, lanes) }
-  match rule.next {
-    :move(_) => @moving = either(@moving, lanes)
-    :stay(_) => {}
-    :halt => @halting = either(@halting, lanes)
-    :spin => @spinning = either(@spinning, lanes)
-  }
-
-  @most_steps = max(@most_steps, rule.steps)
+inline fn Machine.take_readings(edit self, view: View) {
+  for turns in 0..4 { @readings[turns] = view.walls[turns] }
+  @readings[rules.token_here] = view.token_here
+  @readings[rules.token_anywhere] = either(view.token_here, view.token_elsewhere)
+  @readings[rules.token_elsewhere] = view.token_elsewhere
 }
 
 // The readings can change at once, since these lanes have already found their rule.

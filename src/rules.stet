@@ -13,8 +13,9 @@ pub type QuarterTurns = Int where 0 <= it < 4
 pub const token_here = 4
 pub const token_anywhere = 5
 pub const token_elsewhere = 6
+pub const never_true = 7
 
-pub inline fn has_a_round(counter: Size) -> Size { 7 + 2 * counter }
+pub inline fn has_a_round(counter: Size) -> Size { 8 + 2 * counter }
 
 pub inline fn has_many_rounds(counter: Size) -> Size { has_a_round(counter) + 1 }
 
@@ -59,12 +60,9 @@ data Place {
   is_resting: Bool = false,
 }
 
-// A place's rules are only worked out once a robot gets there, since a program may be very long.
-pub type Rulebook {
-  places: List<Place> = [],
-  place_numbers: Map<Place, Size> = Map(),
-  rules: List<List<Rule>> = [],  // empty until they're worked out
-}
+// The places that have been found. A place's rules are only worked out when they're asked for,
+// since a program may be very long.
+pub type Rulebook { places: List<Place> = [], place_numbers: Map<Place, Size> = Map() }
 
 pub const start = 0
 pub const rest_then_start = 1
@@ -77,28 +75,19 @@ pub fn Rulebook.new(code: Code) -> Rulebook {
   book
 }
 
-pub inline fn Rulebook.place_count(self) -> Size { @rules.size }
+pub fn Rulebook.place_count(self) -> Size { @places.size }
 
 // A robot follows the first of these whose conditions it meets, and the last has no conditions.
-// There are none until `work_out` has been called for the place.
-pub inline fn Rulebook.rules_at(self, place: Size) -> [Rule] { @rules[place] }
-
-pub fn Rulebook.work_out(edit self, code: Code, number: Size) {
+pub fn Rulebook.rules_at(edit self, code: Code, number: Size) -> List<Rule> {
   place = @places[number]
-  rules: List<Rule> = if place.is_resting {
-    [Rule { next: :stay(@number_of(Place { ..place, is_resting: false })) }]
-  } else {
-    @rules_along(code, Path { place })
-  }
-
-  @rules[number] = rules
+  if not place.is_resting { return @rules_along(code, Path { place }) }
+  [Rule { next: :stay(@number_of(Place { ..place, is_resting: false })) }]
 }
 
 fn Rulebook.number_of(edit self, place: Place) -> Size {
   if @place_numbers.get(place) is some(number) { return number }
   @place_numbers[place] = @places.size
   @places.push(place)
-  @rules.push([])
   @places.size - 1
 }
 

@@ -6,8 +6,7 @@ import ./world { Direction, World, only, shifted }
 fn first_rules(source: Str) -> List<Rule> {
   compiled = code.compile(program.parse(source.replace(";", "\n")))
   var book = Rulebook.new(compiled)
-  book.work_out(compiled, start)
-  copy book.rules_at(start)
+  book.rules_at(compiled, start)
 }
 
 test "a loop that only turns is unrolled, until it comes round to where it began" {
@@ -36,7 +35,7 @@ fn turned(robot: Robot, turns: Int) -> Direction { Direction.all[(Int(robot.faci
 fn readings_of(robot: Robot, walls: u64, rounds_left: [u32]) -> List<Bool> {
   here = only(robot.square)
   var readings = List.filled_by(4, turns => shifted(here, turned(robot, turns)) & ~walls == 0)
-  for squares in [here, ~u64(0), ~here] { readings.push(robot.tokens_left & squares != 0) }
+  for squares in [here, ~u64(0), ~here, 0] { readings.push(robot.tokens_left & squares != 0) }
   for rounds in rounds_left { readings.extend([rounds > 0, rounds >= many_rounds]) }
   readings
 }
@@ -46,9 +45,9 @@ fn by_rules(compiled: Code, world: World, max_steps: u32) -> Ending {
   var book = Rulebook.new(compiled), place: Size = rest_then_start, steps: u32 = 0
   var robot = Robot.at_start(world), rounds_left = compiled.counter_widths.map(_ => u32(0))
   loop {
-    if book.rules_at(place).is_empty() { book.work_out(compiled, place) }
     readings = readings_of(robot, world.walls, rounds_left)
-    rule = book.rules_at(place).first_where(candidate => {
+    choices = book.rules_at(compiled, place)
+    rule = choices.first_where(candidate => {
       candidate.conditions.all(condition => readings[condition.reading] == condition.answer)
     }) else panic("no rule applies")
 
