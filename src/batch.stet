@@ -36,6 +36,14 @@ pub fn Batch.push(edit self, world: World) {
   @size += 1
 }
 
+pub inline fn Batch.push_from(edit self, other: Batch, at: Size) {
+  @walls[@size] = other.walls[at]
+  @tokens[@size] = other.tokens[at]
+  @robots[@size] = other.robots[at]
+  @numbers[@size] = other.numbers[at]
+  @size += 1
+}
+
 pub inline fn Batch.copy_world(edit self, from: Size, to: Size) {
   @walls[to] = @walls[from]
   @tokens[to] = @tokens[from]

@@ -1,4 +1,8 @@
-import ./planes { bytes_to_planes, lane_count, lanes_where }
+import ./planes { bytes_to_planes, lane_count }
+
+fn lanes_where(is_in: fn(Lane) -> Bool) -> Plane {
+  bytes_to_planes(lane => u64(Int(is_in(lane))))[0]
+}
 
 type Change = start(Plane, u32) | subtract(Plane, u32) | add(seed: u8)
 

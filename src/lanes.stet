@@ -14,7 +14,8 @@ import ./fleet { Color, Fleet, View }
 import ./interpreter { Ending, Outcome }
 import ./lookout { Lookout }
 import ./planes {
-  Lane, Plane, both, either, has_lane, is_empty, lane_count, lanes_below, no_lanes, without,
+  Lane, Plane, both, either, has_lane, count_lanes, is_empty, lane_count, lanes_below, no_lanes,
+  without,
 }
 import ./plans { Deeds, Plan }
 import ./rules { Change, Rulebook, steps_width }
@@ -35,7 +36,13 @@ pub fn run(code: Code, worlds: [World], max_steps: u32) -> List<Ending> {
 }
 
 // The lanes that ended in each way.
-pub data Outcomes { collected: Plane, crashed: Plane, left_tokens: Plane, out_of_steps: Plane }
+pub data Outcomes {
+  collected: Plane,
+  crashed: Plane,
+  left_tokens: Plane,
+  out_of_steps: Plane,
+  undecided: Plane,
+}
 
 pub inline fn Outcomes.lanes(self, outcome: Outcome) -> Plane {
   match outcome {
@@ -58,7 +65,8 @@ pub type Machine {
   readings: List<Plane>,
   waiting: [Waiting; 2],  // for the next turn of each color
   rounds_left: List<Counter>,
-  lookouts: [Lookout; 2],  // for each color's turns
+  lookouts: [Lookout; 2],           // for each color's turns
+  has_spotted_loops: Bool = false,  // Until then, screening does without the lookouts.
   steps: Counter,
   max_steps: u32,
 }
@@ -93,28 +101,45 @@ pub fn Machine.ending(self, outcomes: Outcomes, lane: Lane) -> Ending {
 
 // Runs the batch's worlds, apart from any overflow.
 pub simd fn Machine.run(edit self, code: Code, batch: Batch) -> Outcomes {
+  @take_turns(code, batch, true)
+}
+
+// Like `run`, but quicker. It doesn't count steps, and leaves a lane undecided if its robot might
+// be near the limit, or is one of the last few still going.
+pub simd fn Machine.screen(edit self, code: Code, batch: Batch) -> Outcomes {
+  @take_turns(code, batch, false)
+}
+
+// It's quicker to run this many stragglers again, with those from other batches, than to wait.
+const max_stragglers = lane_count / 32
+
+inline fn Machine.take_turns(edit self, code: Code, batch: Batch, is_exact: Bool) -> Outcomes {
   loaded = lanes_below(min(batch.size, lane_count))
   @start(batch, loaded)
 
-  var running = loaded, halted = no_lanes, crashed = no_lanes, turn: Size = 0, most_steps = 0
-  while not is_empty(running) {
+  var running = loaded, halted = no_lanes, crashed = no_lanes, turn: Size = 0
+  var most_steps = 0  // No robot has taken more.
+  while count_lanes(running) > (if is_exact { 0 } else { max_stragglers }) {
     color = turn & 1
-    running = without(running, @in_endless_loops(turn))
+    if is_exact or @has_spotted_loops {
+      running = without(running, @in_endless_loops(turn, running))
+    }
+
     @work_out_plans(code, color, running)
     view = @fleet.look(color)
     @take_readings(view)
     (deeds, turn_steps) = @follow_plans(color, running)
+    most_steps += turn_steps
+    if not is_exact and most_steps > @max_steps { break }
+
     @fleet.take_tokens(color, view, deeds.taking)
     @note_tokens_taken(code, view, deeds.taking)
     crashing = @fleet.turn_and_move(view, deeds.turns, deeds.moving)
     halted = either(halted, deeds.halting)
     crashed = either(crashed, crashing)
     running = without(running, either(either(crashing, deeds.halting), deeds.spinning))
-
-    most_steps += turn_steps
-    @steps.add(deeds.steps, min(u64(most_steps).bit_width(), @steps.bits.size))
-    if most_steps > @max_steps {
-      too_slow = @steps.above(@max_steps)
+    if is_exact {
+      too_slow = @count_steps(deeds, most_steps)
       running = without(running, too_slow)
       halted = without(halted, too_slow)
       crashed = without(crashed, too_slow)
@@ -127,8 +152,15 @@ pub simd fn Machine.run(edit self, code: Code, batch: Batch) -> Outcomes {
     collected: without(halted, @fleet.with_tokens_left()),
     crashed,
     left_tokens: both(halted, @fleet.with_tokens_left()),
-    out_of_steps: without(loaded, either(halted, crashed)),
+    out_of_steps: without(loaded, either(either(halted, crashed), running)),
+    undecided: running,
   }
+}
+
+// Returns the lanes that have gone past the limit.
+inline fn Machine.count_steps(edit self, deeds: Deeds, most_steps: Int) -> Plane {
+  @steps.add(deeds.steps, min(u64(most_steps).bit_width(), @steps.bits.size))
+  if most_steps > @max_steps { @steps.above(@max_steps) } else { no_lanes }
 }
 
 inline fn Machine.start(edit self, batch: Batch, loaded: Plane) {
@@ -144,7 +176,7 @@ inline fn Machine.start(edit self, batch: Batch, loaded: Plane) {
 
 // A lookout only spots a loop that the robot was already in when it last remembered, and that
 // fits before it next does. So one remembers often, and the other leaves long gaps.
-inline fn Machine.in_endless_loops(edit self, turn: Size) -> Plane {
+inline fn Machine.in_endless_loops(edit self, turn: Size, running: Plane) -> Plane {
   color = turn & 1
   edit lookout = @lookouts[color]
   lanes = lookout.repeating(@fleet.robots, @waiting[color], @rounds_left)
@@ -152,6 +184,7 @@ inline fn Machine.in_endless_loops(edit self, turn: Size) -> Plane {
     lookout.remember(@fleet.robots, @waiting[color], @rounds_left)
   }
 
+  if not @has_spotted_loops { @has_spotted_loops = not is_empty(both(lanes, running)) }
   lanes
 }
 

@@ -7,8 +7,24 @@ const cave_answer: [u8] = embed "../examples/cave.robot"
 const room_answer: [u8] = embed "../examples/room.robot"
 
 fn expect_same(statements: [Statement], worlds: [World], max_steps: u32) {
-  expect run(code.compile(statements), worlds, max_steps)
-    == worlds.map(world => interpreter.run(statements, world, max_steps))
+  compiled = code.compile(statements)
+  endings = worlds.map(world => interpreter.run(statements, world, max_steps))
+  expect run(compiled, worlds, max_steps) == endings
+
+  // Screening may leave a lane undecided, but is never wrong. The second time, it may have
+  // lookouts.
+  var machine = Machine.new(compiled, max_steps), batch = Batch {}
+  for world in worlds.first_items(lane_count) { batch.push(world) }
+  for _ in 0..2 {
+    outcomes = machine.screen(compiled, batch)
+    for lane in 0..batch.size {
+      found = Outcome.all.filter(outcome => has_lane(outcomes.lanes(outcome), lane))
+      expect found
+        == (if has_lane(outcomes.undecided, lane) { [] } else { [endings[lane].outcome] })
+    }
+
+    _ = machine.run(compiled, batch)
+  }
 }
 
 fn mixed_worlds(seed: u64, count: Size) -> List<World> {
@@ -63,7 +79,7 @@ test "long runs agree, whether or not the lanes are all filled" {
 
 test "they agree at every limit on the steps" {
   answer = program.parse(cave_answer.utf8_lossy() + "repeat 3\nmove\nend")
-  worlds = mixed_worlds(3, 12)
+  worlds = mixed_worlds(3, 40)
   for max_steps in u32(0)..80 { expect_same(answer, worlds, max_steps) }
 }
 

@@ -6,8 +6,11 @@ import ./exercise { Exercise }
 import ./failure { Failure }
 import ./generator { Generator }
 import ./interpreter { Ending, Outcome }
-import ./lanes { Machine }
-import ./planes { Plane, both, count_lanes, each_lane, lane_count, lanes_where }
+import ./lanes { Machine, Outcomes }
+import ./planes {
+  Plane, both, count_lanes, each_lane, either, is_empty, lane_count, lanes_at_most, no_lanes,
+  without,
+}
 
 pub type WorldCount = Int where it >= 1, "must be at least 1"
 
@@ -62,32 +65,67 @@ pub fn Marks.simplest_failures(self, settings: Settings) -> List<Failure> {
   })
 }
 
+// Most worlds are only screened, since their outcomes are all that's needed. The rest are set aside
+// until there's a batch of them to run in full.
 fn mark_part(code: Code, settings: Settings, first: Int, end: Int) -> Marks {
   var generator = Generator.new(settings.exercise, settings.seed, first, end)
-  var machine = Machine.new(code, settings.max_steps), marks = Marks {}, batch = Batch {}
+  var machine = Machine.new(code, settings.max_steps), marks = Marks {}
+  var batch = Batch {}, set_aside = Batch {}
+
+  // The first batch shows how simple a failure has to be, and whether there are endless loops.
+  var should_screen = false, has_screening_failed = false
   loop {
     generator.fill(edit batch)
-    if batch.size == 0 { return marks }
+    if batch.size == 0 { break }
 
-    outcomes = machine.run(code, batch)
-    for outcome in Outcome.all {
-      marks.counts[Int(outcome)] += count_lanes(outcomes.lanes(outcome))
+    if should_screen {
+      outcomes = machine.screen(code, batch)
+      unsettled = either(outcomes.undecided, marks.could_keep(batch, outcomes))
+      marks.add_counts(outcomes, unsettled)
+      each_lane(unsettled, lane => {
+        set_aside.push_from(batch, lane)
+        if set_aside.is_full() { marks.run_in_full(edit machine, code, edit set_aside) }
+      })
+
+      batch.keep_overflow()
+      has_screening_failed = count_lanes(outcomes.undecided) > lane_count / 2
+    } else {
+      marks.run_in_full(edit machine, code, edit batch)
     }
 
-    each_lane(both(outcomes.failed(), marks.simple_enough(batch)), lane => {
-      clutter = (batch.walls[lane] | batch.tokens[lane]).count_ones()
-      ending = machine.ending(outcomes, lane)
-      marks.keep_if_simple(Failed { number: Int(batch.numbers[lane]), clutter, ending })
-    })
+    should_screen = not has_screening_failed
+  }
 
-    batch.keep_overflow()
+  marks.run_in_full(edit machine, code, edit set_aside)
+  marks
+}
+
+// Marks the batch's worlds, and removes them from it.
+fn Marks.run_in_full(edit self, edit machine: Machine, code: Code, edit batch: Batch) {
+  outcomes = machine.run(code, batch)
+  @add_counts(outcomes, no_lanes)
+  each_lane(@could_keep(batch, outcomes), lane => {
+    clutter = (batch.walls[lane] | batch.tokens[lane]).count_ones()
+    ending = machine.ending(outcomes, lane)
+    @keep_if_simple(Failed { number: Int(batch.numbers[lane]), clutter, ending })
+  })
+
+  batch.keep_overflow()
+}
+
+simd fn Marks.add_counts(edit self, outcomes: Outcomes, left_out: Plane) {
+  for outcome in Outcome.all {
+    @counts[Int(outcome)] += count_lanes(without(outcomes.lanes(outcome), left_out))
   }
 }
 
-// Returns the lanes whose worlds are bare enough that a failure there might be kept.
-simd fn Marks.simple_enough(self, batch: Batch) -> Plane {
-  most = @simplest.get(failures_kept - 1)?.clutter else 64
-  lanes_where(lane => (batch.walls[lane] | batch.tokens[lane]).count_ones() <= most)
+// Returns the lanes that failed in a world that's bare enough to be among the simplest.
+simd fn Marks.could_keep(self, batch: Batch, outcomes: Outcomes) -> Plane {
+  if is_empty(outcomes.failed()) { return no_lanes }
+
+  most = u64(@simplest.get(failures_kept - 1)?.clutter else 64)
+  bare = lanes_at_most(lane => u64((batch.walls[lane] | batch.tokens[lane]).count_ones()), most)
+  both(outcomes.failed(), bare)
 }
 
 fn Marks.add(edit self, other: Marks) {

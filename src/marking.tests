@@ -41,6 +41,29 @@ test "the simplest failures are kept, from whichever part" {
     == expected.sorted()[..failures_kept].map(entry => Exercise.cave.generate(7, entry.2))
 }
 
+test "marks are exact whether screening decides most worlds, or hardly any" {
+  set_time_limit(120s)
+  source = each(
+    "take;while tokens remain;if wall ahead;turn right;end;move;take;end",
+    "repeat 245;if wall left;take;end;end;take;repeat 2;move;take;end",
+    "repeat 120;if not wall ahead;move;end;take;turn left;end",
+  )
+  statements = program.parse(source.replace(";", "\n"))
+  settings = Settings { exercise: each(:room, :wild), world_count: 1600, seed: 3, max_steps: 500 }
+  var counts = [0; 4], failures = List<Failure>()
+  for number in 0..settings.world_count {
+    world = settings.exercise.generate(settings.seed, number)
+    ending = interpreter.run(statements, world, settings.max_steps)
+    counts[Int(ending.outcome)] += 1
+    if Failure.of(world, ending) is some(failure) { failures.push(failure) }
+  }
+
+  marks = mark(code.compile(statements), settings)
+  expect Outcome.all.all(outcome => marks.count(outcome) == counts[Int(outcome)])
+  expect marks.simplest_failures(settings)
+    == failures.sorted_by(failure => failure.complexity())[..failures_kept]
+}
+
 // Each line has an example's name, an exercise, and the count of each outcome. test/run.sh expects
 // the same counts from the built program, since only that uses real vector instructions.
 const plain_counts: [u8] = embed "../test/plain_counts.txt"

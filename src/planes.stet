@@ -48,8 +48,9 @@ pub inline fn has_lane(lanes: Plane, lane: Lane) -> Bool {
 }
 
 pub inline fn count_lanes(lanes: Plane) -> Size {
+  counts = plane_of(k => u64(lanes[k].count_ones()))
   var count: u64 = 0
-  for k in 0..word_count { count +%= u64(lanes[k].count_ones()) }
+  for k in 0..word_count { count += counts[k] }
   Int(count)
 }
 
@@ -63,10 +64,11 @@ pub inline fn each_lane(lanes: Plane, visit: fn(Lane)) {
   }
 }
 
-pub inline fn lanes_where(is_in: fn(Lane) -> Bool) -> Plane {
+pub inline fn lanes_at_most(number: fn(Lane) -> u64, limit: u64) -> Plane {
   var lanes = no_lanes
   for i in 0..64 {
-    lanes = either(lanes, plane_of(k => if is_in(word_count * i + k) { u64(1) << i } else { 0 }))
+    numbers = plane_of(k => number(word_count * i + k))
+    lanes = either(lanes, plane_of(k => if numbers[k] <= limit { u64(1) << i } else { 0 }))
   }
 
   lanes

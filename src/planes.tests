@@ -27,5 +27,5 @@ test "the first lanes can be listed and counted" {
   each_lane(lanes_below(count), lane => found.push(lane))
   expect found.sorted() == List.filled_by(count, lane => lane)
   expect count_lanes(lanes_below(count)) == count
-  expect lanes_where(lane => lane < count) == lanes_below(count)
+  expect lanes_at_most(lane => u64(lane + 1), u64(count)) == lanes_below(count)
 }
