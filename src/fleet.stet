@@ -29,10 +29,10 @@ pub type Fleet {
 
 // What the robots on one color can see. It means nothing in the other lanes.
 pub data View {
-  walls: [Plane; 4],  // ahead, right, behind and left
-  token_here: Plane,
-  token_elsewhere: Plane,
-  other_token_on_color: Plane,
+  walls: [Plane; 4] = [no_lanes; 4],  // ahead, right, behind and left
+  token_here: Plane = no_lanes,
+  token_elsewhere: Plane = no_lanes,
+  other_token_on_color: Plane = no_lanes,
 }
 
 pub fn Fleet.new() -> Fleet { Fleet {} }
@@ -184,13 +184,17 @@ pub inline fn Robots.differing_from(self, other: Robots) -> Plane {
 }
 
 // Gives each lane its bit of the plane for its robot's row.
-inline fn Robots.for_row(self, plane: fn(Size) -> Plane) -> Plane {
-  low_bits = [@row[0], @row[1]]
-  pick(@row[2], one_of_four(low_bits, row => plane(row + 4)), one_of_four(low_bits, plane))
-}
+inline fn Robots.for_row(self, plane: fn(Size) -> Plane) -> Plane { one_of(@in_each_row(), plane) }
 
 inline fn Robots.for_pair(self, plane: fn(Size) -> Plane) -> Plane {
-  one_of_four([@column[1], @column[2]], plane)
+  one_of(@in_each_pair(), plane)
+}
+
+// Each lane has to be in just one of the choices.
+inline fn one_of<n>(choices: [Plane; n], plane: fn(Size) -> Plane) -> Plane {
+  var chosen = plane(0)
+  for i in 1..n { chosen = pick(choices[i], plane(i), chosen) }
+  chosen
 }
 
 inline fn one_of_four(bits: [Plane; 2], plane: fn(Size) -> Plane) -> Plane {

@@ -18,8 +18,9 @@ import ./planes {
   without,
 }
 import ./plans { Deeds, Plan }
-import ./rules { Change, Rulebook, steps_width }
-import ./waiting { Waiting }
+import ./rounds { Rounds }
+import ./rules { Rulebook, steps_width }
+import ./waiting { Waiting, place_of, ready_at, resting_at }
 import ./world { World }
 
 // Returns how the program ends in each world.
@@ -60,11 +61,13 @@ pub inline fn Outcomes.failed(self) -> Plane {
 // A machine is for one program, which has to be passed to each call of `run`.
 pub type Machine {
   fleet: Fleet,
+  view: View = View {},
   rulebook: Rulebook,
-  plans: List<Plan>,  // for each of the rulebook's places
+  plans: List<Plan> = [],     // for the first of the rulebook's places
+  places_in_reach: Size = 1,  // A robot may be at any of this many.
   readings: List<Plane>,
   waiting: [Waiting; 2],  // for the next turn of each color
-  rounds_left: List<Counter>,
+  rounds_left: Rounds,
   lookouts: [Lookout; 2],           // for each color's turns
   has_spotted_loops: Bool = false,  // Until then, screening does without the lookouts.
   steps: Counter,
@@ -72,15 +75,13 @@ pub type Machine {
 }
 
 pub fn Machine.new(code: Code, max_steps: u32) -> Machine {
-  rulebook = Rulebook.new(code)
-  rounds_left = code.counter_widths.map(width => Counter.new(width))
+  rounds_left = Rounds.new(code.counter_widths)
   Machine {
     fleet: Fleet.new(),
     readings: List.filled(rules.reading_count(code), no_lanes),
-    waiting: [Waiting.new(rulebook.place_count()), Waiting.new(rulebook.place_count())],
-    plans: List.filled(rulebook.place_count(), Plan {}),
-    rulebook,
-    lookouts: [Lookout.new(rounds_left), Lookout.new(rounds_left)],
+    waiting: [Waiting.new(1), Waiting.new(1)],
+    rulebook: Rulebook.new(code),
+    lookouts: [Lookout.new(rounds_left.bits), Lookout.new(rounds_left.bits)],
     rounds_left,
 
     // A robot is stopped as soon as a rule has taken it past the limit.
@@ -125,16 +126,15 @@ inline fn Machine.take_turns(edit self, code: Code, batch: Batch, is_exact: Bool
       running = without(running, @in_endless_loops(turn, running))
     }
 
-    @work_out_plans(code, color, running)
-    view = @fleet.look(color)
-    @take_readings(view)
+    if @plans.size < @places_in_reach { @add_plans(code) }
+    @take_readings(color)
     (deeds, turn_steps) = @follow_plans(color, running)
     most_steps += turn_steps
     if not is_exact and most_steps > @max_steps { break }
 
-    @fleet.take_tokens(color, view, deeds.taking)
-    @note_tokens_taken(code, view, deeds.taking)
-    crashing = @fleet.turn_and_move(view, deeds.turns, deeds.moving)
+    @fleet.take_tokens(color, @view, deeds.taking)
+    @note_tokens_taken(code, @view, deeds.taking)
+    crashing = @fleet.turn_and_move(@view, deeds.turns, deeds.moving)
     halted = either(halted, deeds.halting)
     crashed = either(crashed, crashing)
     running = without(running, either(either(crashing, deeds.halting), deeds.spinning))
@@ -166,12 +166,12 @@ inline fn Machine.count_steps(edit self, deeds: Deeds, most_steps: Int) -> Plane
 inline fn Machine.start(edit self, batch: Batch, loaded: Plane) {
   @fleet.load(batch)
   @steps.clear()
-  for edit counter in @rounds_left { counter.clear() }
+  @rounds_left.clear()
   for edit reading in @readings { reading = no_lanes }
-  for edit places in @waiting { places.clear() }
+  for edit spots in @waiting { spots.clear() }
   for edit lookout in @lookouts { lookout.clear() }
-  @waiting[0].add(rules.start, without(loaded, @fleet.on_second_color()))
-  @waiting[0].add(rules.rest_then_start, both(loaded, @fleet.on_second_color()))
+  @waiting[0].add(ready_at(rules.start), without(loaded, @fleet.on_second_color()))
+  @waiting[0].add(resting_at(rules.start), both(loaded, @fleet.on_second_color()))
 }
 
 // A lookout only spots a loop that the robot was already in when it last remembered, and that
@@ -179,9 +179,9 @@ inline fn Machine.start(edit self, batch: Batch, loaded: Plane) {
 inline fn Machine.in_endless_loops(edit self, turn: Size, running: Plane) -> Plane {
   color = turn & 1
   edit lookout = @lookouts[color]
-  lanes = lookout.repeating(@fleet.robots, @waiting[color], @rounds_left)
+  lanes = lookout.repeating(@fleet.robots, @waiting[color], @rounds_left.bits)
   if is_due(turn) {
-    lookout.remember(@fleet.robots, @waiting[color], @rounds_left)
+    lookout.remember(@fleet.robots, @waiting[color], @rounds_left.bits)
   }
 
   if not @has_spotted_loops { @has_spotted_loops = not is_empty(both(lanes, running)) }
@@ -203,56 +203,53 @@ inline fn Machine.note_tokens_taken(edit self, code: Code, view: View, taking: P
 // Returns what the robots do, and the most steps that any of them can have taken.
 inline fn Machine.follow_plans(edit self, color: Color, running: Plane) -> (Deeds, Size) {
   var deeds = Deeds {}, most_steps: Size = 0
-  for i in 0..@waiting[color].places.size {
-    place = @waiting[color].places[i]
-    var undecided = both(@waiting[color].at(place), running)
+  for i in 0..@waiting[color].spots.size {
+    spot = @waiting[color].spots[i]
+    var undecided = both(@waiting[color].at(spot), running)
+    if spot == resting_at(place_of(spot)) {
+      @waiting[1 - color].add(ready_at(place_of(spot)), undecided)
+      continue
+    }
+
     if is_empty(undecided) { continue }
 
-    plan = @plans[place]
+    plan = @plans[place_of(spot)]
     most_steps = max(most_steps, plan.most_steps)
+    @places_in_reach = max(@places_in_reach, plan.place_count)
     for group in plan.groups {
       lanes = group.follow(@readings, edit undecided, edit deeds)
-      if group.next is :move(next) | :stay(next) { @waiting[1 - color].add(next, lanes) }
-      for change in group.changes { apply(change, lanes, edit @rounds_left, edit @readings) }
+      match group.next {
+        :move(place) => @waiting[1 - color].add(ready_at(place), lanes)
+        :stay(place) => @waiting[1 - color].add(resting_at(place), lanes)
+        :halt | :spin => {}
+      }
+
+      for change in group.changes { @rounds_left.add(change, lanes) }
     }
   }
 
   @waiting[color].clear()
+  @rounds_left.settle(edit @readings)
   (deeds, most_steps)
 }
 
-// Sees that there's a plan wherever a robot is waiting.
-simd fn Machine.work_out_plans(edit self, code: Code, color: Color, running: Plane) {
-  for i in 0..@waiting[color].places.size {
-    place = @waiting[color].places[i]
-    if @plans[place].groups.is_empty() and not is_empty(both(@waiting[color].at(place), running)) {
-      @add_plan(code, place)
-    }
-  }
-}
-
-fn Machine.add_plan(edit self, code: Code, place: Size) {
+// Plans are only worked out as robots come near them, since a program may be very long.
+fn Machine.add_plans(edit self, code: Code) {
   hint.no_inline()
-  @plans[place] = Plan.of(@rulebook.rules_at(code, place))
-  @plans.grow_to(@rulebook.place_count(), Plan {})
-  for edit places in @waiting { places.grow_to(@rulebook.place_count()) }
-}
-
-inline fn Machine.take_readings(edit self, view: View) {
-  for turns in 0..4 { @readings[turns] = view.walls[turns] }
-  @readings[rules.token_here] = view.token_here
-  @readings[rules.token_anywhere] = either(view.token_here, view.token_elsewhere)
-  @readings[rules.token_elsewhere] = view.token_elsewhere
-}
-
-// The readings can change at once, since these lanes have already found their rule.
-inline fn apply(change: Change, lanes: Plane, edit rounds_left: [Counter], edit readings: [Plane]) {
-  edit counter = rounds_left[change.counter()]
-  match change {
-    :start(_, rounds) => counter.start(lanes, rounds)
-    :spend(_, rounds) => counter.subtract(lanes, rounds)
+  while @plans.size < @places_in_reach {
+    plan = Plan.of(@rulebook.rules_at(code, @plans.size))
+    for edit spots in @waiting { spots.grow_to(plan.place_count) }
+    @plans.push(plan)
   }
+}
 
-  readings[rules.has_a_round(change.counter())] = counter.wider_than(0)
-  readings[rules.has_many_rounds(change.counter())] = counter.wider_than(rules.many_rounds_width)
+simd fn Machine.take_readings(edit self, color: Color) {
+  hint.no_inline()
+  view = @fleet.look(color)
+  edit readings = @readings[..rules.never_true]
+  for turns in 0..4 { readings[turns] = view.walls[turns] }
+  readings[rules.token_here] = view.token_here
+  readings[rules.token_anywhere] = either(view.token_here, view.token_elsewhere)
+  readings[rules.token_elsewhere] = view.token_elsewhere
+  @view = view
 }

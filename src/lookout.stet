@@ -3,7 +3,6 @@
 // A robot remembers nothing. So if it comes back to the same place in the program, on the same
 // square, facing the same way and with the same rounds left, it will go round again, unless a token
 // that it took on the way makes a difference. The caller says when one might have.
-import ./counters { Counter }
 import ./fleet { Robots }
 import ./planes { Plane, both, differing, either, no_lanes, without }
 import ./waiting { Waiting }
@@ -12,32 +11,24 @@ import ./waiting { Waiting }
 pub type Lookout {
   robots: Robots = Robots {},
   watched: Plane = no_lanes,
-  places: List<Size> = [],
-  waiting: List<Plane> = [],  // for each of the places
+  spots: List<Size> = [],
+  waiting: List<Plane> = [],  // for each of the spots
   rounds_left: List<Plane>,   // every counter's bits
 }
 
-pub fn Lookout.new(rounds_left: [Counter]) -> Lookout {
-  Lookout { rounds_left: rounds_left.flat_map(counter => counter.bits) }
-}
+pub fn Lookout.new(rounds_left: [Plane]) -> Lookout { Lookout { rounds_left: copy rounds_left } }
 
-pub inline fn Lookout.remember(
-  edit self,
-  robots: Robots,
-  waiting: Waiting,
-  rounds_left: [Counter],
-) {
+pub inline fn Lookout.remember(edit self, robots: Robots, waiting: Waiting, rounds_left: [Plane]) {
   @robots = robots
   @watched = planes.all_lanes
-  @places.clear()
+  @spots.clear()
   @waiting.clear()
-  for place in waiting.places {
-    @places.push(place)
-    @waiting.push(waiting.at(place))
+  for spot in waiting.spots {
+    @spots.push(spot)
+    @waiting.push(waiting.at(spot))
   }
 
-  @rounds_left.clear()
-  for counter in rounds_left { @rounds_left.extend(counter.bits) }
+  @rounds_left.copy_from(rounds_left)
 }
 
 pub inline fn Lookout.clear(edit self) { @watched = no_lanes }
@@ -49,18 +40,11 @@ pub inline fn Lookout.repeating(
   self,
   robots: Robots,
   waiting: Waiting,
-  rounds_left: [Counter],
+  rounds_left: [Plane],
 ) -> Plane {
   var lanes = no_lanes
-  for i, place in @places { lanes = either(lanes, both(@waiting[i], waiting.at(place))) }
+  for i, spot in @spots { lanes = either(lanes, both(@waiting[i], waiting.at(spot))) }
 
-  var at: Size = 0
-  for counter in rounds_left {
-    for plane in counter.bits {
-      lanes = without(lanes, differing(plane, @rounds_left[at]))
-      at += 1
-    }
-  }
-
+  for i, plane in @rounds_left { lanes = without(lanes, differing(plane, rounds_left[i])) }
   without(both(lanes, @watched), robots.differing_from(@robots))
 }

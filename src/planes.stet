@@ -38,9 +38,12 @@ pub inline fn pick(choice: Plane, if_set: Plane, if_clear: Plane) -> Plane {
 }
 
 pub inline fn is_empty(lanes: Plane) -> Bool {
-  var any: u64 = 0
-  for k in 0..word_count { any |= lanes[k] }
-  any == 0
+  var words: u8 = 0
+  for k in 0..word_count {
+    words |= if lanes[k] != 0 { u8(1) << k } else { 0 }
+  }
+
+  words == 0
 }
 
 pub inline fn has_lane(lanes: Plane, lane: Lane) -> Bool {

@@ -9,8 +9,8 @@ fn flag(is_set: Bool) -> Flag {
   if is_set { ~u64(0) } else { 0 }
 }
 
-// A plan with no groups hasn't been worked out yet.
-pub data Plan { groups: List<Group> = [], most_steps: Size = 0 }
+// Its rules only lead to places whose numbers are below `place_count`.
+pub data Plan { groups: List<Group> = [], most_steps: Size = 0, place_count: Size = 0 }
 
 // Rules in a row that change the same counters and go on to the same place. A rule that stops the
 // robot can be in any group, since it doesn't matter what happens to that lane afterward.
@@ -39,6 +39,7 @@ pub fn Plan.of(in_order: [Rule]) -> Plan {
     edit group = plan.groups[plan.groups.size - 1]
     group.branches.push(Branch.of(rule))
     if not stops(rule.next) { (group.changes, group.next) = (copy rule.changes, rule.next) }
+    if rule.next is :move(next) | :stay(next) { plan.place_count = max(plan.place_count, next + 1) }
     if rule.next != :spin { plan.most_steps = max(plan.most_steps, rule.steps) }
   }
 
@@ -96,7 +97,10 @@ pub inline fn Group.follow(
   before = copy undecided
   for branch in @branches {
     var lanes = branch.first_test.passing(readings, undecided)
-    for other in branch.other_tests { lanes = other.passing(readings, lanes) }
+    if not branch.other_tests.is_empty() {
+      for other in branch.other_tests { lanes = other.passing(readings, lanes) }
+    }
+
     undecided = without(undecided, lanes)
     for bit in 0..2 { add_if(edit deeds.turns[bit], lanes, branch.turns[bit]) }
     for bit in 0..steps_width { add_if(edit deeds.steps[bit], lanes, branch.steps[bit]) }

@@ -50,38 +50,24 @@ pub data Rule {
   next: Next,
 }
 
-// Where a robot is in the code, and what it has done since it last moved or stayed. A robot that's
-// resting does nothing for one turn first.
-data Place {
-  at: Size,
-  turns: QuarterTurns = 0,
-  takes_token: Bool = false,
-  steps: Size = 0,
-  is_resting: Bool = false,
-}
+// Where a robot is in the code, and what it has done since it last moved or stayed.
+data Place { at: Size, turns: QuarterTurns = 0, takes_token: Bool = false, steps: Size = 0 }
 
 // The places that have been found. A place's rules are only worked out when they're asked for,
 // since a program may be very long.
 pub type Rulebook { places: List<Place> = [], place_numbers: Map<Place, Size> = Map() }
 
 pub const start = 0
-pub const rest_then_start = 1
 
 pub fn Rulebook.new(code: Code) -> Rulebook {
   var book = Rulebook {}
-  first = place_from(code, 0)
-  _ = book.number_of(first)
-  _ = book.number_of(Place { ..first, is_resting: true })
+  _ = book.number_of(place_from(code, 0))
   book
 }
 
-pub fn Rulebook.place_count(self) -> Size { @places.size }
-
 // A robot follows the first of these whose conditions it meets, and the last has no conditions.
 pub fn Rulebook.rules_at(edit self, code: Code, number: Size) -> List<Rule> {
-  place = @places[number]
-  if not place.is_resting { return @rules_along(code, Path { place }) }
-  [Rule { next: :stay(@number_of(Place { ..place, is_resting: false })) }]
+  @rules_along(code, Path { place: @places[number] })
 }
 
 fn Rulebook.number_of(edit self, place: Place) -> Size {
@@ -146,7 +132,7 @@ fn Rulebook.rules_along(edit self, code: Code, take path: Path) -> List<Rule> {
       return with_condition(if_no, Condition { reading, answer: false }) + if_yes
     }
     :moves => :move(@number_of(place_from(code, ahead.place.at)))
-    :pauses => :stay(@number_of(Place { at: ahead.place.at, is_resting: true }))
+    :pauses => :stay(@number_of(Place { at: ahead.place.at }))
     :halts => :halt
     :spins => :spin
   }

@@ -27,7 +27,7 @@ test "moves that go on alike lead to one place" {
 
 test "a long path is cut where its steps would no longer fit" {
   expect first_rules("repeat 1000; end")
-    == [Rule { changes: [:start(0, 937)], steps: 63, next: :stay(2) }]
+    == [Rule { changes: [:start(0, 937)], steps: 63, next: :stay(1) }]
 }
 
 fn turned(robot: Robot, turns: Int) -> Direction { Direction.all[(Int(robot.facing) + turns) % 4] }
@@ -42,7 +42,7 @@ fn readings_of(robot: Robot, walls: u64, rounds_left: [u32]) -> List<Bool> {
 
 // Runs one robot by the rules.
 fn by_rules(compiled: Code, world: World, max_steps: u32) -> Ending {
-  var book = Rulebook.new(compiled), place: Size = rest_then_start, steps: u32 = 0
+  var book = Rulebook.new(compiled), place: Size = start, steps: u32 = 0
   var robot = Robot.at_start(world), rounds_left = compiled.counter_widths.map(_ => u32(0))
   loop {
     readings = readings_of(robot, world.walls, rounds_left)
