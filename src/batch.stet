@@ -1,5 +1,5 @@
 // Worlds that are waiting to be run, laid out in columns so that vector code can fill them.
-import ./planes { lane_count }
+import ./lane_masks { lane_count }
 import ./world { Direction, World }
 
 // The generator adds this many worlds at a time, so a batch has room to overflow by as much.

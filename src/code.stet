@@ -1,5 +1,5 @@
 // Flattens a program into instructions, so that a robot's place in it is just a number.
-import ./program { Action, Question, Statement }
+import ./program { Action, Question, Sensor, Statement }
 
 // An instruction goes on to the next one, unless it jumps. Each `exit` is further on in the code.
 pub type Instruction =
@@ -15,17 +15,20 @@ pub type Code {
   pub readonly instructions: List<Instruction>,
   pub readonly counter_widths: List<Size>,
   pub readonly asks_token_here: Bool = false,
+  pub readonly asks_about_tokens: Bool = false,
 }
 
 pub fn compile(statements: [Statement]) -> Code {
   var code = Code { instructions: [], counter_widths: [] }
   code.add_block(statements, 0)
   code.instructions.push(:halt)
-  code.asks_token_here = code.instructions.any(instruction => {
-    instruction is :ask(question, _) and question.sensor == :token_here
-  })
-
+  code.asks_token_here = code.asks(:token_here)
+  code.asks_about_tokens = code.asks_token_here or code.asks(:tokens_remain)
   code
+}
+
+fn Code.asks(self, sensor: Sensor) -> Bool {
+  @instructions.any(instruction => instruction is :ask(question, _) and question.sensor == sensor)
 }
 
 fn Code.add_block(edit self, statements: [Statement], free_counter: Size) {

@@ -1,10 +1,9 @@
 // A number for each lane, such as the steps that it has taken.
-import ./planes {
-  Lane, Plane, all_lanes, both, differing, either, has_lane, no_lanes, pick, without,
-}
+import ./lane_masks { Lane, Lanes, has_lane, no_lanes }
+import ./planes { both, differing, either, pick }
 
 // The numbers are in binary, with a plane for each bit and the lowest first.
-pub type Counter { pub readonly bits: List<Plane> }
+pub type Counter { pub readonly bits: List<Lanes> }
 
 pub fn Counter.new(width: Size) -> Counter { Counter { bits: List.filled(width, no_lanes) } }
 
@@ -19,7 +18,7 @@ pub fn Counter.get(self, lane: Lane) -> Int {
 }
 
 // Adds each lane's own amount. The sums have to fit in `width` bits, and in the counter.
-pub inline fn Counter.add<n>(edit self, amounts: [Plane; n], width: Size) {
+pub inline fn Counter.add<n>(edit self, amounts: [Lanes; n], width: Size) {
   require n <= @bits.size, width <= @bits.size
 
   var carry = no_lanes
@@ -37,7 +36,7 @@ pub inline fn Counter.add<n>(edit self, amounts: [Plane; n], width: Size) {
 }
 
 // The limit has to fit in the counter.
-pub inline fn Counter.above(self, limit: u32) -> Plane {
+pub inline fn Counter.above(self, limit: u32) -> Lanes {
   var lanes = no_lanes, rest = limit
   for plane in @bits {
     lanes = if rest & 1 == 1 { both(lanes, plane) } else { either(lanes, plane) }

@@ -1,9 +1,14 @@
-import ./planes { bytes_to_planes, lane_count }
+import ./lane_masks { all_lanes, lane_count, lanes_at_most, lanes_below }
 
 test "a counter agrees with plain numbers" (factors: List<u8>, limit: u16) {
   var counter = Counter.new(12), model = [0; lane_count]
   for factor in factors.first_items(16) {
-    counter.add(bytes_to_planes(lane => u64(lane * factor % 256)), 12)
+    var amounts = [no_lanes; 8]
+    for bit in 0..8 {
+      amounts[bit] = lanes_at_most(lane => u64(1 - (((lane * factor) >> bit) & 1)), 0)
+    }
+
+    counter.add(amounts, 12)
     above = counter.above(limit % 4096)
     for lane in 0..lane_count {
       model[lane] += lane * factor % 256
@@ -14,9 +19,9 @@ test "a counter agrees with plain numbers" (factors: List<u8>, limit: u16) {
 }
 
 test "a count carries into its top bit, and passes the largest limit exactly" {
-  var counter = Counter { bits: List.filled(32, planes.all_lanes) + [no_lanes] }
+  var counter = Counter { bits: List.filled(32, all_lanes) + [no_lanes] }
   expect counter.above(u32.max_value()) == no_lanes
-  counter.add([planes.lanes_below(1)], 33)
-  expect counter.above(u32.max_value()) == planes.lanes_below(1)
+  counter.add([lanes_below(1)], 33)
+  expect counter.above(u32.max_value()) == lanes_below(1)
   expect (counter.get(0), counter.get(1)) == (1 << 32, (1 << 32) - 1)
 }

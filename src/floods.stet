@@ -2,7 +2,7 @@
 //
 // A pass goes down or up the grid, and fills each row from the one that it has just done. So it
 // takes only a few passes, even in a winding world.
-import ./planes { Plane, Planes, both, differing, either, is_empty, no_lanes, opposite }
+import ./planes { Plane, Planes, both, differing, either, is_zero, zeros, opposite }
 import ./world { Square, edge, has, side }
 
 type Line = [Plane; side]
@@ -16,7 +16,7 @@ pub simd fn spread_walks(edit reached: Planes, walls: Planes) {
 // Finds the walls that are joined to the edge, if only by their corners.
 pub simd fn join_to_edge(edit joined: Planes, walls: Planes) {
   for square in 0..64 {
-    joined[square] = if has(edge, square) { walls[square] } else { no_lanes }
+    joined[square] = if has(edge, square) { walls[square] } else { zeros }
   }
 
   flood(
@@ -36,10 +36,10 @@ inline fn flood(
 ) {
   var passes = 0
   loop {
-    var previous = [no_lanes; side], changed = no_lanes
+    var previous = [zeros; side], changed = zeros
     for i in 0..side {
       row = if passes % 2 == 0 { i } else { side - 1 - i }
-      var line = [no_lanes; side], open = [no_lanes; side]
+      var line = [zeros; side], open = [zeros; side]
       for column in 0..side {
         before = filled[side * row + column]
         open[column] = can_fill(side * row + column)
@@ -59,6 +59,6 @@ inline fn flood(
 
     // One pass says nothing about the other direction.
     passes += 1
-    if passes > 1 and is_empty(changed) { return }
+    if passes > 1 and is_zero(changed) { return }
   }
 }

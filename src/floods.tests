@@ -1,18 +1,18 @@
 import ./drawings { drawn }
-import ./planes { from_planes, lane_count, to_planes }
+import ./planes { from_planes, plane_size, to_planes }
 import ./world { Squares, World, only }
 
-// Only one lane has anything to do, so no other can keep the flood going for it.
-fn in_last_lane(squares: Squares) -> Planes {
-  var planes = [no_lanes; 64]
-  to_planes(lane => if lane == lane_count - 1 { squares } else { 0 }, edit planes)
+// Only one slot has anything to do, so no other can keep the flood going for it.
+fn in_last_slot(squares: Squares) -> Planes {
+  var planes = [zeros; 64]
+  to_planes(slot => if slot == plane_size - 1 { squares } else { 0 }, edit planes)
   planes
 }
 
 fn expect_plain_walks(world: World) {
-  var reached = in_last_lane(only(world.start) & ~world.walls)
-  spread_walks(edit reached, in_last_lane(world.walls))
-  expect reached == in_last_lane(world.reachable())
+  var reached = in_last_slot(only(world.start) & ~world.walls)
+  spread_walks(edit reached, in_last_slot(world.walls))
+  expect reached == in_last_slot(world.reachable())
 }
 
 test "a robot reaches the squares that the plain flood finds" (world: World) {
@@ -27,7 +27,7 @@ test "it does in a maze that winds up and down, from either end" {
 test "walls are joined by their corners, and islands aren't" {
   joined = drawn("/..#.#/.#.#.#/.#...#/.#..#/.#/.#/.#").walls
   island = drawn("//////....##").walls
-  var found = [no_lanes; 64]
-  join_to_edge(edit found, in_last_lane(joined | island))
-  expect found == in_last_lane(joined)
+  var found = [zeros; 64]
+  join_to_edge(edit found, in_last_slot(joined | island))
+  expect found == in_last_slot(joined)
 }

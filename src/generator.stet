@@ -7,25 +7,26 @@ import masks { bitmask_x16 }
 import ./batch { Batch, group_size, packed_robot }
 import ./exercise { Exercise }
 import ./floods
-import ./planes { all_lanes, from_planes, lane_count, no_lanes, to_planes }
+import ./lane_masks { lane_count }
+import ./planes { ones, from_planes, plane_size, zeros, to_planes }
 import ./rows { Row, row_of, row_size }
 import ./streams { Streams }
 import ./world { Direction, Squares, beside, east_column, edge, west_column }
 
-type Column = [u64; lane_count]
+type Column = [u64; plane_size]
 
 const north_row: Squares = 0xff
 const south_row: Squares = 0xff << 56
 
-const row_count = lane_count / row_size
+const row_count = plane_size / row_size
 
 pub type Generator {
   streams: [Streams; row_count] = [Streams.new(); row_count],
-  numbers: Column = [0; lane_count],
-  walls: Column = [0; lane_count],
-  tokens: Column = [1; lane_count],  // A slot that has any is due to start on a new world.
-  robots: Column = [0; lane_count],
-  first_unread: Size = lane_count,
+  numbers: Column = [0; plane_size],
+  walls: Column = [0; plane_size],
+  tokens: Column = [1; plane_size],  // A slot that has any is due to start on a new world.
+  robots: Column = [0; plane_size],
+  first_unread: Size = plane_size,
   exercise: Exercise,
   seed: u64,
   next_number: u64,
@@ -40,19 +41,19 @@ pub fn Generator.new(exercise: Exercise, seed: u64, first: Int, end: Int) -> Gen
   var generator = Generator {
     exercise,
     seed,
-    next_number: u64(first) + lane_count,
+    next_number: u64(first) + plane_size,
     end: u64(end),
     worlds_left: end - first,
   }
 
-  for slot in 0..lane_count { generator.numbers[slot] = u64(first) + u64(slot) }
+  for slot in 0..plane_size { generator.numbers[slot] = u64(first) + u64(slot) }
   generator
 }
 
 // Adds worlds until the batch is full, or there are no more.
 pub simd fn Generator.fill(edit self, edit batch: Batch) {
   while not batch.is_full() and @worlds_left > 0 {
-    if @first_unread == lane_count {
+    if @first_unread == plane_size {
       @try_for_worlds()
       @first_unread = 0
     }
@@ -178,15 +179,15 @@ inline fn scattered(edit streams: Streams) -> Row {
 
 // Keeps the walls that are joined to the edge, and the tokens that are beside them or on it.
 simd fn Generator.finish_caves(edit self) {
-  var scattered_walls = [no_lanes; 64], walls = [no_lanes; 64], reached = [no_lanes; 64]
-  to_planes(lane => @walls[lane], edit scattered_walls)
+  var scattered_walls = [zeros; 64], walls = [zeros; 64], reached = [zeros; 64]
+  to_planes(slot => @walls[slot], edit scattered_walls)
   floods.join_to_edge(edit walls, scattered_walls)
   from_planes(walls, edit @walls)
-  reached[0] = all_lanes
+  reached[0] = ones
   floods.spread_walks(edit reached, walls)
-  var squares = [u64(0); lane_count]
+  var squares = [u64(0); plane_size]
   from_planes(reached, edit squares)
-  for at in 0..lane_count by row_size {
+  for at in 0..plane_size by row_size {
     for k in 0..row_size {
       @tokens[at + k] &= squares[at + k] & (edge | beside(@walls[at + k]))
     }
@@ -194,13 +195,13 @@ simd fn Generator.finish_caves(edit self) {
 }
 
 simd fn Generator.finish_wild_worlds(edit self) {
-  var walls = [no_lanes; 64], reached = [no_lanes; 64]
-  to_planes(lane => @walls[lane], edit walls)
-  to_planes(lane => rotated(1, @robots[lane]), edit reached)
+  var walls = [zeros; 64], reached = [zeros; 64]
+  to_planes(slot => @walls[slot], edit walls)
+  to_planes(slot => rotated(1, @robots[slot]), edit reached)
   floods.spread_walks(edit reached, walls)
-  var squares = [u64(0); lane_count]
+  var squares = [u64(0); plane_size]
   from_planes(reached, edit squares)
-  for at in 0..lane_count by row_size {
+  for at in 0..plane_size by row_size {
     for k in 0..row_size { @tokens[at + k] &= squares[at + k] }
   }
 }
@@ -208,7 +209,7 @@ simd fn Generator.finish_wild_worlds(edit self) {
 // Copies a group of slots to the end of the batch, and then fills the gaps from the last of them.
 // The slots that had a world are given the next numbers.
 inline fn Generator.add_finished(edit self, edit batch: Batch) {
-  require batch.size < lane_count, @first_unread + group_size <= lane_count
+  require batch.size < lane_count, @first_unread + group_size <= plane_size
 
   (from, to) = (@first_unread, batch.size)
   var finished: u64 = 0

@@ -16,7 +16,7 @@ fn expect_plain_worlds(exercise: Exercise, seed: u64, first: Int, count: Size) {
 }
 
 test "it makes each of the plain generator's worlds once" {
-  expect_plain_worlds(each(Exercise.all), 1, 0, each(0, 1, 511, 512, 513, 3000))
+  expect_plain_worlds(each(Exercise.all), 1, 0, each(0, 1, 511, 512, 513, 1025, 3000))
 }
 
 test "so it does for any seed, and from any world on" (

@@ -74,7 +74,7 @@ test "every sensor and action agrees on every square, facing every way" {
 
 test "long runs agree, whether or not the lanes are all filled" {
   answer = program.parse(each(cave_answer, room_answer).utf8_lossy())
-  expect_same(answer, mixed_worlds(2, each(0, 1, 64, 65, 200, 512, 513)), 1000)
+  expect_same(answer, mixed_worlds(2, each(0, 1, 64, 65, 200, 512, 513, 1024, 1025)), 1000)
 }
 
 test "they agree at every limit on the steps" {

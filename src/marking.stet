@@ -7,10 +7,8 @@ import ./failure { Failure }
 import ./generator { Generator }
 import ./interpreter { Ending, Outcome }
 import ./lanes { Machine, Outcomes }
-import ./planes {
-  Plane, both, count_lanes, each_lane, either, is_empty, lane_count, lanes_at_most, no_lanes,
-  without,
-}
+import ./lane_masks { Lanes, count_lanes, each_lane, is_empty, lane_count, lanes_at_most, no_lanes }
+import ./planes { both, either, without }
 
 pub type WorldCount = Int where it >= 1, "must be at least 1"
 
@@ -113,14 +111,14 @@ fn Marks.run_in_full(edit self, edit machine: Machine, code: Code, edit batch: B
   batch.keep_overflow()
 }
 
-simd fn Marks.add_counts(edit self, outcomes: Outcomes, left_out: Plane) {
+simd fn Marks.add_counts(edit self, outcomes: Outcomes, left_out: Lanes) {
   for outcome in Outcome.all {
     @counts[Int(outcome)] += count_lanes(without(outcomes.lanes(outcome), left_out))
   }
 }
 
 // Returns the lanes that failed in a world that's bare enough to be among the simplest.
-simd fn Marks.could_keep(self, batch: Batch, outcomes: Outcomes) -> Plane {
+simd fn Marks.could_keep(self, batch: Batch, outcomes: Outcomes) -> Lanes {
   if is_empty(outcomes.failed()) { return no_lanes }
 
   most = u64(@simplest.get(failures_kept - 1)?.clutter else 64)

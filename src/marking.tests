@@ -49,7 +49,7 @@ test "marks are exact whether screening decides most worlds, or hardly any" {
     "repeat 120;if not wall ahead;move;end;take;turn left;end",
   )
   statements = program.parse(source.replace(";", "\n"))
-  settings = Settings { exercise: each(:room, :wild), world_count: 1600, seed: 3, max_steps: 500 }
+  settings = Settings { exercise: each(:room, :wild), world_count: 3200, seed: 3, max_steps: 500 }
   var counts = [0; 4], failures = List<Failure>()
   for number in 0..settings.world_count {
     world = settings.exercise.generate(settings.seed, number)

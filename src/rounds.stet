@@ -1,5 +1,6 @@
 // The rounds that each lane has left of each repeat that it's in.
-import ./planes { Plane, both, differing, either, no_lanes, pick }
+import ./lane_masks { Lanes, no_lanes }
+import ./planes { both, differing, either, pick }
 import ./rules { Change, many_rounds_width }
 
 // The most that a rule can spend fits in this many bits, and every counter has at least as many.
@@ -7,14 +8,14 @@ const low_width = many_rounds_width + 1
 
 // Changes are gathered during a turn and settled at its end, so that none has to wait for another.
 type Tally {
-  spent: [Plane; low_width] = [no_lanes; low_width],
+  spent: [Lanes; low_width] = [no_lanes; low_width],
   first: Size,
   end: Size,
   is_changed: Bool = false,
 }
 
 // Each counter is a number in binary, in bits[first..end], with the lowest bit first.
-pub type Rounds { pub readonly bits: List<Plane>, tallies: List<Tally> }
+pub type Rounds { pub readonly bits: List<Lanes>, tallies: List<Tally> }
 
 pub fn Rounds.new(widths: [Size]) -> Rounds {
   var rounds = Rounds { bits: [], tallies: [] }
@@ -33,7 +34,7 @@ pub inline fn Rounds.clear(edit self) {
 }
 
 // A lane can have only one change to a counter in a turn.
-pub inline fn Rounds.add(edit self, change: Change, lanes: Plane) {
+pub inline fn Rounds.add(edit self, change: Change, lanes: Lanes) {
   edit tally = @tallies[change.counter()]
   tally.is_changed = true
   match change {
@@ -42,7 +43,7 @@ pub inline fn Rounds.add(edit self, change: Change, lanes: Plane) {
   }
 }
 
-inline fn set_bits(edit bits: [Plane], number: u32, lanes: Plane) {
+inline fn set_bits(edit bits: [Lanes], number: u32, lanes: Lanes) {
   var rest = number
   while rest != 0 {
     bit = rest.trailing_zeros()
@@ -52,7 +53,7 @@ inline fn set_bits(edit bits: [Plane], number: u32, lanes: Plane) {
 }
 
 // Subtracts what has been spent, and brings the counters' readings up to date.
-pub inline fn Rounds.settle(edit self, edit readings: [Plane]) {
+pub inline fn Rounds.settle(edit self, edit readings: [Lanes]) {
   for counter, edit tally in @tallies {
     if not tally.is_changed { continue }
 

@@ -1,23 +1,20 @@
-import ./planes { each_lane, has_lane, lane_count, lanes_below, without }
+import ./lane_masks { each_lane, has_lane, lane_count, lanes_at_most, lanes_below }
+import ./planes { without }
 
-type Step { chosen: Plane, counter: Bool, rounds: u32, should_start: Bool }
+type Step { chosen: Lanes, counter: Bool, rounds: u32 }
 
 test "rounds agree with plain numbers" (steps: List<Step>) {
   var rounds = Rounds.new([32, 32]), model = [[u32(0); lane_count]; 2]
   var readings = List.filled(rules.has_a_round(2), no_lanes)
   for step in steps.first_items(8) {
     (counter, amount) = (Int(step.counter), 1 + step.rounds % 8)
-    each_lane(step.chosen, lane => {
-      only = without(lanes_below(lane + 1), lanes_below(lane))
-      if model[counter][lane] == 0 and step.should_start {
-        rounds.add(:start(counter, step.rounds), only)
-        model[counter][lane] = step.rounds
-      } else if model[counter][lane] >= amount {
-        rounds.add(:spend(counter, amount), only)
-        model[counter][lane] -= amount
-      }
-    })
-
+    before = copy model[counter]
+    starting = both(step.chosen, lanes_at_most(lane => u64(before[lane]), 0))
+    spending = without(step.chosen, lanes_at_most(lane => u64(before[lane]), u64(amount - 1)))
+    rounds.add(:start(counter, step.rounds), starting)
+    rounds.add(:spend(counter, amount), spending)
+    each_lane(starting, lane => model[counter][lane] = step.rounds)
+    each_lane(spending, lane => model[counter][lane] -= amount)
     rounds.settle(edit readings)
     for lane in 0..lane_count {
       left = model[counter][lane]

@@ -1,0 +1,84 @@
+// Sets of a fleet's lanes. A mask is a plane for each squad, end to end.
+import ./planes { Plane, Slot, plane_of, plane_size, vector_of }
+
+// With more than one, the processor can work on a squad while it waits for another, and a rule's
+// jumps and lookups serve more worlds.
+pub const squad_count = 2
+pub const lane_count = squad_count * plane_size
+
+pub type SquadIndex = Int where 0 <= it < squad_count
+pub type Lane = Int where 0 <= it < lane_count
+
+const plane_words = plane_size / 64
+pub const word_count = lane_count / 64
+
+pub type Lanes = [u64; word_count]
+
+pub const no_lanes: Lanes = [0; word_count]
+pub const all_lanes: Lanes = [~u64(0); word_count]
+
+pub inline fn lane_at(squad: SquadIndex, slot: Slot) -> Lane { plane_size * squad + slot }
+
+// This is where `to_planes` puts a lane.
+inline fn lane_in(word: Size, bit: Size) -> Size {
+  plane_size * (word / plane_words) + plane_words * bit + word % plane_words
+}
+
+pub inline fn plane_in(lanes: Lanes, squad: SquadIndex) -> Plane {
+  plane_of(k => lanes[plane_words * squad + k])
+}
+
+pub inline fn put_plane(edit lanes: Lanes, squad: SquadIndex, plane: Plane) {
+  for k in 0..plane_words { lanes[plane_words * squad + k] = plane[k] }
+}
+
+pub inline fn lanes_of(plane: fn(SquadIndex) -> Plane) -> Lanes {
+  var lanes = no_lanes
+  for squad in 0..squad_count { put_plane(edit lanes, squad, plane(squad)) }
+  lanes
+}
+
+pub inline fn is_empty(lanes: Lanes) -> Bool {
+  var any = planes.zeros
+  for squad in 0..squad_count { any = planes.either(any, plane_in(lanes, squad)) }
+  planes.is_zero(any)
+}
+
+pub inline fn has_lane(lanes: Lanes, lane: Lane) -> Bool {
+  word = plane_words * (lane / plane_size) + lane % plane_words
+  (lanes[word] >> (lane % plane_size / plane_words)) & 1 == 1
+}
+
+pub inline fn count_lanes(lanes: Lanes) -> Size {
+  counts: Lanes = vector_of(k => u64(lanes[k].count_ones()))
+  var count: u64 = 0
+  for k in 0..word_count { count += counts[k] }
+  Int(count)
+}
+
+pub inline fn each_lane(lanes: Lanes, visit: fn(Lane)) {
+  for word in 0..word_count {
+    var rest = lanes[word]
+    while rest != 0 {
+      visit(lane_in(word, rest.trailing_zeros()))
+      rest &= rest - 1
+    }
+  }
+}
+
+pub inline fn lanes_at_most(number: fn(Lane) -> u64, limit: u64) -> Lanes {
+  lanes_of(squad => {
+    var plane = planes.zeros
+    for bit in 0..64 {
+      numbers = plane_of(k => number(lane_at(squad, plane_words * bit + k)))
+      plane = plane_of(k => plane[k] | (if numbers[k] <= limit { u64(1) << bit } else { 0 }))
+    }
+
+    plane
+  })
+}
+
+pub inline fn lanes_below(count: Size) -> Lanes {
+  if count >= lane_count { return all_lanes }
+  lanes_at_most(lane => u64(lane + 1), u64(count))
+}

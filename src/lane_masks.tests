@@ -1,0 +1,15 @@
+test "the first lanes can be listed and counted" {
+  count = each(0, 1, 7, 8, 9, 504, 505, plane_size, plane_size + 1, lane_count)
+  lanes = lanes_below(count)
+  var found = List<Int>()
+  each_lane(lanes, lane => found.push(lane))
+  expect found.sorted() == List.filled_by(count, lane => lane)
+  expect count_lanes(lanes) == count and is_empty(lanes) == (count == 0)
+  for lane in 0..lane_count { expect has_lane(lanes, lane) == (lane < count) }
+}
+
+test "a mask has its lanes where to_planes puts them" {
+  low_bits =
+    lanes_of(squad => planes.bytes_to_planes(slot => u64(lane_at(squad, slot) * 37 % 251))[0])
+  expect low_bits == lanes_at_most(lane => u64(1 - lane * 37 % 251 % 2), 0)
+}
