@@ -110,12 +110,12 @@ inline fn Control.follow_plans(
       continue
     }
 
-    if is_empty(undecided) { continue }
-
     plan = @plans[place_of(spot)]
     most_steps = max(most_steps, plan.most_steps)
     @places_in_reach = max(@places_in_reach, plan.place_count)
     for group in plan.groups {
+      if is_empty(undecided) { break }
+
       var lanes = no_lanes
       for k in 0..word_count { lanes[k] = undecided[k] }
       for branch in group.branches {
@@ -139,6 +139,7 @@ inline fn Control.follow_plans(
         moving[k] |= group.moves & lanes[k]
       }
 
+      if is_empty(lanes) { continue }
       match group.next {
         :move(place) => @waiting[1 - color].add(ready_at(place), lanes)
         :stay(place) => @waiting[1 - color].add(resting_at(place), lanes)
