@@ -1,59 +1,34 @@
-// Flood fills in 512 worlds at once, with a plane for each square.
+// Flood fills in many worlds at once.
+import hint
+import ./planes { Planes, differing, either, is_zero, plane_of, without, zeros }
+import ./world { Squares, edge, side }
+
+// Adds the squares that a robot can walk to from those that it has reached. There's a plane for
+// each square.
 //
 // A pass goes down or up the grid, and fills each row from the one that it has just done. So it
 // takes only a few passes, even in a winding world.
-import ./planes { Plane, Planes, both, differing, either, is_zero, zeros, opposite }
-import ./world { Square, edge, has, side }
-
-type Line = [Plane; side]
-type Column = Int where 0 <= it < side
-
-// Adds the squares that a robot can walk to from those that it has reached.
 pub simd fn spread_walks(edit reached: Planes, walls: Planes) {
-  flood(edit reached, square => opposite(walls[square]), (line, column) => line[column])
-}
-
-// Finds the walls that are joined to the edge, if only by their corners.
-pub simd fn join_to_edge(edit joined: Planes, walls: Planes) {
-  for square in 0..64 {
-    joined[square] = if has(edge, square) { walls[square] } else { zeros }
-  }
-
-  flood(
-    edit joined,
-    square => walls[square],
-    (line, column) => {
-      either(line[column], either(line[max(column - 1, 0)], line[min(column + 1, side - 1)]))
-    },
-  )
-}
-
-// `touches` says where a line's filled squares touch a column of the next line.
-inline fn flood(
-  edit filled: Planes,
-  can_fill: fn(Square) -> Plane,
-  touches: fn(Line, Column) -> Plane,
-) {
+  hint.no_inline()
   var passes = 0
   loop {
     var previous = [zeros; side], changed = zeros
     for i in 0..side {
-      row = if passes % 2 == 0 { i } else { side - 1 - i }
-      var line = [zeros; side], open = [zeros; side]
+      first = side * (if passes % 2 == 0 { i } else { side - 1 - i })
+      var line = [zeros; side]
       for column in 0..side {
-        before = filled[side * row + column]
-        open[column] = can_fill(side * row + column)
-        line[column] = either(before, both(touches(previous, column), open[column]))
+        before = reached[first + column]
+        line[column] = either(before, without(previous[column], walls[first + column]))
         changed = either(changed, differing(before, line[column]))
       }
 
-      for column in 1..side {
-        mirrored = side - 1 - column
-        line[column] = either(line[column], both(line[column - 1], open[column]))
-        line[mirrored] = either(line[mirrored], both(line[mirrored + 1], open[mirrored]))
+      for east in 1..side {
+        west = side - 1 - east
+        line[east] = either(line[east], without(line[east - 1], walls[first + east]))
+        line[west] = either(line[west], without(line[west + 1], walls[first + west]))
       }
 
-      for column in 0..side { filled[side * row + column] = line[column] }
+      for column in 0..side { reached[first + column] = line[column] }
       previous = line
     }
 
@@ -61,4 +36,43 @@ inline fn flood(
     passes += 1
     if passes > 1 and is_zero(changed) { return }
   }
+}
+
+// This many worlds' walls fit in the registers.
+pub const worlds_at_once = 64
+
+// Leaves only the walls that are joined to the edge, if only by their corners.
+pub simd fn remove_islands(edit walls: [Squares]) {
+  require walls.size == worlds_at_once
+
+  hint.no_inline()
+  var joined = [zeros; 8]
+  for i in 0..8 {
+    joined[i] = plane_of(k => grown(walls[8 * i + k] & edge, walls[8 * i + k]))
+  }
+
+  loop {
+    var changed = zeros
+    for i in 0..8 {
+      joined[i] = plane_of(k => grown(joined[i][k], walls[8 * i + k]))
+    }
+
+    for i in 0..8 {
+      further = plane_of(k => grown(joined[i][k], walls[8 * i + k]))
+      changed = either(changed, differing(further, joined[i]))
+      joined[i] = further
+    }
+
+    if is_zero(changed) { break }
+  }
+
+  for i in 0..8 {
+    for k in 0..8 { walls[8 * i + k] = joined[i][k] }
+  }
+}
+
+// What's shifted round to the next row lands on the edge, whose walls are all joined anyway.
+inline fn grown(joined: Squares, walls: Squares) -> Squares {
+  wide = joined | (joined <<% 1) | (joined >> 1)
+  walls & (wide | (wide <<% side) | (wide >> side))
 }

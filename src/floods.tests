@@ -27,7 +27,14 @@ test "it does in a maze that winds up and down, from either end" {
 test "walls are joined by their corners, and islands aren't" {
   joined = drawn("/..#.#/.#.#.#/.#...#/.#..#/.#/.#/.#").walls
   island = drawn("//////....##").walls
-  var found = [zeros; 64]
-  join_to_edge(edit found, in_last_slot(joined | island))
-  expect found == in_last_slot(joined)
+  var walls = [u64(0); worlds_at_once]
+  walls[worlds_at_once - 1] = joined | island
+  remove_islands(edit walls)
+  expect walls[worlds_at_once - 1] == joined
+}
+
+test "a wall at the end of a row isn't joined to the start of the next" {
+  var walls = [drawn("//.......#/.#/#.....#").walls; worlds_at_once]
+  remove_islands(edit walls)
+  expect walls[0] == drawn("//.......#/.#/#").walls
 }

@@ -8,7 +8,7 @@ import ./batch { Batch, group_size, packed_robot }
 import ./exercise { Exercise }
 import ./floods
 import ./lane_masks { lane_count }
-import ./planes { ones, from_planes, plane_size, zeros, to_planes }
+import ./planes { Planes, ones, from_planes, plane_size, zeros, to_planes }
 import ./rows { Row, row_of, row_size }
 import ./streams { Streams }
 import ./world { Direction, Squares, beside, east_column, edge, west_column }
@@ -26,6 +26,8 @@ pub type Generator {
   walls: Column = [0; plane_size],
   tokens: Column = [1; plane_size],  // A slot that has any is due to start on a new world.
   robots: Column = [0; plane_size],
+  wall_planes: Planes = [zeros; 64],  // These two are only for the floods to work in.
+  reached: Planes = [zeros; 64],
   first_unread: Size = plane_size,
   exercise: Exercise,
   seed: u64,
@@ -179,31 +181,30 @@ inline fn scattered(edit streams: Streams) -> Row {
 
 // Keeps the walls that are joined to the edge, and the tokens that are beside them or on it.
 simd fn Generator.finish_caves(edit self) {
-  var scattered_walls = [zeros; 64], walls = [zeros; 64], reached = [zeros; 64]
-  to_planes(slot => @walls[slot], edit scattered_walls)
-  floods.join_to_edge(edit walls, scattered_walls)
-  from_planes(walls, edit @walls)
-  reached[0] = ones
-  floods.spread_walks(edit reached, walls)
-  var squares = [u64(0); plane_size]
-  from_planes(reached, edit squares)
-  for at in 0..plane_size by row_size {
-    for k in 0..row_size {
-      @tokens[at + k] &= squares[at + k] & (edge | beside(@walls[at + k]))
-    }
+  for at in 0..plane_size by floods.worlds_at_once {
+    floods.remove_islands(edit @walls[at..at + floods.worlds_at_once])
   }
+
+  for square in 0..64 {
+    @reached[square] = if square == 0 { ones } else { zeros }
+  }
+
+  @keep_reachable_tokens(walls => edge | beside(walls))
 }
 
 simd fn Generator.finish_wild_worlds(edit self) {
-  var walls = [zeros; 64], reached = [zeros; 64]
-  to_planes(slot => @walls[slot], edit walls)
-  to_planes(slot => rotated(1, @robots[slot]), edit reached)
-  floods.spread_walks(edit reached, walls)
-  var squares = [u64(0); plane_size]
-  from_planes(reached, edit squares)
-  for at in 0..plane_size by row_size {
-    for k in 0..row_size { @tokens[at + k] &= squares[at + k] }
-  }
+  to_planes(slot => rotated(1, @robots[slot]), edit @reached)
+  @keep_reachable_tokens(_ => ~u64(0))
+}
+
+// Each robot's own square has to be in `reached`.
+inline fn Generator.keep_reachable_tokens(edit self, token_places: fn(Squares) -> Squares) {
+  to_planes(slot => @walls[slot], edit @wall_planes)
+  floods.spread_walks(edit @reached, @wall_planes)
+  from_planes(
+    edit @reached,
+    (slot, squares) => @tokens[slot] &= squares & token_places(@walls[slot]),
+  )
 }
 
 // Copies a group of slots to the end of the batch, and then fills the gaps from the last of them.

@@ -52,9 +52,20 @@ pub inline fn is_zero(plane: Plane) -> Bool {
   words == 0
 }
 
-// Turns a number for each slot into planes.
+// Turns a number for each slot into planes. Each word makes a 64-by-64 matrix of bits, which is
+// transposed by swapping its bytes, and then the bits in each.
 pub inline fn to_planes(number: fn(Slot) -> u64, edit planes: Planes) {
-  transpose(i => plane_of(k => number(word_count * i + k)), edit planes)
+  for first in 0..8 {
+    var block = [zeros; 8]
+    for i in 0..8 {
+      block[i] = plane_of(k => number(word_count * (first + 8 * i) + k))
+    }
+
+    transpose_block(edit block, 8, low_bytes)
+    for i in 0..8 { planes[first + 8 * i] = block[i] }
+  }
+
+  transpose_bits(edit planes)
 }
 
 // The same, for numbers below 256.
@@ -68,35 +79,29 @@ pub inline fn bytes_to_planes(byte: fn(Slot) -> u64) -> [Plane; 8] {
   block
 }
 
-// Turns planes back into a number for each slot.
-pub inline fn from_planes(planes: Planes, edit numbers: [u64; plane_size]) {
-  var rows = [zeros; 64]
-  transpose(i => planes[i], edit rows)
-  for i in 0..64 {
-    for k in 0..word_count { numbers[word_count * i + k] = rows[i][k] }
+// Turns planes back into a number for each slot. It uses them up.
+pub inline fn from_planes(edit planes: Planes, visit: fn(Slot, u64)) {
+  transpose_bits(edit planes)
+  for first in 0..8 {
+    var block = [zeros; 8]
+    for i in 0..8 { block[i] = planes[first + 8 * i] }
+    transpose_block(edit block, 8, low_bytes)
+    for i in 0..8 {
+      for k in 0..word_count { visit(word_count * (first + 8 * i) + k, block[i][k]) }
+    }
   }
 }
-
-type Bit = Int where 0 <= it < 64
 
 // The lower half of each run of two, four and eight bits or bytes.
 const low_bits: [u64; 3] = [0x5555_5555_5555_5555, 0x3333_3333_3333_3333, 0x0f0f_0f0f_0f0f_0f0f]
 const low_bytes: [u64; 3] = [0x00ff_00ff_00ff_00ff, 0x0000_ffff_0000_ffff, 0x0000_0000_ffff_ffff]
 
-// Each word holds a 64-by-64 matrix of bits. This swaps its bytes, and then the bits in each.
-inline fn transpose(row: fn(Bit) -> Plane, edit result: Planes) {
-  for first in 0..8 {
-    var block = [zeros; 8]
-    for i in 0..8 { block[i] = row(first + 8 * i) }
-    transpose_block(edit block, 8, low_bytes)
-    for i in 0..8 { result[first + 8 * i] = block[i] }
-  }
-
+inline fn transpose_bits(edit planes: Planes) {
   for first in 0..64 by 8 {
     var block = [zeros; 8]
-    for i in 0..8 { block[i] = result[first + i] }
+    for i in 0..8 { block[i] = planes[first + i] }
     transpose_block(edit block, 1, low_bits)
-    for i in 0..8 { result[first + i] = block[i] }
+    for i in 0..8 { planes[first + i] = block[i] }
   }
 }
 

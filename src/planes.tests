@@ -11,7 +11,7 @@ test "each bit of each slot's number goes to its plane, and comes back" {
     }
   }
 
-  from_planes(planes, edit back)
+  from_planes(edit planes, (slot, number) => back[slot] = number)
   expect back == numbers
 }
 
