@@ -4,30 +4,33 @@
 // token carries on with its stream, and the others are given the next worlds to make. So worlds
 // come out a little out of order, each with its number.
 import masks { bitmask_x16 }
-import ./batch { Batch, group_size, packed_robot }
+import ./batch { Batch, group_size }
+import ./drafts { Drafts, rotated }
 import ./exercise { Exercise }
 import ./floods
 import ./lane_masks { lane_count }
-import ./planes { Planes, ones, from_planes, plane_size, zeros, to_planes }
-import ./rows { Row, row_of, row_size }
+import ./planes { Planes, from_planes, ones, plane_size, to_planes, zeros }
+import ./rows { row_of, row_size }
 import ./streams { Streams }
-import ./world { Direction, Squares, beside, east_column, edge, west_column }
+import ./world { Squares, beside, edge }
 
 type Column = [u64; plane_size]
 
-const north_row: Squares = 0xff
-const south_row: Squares = 0xff << 56
-
 const row_count = plane_size / row_size
+
+// Corridors' streams are started this many at a time.
+const spare_count = 2 * group_size
 
 pub type Generator {
   streams: [Streams; row_count] = [Streams.new(); row_count],
   numbers: Column = [0; plane_size],
   walls: Column = [0; plane_size],
-  tokens: Column = [1; plane_size],  // A slot that has any is due to start on a new world.
+  tokens: Column = [0; plane_size],  // A slot that has any has finished its world.
   robots: Column = [0; plane_size],
   wall_planes: Planes = [zeros; 64],  // These two are only for the floods to work in.
   reached: Planes = [zeros; 64],
+  spares: [Streams; spare_count / row_size] = [Streams.new(); spare_count / row_size],
+  first_spare: Size = spare_count,  // It's the stream for `next_number`.
   first_unread: Size = plane_size,
   exercise: Exercise,
   seed: u64,
@@ -49,6 +52,7 @@ pub fn Generator.new(exercise: Exercise, seed: u64, first: Int, end: Int) -> Gen
   }
 
   for slot in 0..plane_size { generator.numbers[slot] = u64(first) + u64(slot) }
+  streams.start_in_order(edit generator.streams, seed, u64(first))
   generator
 }
 
@@ -60,123 +64,44 @@ pub simd fn Generator.fill(edit self, edit batch: Batch) {
       @first_unread = 0
     }
 
-    @add_finished(edit batch)
+    before = batch.size
+    if @exercise == :corridor { @add_one_by_one(edit batch) } else { @add_together(edit batch) }
+    @worlds_left -= batch.size - before
+    @first_unread += group_size
   }
 }
 
 simd fn Generator.try_for_worlds(edit self) {
   match @exercise {
-    :corridor => @draw(corridors)
-    :room => @draw(rooms)
+    :corridor => @draw(false, drafts.corridors)
+    :room => @draw(true, drafts.rooms)
     :cave => {
-      @draw(caves)
+      @draw(true, drafts.caves)
       @finish_caves()
     }
     :wild => {
-      @draw(wild_worlds)
+      @draw(true, drafts.wild_worlds)
       @finish_wild_worlds()
     }
   }
 }
 
-data Drafts { walls: Row, tokens: Row, robots: Row }
-
-// `drafts_from` has to draw the same numbers as Exercise.generate, in the same order.
-inline fn Generator.draw(edit self, drafts_from: fn(edit Streams) -> Drafts) {
+// With `restarts`, the slots that have finished a world first start the streams for their next.
+inline fn Generator.draw(edit self, restarts: Bool, drafts_from: fn(edit Streams) -> Drafts) {
   for row in 0..row_count {
     at = row * row_size
-    var streams = copy @streams[row]
+    var current = copy @streams[row]
     tokens = row_of(k => @tokens[at + k])
-    streams.restart(@seed, row_of(k => @numbers[at + k]), k => tokens[k] != 0)
-    drafts = drafts_from(edit streams)
-    @streams[row] = streams
-    for k in 0..row_size { @walls[at + k] = drafts.walls[k] }
-    for k in 0..row_size { @tokens[at + k] = drafts.tokens[k] }
-    for k in 0..row_size { @robots[at + k] = drafts.robots[k] }
+    if restarts {
+      current.restart(@seed, row_of(k => @numbers[at + k]), k => tokens[k] != 0)
+    }
+
+    tried = drafts_from(edit current)
+    @streams[row] = current
+    for k in 0..row_size { @walls[at + k] = tried.walls[k] }
+    for k in 0..row_size { @tokens[at + k] = tried.tokens[k] }
+    for k in 0..row_size { @robots[at + k] = tried.robots[k] }
   }
-}
-
-inline fn rooms(edit streams: Streams) -> Drafts {
-  starts = streams.bits(6)
-  robots = packed_robots(starts, streams.bits(2))
-  Drafts { walls: [0; row_size], tokens: scattered(edit streams), robots }
-}
-
-inline fn caves(edit streams: Streams) -> Drafts {
-  starts = [u64(0); row_size]
-  walls = walls_around(starts, edit streams)
-  robots = packed_robots(starts, [u64(Int(Direction.east)); row_size])
-  Drafts { walls, tokens: scattered(edit streams), robots }
-}
-
-inline fn wild_worlds(edit streams: Streams) -> Drafts {
-  starts = streams.bits(6)
-  walls = walls_around(starts, edit streams)
-  robots = packed_robots(starts, streams.bits(2))
-  Drafts { walls, tokens: scattered(edit streams), robots }
-}
-
-inline fn corridors(edit streams: Streams) -> Drafts {
-  starts = streams.bits(6)
-  walls = walls_around(starts, edit streams)
-  facing = streams.bits(2)
-  lengths = streams.bits(3)
-
-  // A move rotates a mask by `stride`, and mustn't come back in on the far side. The line of sight
-  // grows by one square, then two and then four.
-  here = row_of(k => rotated(1, starts[k]))
-  stride = row_of(k => by_direction(facing[k], 56, 1, 8, 63))
-  far_side = row_of(k => by_direction(facing[k], south_row, west_column, north_row, east_column))
-  open = row_of(k => ~walls[k] & ~far_side[k])
-  two_open = row_of(k => open[k] & rotated(open[k], stride[k]))
-  four_open = row_of(k => two_open[k] & rotated(two_open[k], stride[k] *% 2))
-  var seen = row_of(k => here[k] | (open[k] & rotated(here[k], stride[k])))
-  seen = row_of(k => seen[k] | (two_open[k] & rotated(seen[k], stride[k] *% 2)))
-  seen = row_of(k => seen[k] | (four_open[k] & rotated(seen[k], stride[k] *% 4)))
-  far_end = row_of(k => seen[k] & rotated(here[k], stride[k] *% lengths[k]))
-
-  // A corridor that's too short is dropped before any tokens are drawn.
-  before = streams
-  tokens = scattered(edit streams)
-  streams.replace_where(k => far_end[k] == 0, before)
-  Drafts {
-    walls,
-    tokens: row_of(k => if far_end[k] == 0 { 0 } else { tokens[k] & seen[k] }),
-    robots: packed_robots(starts, facing),
-  }
-}
-
-inline fn packed_robots(starts: Row, facing: Row) -> Row {
-  row_of(k => packed_robot(starts[k], facing[k]))
-}
-
-inline fn walls_around(starts: Row, edit streams: Streams) -> Row {
-  walls = scattered(edit streams)
-  row_of(k => walls[k] & ~rotated(1, starts[k]))
-}
-
-inline fn by_direction(facing: u64, north: u64, east: u64, south: u64, west: u64) -> u64 {
-  vertical = if facing > 1 { south } else { north }
-  horizontal = if facing > 1 { west } else { east }
-  if facing & 1 == 0 { vertical } else { horizontal }
-}
-
-inline fn rotated(squares: Squares, places: u64) -> Squares {
-  squares.rotate_left(Int(places % 64))
-}
-
-// Like the plain `scattered`, but it draws for the most halvings, and then drops the spare draws.
-inline fn scattered(edit streams: Streams) -> Row {
-  var squares = streams.next()
-  halvings = streams.bits(2)
-  var ahead = copy streams
-  for count in u64(0)..3 {
-    half = ahead.next()
-    squares = row_of(k => if halvings[k] > count { squares[k] & half[k] } else { squares[k] })
-    streams.replace_where(k => halvings[k] > count, ahead)
-  }
-
-  squares
 }
 
 // Keeps the walls that are joined to the edge, and the tokens that are beside them or on it.
@@ -209,7 +134,7 @@ inline fn Generator.keep_reachable_tokens(edit self, token_places: fn(Squares) -
 
 // Copies a group of slots to the end of the batch, and then fills the gaps from the last of them.
 // The slots that had a world are given the next numbers.
-inline fn Generator.add_finished(edit self, edit batch: Batch) {
+inline fn Generator.add_together(edit self, edit batch: Batch) {
   require batch.size < lane_count, @first_unread + group_size <= plane_size
 
   (from, to) = (@first_unread, batch.size)
@@ -238,6 +163,39 @@ inline fn Generator.add_finished(edit self, edit batch: Batch) {
   }
 
   batch.size += count
-  @worlds_left -= count
-  @first_unread += group_size
+}
+
+// Only about one try in five makes a corridor. So it's quicker to copy just the slots that did, and
+// hand each of them its next stream.
+inline fn Generator.add_one_by_one(edit self, edit batch: Batch) {
+  require batch.size < lane_count, @first_unread + group_size <= plane_size
+
+  from = @first_unread
+  var free: u64 = 0
+  for at in 0..group_size by row_size {
+    tokens = row_of(k => @tokens[from + at + k])
+    free |= u64(bitmask_x16(k => tokens[k] != 0)) << at
+  }
+
+  if @first_spare + free.count_ones() > spare_count {
+    streams.start_in_order(edit @spares, @seed, @next_number)
+    @first_spare = 0
+  }
+
+  var size = batch.size, spare = @first_spare, number = @next_number
+  while free != 0 {
+    slot = from + free.trailing_zeros()
+    batch.walls[size] = @walls[slot]
+    batch.tokens[size] = @tokens[slot]
+    batch.robots[size] = @robots[slot]
+    batch.numbers[size] = @numbers[slot]
+    size += Int(@numbers[slot] < @end)
+    @numbers[slot] = number
+    @streams[slot / row_size].copy_one(slot % row_size, @spares[spare / row_size], spare % row_size)
+    spare += 1
+    number += 1
+    free &= free - 1
+  }
+
+  (batch.size, @first_spare, @next_number) = (size, spare, number)
 }

@@ -25,6 +25,13 @@ pub inline fn Streams.restart(edit self, seed: u64, numbers: Row, is_chosen: fn(
   })
 }
 
+// Starts the streams that have these numbers, from `first` up.
+pub simd fn start_in_order(edit rows: [Streams], seed: u64, first: u64) {
+  for i, edit row in rows {
+    row.restart(seed, row_of(k => first +% u64(i * row_size) +% u64(k)), _ => true)
+  }
+}
+
 inline fn mixed(base: Row, count: u64) -> Row {
   counter = row_of(k => base[k] +% count *% golden_gamma)
   once = row_of(k => (counter[k] ^ (counter[k] >> 30)) *% 0xbf58_476d_1ce4_e5b9)
@@ -59,4 +66,11 @@ pub inline fn Streams.bits(edit self, count: Size) -> Row {
 
   numbers = @next()
   row_of(k => numbers[k] >> (64 - count))
+}
+
+pub inline fn Streams.copy_one(edit self, to: RowIndex, other: Streams, from: RowIndex) {
+  @a[to] = other.a[from]
+  @b[to] = other.b[from]
+  @c[to] = other.c[from]
+  @d[to] = other.d[from]
 }
