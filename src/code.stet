@@ -1,5 +1,5 @@
 // Flattens a program into instructions, so that a robot's place in it is just a number.
-import ./program { Action, Question, Sensor, Statement }
+import ./program { Action, Question, Statement }
 
 // An instruction goes on to the next one, unless it jumps. Each `exit` is further on in the code.
 pub type Instruction =
@@ -14,7 +14,7 @@ pub type Instruction =
 pub type Code {
   pub readonly instructions: List<Instruction>,
   pub readonly counter_widths: List<Size>,
-  pub readonly asks_token_here: Bool = false,
+  pub readonly steers_by_token_here: Bool = false,
   pub readonly asks_about_tokens: Bool = false,
 }
 
@@ -22,13 +22,17 @@ pub fn compile(statements: [Statement]) -> Code {
   var code = Code { instructions: [], counter_widths: [] }
   code.add_block(statements, 0)
   code.instructions.push(:halt)
-  code.asks_token_here = code.asks(:token_here)
-  code.asks_about_tokens = code.asks_token_here or code.asks(:tokens_remain)
-  code
-}
+  for at in 0..code.instructions.size {
+    :ask(question, exit) = code.instructions[at] else continue
+    if question.sensor is :token_here | :tokens_remain { code.asks_about_tokens = true }
 
-fn Code.asks(self, sensor: Sensor) -> Bool {
-  @instructions.any(instruction => instruction is :ask(question, _) and question.sensor == sensor)
+    // Many learners look before they take, which only makes a difference to the steps.
+    only_takes =
+      not question.is_negated and exit == at + 2 and code.instructions[at + 1] == :act(:take_token)
+    if question.sensor == :token_here and not only_takes { code.steers_by_token_here = true }
+  }
+
+  code
 }
 
 fn Code.add_block(edit self, statements: [Statement], free_counter: Size) {

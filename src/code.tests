@@ -19,3 +19,10 @@ test "repeats share a counter unless they're nested" {
   expect compiled("repeat 8; end; repeat 2; end").counter_widths == [4]
   expect compiled("repeat 2; if wall left; repeat 7; end; end; end").counter_widths == [2, 3]
 }
+
+test "a program only steers by a token if it does more than take it" {
+  expect not compiled("while tokens remain; if token here; take; end; end").steers_by_token_here
+  source =
+    each("if token here; take; move", "if token here; take; else; move", "if token here; move")
+  expect compiled("{source}; end").steers_by_token_here
+}

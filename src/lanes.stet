@@ -98,7 +98,7 @@ pub simd fn Machine.screen(edit self, code: Code, batch: Batch) -> Outcomes {
 }
 
 // It's quicker to run this many stragglers again, with those from other batches, than to wait.
-const max_stragglers = lane_count / 32
+const max_stragglers = lane_count / 16
 
 inline fn Machine.take_turns(edit self, code: Code, batch: Batch, is_exact: Bool) -> Outcomes {
   loaded = lanes_below(batch.size)
@@ -159,8 +159,6 @@ inline fn Machine.start(edit self, batch: Batch, loaded: Lanes) {
   for edit lookout in @lookouts { lookout.clear() }
 }
 
-// A lookout only spots a loop that the robot was already in when it last remembered, and that
-// fits before it next does. So one remembers often, and the other leaves long gaps.
 inline fn Machine.in_endless_loops(edit self, turn: Size, running: Lanes) -> Lanes {
   color = turn & 1
   edit lookout = @lookouts[color]
@@ -171,15 +169,19 @@ inline fn Machine.in_endless_loops(edit self, turn: Size, running: Lanes) -> Lan
   lanes
 }
 
+// A lookout only spots a loop that the robot was already in when it last remembered, and that fits
+// before it next does. The first doubles its gaps, so it spots any loop in the end. The second
+// begins with a gap that fits a lap of most caves, and then goes halfway between the first's.
 inline fn is_due(turn: Size) -> Bool {
-  if turn & 1 == 0 { turn >= 4 and u64(turn).is_power_of_two() } else { turn == 9 or turn == 97 }
+  if turn & 1 == 0 { return turn >= 4 and u64(turn).is_power_of_two() }
+  turn == 9 or (turn > 96 and turn % 3 == 1 and u64(turn / 3).is_power_of_two())
 }
 
-// Going over the same squares again takes no more tokens. So a program that never asks whether
-// there's one here can only be changed by the robot taking its last.
+// Going over the same squares again takes no more tokens. So unless the program steers by whether
+// there's one here, only the robot taking its last can change where it goes.
 inline fn Machine.note_tokens_taken(edit self, code: Code, taking: Lanes) {
   took = both(taking, @control.readings[rules.token_here])
-  changed = if code.asks_token_here {
+  changed = if code.steers_by_token_here {
     took
   } else {
     without(took, @control.readings[rules.token_elsewhere])

@@ -110,6 +110,7 @@ test "a robot that goes round again isn't endless if its tokens or its rounds ha
     "while tokens remain;while not token here;if wall ahead;turn left;else;move;end;end;take;{lap};end",
     "while tokens remain;{lap};take;if wall ahead;turn left;turn left;else;move;end;end",
     "while tokens remain;if wall ahead;turn left;turn left;else;move;end;take;end;{lap};{lap}",
+    "while tokens remain;turn left;while wall ahead;turn right;end;move;if token here;take;end;end",
     "repeat 20;if not wall ahead;move;end;turn left;end",
   )
   expect_same(program.parse(source.replace(";", "\n")), mixed_worlds(6, 200), 2000)
