@@ -5,7 +5,7 @@
 import hint
 import ./code { Code }
 import ./lane_masks { Lanes, is_empty, no_lanes, word_count }
-import ./planes { both, without }
+import ./planes { both, either, without }
 import ./plans { Deeds, Plan, Steps }
 import ./rounds { Rounds }
 import ./rules { Rulebook, steps_width }
@@ -38,6 +38,36 @@ pub inline fn Control.start(edit self, lanes: Lanes, on_second_color: Lanes) {
   for edit spots in @waiting { spots.clear() }
   @waiting[0].add(ready_at(rules.start), without(lanes, on_second_color))
   @waiting[0].add(resting_at(rules.start), both(lanes, on_second_color))
+}
+
+// In a long program, the robots can spread over so many places that each has a mask to itself.
+pub inline fn Control.is_spread_out(self, color: Color) -> Bool {
+  @places_in_reach > rules.homework_places and @waiting[color].spots.size > 8
+}
+
+// In instructions. That's more than homework has.
+const max_lead = 64
+
+// Has the robots that are far down the code rest, so that the others catch up. Returns their lanes.
+pub simd fn Control.hold_back_leaders(edit self, color: Color, running: Lanes) -> Lanes {
+  hint.no_inline()
+  var rear = Int.max_value(), held = no_lanes
+  for spot in @waiting[color].spots {
+    if is_empty(both(@waiting[color].at(spot), running)) { continue }
+    rear = min(rear, @rulebook.position(place_of(spot)))
+  }
+
+  for i in 0..@waiting[color].spots.size {
+    spot = @waiting[color].spots[i]
+    place = place_of(spot)
+    if spot == resting_at(place) or @rulebook.position(place) - max_lead <= rear { continue }
+
+    lanes = both(@waiting[color].remove(spot), running)
+    if not is_empty(lanes) { @waiting[1 - color].add(resting_at(place), lanes) }
+    held = either(held, lanes)
+  }
+
+  held
 }
 
 // Sets what the running robots on this color do in their turn, and returns the most steps that any

@@ -111,6 +111,9 @@ inline fn Machine.take_turns(edit self, code: Code, batch: Batch, is_exact: Bool
     color = turn & 1
     if is_watching { running = without(running, @in_endless_loops(turn, running)) }
 
+    // A robot that's held back looks just like one in an endless loop.
+    if @control.is_spread_out(color) { @stop_watching(@control.hold_back_leaders(color, running)) }
+
     @fleet.look(color, code.asks_about_tokens, edit @control.readings)
     most_steps += @control.decide(code, color, running, is_exact, edit deeds)
     if not is_exact and most_steps > @max_steps { break }
@@ -187,5 +190,9 @@ inline fn Machine.note_tokens_taken(edit self, code: Code, taking: Lanes) {
     without(took, @control.readings[rules.token_elsewhere])
   }
 
-  for color in 0..2 { @lookouts[color].forget(changed) }
+  @stop_watching(changed)
+}
+
+inline fn Machine.stop_watching(edit self, lanes: Lanes) {
+  for color in 0..2 { @lookouts[color].forget(lanes) }
 }

@@ -1,3 +1,4 @@
+import random
 import ./exercise { Exercise }
 import ./program { Statement }
 import ./random_programs { any_program }
@@ -114,4 +115,18 @@ test "a robot that goes round again isn't endless if its tokens or its rounds ha
     "repeat 20;if not wall ahead;move;end;turn left;end",
   )
   expect_same(program.parse(source.replace(";", "\n")), mixed_worlds(6, 200), 2000)
+}
+
+test "they agree in a program that's long enough for the robots to spread out" {
+  set_time_limit(120s)
+  var rng = random.new(each(1, 2)), body = ""
+  for _ in 0..80 {
+    sensor = program.Sensor.all[rng.below(5)]
+    action = program.Action.all[1 + rng.below(3)]
+    body.add("if {sensor.words}\n{action.words}\nend\n")
+    if rng.chance(0.4) { body.add("if not wall ahead\nmove\nend\n") }
+  }
+
+  source = each("{body}move", "while tokens remain\n{body}end", "repeat 2\n{body}end")
+  expect_same(program.parse(source), mixed_worlds(7, 150), 700)
 }

@@ -59,15 +59,24 @@ pub type Rulebook { places: List<Place> = [], place_numbers: Map<Place, Size> = 
 
 pub const start = 0
 
+// Each reading that a path needs can double the rules. So past the places that homework has, a
+// robot stays where it is after a few, and carries on at its next turn.
+pub const homework_places = 32
+const few_readings = 2
+
 pub fn Rulebook.new(code: Code) -> Rulebook {
   var book = Rulebook {}
   _ = book.number_of(place_from(code, 0))
   book
 }
 
+// Returns how far down the code a place is.
+pub fn Rulebook.position(self, number: Size) -> Size { @places[number].at }
+
 // A robot follows the first of these whose conditions it meets, and the last has no conditions.
 pub fn Rulebook.rules_at(edit self, code: Code, number: Size) -> List<Rule> {
-  @rules_along(code, Path { place: @places[number] })
+  max_known = if number < homework_places { Int.max_value() } else { few_readings }
+  @rules_along(code, Path { place: @places[number], max_known })
 }
 
 fn Rulebook.number_of(edit self, place: Place) -> Size {
@@ -109,6 +118,7 @@ fn Place.step_to(edit self, at: Size) {
 // A way through the code from a place, as far as it has been followed.
 type Path {
   place: Place,
+  max_known: Int,
   known: List<Condition> = [],
   changes: List<Change> = [],                  // at most one for each counter
   asked_at: List<(Place, List<Change>)> = [],  // with no steps in the places
@@ -198,8 +208,11 @@ fn Path.reading_for(self, question: Question) -> Size? {
 
 fn Path.answer(self, wanted: Size?) -> Bool {
   reading = wanted else return false
-  condition = @known.first_where(known => known.reading == reading) else fail Stop.needs(reading)
-  condition.answer
+  if @known.first_where(known => known.reading == reading) is some(condition) {
+    return condition.answer
+  }
+
+  fail if @known.size < @max_known { Stop.needs(reading) } else { Stop.pauses }
 }
 
 // Returns false if the repeat has no rounds left.

@@ -42,3 +42,8 @@ pub inline fn Waiting.clear(edit self) {
   for spot in @spots { @is_listed[spot] = false }
   @spots.clear()
 }
+
+// Returns a listed spot's lanes, and leaves it with none.
+pub inline fn Waiting.remove(edit self, spot: Size) -> Lanes {
+  replace(edit @lanes[spot], no_lanes)
+}
