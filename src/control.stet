@@ -2,7 +2,6 @@
 //
 // Each place has a mask of the lanes that are waiting there, and its rules split that mask by what
 // the robots can see. A finished robot is in no mask.
-import hint
 import ./code { Code }
 import ./lane_masks { Lanes, is_empty, no_lanes, word_count }
 import ./planes { both, either, without }
@@ -50,7 +49,6 @@ const max_lead = 64
 
 // Has the robots that are far down the code rest, so that the others catch up. Returns their lanes.
 pub simd fn Control.hold_back_leaders(edit self, color: Color, running: Lanes) -> Lanes {
-  hint.no_inline()
   var rear = Int.max_value(), held = no_lanes
   for spot in @waiting[color].spots {
     if is_empty(both(@waiting[color].at(spot), running)) { continue }
@@ -90,7 +88,6 @@ pub inline fn Control.decide(
 
 // Plans are only worked out as robots come near them, since a program may be very long.
 fn Control.add_plans(edit self, code: Code) {
-  hint.no_inline()
   while @plans.size < @places_in_reach {
     plan = Plan.of(@rulebook.rules_at(code, @plans.size))
     for edit spots in @waiting { spots.grow_to(plan.place_count) }
@@ -105,7 +102,6 @@ simd fn Control.follow_with_steps(
   running: Lanes,
   edit deeds: Deeds,
 ) -> Size {
-  hint.no_inline()
   @follow_plans(color, running, true, edit deeds)
 }
 
@@ -115,7 +111,6 @@ simd fn Control.follow_without_steps(
   running: Lanes,
   edit deeds: Deeds,
 ) -> Size {
-  hint.no_inline()
   @follow_plans(color, running, false, edit deeds)
 }
 

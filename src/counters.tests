@@ -5,7 +5,7 @@ test "a counter agrees with plain numbers" (factors: List<u8>, limit: u16) {
   for factor in factors.first_items(16) {
     var amounts = [no_lanes; 8]
     for bit in 0..8 {
-      amounts[bit] = lanes_at_most(lane => u64(1 - (((lane * factor) >> bit) & 1)), 0)
+      amounts[bit] = lanes_at_most(lane_count, lane => u64(1 - (((lane * factor) >> bit) & 1)), 0)
     }
 
     counter.add(amounts, 12)

@@ -1,5 +1,4 @@
 // All the robots that run together, as squads that share each mask.
-import hint
 import ./batch { Batch }
 import ./lane_masks { Lanes, lanes_of, plane_in, put_plane, squad_count }
 import ./planes { either }
@@ -42,7 +41,6 @@ pub inline fn Fleet.moved_from(self, positions: Positions) -> Lanes {
 pub simd fn Fleet.look(self, color: Color, wants_tokens: Bool, edit readings: [Lanes]) {
   require readings.size > rules.token_elsewhere
 
-  hint.no_inline()
   for index in 0..@squads_in_use {
     squad = @squads[index]
     walls = squad.find_walls(color, @has_walls)
@@ -58,7 +56,6 @@ pub simd fn Fleet.look(self, color: Color, wants_tokens: Bool, edit readings: [L
 
 // Has the robots on this color take, turn and move.
 pub simd fn Fleet.act(edit self, color: Color, taking: Lanes, turns: [Lanes; 2], moving: Lanes) {
-  hint.no_inline()
   for index in 0..@squads_in_use {
     edit squad = @squads[index]
     if not planes.is_zero(plane_in(taking, index)) {

@@ -1,5 +1,4 @@
 // Flood fills in many worlds at once.
-import hint
 import ./planes { Planes, differing, either, is_zero, plane_of, without, zeros }
 import ./world { Squares, edge, side }
 
@@ -9,7 +8,6 @@ import ./world { Squares, edge, side }
 // A pass goes down or up the grid, and fills each row from the one that it has just done. So it
 // takes only a few passes, even in a winding world.
 pub simd fn spread_walks(edit reached: Planes, walls: Planes) {
-  hint.no_inline()
   var passes = 0
   loop {
     var previous = [zeros; side], changed = zeros
@@ -39,13 +37,20 @@ pub simd fn spread_walks(edit reached: Planes, walls: Planes) {
 }
 
 // This many worlds' walls fit in the registers.
-pub const worlds_at_once = 64
+const worlds_at_once = 64
 
 // Leaves only the walls that are joined to the edge, if only by their corners.
 pub simd fn remove_islands(edit walls: [Squares]) {
+  require walls.size % worlds_at_once == 0
+
+  for at in 0..walls.size by worlds_at_once {
+    remove_some_islands(edit walls[at..at + worlds_at_once])
+  }
+}
+
+inline fn remove_some_islands(edit walls: [Squares]) {
   require walls.size == worlds_at_once
 
-  hint.no_inline()
   var joined = [zeros; 8]
   for i in 0..8 {
     joined[i] = plane_of(k => grown(walls[8 * i + k] & edge, walls[8 * i + k]))

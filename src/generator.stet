@@ -9,7 +9,7 @@ import ./drafts { Drafts, rotated }
 import ./exercise { Exercise }
 import ./floods
 import ./lane_masks { lane_count }
-import ./planes { Planes, from_planes, ones, plane_size, to_planes, zeros }
+import ./planes { Planes, column_to_planes, from_planes, ones, plane_size, to_planes, zeros }
 import ./rows { row_of, row_size }
 import ./streams { Streams }
 import ./world { Squares, beside, edge }
@@ -106,10 +106,7 @@ inline fn Generator.draw(edit self, restarts: Bool, drafts_from: fn(edit Streams
 
 // Keeps the walls that are joined to the edge, and the tokens that are beside them or on it.
 simd fn Generator.finish_caves(edit self) {
-  for at in 0..plane_size by floods.worlds_at_once {
-    floods.remove_islands(edit @walls[at..at + floods.worlds_at_once])
-  }
-
+  floods.remove_islands(edit @walls)
   for square in 0..64 {
     @reached[square] = if square == 0 { ones } else { zeros }
   }
@@ -124,7 +121,7 @@ simd fn Generator.finish_wild_worlds(edit self) {
 
 // Each robot's own square has to be in `reached`.
 inline fn Generator.keep_reachable_tokens(edit self, token_places: fn(Squares) -> Squares) {
-  to_planes(slot => @walls[slot], edit @wall_planes)
+  column_to_planes(@walls, edit @wall_planes)
   floods.spread_walks(edit @reached, @wall_planes)
   from_planes(
     edit @reached,

@@ -1,5 +1,5 @@
 // Sets of a fleet's lanes. A mask is a plane for each squad, end to end.
-import ./planes { Plane, Slot, plane_of, plane_size, vector_of }
+import ./planes { Plane, Slot, both, plane_of, plane_size, vector_of }
 
 // With more than one, the processor can work on a squad while it waits for another, and a rule's
 // jumps and lookups serve more worlds.
@@ -66,19 +66,30 @@ pub inline fn each_lane(lanes: Lanes, visit: fn(Lane)) {
   }
 }
 
-pub inline fn lanes_at_most(number: fn(Lane) -> u64, limit: u64) -> Lanes {
-  lanes_of(squad => {
-    var plane = planes.zeros
-    for bit in 0..64 {
-      numbers = plane_of(k => number(lane_at(squad, plane_words * bit + k)))
-      plane = plane_of(k => plane[k] | (if numbers[k] <= limit { u64(1) << bit } else { 0 }))
-    }
+// Returns the lanes below `count` whose numbers are at most the limit.
+pub inline fn lanes_at_most(count: Size, number: fn(Lane) -> u64, limit: u64) -> Lanes {
+  both(
+    lanes_below(count),
+    lanes_of(squad => {
+      var plane = planes.zeros
+      for bit in 0..min(count.ceil_div(plane_words), 64) {
+        numbers = plane_of(k => number(lane_at(squad, plane_words * bit + k)))
+        plane = plane_of(k => plane[k] | (if numbers[k] <= limit { u64(1) << bit } else { 0 }))
+      }
 
-    plane
-  })
+      plane
+    }),
+  )
 }
 
-pub inline fn lanes_below(count: Size) -> Lanes {
-  if count >= lane_count { return all_lanes }
-  lanes_at_most(lane => u64(lane + 1), u64(count))
+pub fn lanes_below(count: Size) -> Lanes {
+  var lanes = all_lanes
+  if count >= lane_count { return lanes }
+
+  for word in 0..word_count {
+    bits = max(count - lane_in(word, 0), 0).ceil_div(plane_words)
+    if bits < 64 { lanes[word] = (u64(1) << bits) - 1 }
+  }
+
+  lanes
 }

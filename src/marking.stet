@@ -122,7 +122,11 @@ simd fn Marks.could_keep(self, batch: Batch, outcomes: Outcomes) -> Lanes {
   if is_empty(outcomes.failed()) { return no_lanes }
 
   most = u64(@simplest.get(failures_kept - 1)?.clutter else 64)
-  bare = lanes_at_most(lane => u64((batch.walls[lane] | batch.tokens[lane]).count_ones()), most)
+  bare = lanes_at_most(
+    batch.size,
+    lane => u64((batch.walls[lane] | batch.tokens[lane]).count_ones()),
+    most,
+  )
   both(outcomes.failed(), bare)
 }
 

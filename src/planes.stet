@@ -68,6 +68,13 @@ pub inline fn to_planes(number: fn(Slot) -> u64, edit planes: Planes) {
   transpose_bits(edit planes)
 }
 
+// The same, with one copy of the code for all its callers.
+pub simd fn column_to_planes(numbers: [u64], edit planes: Planes) {
+  require numbers.size >= plane_size
+
+  to_planes(slot => numbers[slot], edit planes)
+}
+
 // The same, for numbers below 256.
 pub inline fn bytes_to_planes(byte: fn(Slot) -> u64) -> [Plane; 8] {
   var block = [zeros; 8]
@@ -96,7 +103,7 @@ pub inline fn from_planes(edit planes: Planes, visit: fn(Slot, u64)) {
 const low_bits: [u64; 3] = [0x5555_5555_5555_5555, 0x3333_3333_3333_3333, 0x0f0f_0f0f_0f0f_0f0f]
 const low_bytes: [u64; 3] = [0x00ff_00ff_00ff_00ff, 0x0000_ffff_0000_ffff, 0x0000_0000_ffff_ffff]
 
-inline fn transpose_bits(edit planes: Planes) {
+simd fn transpose_bits(edit planes: Planes) {
   for first in 0..64 by 8 {
     var block = [zeros; 8]
     for i in 0..8 { block[i] = planes[first + i] }

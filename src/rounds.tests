@@ -9,8 +9,9 @@ test "rounds agree with plain numbers" (steps: List<Step>) {
   for step in steps.first_items(8) {
     (counter, amount) = (Int(step.counter), 1 + step.rounds % 8)
     before = copy model[counter]
-    starting = both(step.chosen, lanes_at_most(lane => u64(before[lane]), 0))
-    spending = without(step.chosen, lanes_at_most(lane => u64(before[lane]), u64(amount - 1)))
+    starting = both(step.chosen, lanes_at_most(lane_count, lane => u64(before[lane]), 0))
+    spending =
+      without(step.chosen, lanes_at_most(lane_count, lane => u64(before[lane]), u64(amount - 1)))
     rounds.add(:start(counter, step.rounds), starting)
     rounds.add(:spend(counter, amount), spending)
     each_lane(starting, lane => model[counter][lane] = step.rounds)

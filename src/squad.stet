@@ -3,12 +3,11 @@
 //
 // Color the grid like a chessboard, and every move changes a robot's color. A squad only attends
 // to the robots on one color at a time, which halves the squares that it has to look through.
-import hint
 import ./batch { Batch }
 import ./lane_masks { SquadIndex, lane_at }
 import ./planes {
   Plane, Planes, ones, both, bytes_to_planes, differing, either, zeros, opposite, pick, one_of_four,
-  to_planes, without,
+  column_to_planes, without,
 }
 import ./world { side }
 
@@ -33,12 +32,11 @@ pub fn Squad.new() -> Squad { Squad {} }
 
 // Loads this squad's share of a batch. If it has no walls, `find_walls` has to be told so too.
 pub simd fn Squad.load(edit self, batch: Batch, index: SquadIndex, has_walls: Bool) {
-  hint.no_inline()
   if has_walls {
-    to_planes(slot => batch.walls[lane_at(index, slot)], edit @walls)
+    column_to_planes(batch.walls[lane_at(index, 0)..], edit @walls)
   }
 
-  to_planes(slot => batch.tokens[lane_at(index, slot)], edit @tokens)
+  column_to_planes(batch.tokens[lane_at(index, 0)..], edit @tokens)
   bits = bytes_to_planes(slot => batch.robots[lane_at(index, slot)])
   @robots = Robots {
     column: [bits[0], bits[1], bits[2]],
