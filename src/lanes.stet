@@ -18,19 +18,6 @@ import ./plans { Deeds }
 import ./rules { steps_width }
 import ./world { World }
 
-// Returns how the program ends in each world.
-pub fn run(code: Code, worlds: [World], max_steps: u32) -> List<Ending> {
-  var machine = Machine.new(code, max_steps), endings = List<Ending>()
-  for chunk in worlds.chunks(lane_count) {
-    var batch = Batch {}
-    for world in chunk { batch.push(world) }
-    outcomes = machine.run(code, batch)
-    for lane in 0..chunk.size { endings.push(machine.ending(outcomes, lane)) }
-  }
-
-  endings
-}
-
 // The lanes that ended in each way.
 pub data Outcomes {
   collected: Lanes,
@@ -74,6 +61,19 @@ pub fn Machine.new(code: Code, max_steps: u32) -> Machine {
     steps: Counter.new((u64(max_steps) + (1 << steps_width)).bit_width()),
     max_steps,
   }
+}
+
+// Returns how the program ends in each world.
+pub fn Machine.endings(edit self, code: Code, worlds: [World]) -> List<Ending> {
+  var endings = List<Ending>(), batch = Batch {}
+  for chunk in worlds.chunks(lane_count) {
+    batch.size = 0
+    for world in chunk { batch.push(world) }
+    outcomes = @run(code, batch)
+    for lane in 0..chunk.size { endings.push(@ending(outcomes, lane)) }
+  }
+
+  endings
 }
 
 // Returns how a lane ended in the latest run.

@@ -10,11 +10,13 @@ const room_answer: [u8] = embed "../examples/room.robot"
 fn expect_same(statements: [Statement], worlds: [World], max_steps: u32) {
   compiled = code.compile(statements)
   endings = worlds.map(world => interpreter.run(statements, world, max_steps))
-  expect run(compiled, worlds, max_steps) == endings
+  var machine = Machine.new(compiled, max_steps)
+  expect machine.endings(compiled, worlds) == endings
 
   // Screening may leave a lane undecided, but is never wrong. The second time, it may have
   // lookouts.
-  var machine = Machine.new(compiled, max_steps), batch = Batch {}
+  machine = Machine.new(compiled, max_steps)
+  var batch = Batch {}
   for world in worlds.first_items(lane_count) { batch.push(world) }
   for _ in 0..2 {
     outcomes = machine.screen(compiled, batch)
@@ -100,7 +102,9 @@ test "an endless loop is spotted, however many steps are allowed" {
     "turn left;while wall ahead;turn right;end;move;if token here;turn right;end",
   )
   statements = program.parse("while tokens remain;{body};end".replace(";", "\n"))
-  for ending in run(code.compile(statements), mixed_worlds(5, 100), u32.max_value()) {
+  compiled = code.compile(statements)
+  var machine = Machine.new(compiled, u32.max_value())
+  for ending in machine.endings(compiled, mixed_worlds(5, 100)) {
     expect ending == Ending { outcome: :out_of_steps, steps: u32.max_value() }
   }
 }

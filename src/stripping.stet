@@ -3,7 +3,7 @@ import parallel
 import ./code { Code }
 import ./failure { Failure }
 import ./interpreter
-import ./lanes
+import ./lanes { Machine }
 import ./marking { Settings }
 import ./program { Statement }
 import ./world { World, has }
@@ -30,14 +30,14 @@ fn strip(code: Code, settings: Settings, failure: Failure) -> Failure {
   claim result.ending.outcome == failure.ending.outcome
   claim if settings.exercise.allows(failure.world) { settings.exercise.allows(result.world) }
 
-  var current = failure
-  while strip_one(code, settings, current) is some(simpler) { current = simpler }
+  var machine = Machine.new(code, settings.max_steps), current = failure
+  while strip_one(edit machine, code, settings, current) is some(simpler) { current = simpler }
   current
 }
 
 // Tries the world without each of its walls and tokens. There are at most 64 of those, so they all
 // run at once. Of the worlds that still fail in the same way, it returns the quickest.
-fn strip_one(code: Code, settings: Settings, failure: Failure) -> Failure? {
+fn strip_one(edit machine: Machine, code: Code, settings: Settings, failure: Failure) -> Failure? {
   claim if result is some(simpler) {
     simpler.ending.outcome == failure.ending.outcome and settings.exercise.allows(simpler.world)
   }
@@ -50,7 +50,7 @@ fn strip_one(code: Code, settings: Settings, failure: Failure) -> Failure? {
   }
 
   var best: Failure? = none
-  for i, ending in lanes.run(code, candidates, settings.max_steps) {
+  for i, ending in machine.endings(code, candidates) {
     if ending.outcome != failure.ending.outcome { continue }
     if best is some(quicker) and quicker.ending.steps <= ending.steps { continue }
     best = Failure.of(candidates[i], ending)
