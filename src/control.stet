@@ -114,6 +114,7 @@ simd fn Control.follow_without_steps(
   @follow_plans(color, running, false, edit deeds)
 }
 
+// The deeds are gathered word by word in separate variables, so that they stay in registers.
 inline fn Control.follow_plans(
   edit self,
   color: Color,

@@ -1,5 +1,5 @@
 import ./drawings { drawn }
-import ./planes { from_planes, plane_size, to_planes }
+import ./planes { plane_size, to_planes }
 import ./world { Squares, World, only }
 
 // Only one slot has anything to do, so no other can keep the flood going for it.

@@ -145,18 +145,19 @@ inline fn Generator.add_together(edit self, edit batch: Batch) {
 
     free = u64(bitmask_x16(k => tokens[k] != 0))
     finished |= (free & u64(bitmask_x16(k => numbers[k] < @end))) << at
-    next = row_of(k => @next_number +% u64((free & ((u64(1) << k) - 1)).count_ones()))
+    first = @next_number
+    @next_number += u64(free.count_ones())
+    next = row_of(k => first + u64((free & ((u64(1) << k) - 1)).count_ones()))
     renumbered = row_of(k => if tokens[k] != 0 { next[k] } else { numbers[k] })
     for k in 0..row_size { @numbers[from + at + k] = renumbered[k] }
-    @next_number += u64(free.count_ones())
   }
 
   count = finished.count_ones()
   var gaps = ~finished, last = if count == group_size { 0 } else { finished >> count << count }
-  while last != 0 {
+  while last != 0 and gaps != 0 {
     batch.copy_world(to + last.trailing_zeros(), to + gaps.trailing_zeros())
     last &= last - 1
-    gaps &= gaps -% 1
+    gaps &= gaps - 1
   }
 
   batch.size += count

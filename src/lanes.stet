@@ -9,10 +9,10 @@ import ./control { Control }
 import ./counters { Counter }
 import ./fleet { Fleet }
 import ./interpreter { Ending, Outcome }
-import ./lookout { Lookout }
 import ./lane_masks {
   Lane, Lanes, count_lanes, has_lane, is_empty, lane_count, lanes_below, no_lanes,
 }
+import ./lookout { Lookout }
 import ./planes { both, either, one_of_four, without }
 import ./plans { Deeds }
 import ./rules { steps_width }
@@ -42,7 +42,7 @@ pub inline fn Outcomes.failed(self) -> Lanes {
 
 // A machine is for one program, which has to be passed to each call of `run`.
 pub type Machine {
-  fleet: Fleet,
+  fleet: Fleet,  // Vectors come first, which keeps each of them in one cache line.
   control: Control,
   lookouts: [Lookout; 2],           // for each color's turns
   has_spotted_loops: Bool = false,  // Until then, screening does without the lookouts.
@@ -118,6 +118,7 @@ inline fn Machine.take_turns(edit self, code: Code, batch: Batch, is_exact: Bool
     most_steps += @control.decide(code, color, running, is_exact, edit deeds)
     if not is_exact and most_steps > @max_steps { break }
 
+    // The fleet has less to do if nobody takes, so leave out those known to have nothing to take.
     taking = if code.asks_about_tokens {
       both(deeds.taking, @control.readings[rules.token_here])
     } else {

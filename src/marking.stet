@@ -6,8 +6,8 @@ import ./exercise { Exercise }
 import ./failure { Failure }
 import ./generator { Generator }
 import ./interpreter { Ending, Outcome }
-import ./lanes { Machine, Outcomes }
 import ./lane_masks { Lanes, count_lanes, each_lane, is_empty, lane_count, lanes_at_most, no_lanes }
+import ./lanes { Machine, Outcomes }
 import ./planes { both, either, without }
 
 pub type WorldCount = Int where it >= 1, "must be at least 1"

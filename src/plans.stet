@@ -1,6 +1,6 @@
 // A place's rules, laid out so that a mask of lanes can follow them with few jumps.
 import ./lane_masks { Lanes, no_lanes }
-import ./planes { both, differing, either, vector_of, without }
+import ./planes { both, differing, vector_of, without }
 import ./rules { Change, Condition, Next, Rule, steps_width }
 
 // A yes or a no, as a word of ones or zeros that can be combined with a whole plane.
