@@ -20,6 +20,12 @@ expect_text() {
   grep -qF -- "$2" "$1" || { echo "expected '$2' in $1, but got: $(cat "$1")"; exit 1; }
 }
 
+# Checks the count of each outcome in the report that's in the file out.
+expect_counts() {
+  counts=$(sed -n 4,7p out | tr -cd '0-9\n' | paste -sd ' ' -)
+  [ "$counts" = "$2" ] || { echo "$1: $counts, not $2"; exit 1; }
+}
+
 # Each right answer passes in every one of a million worlds.
 for exercise in corridor room cave; do
   expect_exit 0 "$PROGRAM" -e "$exercise" --worlds 1000000 "$examples/$exercise.robot"
@@ -29,9 +35,20 @@ done
 # The real vector instructions give the plain interpreter's counts.
 while read -r name exercise expected; do
   "$PROGRAM" -e "$exercise" --worlds 3000 --steps 500 "$examples/$name.robot" > out || true
-  counts=$(sed -n 4,7p out | tr -cd '0-9\n' | paste -sd ' ' -)
-  [ "$counts" = "$expected" ] || { echo "$name in $exercise: $counts, not $expected"; exit 1; }
+  expect_counts "$name in $exercise" "$expected"
 done < "$here/plain_counts.txt"
+
+# These counts are from an earlier marker, which had the plain generator and ran every step.
+while read -r name expected; do
+  homework=$here/../bench/homework/$name.robot
+  "$PROGRAM" -e "${name%%-*}" --worlds 20000000 "$homework" > out || true
+  expect_counts "$name" "$expected"
+done < "$here/homework_counts.txt"
+
+# Endless loops are spotted. Using up these steps would take hours.
+printf 'while tokens remain\nif wall ahead\nturn right\nelse\nmove\nend\nend\n' > endless
+expect_exit 3 "$PROGRAM" -e wild --worlds 1000000 --steps 50000000 endless
+expect_counts endless '0 0 0 1000000'
 
 # The largest step limit, and a repeat that takes more steps than a smaller one allows.
 printf 'repeat 100000\nend\nrepeat 8\nmove\nend\n' > slow
