@@ -102,9 +102,19 @@ The simplest world has the fewest walls and tokens, and then the fewest steps. T
 | ran out of steps | the `while` that came round with nothing changed, and so can never end. If there's none, it's the loop that went round most, or else the line that was reached |
 
 ## How it works
-A world is two 64-bit masks. Sixty-four worlds run at once on each core, one in each byte-wide SIMD lane (src/fleet.stet). Each instruction has a mask of the lanes that are waiting at it, and a finished lane is given the next world (src/lanes.stet). That's 3 to 7 times as fast as the plain interpreter (src/interpreter.stet) on the longer examples with AVX-512, and 2.5 to 5 times with AVX2. On four cores, the example above takes about 10 ms, and examples/cave.robot passes a million worlds in under 0.1 s.
+A world is two 64-bit masks. Each core runs 1,024 worlds at once, one in each one-bit SIMD lane, and masks say which lanes take a branch and which have finished.
+
+| Step | What happens | In src/ |
+|-|-|-|
+| Generate | Vector code makes 512 worlds at a time. They're the same worlds that the plain generator in exercise.stet makes, so the two have to change together. | generator, drafts, floods, streams |
+| Compile | The program becomes rules. Each is a path from one move to the next, such as "with a wall ahead and none to the left, take, turn left and move". | code, rules, plans |
+| Run | In each turn, the robots look, follow their rules, and move together. | lanes, control, fleet, squad |
+| Stop early | A robot that comes round with nothing changed has run out of steps, without having to take them. | lookout |
+| Mark | Most worlds are screened, which finds the outcome without counting steps. A world is run again in full if its robot may be near the limit or was one of the last still going, or if it could be one of the simplest failures. | marking |
+
+`bench/time.py tmp/robot-marker` times a club's homework: 21 programs, in 20,000,000 worlds each. On four cores with AVX-512, each takes 35 to 250 ms and about 3 MB. Together they take under 2 s, or about 5 s with AVX2. The example above takes about 2 ms. It's tuned for short programs: one of 3,000 random lines takes 0.3 s and 12 MB for a million worlds.
 
 ## What's proved, and what isn't
-- **Proved:** every world that's generated, and the one that's picked to show, has a token, and a walk from the robot to each token that touches no wall and crosses no edge.
+- **Proved:** the world that's picked to show has a token, and a walk from the robot to each token that touches no wall and crosses no edge. So does every world that the plain generator makes.
 - **Checked on every run:** the plain interpreter runs the program again in the world that's shown. It has to fail in the same way after the same number of steps, or the marker stops without a report.
-- **Only tested:** that the lanes give the plain interpreter's outcome and step count in every other world, on random programs and worlds and at the step limit. So are the parser, the exercises' promises, that 500 steps are enough for the world shown, that nothing more can be stripped from it, the choice of line, and the printing.
+- **Only tested:** that the worlds which are counted are the plain generator's, and so can be solved too. That the lanes give the plain interpreter's outcome and step count in them, on random programs and worlds and at the step limit, and that screening and stopping early change no outcome. So are the parser, the exercises' promises, that 500 steps are enough for the world shown, that nothing more can be stripped from it, the choice of line, and the printing.
