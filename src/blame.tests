@@ -1,6 +1,6 @@
 import ./drawings { drawn }
 import ./exercise { Exercise }
-import ./random_programs { any_program }
+import ../test/random_programs { any_program }
 
 // Semicolons stand for line breaks.
 fn blamed(source: Str, drawing: Str) -> Blame? {

@@ -1,7 +1,7 @@
 import random
 import ./exercise { Exercise }
 import ./program { Statement }
-import ./random_programs { any_program }
+import ../test/random_programs { any_patient_program, any_program }
 import ./world { Direction }
 
 const cave_answer: [u8] = embed "../examples/cave.robot"
@@ -38,6 +38,12 @@ test "random programs end as they do in the plain interpreter" (seed: u64, count
   sample = any_program(seed)
   trace(sample.source)
   expect_same(sample.statements, mixed_worlds(seed, count), 3 * u32(limit))
+}
+
+test "so they do with large repeats, and many more steps" (seed: u64, limit: u16) {
+  sample = any_patient_program(seed)
+  trace(sample.source)
+  expect_same(sample.statements, mixed_worlds(seed, 4), limit)
 }
 
 test "so they do in worlds that no exercise would make" (seed: u64, worlds: List<World>) {

@@ -1,4 +1,4 @@
-import ./random_programs { any_program }
+import ../test/random_programs { any_program }
 
 test "case, spacing and comments don't matter, and blank lines are counted" {
   expect parse("# Wanjiru\r\n\r\n\tTurn   LEFT  # again\r\n")

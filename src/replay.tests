@@ -2,7 +2,7 @@ import ./code
 import ./drawings { drawn }
 import ./exercise { Exercise }
 import ./marking { Settings }
-import ./random_programs { any_program }
+import ../test/random_programs { any_program }
 import ./stripping
 import ./world { Direction, World }
 

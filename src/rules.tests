@@ -1,6 +1,6 @@
 import ./exercise { Exercise }
 import ./interpreter { Ending, Robot }
-import ./random_programs { any_program }
+import ../test/random_programs { any_program }
 import ./world { Direction, World, only, shifted }
 
 fn first_rules(source: Str) -> List<Rule> {

@@ -1,6 +1,6 @@
 import ./drawings { drawn }
 import ./exercise { Exercise }
-import ./random_programs { any_program }
+import ../test/random_programs { any_program }
 import ./world { Direction, side }
 
 fn settings_for(exercise: Exercise) -> Settings {
