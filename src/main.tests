@@ -118,3 +118,18 @@ test "what can't be marked exits with 2" with scenarios {
     }
   })
 }
+
+// test/reports.sh expects the same reports from the built program.
+const saved_reports = embed "../test/reports/"
+const homework = embed "../bench/homework/"
+
+test "the saved reports are the ones that are made without vectors" with scenarios {
+  set_time_limit(120s)
+  (file_name, saved) = saved_reports[each(0..saved_reports.size)]
+  name = file_name.trim_suffix(".txt")
+  (_, source) = homework.first_where(file => file.0 == "{name}.robot") else panic("no homework")
+  with_tool(() => {
+    result = run_command("-e {name.cut('-').0} --worlds 20000", input: source.utf8_lossy())
+    expect "{result.stdout}exit code {result.exit_code}\n" == saved.utf8_lossy()
+  })
+}
