@@ -5,7 +5,7 @@ import ./world { Squares, World, only }
 // Only one slot has anything to do, so no other can keep the flood going for it.
 fn in_last_slot(squares: Squares) -> Planes {
   var planes = [zeros; 64]
-  to_planes(slot => if slot == plane_size - 1 { squares } else { 0 }, edit planes)
+  to_planes(List.filled(plane_size - 1, u64(0)) + [squares], edit planes)
   planes
 }
 

@@ -9,7 +9,7 @@ import ./drafts { Drafts, rotated }
 import ./exercise { Exercise }
 import ./floods
 import ./lane_masks { lane_count }
-import ./planes { Planes, column_to_planes, from_planes, ones, plane_size, to_planes, zeros }
+import ./planes { Planes, from_planes, ones, plane_size, to_planes, zeros }
 import ./rows { row_of, row_size }
 import ./streams { Streams }
 import ./world { Squares, beside, edge }
@@ -27,8 +27,9 @@ pub type Generator {
   walls: Column = [0; plane_size],
   tokens: Column = [0; plane_size],  // A slot that has any has finished its world.
   robots: Column = [0; plane_size],
-  wall_planes: Planes = [zeros; 64],  // These two are only for the floods to work in.
+  wall_planes: Planes = [zeros; 64],  // These three are only for the floods to work in.
   reached: Planes = [zeros; 64],
+  squares: Column = [0; plane_size],
   spares: [Streams; spare_count / row_size] = [Streams.new(); spare_count / row_size],
   first_spare: Size = spare_count,  // It's the stream for `next_number`.
   first_unread: Size = plane_size,
@@ -115,18 +116,17 @@ simd fn Generator.finish_caves(edit self) {
 }
 
 simd fn Generator.finish_wild_worlds(edit self) {
-  to_planes(slot => rotated(1, @robots[slot]), edit @reached)
+  for slot in 0..plane_size { @squares[slot] = rotated(1, @robots[slot]) }
+  to_planes(@squares, edit @reached)
   @keep_reachable_tokens(_ => ~u64(0))
 }
 
 // Each robot's own square has to be in `reached`.
 inline fn Generator.keep_reachable_tokens(edit self, token_places: fn(Squares) -> Squares) {
-  column_to_planes(@walls, edit @wall_planes)
+  to_planes(@walls, edit @wall_planes)
   floods.spread_walks(edit @reached, @wall_planes)
-  from_planes(
-    edit @reached,
-    (slot, squares) => @tokens[slot] &= squares & token_places(@walls[slot]),
-  )
+  from_planes(edit @reached, edit @squares)
+  for slot in 0..plane_size { @tokens[slot] &= @squares[slot] & token_places(@walls[slot]) }
 }
 
 // Copies a group of slots to the end of the batch, and then fills the gaps from the last of them.

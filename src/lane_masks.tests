@@ -9,7 +9,7 @@ test "the first lanes can be listed and counted" {
 }
 
 test "a mask has its lanes where to_planes puts them" {
-  low_bits =
-    lanes_of(squad => planes.bytes_to_planes(slot => u64(lane_at(squad, slot) * 37 % 251))[0])
+  bytes = List.filled_by(lane_count, lane => u64(lane * 37 % 251))
+  low_bits = lanes_of(squad => planes.bytes_to_planes(bytes[lane_at(squad, 0)..])[0])
   expect low_bits == lanes_at_most(lane_count, lane => u64(1 - lane * 37 % 251 % 2), 0)
 }

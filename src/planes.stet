@@ -1,6 +1,8 @@
 // A plane is a vector with one bit for each of 512 slots, so one instruction works on them all.
 // The logic here also works on several planes that are laid end to end.
 
+part proofs/transposing
+
 pub const plane_size = 512
 const word_count = plane_size / 64
 
@@ -15,6 +17,13 @@ pub type Planes = [Plane; 64]
 pub const zeros: Plane = [0; word_count]
 pub const ones: Plane = [~u64(0); word_count]
 
+// Says whether a slot's bit is set. In planes that are laid end to end, the slots' numbers run on.
+pub spec fn is_set(words: [u64], slot: Int) -> Bool {
+  opaque
+  word = word_count * (slot / plane_size) + slot % word_count
+  0 <= slot and word < words.size and has_bit(words[word], slot % plane_size / word_count)
+}
+
 pub inline fn vector_of<n>(word: fn(Size) -> u64) -> [u64; n] {
   var vector = [u64(0); n]
   for k in 0..n { vector[k] = word(k) }
@@ -23,18 +32,47 @@ pub inline fn vector_of<n>(word: fn(Size) -> u64) -> [u64; n] {
 
 pub inline fn plane_of(word: fn(Size) -> u64) -> Plane { vector_of(word) }
 
-pub inline fn both<n>(a: [u64; n], b: [u64; n]) -> [u64; n] { vector_of(k => a[k] & b[k]) }
+pub inline fn both<n>(a: [u64; n], b: [u64; n]) -> [u64; n] {
+  claim every slot: Int {
+    is_set(result, slot) == (is_set(a, slot) and is_set(b, slot))
+  }
 
-pub inline fn either<n>(a: [u64; n], b: [u64; n]) -> [u64; n] { vector_of(k => a[k] | b[k]) }
+  vector_of(k => a[k] & b[k])
+}
 
-pub inline fn differing<n>(a: [u64; n], b: [u64; n]) -> [u64; n] { vector_of(k => a[k] ^ b[k]) }
+pub inline fn either<n>(a: [u64; n], b: [u64; n]) -> [u64; n] {
+  claim every slot: Int { is_set(result, slot) == (is_set(a, slot) or is_set(b, slot)) }
 
-pub inline fn without<n>(a: [u64; n], b: [u64; n]) -> [u64; n] { vector_of(k => a[k] & ~b[k]) }
+  vector_of(k => a[k] | b[k])
+}
 
-pub inline fn opposite<n>(a: [u64; n]) -> [u64; n] { vector_of(k => ~a[k]) }
+pub inline fn differing<n>(a: [u64; n], b: [u64; n]) -> [u64; n] {
+  claim every slot: Int { is_set(result, slot) == (is_set(a, slot) != is_set(b, slot)) }
+
+  vector_of(k => a[k] ^ b[k])
+}
+
+pub inline fn without<n>(a: [u64; n], b: [u64; n]) -> [u64; n] {
+  claim every slot: Int {
+    is_set(result, slot) == (is_set(a, slot) and not is_set(b, slot))
+  }
+
+  vector_of(k => a[k] & ~b[k])
+}
+
+pub inline fn opposite(plane: Plane) -> Plane {
+  claim every slot in 0..plane_size { is_set(result, slot) != is_set(plane, slot) }
+
+  vector_of(k => ~plane[k])
+}
 
 // Takes each bit from `if_set` or `if_clear`, as that bit of `choice` says.
 pub inline fn pick<n>(choice: [u64; n], if_set: [u64; n], if_clear: [u64; n]) -> [u64; n] {
+  claim every slot: Int {
+    is_set(result, slot)
+      == if is_set(choice, slot) { is_set(if_set, slot) } else { is_set(if_clear, slot) }
+  }
+
   vector_of(k => (choice[k] & if_set[k]) | (~choice[k] & if_clear[k]))
 }
 
@@ -44,6 +82,8 @@ pub inline fn one_of_four<n>(bits: [[u64; n]; 2], choice: fn(Size) -> [u64; n]) 
 }
 
 pub inline fn is_zero(plane: Plane) -> Bool {
+  claim result == (plane == zeros)
+
   var words: u8 = 0
   for k in 0..word_count {
     words |= if plane[k] != 0 { u8(1) << k } else { 0 }
@@ -52,34 +92,74 @@ pub inline fn is_zero(plane: Plane) -> Bool {
   words == 0
 }
 
-// Turns a number for each slot into planes. Each word makes a 64-by-64 matrix of bits, which is
-// transposed by swapping its bytes, and then the bits in each.
-pub inline fn to_planes(number: fn(Slot) -> u64, edit planes: Planes) {
-  for first in 0..8 {
-    var block = [zeros; 8]
-    for i in 0..8 {
-      block[i] = plane_of(k => number(word_count * (first + 8 * i) + k))
-    }
-
-    transpose_block(edit block, 8, low_bytes)
-    for i in 0..8 { planes[first + 8 * i] = block[i] }
-  }
-
-  transpose_bits(edit planes)
+// Says whether these planes have this number in this slot.
+pub spec fn holds_number(planes: Planes, slot: Int, number: u64) -> Bool {
+  opaque
+  every bit in 0..64 { is_set(planes[bit], slot) == has_bit(number, bit) }
 }
 
-// The same, with one copy of the code for all its callers.
-pub simd fn column_to_planes(numbers: [u64], edit planes: Planes) {
+// Turns a number for each slot into planes. Each word makes a 64-by-64 matrix of bits, which is
+// transposed by swapping its bytes, and then the bits in each.
+pub simd fn to_planes(numbers: [u64], edit planes: Planes) {
   require numbers.size >= plane_size
+  claim every slot in 0..plane_size { holds_number(planes, slot, numbers[slot]) }
 
-  to_planes(slot => numbers[slot], edit planes)
+  for first in 0..8 {
+    invariant every row in 0..64 {
+      if row % 8 < first { has_bytes_of(planes[row], row, numbers) }
+    }
+
+    var block = [zeros; 8]
+    for i in 0..8 {
+      invariant every j in 0..i { is_row_of(block[j], first + 8 * j, numbers) }
+
+      block[i] = plane_of(k => numbers[word_count * (first + 8 * i) + k])
+    }
+
+    spec rows = block
+    transpose_block(edit block, 8, low_bytes)
+    prove every i in 0..8 { has_bytes_of(block[i], first + 8 * i, numbers) } by {
+      bytes_of_rows(rows, block[i], first, i, numbers)
+    }
+
+    for i in 0..8 {
+      invariant every row in 0..64 {
+        if row % 8 < first or (row % 8 == first and row / 8 < i) {
+          has_bytes_of(planes[row], row, numbers)
+        }
+      }
+
+      planes[first + 8 * i] = block[i]
+    }
+  }
+
+  spec halfway = planes
+  transpose_bits(edit planes)
+  prove every slot in 0..plane_size { holds_number(planes, slot, numbers[slot]) } by {
+    bytes_then_bits(numbers, halfway, planes, slot)
+  }
 }
 
 // The same, for numbers below 256.
-pub inline fn bytes_to_planes(byte: fn(Slot) -> u64) -> [Plane; 8] {
+pub inline fn bytes_to_planes(bytes: [u64]) -> [Plane; 8] {
+  require bytes.size >= plane_size
+  claim every slot in 0..plane_size {
+    every bit in 0..8 { is_set(result[bit], slot) == has_bit(bytes[slot], bit) }
+  }
+
   var block = [zeros; 8]
   for i in 0..64 {
-    block[i % 8] = either(block[i % 8], plane_of(k => byte(word_count * i + k) <<% (i / 8 * 8)))
+    invariant every j in 0..8 {
+      every k in 0..8 {
+        every bit in 0..64 {
+          has_bit(block[j][k], bit)
+            == (bit / 8 * 8 + j < i and has_bit(bytes[8 * (bit / 8 * 8 + j) + k], bit % 8))
+        }
+      }
+    }
+
+    block[i % 8] =
+      either(block[i % 8], plane_of(k => (bytes[word_count * i + k] & 0xff) <<% (i / 8 * 8)))
   }
 
   transpose_block(edit block, 1, low_bits)
@@ -87,14 +167,37 @@ pub inline fn bytes_to_planes(byte: fn(Slot) -> u64) -> [Plane; 8] {
 }
 
 // Turns planes back into a number for each slot. It uses them up.
-pub inline fn from_planes(edit planes: Planes, visit: fn(Slot, u64)) {
+pub simd fn from_planes(edit planes: Planes, edit numbers: [u64; plane_size]) {
+  claim every slot in 0..plane_size { holds_number(old planes, slot, numbers[slot]) }
+
   transpose_bits(edit planes)
   for first in 0..8 {
+    invariant every slot in 0..plane_size {
+      if slot / 8 % 8 < first { holds_number(old planes, slot, numbers[slot]) }
+    }
+
     var block = [zeros; 8]
     for i in 0..8 { block[i] = planes[first + 8 * i] }
+    spec rows = block
     transpose_block(edit block, 8, low_bytes)
     for i in 0..8 {
-      for k in 0..word_count { visit(word_count * (first + 8 * i) + k, block[i][k]) }
+      invariant every slot in 0..plane_size {
+        if slot / 8 % 8 < first or (slot / 8 % 8 == first and slot / 64 < i) {
+          holds_number(old planes, slot, numbers[slot])
+        }
+      }
+
+      for k in 0..word_count {
+        invariant every slot in 0..plane_size {
+          if slot / 8 % 8 < first
+              or (slot / 8 % 8 == first and slot < word_count * (first + 8 * i) + k) {
+            holds_number(old planes, slot, numbers[slot])
+          }
+        }
+
+        proof bits_then_bytes(old planes, rows, block[i], first, i, k)
+        numbers[word_count * (first + 8 * i) + k] = block[i][k]
+      }
     }
   }
 }
@@ -104,7 +207,12 @@ const low_bits: [u64; 3] = [0x5555_5555_5555_5555, 0x3333_3333_3333_3333, 0x0f0f
 const low_bytes: [u64; 3] = [0x00ff_00ff_00ff_00ff, 0x0000_ffff_0000_ffff, 0x0000_0000_ffff_ffff]
 
 simd fn transpose_bits(edit planes: Planes) {
+  claim every row in 0..64 { has_bits_transposed(planes[row], old planes, row) }
+
   for first in 0..64 by 8 {
+    invariant every row in 0..first { has_bits_transposed(planes[row], old planes, row) }
+    invariant every row in first..64 { planes[row] == (old planes)[row] }
+
     var block = [zeros; 8]
     for i in 0..8 { block[i] = planes[first + i] }
     transpose_block(edit block, 1, low_bits)
@@ -115,6 +223,13 @@ simd fn transpose_bits(edit planes: Planes) {
 // Transposes an eight-by-eight matrix whose items are `width` bits wide.
 inline fn transpose_block(edit block: [Plane; 8], width: Size, low_halves: [u64; 3]) {
   require 1 <= width <= 8
+  claim if width == 1 and low_halves == low_bits {
+    every i in 0..8 { is_column_of_bits(block[i], i, old block) }
+  } by bits
+
+  claim if width == 8 and low_halves == low_bytes {
+    every i in 0..8 { is_column_of_bytes(block[i], i, old block) }
+  } by bits
 
   for level in 0..3 {
     (distance, mask) = (1 << level, low_halves[level])

@@ -7,7 +7,7 @@ import ./batch { Batch }
 import ./lane_masks { SquadIndex, lane_at }
 import ./planes {
   Plane, Planes, ones, both, bytes_to_planes, differing, either, zeros, opposite, pick, one_of_four,
-  column_to_planes, without,
+  to_planes, without,
 }
 import ./world { side }
 
@@ -32,12 +32,10 @@ pub fn Squad.new() -> Squad { Squad {} }
 
 // Loads this squad's share of a batch. If it has no walls, `find_walls` has to be told so too.
 pub simd fn Squad.load(edit self, batch: Batch, index: SquadIndex, has_walls: Bool) {
-  if has_walls {
-    column_to_planes(batch.walls[lane_at(index, 0)..], edit @walls)
-  }
+  if has_walls { to_planes(batch.walls[lane_at(index, 0)..], edit @walls) }
 
-  column_to_planes(batch.tokens[lane_at(index, 0)..], edit @tokens)
-  bits = bytes_to_planes(slot => batch.robots[lane_at(index, slot)])
+  to_planes(batch.tokens[lane_at(index, 0)..], edit @tokens)
+  bits = bytes_to_planes(batch.robots[lane_at(index, 0)..])
   @robots = Robots {
     column: [bits[0], bits[1], bits[2]],
     row: [bits[3], bits[4], bits[5]],
