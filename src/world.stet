@@ -1,5 +1,7 @@
 // An eight-by-eight world, held as bitmasks.
 
+part proofs/walks
+
 pub const side = 8
 
 // Squares are numbered from the top left, so the one at a row and column is side * row + column.
@@ -29,6 +31,12 @@ pub fn has(squares: Squares, square: Square) -> Bool { (squares >> square) & 1 =
 
 // Moves each square one place. Those that would leave the grid are dropped.
 pub inline fn shifted(squares: Squares, direction: Direction) -> Squares {
+  claim every square in 0..64 {
+    is_in(result, square)
+      == (0 <= square % side - direction.columns < side
+        and is_in(squares, square - side * direction.rows - direction.columns))
+  }
+
   match direction {
     :north => squares >> side
     :east => (squares & ~east_column) <<% 1
@@ -60,34 +68,44 @@ pub fn World.cleared(self, square: Square) -> World {
 
 // Returns the squares that the robot can walk to.
 pub fn World.reachable(self) -> Squares {
-  claim every square in 0..64 {
-    if is_in(result, square) { can_walk(self, square, 63) }
-  }
+  claim can_walk_to_all(self, result, 63)
+
+  // It misses none.
+  claim is_enclosed(result, @walls) and (is_in(@walls, @start) or is_in(result, @start))
 
   var reached = only(@start) & ~@walls
+  proof no_moves(self)
   for moves in 0..63 {
-    invariant every square in 0..64 {
-      if is_in(reached, square) { can_walk(self, square, moves) }
-    }
+    invariant can_walk_to_all(self, reached, moves)
+    invariant is_in(@walls, @start) or is_in(reached, @start)
+    invariant reached == 0 or reached.count_ones() > moves
 
     further = reached | (beside(reached) & ~@walls)
+    proof one_more_move(self, reached, further, moves)
     if further == reached { break }
     reached = further
   }
 
+  proof nothing_or_everything(reached, @walls)
   reached
 }
 
 // A world is solvable if the robot isn't inside a wall, and can walk to every token.
 pub fn World.is_solvable(self) -> Bool {
-  claim if result { can_walk_to_every_token(self) }
+  claim result == can_walk_to_every_token(self)
 
+  proof reachable_is_exact(self, @reachable())
   not has(@walls, @start) and @tokens & ~@reachable() == 0
 }
 
 pub spec fn can_walk_to_every_token(world: World) -> Bool {
-  not is_in(world.walls, world.start) and every square in 0..64 {
-    if is_in(world.tokens, square) { can_walk(world, square, 63) }
+  not is_in(world.walls, world.start) and can_walk_to_all(world, world.tokens, 63)
+}
+
+pub spec fn can_walk_to_all(world: World, squares: Squares, moves: Int) -> Bool {
+  opaque
+  every square in 0..64 {
+    if is_in(squares, square) { can_walk(world, square, moves) }
   }
 }
 
@@ -100,6 +118,12 @@ pub spec fn can_walk(world: World, to: Int, moves: Int) -> Bool {
     or can_walk(world, to + side, moves - 1)
     or (to % side > 0 and can_walk(world, to - 1, moves - 1))
     or (to % side < side - 1 and can_walk(world, to + 1, moves - 1))
+}
+
+// Says whether a robot that's in this area can never walk out of it.
+pub spec fn is_enclosed(area: Squares, walls: Squares) -> Bool {
+  opaque
+  beside(area) & ~walls & ~area == 0
 }
 
 pub spec fn is_in(squares: Squares, square: Int) -> Bool {

@@ -1,0 +1,158 @@
+// Why a flood finds just the squares that a robot can walk to.
+part of world
+
+// Says whether one move leads from the first square to the second.
+pub spec fn are_neighbors(from: Int, to: Int) -> Bool {
+  0 <= from < 64
+    and 0 <= to < 64
+    and (from == to - side
+      or from == to + side
+      or (to % side > 0 and from == to - 1)
+      or (to % side < side - 1 and from == to + 1))
+}
+
+proof fn no_moves(world: World) {
+  claim can_walk_to_all(world, only(world.start) & ~world.walls, 0)
+  claim is_in(world.walls, world.start) or is_in(only(world.start) & ~world.walls, world.start)
+  claim only(world.start) & ~world.walls == 0 or (only(world.start) & ~world.walls).count_ones() > 0
+
+  prove every square in 0..64 {
+    is_in(only(world.start) & ~world.walls, square)
+      == (square == world.start and not is_in(world.walls, square))
+  }
+
+  unfold can_walk_to_all(world, only(world.start) & ~world.walls, 0)
+}
+
+pub proof fn spare_moves(world: World, to: Int, moves: Int, more: Int) {
+  require can_walk(world, to, moves), moves <= more
+  decreases moves
+  claim can_walk(world, to, more)
+
+  if to != world.start {
+    from = previous_square(world, to, moves)
+    spare_moves(world, from, moves - 1, more - 1)
+  }
+}
+
+// Returns the square that a walk comes from.
+pub spec fn previous_square(world: World, to: Int, moves: Int) -> Int {
+  require can_walk(world, to, moves), to != world.start
+  claim are_neighbors(result, to) and can_walk(world, result, moves - 1)
+
+  if can_walk(world, to - side, moves - 1) { return to - side }
+  if can_walk(world, to + side, moves - 1) { return to + side }
+  if to % side > 0 and can_walk(world, to - 1, moves - 1) { to - 1 } else { to + 1 }
+}
+
+proof fn one_more_move(world: World, reached: Squares, further: Squares, moves: Int) {
+  require 0 <= moves < 63, can_walk_to_all(world, reached, moves)
+  require further == reached | (beside(reached) & ~world.walls)
+  claim can_walk_to_all(world, further, moves + 1)
+  claim if is_in(reached, world.start) { is_in(further, world.start) }
+  claim if further == reached {
+    can_walk_to_all(world, reached, 63) and is_enclosed(reached, world.walls)
+  } else {
+    reached != 0 and further.count_ones() > reached.count_ones()
+  }
+
+  unfold can_walk_to_all(world, reached, moves)
+  prove every square in 0..64 {
+    if is_in(further, square) { can_walk(world, square, moves + 1) }
+  } by {
+    if is_in(reached, square) {
+      spare_moves(world, square, moves, moves + 1)
+    } else {
+      prove is_in(beside(reached), square) and not is_in(world.walls, square)
+      unfold can_walk(world, square, moves + 1)
+    }
+  }
+
+  prove can_walk_to_all(world, further, moves + 1) by {
+    unfold can_walk_to_all(world, further, moves + 1)
+  }
+
+  prove every square in 0..64 {
+    if is_in(reached, square) { can_walk(world, square, 63) }
+  } by {
+    spare_moves(world, square, moves, 63)
+  }
+
+  prove can_walk_to_all(world, reached, 63) by { unfold can_walk_to_all(world, reached, 63) }
+  grows(reached, further, world.walls)
+}
+
+proof fn grows(reached: Squares, further: Squares, walls: Squares) {
+  require further == reached | (beside(reached) & ~walls)
+  claim every square in 0..64 {
+    if is_in(reached, square) { is_in(further, square) }
+  }
+
+  claim if further == reached {
+    is_enclosed(reached, walls)
+  } else {
+    reached != 0 and further.count_ones() > reached.count_ones()
+  }
+
+  prove reached & ~further == 0
+
+  if further != reached { more_squares(reached, further) }
+  unfold is_enclosed(reached, walls)
+}
+
+pub proof fn more_squares(fewer: Squares, more: Squares) {
+  require fewer & ~more == 0, fewer != more
+  claim more.count_ones() > fewer.count_ones()
+}
+
+proof fn nothing_or_everything(area: Squares, walls: Squares) {
+  claim if area == 0 or area.count_ones() == 64 { is_enclosed(area, walls) }
+
+  prove if area.count_ones() == 64 { ~area == 0 }
+
+  unfold is_enclosed(area, walls)
+}
+
+pub proof fn stays_inside(area: Squares, walls: Squares, from: Int, to: Int) {
+  require is_enclosed(area, walls), are_neighbors(from, to)
+  claim if is_in(area, from) and not is_in(walls, to) { is_in(area, to) }
+
+  unfold is_enclosed(area, walls)
+  prove is_in(walls, to) or is_in(area, to) or not is_in(beside(area), to)
+}
+
+proof fn walk_stays_inside(world: World, area: Squares, to: Int, moves: Int) {
+  require is_enclosed(area, world.walls), is_in(area, world.start), can_walk(world, to, moves)
+  decreases moves
+  claim is_in(area, to)
+
+  if to != world.start {
+    from = previous_square(world, to, moves)
+    walk_stays_inside(world, area, from, moves - 1)
+    stays_inside(area, world.walls, from, to)
+  }
+}
+
+pub proof fn reachable_is_exact(world: World, reached: Squares) {
+  require can_walk_to_all(world, reached, 63), is_enclosed(reached, world.walls)
+  require is_in(world.walls, world.start) or is_in(reached, world.start)
+  claim can_walk_to_every_token(world)
+    == (not is_in(world.walls, world.start) and world.tokens & ~reached == 0)
+
+  unfold can_walk_to_all(world, reached, 63)
+  unfold can_walk_to_all(world, world.tokens, 63)
+  subset_by_squares(world.tokens, reached)
+  if can_walk_to_every_token(world) {
+    prove every square in 0..64 {
+      if is_in(world.tokens, square) { is_in(reached, square) }
+    } by {
+      walk_stays_inside(world, reached, square, 63)
+    }
+  }
+}
+
+pub proof fn subset_by_squares(part: Squares, whole: Squares) {
+  claim (part & ~whole == 0) == every square in 0..64 {
+    if is_in(part, square) { is_in(whole, square) }
+  } by bits
+}
