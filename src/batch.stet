@@ -1,6 +1,10 @@
 // Worlds that are waiting to be run, laid out in columns so that vector code can fill them.
+import masks { clear_first_set_bit, first_set_bit }
+import ./exercise { Exercise }
 import ./lane_masks { lane_count }
 import ./world { Direction, World }
+
+part proofs/filling_gaps
 
 // The generator adds this many worlds at a time, so a batch has room to overflow by as much.
 pub const group_size = 64
@@ -18,16 +22,28 @@ pub data Batch {
 // The low six bits are the robot's square, and the next two are its direction.
 pub inline fn packed_robot(start: u64, facing: u64) -> u64 { start | (facing <<% 6) }
 
+pub inline fn unpacked(walls: u64, tokens: u64, robot: u64) -> World {
+  World { walls, tokens, start: Int(robot % 64), facing: Direction.all[Int(robot / 64 % 4)] }
+}
+
+pub spec fn is_fair_world(exercise: Exercise, walls: u64, tokens: u64, robot: u64) -> Bool {
+  opaque
+  exercise.is_kept_by(unpacked(walls, tokens, robot))
+}
+
+// Says whether every world in the batch keeps the exercise's promise.
+pub spec fn Batch.is_fair(self, exercise: Exercise) -> Bool {
+  @size <= lane_count + group_size and every at in 0..@size { @is_fair_at(exercise, at) }
+}
+
+pub spec fn Batch.is_fair_at(self, exercise: Exercise, at: Int) -> Bool {
+  0 <= at < lane_count + group_size
+    and is_fair_world(exercise, @walls[at], @tokens[at], @robots[at])
+}
+
 pub inline fn Batch.is_full(self) -> Bool { @size >= lane_count }
 
-pub fn Batch.world(self, at: Size) -> World {
-  World {
-    walls: @walls[at],
-    tokens: @tokens[at],
-    start: Int(@robots[at] % 64),
-    facing: Direction.all[Int(@robots[at] / 64)],
-  }
-}
+pub fn Batch.world(self, at: Size) -> World { unpacked(@walls[at], @tokens[at], @robots[at]) }
 
 pub fn Batch.push(edit self, world: World) {
   @walls[@size] = world.walls
@@ -44,7 +60,45 @@ pub inline fn Batch.push_from(edit self, other: Batch, at: Size) {
   @size += 1
 }
 
-pub inline fn Batch.copy_world(edit self, from: Size, to: Size) {
+// Adds the worlds that have been written just past the end, if their bits are set. The gaps between
+// them are filled from the last ones.
+pub inline fn Batch.add_marked(edit self, marked: u64) {
+  require @size < lane_count
+  claim every exercise: Exercise {
+    if (old self).is_fair(exercise) and (old self).are_fair_past_end(exercise, marked) {
+      @is_fair(exercise)
+    }
+  }
+
+  count = marked.count_ones()
+  var gaps = ~marked, last = if count == group_size { 0 } else { marked >> count << count }
+  spec kept = lowest(count)
+  proof as_many_gaps_as_last(marked, count)
+  while last != 0 and gaps != 0 {
+    invariant last & gaps == 0 and (gaps & kept).count_ones() <= last.count_ones()
+    invariant every exercise: Exercise {
+      if (old self).is_fair(exercise) and (old self).are_fair_past_end(exercise, marked) {
+        @is_fair(exercise) and @are_fair_past_end(exercise, ~gaps)
+      }
+    }
+
+    proof one_gap_fewer(gaps, last, count)
+    @copy_world(@size + first_set_bit(last), @size + first_set_bit(gaps))
+    last = clear_first_set_bit(last)
+    gaps = clear_first_set_bit(gaps)
+  }
+
+  proof no_gaps_left(gaps, count)
+  @size += count
+}
+
+pub spec fn Batch.are_fair_past_end(self, exercise: Exercise, marked: u64) -> Bool {
+  every at in @size..@size + group_size {
+    if has_bit(marked, at - @size) { @is_fair_at(exercise, at) }
+  }
+}
+
+inline fn Batch.copy_world(edit self, from: Size, to: Size) {
   @walls[to] = @walls[from]
   @tokens[to] = @tokens[from]
   @robots[to] = @robots[from]
@@ -53,6 +107,11 @@ pub inline fn Batch.copy_world(edit self, from: Size, to: Size) {
 
 // Drops the first `lane_count` worlds, and keeps any overflow.
 pub fn Batch.keep_overflow(edit self) {
+  claim @size == max(old @size - lane_count, 0)
+  claim every exercise: Exercise {
+    if (old self).is_fair(exercise) { @is_fair(exercise) }
+  }
+
   @size = max(@size - lane_count, 0)
   @walls.copy_items(lane_count, 0, group_size)
   @tokens.copy_items(lane_count, 0, group_size)

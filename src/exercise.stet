@@ -1,7 +1,8 @@
 // The kinds of world that homework can be set in, and how they're generated.
 import random
 import ./world {
-  Direction, Squares, World, beside, can_walk_to_every_token, edge, only, shifted, side,
+  Direction, Squares, World, beside, can_walk_to_every_token, edge, has_no_islands, is_in, only,
+  shifted, side, straight_ahead,
 }
 
 pub table Exercise | promise: Str {
@@ -11,10 +12,28 @@ pub table Exercise | promise: Str {
   wild             | "Walls can be anywhere, but the robot can walk to every token."
 }
 
-// Says whether it's fair to mark homework in this world.
-pub fn Exercise.allows(self, world: World) -> Bool {
+// The promises, as README.md words them.
+pub spec fn Exercise.is_kept_by(self, world: World) -> Bool {
+  opaque
+
   claim if result { world.tokens != 0 and can_walk_to_every_token(world) }
 
+  world.tokens != 0 and can_walk_to_every_token(world) and match self {
+    :corridor => world.tokens & ~straight_ahead(world, side - 1) == 0
+    :room => world.walls == 0
+    :cave => world.start == 0
+      and world.facing == :east
+      and has_no_islands(world.walls)
+      and world.tokens & ~(edge | beside(world.walls)) == 0
+    :wild => true
+  }
+}
+
+// Says whether it's fair to mark homework in this world.
+pub fn Exercise.allows(self, world: World) -> Bool {
+  claim result == @is_kept_by(world)
+
+  proof unfold @is_kept_by(world)
   is_layout_fair = match self {
     :corridor | :wild => true
     :room => world.walls == 0
@@ -32,7 +51,7 @@ pub fn Exercise.allows(self, world: World) -> Bool {
 // module generator makes the same worlds faster, and has to change along with this.
 pub fn Exercise.generate(self, seed: u64, number: Size) -> World {
   claim @allows(result)
-  claim result.tokens != 0 and can_walk_to_every_token(result)
+  claim @is_kept_by(result)
 
   var rng = random.stream(seed, number)
   loop {
@@ -76,8 +95,16 @@ fn scattered(edit rng: random.Rng) -> Squares {
 
 // Returns the robot's square, and those in front of it as far as the first wall.
 fn line_of_sight(world: World) -> Squares {
+  claim result == straight_ahead(world, side - 1)
+
   var seen: Squares = 0, next = only(world.start)
-  while next != 0 {
+  for moves in 0..side {
+    invariant seen | next == straight_ahead(world, moves)
+    invariant moves == 0 or seen == straight_ahead(world, moves - 1)
+    invariant shifted(seen, world.facing) & ~world.walls & ~(seen | next) == 0
+
+    prove straight_ahead(world, moves + 1)
+      == seen | next | (shifted(seen | next, world.facing) & ~world.walls)
     seen |= next
     next = shifted(next, world.facing) & ~world.walls
   }
@@ -88,10 +115,17 @@ fn line_of_sight(world: World) -> Squares {
 // Leaves out the islands, which a robot that follows the outer wall would never reach. Walls that
 // meet at a corner are joined, since the robot can't pass between them.
 fn joined_to_edge(walls: Squares) -> Squares {
+  claim (result == walls) == has_no_islands(walls)
+
   var joined = walls & edge
+  proof world.edge_has_no_islands(walls)
   loop {
+    invariant has_no_islands(joined) and joined & ~walls == 0 and walls & edge & ~joined == 0
+
     wide = joined | shifted(joined, :east) | shifted(joined, :west)
     further = walls & (wide | shifted(wide, :north) | shifted(wide, :south))
+    prove further == walls & world.around(joined)
+    proof world.spreading_from_edge(walls, joined, further)
     if further == joined { return joined }
     joined = further
   }

@@ -3,16 +3,18 @@
 // Each slot has a random stream, and they all try for a world together. A slot whose try has no
 // token carries on with its stream, and the others are given the next worlds to make. So worlds
 // come out a little out of order, each with its number.
-import masks { bitmask_x16 }
-import ./batch { Batch, group_size }
-import ./drafts { Drafts, rotated }
+import masks { bitmask_x16, clear_first_set_bit, first_set_bit }
+import ./batch { Batch, group_size, is_fair_world, unpacked }
+import ./drafts { is_draft, rotated }
 import ./exercise { Exercise }
 import ./floods
 import ./lane_masks { lane_count }
-import ./planes { Planes, from_planes, ones, plane_size, to_planes, zeros }
-import ./rows { row_of, row_size }
+import ./planes { Planes, holds_number, is_set, from_planes, ones, plane_size, to_planes, zeros }
+import ./rows { put_row, row_of, row_size }
 import ./streams { Streams }
-import ./world { Squares, beside, edge }
+import ./world { Squares, beside, edge, is_in }
+
+part proofs/generating
 
 type Column = [u64; plane_size]
 
@@ -33,16 +35,22 @@ pub type Generator {
   spares: [Streams; spare_count / row_size] = [Streams.new(); spare_count / row_size],
   first_spare: Size = spare_count,  // It's the stream for `next_number`.
   first_unread: Size = plane_size,
-  exercise: Exercise,
+  pub readonly exercise: Exercise,
   seed: u64,
   next_number: u64,
   end: u64,
   worlds_left: Int,
 }
+  claim every slot in @first_unread..plane_size {
+    @tokens[slot] == 0 or is_fair_world(@exercise, @walls[slot], @tokens[slot], @robots[slot])
+  }
+
+  claim every method { @exercise == old @exercise }
 
 // Returns a generator of the worlds whose numbers are in first..end.
 pub fn Generator.new(exercise: Exercise, seed: u64, first: Int, end: Int) -> Generator {
   require 0 <= first <= end
+  claim result.exercise == exercise
 
   var generator = Generator {
     exercise,
@@ -59,7 +67,13 @@ pub fn Generator.new(exercise: Exercise, seed: u64, first: Int, end: Int) -> Gen
 
 // Adds worlds until the batch is full, or there are no more.
 pub simd fn Generator.fill(edit self, edit batch: Batch) {
+  // Every world has a token, can be solved, and keeps its exercise's promise.
+  claim if (old batch).is_fair(@exercise) { batch.is_fair(@exercise) }
+
   while not batch.is_full() and @worlds_left > 0 {
+    invariant @exercise == old @exercise
+    invariant if (old batch).is_fair(@exercise) { batch.is_fair(@exercise) }
+
     if @first_unread == plane_size {
       @try_for_worlds()
       @first_unread = 0
@@ -73,106 +87,196 @@ pub simd fn Generator.fill(edit self, edit batch: Batch) {
 }
 
 simd fn Generator.try_for_worlds(edit self) {
+  proved require @first_unread == plane_size
+  claim @is_finished()
+
   match @exercise {
-    :corridor => @draw(false, drafts.corridors)
-    :room => @draw(true, drafts.rooms)
+    :corridor => @draw(:corridor)
+    :room => @draw(:room)
     :cave => {
-      @draw(true, drafts.caves)
+      @draw(:cave)
       @finish_caves()
     }
     :wild => {
-      @draw(true, drafts.wild_worlds)
+      @draw(:wild)
       @finish_wild_worlds()
     }
   }
 }
 
-// With `restarts`, the slots that have finished a world first start the streams for their next.
-inline fn Generator.draw(edit self, restarts: Bool, drafts_from: fn(edit Streams) -> Drafts) {
+spec fn Generator.is_finished(self) -> Bool {
+  every slot in 0..plane_size {
+    @tokens[slot] == 0 or is_fair_world(@exercise, @walls[slot], @tokens[slot], @robots[slot])
+  }
+}
+
+spec fn Generator.is_drafted(self, exercise: Exercise) -> Bool {
+  @first_unread == plane_size and every slot in 0..plane_size {
+    is_draft(exercise, @walls[slot], @tokens[slot], @robots[slot])
+  }
+}
+
+// The slots that have finished a world first start the streams for their next, but a corridor's has
+// already been given one. The exercise is passed in so that each gets its own copy of the loop.
+inline fn Generator.draw(edit self, exercise: Exercise) {
+  proved require @first_unread == plane_size
+  claim @is_drafted(exercise)
+
   for row in 0..row_count {
+    invariant every slot in 0..row * row_size {
+      is_draft(exercise, @walls[slot], @tokens[slot], @robots[slot])
+    }
+
     at = row * row_size
     var current = copy @streams[row]
     tokens = row_of(k => @tokens[at + k])
-    if restarts {
+    if exercise != :corridor {
       current.restart(@seed, row_of(k => @numbers[at + k]), k => tokens[k] != 0)
     }
 
-    tried = drafts_from(edit current)
+    tried = drafts.for_exercise(exercise, edit current)
     @streams[row] = current
-    for k in 0..row_size { @walls[at + k] = tried.walls[k] }
-    for k in 0..row_size { @tokens[at + k] = tried.tokens[k] }
-    for k in 0..row_size { @robots[at + k] = tried.robots[k] }
+    put_row(edit @walls, at, tried.walls)
+    put_row(edit @tokens, at, tried.tokens)
+    put_row(edit @robots, at, tried.robots)
   }
 }
 
 // Keeps the walls that are joined to the edge, and the tokens that are beside them or on it.
 simd fn Generator.finish_caves(edit self) {
+  proved require @exercise == :cave and @is_drafted(:cave)
+  claim @is_finished()
+
   floods.remove_islands(edit @walls)
   for square in 0..64 {
+    invariant every done in 0..square {
+      @reached[done] == if done == 0 { ones } else { zeros }
+    }
+
     @reached[square] = if square == 0 { ones } else { zeros }
   }
 
-  @keep_reachable_tokens(walls => edge | beside(walls))
+  prove every slot in 0..plane_size { holds_number(@reached, slot, rotated(1, @robots[slot])) } by {
+    all_start_at_top_left(@reached, slot)
+  }
+
+  spec joined = @walls
+  @find_reachable_squares()
+  for slot in 0..plane_size {
+    invariant every done in 0..slot {
+      @tokens[done] == 0 or is_fair_world(:cave, @walls[done], @tokens[done], @robots[done])
+    }
+
+    @tokens[slot] &= @squares[slot] & (edge | beside(@walls[slot]))
+    proof cave_is_fair(
+      (old @walls)[slot],
+      @walls[slot],
+      @tokens[slot],
+      @robots[slot],
+      @squares[slot],
+    )
+  }
 }
 
 simd fn Generator.finish_wild_worlds(edit self) {
+  proved require @exercise == :wild and @is_drafted(:wild)
+  claim @is_finished()
+
   for slot in 0..plane_size { @squares[slot] = rotated(1, @robots[slot]) }
   to_planes(@squares, edit @reached)
-  @keep_reachable_tokens(_ => ~u64(0))
+  @find_reachable_squares()
+  for slot in 0..plane_size {
+    invariant every done in 0..slot {
+      @tokens[done] == 0 or is_fair_world(:wild, @walls[done], @tokens[done], @robots[done])
+    }
+
+    @tokens[slot] &= @squares[slot]
+    proof wild_world_is_fair(@walls[slot], @tokens[slot], @robots[slot], @squares[slot])
+  }
 }
 
-// Each robot's own square has to be in `reached`.
-inline fn Generator.keep_reachable_tokens(edit self, token_places: fn(Squares) -> Squares) {
+// Sets each slot's `squares`, from its robot's own square in `reached`.
+inline fn Generator.find_reachable_squares(edit self) {
+  proved require @first_unread == plane_size
+  proved require every slot in 0..plane_size {
+    holds_number(@reached, slot, rotated(1, @robots[slot]))
+  }
+
+  claim every slot in 0..plane_size { can_reach(@walls[slot], @robots[slot], @squares[slot]) }
+
   to_planes(@walls, edit @wall_planes)
   floods.spread_walks(edit @reached, @wall_planes)
+  spec found = @reached
   from_planes(edit @reached, edit @squares)
-  for slot in 0..plane_size { @tokens[slot] &= @squares[slot] & token_places(@walls[slot]) }
+  prove every slot in 0..plane_size { can_reach(@walls[slot], @robots[slot], @squares[slot]) } by {
+    flood_is_reachable(
+      old @reached,
+      @wall_planes,
+      found,
+      slot,
+      @walls[slot],
+      @robots[slot],
+      @squares[slot],
+    )
+  }
 }
 
 // Copies a group of slots to the end of the batch, and then fills the gaps from the last of them.
 // The slots that had a world are given the next numbers.
 inline fn Generator.add_together(edit self, edit batch: Batch) {
   require batch.size < lane_count, @first_unread + group_size <= plane_size
+  claim if (old batch).is_fair(@exercise) { batch.is_fair(@exercise) }
 
   (from, to) = (@first_unread, batch.size)
   var finished: u64 = 0
   for at in 0..group_size by row_size {
+    invariant if (old batch).is_fair(@exercise) { batch.is_fair(@exercise) }
+    invariant every i in 0..64 {
+      if has_bit(finished, i) { i < at }
+    }
+
+    invariant batch.are_fair_past_end(@exercise, finished)
+
     (tokens, numbers) = (row_of(k => @tokens[from + at + k]), row_of(k => @numbers[from + at + k]))
-    for k in 0..row_size { batch.walls[to + at + k] = @walls[from + at + k] }
-    for k in 0..row_size { batch.tokens[to + at + k] = tokens[k] }
-    for k in 0..row_size { batch.robots[to + at + k] = @robots[from + at + k] }
-    for k in 0..row_size { batch.numbers[to + at + k] = numbers[k] }
+    put_row(edit batch.walls, to + at, row_of(k => @walls[from + at + k]))
+    put_row(edit batch.tokens, to + at, tokens)
+    put_row(edit batch.robots, to + at, row_of(k => @robots[from + at + k]))
+    put_row(edit batch.numbers, to + at, numbers)
 
     free = u64(bitmask_x16(k => tokens[k] != 0))
-    finished |= (free & u64(bitmask_x16(k => numbers[k] < @end))) << at
+    wanted = u64(bitmask_x16(k => numbers[k] < @end))
+    proof bits_are_added(finished, free, wanted, at)
+    finished |= (free & wanted) << at
     first = @next_number
     @next_number += u64(free.count_ones())
     next = row_of(k => first + u64((free & ((u64(1) << k) - 1)).count_ones()))
-    renumbered = row_of(k => if tokens[k] != 0 { next[k] } else { numbers[k] })
-    for k in 0..row_size { @numbers[from + at + k] = renumbered[k] }
+    put_row(edit @numbers, from + at, row_of(k => if tokens[k] != 0 {
+      next[k]
+    } else {
+      numbers[k]
+    }))
   }
 
-  count = finished.count_ones()
-  var gaps = ~finished, last = if count == group_size { 0 } else { finished >> count << count }
-  while last != 0 and gaps != 0 {
-    batch.copy_world(to + last.trailing_zeros(), to + gaps.trailing_zeros())
-    last &= last - 1
-    gaps &= gaps - 1
-  }
-
-  batch.size += count
+  batch.add_marked(finished)
 }
 
 // Only about one try in five makes a corridor. So it's quicker to copy just the slots that did, and
 // hand each of them its next stream.
 inline fn Generator.add_one_by_one(edit self, edit batch: Batch) {
   require batch.size < lane_count, @first_unread + group_size <= plane_size
+  claim if (old batch).is_fair(@exercise) { batch.is_fair(@exercise) }
 
   from = @first_unread
   var free: u64 = 0
   for at in 0..group_size by row_size {
+    invariant every i in 0..64 {
+      if has_bit(free, i) { @tokens[from + i] != 0 }
+    }
+
     tokens = row_of(k => @tokens[from + at + k])
-    free |= u64(bitmask_x16(k => tokens[k] != 0)) << at
+    in_row = u64(bitmask_x16(k => tokens[k] != 0))
+    proof bits_are_added(free, in_row, in_row, at)
+    free |= in_row << at
   }
 
   if @first_spare + free.count_ones() > spare_count {
@@ -182,7 +286,16 @@ inline fn Generator.add_one_by_one(edit self, edit batch: Batch) {
 
   var size = batch.size, spare = @first_spare, number = @next_number
   while free != 0 {
-    slot = from + free.trailing_zeros()
+    invariant every i in 0..64 {
+      if has_bit(free, i) { @tokens[from + i] != 0 }
+    }
+
+    invariant size <= lane_count + group_size
+    invariant if (old batch).is_fair(@exercise) {
+      every at in 0..size { batch.is_fair_at(@exercise, at) }
+    }
+
+    slot = from + first_set_bit(free)
     batch.walls[size] = @walls[slot]
     batch.tokens[size] = @tokens[slot]
     batch.robots[size] = @robots[slot]
@@ -192,7 +305,7 @@ inline fn Generator.add_one_by_one(edit self, edit batch: Batch) {
     @streams[slot / row_size].copy_one(slot % row_size, @spares[spare / row_size], spare % row_size)
     spare += 1
     number += 1
-    free &= free - 1
+    free = clear_first_set_bit(free)
   }
 
   (batch.size, @first_spare, @next_number) = (size, spare, number)

@@ -12,3 +12,12 @@ pub inline fn row_of(item: fn(RowIndex) -> u64) -> Row {
   for k in 0..row_size { row[k] = item(k) }
   row
 }
+
+pub inline fn put_row<n>(edit column: [u64; n], at: Size, row: Row) {
+  require at + row_size <= n
+  claim every i in 0..n {
+    column[i] == if at <= i < at + row_size { row[i - at] } else { (old column)[i] }
+  }
+
+  for k in 0..row_size { column[at + k] = row[k] }
+}

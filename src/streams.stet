@@ -63,6 +63,7 @@ pub inline fn Streams.next(edit self) -> Row {
 // Returns what `Rng.below(1 << count)` would.
 pub inline fn Streams.bits(edit self, count: Size) -> Row {
   require 1 <= count <= 64
+  claim every k in 0..row_size { result[k] < 1 << count }
 
   numbers = @next()
   row_of(k => numbers[k] >> (64 - count))

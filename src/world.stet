@@ -120,6 +120,30 @@ pub spec fn can_walk(world: World, to: Int, moves: Int) -> Bool {
     or (to % side < side - 1 and can_walk(world, to + 1, moves - 1))
 }
 
+// Returns the robot's square, and those that it passes in that many moves straight on, or
+// until it's blocked.
+pub spec fn straight_ahead(world: World, moves: Int) -> Squares {
+  if moves <= 0 { return only(world.start) }
+  passed = straight_ahead(world, moves - 1)
+  passed | (shifted(passed, world.facing) & ~world.walls)
+}
+
+// An island is some walls that touch neither the edge nor any other wall, even by a corner.
+pub spec fn has_no_islands(walls: Squares) -> Bool {
+  opaque
+  every island: Squares { not is_island(island, walls) }
+}
+
+pub spec fn is_island(island: Squares, walls: Squares) -> Bool {
+  island != 0 and island & edge == 0 and around(island) & walls == island
+}
+
+// Returns these squares, and those that share a side or a corner with one of them.
+pub spec fn around(squares: Squares) -> Squares {
+  wide = squares | shifted(squares, :east) | shifted(squares, :west)
+  wide | shifted(wide, :north) | shifted(wide, :south)
+}
+
 // Says whether a robot that's in this area can never walk out of it.
 pub spec fn is_enclosed(area: Squares, walls: Squares) -> Bool {
   opaque

@@ -156,3 +156,70 @@ pub proof fn subset_by_squares(part: Squares, whole: Squares) {
     if is_in(part, square) { is_in(whole, square) }
   } by bits
 }
+
+pub proof fn straight_walks_stay_inside(world: World, area: Squares, moves: Int) {
+  require is_enclosed(area, world.walls), is_in(area, world.start)
+  claim straight_ahead(world, moves) & ~area == 0
+
+  if moves > 0 {
+    straight_walks_stay_inside(world, area, moves - 1)
+    step_stays_inside(straight_ahead(world, moves - 1), world.facing, area, world.walls)
+  }
+}
+
+proof fn step_stays_inside(from: Squares, facing: Direction, area: Squares, walls: Squares) {
+  require is_enclosed(area, walls), from & ~area == 0
+  claim (from | (shifted(from, facing) & ~walls)) & ~area == 0
+
+  unfold is_enclosed(area, walls)
+}
+
+pub proof fn edge_has_no_islands(walls: Squares) {
+  claim has_no_islands(walls & edge)
+
+  prove every island: Squares { not is_island(island, walls & edge) }
+
+  unfold has_no_islands(walls & edge)
+}
+
+// Walls make no island if each is added on the edge, or against one that was there already.
+pub proof fn growth_makes_no_islands(walls: Squares, more: Squares) {
+  require has_no_islands(walls), walls & ~more == 0, more & ~(around(walls) | edge) == 0
+  claim has_no_islands(more)
+
+  unfold has_no_islands(walls)
+  prove every island: Squares { not is_island(island, more) } by {
+    part_of_island(walls, more, island)
+    prove not is_island(island & walls, walls)
+  }
+
+  unfold has_no_islands(more)
+}
+
+proof fn part_of_island(walls: Squares, more: Squares, island: Squares) {
+  require walls & ~more == 0, more & ~(around(walls) | edge) == 0, is_island(island, more)
+  claim is_island(island & walls, walls) by bits
+}
+
+// When the walls that are joined to the edge can spread no further, any others make an island.
+pub proof fn spreading_from_edge(walls: Squares, joined: Squares, further: Squares) {
+  require has_no_islands(joined), joined & ~walls == 0, walls & edge & ~joined == 0
+  require further == walls & around(joined)
+  claim has_no_islands(further) and further & ~walls == 0 and walls & edge & ~further == 0
+  claim if further == joined and joined != walls { not has_no_islands(walls) }
+
+  prove joined & ~further == 0 and further & ~(around(joined) | edge) == 0
+
+  growth_makes_no_islands(joined, further)
+  if further == joined and joined != walls {
+    prove is_island(walls & ~joined, walls) by bits
+    unfold has_no_islands(walls)
+  }
+}
+
+pub proof fn no_area_is_enclosed_without_walls(area: Squares) {
+  claim if is_enclosed(area, 0) { area == 0 or ~area == 0 }
+
+  unfold is_enclosed(area, 0)
+  prove if beside(area) & ~area == 0 { area == 0 or ~area == 0 } by bits
+}
