@@ -12,8 +12,7 @@ import ./planes { both, either, without }
 
 pub type WorldCount = Int where it >= 1, "must be at least 1"
 
-// A walk round a tree of 64 squares takes 126 moves, each after two turns at most, and 64 takes.
-// That's 442 steps, so any solvable world can be solved within the limit.
+// `stripping.simplest` claims that this is enough to solve the world that's shown.
 pub type StepLimit = u32 where it >= 500, "must be at least 500, so that every world can be solved"
 
 pub data Settings { exercise: Exercise, world_count: WorldCount, seed: u64, max_steps: StepLimit }

@@ -6,6 +6,7 @@ import ./interpreter
 import ./lanes { Machine }
 import ./marking { Settings }
 import ./program { Statement }
+import ./solving { can_be_solved }
 import ./world { World, has }
 
 // Strips each of the failures, and returns the one that ends up simplest.
@@ -15,6 +16,9 @@ pub fn simplest(statements: [Statement], settings: Settings, failures: [Failure]
     interpreter.run(statements, shown.world, settings.max_steps) == shown.ending
   }
 
+  // There's a program that solves the world, within the steps that this one was allowed.
+  claim if result is some(shown) { can_be_solved(shown.world, settings.max_steps) }
+
   compiled = code.compile(statements)
   stripped = parallel.map(failures, failure => strip(compiled, settings, failure))
   best = try stripped.min_by(failure => failure.complexity())
@@ -22,6 +26,7 @@ pub fn simplest(statements: [Statement], settings: Settings, failures: [Failure]
     panic("the lanes and the plain interpreter disagree")
   }
 
+  proof solving.walkable_worlds_can_be_solved(best.world, settings.max_steps)
   best
 }
 

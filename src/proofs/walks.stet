@@ -121,7 +121,7 @@ pub proof fn stays_inside(area: Squares, walls: Squares, from: Int, to: Int) {
   prove is_in(walls, to) or is_in(area, to) or not is_in(beside(area), to)
 }
 
-proof fn walk_stays_inside(world: World, area: Squares, to: Int, moves: Int) {
+pub proof fn walk_stays_inside(world: World, area: Squares, to: Int, moves: Int) {
   require is_enclosed(area, world.walls), is_in(area, world.start), can_walk(world, to, moves)
   decreases moves
   claim is_in(area, to)
