@@ -1,6 +1,8 @@
 // Flattens a program into instructions, so that a robot's place in it is just a number.
 import ./program { Action, Question, Statement }
 
+part proofs/compiling
+
 // An instruction goes on to the next one, unless it jumps. Each `exit` is further on in the code.
 pub type Instruction =
   | act(Action)
@@ -14,60 +16,125 @@ pub type Instruction =
 pub type Code {
   pub readonly instructions: List<Instruction>,
   pub readonly counter_widths: List<Size>,
-  pub readonly steers_by_token_here: Bool = false,
-  pub readonly asks_about_tokens: Bool = false,
+  pub readonly steers_by_token_here: Bool,
+  pub readonly asks_about_tokens: Bool,
+  pub readonly source: ProofOnly<List<Statement>>,
+  pub readonly depths: ProofOnly<List<Int>>,  // how many repeats are running at each instruction
 }
+  claim is_program(@instructions, @source)
+  claim is_well_formed(@instructions, @depths, @counter_widths)
+  claim has_token_flags(@instructions, @asks_about_tokens, @steers_by_token_here)
 
 pub fn compile(statements: [Statement]) -> Code {
-  var code = Code { instructions: [], counter_widths: [] }
-  code.add_block(statements, 0)
-  code.instructions.push(:halt)
-  for at in 0..code.instructions.size {
-    :ask(question, exit) = code.instructions[at] else continue
-    if question.sensor is :token_here | :tokens_remain { code.asks_about_tokens = true }
+  claim result.source == statements
+
+  var draft = Draft {}
+  draft.add_block(statements, 0)
+  spec body = draft.instructions
+  draft.push(:halt, 0)
+  proof finished_draft(body, draft, statements)
+
+  Draft { instructions, counter_widths, depths } = take draft
+  var asks_about_tokens = false, steers_by_token_here = false
+  for at, instruction in instructions {
+    invariant every done in 0..at {
+      fits_token_flags(instructions, done, asks_about_tokens, steers_by_token_here)
+    }
+
+    :ask(question, exit) = instruction else continue
+    if question.sensor is :token_here | :tokens_remain { asks_about_tokens = true }
 
     // Many learners look before they take, which only makes a difference to the steps.
     only_takes =
-      not question.is_negated and exit == at + 2 and code.instructions[at + 1] == :act(:take_token)
-    if question.sensor == :token_here and not only_takes { code.steers_by_token_here = true }
+      not question.is_negated and exit == at + 2 and instructions[at + 1] == :act(:take_token)
+    if question.sensor == :token_here and not only_takes { steers_by_token_here = true }
   }
 
-  code
+  Code {
+    instructions,
+    counter_widths,
+    steers_by_token_here,
+    asks_about_tokens,
+    source: proof_only(statements),
+    depths,
+  }
 }
 
-fn Code.add_block(edit self, statements: [Statement], free_counter: Size) {
-  for statement in statements {
-    match statement.kind {
-      :act(action) => @instructions.push(:act(action))
-      :branch(question, if_yes, if_no) => {
-        start = @reserve()
-        @add_block(if_yes, free_counter)
-        past_else = if if_no.is_empty() { none } else { @reserve() }
-        @instructions[start] = :ask(question, @instructions.size)
-        @add_block(if_no, free_counter)
-        if past_else is some(at) { @instructions[at] = :jump(@instructions.size) }
-      }
-      :while_loop(question, body) => {
-        start = @reserve()
-        @add_block(body, free_counter)
-        @instructions.push(:jump(start))
-        @instructions[start] = :ask(question, @instructions.size)
-      }
-      :repeat_loop(rounds, body) => {
-        if free_counter == @counter_widths.size { @counter_widths.push(0) }
-        @counter_widths[free_counter] = max(@counter_widths[free_counter], rounds.bit_width())
-        @instructions.push(:set_rounds(free_counter, rounds))
-        start = @reserve()
-        @add_block(body, free_counter + 1)
-        @instructions.push(:jump(start))
-        @instructions[start] = :next_round(free_counter, @instructions.size)
-      }
+// It has the depth of the instruction that's to come, too.
+type Draft {
+  instructions: List<Instruction> = [],
+  counter_widths: List<Size> = [],
+  depths: ProofOnly<List<Int>> = proof_only([0]),
+}
+
+fn Draft.add_block(edit self, statements: [Statement], free_counter: Size) {
+  proved require @is_at_depth(free_counter)
+  claim @adds_to(old self, size_of_block(statements), free_counter)
+  claim is_block(@instructions, old @instructions.size, statements, free_counter)
+
+  for _done, statement in statements {
+    invariant @adds_to(old self, size_of_block(statements[.._done]), free_counter)
+    invariant is_block(@instructions, old @instructions.size, statements[.._done], free_counter)
+
+    spec before = self
+    @add_statement(statement, free_counter)
+    proof one_more_statement(old self, before, self, statements[.._done + 1], free_counter)
+    prove statements[.._done + 1][.._done] == statements[.._done]
+  }
+}
+
+fn Draft.add_statement(edit self, statement: Statement, free_counter: Size) {
+  proved require @is_at_depth(free_counter)
+  claim @adds_to(old self, size_of(statement), free_counter)
+  claim is_statement(@instructions, old @instructions.size, statement, free_counter)
+
+  proof unfold size_of(statement)
+  match statement.kind {
+    :act(action) => @push(:act(action), free_counter)
+    :branch(question, if_yes, if_no) => {
+      start = @reserve(free_counter)
+      @add_block(if_yes, free_counter)
+      spec with_yes = @instructions
+      past_else = if if_no.is_empty() { none } else { @reserve(free_counter) }
+      exit = @instructions.size
+      @add_block(if_no, free_counter)
+      spec with_no = @instructions
+      @instructions[start] = :ask(question, exit)
+      if past_else is some(at) { @instructions[at] = :jump(@instructions.size) }
+      proof same_block(with_yes, @instructions, start + 1, if_yes, free_counter)
+      proof same_block(with_no, @instructions, exit, if_no, free_counter)
+    }
+    :while_loop(question, body) => {
+      start = @reserve(free_counter)
+      @add_block(body, free_counter)
+      spec with_body = @instructions
+      @push(:jump(start), free_counter)
+      @instructions[start] = :ask(question, @instructions.size)
+      proof same_block(with_body, @instructions, start + 1, body, free_counter)
+    }
+    :repeat_loop(rounds, body) => {
+      if free_counter == @counter_widths.size { @counter_widths.push(0) }
+      @counter_widths[free_counter] = max(@counter_widths[free_counter], rounds.bit_width())
+      @push(:set_rounds(free_counter, rounds), free_counter + 1)
+      start = @reserve(free_counter + 1)
+      @add_block(body, free_counter + 1)
+      spec with_body = @instructions
+      @push(:jump(start), free_counter)
+      @instructions[start] = :next_round(free_counter, @instructions.size)
+      proof same_block(with_body, @instructions, start + 1, body, free_counter + 1)
     }
   }
+
+  proof unfold is_statement(@instructions, old @instructions.size, statement, free_counter)
 }
 
 // Leaves room for an instruction whose target isn't known yet.
-fn Code.reserve(edit self) -> Size {
-  @instructions.push(:halt)
+fn Draft.reserve(edit self, next_depth: Size) -> Size {
+  @push(:halt, next_depth)
   @instructions.size - 1
+}
+
+fn Draft.push(edit self, instruction: Instruction, next_depth: Size) {
+  @instructions.push(instruction)
+  @depths = proof_only(@depths + [next_depth])
 }

@@ -1,5 +1,5 @@
 // What a program means, in the words of README.md. The plain interpreter and the lanes are both
-// proved to agree with `ending`, which is never built.
+// proved to agree with `is_ending`, which is never built.
 import ./interpreter { Ending, Outcome, Robot }
 import ./program { Action, Question, Statement }
 import ./world { Direction, Squares, World, is_in, only, side }
@@ -11,11 +11,26 @@ pub spec fn is_ending(
   world: World,
   max_steps: Int,
 ) -> Bool {
+  ending.outcome == outcome_of(statements, world, max_steps)
+    and ending.steps == steps_of(statements, world, max_steps)
+}
+
+pub spec fn outcome_of(statements: [Statement], world: World, max_steps: Int) -> Outcome {
   opaque
-  start = Progress { robot: Robot.at_start(world), steps_left: max_steps }
-  last = after_block(statements, world.walls, start)
-  ending.steps == max_steps - last.steps_left
-    and ending.outcome == (last.stopped else outcome_at_end(last.robot))
+  last = after_program(statements, world, max_steps)
+  last.stopped else outcome_at_end(last.robot)
+}
+
+pub spec fn steps_of(statements: [Statement], world: World, max_steps: Int) -> Int {
+  opaque
+  max_steps - after_program(statements, world, max_steps).steps_left
+}
+
+pub spec fn after_program(statements: [Statement], world: World, max_steps: Int) -> Progress {
+  after_block(statements, world.walls, Progress {
+    robot: Robot.at_start(world),
+    steps_left: max_steps,
+  })
 }
 
 pub spec fn outcome_at_end(robot: Robot) -> Outcome {

@@ -241,9 +241,8 @@ proof fn route_is_solution(world: World, route: [Int], max_steps: u32) {
   statements = program_for(route, start.robot, max_steps)
   steps = max_steps - after_block(statements, world.walls, start).steps_left
   solution = Solution { statements, ending: Ending { outcome: :collected, steps: u32(steps) } }
-  prove is_solution(solution, world, max_steps) by {
-    unfold is_ending(solution.ending, statements, world, max_steps)
-  }
-
+  unfold meaning.outcome_of(statements, world, max_steps)
+  unfold meaning.steps_of(statements, world, max_steps)
+  prove is_solution(solution, world, max_steps)
   unfold can_be_solved(world, max_steps)
 }
