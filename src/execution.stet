@@ -126,6 +126,21 @@ pub spec fn Arena.reaches_by(self, from: State, to: State, steps: Int, count: Co
   count.value >= 0 and @after(from, count.value) == to and @steps_in(from, count.value) == steps
 }
 
+pub spec fn Arena.finishes(self, from: State, outcome: Outcome, steps: Int) -> Bool {
+  opaque
+  any last: State { @finishes_at(from, outcome, steps, last) }
+}
+
+pub spec fn Arena.finishes_at(
+  self,
+  from: State,
+  outcome: Outcome,
+  steps: Int,
+  last: State,
+) -> Bool {
+  @reaches(from, last, steps) and @is_finished(last) and last.outcome() == outcome
+}
+
 // Says whether it gets there by at least one instruction.
 pub spec fn Arena.comes_before(self, earlier: State, later: State) -> Bool {
   opaque
@@ -143,6 +158,14 @@ pub spec fn Arena.never_finishes(self, state: State) -> Bool {
 
 pub spec fn Arena.is_finished_by(self, state: State, count: Count) -> Bool {
   count.value >= 0 and @is_finished(@after(state, count.value))
+}
+
+// A counter is 0 whenever its repeat isn't running.
+pub spec fn Arena.is_tidy(self, state: State) -> Bool {
+  opaque
+  depth = @code.depths.get(state.at) else return state == wreck()
+  state.rounds.size == @code.counter_widths.size
+    and every counter, left in state.rounds { left >= 0 and (counter < depth or left == 0) }
 }
 
 // The next three are the ways that the lanes find out how a program ends.

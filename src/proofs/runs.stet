@@ -232,3 +232,100 @@ proof fn no_finish_on_the_way(
     prove not arena.is_finished_by(state, Count { value: max(m.value - n.value, 0) })
   }
 }
+
+pub proof fn finishes_here(arena: Arena, from: State, last: State, steps: Int) {
+  require arena.reaches(from, last, steps), arena.is_finished(last)
+  claim arena.finishes(from, last.outcome(), steps)
+
+  prove arena.finishes_at(from, last.outcome(), steps, last)
+
+  unfold arena.finishes(from, last.outcome(), steps)
+}
+
+pub proof fn never_finishes_from_earlier(arena: Arena, from: State, state: State, steps: Int) {
+  require arena.reaches(from, state, steps), arena.never_finishes(state)
+  claim arena.never_finishes(from)
+
+  prove every n: Count { not arena.is_finished_by(from, n) } by {
+    (last, last_steps) = (arena.after(from, n.value), arena.steps_in(from, n.value))
+    prove arena.reaches_by(from, last, last_steps, n)
+    unfold arena.reaches(from, last, last_steps)
+    no_finish_on_the_way(arena, from, state, steps, last, last_steps)
+  }
+
+  unfold arena.never_finishes(from)
+}
+
+pub proof fn coming_round_never_finishes(arena: Arena, state: State) {
+  require arena.comes_before(state, state)
+  claim arena.never_finishes(state)
+
+  unfold arena.comes_before(state, state)
+  prove every lap: Count {
+    every n: Count {
+      if arena.comes_by(state, state, lap) { not arena.is_finished_by(state, n) }
+    }
+  } by {
+    no_finish_in_laps(arena, state, lap.value, n.value)
+  }
+
+  unfold arena.never_finishes(state)
+}
+
+proof fn no_finish_in_laps(arena: Arena, state: State, lap: Int, count: Int) {
+  require lap > 0, count >= 0, arena.after(state, lap) == state, not arena.is_finished(state)
+  decreases count
+  claim not arena.is_finished(arena.after(state, count))
+
+  if count >= lap {
+    runs_add_up(arena, state, lap, count - lap)
+    no_finish_in_laps(arena, state, lap, count - lap)
+  } else if arena.is_finished(arena.after(state, count)) {
+    runs_add_up(arena, state, count, lap - count)
+    finished_stays(arena, arena.after(state, count), lap - count)
+  }
+}
+
+pub proof fn starts_tidy(compiled: Code, world: World) {
+  claim Arena { code: compiled, walls: world.walls }.is_tidy(start_of(compiled, world))
+
+  unfold code.is_well_formed(compiled.instructions, compiled.depths, compiled.counter_widths)
+  unfold Arena { code: compiled, walls: world.walls }.is_tidy(start_of(compiled, world))
+}
+
+pub proof fn stays_tidy(arena: Arena, from: State, to: State, steps: Int) {
+  require arena.is_tidy(from), arena.reaches(from, to, steps)
+  claim arena.is_tidy(to)
+
+  unfold arena.reaches(from, to, steps)
+  prove every n: Count {
+    if arena.reaches_by(from, to, steps, n) { arena.is_tidy(to) }
+  } by {
+    tidy_after(arena, from, n.value)
+  }
+}
+
+proof fn tidy_after(arena: Arena, state: State, count: Int) {
+  require arena.is_tidy(state)
+  decreases count
+  claim arena.is_tidy(arena.after(state, count))
+
+  unfold arena.after(state, count)
+  if count > 0 {
+    tidy_next(arena, state)
+    tidy_after(arena, arena.next(state), count - 1)
+  }
+}
+
+proof fn tidy_next(arena: Arena, state: State) {
+  require arena.is_tidy(state)
+  claim arena.is_tidy(arena.next(state))
+
+  unfold arena.next(state)
+  if not arena.is_finished(state) {
+    is_well_placed_at(arena.code, state.at)
+    unfold arena.is_tidy(state)
+    unfold arena.is_tidy(arena.next(state))
+    cases arena.instruction(state)
+  }
+}
