@@ -1,5 +1,5 @@
 // Sets of a fleet's lanes. A mask is a plane for each squad, end to end.
-import ./planes { Plane, Slot, both, plane_of, plane_size, vector_of }
+import ./planes { Plane, Slot, both, is_set, plane_of, plane_size, vector_of }
 
 // With more than one, the processor can work on a squad while it waits for another, and a rule's
 // jumps and lookups serve more worlds.
@@ -25,10 +25,23 @@ inline fn lane_in(word: Size, bit: Size) -> Size {
 }
 
 pub inline fn plane_in(lanes: Lanes, squad: SquadIndex) -> Plane {
+  claim every slot in 0..plane_size {
+    is_set(result, slot) == is_set(lanes, plane_size * squad + slot)
+  }
+
   plane_of(k => lanes[plane_words * squad + k])
 }
 
 pub inline fn put_plane(edit lanes: Lanes, squad: SquadIndex, plane: Plane) {
+  claim every lane in 0..lane_count {
+    is_set(lanes, lane)
+      == if lane / plane_size == squad {
+        is_set(plane, lane % plane_size)
+      } else {
+        is_set(old lanes, lane)
+      }
+  }
+
   for k in 0..plane_words { lanes[plane_words * squad + k] = plane[k] }
 }
 
@@ -39,12 +52,16 @@ pub inline fn lanes_of(plane: fn(SquadIndex) -> Plane) -> Lanes {
 }
 
 pub inline fn is_empty(lanes: Lanes) -> Bool {
+  claim if result { lanes == no_lanes }
+
   var any = planes.zeros
   for squad in 0..squad_count { any = planes.either(any, plane_in(lanes, squad)) }
   planes.is_zero(any)
 }
 
 pub inline fn has_lane(lanes: Lanes, lane: Lane) -> Bool {
+  claim result == is_set(lanes, lane)
+
   word = plane_words * (lane / plane_size) + lane % plane_words
   (lanes[word] >> (lane % plane_size / plane_words)) & 1 == 1
 }
@@ -83,13 +100,24 @@ pub inline fn lanes_at_most(count: Size, number: fn(Lane) -> u64, limit: u64) ->
 }
 
 pub fn lanes_below(count: Size) -> Lanes {
+  claim every lane in 0..lane_count { is_set(result, lane) == (lane < count) }
+
   var lanes = all_lanes
   if count >= lane_count { return lanes }
 
   for word in 0..word_count {
+    invariant every later in word..word_count { lanes[later] == ~u64(0) }
+    invariant every done in 0..word {
+      every bit in 0..64 { has_bit(lanes[done], bit) == (lane_in(done, bit) < count) }
+    }
+
     bits = max(count - lane_in(word, 0), 0).ceil_div(plane_words)
     if bits < 64 { lanes[word] = (u64(1) << bits) - 1 }
   }
 
   lanes
+}
+
+pub proof fn no_lane_is_set() {
+  claim every lane in 0..lane_count { not is_set(no_lanes, lane) and is_set(all_lanes, lane) }
 }

@@ -24,6 +24,29 @@ pub spec fn is_set(words: [u64], slot: Int) -> Bool {
   0 <= slot and word < words.size and has_bit(words[word], slot % plane_size / word_count)
 }
 
+// Returns a slot's number, from planes that each have one of its bits, with the lowest first.
+pub spec fn number_in<n>(planes: [[u64; n]], slot: Int) -> u64 {
+  opaque
+
+  claim every bit in 0..64 {
+    has_bit(result, bit) == (bit < planes.size and is_set(planes[bit], slot))
+  }
+
+  claim planes.size >= 64 or result < 1 << planes.size
+
+  if planes.size == 0 { return 0 }
+  (number_in(planes[1..], slot) <<% 1) | u64(Int(is_set(planes[0], slot)))
+}
+
+pub proof fn same_bits(a: u64, b: u64) {
+  require every bit in 0..64 { has_bit(a, bit) == has_bit(b, bit) }
+  claim a == b by bits
+}
+
+pub spec fn low_part(number: u64, bits: Int) -> u64 {
+  if 0 <= bits < 64 { number & ((u64(1) << bits) - 1) } else { number }
+}
+
 pub inline fn vector_of<n>(word: fn(Size) -> u64) -> [u64; n] {
   var vector = [u64(0); n]
   for k in 0..n { vector[k] = word(k) }
