@@ -23,6 +23,7 @@ pub type Code {
 }
   claim is_program(@instructions, @source)
   claim is_well_formed(@instructions, @depths, @counter_widths)
+  claim every width in @counter_widths { width <= 32 }
   claim has_token_flags(@instructions, @asks_about_tokens, @steers_by_token_here)
 
 pub fn compile(statements: [Statement]) -> Code {

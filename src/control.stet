@@ -172,7 +172,7 @@ inline fn Control.follow_plans(
         :halt | :spin => {}
       }
 
-      for change in group.changes { @rounds_left.add(change, lanes) }
+      @rounds_left.add_all(group.changes, lanes)
     }
   }
 

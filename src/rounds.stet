@@ -1,7 +1,10 @@
 // The rounds that each lane has left of each repeat that it's in.
-import ./lane_masks { Lanes, no_lanes }
-import ./planes { both, differing, either, pick }
-import ./rules { Change, many_rounds_width }
+import ./counters
+import ./lane_masks { Lanes, lane_count, no_lanes }
+import ./planes { both, differing, either, is_set, low_part, number_in, pick, same_bits }
+import ./rules { Change, after_change, after_changes, all_fit, change_in, many_rounds_width }
+
+part proofs/spending
 
 // The most that a rule can spend fits in this many bits, and every counter has at least as many.
 const low_width = many_rounds_width + 1
@@ -15,37 +18,141 @@ type Tally {
 }
 
 // Each counter is a number in binary, in bits[first..end], with the lowest bit first.
-pub type Rounds { pub readonly bits: List<Lanes>, tallies: List<Tally> }
+pub type Rounds {
+  pub readonly bits: List<Lanes>,
+  pub readonly widths: ProofOnly<List<Size>>,
+  tallies: List<Tally>,
+}
+  claim are_laid_out(@tallies, @widths, @bits.size)
+  claim every tally in @tallies { tally.is_changed or tally.spent == [no_lanes; low_width] }
+  claim every method { @is_laid_out_as(old self) }
 
-pub fn Rounds.new(widths: [Size]) -> Rounds {
-  var rounds = Rounds { bits: [], tallies: [] }
-  for width in widths {
-    first = rounds.bits.size
-    rounds.bits.grow_by(max(width, low_width), no_lanes)
-    rounds.tallies.push(Tally { first, end: rounds.bits.size })
+// Returns the rounds that a lane has left in each counter, once what it has spent is taken off.
+pub spec fn Rounds.left(self, lane: Int) -> [Int] {
+  opaque
+
+  claim result.size == @widths.size
+  claim every counter in 0..@widths.size {
+    result[counter] == @held(counter, lane) - @spent(counter, lane)
   }
 
-  rounds
+  range_list(0, @widths.size).map(counter => @held(counter, lane) - @spent(counter, lane))
 }
 
-// There mustn't be any changes to settle.
+pub spec fn Rounds.is_settled(self) -> Bool {
+  every tally in @tallies { not tally.is_changed }
+}
+
+pub spec fn Rounds.is_settled_in(self, lane: Int) -> Bool {
+  opaque
+  every counter in 0..@widths.size { @spent(counter, lane) == 0 }
+}
+
+// Says whether the readings are up to date, for each counter that has no changes to settle.
+pub spec fn Rounds.are_shown_by(self, readings: [Lanes]) -> Bool {
+  opaque
+  readings.size == 8 + 2 * @widths.size and every counter, tally in @tallies {
+    tally.is_changed
+      or shows(readings[8 + 2 * counter], readings[9 + 2 * counter], @bits_of(counter))
+  }
+}
+
+pub fn Rounds.new(widths: [Size]) -> Rounds {
+  proved require every width in widths { width <= 32 }
+  claim result.widths == widths and result.is_settled()
+
+  var tallies = List<Tally>(), end: Size = 0
+  for _done, width in widths {
+    invariant are_laid_out(tallies, widths[.._done], end)
+    invariant every tally in tallies {
+      not tally.is_changed and tally.spent == [no_lanes; low_width]
+    }
+
+    first = end
+    end += max(width, low_width)
+    tallies.push(Tally { first, end })
+  }
+
+  Rounds { bits: List.filled(end, no_lanes), widths: proof_only(widths), tallies }
+}
+
 pub inline fn Rounds.clear(edit self) {
+  proved require @is_settled()
+  claim @is_settled() and every plane in @bits { plane == no_lanes }
+
   for edit plane in @bits { plane = no_lanes }
 }
 
 // A lane can have only one change to a counter in a turn.
-pub inline fn Rounds.add(edit self, change: Change, lanes: Lanes) {
+pub inline fn Rounds.add_all(edit self, changes: [Change], lanes: Lanes) {
+  claim every readings: List<Lanes> {
+    if (old self).are_shown_by(readings) { @are_shown_by(readings) }
+  }
+
+  claim every lane in 0..lane_count { @has_changed(old self, changes, is_set(lanes, lane), lane) }
+
+  prove every lane in 0..lane_count { @has_begun(self, changes, 0, is_set(lanes, lane), lane) } by {
+    no_changes_yet(self, changes, is_set(lanes, lane), lane)
+  }
+
+  for _done, change in changes {
+    invariant @is_laid_out_as(old self)
+    invariant every readings: List<Lanes> {
+      if (old self).are_shown_by(readings) { @are_shown_by(readings) }
+    }
+
+    invariant every lane in 0..lane_count {
+      @has_begun(old self, changes, _done, is_set(lanes, lane), lane)
+    }
+
+    spec before = self
+    @add(change, lanes)
+    prove every lane in 0..lane_count {
+      @has_begun(old self, changes, _done + 1, is_set(lanes, lane), lane)
+    } by {
+      one_more_change(old self, before, self, changes, _done, lanes, lane)
+    }
+
+    prove every readings: List<Lanes> {
+      if before.are_shown_by(readings) { @are_shown_by(readings) }
+    } by {
+      adding_keeps_readings(before, self, change, lanes, readings)
+    }
+  }
+
+  prove every lane in 0..lane_count {
+    @has_changed(old self, changes, is_set(lanes, lane), lane)
+  } by {
+    all_changes_made(old self, self, changes, is_set(lanes, lane), lane)
+  }
+}
+
+inline fn Rounds.add(edit self, change: Change, lanes: Lanes) {
+  claim @has_added(old self, change, lanes)
+
   edit tally = @tallies[change.counter()]
   tally.is_changed = true
   match change {
-    :start(_, rounds) => set_bits(edit @bits[tally.first..], rounds, lanes)
+    :start(_, rounds) => set_bits(edit @bits[tally.first..tally.end], rounds, lanes)
     :spend(_, rounds) => set_bits(edit tally.spent, rounds, lanes)
   }
 }
 
 inline fn set_bits(edit bits: [Lanes], number: u32, lanes: Lanes) {
+  claim has_set_bits(bits, old bits, number, lanes)
+
   var rest = number
   while rest != 0 {
+    invariant rest & ~number == 0
+    invariant every bit in 0..bits.size {
+      every lane in 0..lane_count {
+        is_set(bits[bit], lane)
+          == (is_set((old bits)[bit], lane)
+            or (has_bit(number & ~rest, bit) and is_set(lanes, lane)))
+      }
+    }
+
+    proof lowest_bit_is_done(number, rest)
     bit = rest.trailing_zeros()
     bits[bit] = either(bits[bit], lanes)
     rest &= rest - 1
@@ -54,31 +161,75 @@ inline fn set_bits(edit bits: [Lanes], number: u32, lanes: Lanes) {
 
 // Subtracts what has been spent, and brings the counters' readings up to date.
 pub inline fn Rounds.settle(edit self, edit readings: [Lanes]) {
-  for counter, edit tally in @tallies {
-    if not tally.is_changed { continue }
-
-    edit low = @bits[tally.first..tally.first + low_width]
-    var borrow = no_lanes, few = no_lanes, many = no_lanes
-    for bit in 0..low_width {
-      flipped = differing(tally.spent[bit], borrow)
-      after = differing(low[bit], flipped)
-      borrow = pick(flipped, after, borrow)
-      if bit < many_rounds_width { few = either(few, after) } else { many = after }
-      low[bit] = after
-      tally.spent[bit] = no_lanes
-    }
-
-    var at = tally.first + low_width
-    while at < tally.end {
-      after = differing(@bits[at], borrow)
-      borrow = both(borrow, after)
-      many = either(many, after)
-      @bits[at] = after
-      at += 1
-    }
-
-    readings[rules.has_a_round(counter)] = either(few, many)
-    readings[rules.has_many_rounds(counter)] = many
-    tally.is_changed = false
+  proved require @are_shown_by(readings)
+  claim @is_settled() and @are_shown_by(readings) and readings[..8] == (old readings)[..8]
+  claim every lane in 0..lane_count {
+    has_debts((old self).left(lane)) or @left(lane) == (old self).left(lane)
   }
+
+  proof nothing_settled_yet(self, readings)
+  for counter in 0..@tallies.size {
+    invariant @widths == old @widths and readings.size >= 8 and readings[..8] == (old readings)[..8]
+    invariant @are_shown_by(readings) and @has_settled(old self, counter)
+
+    spec (before, shown) = (self, readings)
+    edit tally = @tallies[counter]
+    if tally.is_changed {
+      (any_left, many_left) = subtract(edit @bits[tally.first..tally.end], tally.spent)
+      readings[rules.has_a_round(counter)] = any_left
+      readings[rules.has_many_rounds(counter)] = many_left
+      tally.spent = [no_lanes; low_width]
+      tally.is_changed = false
+    }
+
+    proof one_more_settled(old self, before, self, counter, shown, readings)
+  }
+
+  proof all_settled(old self, self)
 }
+
+// Returns the lanes that have any rounds left, and those that have many.
+inline fn subtract(edit bits: [Lanes], spent: [Lanes; low_width]) -> (Lanes, Lanes) {
+  require bits.size >= low_width
+  proved require bits.size <= 32
+  claim shows(result.0, result.1, bits) and has_subtracted(bits, old bits, spent)
+
+  var now = Subtraction {}
+  proof nothing_subtracted(bits, spent)
+  for bit in 0..low_width {
+    invariant now.is_done_to(bit, bits, old bits, spent)
+
+    spec (was, planes) = (now, bits)
+    flipped = differing(spent[bit], now.borrow)
+    after = differing(bits[bit], flipped)
+    now.borrow = pick(flipped, after, now.borrow)
+    if bit < many_rounds_width {
+      now.few = either(now.few, after)
+    } else {
+      now.many = either(now.many, after)
+    }
+
+    bits[bit] = after
+    proof subtracts_one_bit(bit, was, planes, now, bits, old bits, spent)
+  }
+
+  var at = low_width
+  while at < bits.size {
+    invariant at <= bits.size and now.is_done_to(at, bits, old bits, spent)
+
+    spec (was, planes) = (now, bits)
+    after = differing(bits[at], now.borrow)
+    now.borrow = both(now.borrow, after)
+    now.many = either(now.many, after)
+    bits[at] = after
+    proof subtracts_one_bit(at, was, planes, now, bits, old bits, spent)
+    at += 1
+  }
+
+  any_left = either(now.few, now.many)
+  proof all_subtracted(now, any_left, bits, old bits, spent)
+  (any_left, now.many)
+}
+
+// The lanes that borrow from the next bit, and those with a low or a high bit set so far.
+data Subtraction { borrow: Lanes = no_lanes, few: Lanes = no_lanes, many: Lanes = no_lanes }

@@ -119,6 +119,7 @@ spec fn Draft.is_at_depth(self, depth: Int) -> Bool {
   @depths.size == @instructions.size + 1
     and @depths[@instructions.size] == depth
     and depth <= @counter_widths.size
+    and every width in @counter_widths { width <= 32 }
 }
 
 // Says whether this is an earlier draft with that many more instructions, which are well placed.

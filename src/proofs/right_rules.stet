@@ -102,9 +102,13 @@ pub spec fn after_changes(rounds: [Int], changes: [Change]) -> [Int] {
 
 // The lanes' counters can only make changes like these.
 pub spec fn Change.fits(self, left: [Int], widths: [Size]) -> Bool {
-  @counter() < min(left.size, widths.size) and match self {
-    :start(counter, rounds) => left[counter] == 0 and rounds < 1 << widths[counter]
-    :spend(counter, rounds) => rounds <= left[counter] and rounds <= many_rounds
+  @counter() < min(left.size, widths.size) and @fits_one(left[@counter()], widths[@counter()])
+}
+
+pub spec fn Change.fits_one(self, left: Int, width: Size) -> Bool {
+  match self {
+    :start(_, rounds) => left == 0 and rounds < 1 << width
+    :spend(_, rounds) => rounds <= left and rounds <= many_rounds
   }
 }
 
