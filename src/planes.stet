@@ -38,6 +38,10 @@ pub spec fn number_in<n>(planes: [[u64; n]], slot: Int) -> u64 {
   (number_in(planes[1..], slot) <<% 1) | u64(Int(is_set(planes[0], slot)))
 }
 
+pub spec fn two_bits<n>(planes: [[u64; n]; 2], slot: Int) -> Int {
+  Int(is_set(planes[0], slot)) + 2 * Int(is_set(planes[1], slot))
+}
+
 pub proof fn same_bits(a: u64, b: u64) {
   require every bit in 0..64 { has_bit(a, bit) == has_bit(b, bit) }
   claim a == b by bits

@@ -175,10 +175,9 @@ pub inline fn Rounds.settle(edit self, edit readings: [Lanes]) {
     spec (before, shown) = (self, readings)
     edit tally = @tallies[counter]
     if tally.is_changed {
-      (any_left, many_left) = subtract(edit @bits[tally.first..tally.end], tally.spent)
+      (any_left, many_left) = subtract(edit @bits[tally.first..tally.end], edit tally.spent)
       readings[rules.has_a_round(counter)] = any_left
       readings[rules.has_many_rounds(counter)] = many_left
-      tally.spent = [no_lanes; low_width]
       tally.is_changed = false
     }
 
@@ -189,15 +188,19 @@ pub inline fn Rounds.settle(edit self, edit readings: [Lanes]) {
 }
 
 // Returns the lanes that have any rounds left, and those that have many.
-inline fn subtract(edit bits: [Lanes], spent: [Lanes; low_width]) -> (Lanes, Lanes) {
+inline fn subtract(edit bits: [Lanes], edit spent: [Lanes; low_width]) -> (Lanes, Lanes) {
   require bits.size >= low_width
   proved require bits.size <= 32
-  claim shows(result.0, result.1, bits) and has_subtracted(bits, old bits, spent)
+  claim shows(result.0, result.1, bits) and has_subtracted(bits, old bits, old spent)
+  claim spent == [no_lanes; low_width]
 
   var now = Subtraction {}
   proof nothing_subtracted(bits, spent)
   for bit in 0..low_width {
-    invariant now.is_done_to(bit, bits, old bits, spent)
+    invariant now.is_done_to(bit, bits, old bits, old spent)
+    invariant every i in 0..low_width {
+      spent[i] == if i < bit { no_lanes } else { (old spent)[i] }
+    }
 
     spec (was, planes) = (now, bits)
     flipped = differing(spent[bit], now.borrow)
@@ -210,24 +213,25 @@ inline fn subtract(edit bits: [Lanes], spent: [Lanes; low_width]) -> (Lanes, Lan
     }
 
     bits[bit] = after
-    proof subtracts_one_bit(bit, was, planes, now, bits, old bits, spent)
+    spent[bit] = no_lanes
+    proof subtracts_one_bit(bit, was, planes, now, bits, old bits, old spent)
   }
 
   var at = low_width
   while at < bits.size {
-    invariant at <= bits.size and now.is_done_to(at, bits, old bits, spent)
+    invariant at <= bits.size and now.is_done_to(at, bits, old bits, old spent)
 
     spec (was, planes) = (now, bits)
     after = differing(bits[at], now.borrow)
     now.borrow = both(now.borrow, after)
     now.many = either(now.many, after)
     bits[at] = after
-    proof subtracts_one_bit(at, was, planes, now, bits, old bits, spent)
+    proof subtracts_one_bit(at, was, planes, now, bits, old bits, old spent)
     at += 1
   }
 
   any_left = either(now.few, now.many)
-  proof all_subtracted(now, any_left, bits, old bits, spent)
+  proof all_subtracted(now, any_left, bits, old bits, old spent)
   (any_left, now.many)
 }
 
