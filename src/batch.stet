@@ -36,6 +36,11 @@ pub spec fn Batch.is_fair(self, exercise: Exercise) -> Bool {
   @size <= lane_count + group_size and every at in 0..@size { @is_fair_at(exercise, at) }
 }
 
+pub spec fn Batch.world_in(self, lane: Int) -> World {
+  at = lane.floor_mod(lane_count)
+  unpacked(@walls[at], @tokens[at], @robots[at])
+}
+
 pub spec fn Batch.is_fair_at(self, exercise: Exercise, at: Int) -> Bool {
   0 <= at < lane_count + group_size
     and is_fair_world(exercise, @walls[at], @tokens[at], @robots[at])

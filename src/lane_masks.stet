@@ -45,9 +45,17 @@ pub inline fn put_plane(edit lanes: Lanes, squad: SquadIndex, plane: Plane) {
   for k in 0..plane_words { lanes[plane_words * squad + k] = plane[k] }
 }
 
-pub inline fn lanes_of(plane: fn(SquadIndex) -> Plane) -> Lanes {
+pub inline fn lanes_of(plane: fn(SquadIndex) -> Plane) -> Lanes { joined(plane(0), plane(1)) }
+
+inline fn joined(first: Plane, second: Plane) -> Lanes {
+  claim every lane in 0..lane_count {
+    is_set(result, lane)
+      == is_set(if lane / plane_size == 0 { first } else { second }, lane % plane_size)
+  }
+
   var lanes = no_lanes
-  for squad in 0..squad_count { put_plane(edit lanes, squad, plane(squad)) }
+  put_plane(edit lanes, 0, first)
+  put_plane(edit lanes, 1, second)
   lanes
 }
 
