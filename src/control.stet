@@ -114,7 +114,7 @@ simd fn Control.follow_without_steps(
   @follow_plans(color, running, false, edit deeds)
 }
 
-// The deeds are gathered word by word in separate variables, so that they stay in registers.
+// The deeds are gathered in variables of its own, so that they stay in registers.
 inline fn Control.follow_plans(
   edit self,
   color: Color,
@@ -122,12 +122,7 @@ inline fn Control.follow_plans(
   wants_steps: Bool,
   edit deeds: Deeds,
 ) -> Size {
-  var low_turns = no_lanes
-  var high_turns = no_lanes
-  var taking = no_lanes
-  var moving = no_lanes
-  var stopping = no_lanes
-  var steps = [no_lanes; steps_width], most_steps: Size = 0
+  var gathered = Deeds {}, steps = [no_lanes; steps_width], most_steps: Size = 0
   for i in 0..@waiting[color].spots.size {
     spot = @waiting[color].spots[i]
     var undecided = both(@waiting[color].at(spot), running)
@@ -142,29 +137,7 @@ inline fn Control.follow_plans(
     for group in plan.groups {
       if is_empty(undecided) { break }
 
-      var lanes = no_lanes
-      for k in 0..word_count { lanes[k] = undecided[k] }
-      for branch in group.branches {
-        takers = branch.takers(@readings, undecided)
-        for k in 0..word_count {
-          undecided[k] &= ~takers[k]
-          low_turns[k] |= branch.turns[0] & takers[k]
-          high_turns[k] |= branch.turns[1] & takers[k]
-          taking[k] |= branch.takes_token & takers[k]
-          stopping[k] |= branch.stops & takers[k]
-        }
-
-        if not wants_steps { continue }
-        for bit in 0..steps_width {
-          for k in 0..word_count { steps[bit][k] |= branch.steps[bit] & takers[k] }
-        }
-      }
-
-      for k in 0..word_count {
-        lanes[k] &= ~undecided[k] & ~stopping[k]
-        moving[k] |= group.moves & lanes[k]
-      }
-
+      lanes = group.follow(@readings, wants_steps, edit undecided, edit gathered, edit steps)
       if is_empty(lanes) { continue }
       match group.next {
         :move(place) => @waiting[1 - color].add(ready_at(place), lanes)
@@ -177,11 +150,11 @@ inline fn Control.follow_plans(
   }
 
   for k in 0..word_count {
-    deeds.turns[0][k] = low_turns[k]
-    deeds.turns[1][k] = high_turns[k]
-    deeds.taking[k] = taking[k]
-    deeds.moving[k] = moving[k]
-    deeds.stopping[k] = stopping[k]
+    deeds.turns[0][k] = gathered.turns[0][k]
+    deeds.turns[1][k] = gathered.turns[1][k]
+    deeds.taking[k] = gathered.taking[k]
+    deeds.moving[k] = gathered.moving[k]
+    deeds.stopping[k] = gathered.stopping[k]
   }
 
   if wants_steps { @steps = steps }
