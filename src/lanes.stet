@@ -114,7 +114,7 @@ inline fn Machine.take_turns(edit self, code: Code, batch: Batch, is_exact: Bool
     // A robot that's held back looks just like one in an endless loop.
     if @control.is_spread_out(color) { @stop_watching(@control.hold_back_leaders(color, running)) }
 
-    @fleet.look(color, code.asks_about_tokens, edit @control.readings)
+    @control.look(code, @fleet, color)
     most_steps += @control.decide(code, color, running, is_exact, edit deeds)
     if not is_exact and most_steps > @max_steps { break }
 

@@ -60,6 +60,7 @@ pub spec fn Rounds.are_shown_by(self, readings: [Lanes]) -> Bool {
 pub fn Rounds.new(widths: [Size]) -> Rounds {
   proved require every width in widths { width <= 32 }
   claim result.widths == widths and result.is_settled()
+  claim every plane in result.bits { plane == no_lanes }
 
   var tallies = List<Tally>(), end: Size = 0
   for _done, width in widths {

@@ -51,6 +51,13 @@ pub proof fn settled_in_every_lane(rounds: Rounds, lane: Int) {
   unfold rounds.is_settled_in(lane)
 }
 
+pub proof fn settled_has_no_debts(rounds: Rounds, lane: Int) {
+  require rounds.is_settled(), 0 <= lane < lane_count
+  claim not has_debts(rounds.left(lane))
+
+  empty_planes_hold_nothing([no_lanes; low_width], lane)
+}
+
 pub proof fn cleared_rounds(rounds: Rounds, readings: [Lanes]) {
   require rounds.is_settled(), every plane in rounds.bits { plane == no_lanes }
   require readings.size == 8 + 2 * rounds.widths.size, every plane in readings { plane == no_lanes }
