@@ -9,7 +9,7 @@ import ./meaning {
 import ./program { Statement }
 import ./world { Squares, World, is_in, only }
 
-part proofs/runs, proofs/simulation
+part proofs/runs, proofs/simulation, proofs/endless
 
 // All that stays the same while a robot runs.
 pub spec data Arena { code: Code, walls: Squares }

@@ -51,10 +51,10 @@ pub type Machine {
 }
 
 pub fn Machine.new(code: Code, max_steps: u32) -> Machine {
-  control = Control.new(code)
+  (fleet, control) = (Fleet.new(), Control.new(code))
   Machine {
-    fleet: Fleet.new(),
-    lookouts: [Lookout.new(control), Lookout.new(control)],
+    lookouts: [Lookout.new(fleet, control), Lookout.new(fleet, control)],
+    fleet,
     control,
 
     // A robot is stopped as soon as a rule has taken it past the limit.
