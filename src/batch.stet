@@ -51,6 +51,11 @@ pub inline fn Batch.is_full(self) -> Bool { @size >= lane_count }
 pub fn Batch.world(self, at: Size) -> World { unpacked(@walls[at], @tokens[at], @robots[at]) }
 
 pub fn Batch.push(edit self, world: World) {
+  claim @size == old @size + 1
+  claim every lane in 0..min(@size, lane_count) {
+    @world_in(lane) == if lane == old @size { world } else { (old self).world_in(lane) }
+  }
+
   @walls[@size] = world.walls
   @tokens[@size] = world.tokens
   @robots[@size] = packed_robot(u64(world.start), u64(Int(world.facing)))

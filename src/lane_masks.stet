@@ -75,10 +75,51 @@ pub inline fn has_lane(lanes: Lanes, lane: Lane) -> Bool {
 }
 
 pub inline fn count_lanes(lanes: Lanes) -> Size {
+  claim result == lanes_in(word_count).count(lane => is_set(lanes, lane))
+  claim result > 0 or lanes == no_lanes
+
   counts: Lanes = vector_of(k => u64(lanes[k].count_ones()))
   var count: u64 = 0
-  for k in 0..word_count { count += counts[k] }
+  for k in 0..word_count {
+    invariant count == lanes_in(k).count(lane => is_set(lanes, lane))
+    invariant count > 0 or every done in 0..k { lanes[done] == 0 }
+
+    proof counts_one_more_word(lanes, k)
+    count += counts[k]
+  }
+
   Int(count)
+}
+
+// Lists the lanes that the first words hold.
+pub spec fn lanes_in(words: Int) -> [Int] {
+  opaque
+
+  require 0 <= words <= word_count
+  claim result.size == 64 * words and every lane in result { 0 <= lane < lane_count }
+
+  if words == 0 { [] } else { lanes_in(words - 1) + lanes_in_word(words - 1) }
+}
+
+spec fn lanes_in_word(word: Int) -> [Int] {
+  range_list(0, 64)
+    .map(bit => plane_size * (word / plane_words) + plane_words * bit + word % plane_words)
+}
+
+proof fn counts_one_more_word(lanes: Lanes, word: Int) {
+  require 0 <= word < word_count
+  claim lanes_in(word + 1).count(lane => is_set(lanes, lane))
+    == lanes_in(word).count(lane => is_set(lanes, lane)) + lanes[word].count_ones()
+
+  prove lanes[word].count_ones() == range_list(0, 64).count(bit => has_bit(lanes[word], bit))
+  prove every bit in 0..64 {
+    is_set(lanes, lanes_in_word(word)[bit]) == has_bit(lanes[word], bit)
+  }
+
+  prove lanes_in_word(word).count(lane => is_set(lanes, lane))
+    == range_list(0, 64).count(bit => has_bit(lanes[word], bit))
+
+  unfold lanes_in(word + 1)
 }
 
 pub inline fn each_lane(lanes: Lanes, visit: fn(Lane)) {

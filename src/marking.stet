@@ -72,6 +72,8 @@ fn mark_part(code: Code, settings: Settings, first: Int, end: Int) -> Marks {
   // The first batch shows how simple a failure has to be, and whether there are endless loops.
   var should_screen = false, has_screening_failed = false
   loop {
+    invariant machine.is_for(code, settings.max_steps)
+
     generator.fill(edit batch)
     if batch.size == 0 { break }
 
@@ -99,6 +101,9 @@ fn mark_part(code: Code, settings: Settings, first: Int, end: Int) -> Marks {
 
 // Marks the batch's worlds, and removes them from it.
 fn Marks.run_in_full(edit self, edit machine: Machine, code: Code, edit batch: Batch) {
+  proved require machine.is_for(code, machine.max_steps)
+  claim machine.is_for(code, old machine.max_steps)
+
   outcomes = machine.run(code, batch)
   @add_counts(outcomes, no_lanes)
   each_lane(@could_keep(batch, outcomes), lane => {

@@ -36,13 +36,20 @@ fn strip(code: Code, settings: Settings, failure: Failure) -> Failure {
   claim if settings.exercise.allows(failure.world) { settings.exercise.allows(result.world) }
 
   var machine = Machine.new(code, settings.max_steps), current = failure
-  while strip_one(edit machine, code, settings, current) is some(simpler) { current = simpler }
+  while strip_one(edit machine, code, settings, current) is some(simpler) {
+    invariant machine.is_for(code, settings.max_steps)
+
+    current = simpler
+  }
+
   current
 }
 
 // Tries the world without each of its walls and tokens. There are at most 64 of those, so they all
 // run at once. Of the worlds that still fail in the same way, it returns the quickest.
 fn strip_one(edit machine: Machine, code: Code, settings: Settings, failure: Failure) -> Failure? {
+  proved require machine.is_for(code, settings.max_steps)
+  claim machine.is_for(code, settings.max_steps)
   claim if result is some(simpler) {
     simpler.ending.outcome == failure.ending.outcome and settings.exercise.allows(simpler.world)
   }
