@@ -1,6 +1,8 @@
 // Sets of a fleet's lanes. A mask is a plane for each squad, end to end.
 import ./planes { Plane, Slot, both, is_set, plane_of, plane_size, vector_of }
 
+part proofs/counting
+
 // With more than one, the processor can work on a squad while it waits for another, and a rule's
 // jumps and lookups serve more worlds.
 pub const squad_count = 2
@@ -75,60 +77,65 @@ pub inline fn has_lane(lanes: Lanes, lane: Lane) -> Bool {
 }
 
 pub inline fn count_lanes(lanes: Lanes) -> Size {
-  claim result == lanes_in(word_count).count(lane => is_set(lanes, lane))
+  claim result == count_below(lanes, lane_count)
   claim result > 0 or lanes == no_lanes
 
   counts: Lanes = vector_of(k => u64(lanes[k].count_ones()))
   var count: u64 = 0
   for k in 0..word_count {
-    invariant count == lanes_in(k).count(lane => is_set(lanes, lane))
+    invariant count == count_by_words(lanes, k, lane_count)
     invariant count > 0 or every done in 0..k { lanes[done] == 0 }
 
     proof counts_one_more_word(lanes, k)
     count += counts[k]
   }
 
+  proof words_hold_each_lane_once(lanes, lane_count)
   Int(count)
 }
 
-// Lists the lanes that the first words hold.
-pub spec fn lanes_in(words: Int) -> [Int] {
+pub spec fn count_below(lanes: Lanes, end: Int) -> Int {
   opaque
-
-  require 0 <= words <= word_count
-  claim result.size == 64 * words and every lane in result { 0 <= lane < lane_count }
-
-  if words == 0 { [] } else { lanes_in(words - 1) + lanes_in_word(words - 1) }
+  if end <= 0 { 0 } else { count_below(lanes, end - 1) + Int(is_set(lanes, end - 1)) }
 }
 
-spec fn lanes_in_word(word: Int) -> [Int] {
-  range_list(0, 64)
-    .map(bit => plane_size * (word / plane_words) + plane_words * bit + word % plane_words)
+// Hands out each of some lanes once.
+pub type LaneQueue { pub readonly waiting: Lanes, word: Size = 0 }
+  claim @word <= word_count and every done in 0..@word { @waiting[done] == 0 }
+
+pub inline fn LaneQueue.of(lanes: Lanes) -> LaneQueue {
+  claim result.waiting == lanes
+
+  LaneQueue { waiting: lanes }
 }
 
-proof fn counts_one_more_word(lanes: Lanes, word: Int) {
-  require 0 <= word < word_count
-  claim lanes_in(word + 1).count(lane => is_set(lanes, lane))
-    == lanes_in(word).count(lane => is_set(lanes, lane)) + lanes[word].count_ones()
-
-  prove lanes[word].count_ones() == range_list(0, 64).count(bit => has_bit(lanes[word], bit))
-  prove every bit in 0..64 {
-    is_set(lanes, lanes_in_word(word)[bit]) == has_bit(lanes[word], bit)
+pub inline fn LaneQueue.next(edit self) -> Lane? {
+  claim if result is some(lane) {
+    is_without(@waiting, old @waiting, lane)
+  } else {
+    @waiting == no_lanes and old @waiting == no_lanes
   }
 
-  prove lanes_in_word(word).count(lane => is_set(lanes, lane))
-    == range_list(0, 64).count(bit => has_bit(lanes[word], bit))
+  while @word < word_count {
+    invariant @waiting == old @waiting
 
-  unfold lanes_in(word + 1)
+    rest = @waiting[@word]
+    if rest != 0 {
+      @waiting[@word] = rest & (rest - 1)
+      proof clears_one_lane(@waiting, old @waiting, @word)
+      return lane_in(@word, rest.trailing_zeros())
+    }
+
+    @word += 1
+  }
+
+  none
 }
 
-pub inline fn each_lane(lanes: Lanes, visit: fn(Lane)) {
-  for word in 0..word_count {
-    var rest = lanes[word]
-    while rest != 0 {
-      visit(lane_in(word, rest.trailing_zeros()))
-      rest &= rest - 1
-    }
+// Says whether this lane has been taken out, and no other.
+pub spec fn is_without(after: Lanes, before: Lanes, gone: Int) -> Bool {
+  is_set(before, gone) and every lane in 0..lane_count {
+    is_set(after, lane) == (is_set(before, lane) and lane != gone)
   }
 }
 

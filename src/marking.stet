@@ -6,7 +6,7 @@ import ./exercise { Exercise }
 import ./failure { Failure }
 import ./generator { Generator }
 import ./interpreter { Ending, Outcome }
-import ./lane_masks { Lanes, count_lanes, each_lane, is_empty, lane_count, lanes_at_most, no_lanes }
+import ./lane_masks { LaneQueue, Lanes, count_lanes, is_empty, lane_count, lanes_at_most, no_lanes }
 import ./lanes { Machine, Outcomes }
 import ./planes { both, either, without }
 
@@ -81,10 +81,13 @@ fn mark_part(code: Code, settings: Settings, first: Int, end: Int) -> Marks {
       outcomes = machine.screen(code, batch)
       unsettled = either(outcomes.undecided, marks.could_keep(batch, outcomes))
       marks.add_counts(outcomes, unsettled)
-      each_lane(unsettled, lane => {
+      var queue = LaneQueue.of(unsettled)
+      while queue.next() is some(lane) {
+        invariant machine.is_for(code, settings.max_steps)
+
         set_aside.push_from(batch, lane)
         if set_aside.is_full() { marks.run_in_full(edit machine, code, edit set_aside) }
-      })
+      }
 
       batch.keep_overflow()
       has_screening_failed = count_lanes(outcomes.undecided) > lane_count / 2
@@ -106,11 +109,12 @@ fn Marks.run_in_full(edit self, edit machine: Machine, code: Code, edit batch: B
 
   outcomes = machine.run(code, batch)
   @add_counts(outcomes, no_lanes)
-  each_lane(@could_keep(batch, outcomes), lane => {
+  var queue = LaneQueue.of(@could_keep(batch, outcomes))
+  while queue.next() is some(lane) {
     clutter = (batch.walls[lane] | batch.tokens[lane]).count_ones()
     ending = machine.ending(outcomes, lane)
     @keep_if_simple(Failed { number: Int(batch.numbers[lane]), clutter, ending })
-  })
+  }
 
   batch.keep_overflow()
 }

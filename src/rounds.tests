@@ -1,4 +1,4 @@
-import ./lane_masks { each_lane, has_lane, lane_count, lanes_at_most, lanes_below }
+import ./lane_masks { has_lane, lane_count, lanes_at_most, lanes_below }
 import ./planes { without }
 
 type Step { chosen: Lanes, counter: Bool, rounds: u32 }
@@ -14,8 +14,11 @@ test "rounds agree with plain numbers" (steps: List<Step>) {
       without(step.chosen, lanes_at_most(lane_count, lane => u64(before[lane]), u64(amount - 1)))
     rounds.add(:start(counter, step.rounds), starting)
     rounds.add(:spend(counter, amount), spending)
-    each_lane(starting, lane => model[counter][lane] = step.rounds)
-    each_lane(spending, lane => model[counter][lane] -= amount)
+    for lane in 0..lane_count {
+      if has_lane(starting, lane) { model[counter][lane] = step.rounds }
+      if has_lane(spending, lane) { model[counter][lane] -= amount }
+    }
+
     rounds.settle(edit readings)
     for lane in 0..lane_count {
       left = model[counter][lane]
