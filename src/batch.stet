@@ -1,7 +1,7 @@
 // Worlds that are waiting to be run, laid out in columns so that vector code can fill them.
 import masks { clear_first_set_bit, first_set_bit }
 import ./exercise { Exercise }
-import ./lane_masks { lane_count }
+import ./lane_masks { Lane, lane_count }
 import ./world { Direction, World }
 
 part proofs/filling_gaps
@@ -41,6 +41,16 @@ pub spec fn Batch.world_in(self, lane: Int) -> World {
   unpacked(@walls[at], @tokens[at], @robots[at])
 }
 
+// Lists the worlds that a run would load, which leaves out any overflow.
+pub spec fn Batch.worlds(self) -> [World] {
+  opaque
+
+  claim result.size == min(@size, lane_count)
+  claim every lane, world in result { world == @world_in(lane) }
+
+  range_list(0, min(@size, lane_count)).map(lane => @world_in(lane))
+}
+
 pub spec fn Batch.is_fair_at(self, exercise: Exercise, at: Int) -> Bool {
   0 <= at < lane_count + group_size
     and is_fair_world(exercise, @walls[at], @tokens[at], @robots[at])
@@ -62,7 +72,17 @@ pub fn Batch.push(edit self, world: World) {
   @size += 1
 }
 
-pub inline fn Batch.push_from(edit self, other: Batch, at: Size) {
+pub inline fn Batch.push_from(edit self, other: Batch, at: Lane) {
+  claim @size == old @size + 1
+  claim every lane in 0..min(@size, lane_count) {
+    @world_in(lane)
+      == if lane == old @size { other.world_in(at) } else { (old self).world_in(lane) }
+  }
+
+  claim every exercise: Exercise {
+    if (old self).is_fair(exercise) and other.is_fair_at(exercise, at) { @is_fair(exercise) }
+  }
+
   @walls[@size] = other.walls[at]
   @tokens[@size] = other.tokens[at]
   @robots[@size] = other.robots[at]

@@ -55,7 +55,7 @@ fn main() -> u8 {
 
   marks = marking.mark(code.compile(statements), settings)
   var text = report.summary(marks, settings)
-  if stripping.simplest(statements, settings, marks.simplest_failures(settings)) is some(failure) {
+  if stripping.simplest(statements, settings, marks.simplest_failures()) is some(failure) {
     text.add("\n{replay.text(source, statements, failure)}")
   }
 

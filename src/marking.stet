@@ -1,14 +1,21 @@
 // Runs a program in all of an exercise's worlds, and counts how it ends.
 import parallel
-import ./batch { Batch }
+import ./batch { Batch, is_fair_world }
 import ./code { Code }
 import ./exercise { Exercise }
 import ./failure { Failure }
 import ./generator { Generator }
-import ./interpreter { Ending, Outcome }
-import ./lane_masks { LaneQueue, Lanes, count_lanes, is_empty, lane_count, lanes_at_most, no_lanes }
+import ./interpreter { Outcome }
+import ./lane_masks {
+  LaneQueue, Lanes, count_below, count_lanes, is_empty, lane_count, lanes_at_most, no_lanes,
+}
 import ./lanes { Machine, Outcomes }
-import ./planes { both, either, without }
+import ./meaning { is_ending, outcome_of }
+import ./planes { both, either, is_set, without }
+import ./program { Statement }
+import ./world { World }
+
+part proofs/tallies
 
 pub type WorldCount = Int where it >= 1, "must be at least 1"
 
@@ -19,14 +26,40 @@ pub data Settings { exercise: Exercise, world_count: WorldCount, seed: u64, max_
 
 pub type Marks {
   counts: [Size; 4] = [0; 4],
-  simplest: List<Failed> = [],  // in the order of their ranks
+  simplest: List<Failed> = [],                                   // in the order of their ranks
+  pub readonly worlds: ProofOnly<List<World>> = proof_only([]),  // as they came from the generator
 }
 
-// A failure in the world with this number. Its clutter is its count of walls and tokens.
-data Failed { number: Size, clutter: Int, ending: Ending }
+// A failure in the world with this number.
+data Failed { number: Size, failure: Failure }
 
-// Failures rank as in Failure.complexity, and ties are in world order.
-fn Failed.rank(self) -> (Int, u32, Size) { (@clutter, @ending.steps, @number) }
+// Ties are in world order.
+fn Failed.rank(self) -> ((Int, u32), Size) { (@failure.complexity(), @number) }
+
+// Says whether every world keeps the exercise's promise, and is counted under the outcome that the
+// program means, and whether the failures that were kept are real.
+pub spec fn Marks.are_right(self, statements: [Statement], settings: Settings) -> Bool {
+  every world in @worlds { settings.exercise.is_kept_by(world) }
+    and every way: Outcome {
+      @count(way) == tally(@worlds, statements, settings.max_steps, way)
+    }
+    and @has_real_failures(statements, settings)
+}
+
+pub spec fn tally(worlds: [World], statements: [Statement], max_steps: Int, way: Outcome) -> Int {
+  opaque
+  worlds.count(world => outcome_of(statements, world, max_steps) == way)
+}
+
+pub spec fn Marks.has_real_failures(self, statements: [Statement], settings: Settings) -> Bool {
+  every failed in @simplest { is_real(failed.failure, statements, settings) }
+}
+
+// Says whether the program fails in just this way, in a world that keeps the exercise's promise.
+pub spec fn is_real(failure: Failure, statements: [Statement], settings: Settings) -> Bool {
+  is_ending(failure.ending, statements, failure.world, settings.max_steps)
+    and settings.exercise.is_kept_by(failure.world)
+}
 
 // The simplest failure doesn't always strip down the furthest, so several are kept.
 const failures_kept = 32
@@ -36,100 +69,194 @@ const max_parts = 64
 const min_part_size = 8 * lane_count
 
 pub fn mark(code: Code, settings: Settings) -> Marks {
+  claim result.are_right(code.source, settings)
+  claim result.worlds.size == settings.world_count
+
   part_size = max(settings.world_count.ceil_div(max_parts), min_part_size)
-  parallel.fold(
-    settings.world_count.ceil_div(part_size),
-    max_parts,
-    Marks {},
-    (edit marks, part) => {
-      first = part * part_size
-      marks.add(
-        mark_part(code, settings, first, first + min(part_size, settings.world_count - first))
-      )
-    },
-    (edit marks, take part) => marks.add(part),
-  )
+  parts = parallel.filled_by(settings.world_count.ceil_div(part_size), part => {
+    first = part * part_size
+    mark_part(code, settings, first, first + min(part_size, settings.world_count - first))
+  })
+
+  var marks = Marks {}
+  proof no_worlds(code.source, settings.max_steps)
+  for part in parts {
+    invariant marks.are_right(code.source, settings)
+
+    proof tallies_add_up(marks.worlds, part.worlds, code.source, settings.max_steps)
+    marks.add(part)
+  }
+
+  // Nothing proves that the generator makes as many worlds as it's asked for.
+  if marks.total() != settings.world_count { panic("a world was left out, or counted twice") }
+  proof each_world_has_one_outcome(marks.worlds, code.source, settings.max_steps)
+  marks
 }
 
 // Returns the number of worlds where the program ended this way.
 pub fn Marks.count(self, outcome: Outcome) -> Size { @counts[Int(outcome)] }
 
-// Returns the simplest failures, simplest first. Their worlds are made again by the plain
-// generator, whose worlds are proved to be solvable.
-pub fn Marks.simplest_failures(self, settings: Settings) -> List<Failure> {
-  @simplest.filter_map(failed => {
-    Failure.of(settings.exercise.generate(settings.seed, failed.number), failed.ending)
-  })
-}
+fn Marks.total(self) -> Int { @counts[0] + @counts[1] + @counts[2] + @counts[3] }
+
+// Returns the simplest failures, simplest first.
+pub fn Marks.simplest_failures(self) -> List<Failure> { @simplest.map(failed => failed.failure) }
 
 // Most worlds are only screened, since their outcomes are all that's needed. The rest are set aside
 // until there's a batch of them to run in full.
 fn mark_part(code: Code, settings: Settings, first: Int, end: Int) -> Marks {
+  claim result.are_right(code.source, settings)
+
   var generator = Generator.new(settings.exercise, settings.seed, first, end)
   var machine = Machine.new(code, settings.max_steps), marks = Marks {}
   var batch = Batch {}, set_aside = Batch {}
+  proof no_worlds(code.source, settings.max_steps)
 
   // The first batch shows how simple a failure has to be, and whether there are endless loops.
   var should_screen = false, has_screening_failed = false
   loop {
-    invariant machine.is_for(code, settings.max_steps)
+    invariant machine.is_for(code, settings.max_steps) and generator.exercise == settings.exercise
+    invariant batch.is_fair(settings.exercise) and set_aside.is_fair(settings.exercise)
+    invariant set_aside.size < lane_count and marks.has_real_failures(code.source, settings)
+    invariant every world in marks.worlds { settings.exercise.is_kept_by(world) }
+    invariant every way: Outcome {
+      marks.count_with(set_aside, code, settings, way)
+        == tally(marks.worlds, code.source, settings.max_steps, way)
+    }
 
     generator.fill(edit batch)
     if batch.size == 0 { break }
 
+    proof fair_worlds(batch, settings.exercise)
+    proof tallies_add_up(marks.worlds, batch.worlds(), code.source, settings.max_steps)
+    marks.worlds = proof_only(marks.worlds + batch.worlds())
     if should_screen {
-      outcomes = machine.screen(code, batch)
-      unsettled = either(outcomes.undecided, marks.could_keep(batch, outcomes))
-      marks.add_counts(outcomes, unsettled)
-      var queue = LaneQueue.of(unsettled)
-      while queue.next() is some(lane) {
-        invariant machine.is_for(code, settings.max_steps)
-
-        set_aside.push_from(batch, lane)
-        if set_aside.is_full() { marks.run_in_full(edit machine, code, edit set_aside) }
-      }
-
-      batch.keep_overflow()
-      has_screening_failed = count_lanes(outcomes.undecided) > lane_count / 2
+      undecided = marks.screen(edit machine, code, settings, batch, edit set_aside)
+      has_screening_failed = undecided > lane_count / 2
     } else {
-      marks.run_in_full(edit machine, code, edit batch)
+      marks.run_in_full(edit machine, code, settings, batch)
     }
 
+    batch.keep_overflow()
     should_screen = not has_screening_failed
   }
 
-  marks.run_in_full(edit machine, code, edit set_aside)
+  marks.run_in_full(edit machine, code, settings, set_aside)
   marks
 }
 
-// Marks the batch's worlds, and removes them from it.
-fn Marks.run_in_full(edit self, edit machine: Machine, code: Code, edit batch: Batch) {
-  proved require machine.is_for(code, machine.max_steps)
-  claim machine.is_for(code, old machine.max_steps)
+// Counts the batch's worlds that are settled by screening, and sets the rest aside. Returns how
+// many were undecided.
+inline fn Marks.screen(
+  edit self,
+  edit machine: Machine,
+  code: Code,
+  settings: Settings,
+  batch: Batch,
+  edit set_aside: Batch,
+) -> Size {
+  proved require machine.is_for(code, settings.max_steps), @has_real_failures(code.source, settings)
+  proved require batch.is_fair(settings.exercise), set_aside.is_fair(settings.exercise)
+  proved require set_aside.size < lane_count
+  claim machine.is_for(code, settings.max_steps) and @has_real_failures(code.source, settings)
+  claim set_aside.is_fair(settings.exercise) and set_aside.size < lane_count
+  claim @worlds == old @worlds and every way: Outcome {
+    @count_with(set_aside, code, settings, way)
+      == (old self).count_with(old set_aside, code, settings, way)
+        + tally(batch.worlds(), code.source, settings.max_steps, way)
+  }
+
+  outcomes = machine.screen(code, batch)
+  unsettled = either(outcomes.undecided, @could_keep(batch, outcomes))
+  proof only_worlds_have_outcomes(outcomes, code, batch, settings.max_steps)
+  @add_counts(outcomes, unsettled)
+  proof counted_or_left_out(outcomes, unsettled, code, batch, settings.max_steps, lane_count)
+
+  var queue = LaneQueue.of(unsettled)
+  loop {
+    invariant machine.is_for(code, settings.max_steps) and @has_real_failures(code.source, settings)
+    invariant set_aside.is_fair(settings.exercise) and set_aside.size < lane_count
+    invariant every lane in batch.size..lane_count { not is_set(queue.waiting, lane) }
+    invariant @worlds == old @worlds and every way: Outcome {
+      @count_with(set_aside, code, settings, way)
+          + tally_lanes(batch, queue.waiting, code, settings.max_steps, way, lane_count)
+        == (old self).count_with(old set_aside, code, settings, way)
+          + tally(batch.worlds(), code.source, settings.max_steps, way)
+    }
+
+    spec (before, waiting) = (set_aside, queue.waiting)
+    lane = queue.next() else break
+    proof one_fewer_is_waiting(
+      batch, queue.waiting, waiting, lane, code, settings.max_steps, lane_count,
+    )
+    set_aside.push_from(batch, lane)
+    proof one_more_world(set_aside, before, batch.world_in(lane), code, settings.max_steps)
+    if set_aside.is_full() {
+      @run_in_full(edit machine, code, settings, set_aside)
+      set_aside.size = 0
+      proof no_worlds(code.source, settings.max_steps)
+    }
+  }
+
+  proof none_are_waiting(batch, code, settings.max_steps, lane_count)
+  count_lanes(outcomes.undecided)
+}
+
+// Counts the batch's worlds, and keeps the simplest failures among them.
+fn Marks.run_in_full(
+  edit self,
+  edit machine: Machine,
+  code: Code,
+  settings: Settings,
+  batch: Batch,
+) {
+  proved require machine.is_for(code, settings.max_steps), @has_real_failures(code.source, settings)
+  proved require batch.is_fair(settings.exercise)
+  claim machine.is_for(code, settings.max_steps) and @has_real_failures(code.source, settings)
+  claim @worlds == old @worlds and every way: Outcome {
+    @count(way) == old @count(way) + tally(batch.worlds(), code.source, settings.max_steps, way)
+  }
 
   outcomes = machine.run(code, batch)
   @add_counts(outcomes, no_lanes)
+  proof all_are_counted(outcomes, code, batch, settings.max_steps)
+  proof fair_worlds(batch, settings.exercise)
+
+  spec counted = self
   var queue = LaneQueue.of(@could_keep(batch, outcomes))
   while queue.next() is some(lane) {
-    clutter = (batch.walls[lane] | batch.tokens[lane]).count_ones()
-    ending = machine.ending(outcomes, lane)
-    @keep_if_simple(Failed { number: Int(batch.numbers[lane]), clutter, ending })
-  }
+    invariant @counts == counted.counts and @worlds == old @worlds
+    invariant @has_real_failures(code.source, settings)
 
-  batch.keep_overflow()
+    ending = machine.ending(outcomes, lane)
+    proof lanes.ending_is_right(machine, outcomes, code, batch, lane, ending)
+    prove batch.world(lane) == batch.worlds()[lane]
+    if Failure.of(batch.world(lane), ending) is some(failure) {
+      @keep_if_simple(Failed { number: Int(batch.numbers[lane]), failure })
+    }
+  }
 }
 
 simd fn Marks.add_counts(edit self, outcomes: Outcomes, left_out: Lanes) {
-  for outcome in Outcome.all {
-    @counts[Int(outcome)] += count_lanes(without(outcomes.lanes(outcome), left_out))
+  claim @simplest == old @simplest and @worlds == old @worlds
+  claim every way: Outcome {
+    @count(way) == old @count(way) + count_below(without(outcomes.lanes(way), left_out), lane_count)
+  }
+
+  for way in Outcome.all {
+    @counts[Int(way)] += count_lanes(without(outcomes.lanes(way), left_out))
   }
 }
 
 // Returns the lanes that failed in a world that's bare enough to be among the simplest.
 simd fn Marks.could_keep(self, batch: Batch, outcomes: Outcomes) -> Lanes {
+  claim every lane in 0..lane_count {
+    if is_set(result, lane) { is_set(outcomes.failed(), lane) }
+  }
+
+  proof lane_masks.no_lane_is_set()
   if is_empty(outcomes.failed()) { return no_lanes }
 
-  most = u64(@simplest.get(failures_kept - 1)?.clutter else 64)
+  most = u64(@simplest.get(failures_kept - 1)?.failure.complexity().0 else 64)
   bare = lanes_at_most(
     batch.size,
     lane => u64((batch.walls[lane] | batch.tokens[lane]).count_ones()),
@@ -139,11 +266,25 @@ simd fn Marks.could_keep(self, batch: Batch, outcomes: Outcomes) -> Lanes {
 }
 
 fn Marks.add(edit self, other: Marks) {
+  claim @worlds == old @worlds + other.worlds
+  claim every way: Outcome { @count(way) == old @count(way) + other.count(way) }
+  claim every failed in @simplest { (old @simplest).has(failed) or other.simplest.has(failed) }
+
+  for failed in other.simplest {
+    invariant @counts == old @counts and @worlds == old @worlds
+    invariant every kept in @simplest { (old @simplest).has(kept) or other.simplest.has(kept) }
+
+    @keep_if_simple(failed)
+  }
+
   for i, count in other.counts { @counts[i] += count }
-  for failed in other.simplest { @keep_if_simple(failed) }
+  @worlds = proof_only(@worlds + other.worlds)
 }
 
 fn Marks.keep_if_simple(edit self, failed: Failed) {
+  claim @counts == old @counts and @worlds == old @worlds
+  claim every kept in @simplest { kept == failed or (old @simplest).has(kept) }
+
   if @simplest.get(failures_kept - 1) is some(last) and last.rank() < failed.rank() { return }
   @simplest.insert(@simplest.partition_point(kept => kept.rank() < failed.rank()), failed)
   @simplest.truncate(failures_kept)

@@ -37,7 +37,7 @@ test "the simplest failures are kept, from whichever part" {
 
   settings = Settings { exercise: :cave, world_count, seed: 7, max_steps: 500 }
   marks = mark(code.compile(statements), settings)
-  expect marks.simplest_failures(settings).map(failure => failure.world)
+  expect marks.simplest_failures().map(failure => failure.world)
     == expected.sorted()[..failures_kept].map(entry => Exercise.cave.generate(7, entry.2))
 }
 
@@ -60,7 +60,7 @@ test "marks are exact whether screening decides most worlds, or hardly any" {
 
   marks = mark(code.compile(statements), settings)
   expect Outcome.all.all(outcome => marks.count(outcome) == counts[Int(outcome)])
-  expect marks.simplest_failures(settings)
+  expect marks.simplest_failures()
     == failures.sorted_by(failure => failure.complexity())[..failures_kept]
 }
 

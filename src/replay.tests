@@ -80,7 +80,7 @@ test "the world that's printed is fair, and the program fails there as the text 
   world_count = Int(seed % 4) + 1
   settings = Settings { exercise, world_count, seed, max_steps: 500 }
   marks = marking.mark(code.compile(sample.statements), settings)
-  simplest = stripping.simplest(sample.statements, settings, marks.simplest_failures(settings))
+  simplest = stripping.simplest(sample.statements, settings, marks.simplest_failures())
   expect (simplest is none) == (marks.count(:collected) == world_count)
 
   failure = simplest else return

@@ -96,7 +96,7 @@ fn compare_marks(statements: [Statement], settings: Settings, endings: [Ending])
   }
 
   failures.sort_by(failure => failure.complexity())
-  if marks.simplest_failures(settings) != failures.first_items(32) {
+  if marks.simplest_failures() != failures.first_items(32) {
     fail Difference { seed, what: "the simplest failures weren't kept" }
   }
 }
