@@ -5,7 +5,8 @@ import system
 import ./code
 import ./exercise { Exercise }
 import ./marking { Marks, Settings, StepLimit, WorldCount }
-import ./program
+import ./meaning { outcome_of }
+import ./program { Statement }
 import ./replay
 import ./report
 import ./stripping
@@ -23,7 +24,19 @@ Options is cli.Cli { file as "FILE", exercise as "-e --exercise" }
 
 const not_marked: u8 = 2
 
-fn exit_code(marks: Marks) -> u8 {
+fn exit_code(
+  marks: Marks,
+  _statements: ProofOnly<List<Statement>>,
+  _settings: ProofOnly<Settings>,
+) -> u8 {
+  proved require marks.are_right(_statements, _settings)
+
+  spec outcomes = marks.worlds.map(world => outcome_of(_statements, world, _settings.max_steps))
+  claim (result == 0) == every outcome in outcomes { outcome == :collected }
+  claim (result == 1) == (outcomes.has(:crashed) or outcomes.has(:left_tokens))
+  claim result == 0 or result == 1 or (result == 3 and outcomes.has(:out_of_steps))
+
+  proof marking.counted_if_it_happens(marks, _statements, _settings)
   if marks.count(:crashed) > 0 or marks.count(:left_tokens) > 0 { return 1 }
   if marks.count(:out_of_steps) > 0 { 3 } else { 0 }
 }
@@ -60,5 +73,5 @@ fn main() -> u8 {
   }
 
   io.with_stdout(add => add(text)) catch e { return give_up("the report was cut short: {e}") }
-  exit_code(marks)
+  exit_code(marks, proof_only(statements), proof_only(settings))
 }

@@ -4,14 +4,16 @@ import ./code { Code }
 import ./failure { Failure }
 import ./interpreter
 import ./lanes { Machine }
-import ./marking { Settings }
+import ./marking { Settings, is_real }
 import ./program { Statement }
 import ./solving { can_be_solved }
 import ./world { World, has }
 
 // Strips each of the failures, and returns the one that ends up simplest.
 pub fn simplest(statements: [Statement], settings: Settings, failures: [Failure]) -> Failure? {
+  proved require every failure in failures { is_real(failure, statements, settings) }
   claim (result is none) == failures.is_empty()
+  claim if result is some(shown) { is_real(shown, statements, settings) }
   claim if result is some(shown) {
     interpreter.run(statements, shown.world, settings.max_steps) == shown.ending
   }
@@ -22,6 +24,9 @@ pub fn simplest(statements: [Statement], settings: Settings, failures: [Failure]
   compiled = code.compile(statements)
   stripped = parallel.map(failures, failure => strip(compiled, settings, failure))
   best = try stripped.min_by(failure => failure.complexity())
+
+  // The claims hold without the next check. It's for what no proof covers, such as the processor.
+  prove is_real(best, statements, settings)
   if interpreter.run(statements, best.world, settings.max_steps) != best.ending {
     panic("the lanes and the plain interpreter disagree")
   }
@@ -33,11 +38,17 @@ pub fn simplest(statements: [Statement], settings: Settings, failures: [Failure]
 fn strip(code: Code, settings: Settings, failure: Failure) -> Failure {
   // Stripping never changes what kind of failure it is, or leaves the exercise.
   claim result.ending.outcome == failure.ending.outcome
-  claim if settings.exercise.allows(failure.world) { settings.exercise.allows(result.world) }
+  claim if settings.exercise.is_kept_by(failure.world) {
+    settings.exercise.is_kept_by(result.world)
+  }
+
+  claim if is_real(failure, code.source, settings) { is_real(result, code.source, settings) }
 
   var machine = Machine.new(code, settings.max_steps), current = failure
   while strip_one(edit machine, code, settings, current) is some(simpler) {
     invariant machine.is_for(code, settings.max_steps)
+    invariant current.ending.outcome == failure.ending.outcome
+    invariant current == failure or is_real(current, code.source, settings)
 
     current = simpler
   }
@@ -51,11 +62,13 @@ fn strip_one(edit machine: Machine, code: Code, settings: Settings, failure: Fai
   proved require machine.is_for(code, settings.max_steps)
   claim machine.is_for(code, settings.max_steps)
   claim if result is some(simpler) {
-    simpler.ending.outcome == failure.ending.outcome and settings.exercise.allows(simpler.world)
+    simpler.ending.outcome == failure.ending.outcome and is_real(simpler, code.source, settings)
   }
 
   var candidates = List<World>()
   for square in 0..64 {
+    invariant every candidate in candidates { settings.exercise.is_kept_by(candidate) }
+
     if not has(failure.world.walls | failure.world.tokens, square) { continue }
     candidate = failure.world.cleared(square)
     if settings.exercise.allows(candidate) { candidates.push(candidate) }
@@ -63,6 +76,10 @@ fn strip_one(edit machine: Machine, code: Code, settings: Settings, failure: Fai
 
   var best: Failure? = none
   for i, ending in machine.endings(code, candidates) {
+    invariant if best is some(simpler) {
+      simpler.ending.outcome == failure.ending.outcome and is_real(simpler, code.source, settings)
+    }
+
     if ending.outcome != failure.ending.outcome { continue }
     if best is some(quicker) and quicker.ending.steps <= ending.steps { continue }
     best = Failure.of(candidates[i], ending)

@@ -192,3 +192,13 @@ proof fn one_fewer_is_waiting(
     one_fewer_is_waiting(batch, after, before, gone, code, max_steps, end - 1)
   }
 }
+
+pub proof fn counted_if_it_happens(marks: Marks, statements: [Statement], settings: Settings) {
+  require marks.are_right(statements, settings)
+  claim every way: Outcome {
+    (marks.count(way) == 0)
+      == every world in marks.worlds { outcome_of(statements, world, settings.max_steps) != way }
+  } by {
+    unfold tally(marks.worlds, statements, settings.max_steps, way)
+  }
+}
