@@ -14,7 +14,9 @@
 2. The world that I'm shown can be solved, within the steps that my program was allowed.
 3. My program really fails in the world that I'm shown, in the way that the report says.
 4. Running out of steps is never reported as a crash or as leaving tokens, nor the other way round.
-5. I'm never marked in a world that breaks my exercise's promise, so a right answer always passes.
+5. I'm never marked in a world that breaks my exercise's promise. So at the default limit of 10,000
+   steps, the right answers in examples/ always pass. A slower answer, or a lower `--steps`, can run
+   out of steps.
 6. The same program and options get the same report, on any computer.
 
 ## Other rules

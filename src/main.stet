@@ -4,7 +4,7 @@ import io
 import system
 import ./code
 import ./exercise { Exercise }
-import ./marking { Marks, Settings, StepLimit, WorldCount }
+import ./marking { Marks, Settings, StepLimit, WorldCount, default_steps }
 import ./meaning { outcome_of }
 import ./program { Statement }
 import ./replay
@@ -14,10 +14,10 @@ import ./stripping
 // Runs a robot program in many worlds, and shows the simplest one where it goes wrong.
 data Options {
   file: cli.File?,
-  exercise: Exercise = :cave,   // the kind of world to try
-  worlds: WorldCount = 10_000,  // how many worlds to try
-  steps: StepLimit = 10_000,    // how many steps the robot gets in each
-  seed: u64 = 1,                // another seed gives other worlds
+  exercise: Exercise = :cave,        // the kind of world to try
+  worlds: WorldCount = 10_000,       // how many worlds to try
+  steps: StepLimit = default_steps,  // how many steps the robot gets in each
+  seed: u64 = 1,                     // another seed gives other worlds
 }
 
 Options is cli.Cli { file as "FILE", exercise as "-e --exercise" }

@@ -22,6 +22,9 @@ pub type WorldCount = Int where it >= 1, "must be at least 1"
 // `stripping.simplest` claims that this is enough to solve the world that's shown.
 pub type StepLimit = u32 where it >= 500, "must be at least 500, so that every world can be solved"
 
+// The module answers proves that this is enough for the right answers in examples/.
+pub const default_steps: StepLimit = 10_000
+
 pub data Settings { exercise: Exercise, world_count: WorldCount, seed: u64, max_steps: StepLimit }
 
 pub type Marks {

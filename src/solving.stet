@@ -72,7 +72,7 @@ proof fn tour_goes_everywhere(world: World, route: [Int], visited: Squares, max_
   }
 }
 
-proof fn enclosed_areas_have_the_tokens(start: World, area: Squares) {
+pub proof fn enclosed_areas_have_the_tokens(start: World, area: Squares) {
   require can_walk_to_every_token(start),
     is_in(area, start.start),
     beside(area) & ~start.walls & ~area == 0

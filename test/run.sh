@@ -32,6 +32,10 @@ for exercise in corridor room cave; do
   expect_text out 'collected every token  1,000,000'
 done
 
+# That's at the default limit. The lowest is too few for some winding caves, and is reported as such.
+expect_exit 3 "$PROGRAM" --steps 500 --worlds 1000000 "$examples/cave.robot"
+expect_counts 'the right answer in 500 steps' '999918 0 0 82'
+
 # The real vector instructions give the plain interpreter's counts.
 while read -r name exercise expected; do
   "$PROGRAM" -e "$exercise" --worlds 3000 --steps 500 "$examples/$name.robot" > out || true

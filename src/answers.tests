@@ -1,0 +1,8 @@
+import ./drawings { drawn }
+
+test "a winding cave takes the right answer more than the lowest limit, but not the default" {
+  cave = drawn(">/o....##/....#..#/..#...#/.#..#.#/#....#/.#..#")
+  expect Exercise.cave.allows(cave)
+  expect interpreter.run(cave_answer, cave, 500).outcome == :out_of_steps
+  expect interpreter.run(cave_answer, cave, default_steps).outcome == :collected
+}
