@@ -1,31 +1,69 @@
 // The right answers in examples/, and why each passes in every world of its exercise.
 import ./exercise { Exercise }
-import ./interpreter { Robot }
-import ./marking { default_steps }
+import ./interpreter { Outcome, Robot }
+import ./marking { Marks, Settings, default_steps }
 import ./meaning {
-  Progress, after_action, after_block, after_statement, outcome_of, sees_wall, turned,
+  Progress, after_action, after_block, after_rounds, after_statement, is_blocked, outcome_of,
+  sees_wall, square_ahead,
 }
 import ./program { Action, Question, Sensor, Statement }
-import ./wall_following { Poses, after_try, is_trail, pose_count }
-import ./world { Squares, World }
+import ./wall_following { Poses, is_trail, pose_count }
+import ./world { Direction, Squares, World, is_in, only, shifted, side, straight_ahead }
 
-part proofs/cave_answer
+part proofs/corridor_answer, proofs/room_answer, proofs/cave_answer
 
+const corridor_source: [u8] = embed "../examples/corridor.robot"
+const room_source: [u8] = embed "../examples/room.robot"
 const cave_source: [u8] = embed "../examples/cave.robot"
 
+pub const corridor_answer = parsed(corridor_source)
+pub const room_answer = parsed(room_source)
 pub const cave_answer = parsed(cave_source)
 
 fn parsed(source: [u8]) -> List<Statement> {
   program.parse(source.utf8_lossy()) catch _ { panic("an example has a mistake") }
 }
 
-pub proof fn cave_answer_passes(cave: World, max_steps: Int) {
-  require Exercise.cave.is_kept_by(cave), max_steps >= default_steps
-  claim outcome_of(cave_answer, cave, max_steps) == :collected
+spec fn is_right_answer(statements: [Statement], exercise: Exercise) -> Bool {
+  match exercise {
+    :corridor => statements == corridor_answer
+    :room => statements == room_answer
+    :cave => statements == cave_answer
+    :wild => false
+  }
+}
 
-  prove is_cave_answer(cave_answer)
+pub proof fn right_answers_collect_every_token(
+  statements: [Statement],
+  exercise: Exercise,
+  world: World,
+  max_steps: Int,
+) {
+  require is_right_answer(statements, exercise),
+    exercise.is_kept_by(world),
+    max_steps >= default_steps
+  claim outcome_of(statements, world, max_steps) == :collected
 
-  following_the_wall_passes(cave_answer, cave, max_steps)
+  match exercise {
+    :corridor => walking_on_passes(corridor_answer, world, max_steps)
+    :room => sweeping_passes(room_answer, world, max_steps)
+    :cave => following_the_wall_passes(cave_answer, world, max_steps)
+    :wild => {}
+  }
+}
+
+// `mark` claims that its marks are right, whatever the seed and the number of worlds.
+pub proof fn right_answers_always_pass(marks: Marks, statements: [Statement], settings: Settings) {
+  require is_right_answer(statements, settings.exercise), settings.max_steps >= default_steps
+  require marks.are_right(statements, settings)
+  claim every way: Outcome { way == :collected or marks.count(way) == 0 }
+
+  marking.counted_if_it_happens(marks, statements, settings)
+  prove every world in marks.worlds {
+    outcome_of(statements, world, settings.max_steps) == :collected
+  } by {
+    right_answers_collect_every_token(statements, settings.exercise, world, settings.max_steps)
+  }
 }
 
 spec fn is_act(statement: Statement, action: Action) -> Bool { statement.kind == :act(action) }
@@ -91,4 +129,13 @@ spec fn acts(
 
 spec fn has_collected(last: Progress) -> Bool {
   last.stopped is none and last.robot.tokens_left == 0
+}
+
+proof fn takes_one(robot: Robot) {
+  claim every square in 0..64 {
+    is_in(after_action(robot, :take_token).tokens_left, square)
+      == (is_in(robot.tokens_left, square) and square != robot.square)
+  }
+
+  wall_following.only_has(robot.square)
 }

@@ -188,11 +188,11 @@ proof fn same_by_squares(a: Poses, b: Poses) {
   same_squares(a.west, b.west)
 }
 
-proof fn same_squares(a: Squares, b: Squares) {
+pub proof fn same_squares(a: Squares, b: Squares) {
   claim (a == b) == every square in 0..64 { is_in(a, square) == is_in(b, square) } by bits
 }
 
-proof fn only_has(square: Int) {
+pub proof fn only_has(square: Int) {
   require 0 <= square < 64
   claim every other in 0..64 { is_in(only(square), other) == (other == square) }
 }
