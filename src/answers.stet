@@ -3,8 +3,7 @@ import ./exercise { Exercise }
 import ./interpreter { Outcome, Robot }
 import ./marking { Marks, Settings, default_steps }
 import ./meaning {
-  Progress, after_action, after_block, after_rounds, after_statement, is_blocked, outcome_of,
-  sees_wall, square_ahead,
+  Progress, after_action, after_block, after_statement, outcome_of, sees_wall, square_ahead,
 }
 import ./program { Action, Question, Sensor, Statement }
 import ./wall_following { Poses, is_trail, pose_count }
@@ -58,7 +57,6 @@ pub proof fn right_answers_always_pass(marks: Marks, statements: [Statement], se
   require marks.are_right(statements, settings)
   claim every way: Outcome { way == :collected or marks.count(way) == 0 }
 
-  marking.counted_if_it_happens(marks, statements, settings)
   prove every world in marks.worlds {
     outcome_of(statements, world, settings.max_steps) == :collected
   } by {
@@ -96,10 +94,6 @@ proof fn next_statement(statements: [Statement], at: Int, walls: Squares, now: P
   claim after_rest(statements, at, walls, now) == after_rest(statements, at + 1, walls, next)
   claim at > 0 or after_block(statements, walls, now) == after_rest(statements, 1, walls, next)
   claim at + 1 < statements.size or after_rest(statements, at, walls, now) == next
-
-  meaning.first_statement(statements[at..], walls, now)
-  prove statements[at..][1..] == statements[at + 1..] and statements[0..] == statements
-  unfold after_block(statements[at + 1..], walls, next)
 }
 
 spec fn spent(now: Progress, steps: Int, robot: Robot) -> Progress {
@@ -136,6 +130,4 @@ proof fn takes_one(robot: Robot) {
     is_in(after_action(robot, :take_token).tokens_left, square)
       == (is_in(robot.tokens_left, square) and square != robot.square)
   }
-
-  wall_following.only_has(robot.square)
 }

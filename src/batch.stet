@@ -102,10 +102,8 @@ pub inline fn Batch.add_marked(edit self, marked: u64) {
 
   count = marked.count_ones()
   var gaps = ~marked, last = if count == group_size { 0 } else { marked >> count << count }
-  spec kept = lowest(count)
   proof as_many_gaps_as_last(marked, count)
   while last != 0 and gaps != 0 {
-    invariant last & gaps == 0 and (gaps & kept).count_ones() <= last.count_ones()
     invariant every exercise: Exercise {
       if (old self).is_fair(exercise) and (old self).are_fair_past_end(exercise, marked) {
         @is_fair(exercise) and @are_fair_past_end(exercise, ~gaps)

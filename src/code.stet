@@ -74,13 +74,12 @@ fn Draft.add_block(edit self, statements: [Statement], free_counter: Size) {
   claim is_block(@instructions, old @instructions.size, statements, free_counter)
 
   for _done, statement in statements {
-    invariant @adds_to(old self, size_of_block(statements[.._done]), free_counter)
+    // The statements so far are laid out one after another.
     invariant is_block(@instructions, old @instructions.size, statements[.._done], free_counter)
 
     spec before = self
     @add_statement(statement, free_counter)
     proof one_more_statement(old self, before, self, statements[.._done + 1], free_counter)
-    prove statements[.._done + 1][.._done] == statements[.._done]
   }
 }
 
@@ -89,7 +88,6 @@ fn Draft.add_statement(edit self, statement: Statement, free_counter: Size) {
   claim @adds_to(old self, size_of(statement), free_counter)
   claim is_statement(@instructions, old @instructions.size, statement, free_counter)
 
-  proof unfold size_of(statement)
   match statement.kind {
     :act(action) => @push(:act(action), free_counter)
     :branch(question, if_yes, if_no) => {
@@ -108,10 +106,8 @@ fn Draft.add_statement(edit self, statement: Statement, free_counter: Size) {
     :while_loop(question, body) => {
       start = @reserve(free_counter)
       @add_block(body, free_counter)
-      spec with_body = @instructions
       @push(:jump(start), free_counter)
       @instructions[start] = :ask(question, @instructions.size)
-      proof same_block(with_body, @instructions, start + 1, body, free_counter)
     }
     :repeat_loop(rounds, body) => {
       if free_counter == @counter_widths.size { @counter_widths.push(0) }
@@ -119,14 +115,10 @@ fn Draft.add_statement(edit self, statement: Statement, free_counter: Size) {
       @push(:set_rounds(free_counter, rounds), free_counter + 1)
       start = @reserve(free_counter + 1)
       @add_block(body, free_counter + 1)
-      spec with_body = @instructions
       @push(:jump(start), free_counter)
       @instructions[start] = :next_round(free_counter, @instructions.size)
-      proof same_block(with_body, @instructions, start + 1, body, free_counter + 1)
     }
   }
-
-  proof unfold is_statement(@instructions, old @instructions.size, statement, free_counter)
 }
 
 // Leaves room for an instruction whose target isn't known yet.

@@ -42,7 +42,6 @@ pub fn Control.new(code: Code) -> Control {
     (List.filled(rules.reading_count(code), no_lanes), Rounds.new(code.counter_widths))
   rulebook = Rulebook.new(code)
   proof rounds.cleared_rounds(rounds_left, readings)
-  proof unfold are_right_plans([], code, rulebook.places)
   Control {
     readings,
     waiting: [Waiting.new(1), Waiting.new(1)],
@@ -87,7 +86,6 @@ pub inline fn Control.look(edit self, code: Code, fleet: Fleet, color: Color) {
   }
 
   fleet.look(color, code.asks_about_tokens, edit @readings)
-  proof rounds.other_readings_can_change(@rounds_left, old @readings, @readings)
 }
 
 // In a long program, the robots can spread over so many places that each has a mask to itself.
@@ -113,11 +111,6 @@ pub simd fn Control.hold_back_leaders(edit self, color: Color, running: Lanes) -
 
   proof lane_masks.no_lane_is_set()
   for i in 0..@waiting[color].spots.size {
-    invariant @waiting[color].spots == (old @waiting)[color].spots
-    invariant every lane in 0..lane_count {
-      is_held_back(@waiting, old @waiting, color, running, held, lane)
-    }
-
     spot = @waiting[color].spots[i]
     place = place_of(spot)
     if spot == resting_at(place) or @rulebook.position(place) - max_lead <= rear { continue }
@@ -159,13 +152,8 @@ fn Control.add_plans(edit self, code: Code) {
     and have_same_spots(@waiting, old @waiting)
 
   while @plans.size < @places_in_reach {
-    invariant (old @rulebook.places).is_prefix_of(@rulebook.places)
-    invariant are_right_plans(@plans, code, @rulebook.places)
-      and have_same_spots(@waiting, old @waiting)
-
     spec places = @rulebook.places
     found = @rulebook.rules_at(code, @plans.size)
-    proof unfold are_right(found, code, @rulebook.places, @rulebook.places[@plans.size], [])
     plan = Plan.of(found)
     proof one_more_plan(@plans, plan, code, places, @rulebook.places)
     @waiting[0].grow_to(plan.place_count)
@@ -293,10 +281,7 @@ inline fn follow_plan(
     wants_steps,
   )
 
-  proof no_groups_yet(first, plan.groups, readings, undecided, wants_steps)
   for _done, group in plan.groups {
-    invariant rounds.is_laid_out_as(old rounds) and rounds.are_shown_by(readings)
-    invariant are_undecided(undecided, rules_in(plan.groups[.._done]), readings, old undecided)
     invariant Effects { deeds, steps, next, rounds }.follow(
       first,
       rules_in(plan.groups[.._done]),
@@ -314,7 +299,6 @@ inline fn follow_plan(
     lanes = group.follow(readings, wants_steps, edit undecided, edit deeds, edit steps)
     send_on(group, lanes, edit next, edit rounds)
     spec after = Effects { deeds, steps, next, rounds }
-    proof group_is_followed(after, before, group, readings, left, lanes, wants_steps)
     proof one_more_group(
       after,
       before,
@@ -328,8 +312,6 @@ inline fn follow_plan(
       wants_steps,
     )
   }
-
-  prove plan.groups[..plan.groups.size] == plan.groups
 }
 
 inline fn send_on(group: Group, lanes: Lanes, edit next: Waiting, edit rounds: Rounds) {
@@ -342,7 +324,6 @@ inline fn send_on(group: Group, lanes: Lanes, edit next: Waiting, edit rounds: R
     is_sent_on(next, old next, rounds, old rounds, group, is_set(lanes, lane), lane)
   }
 
-  proof lane_masks.no_lane_is_set()
   if is_empty(lanes) { return }
   match group.next {
     :move(place) => next.add(ready_at(place), lanes)

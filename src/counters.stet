@@ -58,7 +58,6 @@ pub inline fn Counter.add<n>(edit self, amounts: [Lanes; n], width: Size) {
   }
 
   for i in 0..n {
-    invariant @bits.size == old @bits.size
     invariant every lane in 0..lane_count {
       is_added_up_to(i, @bits, carry, old @bits, amounts, lane)
     }
@@ -75,7 +74,6 @@ pub inline fn Counter.add<n>(edit self, amounts: [Lanes; n], width: Size) {
   }
 
   for i in n..max(n, width) {
-    invariant @bits.size == old @bits.size
     invariant every lane in 0..lane_count {
       is_added_up_to(i, @bits, carry, old @bits, amounts, lane)
     }
@@ -107,10 +105,8 @@ pub inline fn Counter.above(self, limit: u32) -> Lanes {
   }
 
   var lanes = no_lanes, rest = limit
-  proof lane_masks.no_lane_is_set()
   for _i, plane in @bits {
     invariant u64(rest) == u64(limit) >> _i
-    invariant every lane in 0..lane_count { is_set(lanes, lane) == is_above(@at(lane), limit, _i) }
 
     lanes = if rest & 1 == 1 { both(lanes, plane) } else { either(lanes, plane) }
     prove every lane in 0..lane_count {

@@ -203,7 +203,6 @@ pub proof fn taking_too_long(code: Code, world: World, state: State, steps: Int,
   claim steps_of(code.source, world, max_steps) == max_steps
 
   program_runs(code, world, max_steps)
-  reaching_outlasts(arena, start_of(code, world), state, steps, max_steps)
   if outcome_of(code.source, world, max_steps) != :out_of_steps {
     finish_comes_last(
       arena,

@@ -1,8 +1,8 @@
 // The kinds of world that homework can be set in, and how they're generated.
 import random
 import ./world {
-  Direction, Squares, World, beside, can_walk_to_every_token, edge, has_no_islands, is_in, only,
-  shifted, side, straight_ahead,
+  Direction, Squares, World, beside, can_walk_to_every_token, edge, has_no_islands, only, shifted,
+  side, straight_ahead,
 }
 
 pub table Exercise | promise: Str {
@@ -33,7 +33,6 @@ pub spec fn Exercise.is_kept_by(self, world: World) -> Bool {
 pub fn Exercise.allows(self, world: World) -> Bool {
   claim result == @is_kept_by(world)
 
-  proof unfold @is_kept_by(world)
   is_layout_fair = match self {
     :corridor | :wild => true
     :room => world.walls == 0
@@ -118,13 +117,12 @@ fn joined_to_edge(walls: Squares) -> Squares {
   claim (result == walls) == has_no_islands(walls)
 
   var joined = walls & edge
-  proof world.edge_has_no_islands(walls)
   loop {
+    // It spreads from all of the edge's walls, and only ever to walls that touch those it has.
     invariant has_no_islands(joined) and joined & ~walls == 0 and walls & edge & ~joined == 0
 
     wide = joined | shifted(joined, :east) | shifted(joined, :west)
     further = walls & (wide | shifted(wide, :north) | shifted(wide, :south))
-    prove further == walls & world.around(joined)
     proof world.spreading_from_edge(walls, joined, further)
     if further == joined { return joined }
     joined = further

@@ -59,8 +59,6 @@ pub inline fn Fleet.load(edit self, batch: Batch) {
       @robot(lane) == Robot.at_start(batch.world_in(lane)) and @walls(lane) == batch.walls[lane]
     } by {
       is_in_squad(self, index, lane)
-      prove plane_size * index + lane % plane_size == lane
-      prove @has_walls or batch.walls[..batch.size][lane] == 0
     }
   }
 }
@@ -127,7 +125,6 @@ pub simd fn Fleet.look(self, color: Color, wants_tokens: Bool, edit readings: [L
   }
 
   for index in 0..@squads_in_use {
-    invariant every reading in count..readings.size { readings[reading] == (old readings)[reading] }
     invariant every lane in 0..plane_size * index {
       if color_of(@robot(lane).square) == color { @shows(readings, 0, count, lane) }
     }
@@ -168,7 +165,6 @@ inline fn Fleet.look_for_tokens(self, index: SquadIndex, color: Color, edit read
   claim every lane in 0..lane_count {
     @has_looked(readings, old readings, 4, 7, index, color, lane)
   } by {
-    is_in_squad(self, lane / plane_size, lane)
     here_or_elsewhere(@robot(lane).tokens_left, @robot(lane).square)
   }
 
@@ -248,10 +244,6 @@ pub simd fn Fleet.act(edit self, color: Color, taking: Lanes, turns: [Lanes; 2],
   }
 
   for index in 0..@squads_in_use {
-    invariant every lane in 0..plane_size * index {
-      @has_acted(old self, color, taking, turns, moving, lane)
-    }
-
     invariant every later in index..squad_count { @squads[later] == (old @squads)[later] }
 
     spec before = self
@@ -278,14 +270,6 @@ pub simd fn Fleet.act(edit self, color: Color, taking: Lanes, turns: [Lanes; 2],
       prove is_set(plane_in(moving, index), slot) == is_set(moving, lane)
       prove two_bits([plane_in(turns[0], index), plane_in(turns[1], index)], slot)
         == two_bits(turns, lane)
-      unfold has_acted(
-        @robot(lane),
-        (old self).robot(lane),
-        color,
-        is_set(taking, lane),
-        two_bits(turns, lane),
-        is_set(moving, lane),
-      )
     }
   }
 }
@@ -294,9 +278,6 @@ proof fn is_in_squad(fleet: Fleet, index: Int, lane: Int) {
   require 0 <= lane < lane_count, index == lane / plane_size
   claim fleet.robot(lane) == fleet.squads[index].robot(lane % plane_size)
   claim fleet.walls(lane) == fleet.squads[index].walls_of(lane % plane_size, fleet.has_walls)
-
-  unfold fleet.robot(lane)
-  unfold fleet.walls(lane)
 }
 
 proof fn other_squads_are_alone(before: Fleet, after: Fleet, index: Int) {
@@ -305,9 +286,6 @@ proof fn other_squads_are_alone(before: Fleet, after: Fleet, index: Int) {
     every other in 0..index { after.squads[other] == before.squads[other] }
   claim every lane in 0..plane_size * index {
     after.robot(lane) == before.robot(lane) and after.walls(lane) == before.walls(lane)
-  } by {
-    is_in_squad(before, lane / plane_size, lane)
-    is_in_squad(after, lane / plane_size, lane)
   }
 }
 

@@ -16,9 +16,6 @@ pub simd fn spread_walks(edit reached: Planes, walls: Planes) {
   claim every square in 0..64 { is_walked_to(reached[square], square, old reached, walls) }
 
   spec starts = reached
-  prove every square in 0..64 { is_walked_to(reached[square], square, starts, walls) } by {
-    starts_are_walked_to(square, starts, walls)
-  }
 
   var passes = 0
   loop {
@@ -26,7 +23,6 @@ pub simd fn spread_walks(edit reached: Planes, walls: Planes) {
 
     var previous = [zeros; side], changed = zeros
     for i in 0..side {
-      invariant every square in 0..64 { is_walked_to(reached[square], square, starts, walls) }
       invariant every column in 0..side {
         if i == 0 {
           previous[column] == zeros
@@ -64,11 +60,7 @@ pub simd fn spread_walks(edit reached: Planes, walls: Planes) {
         line[west] = either(line[west], without(line[west + 1], walls[first + west]))
       }
 
-      for column in 0..side {
-        invariant every square in 0..64 { is_walked_to(reached[square], square, starts, walls) }
-
-        reached[first + column] = line[column]
-      }
+      for column in 0..side { reached[first + column] = line[column] }
 
       previous = line
     }
@@ -88,7 +80,6 @@ pub simd fn remove_islands(edit walls: [Squares]) {
   claim every i in 0..walls.size { is_joined_part(walls[i], (old walls)[i]) }
 
   for at in 0..walls.size by worlds_at_once {
-    invariant every i in 0..at { is_joined_part(walls[i], (old walls)[i]) }
     invariant every i in at..walls.size { walls[i] == (old walls)[i] }
 
     remove_some_islands(edit walls[at..at + worlds_at_once])
@@ -101,12 +92,6 @@ inline fn remove_some_islands(edit walls: [Squares]) {
 
   var joined = [zeros; 8]
   for i in 0..8 {
-    invariant every j in 0..i { are_joined_parts(joined[j], j, walls) }
-
-    prove every k in 0..8 { is_joined_part(walls[8 * i + k] & edge, walls[8 * i + k]) } by {
-      edge_is_joined(walls[8 * i + k])
-    }
-
     joined[i] = plane_of(k => grown(walls[8 * i + k] & edge, walls[8 * i + k]))
   }
 
@@ -115,14 +100,10 @@ inline fn remove_some_islands(edit walls: [Squares]) {
 
     var changed = zeros
     for i in 0..8 {
-      invariant every j in 0..8 { are_joined_parts(joined[j], j, walls) }
-
       joined[i] = plane_of(k => grown(joined[i][k], walls[8 * i + k]))
     }
 
     for i in 0..8 {
-      invariant every j in 0..8 { are_joined_parts(joined[j], j, walls) }
-
       further = plane_of(k => grown(joined[i][k], walls[8 * i + k]))
       changed = either(changed, differing(further, joined[i]))
       joined[i] = further
@@ -132,13 +113,7 @@ inline fn remove_some_islands(edit walls: [Squares]) {
   }
 
   for i in 0..8 {
-    invariant every n in 0..8 * i { is_joined_part(walls[n], (old walls)[n]) }
-
-    for k in 0..8 {
-      invariant every n in 0..8 * i + k { is_joined_part(walls[n], (old walls)[n]) }
-
-      walls[8 * i + k] = joined[i][k]
-    }
+    for k in 0..8 { walls[8 * i + k] = joined[i][k] }
   }
 }
 

@@ -9,7 +9,7 @@ import ./drafts { is_draft, rotated }
 import ./exercise { Exercise }
 import ./floods
 import ./lane_masks { lane_count }
-import ./planes { Planes, holds_number, is_set, from_planes, ones, plane_size, to_planes, zeros }
+import ./planes { Planes, holds_number, from_planes, ones, plane_size, to_planes, zeros }
 import ./rows { put_row, row_of, row_size }
 import ./streams { Streams }
 import ./world { Squares, beside, edge, is_in }
@@ -71,9 +71,6 @@ pub simd fn Generator.fill(edit self, edit batch: Batch) {
   claim if (old batch).is_fair(@exercise) { batch.is_fair(@exercise) }
 
   while not batch.is_full() and @worlds_left > 0 {
-    invariant @exercise == old @exercise
-    invariant if (old batch).is_fair(@exercise) { batch.is_fair(@exercise) }
-
     if @first_unread == plane_size {
       @try_for_worlds()
       @first_unread = 0
@@ -123,10 +120,6 @@ inline fn Generator.draw(edit self, exercise: Exercise) {
   claim @is_drafted(exercise)
 
   for row in 0..row_count {
-    invariant every slot in 0..row * row_size {
-      is_draft(exercise, @walls[slot], @tokens[slot], @robots[slot])
-    }
-
     at = row * row_size
     var current = copy @streams[row]
     tokens = row_of(k => @tokens[at + k])
@@ -149,10 +142,6 @@ simd fn Generator.finish_caves(edit self) {
 
   floods.remove_islands(edit @walls)
   for square in 0..64 {
-    invariant every done in 0..square {
-      @reached[done] == if done == 0 { ones } else { zeros }
-    }
-
     @reached[square] = if square == 0 { ones } else { zeros }
   }
 
@@ -163,10 +152,6 @@ simd fn Generator.finish_caves(edit self) {
   spec joined = @walls
   @find_reachable_squares()
   for slot in 0..plane_size {
-    invariant every done in 0..slot {
-      @tokens[done] == 0 or is_fair_world(:cave, @walls[done], @tokens[done], @robots[done])
-    }
-
     @tokens[slot] &= @squares[slot] & (edge | beside(@walls[slot]))
     proof cave_is_fair(
       (old @walls)[slot],
@@ -230,7 +215,6 @@ inline fn Generator.add_together(edit self, edit batch: Batch) {
   (from, to) = (@first_unread, batch.size)
   var finished: u64 = 0
   for at in 0..group_size by row_size {
-    invariant if (old batch).is_fair(@exercise) { batch.is_fair(@exercise) }
     invariant every i in 0..64 {
       if has_bit(finished, i) { i < at }
     }
@@ -269,13 +253,8 @@ inline fn Generator.add_one_by_one(edit self, edit batch: Batch) {
   from = @first_unread
   var free: u64 = 0
   for at in 0..group_size by row_size {
-    invariant every i in 0..64 {
-      if has_bit(free, i) { @tokens[from + i] != 0 }
-    }
-
     tokens = row_of(k => @tokens[from + at + k])
     in_row = u64(bitmask_x16(k => tokens[k] != 0))
-    proof bits_are_added(free, in_row, in_row, at)
     free |= in_row << at
   }
 
@@ -288,11 +267,6 @@ inline fn Generator.add_one_by_one(edit self, edit batch: Batch) {
   while free != 0 {
     invariant every i in 0..64 {
       if has_bit(free, i) { @tokens[from + i] != 0 }
-    }
-
-    invariant size <= lane_count + group_size
-    invariant if (old batch).is_fair(@exercise) {
-      every at in 0..size { batch.is_fair_at(@exercise, at) }
     }
 
     slot = from + first_set_bit(free)

@@ -60,11 +60,8 @@ fn Run.block(edit self, statements: [Statement], watch: fn(Step)) {
   claim if fails outcome { meant == @progress(outcome) } else { meant == @progress(none) }
 
   for _at, statement in statements {
-    invariant @walls == old @walls and @max_steps == old @max_steps
     invariant meant == after_block(statements[_at..], @walls, @progress(none))
 
-    proof meaning.first_statement(statements[_at..], @walls, @progress(none))
-    prove statements[_at..][1..] == statements[_at + 1..]
     @statement(statement, watch)
   }
 }
@@ -73,7 +70,6 @@ fn Run.statement(edit self, statement: Statement, watch: fn(Step)) {
   spec meant = after_statement(statement, old @walls, (old self).progress(none))
   claim if fails outcome { meant == @progress(outcome) } else { meant == @progress(none) }
 
-  proof unfold after_statement(statement, @walls, @progress(none))
   line = statement.line
   match statement.kind {
     :act(action) => {
@@ -87,7 +83,6 @@ fn Run.statement(edit self, statement: Statement, watch: fn(Step)) {
       if answer { @block(if_yes, watch) } else { @block(if_no, watch) }
     }
     :while_loop(question, body) => loop {
-      invariant @walls == old @walls and @max_steps == old @max_steps
       invariant meant == after_statement(statement, @walls, @progress(none))
 
       proof unfold after_statement(statement, @walls, @progress(none)) 2
@@ -97,7 +92,6 @@ fn Run.statement(edit self, statement: Statement, watch: fn(Step)) {
       @block(body, watch)
     }
     :repeat_loop(rounds, body) => for done in 0..Int(rounds) {
-      invariant @walls == old @walls and @max_steps == old @max_steps
       invariant meant == after_rounds(rounds - done, body, @walls, @progress(none))
 
       proof unfold after_rounds(rounds - done, body, @walls, @progress(none)) 2

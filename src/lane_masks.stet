@@ -117,8 +117,6 @@ pub inline fn LaneQueue.next(edit self) -> Lane? {
   }
 
   while @word < word_count {
-    invariant @waiting == old @waiting
-
     rest = @waiting[@word]
     if rest != 0 {
       @waiting[@word] = rest & (rest - 1)
@@ -162,7 +160,6 @@ pub fn lanes_below(count: Size) -> Lanes {
   if count >= lane_count { return lanes }
 
   for word in 0..word_count {
-    invariant every later in word..word_count { lanes[later] == ~u64(0) }
     invariant every done in 0..word {
       every bit in 0..64 { has_bit(lanes[done], bit) == (lane_in(done, bit) < count) }
     }

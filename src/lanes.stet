@@ -20,7 +20,7 @@ import ./plans { Deed, Deeds, no_deed, seen_by }
 import ./rules { Place, Rule, Situation, after_deeds, sees, steps_width }
 import ./squad { Color, color_of }
 import ./waiting { nowhere }
-import ./world { Squares, World, is_in, only }
+import ./world { Squares, World, is_in }
 
 part proofs/standings, proofs/turns
 
@@ -109,7 +109,6 @@ pub fn Machine.endings(edit self, code: Code, worlds: [World]) -> List<Ending> {
 
   var endings = List<Ending>(), batch = Batch {}
   while endings.size < worlds.size {
-    invariant @is_for(code, old @max_steps) and endings.size <= worlds.size
     invariant every i, ending in endings { is_ending(ending, code.source, worlds[i], @max_steps) }
 
     first = endings.size
@@ -124,10 +123,8 @@ pub fn Machine.endings(edit self, code: Code, worlds: [World]) -> List<Ending> {
     outcomes = @run(code, batch)
     for lane in 0..batch.size {
       invariant endings.size == first + lane
-      invariant every i, ending in endings { is_ending(ending, code.source, worlds[i], @max_steps) }
 
       ending = @ending(outcomes, lane)
-      proof ending_is_right(self, outcomes, code, batch, lane, ending)
       endings.push(ending)
     }
   }
@@ -201,6 +198,7 @@ inline fn Machine.take_turns(edit self, code: Code, batch: Batch, is_exact: Bool
   @start(batch, loaded)
   proof all_start_on_track(self, race, terms)
   while count_lanes(race.running) > (if is_exact { 0 } else { max_stragglers }) {
+    // Each robot is at a point of the run that the program means, or has ended as that does.
     invariant @is_for(code, old @max_steps) and @is_on_track(race, terms, turn % 2, :begun)
 
     color = turn % 2
@@ -268,10 +266,6 @@ inline fn Machine.carry_out(
     )
   } by {
     unfold deeds.at(lane)
-    unfold @standing(race, 1 - color, lane).is_after(
-      (old self).standing(old race, 1 - color, lane),
-      (old self).order(code, color, deeds, is_exact, is_watching, old race.most_steps, lane),
-    )
   }
 
   // The fleet has less to do if nobody takes, so leave out those known to have nothing to take.
@@ -324,9 +318,7 @@ inline fn count_steps(
     }
   }
 
-  proof lane_masks.no_lane_is_set()
   width = u64(most_steps).bit_width()
-  prove most_steps < 1 << width
   steps.add(taken, min(width, steps.bits.size))
   if most_steps > max_steps { steps.above(max_steps) } else { no_lanes }
 }

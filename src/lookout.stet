@@ -96,7 +96,6 @@ pub simd fn Lookout.remember(edit self, fleet: Fleet, control: Control, color: C
 pub inline fn Lookout.clear(edit self) {
   claim @then == old @then and every lane in 0..lane_count { not @sighting(lane).is_watched }
 
-  proof lane_masks.no_lane_is_set()
   @watched = no_lanes
 }
 
@@ -120,7 +119,6 @@ pub inline fn Lookout.repeating(self, fleet: Fleet, control: Control, color: Col
   }
 
   var lanes = no_lanes
-  proof lane_masks.no_lane_is_set()
   for i, spot in @spots {
     invariant every lane in 0..lane_count {
       (then, now) = (@then.waiting.spot_of(lane), control.waiting[color].spot_of(lane))

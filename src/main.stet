@@ -36,7 +36,6 @@ fn exit_code(
   claim (result == 1) == (outcomes.has(:crashed) or outcomes.has(:left_tokens))
   claim result == 0 or result == 1 or (result == 3 and outcomes.has(:out_of_steps))
 
-  proof marking.counted_if_it_happens(marks, _statements, _settings)
   if marks.count(:crashed) > 0 or marks.count(:left_tokens) > 0 { return 1 }
   if marks.count(:out_of_steps) > 0 { 3 } else { 0 }
 }

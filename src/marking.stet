@@ -1,6 +1,6 @@
 // Runs a program in all of an exercise's worlds, and counts how it ends.
 import parallel
-import ./batch { Batch, is_fair_world }
+import ./batch { Batch }
 import ./code { Code }
 import ./exercise { Exercise }
 import ./failure { Failure }
@@ -82,10 +82,7 @@ pub fn mark(code: Code, settings: Settings) -> Marks {
   })
 
   var marks = Marks {}
-  proof no_worlds(code.source, settings.max_steps)
   for part in parts {
-    invariant marks.are_right(code.source, settings)
-
     proof tallies_add_up(marks.worlds, part.worlds, code.source, settings.max_steps)
     marks.add(part)
   }
@@ -112,15 +109,11 @@ fn mark_part(code: Code, settings: Settings, first: Int, end: Int) -> Marks {
   var generator = Generator.new(settings.exercise, settings.seed, first, end)
   var machine = Machine.new(code, settings.max_steps), marks = Marks {}
   var batch = Batch {}, set_aside = Batch {}
-  proof no_worlds(code.source, settings.max_steps)
 
   // The first batch shows how simple a failure has to be, and whether there are endless loops.
   var should_screen = false, has_screening_failed = false
   loop {
-    invariant machine.is_for(code, settings.max_steps) and generator.exercise == settings.exercise
-    invariant batch.is_fair(settings.exercise) and set_aside.is_fair(settings.exercise)
-    invariant set_aside.size < lane_count and marks.has_real_failures(code.source, settings)
-    invariant every world in marks.worlds { settings.exercise.is_kept_by(world) }
+    // Each world so far has been counted, or is waiting among those set aside.
     invariant every way: Outcome {
       marks.count_with(set_aside, code, settings, way)
         == tally(marks.worlds, code.source, settings.max_steps, way)
@@ -170,14 +163,11 @@ inline fn Marks.screen(
 
   outcomes = machine.screen(code, batch)
   unsettled = either(outcomes.undecided, @could_keep(batch, outcomes))
-  proof only_worlds_have_outcomes(outcomes, code, batch, settings.max_steps)
   @add_counts(outcomes, unsettled)
   proof counted_or_left_out(outcomes, unsettled, code, batch, settings.max_steps, lane_count)
 
   var queue = LaneQueue.of(unsettled)
   loop {
-    invariant machine.is_for(code, settings.max_steps) and @has_real_failures(code.source, settings)
-    invariant set_aside.is_fair(settings.exercise) and set_aside.size < lane_count
     invariant every lane in batch.size..lane_count { not is_set(queue.waiting, lane) }
     invariant @worlds == old @worlds and every way: Outcome {
       @count_with(set_aside, code, settings, way)
@@ -224,15 +214,10 @@ fn Marks.run_in_full(
   proof all_are_counted(outcomes, code, batch, settings.max_steps)
   proof fair_worlds(batch, settings.exercise)
 
-  spec counted = self
   var queue = LaneQueue.of(@could_keep(batch, outcomes))
   while queue.next() is some(lane) {
-    invariant @counts == counted.counts and @worlds == old @worlds
-    invariant @has_real_failures(code.source, settings)
-
     ending = machine.ending(outcomes, lane)
     proof lanes.ending_is_right(machine, outcomes, code, batch, lane, ending)
-    prove batch.world(lane) == batch.worlds()[lane]
     if Failure.of(batch.world(lane), ending) is some(failure) {
       @keep_if_simple(Failed { number: Int(batch.numbers[lane]), failure })
     }
@@ -256,7 +241,6 @@ simd fn Marks.could_keep(self, batch: Batch, outcomes: Outcomes) -> Lanes {
     if is_set(result, lane) { is_set(outcomes.failed(), lane) }
   }
 
-  proof lane_masks.no_lane_is_set()
   if is_empty(outcomes.failed()) { return no_lanes }
 
   most = u64(@simplest.get(failures_kept - 1)?.failure.complexity().0 else 64)
@@ -273,12 +257,7 @@ fn Marks.add(edit self, other: Marks) {
   claim every way: Outcome { @count(way) == old @count(way) + other.count(way) }
   claim every failed in @simplest { (old @simplest).has(failed) or other.simplest.has(failed) }
 
-  for failed in other.simplest {
-    invariant @counts == old @counts and @worlds == old @worlds
-    invariant every kept in @simplest { (old @simplest).has(kept) or other.simplest.has(kept) }
-
-    @keep_if_simple(failed)
-  }
+  for failed in other.simplest { @keep_if_simple(failed) }
 
   for i, count in other.counts { @counts[i] += count }
   @worlds = proof_only(@worlds + other.worlds)

@@ -144,13 +144,3 @@ pub spec fn is_blocked(square: Int, way: Direction, walls: Squares) -> Bool {
 pub spec fn square_ahead(robot: Robot) -> Int {
   (robot.square + side * robot.facing.rows + robot.facing.columns).floor_mod(side * side)
 }
-
-pub proof fn first_statement(statements: [Statement], walls: Squares, now: Progress) {
-  require statements.size > 0, now.stopped is none
-
-  spec next = after_statement(statements[0], walls, now)
-  claim after_block(statements, walls, now) == after_block(statements[1..], walls, next)
-  claim next.stopped is none or after_block(statements, walls, now) == next
-
-  unfold after_block(statements, walls, now) 2
-}

@@ -132,10 +132,6 @@ pub simd fn to_planes(numbers: [u64], edit planes: Planes) {
   claim every slot in 0..plane_size { holds_number(planes, slot, numbers[slot]) }
 
   for first in 0..8 {
-    invariant every row in 0..64 {
-      if row % 8 < first { has_bytes_of(planes[row], row, numbers) }
-    }
-
     var block = [zeros; 8]
     for i in 0..8 {
       invariant every j in 0..i { is_row_of(block[j], first + 8 * j, numbers) }
@@ -143,11 +139,7 @@ pub simd fn to_planes(numbers: [u64], edit planes: Planes) {
       block[i] = plane_of(k => numbers[word_count * (first + 8 * i) + k])
     }
 
-    spec rows = block
     transpose_block(edit block, 8, low_bytes)
-    prove every i in 0..8 { has_bytes_of(block[i], first + 8 * i, numbers) } by {
-      bytes_of_rows(rows, block[i], first, i, numbers)
-    }
 
     for i in 0..8 {
       invariant every row in 0..64 {
@@ -199,10 +191,6 @@ pub simd fn from_planes(edit planes: Planes, edit numbers: [u64; plane_size]) {
 
   transpose_bits(edit planes)
   for first in 0..8 {
-    invariant every slot in 0..plane_size {
-      if slot / 8 % 8 < first { holds_number(old planes, slot, numbers[slot]) }
-    }
-
     var block = [zeros; 8]
     for i in 0..8 { block[i] = planes[first + 8 * i] }
     spec rows = block

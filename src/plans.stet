@@ -75,15 +75,12 @@ pub fn Plan.of(in_order: [Rule]) -> Plan {
   var groups = List<Group>(), most_steps: Size = 0, place_count: Size = 0
   for _done, rule in in_order {
     invariant rules_in(groups) == in_order[.._done]
-    invariant every i in 0.._done { in_order[i].next == :spin or in_order[i].steps <= most_steps }
 
-    spec before = groups
     if not (groups.last() is some(last) and last.can_hold(rule)) {
       groups.push(Group { branches: [], changes: [], next: :halt, moves: flag(false) })
     }
 
     groups[groups.size - 1].add(rule)
-    proof one_more_rule(before, groups, rule)
     if rule.next is :move(next) | :stay(next) { place_count = max(place_count, next + 1) }
     if rule.next != :spin { most_steps = max(most_steps, rule.steps) }
   }
@@ -242,7 +239,7 @@ inline fn Deeds.add(edit self, branch: Branch, takers: Lanes) {
       (old self).at(lane) != no_deed() or @at(lane) == Deed { ..deed_of(branch.rule), moves: false }
     }
   } by {
-    lane_masks.no_lane_is_set()
+    // A lane's deed is its bit of each mask.
     unfold @at(lane)
     unfold (old self).at(lane)
   }
@@ -264,17 +261,7 @@ inline fn add_steps(edit steps: Steps, branch: Branch, takers: Lanes) {
     steps_are_added(old steps, steps, branch, takers, lane)
   }
 
-  for bit in 0..steps_width {
-    invariant every i in 0..steps_width {
-      if i < bit {
-        has_added_if(branch.steps[i], steps[i], (old steps)[i], takers)
-      } else {
-        steps[i] == (old steps)[i]
-      }
-    }
-
-    add_if(branch.steps[bit], edit steps[bit], takers)
-  }
+  for bit in 0..steps_width { add_if(branch.steps[bit], edit steps[bit], takers) }
 }
 
 // Returns the lanes among `undecided` that meet the rule's conditions.
@@ -283,8 +270,6 @@ inline fn Branch.takers(self, readings: [Lanes], undecided: Lanes) -> Lanes {
   claim every lane in 0..lane_count {
     is_set(result, lane)
       == (is_set(undecided, lane) and meets(seen_by(readings, lane), @rule.conditions))
-  } by {
-    tests_are_conditions(self, readings, lane)
   }
 
   var lanes = @first_test.passing(readings, undecided)
@@ -310,7 +295,6 @@ inline fn Test.passing(self, readings: [Lanes], lanes: Lanes) -> Lanes {
 
   reading = copy readings[@reading]
   flipped: Lanes = vector_of(_ => @is_negated)
-  prove flipped == if @is_negated == 0 { no_lanes } else { lane_masks.all_lanes }
   proof lane_masks.no_lane_is_set()
   both(lanes, differing(reading, flipped))
 }

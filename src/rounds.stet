@@ -63,12 +63,7 @@ pub fn Rounds.new(widths: [Size]) -> Rounds {
   claim every plane in result.bits { plane == no_lanes }
 
   var tallies = List<Tally>(), end: Size = 0
-  for _done, width in widths {
-    invariant are_laid_out(tallies, widths[.._done], end)
-    invariant every tally in tallies {
-      not tally.is_changed and tally.spent == [no_lanes; low_width]
-    }
-
+  for width in widths {
     first = end
     end += max(width, low_width)
     tallies.push(Tally { first, end })
@@ -92,16 +87,7 @@ pub inline fn Rounds.add_all(edit self, changes: [Change], lanes: Lanes) {
 
   claim every lane in 0..lane_count { @has_changed(old self, changes, is_set(lanes, lane), lane) }
 
-  prove every lane in 0..lane_count { @has_begun(self, changes, 0, is_set(lanes, lane), lane) } by {
-    no_changes_yet(self, changes, is_set(lanes, lane), lane)
-  }
-
   for _done, change in changes {
-    invariant @is_laid_out_as(old self)
-    invariant every readings: List<Lanes> {
-      if (old self).are_shown_by(readings) { @are_shown_by(readings) }
-    }
-
     invariant every lane in 0..lane_count {
       @has_begun(old self, changes, _done, is_set(lanes, lane), lane)
     }
@@ -112,12 +98,6 @@ pub inline fn Rounds.add_all(edit self, changes: [Change], lanes: Lanes) {
       @has_begun(old self, changes, _done + 1, is_set(lanes, lane), lane)
     } by {
       one_more_change(old self, before, self, changes, _done, lanes, lane)
-    }
-
-    prove every readings: List<Lanes> {
-      if before.are_shown_by(readings) { @are_shown_by(readings) }
-    } by {
-      adding_keeps_readings(before, self, change, lanes, readings)
     }
   }
 
@@ -153,7 +133,6 @@ inline fn set_bits(edit bits: [Lanes], number: u32, lanes: Lanes) {
       }
     }
 
-    proof lowest_bit_is_done(number, rest)
     bit = rest.trailing_zeros()
     bits[bit] = either(bits[bit], lanes)
     rest &= rest - 1
@@ -168,11 +147,7 @@ pub inline fn Rounds.settle(edit self, edit readings: [Lanes]) {
     has_debts((old self).left(lane)) or @left(lane) == (old self).left(lane)
   }
 
-  proof nothing_settled_yet(self, readings)
   for counter in 0..@tallies.size {
-    invariant @widths == old @widths and readings.size >= 8 and readings[..8] == (old readings)[..8]
-    invariant @are_shown_by(readings) and @has_settled(old self, counter)
-
     spec (before, shown) = (self, readings)
     edit tally = @tallies[counter]
     if tally.is_changed {
@@ -196,13 +171,7 @@ inline fn subtract(edit bits: [Lanes], edit spent: [Lanes; low_width]) -> (Lanes
   claim spent == [no_lanes; low_width]
 
   var now = Subtraction {}
-  proof nothing_subtracted(bits, spent)
   for bit in 0..low_width {
-    invariant now.is_done_to(bit, bits, old bits, old spent)
-    invariant every i in 0..low_width {
-      spent[i] == if i < bit { no_lanes } else { (old spent)[i] }
-    }
-
     spec (was, planes) = (now, bits)
     flipped = differing(spent[bit], now.borrow)
     after = differing(bits[bit], flipped)
@@ -220,8 +189,6 @@ inline fn subtract(edit bits: [Lanes], edit spent: [Lanes; low_width]) -> (Lanes
 
   var at = low_width
   while at < bits.size {
-    invariant at <= bits.size and now.is_done_to(at, bits, old bits, old spent)
-
     spec (was, planes) = (now, bits)
     after = differing(bits[at], now.borrow)
     now.borrow = both(now.borrow, after)

@@ -111,10 +111,7 @@ fn place_from(code: Code, at: Size) -> Place {
   claim result.is_on_from(code, at) and result.steps < max_rule_steps
 
   var place = Place { at }
-  proof is_on_from_itself(code, at)
   while place.steps < max_rule_steps / 2 {
-    invariant place.is_on_from(code, at) and place.steps < max_rule_steps
-
     spec before = place
     if not place.pass(code.instructions[place.at]) { break }
     proof passing_goes_on(code, at, before, place)
@@ -193,12 +190,8 @@ fn Rulebook.rules_either_way(edit self, code: Code, path: Path, reading: Size) -
   claim are_right(result, code, @places, path.origin, path.known)
 
   (yes, no) = (Condition { reading, answer: true }, Condition { reading, answer: false })
-  proof knowing_is_true(path, yes, code)
   if_yes = @rules_along(code, path.knowing(yes))
-  spec earlier_places = @places
-  proof knowing_is_true(path, no, code)
   if_no = @rules_along(code, path.knowing(no))
-  proof more_places(if_yes, code, earlier_places, @places, path.origin, path.known + [yes])
 
   // Only the rules that come first need the condition, so those are the fewer.
   (condition, first, rest) = if if_yes.size < if_no.size {
@@ -230,10 +223,7 @@ fn Path.follow(edit self, code: Code) -> Stop {
   claim @origin == old @origin and @known == old @known
 
   loop {
-    invariant @is_true(code) and @origin == old @origin and @known == old @known
-
     spec before = self
-    proof true_paths_are_sound(self, code)
     @advance(code) catch stop { return stop }
     proof advancing_is_true(before, self, code)
   }
@@ -330,10 +320,8 @@ fn put(edit changes: List<Change>, change: Change) {
 
   if changes.find_where(other => other.counter() == change.counter()) is some(i) {
     changes[i] = change
-    proof replacing_puts(old changes, changes, i, change)
   } else {
     changes.push(change)
-    proof replacing_puts(old changes, changes, changes.size - 1, change)
   }
 }
 

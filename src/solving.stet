@@ -3,11 +3,9 @@
 // A walk round a tree of 64 squares takes 126 moves, each after two turns at most, and 64 takes.
 import masks { first_set_bit }
 import ./interpreter { Ending, Robot }
-import ./meaning { Progress, after_action, after_block, after_statement, is_ending }
+import ./meaning { Progress, after_action, after_block, is_ending }
 import ./program { Action, Statement }
-import ./world {
-  Direction, Squares, World, are_neighbors, beside, can_walk_to_every_token, is_in, only, side,
-}
+import ./world { Squares, World, are_neighbors, beside, can_walk_to_every_token, is_in, only, side }
 
 pub const enough_steps = 126 * 3 + 64
 
@@ -27,9 +25,6 @@ pub spec fn is_solution(solution: Solution, world: World, max_steps: Int) -> Boo
 pub proof fn walkable_worlds_can_be_solved(world: World, max_steps: u32) {
   require can_walk_to_every_token(world), max_steps >= enough_steps
   claim can_be_solved(world, max_steps)
-
-  prove only(world.start).count_ones() == 1
-  prove every square in 0..64 { is_in(only(world.start), square) == (square == world.start) }
 
   tour_goes_everywhere(world, [world.start], only(world.start), max_steps)
 }
@@ -62,9 +57,7 @@ proof fn tour_goes_everywhere(world: World, route: [Int], visited: Squares, max_
     route_is_solution(world, route, max_steps)
   } else {
     to = first_set_bit(frontier)
-    prove is_in(beside(visited), to) and not is_in(world.walls, to) and not is_in(visited, to)
     from = neighbor_in(visited, to)
-    prove not is_in(world.walls, from)
     at = route.find(from) else never
     one_more_square(visited, to, world.walls)
     there_and_back(route, at, to, world.walls, visited)
@@ -79,8 +72,6 @@ pub proof fn enclosed_areas_have_the_tokens(start: World, area: Squares) {
   claim every square in 0..64 {
     if is_in(start.tokens, square) { is_in(area, square) }
   } by {
-    unfold world.is_enclosed(area, start.walls)
-    unfold world.can_walk_to_all(start, start.tokens, 63)
     world.walk_stays_inside(start, area, square, 63)
   }
 }
@@ -101,8 +92,6 @@ proof fn one_more_square(squares: Squares, added: Int, walls: Squares) {
   claim every square in 0..64 {
     is_in(squares | only(added), square) == (is_in(squares, square) or square == added)
   }
-
-  world.more_squares(squares, squares | only(added))
 }
 
 spec fn with_detour(route: [Int], at: Int, to: Int) -> [Int] {
@@ -121,11 +110,6 @@ proof fn there_and_back(route: [Int], at: Int, to: Int, walls: Squares, visited:
   spec longer = with_detour(route, at, to)
   claim is_route(longer, walls) and longer[0] == route[0] and longer.size == route.size + 2
   claim passes(longer, visited) and longer.has(to)
-
-  prove longer[at + 1] == to
-  prove every i in 0..route.size {
-    route[i] == if i <= at { longer[i] } else { longer[i + 2] }
-  }
 }
 
 // The quarter turns to the right that point the robot at a neighbor.
@@ -183,8 +167,6 @@ proof fn one_token_fewer(tokens: Squares, square: Int) {
   claim every other in 0..64 {
     if is_in(tokens & ~only(square), other) { is_in(tokens, other) }
   }
-
-  world.more_squares(tokens & ~only(square), tokens)
 }
 
 proof fn action_makes_progress(route: [Int], robot: Robot, walls: Squares, action: Action) {
@@ -195,14 +177,7 @@ proof fn action_makes_progress(route: [Int], robot: Robot, walls: Squares, actio
     <= work_left(route_after(route, action), after_action(robot, action))
     < work_left(route, robot)
 
-  cases action
   if action == :take_token { one_token_fewer(robot.tokens_left, robot.square) }
-  if action == :move {
-    prove are_neighbors(route[0], route[1]) and not is_in(walls, route[1])
-    unfold meaning.is_blocked(robot.square, robot.facing, walls)
-    prove meaning.square_ahead(robot) == route[1] by { cases robot.facing }
-    prove not meaning.is_blocked(robot.square, robot.facing, walls) by { cases robot.facing }
-  }
 }
 
 proof fn program_collects(route: [Int], now: Progress, walls: Squares) {
@@ -213,16 +188,9 @@ proof fn program_collects(route: [Int], now: Progress, walls: Squares) {
   spec last = after_block(program_for(route, now.robot, now.steps_left), walls, now)
   claim last.stopped is none and last.robot.tokens_left == 0 and last.steps_left >= 0
 
-  statements = program_for(route, now.robot, now.steps_left)
-  unfold program_for(route, now.robot, now.steps_left)
-  unfold after_block(statements, walls, now)
   if next_action(route, now.robot) is some(action) {
     action_makes_progress(route, now.robot, walls, action)
     next = Progress { robot: after_action(now.robot, action), steps_left: now.steps_left - 1 }
-    prove statements[1..] == program_for(route_after(route, action), next.robot, next.steps_left)
-    prove after_statement(statements[0], walls, now) == next by {
-      unfold after_statement(statements[0], walls, now)
-    }
 
     program_collects(route_after(route, action), next, walls)
   } else {

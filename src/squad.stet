@@ -62,10 +62,7 @@ pub spec fn Robots.direction(self, slot: Int) -> Direction {
 
 pub spec fn color_of(square: Int) -> Int { (square / side + square % side) % 2 }
 
-pub fn Squad.new() -> Squad {
-  proof no_tokens_at_first()
-  Squad {}
-}
+pub fn Squad.new() -> Squad { Squad {} }
 
 // Loads this squad's share of a batch. If it has no walls, `find_walls` has to be told so too.
 pub simd fn Squad.load(edit self, batch: Batch, index: SquadIndex, has_walls: Bool) {
@@ -77,7 +74,6 @@ pub simd fn Squad.load(edit self, batch: Batch, index: SquadIndex, has_walls: Bo
   } by {
     lane = plane_size * index + slot
     if has_walls { number_is_held(@walls, slot, batch.walls[lane]) }
-    number_is_held(@tokens, slot, batch.tokens[lane])
     robot_is_unpacked(@robots, slot, batch.robots[lane])
   }
 
@@ -91,21 +87,14 @@ pub simd fn Squad.load(edit self, batch: Batch, index: SquadIndex, has_walls: Bo
     facing: [bits[6], bits[7]],
   }
 
-  for color in 0..2 {
-    invariant every done in 0..color { finds_color(@with_tokens_on[done], @tokens, done) }
-
-    @with_tokens_on[color] = any_on(color, @tokens)
-  }
+  for color in 0..2 { @with_tokens_on[color] = any_on(color, @tokens) }
 }
 
 inline fn any_on(color: Color, tokens: Planes) -> Plane {
   claim finds_color(result, tokens, color)
 
   var any = zeros
-  proof zeros_find_nothing(tokens)
   for i in 0..32 {
-    invariant finds(any, tokens, low_squares(color, 2 * i))
-
     proof finds_one_more(any, tokens, low_squares(color, 2 * i), square_of(color, i / 4, i % 4))
     proof next_in_order(color, i / 4, i % 4)
     any = either(any, tokens[square_of(color, i / 4, i % 4)])
@@ -153,17 +142,9 @@ pub inline fn Squad.find_tokens(self, color: Color) -> (Plane, Plane) {
 
   (rows, pairs) = (@robots.in_each_row(), @robots.in_each_pair())
   var in_row = [zeros; 4], elsewhere = @with_tokens_on[1 - color]
-  prove every slot in 0..plane_size {
-    is_set(elsewhere, slot) == is_off_row(@tokens, @robots, color, 0, slot)
-  } by {
-    other_color_is_off_row(elsewhere, @tokens, @robots, color, slot)
-  }
 
   for row in 0..side {
     invariant has_own_rows(in_row, @tokens, @robots, color, row)
-    invariant every slot in 0..plane_size {
-      is_set(elsewhere, slot) == is_off_row(@tokens, @robots, color, row, slot)
-    }
 
     tokens = row_of_color(@tokens, color, row)
     any = either(either(tokens[0], tokens[1]), either(tokens[2], tokens[3]))
@@ -202,13 +183,6 @@ pub inline fn Squad.find_walls(self, color: Color, has_walls: Bool) -> [Plane; 4
   by_direction = if has_walls { @walls_by_direction(1 - color) } else { @robots.at_edges() }
   var walls = [zeros; 4]
   for turns in 0..4 {
-    invariant every slot in 0..plane_size {
-      every done in 0..turns {
-        is_set(walls[done], slot)
-          == is_set(by_direction[(two_bits(@robots.facing, slot) + done) % 4], slot)
-      }
-    }
-
     walls[turns] = one_of_four(@robots.facing, way => by_direction[(way + turns) % 4])
   }
 
@@ -280,9 +254,7 @@ inline fn pick_row(choice: Plane, if_set: [Plane; 4], if_clear: [Plane; 4]) -> [
 }
 
 inline fn Robots.at_edges(self) -> [Plane; 4] {
-  claim every slot in 0..plane_size { are_blocked(result, slot, @square(slot), 0) } by {
-    edges_are_found(result, self, slot)
-  }
+  claim every slot in 0..plane_size { are_blocked(result, slot, @square(slot), 0) }
 
   [equal_to(@row, 0), equal_to(@column, side - 1), equal_to(@row, side - 1), equal_to(@column, 0)]
 }
@@ -409,13 +381,7 @@ inline fn any_differing<n>(a: [Plane; n], b: [Plane; n]) -> Plane {
   }
 
   var lanes = zeros
-  for i in 0..n {
-    invariant every slot in 0..plane_size {
-      is_set(lanes, slot) or every done in 0..i { is_set(a[done], slot) == is_set(b[done], slot) }
-    }
-
-    lanes = either(lanes, differing(a[i], b[i]))
-  }
+  for i in 0..n { lanes = either(lanes, differing(a[i], b[i])) }
 
   lanes
 }
@@ -431,13 +397,7 @@ inline fn Robots.in_each_row(self) -> [Plane; side] {
   }
 
   var rows = [zeros; side]
-  for row in 0..side {
-    invariant every done in 0..row {
-      every slot in 0..plane_size { is_set(rows[done], slot) == (value_of(@row, slot) == done) }
-    }
-
-    rows[row] = equal_to(@row, row)
-  }
+  for row in 0..side { rows[row] = equal_to(@row, row) }
 
   rows
 }

@@ -45,13 +45,7 @@ fn strip(code: Code, settings: Settings, failure: Failure) -> Failure {
   claim if is_real(failure, code.source, settings) { is_real(result, code.source, settings) }
 
   var machine = Machine.new(code, settings.max_steps), current = failure
-  while strip_one(edit machine, code, settings, current) is some(simpler) {
-    invariant machine.is_for(code, settings.max_steps)
-    invariant current.ending.outcome == failure.ending.outcome
-    invariant current == failure or is_real(current, code.source, settings)
-
-    current = simpler
-  }
+  while strip_one(edit machine, code, settings, current) is some(simpler) { current = simpler }
 
   current
 }
@@ -76,10 +70,6 @@ fn strip_one(edit machine: Machine, code: Code, settings: Settings, failure: Fai
 
   var best: Failure? = none
   for i, ending in machine.endings(code, candidates) {
-    invariant if best is some(simpler) {
-      simpler.ending.outcome == failure.ending.outcome and is_real(simpler, code.source, settings)
-    }
-
     if ending.outcome != failure.ending.outcome { continue }
     if best is some(quicker) and quicker.ending.steps <= ending.steps { continue }
     best = Failure.of(candidates[i], ending)

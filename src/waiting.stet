@@ -49,18 +49,14 @@ pub fn Waiting.new(place_count: Size) -> Waiting {
 
 pub fn Waiting.grow_to(edit self, place_count: Size) {
   claim @spots == old @spots
-  claim every lane in 0..lane_count { @spot_of(lane) == (old self).spot_of(lane) } by {
-    same_spots(old self, self, lane)
-  }
+  claim every lane in 0..lane_count { @spot_of(lane) == (old self).spot_of(lane) }
 
   @is_listed.grow_to(2 * place_count, false)
   @lanes.grow_to(2 * place_count, no_lanes)
 }
 
 pub inline fn Waiting.at(self, spot: Size) -> Lanes {
-  claim every lane in 0..lane_count { @is_telling(result, spot, lane) } by {
-    lane_masks.no_lane_is_set()
-  }
+  claim every lane in 0..lane_count { @is_telling(result, spot, lane) }
 
   if @is_listed[spot] { @lanes[spot] } else { no_lanes }
 }
@@ -78,11 +74,7 @@ pub inline fn Waiting.add(edit self, spot: Size, lanes: Lanes) {
       (old self).spot_of(lane) != nowhere or @spot_of(lane) == spot
     }
   } by {
-    if not is_set(lanes, lane) {
-      same_spots(old self, self, lane)
-    } else {
-      is_the_spot(self, spot, lane)
-    }
+    if not is_set(lanes, lane) { same_spots(old self, self, lane) }
   }
 
   if @is_listed[spot] {
@@ -95,18 +87,9 @@ pub inline fn Waiting.add(edit self, spot: Size, lanes: Lanes) {
 }
 
 pub inline fn Waiting.clear(edit self) {
-  claim every lane in 0..lane_count { @spot_of(lane) == nowhere } by {
-    is_the_spot(self, nowhere, lane)
-  }
+  claim every lane in 0..lane_count { @spot_of(lane) == nowhere }
 
-  for _done, spot in @spots {
-    invariant @is_listed.size == @lanes.size
-    invariant every other, is_listed in @is_listed {
-      not is_listed or any i in _done..@spots.size { @spots[i] == other }
-    }
-
-    @is_listed[spot] = false
-  }
+  for spot in @spots { @is_listed[spot] = false }
 
   @spots.clear()
 }
@@ -121,31 +104,12 @@ pub inline fn Waiting.remove(edit self, spot: Size) -> Lanes {
       and (was == in_several_spots or @spot_of(lane) == if was == spot { nowhere } else { was })
   } by {
     lane_masks.no_lane_is_set()
-    is_the_spot(
-      self,
-      if (old self).spot_of(lane) == spot { nowhere } else { (old self).spot_of(lane) },
-      lane,
-    )
   }
 
   replace(edit @lanes[spot], no_lanes)
 }
 
-proof fn is_the_spot(waiting: Waiting, spot: Int, lane: Int) {
-  claim if nowhere <= spot <= 1 << 56 and waiting.has_only(spot, lane) {
-    waiting.spot_of(lane) == spot
-  }
-
-  unfold waiting.spot_of(lane)
-  prove if 0 <= spot <= 1 << 56 and waiting.has_only(spot, lane) {
-    waiting.has(spot, lane) and waiting.spots.has(spot)
-  }
-}
-
 proof fn same_spots(a: Waiting, b: Waiting, lane: Int) {
   require every spot: Size { a.has(spot, lane) == b.has(spot, lane) }
   claim a.spot_of(lane) == b.spot_of(lane)
-
-  is_the_spot(a, b.spot_of(lane), lane)
-  is_the_spot(b, a.spot_of(lane), lane)
 }

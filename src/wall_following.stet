@@ -5,11 +5,10 @@
 // inside that would be an island, so the curve is the whole outline of where the robot can walk.
 import ./exercise { Exercise }
 import ./interpreter { Robot }
-import ./meaning { after_action, is_blocked, sees_wall, turned }
+import ./meaning { after_action, sees_wall, turned }
 import ./solving
 import ./world {
-  Direction, Squares, World, around, beside, edge, has_no_islands, is_in, is_island, only, shifted,
-  side,
+  Direction, Squares, World, around, beside, edge, is_in, is_island, only, shifted, side,
 }
 
 part proofs/trails, proofs/outlines
@@ -49,7 +48,6 @@ pub proof fn trail_begins(robot: Robot, cave: World) {
   claim is_trail(Poses {}, robot, cave)
 
   unfold Exercise.cave.is_kept_by(cave)
-  unfold is_trail(Poses {}, robot, cave)
 }
 
 // While there's a token left, each try is from a new pose.
@@ -61,7 +59,6 @@ pub proof fn trail_goes_on(trail: Poses, robot: Robot, cave: World) {
   claim next.tokens_left == 0 or is_trail(longer, next, cave)
 
   unfold is_trail(trail, robot, cave)
-  unfold is_trail(longer, next, cave)
   grows(trail, robot)
   try_leads_onward(robot, cave.walls)
   only_one_leads_to_each(trail, pose_of(robot), cave.walls)

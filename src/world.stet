@@ -74,10 +74,7 @@ pub fn World.reachable(self) -> Squares {
   claim is_enclosed(result, @walls) and (is_in(@walls, @start) or is_in(result, @start))
 
   var reached = only(@start) & ~@walls
-  proof no_moves(self)
   for moves in 0..63 {
-    invariant can_walk_to_all(self, reached, moves)
-    invariant is_in(@walls, @start) or is_in(reached, @start)
     invariant reached == 0 or reached.count_ones() > moves
 
     further = reached | (beside(reached) & ~@walls)

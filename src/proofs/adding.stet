@@ -32,10 +32,6 @@ spec fn is_added_up_to(
 proof fn nothing_added(bits: [Lanes], amounts: [Lanes], lane: Int) {
   require 0 <= lane < lane_count, bits.size < 63
   claim is_added_up_to(0, bits, no_lanes, bits, amounts, lane)
-
-  lane_masks.no_lane_is_set()
-  full_adder(number_in(bits, lane), number_in(amounts, lane), 0)
-  unfold is_added_up_to(0, bits, no_lanes, bits, amounts, lane)
 }
 
 proof fn full_adder(a: u64, b: u64, i: Int) {
@@ -71,7 +67,6 @@ proof fn adds_one_bit(
 
   full_adder(number_in(before, lane), number_in(amounts, lane), i)
   unfold is_added_up_to(i, bits, carry, before, amounts, lane)
-  unfold is_added_up_to(i + 1, next_bits, next_carry, before, amounts, lane)
 }
 
 proof fn all_added(

@@ -21,12 +21,9 @@ proof fn following_the_wall_passes(statements: [Statement], cave: World, max_ste
     max_steps >= 5 * pose_count + 3
   claim outcome_of(statements, cave, max_steps) == :collected
 
-  unfold Exercise.cave.is_kept_by(cave)
-  unfold outcome_of(statements, cave, max_steps)
   start = Progress { robot: Robot.at_start(cave), steps_left: max_steps }
   taken = acts(statements, 0, :take_token, cave.walls, start)
   next_statement(statements, 1, cave.walls, taken)
-  unfold after_statement(statements[1], cave.walls, taken)
   if taken.robot.tokens_left == 0 { return }
 
   trying = acts(body_of(statements[1]), 0, :turn_left, cave.walls, spent(taken, 1, taken.robot))
@@ -47,17 +44,14 @@ proof fn tries_until_done(outer: Statement, cave: World, trail: Poses, now: Prog
   (body, walls) = (body_of(outer), cave.walls)
   wall_following.trail_goes_on(trail, now.robot, cave)
   next_statement(body, 1, walls, now)
-  unfold after_statement(body[1], walls, now)
   asked = spent(now, 1, now.robot)
   if sees_wall(now.robot, 0, walls) {
     trying = acts(body_of(body[1]), 0, :turn_right, walls, asked)
-    next_statement(body, 1, walls, trying)
     tries_until_done(outer, cave, trail.with(now.robot), trying)
     return
   }
 
   taken = acts(body, 3, :take_token, walls, acts(body, 2, :move, walls, asked))
-  unfold after_statement(outer, walls, taken)
   if taken.robot.tokens_left == 0 { return }
 
   trying = acts(body, 0, :turn_left, walls, spent(taken, 1, taken.robot))

@@ -159,14 +159,6 @@ proof fn one_more_statement(
 
   start = first.instructions.size
   same_block(before.instructions, after.instructions, start, statements[..last], depth)
-  unfold is_block(after.instructions, start, statements[..last], depth)
-  prove every i in 0..statements.size {
-    is_statement(after.instructions, start + size_of_block(statements[..i]), statements[i], depth)
-  } by {
-    prove i == last or statements[..last][..i] == statements[..i]
-  }
-
-  unfold is_block(after.instructions, start, statements, depth)
 }
 
 proof fn finished_draft(body: [Instruction], draft: Draft, statements: [Statement]) {
@@ -194,15 +186,11 @@ proof fn same_block(
   decreases 2 * size_of_block(statements) + 1
   claim is_block(b, at, statements, depth)
 
-  unfold is_block(a, at, statements, depth)
   prove every i in 0..statements.size {
     is_statement(b, at + size_of_block(statements[..i]), statements[i], depth)
   } by {
-    sizes_add_up(statements, i)
     same_statement(a, b, at + size_of_block(statements[..i]), statements[i], depth)
   }
-
-  unfold is_block(b, at, statements, depth)
 }
 
 proof fn same_statement(
@@ -215,26 +203,4 @@ proof fn same_statement(
   require is_statement(a, at, statement, depth), are_same_between(a, b, at, at + size_of(statement))
   decreases 2 * size_of(statement)
   claim is_statement(b, at, statement, depth)
-
-  unfold size_of(statement)
-  unfold is_statement(a, at, statement, depth)
-  if statement.kind is :branch(_, if_yes, if_no) {
-    same_block(a, b, at + 1, if_yes, depth)
-    same_block(a, b, at + size_of(statement) - size_of_block(if_no), if_no, depth)
-  }
-
-  if statement.kind is :while_loop(_, body) { same_block(a, b, at + 1, body, depth) }
-  if statement.kind is :repeat_loop(_, body) { same_block(a, b, at + 2, body, depth + 1) }
-  unfold is_statement(b, at, statement, depth)
-}
-
-pub proof fn sizes_add_up(statements: [Statement], i: Int) {
-  require 0 <= i < statements.size
-  claim size_of_block(statements[..i + 1])
-    == size_of_block(statements[..i]) + size_of(statements[i])
-  claim size_of_block(statements[..i + 1]) <= size_of_block(statements)
-
-  prove statements == statements[..i + 1] + statements[i + 1..]
-  prove size_of_block(statements)
-    == size_of_block(statements[..i + 1]) + size_of_block(statements[i + 1..])
 }

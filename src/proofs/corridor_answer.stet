@@ -15,8 +15,6 @@ proof fn walking_on_passes(statements: [Statement], corridor: World, max_steps: 
   require max_steps > 3 * side
   claim outcome_of(statements, corridor, max_steps) == :collected
 
-  unfold Exercise.corridor.is_kept_by(corridor)
-  unfold outcome_of(statements, corridor, max_steps)
   start = Progress { robot: Robot.at_start(corridor), steps_left: max_steps }
   taken = acts(statements, 0, :take_token, corridor.walls, start)
   next_statement(statements, 1, corridor.walls, taken)
@@ -45,10 +43,6 @@ proof fn moves_the_front(robot: Robot, passed: Squares, walls: Squares) {
   ahead = if sees_wall(robot, 0, walls) { 0 } else { only(next.square) }
   square_in_front(robot, walls)
   front_moves_on(passed, only(robot.square), ahead, robot.facing, walls)
-  unfold is_blocked(robot.square, robot.facing, walls)
-  unfold gap(robot.square, way)
-  unfold gap(next.square, way)
-  cases robot.facing
 }
 
 proof fn square_in_front(robot: Robot, walls: Squares) {
@@ -56,14 +50,7 @@ proof fn square_in_front(robot: Robot, walls: Squares) {
   spec ahead = if sees_wall(robot, 0, walls) { 0 } else { only(square_ahead(robot)) }
   claim found == ahead
 
-  unfold is_blocked(robot.square, robot.facing, walls)
-  wall_following.only_has(robot.square)
-  wall_following.only_has(square_ahead(robot))
-  prove every square in 0..64 { is_in(found, square) == is_in(ahead, square) } by {
-    cases robot.facing
-  }
-
-  wall_following.same_squares(found, ahead)
+  prove every square in 0..64 { is_in(found, square) == is_in(ahead, square) }
 }
 
 proof fn front_moves_on(
@@ -77,8 +64,6 @@ proof fn front_moves_on(
   require shifted(passed & ~here, way) & ~walls & ~passed == 0
   claim passed | (shifted(passed, way) & ~walls) == passed | ahead
   claim shifted((passed | ahead) & ~ahead, way) & ~walls & ~(passed | ahead) == 0
-
-  cases way
 }
 
 proof fn walks_to_the_end(going: Statement, corridor: World, moves: Int, now: Progress) {
@@ -93,7 +78,6 @@ proof fn walks_to_the_end(going: Statement, corridor: World, moves: Int, now: Pr
 
   claim has_collected(after_statement(going, corridor.walls, now))
 
-  unfold after_statement(going, walls, now)
   moves_the_front(now.robot, passed, walls)
   if sees_wall(now.robot, 0, walls) {
     goes_no_further(corridor, moves, side - 1)

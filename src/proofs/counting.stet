@@ -26,41 +26,22 @@ proof fn counts_one_more_word(lanes: Lanes, word: Int) {
 
   low_ones_are_counted(lanes[word], 64)
   prove lanes[word].count_ones() == range_list(0, 64).count(bit => has_bit(lanes[word], bit))
-  unfold count_by_words(lanes, word + 1, lane_count)
 }
 
 proof fn low_ones_are_counted(word: u64, bits: Int) {
   require 0 <= bits <= 64
   claim low_ones(word, bits) == range_list(0, bits).count(bit => has_bit(word, bit))
 
-  unfold low_ones(word, bits)
-  if bits > 0 {
-    low_ones_are_counted(word, bits - 1)
-    prove range_list(0, bits) == range_list(0, bits - 1) + [bits - 1]
-  }
+  if bits > 0 { low_ones_are_counted(word, bits - 1) }
 }
 
 proof fn words_hold_each_lane_once(lanes: Lanes, end: Int) {
   require 0 <= end <= lane_count
   claim count_by_words(lanes, word_count, end) == count_below(lanes, end)
 
-  unfold count_below(lanes, end)
-  if end == 0 {
-    nothing_is_below_zero(lanes, word_count)
-  } else {
+  if end == 0 {} else {
     words_hold_each_lane_once(lanes, end - 1)
     counts_one_more_lane(lanes, word_count, end - 1)
-  }
-}
-
-proof fn nothing_is_below_zero(lanes: Lanes, words: Int) {
-  require 0 <= words <= word_count
-  claim count_by_words(lanes, words, 0) == 0
-
-  unfold count_by_words(lanes, words, 0)
-  if words > 0 {
-    nothing_is_below_zero(lanes, words - 1)
-    unfold low_ones(lanes[words - 1], 0)
   }
 }
 
@@ -71,17 +52,9 @@ proof fn counts_one_more_lane(lanes: Lanes, words: Int, lane: Int) {
   claim count_by_words(lanes, words, lane + 1)
     == count_by_words(lanes, words, lane) + Int(home < words and is_set(lanes, lane))
 
-  unfold count_by_words(lanes, words, lane + 1)
-  unfold count_by_words(lanes, words, lane)
   if words == 0 { return }
 
   counts_one_more_lane(lanes, words - 1, lane)
-  prove bits_below(words - 1, lane + 1) == bits_below(words - 1, lane) + Int(home == words - 1)
-  if home == words - 1 {
-    prove bits_below(home, lane) == lane % plane_size / plane_words
-    unfold low_ones(lanes[home], bits_below(home, lane + 1))
-    unfold is_set(lanes, lane)
-  }
 }
 
 proof fn clears_one_lane(after: Lanes, before: Lanes, word: Int) {
@@ -93,13 +66,9 @@ proof fn clears_one_lane(after: Lanes, before: Lanes, word: Int) {
   claim is_without(after, before, lane_in(word, before[word].trailing_zeros()))
 
   clears_one_bit(before[word])
-  unfold is_set(before, lane_in(word, before[word].trailing_zeros()))
   prove every lane in 0..lane_count {
     is_set(after, lane)
       == (is_set(before, lane) and lane != lane_in(word, before[word].trailing_zeros()))
-  } by {
-    unfold is_set(after, lane)
-    unfold is_set(before, lane)
   }
 }
 

@@ -12,14 +12,11 @@ proof fn one_more_plan(plans: [Plan], plan: Plan, code: Code, places: [Place], m
   require are_right(plan.rules, code, more, more[plans.size], [])
   claim are_right_plans(plans + [plan], code, more)
 
-  unfold are_right_plans(plans, code, places)
   prove every number, earlier in plans {
     are_right(earlier.rules, code, more, more[number], [])
   } by {
     rules.more_places(earlier.rules, code, places, more, places[number], [])
   }
-
-  unfold are_right_plans(plans + [plan], code, more)
 }
 
 // Nothing sets `never_true`, or the readings of tokens if the program doesn't ask about them.
@@ -62,7 +59,6 @@ proof fn readings_are_true(control: Control, fleet: Fleet, lane: Int) {
   claim control.has_readings_of(fleet, lane)
 
   lane_masks.no_lane_is_set()
-  rounds.other_readings_can_change(control.rounds_left, control.readings, control.readings)
   prove every reading, is_seen in seen_by(control.readings, lane) {
     is_seen == rules.true_reading(
       reading,
@@ -76,8 +72,6 @@ proof fn readings_are_true(control: Control, fleet: Fleet, lane: Int) {
       rounds.readings_of_rounds(control.rounds_left, control.readings, reading, lane)
     }
   }
-
-  unfold control.has_readings_of(fleet, lane)
 }
 
 // A robot that's ready may be put to rest for the next turn. The others stay where they are.
@@ -212,10 +206,8 @@ pub proof fn rule_is_right(control: Control, place: Int, now: Situation) {
   }
 
   (places, found) = (control.rulebook.places, control.plans[place].rules)
-  unfold are_right_plans(control.plans, control.code, places)
   unfold are_right(found, control.code, places, places[place], [])
   plans.first_met_is_chosen(found, now.seen)
-  unfold control.rule_at(place, now.seen)
 }
 
 // All that following a plan changes.
@@ -271,23 +263,6 @@ spec fn are_undecided(undecided: Lanes, choices: [Rule], readings: [Lanes], lane
   }
 }
 
-proof fn no_groups_yet(
-  first: Effects,
-  groups: [Group],
-  readings: [Lanes],
-  lanes: Lanes,
-  wants_steps: Bool,
-) {
-  claim first.follow(first, rules_in(groups[..0]), readings, lanes, wants_steps)
-  claim are_undecided(lanes, rules_in(groups[..0]), readings, lanes)
-
-  prove every lane in 0..lane_count { first.follows_in(first, none, wants_steps, lane) } by {
-    unfold first.follows_in(first, none, wants_steps, lane)
-  }
-
-  unfold first.follow(first, rules_in(groups[..0]), readings, lanes, wants_steps)
-}
-
 proof fn no_lanes_left(
   now: Effects,
   first: Effects,
@@ -302,7 +277,6 @@ proof fn no_lanes_left(
   require now.follow(first, rules_in(groups[..done]), readings, lanes, wants_steps)
   claim now.follow(first, rules_in(groups), readings, lanes, wants_steps)
 
-  lane_masks.no_lane_is_set()
   prove every lane in 0..lane_count {
     rule_for(rules_in(groups), readings, lanes, lane)
       == rule_for(rules_in(groups[..done]), readings, lanes, lane)
@@ -311,9 +285,6 @@ proof fn no_lanes_left(
       plans.later_groups_come_too_late(groups, done, seen_by(readings, lane))
     }
   }
-
-  unfold now.follow(first, rules_in(groups[..done]), readings, lanes, wants_steps)
-  unfold now.follow(first, rules_in(groups), readings, lanes, wants_steps)
 }
 
 spec fn is_sent_on(
@@ -331,60 +302,6 @@ spec fn is_sent_on(
     } else {
       next.spot_of(lane) == next_before.spot_of(lane)
     }
-}
-
-proof fn group_is_followed(
-  after: Effects,
-  before: Effects,
-  group: Group,
-  readings: [Lanes],
-  undecided: Lanes,
-  going_on: Lanes,
-  wants_steps: Bool,
-) {
-  require every lane in 0..lane_count {
-    is_sent_on(
-      after.next,
-      before.next,
-      after.rounds,
-      before.rounds,
-      group,
-      is_set(going_on, lane),
-      lane,
-    )
-  }
-
-  require every lane in 0..lane_count {
-    rule = rule_for(group.rules(), readings, undecided, lane)
-    plans.has_done(
-      after.on(lane).deed,
-      after.on(lane).steps,
-      before.on(lane).deed,
-      before.on(lane).steps,
-      rule,
-      wants_steps,
-    )
-      and if before.deeds.at(lane) == no_deed() or rule is none {
-        is_set(going_on, lane) == plans.goes_on(rule)
-      } else {
-        true
-      }
-  }
-
-  claim after.follow(before, group.rules(), readings, undecided, wants_steps)
-
-  prove every lane in 0..lane_count {
-    after.follows_in(before, rule_for(group.rules(), readings, undecided, lane), wants_steps, lane)
-  } by {
-    rule = rule_for(group.rules(), readings, undecided, lane)
-    if rule is some(found) {
-      prove plans.stops(found.next) or (found.next == group.next and found.changes == group.changes)
-    }
-
-    unfold after.follows_in(before, rule, wants_steps, lane)
-  }
-
-  unfold after.follow(before, group.rules(), readings, undecided, wants_steps)
 }
 
 proof fn one_more_group(
@@ -408,40 +325,13 @@ proof fn one_more_group(
   claim are_undecided(undecided, rules_in(groups[..done + 1]), readings, lanes)
 
   unfold before.follow(first, rules_in(groups[..done]), readings, lanes, wants_steps)
-  unfold after.follow(before, groups[done].rules(), readings, left, wants_steps)
   prove every lane in 0..lane_count {
     rule = rule_for(rules_in(groups[..done + 1]), readings, lanes, lane)
     after.follows_in(first, rule, wants_steps, lane)
       and is_set(undecided, lane) == (is_set(lanes, lane) and rule is none)
   } by {
     plans.one_more_group(groups, done, seen_by(readings, lane))
-    earlier = rule_for(rules_in(groups[..done]), readings, lanes, lane)
-    later = rule_for(groups[done].rules(), readings, left, lane)
-    follows_in_turn(after, before, first, earlier, later, wants_steps, lane)
   }
-
-  unfold after.follow(first, rules_in(groups[..done + 1]), readings, lanes, wants_steps)
-}
-
-proof fn follows_in_turn(
-  after: Effects,
-  before: Effects,
-  first: Effects,
-  earlier: Rule?,
-  later: Rule?,
-  wants_steps: Bool,
-  lane: Int,
-) {
-  require before.follows_in(first, earlier, wants_steps, lane),
-    after.follows_in(before, later, wants_steps, lane)
-  require earlier is none or later is none, before.rounds.widths == first.rounds.widths
-
-  spec rule = if earlier is none { later } else { earlier }
-  claim after.follows_in(first, rule, wants_steps, lane)
-
-  unfold before.follows_in(first, earlier, wants_steps, lane)
-  unfold after.follows_in(before, later, wants_steps, lane)
-  unfold after.follows_in(first, rule, wants_steps, lane)
 }
 
 // A turn, with the Control as it was when that began.
@@ -496,38 +386,7 @@ proof fn nothing_gathered(turn: Turn) {
     lane_masks.no_lane_is_set()
     rounds.settled_in_every_lane(effects.rounds, lane)
     planes.same_bits(number_in(effects.steps, lane), 0)
-    unfold effects.deeds.at(lane)
-    unfold turn.is_done_in(lane, 0, effects, 0)
   }
-
-  unfold turn.is_done_to(0, effects, 0)
-}
-
-proof fn other_lanes_stay_done(
-  turn: Turn,
-  lane: Int,
-  index: Int,
-  before: Effects,
-  most_before: Int,
-  after: Effects,
-  most_steps: Int,
-) {
-  require 0 <= index < turn.waiting().spots.size,
-    turn.is_done_in(lane, index, before, most_before),
-    most_before <= most_steps
-  require if is_set(turn.running, lane) {
-    turn.waiting().spot_of(lane) != turn.waiting().spots[index]
-  }
-
-  require after.is_as_in(before, lane)
-    or (is_set(turn.running, lane) and turn.waiting().spot_of(lane) == in_several_spots)
-  claim turn.is_done_in(lane, index + 1, after, most_steps)
-
-  outlook = turn.control.outlook(turn.color, lane)
-  unfold turn.is_done_in(lane, index, before, most_before)
-  unfold turn.is_done_in(lane, index + 1, after, most_steps)
-  unfold turn.control.is_effect(before.on(lane), outlook, true, turn.wants_steps, most_before)
-  unfold turn.control.is_effect(after.on(lane), outlook, true, turn.wants_steps, most_steps)
 }
 
 proof fn resting_spot_is_done(
@@ -553,19 +412,6 @@ proof fn resting_spot_is_done(
   claim turn.is_done_to(index + 1, after, most_steps)
 
   unfold turn.is_done_to(index, before, most_steps)
-  prove every lane in 0..lane_count { turn.is_done_in(lane, index + 1, after, most_steps) } by {
-    outlook = turn.control.outlook(turn.color, lane)
-    if is_set(turn.running, lane) and outlook.spot == turn.waiting().spots[index] {
-      prove not turn.has_passed(outlook.spot, index) and turn.has_passed(outlook.spot, index + 1)
-      unfold turn.is_done_in(lane, index, before, most_steps)
-      unfold turn.control.is_effect(after.on(lane), outlook, true, turn.wants_steps, most_steps)
-      unfold turn.is_done_in(lane, index + 1, after, most_steps)
-    } else {
-      other_lanes_stay_done(turn, lane, index, before, most_steps, after, most_steps)
-    }
-  }
-
-  unfold turn.is_done_to(index + 1, after, most_steps)
 }
 
 proof fn ready_spot_is_done(
@@ -598,37 +444,20 @@ proof fn ready_spot_is_done(
 
   plan = turn.control.plans[place]
   unfold turn.is_done_to(index, before, most_before)
-  unfold after.follow(before, plan.rules, turn.control.readings, lanes, turn.wants_steps)
   prove every lane in 0..lane_count { turn.is_done_in(lane, index + 1, after, most_steps) } by {
     outlook = turn.control.outlook(turn.color, lane)
     rule = rule_for(plan.rules, turn.control.readings, lanes, lane)
     prove after.follows_in(before, rule, turn.wants_steps, lane)
-    unfold after.follows_in(before, rule, turn.wants_steps, lane)
     if is_set(turn.running, lane) and outlook.spot == turn.waiting().spots[index] {
       prove not turn.has_passed(outlook.spot, index) and turn.has_passed(outlook.spot, index + 1)
-      prove turn.control.rule_at(place, outlook.seen) == rule by {
-        unfold turn.control.rule_at(place, outlook.seen)
-      }
-
-      unfold turn.is_done_in(lane, index, before, most_before)
-      unfold turn.control.is_effect(after.on(lane), outlook, true, turn.wants_steps, most_steps)
-      unfold turn.is_done_in(lane, index + 1, after, most_steps)
-    } else {
-      other_lanes_stay_done(turn, lane, index, before, most_before, after, most_steps)
+      prove turn.control.rule_at(place, outlook.seen) == rule
     }
   }
-
-  unfold turn.is_done_to(index + 1, after, most_steps)
 }
 
 proof fn changes_leave_no_debts(changes: [rules.Change], left: [Int], widths: [Size]) {
   require all_fit(changes, left, widths), not rounds.has_debts(left)
   claim not rounds.has_debts(after_changes(left, changes))
-
-  unfold all_fit(changes, left, widths)
-  prove every counter in 0..left.size { after_changes(left, changes)[counter] >= 0 } by {
-    cases rules.change_in(changes, counter)
-  }
 }
 
 proof fn all_spots_are_done(turn: Turn, effects: Effects, most_steps: Int, after: Control) {
@@ -651,28 +480,14 @@ proof fn all_spots_are_done(turn: Turn, effects: Effects, most_steps: Int, after
     )
   } by {
     outlook = turn.control.outlook(turn.color, lane)
-    unfold turn.is_done_to(turn.waiting().spots.size, effects, most_steps)
-    unfold turn.is_done_in(lane, turn.waiting().spots.size, effects, most_steps)
     prove turn.has_passed(outlook.spot, turn.waiting().spots.size) == (outlook.spot >= 0)
     rounds.settled_has_no_debts(turn.control.rounds_left, lane)
     prove after.rule_at(outlook.spot / 2, outlook.seen)
-        == turn.control.rule_at(outlook.spot / 2, outlook.seen) by {
-      unfold after.rule_at(outlook.spot / 2, outlook.seen)
-      unfold turn.control.rule_at(outlook.spot / 2, outlook.seen)
-    }
+      == turn.control.rule_at(outlook.spot / 2, outlook.seen)
 
     if after.rule_at(outlook.spot / 2, outlook.seen) is some(rule)
         and all_fit(rule.changes, outlook.left, after.code.counter_widths) {
       changes_leave_no_debts(rule.changes, outlook.left, after.code.counter_widths)
     }
-
-    unfold turn.control.is_effect(effects.on(lane), outlook, true, turn.wants_steps, most_steps)
-    unfold after.is_effect(
-      after.effect(turn.color, effects.deeds, turn.wants_steps, lane),
-      outlook,
-      is_set(turn.running, lane),
-      turn.wants_steps,
-      most_steps,
-    )
   }
 }

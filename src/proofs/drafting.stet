@@ -15,9 +15,6 @@ proof fn room_is_fair(tokens: Squares, robot: u64) {
   room = unpacked(0, tokens, robot)
   reached = room.reachable()
   world.no_area_is_enclosed_without_walls(reached)
-  world.reachable_is_exact(room, reached)
-  unfold Exercise.room.is_kept_by(room)
-  unfold is_fair_world(:room, 0, tokens, robot)
 }
 
 proof fn corridor_is_fair(walls: Squares, tokens: Squares, start: u64, facing: u64) {
@@ -32,7 +29,6 @@ proof fn corridor_is_fair(walls: Squares, tokens: Squares, start: u64, facing: u
   reached = corridor.reachable()
   world.straight_walks_stay_inside(corridor, reached, side - 1)
   world.reachable_is_exact(corridor, reached)
-  unfold Exercise.corridor.is_kept_by(corridor)
   unfold is_fair_world(:corridor, walls, tokens, packed_robot(start, facing))
 }
 
@@ -55,18 +51,9 @@ proof fn doubling_goes_seven_squares(walls: Squares, here: Squares) {
   claim line_of_sight(walls, here, 3) == seven_further(here, :west, walls) by bits
 }
 
-proof fn seven_moves(corridor: World) {
-  claim straight_ahead(corridor, 7)
-    == seven_further(only(corridor.start), corridor.facing, corridor.walls)
-
-  unfold straight_ahead(corridor, 7) 8
-}
-
 proof fn sight_is_straight_ahead(corridor: World, facing: u64) {
   require facing == Int(corridor.facing)
   claim line_of_sight(corridor.walls, only(corridor.start), facing) == straight_ahead(corridor, 7)
 
-  seven_moves(corridor)
   doubling_goes_seven_squares(corridor.walls, only(corridor.start))
-  cases corridor.facing
 }

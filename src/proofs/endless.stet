@@ -19,7 +19,6 @@ pub proof fn repeating_never_finishes(arena: Arena, earlier: State, later: State
   require makes_no_difference(arena.code, earlier.robot.tokens_left, later.robot.tokens_left)
   claim arena.never_finishes(later)
 
-  unfold arena.comes_before(earlier, later)
   prove every n: Count {
     if arena.comes_by(earlier, later, n) { arena.comes_before(later, later) }
   } by {
@@ -33,24 +32,11 @@ proof fn tokens_only_go(arena: Arena, state: State, count: Int) {
   decreases count
   claim arena.after(state, count).robot.tokens_left & ~state.robot.tokens_left == 0
 
-  unfold arena.after(state, count)
-  if count > 0 {
-    tokens_only_go(arena, arena.next(state), count - 1)
-    next_takes_at_most(arena, state)
-    subsets(
-      arena.after(state, count).robot.tokens_left,
-      arena.next(state).robot.tokens_left,
-      state.robot.tokens_left,
-      0,
-    )
-  }
+  if count > 0 { tokens_only_go(arena, arena.next(state), count - 1) }
 }
 
 proof fn next_takes_at_most(arena: Arena, state: State) {
   claim arena.next(state).robot.tokens_left & ~state.robot.tokens_left == 0
-
-  unfold arena.next(state)
-  cases arena.instruction(state)
 }
 
 pub proof fn subsets(a: Squares, b: Squares, c: Squares, square: Int) {
@@ -73,8 +59,6 @@ proof fn lap_again(arena: Arena, state: State, count: Int) {
 
   if arena.is_finished(state) { finished_stays(arena, state, count) }
   next = arena.next(state)
-  unfold arena.after(state, count)
-  if next == wreck() { finished_stays(arena, next, count - 1) }
   tokens_only_go(arena, next, count - 1)
   next_takes_at_most(arena, state)
   subsets(left, next.robot.tokens_left, state.robot.tokens_left, state.robot.square)
@@ -85,10 +69,6 @@ proof fn lap_again(arena: Arena, state: State, count: Int) {
   if misses_a_token(arena, state, left) {
     // It looks before it takes, so now it skips the take.
     unfold arena.next(state)
-    unfold arena.after(next, count - 1)
-    unfold arena.next(next)
-    unfold arena.next(state.with_tokens(left))
-    tokens_only_go(arena, arena.next(next), count - 2)
     subsets(left, arena.next(next).robot.tokens_left, state.robot.tokens_left, state.robot.square)
     rest_of_lap(arena, state.with_tokens(left), arena.next(next), count - 2)
   } else {
@@ -116,11 +96,7 @@ proof fn same_next(arena: Arena, state: State, left: Squares) {
   )
   claim arena.next(state.with_tokens(left)) == arena.next(state).with_tokens(left)
 
-  next_takes_at_most(arena, state)
   subsets(left, arena.next(state).robot.tokens_left, state.robot.tokens_left, state.robot.square)
-  unfold arena.next(state)
-  unfold arena.next(state.with_tokens(left))
-  cases arena.instruction(state)
 }
 
 proof fn rest_of_lap(arena: Arena, again: State, state: State, count: Int) {
@@ -136,9 +112,7 @@ proof fn rest_of_lap(arena: Arena, again: State, state: State, count: Int) {
   claim arena.comes_before(again, last)
 
   reaches_next(arena, again)
-  if count == 0 {
-    unfold arena.after(state, count)
-  } else {
+  if count == 0 {} else {
     lap_again(arena, state, count)
     comes_before_in_turn(arena, again, state.with_tokens(left), last)
   }
@@ -148,12 +122,9 @@ pub proof fn comes_before_in_turn(arena: Arena, a: State, b: State, c: State) {
   require arena.comes_before(a, b), arena.comes_before(b, c)
   claim arena.comes_before(a, c)
 
-  unfold arena.comes_before(b, c)
   prove every n: Count {
     if arena.comes_by(b, c, n) { arena.comes_before(a, c) }
   } by {
-    prove arena.reaches_by(b, c, arena.steps_in(b, n.value), n)
-    unfold arena.reaches(b, c, arena.steps_in(b, n.value))
     comes_before_all_after(arena, a, b, c, arena.steps_in(b, n.value))
   }
 }

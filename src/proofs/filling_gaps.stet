@@ -10,8 +10,6 @@ proof fn as_many_gaps_as_last(marked: u64, count: Int) {
   claim count == 64 or marked >> count << count == marked & ~lowest(count)
   claim (~marked & lowest(count)).count_ones() == (marked & ~lowest(count)).count_ones()
 
-  counts_split(marked, lowest(count))
-  counts_split(lowest(count), marked)
   lowest_has(count)
 }
 
@@ -21,10 +19,6 @@ proof fn lowest_has(count: Int) {
   claim every word: u64 {
     count == 64 or word >> count << count == word & ~lowest(count)
   }
-}
-
-proof fn counts_split(word: u64, mask: u64) {
-  claim (word & mask).count_ones() + (word & ~mask).count_ones() == word.count_ones()
 }
 
 proof fn one_bit_fewer(word: u64) {
@@ -46,7 +40,6 @@ proof fn one_gap_fewer(gaps: u64, last: u64, count: Int) {
   one_bit_fewer(last)
   prove clear_first_set_bit(gaps) & lowest(count)
     == clear_first_set_bit(gaps & lowest(count)) by bits
-  if gaps & lowest(count) != 0 { one_bit_fewer(gaps & lowest(count)) }
 }
 
 proof fn no_gaps_left(gaps: u64, count: Int) {

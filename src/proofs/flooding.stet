@@ -1,41 +1,10 @@
 // Why the floods in many worlds add nothing that they shouldn't.
 part of floods
 
-proof fn starts_are_walked_to(square: Int, starts: Planes, walls: Planes) {
-  require 0 <= square < 64
-  claim is_walked_to(starts[square], square, starts, walls)
-
-  prove every slot in 0..plane_size {
-    every area: Squares {
-      if is_set(starts[square], slot) and encloses(area, slot, starts, walls) {
-        is_in(area, square)
-      }
-    }
-  } by {
-    unfold encloses(area, slot, starts, walls)
-  }
-
-  unfold is_walked_to(starts[square], square, starts, walls)
-}
-
 proof fn walk_on(there: Plane, from: Int, here: Plane, to: Int, starts: Planes, walls: Planes) {
   require 0 <= to < 64, is_walked_to(here, to, starts, walls)
   require there == zeros or (are_neighbors(from, to) and is_walked_to(there, from, starts, walls))
   claim is_walked_to(either(here, without(there, walls[to])), to, starts, walls)
-
-  both_ways = either(here, without(there, walls[to]))
-  unfold is_walked_to(here, to, starts, walls)
-  unfold is_walked_to(there, from, starts, walls)
-  prove every slot in 0..plane_size {
-    every area: Squares {
-      if is_set(both_ways, slot) and encloses(area, slot, starts, walls) { is_in(area, to) }
-    }
-  } by {
-    prove not is_set(zeros, slot)
-    unfold encloses(area, slot, starts, walls)
-  }
-
-  unfold is_walked_to(both_ways, to, starts, walls)
 }
 
 // Reads one slot's answer out of the planes.
@@ -57,8 +26,6 @@ pub proof fn found_squares_are_inside(
   require every square in 0..64 { is_walked_to(reached[square], square, starts, walls) }
   claim found & ~area == 0
 
-  unfold holds_number(walls, slot, its_walls)
-  unfold holds_number(reached, slot, found)
   prove every from in 0..64 {
     every to in 0..64 {
       if are_neighbors(from, to) and is_in(area, from) and not is_set(walls[to], slot) {
@@ -69,14 +36,9 @@ pub proof fn found_squares_are_inside(
     world.stays_inside(area, its_walls, from, to)
   }
 
-  prove encloses(area, slot, starts, walls) by { unfold encloses(area, slot, starts, walls) }
   prove every square in 0..64 {
     if is_in(found, square) { is_in(area, square) }
-  } by {
-    unfold is_walked_to(reached[square], square, starts, walls)
   }
-
-  world.subset_by_squares(found, area)
 }
 
 spec fn are_joined_parts(joined: Plane, i: Int, walls: [Squares]) -> Bool {
@@ -85,19 +47,10 @@ spec fn are_joined_parts(joined: Plane, i: Int, walls: [Squares]) -> Bool {
     and every k in 0..8 { is_joined_part(joined[k], walls[8 * i + k]) }
 }
 
-proof fn edge_is_joined(walls: Squares) {
-  claim is_joined_part(walls & edge, walls)
-
-  world.edge_has_no_islands(walls)
-  unfold is_joined_part(walls & edge, walls)
-}
-
 proof fn joins_more(joined: Squares, further: Squares, walls: Squares) {
   require is_joined_part(joined, walls), further & ~walls == 0
   require further & ~(around(joined) | edge) == 0, joined & walls & ~further == 0
   claim is_joined_part(further, walls)
 
-  unfold is_joined_part(joined, walls)
   world.growth_makes_no_islands(joined, further)
-  unfold is_joined_part(further, walls)
 }

@@ -91,10 +91,6 @@ proof fn first_met_so_far(rules: [Rule], done: Int, seen: [Bool]) {
   } else {
     first_met(rules[..done + 1], seen) is none
   }
-
-  prove rules[..done + 1][..done] == rules[..done]
-
-  unfold first_met(rules[..done + 1], seen)
 }
 
 pub proof fn first_met_in_either(first: [Rule], second: [Rule], seen: [Bool]) {
@@ -102,14 +98,7 @@ pub proof fn first_met_in_either(first: [Rule], second: [Rule], seen: [Bool]) {
   claim first_met(first + second, seen)
     == if first_met(first, seen) is none { first_met(second, seen) } else { first_met(first, seen) }
 
-  if second.size == 0 {
-    prove first + second == first
-  } else {
-    first_met_in_either(first, second[..second.size - 1], seen)
-    prove (first + second)[..first.size + second.size - 1] == first + second[..second.size - 1]
-    unfold first_met(first + second, seen)
-    unfold first_met(second, seen)
-  }
+  if second.size == 0 {} else { first_met_in_either(first, second[..second.size - 1], seen) }
 }
 
 pub spec fn index_of_first_met(list: [Rule], seen: [Bool]) -> Int {
@@ -124,22 +113,14 @@ pub proof fn first_met_is_chosen(list: [Rule], seen: [Bool]) {
     and rules.is_chosen(list, index, seen)
     and first_met(list, seen) == list[index]
 
-  prove meets(seen, list[list.size - 1].conditions)
-  unfold rules.is_chosen(list, index, seen)
   none_met(list, index, seen)
-  first_met_so_far(list, index, seen)
-  first_met_in_either(list[..index + 1], list[index + 1..], seen)
-  prove list[..index + 1] + list[index + 1..] == list
 }
 
 proof fn none_met(rules: [Rule], count: Int, seen: [Bool]) {
   require 0 <= count <= rules.size, every i in 0..count { not meets(seen, rules[i].conditions) }
   claim first_met(rules[..count], seen) is none
 
-  if count > 0 {
-    none_met(rules, count - 1, seen)
-    first_met_so_far(rules, count - 1, seen)
-  }
+  if count > 0 { none_met(rules, count - 1, seen) }
 }
 
 pub spec fn Group.rules(self) -> [Rule] {
@@ -160,19 +141,6 @@ pub spec fn rules_in(groups: [Group]) -> [Rule] {
   rules_in(groups[..groups.size - 1]) + last.rules()
 }
 
-proof fn one_more_rule(before: [Group], groups: [Group], rule: Rule) {
-  spec last = groups.size - 1
-
-  require last >= 0, before.size <= groups.size <= before.size + 1, groups[..last] == before[..last]
-  require groups[last].rules()
-    == (if last < before.size { before[last].rules() } else { [] }) + [rule]
-
-  claim rules_in(groups) == rules_in(before) + [rule]
-
-  unfold rules_in(groups)
-  if last < before.size { unfold rules_in(before) } else { prove before[..last] == before }
-}
-
 // A lane's rule is from the first group that has one for it.
 pub proof fn one_more_group(groups: [Group], done: Int, seen: [Bool]) {
   require 0 <= done < groups.size
@@ -181,8 +149,6 @@ pub proof fn one_more_group(groups: [Group], done: Int, seen: [Bool]) {
   claim first_met(rules_in(groups[..done + 1]), seen)
     == if earlier is none { first_met(groups[done].rules(), seen) } else { earlier }
 
-  prove groups[..done + 1][..done] == groups[..done]
-  unfold rules_in(groups[..done + 1])
   first_met_in_either(rules_in(groups[..done]), groups[done].rules(), seen)
 }
 
@@ -194,8 +160,6 @@ pub proof fn later_groups_come_too_late(groups: [Group], done: Int, seen: [Bool]
   if done < groups.size {
     one_more_group(groups, done, seen)
     later_groups_come_too_late(groups, done + 1, seen)
-  } else {
-    prove groups[..done] == groups
   }
 }
 
@@ -222,24 +186,6 @@ spec fn Branch.passes_tests(self, others: Int, seen: [Bool]) -> Bool {
     and every i in 0..min(others, @other_tests.size) { @other_tests[i].passes(seen) }
 }
 
-proof fn tests_are_conditions(branch: Branch, readings: [Lanes], lane: Int) {
-  require readings.get(rules.never_true) == no_lanes, 0 <= lane < lane_count
-
-  spec seen = seen_by(readings, lane)
-  claim branch.passes_tests(branch.other_tests.size, seen) == meets(seen, branch.rule.conditions)
-
-  lane_masks.no_lane_is_set()
-  prove every i, other in branch.other_tests {
-    other.passes(seen)
-      == (sees(seen, branch.rule.conditions[i].reading) == branch.rule.conditions[i].answer)
-  }
-
-  prove every i, condition in branch.rule.conditions {
-    (sees(seen, condition.reading) == condition.answer)
-      == (branch.other_tests.get(i) else branch.first_test).passes(seen)
-  }
-}
-
 proof fn steps_are_added(before: Steps, steps: Steps, branch: Branch, takers: Lanes, lane: Int) {
   require 0 <= lane < lane_count,
     every i in 0..steps_width { has_added_if(branch.steps[i], steps[i], before[i], takers) }
@@ -250,7 +196,6 @@ proof fn steps_are_added(before: Steps, steps: Steps, branch: Branch, takers: La
     number_in(before, lane) != 0 or number_in(steps, lane) == steps_of(branch.rule)
   }
 
-  lane_masks.no_lane_is_set()
   if not is_set(takers, lane) {
     planes.same_bits(number_in(steps, lane), number_in(before, lane))
   } else if number_in(before, lane) == 0 {

@@ -16,10 +16,6 @@ proof fn all_start_at_top_left(starts: Planes, slot: Int) {
   }
 
   claim holds_number(starts, slot, 1)
-
-  prove is_set(ones, slot) and not is_set(zeros, slot)
-
-  unfold holds_number(starts, slot, 1)
 }
 
 proof fn flood_is_reachable(
@@ -39,21 +35,11 @@ proof fn flood_is_reachable(
 
   claim can_reach(walls, robot, squares)
 
-  prove every square in 0..64 {
-    has_bit(rotated(1, robot), square) == (square == robot % 64)
-  } by bits
-
-  prove every square in 0..64 { is_set(starts[square], slot) == (square == robot % 64) } by {
-    unfold holds_number(starts, slot, rotated(1, robot))
-  }
-
   prove every area: Squares {
     if world.is_enclosed(area, walls) and is_in(area, robot % 64) { squares & ~area == 0 }
   } by {
     floods.found_squares_are_inside(starts, wall_planes, found, slot, walls, squares, area)
   }
-
-  unfold can_reach(walls, robot, squares)
 }
 
 proof fn is_solvable(walls: Squares, tokens: Squares, robot: u64, squares: Squares) {
@@ -71,8 +57,6 @@ proof fn wild_world_is_fair(walls: Squares, tokens: Squares, robot: u64, squares
   claim tokens == 0 or is_fair_world(:wild, walls, tokens, robot)
 
   is_solvable(walls, tokens, robot, squares)
-  unfold Exercise.wild.is_kept_by(unpacked(walls, tokens, robot))
-  unfold is_fair_world(:wild, walls, tokens, robot)
 }
 
 proof fn cave_is_fair(
@@ -86,10 +70,7 @@ proof fn cave_is_fair(
   require can_reach(walls, robot, squares), tokens & ~(squares & (edge | beside(walls))) == 0
   claim tokens == 0 or is_fair_world(:cave, walls, tokens, robot)
 
-  unfold floods.is_joined_part(walls, drafted)
   is_solvable(walls, tokens, robot, squares)
-  unfold Exercise.cave.is_kept_by(unpacked(walls, tokens, robot))
-  unfold is_fair_world(:cave, walls, tokens, robot)
 }
 
 proof fn bits_are_added(mask: u64, row: u64, wanted: u64, at: Int) {

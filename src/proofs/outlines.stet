@@ -43,8 +43,6 @@ proof fn crossing_north(outline: Poses, walls: Squares, square: Int) {
   claim is_inside(outline, walls, square)
     == (runs_north_of(outline, walls, square) != is_inside(outline, walls, square - side))
 
-  unfold is_inside(outline, walls, square)
-  unfold is_inside(outline, walls, square - side)
   corner_of_outline(outline, walls, square)
   if square % side > 0 { crossing_north(outline, walls, square - 1) }
 }
@@ -78,7 +76,6 @@ proof fn crossing_east_edge(outline: Poses, walls: Squares, square: Int) {
 
   crossing_north(outline, walls, square)
   around_corner(outline, walls, square)
-  unfold is_inside(outline, walls, square - side)
   if square >= side { crossing_east_edge(outline, walls, square - side) }
 }
 
@@ -86,7 +83,6 @@ proof fn crossing_south_edge(outline: Poses, walls: Squares, square: Int) {
   require outline.is_outline(walls), 64 - side <= square < 64
   claim is_inside(outline, walls, square) == is_in(outline.south, square)
 
-  unfold is_inside(outline, walls, square)
   around_corner(outline, walls, square)
   if square % side > 0 { crossing_south_edge(outline, walls, square - 1) }
 }
@@ -109,8 +105,6 @@ proof fn inside_fits(outline: Poses, walls: Squares, square: Int) {
 
   if not (0 <= square < 64) { return }
 
-  unfold is_inside(outline, walls, square)
-  unfold is_inside(outline, walls, square - side)
   onward_at(outline, walls, square)
   crossing_north(outline, walls, square)
   if square % side == side - 1 { crossing_east_edge(outline, walls, square) }
@@ -134,7 +128,6 @@ proof fn walls_stay_together(outline: Poses, walls: Squares, square: Int) {
   inside_fits(outline, walls, square + side - 1)
   inside_fits(outline, walls, square + side)
   inside_fits(outline, walls, square + side + 1)
-  cases square
 }
 
 // With no walls inside, the robot can't leave, and the outline is wherever there's a wall beside
@@ -175,9 +168,7 @@ proof fn outline_passes_every_token(outline: Poses, cave: World) {
   same_squares(around(inside & walls) & walls, inside & walls)
   same_squares(inside & walls & edge, 0)
   unfold Exercise.cave.is_kept_by(cave)
-  unfold has_no_islands(walls)
   prove not is_island(inside & walls, walls)
-  prove inside & walls == 0
 
   prove every square in 0..64 {
     not is_in(beside(inside) & ~walls & ~inside, square)

@@ -16,19 +16,6 @@ proof fn passing_is_next(arena: Arena, before: Place, after: Place, robot: Robot
   require after.has_passed(before, arena.instruction(before.state(robot, rounds)))
   claim arena.next(before.state(robot, rounds)) == after.state(robot, rounds)
   claim arena.next_steps(before.state(robot, rounds)) == after.steps - before.steps
-
-  unfold arena.next(before.state(robot, rounds))
-  cases arena.instruction(before.state(robot, rounds))
-}
-
-proof fn is_on_from_itself(code: Code, at: Size) {
-  claim Place { at }.is_on_from(code, at)
-
-  prove every now: Situation { Place { at }.is_on_in(code, at, now) } by {
-    execution.reaches_itself(now.arena(code), State { at, robot: now.robot, rounds: now.rounds })
-  }
-
-  unfold Place { at }.is_on_from(code, at)
 }
 
 proof fn passing_goes_on(code: Code, at: Int, before: Place, after: Place) {
@@ -37,9 +24,7 @@ proof fn passing_goes_on(code: Code, at: Int, before: Place, after: Place) {
     after.has_passed(before, code.instructions[before.at])
   claim after.is_on_from(code, at)
 
-  unfold before.is_on_from(code, at)
   prove every now: Situation { after.is_on_in(code, at, now) } by {
-    prove before.is_on_in(code, at, now)
     passing_is_next(now.arena(code), before, after, now.robot, now.rounds)
     from = State { at, robot: now.robot, rounds: now.rounds }
     execution.reaches_one_more(
@@ -49,8 +34,6 @@ proof fn passing_goes_on(code: Code, at: Int, before: Place, after: Place) {
       before.steps,
     )
   }
-
-  unfold after.is_on_from(code, at)
 }
 
 spec fn has_put(changes: [Change], before: [Change], change: Change) -> Bool {
@@ -59,24 +42,6 @@ spec fn has_put(changes: [Change], before: [Change], change: Change) -> Bool {
     and changes.has(change)
     and (every other in changes { other == change or before.has(other) })
     and (every other in before { other.counter() == change.counter() or changes.has(other) })
-}
-
-proof fn replacing_puts(before: [Change], changes: [Change], at: Int, change: Change) {
-  require are_distinct(before),
-    0 <= at < changes.size,
-    changes[at] == change,
-    changes.size == max(before.size, at + 1),
-    at <= before.size
-  require every i in 0..before.size { i == at or changes[i] == before[i] }
-  require if at < before.size {
-    before[at].counter() == change.counter()
-  } else {
-    every other in before { other.counter() != change.counter() }
-  }
-
-  claim has_put(changes, before, change)
-
-  unfold has_put(changes, before, change)
 }
 
 pub proof fn is_the_change(changes: [Change], change: Change) {
@@ -96,15 +61,7 @@ proof fn putting_sets_rounds(
   claim after_changes(left, changes) == after_changes(left, before)
     .with_item_at(change.counter(), after_change(left[change.counter()], change))
 
-  unfold has_put(changes, before, change)
-  unfold all_fit(before, left, widths)
-  prove all_fit(changes, left, widths) by { unfold all_fit(changes, left, widths) }
   is_the_change(changes, change)
-  prove every counter in 0..left.size {
-    counter == change.counter() or change_in(changes, counter) == change_in(before, counter)
-  } by {
-    if change_in(before, counter) is some(other) { is_the_change(changes, other) }
-  }
 }
 
 spec fn Path.knows(self, wanted: Size?, answer: Bool) -> Bool {
@@ -237,86 +194,23 @@ spec fn Path.is_true(self, code: Code) -> Bool {
   }
 }
 
-proof fn true_paths_are_sound(path: Path, code: Code) {
-  require path.is_true(code)
-  claim path.is_sound(code)
-
-  unfold path.is_true(code)
-}
-
 proof fn new_path_is_true(path: Path, code: Code) {
   require path.place == path.origin, path.place.steps < max_rule_steps, path.max_known >= 2
   require path.known.size == 0, path.changes.size == 0, path.asked_at.size == 0
   claim path.is_true(code)
 
-  prove every now: Situation { path.tells(code, now) } by {
-    prove after_changes(now.rounds, path.changes) == now.rounds
-    execution.reaches_itself(now.arena(code), path.state(now))
-    unfold all_fit(path.changes, now.rounds, code.counter_widths)
-    unfold path.tells(code, now)
-  }
-
-  unfold path.is_true(code)
-}
-
-proof fn knowing_is_true(path: Path, condition: Condition, code: Code) {
-  require path.is_true(code), path.is_stopped_by(:needs(condition.reading), code)
-  claim if path.knowing(condition) returns wiser { wiser.is_true(code) }
-
-  if path.knowing(condition) returns wiser {
-    unfold path.is_true(code)
-    prove every now: Situation {
-      if wiser.applies(code, now) { wiser.tells(code, now) }
-    } by {
-      meets_one_more(now.seen, path.known, condition)
-      prove path.tells(code, now)
-      unfold path.tells(code, now)
-      unfold wiser.tells(code, now)
-    }
-
-    unfold wiser.is_true(code)
-  }
+  prove every now: Situation { path.tells(code, now) }
 }
 
 proof fn advancing_is_true(before: Path, after: Path, code: Code) {
   require before.is_true(code), after.has_advanced(before, code)
   claim after.is_true(code)
 
-  unfold before.is_true(code)
-  advancing_is_sound(before, after, code)
   prove every now: Situation {
     if after.applies(code, now) { after.tells(code, now) }
   } by {
-    prove before.tells(code, now)
     advancing_is_next(before, after, code, now)
     next_is_told(before, after, code, now)
-  }
-
-  unfold after.is_true(code)
-}
-
-proof fn advancing_is_sound(before: Path, after: Path, code: Code) {
-  require before.is_sound(code), after.has_advanced(before, code)
-  claim after.is_sound(code)
-
-  execution.is_well_placed_at(code, before.place.at)
-  cases code.instructions[before.place.at]
-  if code.instructions[before.place.at] is :set_rounds(counter, rounds) {
-    unfold has_put(after.changes, before.changes, :start(counter, rounds))
-  }
-
-  if code.instructions[before.place.at] is :next_round(counter, _) {
-    prove every change: Change {
-      if after.begins_round(before, counter, change) and after.place.at == before.place.at + 1 {
-        after.is_sound(code)
-      }
-    } by {
-      unfold has_put(after.changes, before.changes, change)
-    }
-
-    if change_in(before.changes, counter) is some(change) {
-      prove every other in before.changes { other == change or other.counter() != counter }
-    }
   }
 }
 
@@ -335,7 +229,6 @@ proof fn next_is_told(before: Path, after: Path, code: Code, now: Situation) {
   claim after.tells(code, now)
 
   (arena, from) = (now.arena(code), before.origin.state(now.robot, now.rounds))
-  unfold before.tells(code, now)
   execution.reaches_one_more(
     arena,
     from,
@@ -358,8 +251,6 @@ proof fn next_is_told(before: Path, after: Path, code: Code, now: Situation) {
       arena.next_steps(before.state(now)),
     )
   }
-
-  unfold after.tells(code, now)
 }
 
 proof fn known_readings_are_true(
@@ -371,9 +262,6 @@ proof fn known_readings_are_true(
 ) {
   require path.applies(code, now), path.knows(reading, answer)
   claim answer == true_reading(reading, code, now.walls, now.robot, now.rounds)
-
-  unfold now.is_possible(code, path.origin)
-  prove sees(now.seen, reading) == answer
 }
 
 proof fn answers_are_true(
@@ -391,8 +279,6 @@ proof fn answers_are_true(
   if path.place.reading_for(question) is some(reading) {
     known_readings_are_true(path, code, now, reading, answer)
   }
-
-  cases question.sensor
 }
 
 proof fn advancing_is_next(before: Path, after: Path, code: Code, now: Situation) {
@@ -405,8 +291,6 @@ proof fn advancing_is_next(before: Path, after: Path, code: Code, now: Situation
   (arena, state) = (now.arena(code), before.state(now))
   instruction = code.instructions[before.place.at]
   prove all_fit(before.changes, now.rounds, code.counter_widths) and arena.is_tidy(state) by {
-    unfold before.tells(code, now)
-    unfold now.is_possible(code, before.origin)
     execution.stays_tidy(
       arena,
       before.origin.state(now.robot, now.rounds),
@@ -420,7 +304,6 @@ proof fn advancing_is_next(before: Path, after: Path, code: Code, now: Situation
   }
 
   if instruction is :ask(question, _) {
-    prove code.asks_about_tokens or question.sensor is not :token_here | :tokens_remain
     if before.knows(before.place.reading_for(question), true) {
       answers_are_true(before, code, now, question, true)
     }
@@ -428,8 +311,6 @@ proof fn advancing_is_next(before: Path, after: Path, code: Code, now: Situation
     if before.knows(before.place.reading_for(question), false) {
       answers_are_true(before, code, now, question, false)
     }
-
-    unfold arena.next(state)
   }
 
   if instruction is :set_rounds(counter, rounds) {
@@ -450,9 +331,6 @@ proof fn advancing_is_next(before: Path, after: Path, code: Code, now: Situation
       if change_in(before.changes, counter) is none {
         known_readings_are_true(before, code, now, has_a_round(counter), false)
       }
-
-      prove state.rounds_in(counter) <= 0
-      unfold arena.next(state)
     }
   }
 }
@@ -474,13 +352,7 @@ proof fn starting_is_next(
   claim after.is_next_of(before, code, now)
 
   execution.is_well_placed_at(code, before.place.at)
-  unfold now.arena(code).is_tidy(before.state(now))
-  prove counter < now.rounds.size and before.state(now).rounds[counter] == 0
-  prove now.rounds[counter] == 0 by {
-    unfold all_fit(before.changes, now.rounds, code.counter_widths)
-  }
 
-  fits_its_width(rounds, code.counter_widths[counter])
   putting_sets_rounds(
     after.changes,
     before.changes,
@@ -488,14 +360,6 @@ proof fn starting_is_next(
     now.rounds,
     code.counter_widths,
   )
-  unfold now.arena(code).next(before.state(now))
-}
-
-proof fn fits_its_width(rounds: u32, width: Int) {
-  require rounds.bit_width() <= width
-  claim rounds < 1 << width
-
-  prove rounds < 1 << rounds.bit_width()
 }
 
 proof fn round_is_next(
@@ -516,22 +380,8 @@ proof fn round_is_next(
   claim after.is_next_of(before, code, now)
 
   execution.is_well_placed_at(code, before.place.at)
-  prove counter < now.rounds.size by { unfold now.arena(code).is_tidy(before.state(now)) }
-  if change_in(before.changes, counter) is some(earlier) {
-    prove earlier.fits(now.rounds, code.counter_widths) by {
-      unfold all_fit(before.changes, now.rounds, code.counter_widths)
-    }
-
-    if earlier is :spend(_, _) {
-      known_readings_are_true(before, code, now, has_many_rounds(counter), true)
-    }
-  } else {
-    known_readings_are_true(before, code, now, has_a_round(counter), true)
-  }
 
   putting_sets_rounds(after.changes, before.changes, change, now.rounds, code.counter_widths)
-  prove before.state(now).rounds_in(counter) == after_change(now.rounds[counter], change) + 1 > 0
-  unfold now.arena(code).next(before.state(now))
 }
 
 // Says whether this is the rule for a path that has stopped.
@@ -555,14 +405,11 @@ proof fn one_rule_is_right(path: Path, stop: Stop, rule: Rule, code: Code, place
   require path.is_true(code), path.is_stopped_by(stop, code), rule.ends(path, stop, code, places)
   claim are_right([rule], code, places, path.origin, path.known)
 
-  unfold path.is_true(code)
   prove every now: Situation {
     if path.applies(code, now) { rule.is_right(code, places, path.origin, now) }
   } by {
     ending_is_right(path, stop, rule, code, places, now)
   }
-
-  unfold are_right([rule], code, places, path.origin, path.known)
 }
 
 proof fn empty_starts_change_nothing(changes: [Change], left: [Int], widths: [Size]) {
@@ -571,18 +418,8 @@ proof fn empty_starts_change_nothing(changes: [Change], left: [Int], widths: [Si
   spec fewer = changes.filter(change => change is not :start(_, 0))
   claim all_fit(fewer, left, widths) and after_changes(left, fewer) == after_changes(left, changes)
 
-  unfold all_fit(changes, left, widths)
-  prove all_fit(fewer, left, widths) and are_distinct(fewer) by {
-    unfold all_fit(fewer, left, widths)
-  }
-
   prove every counter in 0..left.size {
     after_changes(left, fewer)[counter] == after_changes(left, changes)[counter]
-  } by {
-    if change_in(fewer, counter) is some(change) { is_the_change(changes, change) }
-    if change_in(changes, counter) is some(change) {
-      prove change is :start(_, 0) or fewer.has(change)
-    }
   }
 }
 
@@ -601,7 +438,6 @@ proof fn ending_is_right(
   (arena, from, state) =
     (now.arena(code), path.origin.state(now.robot, now.rounds), path.state(now))
   steps = path.place.steps - path.origin.steps
-  unfold path.tells(code, now)
   empty_starts_change_nothing(path.changes, now.rounds, code.counter_widths)
   if stop == :halts { execution.finishes_here(arena, from, state, steps) }
   if stop == :spins {
@@ -617,7 +453,6 @@ proof fn ending_is_right(
       execution.finishes_here(arena, from, moved, steps + 1)
     } else {
       place = places[number]
-      unfold place.is_on_from(code, moved.at)
       prove place.is_on_in(code, moved.at, Situation {
         ..now,
         robot: moved.robot,
@@ -629,6 +464,4 @@ proof fn ending_is_right(
       execution.comes_before_all_after(arena, from, moved, to, place.steps)
     }
   }
-
-  unfold rule.is_right(code, places, path.origin, now)
 }

@@ -193,32 +193,6 @@ pub proof fn more_places(
 ) {
   require are_right(rules, code, places, origin, known), places.is_prefix_of(more)
   claim are_right(rules, code, more, origin, known)
-
-  prove every now: Situation {
-    every rule in rules {
-      if rule.is_right(code, places, origin, now) { rule.is_right(code, more, origin, now) }
-    }
-  } by {
-    right_with_more_places(rule, code, places, more, origin, now)
-  }
-
-  unfold are_right(rules, code, places, origin, known)
-  unfold are_right(rules, code, more, origin, known)
-}
-
-pub proof fn right_with_more_places(
-  rule: Rule,
-  code: Code,
-  places: [Place],
-  more: [Place],
-  origin: Place,
-  now: Situation,
-) {
-  require rule.is_right(code, places, origin, now), places.is_prefix_of(more)
-  claim rule.is_right(code, more, origin, now)
-
-  unfold rule.is_right(code, places, origin, now)
-  unfold rule.is_right(code, more, origin, now)
 }
 
 spec fn Rule.adds_condition(self, other: Rule, condition: Condition) -> Bool {
@@ -230,48 +204,6 @@ spec fn is_split(rules: [Rule], condition: Condition, first: [Rule], rest: [Rule
   rules.size == first.size + rest.size
     and (every i in 0..first.size { rules[i].adds_condition(first[i], condition) })
     and (every i in first.size..rules.size { rules[i] == rest[i - first.size] })
-}
-
-proof fn meets_one_more(seen: [Bool], conditions: [Condition], last: Condition) {
-  claim meets(seen, conditions + [last])
-    == (meets(seen, conditions) and sees(seen, last.reading) == last.answer)
-
-  prove (conditions + [last])[conditions.size] == last
-  prove every i in 0..conditions.size { (conditions + [last])[i] == conditions[i] }
-}
-
-proof fn choice_in_split(
-  rules: [Rule],
-  condition: Condition,
-  first: [Rule],
-  rest: [Rule],
-  index: Int,
-  seen: [Bool],
-) {
-  require is_split(rules, condition, first, rest),
-    are_complete(first),
-    is_chosen(rules, index, seen)
-  claim if sees(seen, condition.reading) == condition.answer {
-    0 <= index < first.size and is_chosen(first, index, seen)
-  } else {
-    first.size <= index < rules.size and is_chosen(rest, index - first.size, seen)
-  }
-
-  holds = sees(seen, condition.reading) == condition.answer
-  prove every i in 0..first.size {
-    meets(seen, rules[i].conditions) == (holds and meets(seen, first[i].conditions))
-  } by {
-    meets_one_more(seen, first[i].conditions, condition)
-  }
-
-  prove meets(seen, rules[first.size - 1].conditions) == holds
-  unfold is_chosen(rules, index, seen)
-  if holds {
-    unfold is_chosen(first, index, seen)
-  } else {
-    prove every i in 0..index - first.size { rest[i] == rules[first.size + i] }
-    unfold is_chosen(rest, index - first.size, seen)
-  }
 }
 
 proof fn split_rules_are_right(
@@ -294,27 +226,4 @@ proof fn split_rules_are_right(
 
   unfold are_right(first, code, places, origin, known + [condition])
   unfold are_right(rest, code, places, origin, known + [opposite])
-  prove are_complete(rules)
-  prove every now: Situation {
-    every index, rule in rules {
-      if now.is_possible(code, origin)
-          and meets(now.seen, known)
-          and is_chosen(rules, index, now.seen) {
-        rule.is_right(code, places, origin, now)
-      }
-    }
-  } by {
-    choice_in_split(rules, condition, first, rest, index, now.seen)
-    meets_one_more(now.seen, known, condition)
-    meets_one_more(now.seen, known, opposite)
-    if index < first.size {
-      prove first[index].is_right(code, places, origin, now)
-      unfold first[index].is_right(code, places, origin, now)
-      unfold rule.is_right(code, places, origin, now)
-    } else {
-      prove rest[index - first.size].is_right(code, places, origin, now)
-    }
-  }
-
-  unfold are_right(rules, code, places, origin, known)
 }

@@ -67,11 +67,6 @@ proof fn gaps_of(square: Int, way: Int) {
   require 0 <= square < 64
   claim gap(square, way) + gap(square, way + 2) == side - 1
   claim gap(square, way + 1) + gap(square, way + 3) == side - 1
-
-  unfold gap(square, way)
-  unfold gap(square, way + 1)
-  unfold gap(square, way + 2)
-  unfold gap(square, way + 3)
 }
 
 spec fn faces(now: Progress, way: Int) -> Bool {
@@ -90,17 +85,7 @@ proof fn open_floor(now: Progress, way: Int) {
   claim every square in 0..64 {
     (square == here)
       == (gap(square, way) == gap(here, way) and gap(square, way + 1) == gap(here, way + 1))
-  } by {
-    unfold gap(square, way)
-    unfold gap(square, way + 1)
   }
-
-  unfold is_blocked(here, now.robot.facing, 0)
-  unfold gap(here, way)
-  unfold gap(here, way + 1)
-  unfold gap(next, way)
-  unfold gap(next, way + 1)
-  cases now.robot.facing
 }
 
 // Says whether the robot has gone straight on to the edge, in at most three steps a square.
@@ -118,7 +103,6 @@ proof fn reaches_edge(going: Statement, now: Progress, way: Int) {
   claim is_at_edge(after_statement(going, 0, now), now, way)
 
   open_floor(now, way)
-  unfold after_statement(going, 0, now)
   if gap(now.robot.square, way) == 0 { return }
   reaches_edge(going, acts(body_of(going), 0, :move, 0, spent(now, 1, now.robot)), way)
 }
@@ -138,7 +122,6 @@ proof fn sweeps_to_edge(going: Statement, now: Progress, way: Int) {
   }
 
   open_floor(now, way)
-  unfold after_statement(going, 0, now)
   if gap(here, way) == 0 { return }
 
   taken = acts(body_of(going), 0, :take_token, 0, spent(now, 1, now.robot))
@@ -153,16 +136,6 @@ proof fn goes_twice(twice: Statement, size: Int, now: Progress) {
   claim if once.stopped is none and once.steps_left > 0 {
     after_statement(twice, 0, now) == after_block(body_of(twice), 0, spent(once, 1, once.robot))
   }
-
-  unfold after_statement(twice, 0, now)
-  unfold after_rounds(2, body_of(twice), 0, now)
-  unfold after_rounds(1, body_of(twice), 0, once)
-  unfold after_rounds(
-    0,
-    body_of(twice),
-    0,
-    after_block(body_of(twice), 0, spent(once, 1, once.robot)),
-  )
 }
 
 proof fn reaches_corner(twice: Statement, now: Progress, way: Int) {
@@ -175,16 +148,13 @@ proof fn reaches_corner(twice: Statement, now: Progress, way: Int) {
   body = body_of(twice)
   goes_twice(twice, 2, now)
   first = spent(now, 1, now.robot)
-  next_statement(body, 0, 0, first)
   reaches_edge(body[0], first, way)
   once = acts(body, 1, :turn_right, 0, after_statement(body[0], 0, first))
 
   second = spent(once, 1, once.robot)
   next_statement(body, 0, 0, second)
   reaches_edge(body[0], second, way + 1)
-  done = acts(body, 1, :turn_right, 0, after_statement(body[0], 0, second))
   gaps_of(once.robot.square, way)
-  gaps_of(done.robot.square, way)
 }
 
 // One round of the sweep takes all but the far end of the line, and turns round.
@@ -203,7 +173,6 @@ proof fn sweeps_and_turns(twice: Statement, now: Progress, way: Int) {
   }
 
   body = body_of(twice)
-  next_statement(body, 0, 0, now)
   sweeps_to_edge(body[0], now, way)
   prove last == acts(
     body,
@@ -233,9 +202,7 @@ proof fn sweeps_both_ways(twice: Statement, now: Progress, way: Int) {
   goes_twice(twice, 3, now)
   sweeps_and_turns(twice, spent(now, 1, now.robot), way)
   once = after_block(body_of(twice), 0, spent(now, 1, now.robot))
-  gaps_of(once.robot.square, way)
   sweeps_and_turns(twice, spent(once, 1, once.robot), way + 2)
-  gaps_of(last.robot.square, way)
 }
 
 // The robot is at the start of a line, and any tokens are on it or to its right.
@@ -269,8 +236,6 @@ proof fn clears_the_rest(outer: Statement, now: Progress, way: Int) {
     unfold after_statement(outer, 0, acts(body, 3, :turn_left, 0, looked))
   } else {
     next = acts(body, 3, :turn_left, 0, acts(body_of(body[2]), 0, :move, 0, looked))
-    gaps_of(looked.robot.square, way)
-    gaps_of(next.robot.square, way)
     clears_the_rest(outer, next, way)
   }
 }
@@ -279,12 +244,9 @@ proof fn sweeping_passes(statements: [Statement], room: World, max_steps: Int) {
   require is_room_answer(statements), Exercise.room.is_kept_by(room), max_steps > 50 + 55 * side
   claim outcome_of(statements, room, max_steps) == :collected
 
-  unfold Exercise.room.is_kept_by(room)
-  unfold outcome_of(statements, room, max_steps)
   start = Progress { robot: Robot.at_start(room), steps_left: max_steps }
   next_statement(statements, 0, 0, start)
   reaches_corner(statements[0], start, Int(room.facing))
   cornered = after_statement(statements[0], 0, start)
-  next_statement(statements, 1, 0, cornered)
   clears_the_rest(statements[1], cornered, Int(room.facing) + 2)
 }

@@ -8,13 +8,7 @@ proof fn runs_add_up(arena: Arena, state: State, first: Int, second: Int) {
   claim arena.steps_in(state, first + second)
     == arena.steps_in(state, first) + arena.steps_in(arena.after(state, first), second)
 
-  unfold arena.after(state, first)
-  unfold arena.steps_in(state, first)
-  if first > 0 {
-    unfold arena.after(state, first + second)
-    unfold arena.steps_in(state, first + second)
-    runs_add_up(arena, arena.next(state), first - 1, second)
-  }
+  if first > 0 { runs_add_up(arena, arena.next(state), first - 1, second) }
 }
 
 proof fn finished_stays(arena: Arena, state: State, count: Int) {
@@ -22,18 +16,7 @@ proof fn finished_stays(arena: Arena, state: State, count: Int) {
   decreases count
   claim arena.after(state, count) == state and arena.steps_in(state, count) == 0
 
-  unfold arena.next(state)
-  unfold arena.after(state, count)
-  unfold arena.steps_in(state, count)
   if count > 0 { finished_stays(arena, state, count - 1) }
-}
-
-pub proof fn reaches_itself(arena: Arena, state: State) {
-  claim arena.reaches(state, state, 0)
-
-  prove arena.reaches_by(state, state, 0, Count { value: 0 })
-
-  unfold arena.reaches(state, state, 0)
 }
 
 pub proof fn reaches_next(arena: Arena, state: State) {
@@ -41,19 +24,12 @@ pub proof fn reaches_next(arena: Arena, state: State) {
   claim arena.is_finished(state) or arena.comes_before(state, arena.next(state))
 
   unfold arena.after(state, 1) 2
-  unfold arena.steps_in(state, 1) 2
-  prove arena.reaches_by(state, arena.next(state), arena.next_steps(state), Count { value: 1 })
-  prove arena.comes_by(state, arena.next(state), Count { value: 1 })
-  unfold arena.reaches(state, arena.next(state), arena.next_steps(state))
-  unfold arena.comes_before(state, arena.next(state))
 }
 
 pub proof fn reaches_on(arena: Arena, a: State, b: State, c: State, first: Int, second: Int) {
   require arena.reaches(a, b, first), arena.reaches(b, c, second)
   claim arena.reaches(a, c, first + second)
 
-  unfold arena.reaches(a, b, first)
-  unfold arena.reaches(b, c, second)
   prove every m: Count {
     every n: Count {
       if arena.reaches_by(a, b, first, m) and arena.reaches_by(b, c, second, n) {
@@ -62,8 +38,6 @@ pub proof fn reaches_on(arena: Arena, a: State, b: State, c: State, first: Int, 
     }
   } by {
     runs_add_up(arena, a, m.value, n.value)
-    prove arena.reaches_by(a, c, first + second, Count { value: m.value + n.value })
-    unfold arena.reaches(a, c, first + second)
   }
 }
 
@@ -71,16 +45,12 @@ pub proof fn comes_before_all_after(arena: Arena, a: State, b: State, c: State, 
   require arena.comes_before(a, b), arena.reaches(b, c, steps)
   claim arena.comes_before(a, c)
 
-  unfold arena.comes_before(a, b)
-  unfold arena.reaches(b, c, steps)
   prove every m: Count {
     every n: Count {
       if arena.comes_by(a, b, m) and arena.reaches_by(b, c, steps, n) { arena.comes_before(a, c) }
     }
   } by {
     runs_add_up(arena, a, m.value, n.value)
-    prove arena.comes_by(a, c, Count { value: m.value + n.value })
-    unfold arena.comes_before(a, c)
   }
 }
 
@@ -92,7 +62,6 @@ pub proof fn reaches_one_more(arena: Arena, from: State, state: State, steps: In
 
   reaches_next(arena, state)
   reaches_on(arena, from, state, arena.next(state), steps, arena.next_steps(state))
-  unfold arena.reaches(from, state, steps)
   prove every n: Count {
     if arena.reaches_by(from, state, steps, n) and not arena.is_finished(state) {
       arena.comes_before(from, arena.next(state))
@@ -100,9 +69,6 @@ pub proof fn reaches_one_more(arena: Arena, from: State, state: State, steps: In
   } by {
     if arena.is_finished(from) { finished_stays(arena, from, n.value) }
     runs_add_up(arena, from, n.value, 1)
-    unfold arena.after(state, 1) 2
-    prove arena.comes_by(from, arena.next(state), Count { value: n.value + 1 })
-    unfold arena.comes_before(from, arena.next(state))
   }
 }
 
@@ -116,24 +82,10 @@ spec fn Arena.outlasts_by(self, from: State, steps: Int, count: Count) -> Bool {
   count.value >= 0 and @steps_in(from, count.value) > steps
 }
 
-proof fn reaching_outlasts(arena: Arena, from: State, to: State, steps: Int, fewer: Int) {
-  require arena.reaches(from, to, steps), fewer < steps
-  claim arena.outlasts(from, fewer)
-
-  unfold arena.reaches(from, to, steps)
-  prove every n: Count {
-    if arena.reaches_by(from, to, steps, n) { arena.outlasts_by(from, fewer, n) }
-  }
-
-  unfold arena.outlasts(from, fewer)
-}
-
 proof fn outlasts_from_earlier(arena: Arena, a: State, b: State, first: Int, second: Int) {
   require arena.reaches(a, b, first), arena.outlasts(b, second)
   claim arena.outlasts(a, first + second)
 
-  unfold arena.reaches(a, b, first)
-  unfold arena.outlasts(b, second)
   prove every m: Count {
     every n: Count {
       if arena.reaches_by(a, b, first, m) and arena.outlasts_by(b, second, n) {
@@ -142,8 +94,6 @@ proof fn outlasts_from_earlier(arena: Arena, a: State, b: State, first: Int, sec
     }
   } by {
     runs_add_up(arena, a, m.value, n.value)
-    prove arena.outlasts_by(a, first + second, Count { value: m.value + n.value })
-    unfold arena.outlasts(a, first + second)
   }
 }
 
@@ -152,21 +102,12 @@ proof fn on_the_way(arena: Arena, from: State, finish: Int, other: Int) {
   require finish >= 0, other >= 0, arena.is_finished(arena.after(from, finish))
   claim arena.steps_in(from, other) <= arena.steps_in(from, finish)
   claim arena.after(arena.after(from, other), max(finish - other, 0)) == arena.after(from, finish)
-
-  if other <= finish {
-    runs_add_up(arena, from, other, finish - other)
-  } else {
-    runs_add_up(arena, from, finish, other - finish)
-    finished_stays(arena, arena.after(from, finish), other - finish)
-    finished_stays(arena, arena.after(from, finish), 0)
-  }
 }
 
 proof fn finish_comes_last(arena: Arena, from: State, last: State, steps: Int, more: Int) {
   require arena.reaches(from, last, steps), arena.is_finished(last), steps <= more
   claim not arena.outlasts(from, more)
 
-  unfold arena.reaches(from, last, steps)
   prove every m: Count {
     every n: Count {
       if arena.reaches_by(from, last, steps, m) { not arena.outlasts_by(from, more, n) }
@@ -174,8 +115,6 @@ proof fn finish_comes_last(arena: Arena, from: State, last: State, steps: Int, m
   } by {
     on_the_way(arena, from, m.value, n.value)
   }
-
-  unfold arena.outlasts(from, more)
 }
 
 proof fn only_one_finish(
@@ -190,8 +129,6 @@ proof fn only_one_finish(
   require arena.reaches(from, b, b_steps), arena.is_finished(b)
   claim a == b and a_steps == b_steps
 
-  unfold arena.reaches(from, a, a_steps)
-  unfold arena.reaches(from, b, b_steps)
   prove every m: Count {
     every n: Count {
       if arena.reaches_by(from, a, a_steps, m) and arena.reaches_by(from, b, b_steps, n) {
@@ -201,7 +138,6 @@ proof fn only_one_finish(
   } by {
     on_the_way(arena, from, m.value, n.value)
     on_the_way(arena, from, n.value, m.value)
-    finished_stays(arena, b, max(m.value - n.value, 0))
   }
 }
 
@@ -218,9 +154,6 @@ proof fn no_finish_on_the_way(
     arena.reaches(from, last, last_steps)
   claim not arena.is_finished(last)
 
-  unfold arena.reaches(from, state, steps)
-  unfold arena.reaches(from, last, last_steps)
-  unfold arena.never_finishes(state)
   prove every m: Count {
     every n: Count {
       if arena.reaches_by(from, last, last_steps, m) and arena.reaches_by(from, state, steps, n) {
@@ -229,17 +162,12 @@ proof fn no_finish_on_the_way(
     }
   } by {
     on_the_way(arena, from, m.value, n.value)
-    prove not arena.is_finished_by(state, Count { value: max(m.value - n.value, 0) })
   }
 }
 
 pub proof fn finishes_here(arena: Arena, from: State, last: State, steps: Int) {
   require arena.reaches(from, last, steps), arena.is_finished(last)
   claim arena.finishes(from, last.outcome(), steps)
-
-  prove arena.finishes_at(from, last.outcome(), steps, last)
-
-  unfold arena.finishes(from, last.outcome(), steps)
 }
 
 pub proof fn never_finishes_from_earlier(arena: Arena, from: State, state: State, steps: Int) {
@@ -248,19 +176,14 @@ pub proof fn never_finishes_from_earlier(arena: Arena, from: State, state: State
 
   prove every n: Count { not arena.is_finished_by(from, n) } by {
     (last, last_steps) = (arena.after(from, n.value), arena.steps_in(from, n.value))
-    prove arena.reaches_by(from, last, last_steps, n)
-    unfold arena.reaches(from, last, last_steps)
     no_finish_on_the_way(arena, from, state, steps, last, last_steps)
   }
-
-  unfold arena.never_finishes(from)
 }
 
 pub proof fn coming_round_never_finishes(arena: Arena, state: State) {
   require arena.comes_before(state, state)
   claim arena.never_finishes(state)
 
-  unfold arena.comes_before(state, state)
   prove every lap: Count {
     every n: Count {
       if arena.comes_by(state, state, lap) { not arena.is_finished_by(state, n) }
@@ -268,8 +191,6 @@ pub proof fn coming_round_never_finishes(arena: Arena, state: State) {
   } by {
     no_finish_in_laps(arena, state, lap.value, n.value)
   }
-
-  unfold arena.never_finishes(state)
 }
 
 proof fn no_finish_in_laps(arena: Arena, state: State, lap: Int, count: Int) {
@@ -286,18 +207,10 @@ proof fn no_finish_in_laps(arena: Arena, state: State, lap: Int, count: Int) {
   }
 }
 
-pub proof fn starts_tidy(compiled: Code, world: World) {
-  claim Arena { code: compiled, walls: world.walls }.is_tidy(start_of(compiled, world))
-
-  unfold code.is_well_formed(compiled.instructions, compiled.depths, compiled.counter_widths)
-  unfold Arena { code: compiled, walls: world.walls }.is_tidy(start_of(compiled, world))
-}
-
 pub proof fn stays_tidy(arena: Arena, from: State, to: State, steps: Int) {
   require arena.is_tidy(from), arena.reaches(from, to, steps)
   claim arena.is_tidy(to)
 
-  unfold arena.reaches(from, to, steps)
   prove every n: Count {
     if arena.reaches_by(from, to, steps, n) { arena.is_tidy(to) }
   } by {
@@ -310,22 +223,5 @@ proof fn tidy_after(arena: Arena, state: State, count: Int) {
   decreases count
   claim arena.is_tidy(arena.after(state, count))
 
-  unfold arena.after(state, count)
-  if count > 0 {
-    tidy_next(arena, state)
-    tidy_after(arena, arena.next(state), count - 1)
-  }
-}
-
-proof fn tidy_next(arena: Arena, state: State) {
-  require arena.is_tidy(state)
-  claim arena.is_tidy(arena.next(state))
-
-  unfold arena.next(state)
-  if not arena.is_finished(state) {
-    is_well_placed_at(arena.code, state.at)
-    unfold arena.is_tidy(state)
-    unfold arena.is_tidy(arena.next(state))
-    cases arena.instruction(state)
-  }
+  if count > 0 { tidy_after(arena, arena.next(state), count - 1) }
 }

@@ -31,9 +31,6 @@ proof fn simulates_nothing(arena: Arena, at: Int, now: Progress, rounds: [Int]) 
 
   spec state = State { at, robot: now.robot, rounds }
   claim arena.simulates(state, now.steps_left, now, at, rounds)
-
-  reaches_itself(arena, state)
-  unfold arena.simulates(state, now.steps_left, now, at, rounds)
 }
 
 proof fn simulates_from_earlier(
@@ -49,7 +46,6 @@ proof fn simulates_from_earlier(
   require arena.reaches(a, b, steps), arena.simulates(b, budget - steps, last, end, rounds)
   claim arena.simulates(a, budget, last, end, rounds)
 
-  unfold arena.simulates(b, budget - steps, last, end, rounds)
   rest = budget - steps - last.steps_left
   if last.stopped is none {
     reaches_on(arena, a, b, State { at: end, robot: last.robot, rounds }, steps, rest)
@@ -57,7 +53,6 @@ proof fn simulates_from_earlier(
 
   if last.stopped == :crashed { reaches_on(arena, a, b, wreck(), steps, rest) }
   if last.stopped == :out_of_steps { outlasts_from_earlier(arena, a, b, steps, budget - steps) }
-  unfold arena.simulates(a, budget, last, end, rounds)
 }
 
 proof fn simulates_one_more(
@@ -89,8 +84,6 @@ proof fn simulates_stop(arena: Arena, from: State, now: Progress, end: Int, roun
   claim arena.simulates(from, 0, Progress { ..now, stopped: :out_of_steps }, end, rounds)
 
   reaches_next(arena, from)
-  reaching_outlasts(arena, from, arena.next(from), 1, 0)
-  unfold arena.simulates(from, 0, Progress { ..now, stopped: :out_of_steps }, end, rounds)
 }
 
 proof fn simulates_in_turn(
@@ -115,7 +108,6 @@ proof fn simulates_in_turn(
 
   claim arena.simulates(from, budget, last, end, rounds)
 
-  unfold arena.simulates(from, budget, middle, at, held)
   if middle.stopped is none {
     simulates_from_earlier(
       arena,
@@ -127,8 +119,6 @@ proof fn simulates_in_turn(
       end,
       rounds,
     )
-  } else {
-    unfold arena.simulates(from, budget, last, end, rounds)
   }
 }
 
@@ -145,10 +135,8 @@ proof fn simulates_jump(
     code.jumps(arena.code.instructions, at, to)
   claim arena.simulates(from, budget, last, to, rounds) and last.steps_left >= 0
 
-  unfold arena.simulates(from, budget, last, at, rounds)
   if last.stopped is none {
     state = State { at, robot: last.robot, rounds }
-    unfold arena.next(state)
     simulates_nothing(arena, to, last, rounds)
     simulates_one_more(arena, state, last.steps_left, last, to, rounds)
   }
@@ -174,21 +162,10 @@ proof fn block_runs(
   spec last = after_block(statements[first..], arena.walls, now)
   claim arena.simulates(from, now.steps_left, last, at + size_of_block(statements), rounds)
 
-  if first == statements.size {
-    prove statements[..first] == statements
-    unfold after_block(statements[first..], arena.walls, now)
-    simulates_nothing(arena, from.at, now, rounds)
-  } else {
-    unfold is_block(arena.code.instructions, at, statements, depth)
+  if first == statements.size {} else {
     statement_runs(arena, from.at, statements[first], depth, now, rounds)
     middle = after_statement(statements[first], arena.walls, now)
     between = from.at + size_of(statements[first])
-    code.sizes_add_up(statements, first)
-    meaning.first_statement(statements[first..], arena.walls, now)
-    prove statements[first..][1..] == statements[first + 1..]
-    prove middle.steps_left >= 0 by {
-      unfold arena.simulates(from, now.steps_left, middle, between, rounds)
-    }
 
     if middle.stopped is none {
       block_runs(arena, at, statements, first + 1, depth, middle, rounds)
@@ -225,13 +202,8 @@ proof fn statement_runs(
   spec end = at + size_of(statement)
   claim arena.simulates(from, now.steps_left, last, end, rounds)
 
-  unfold size_of(statement)
-  unfold is_statement(arena.code.instructions, at, statement, depth)
-  unfold after_statement(statement, arena.walls, now)
-  unfold arena.next(from)
   next = Progress { ..now, steps_left: now.steps_left - 1 }
   if statement.kind is :repeat_loop(count, body) {
-    is_well_placed_at(arena.code, at)
     rounds_run(arena, at + 1, count, body, depth, now, rounds)
   } else if now.steps_left == 0 {
     simulates_stop(arena, from, now, end, rounds)
@@ -258,11 +230,7 @@ proof fn statement_runs(
     middle = after_block(body, arena.walls, next)
     block_runs(arena, at + 1, body, 0, depth, next, rounds)
     simulates_jump(arena, arena.next(from), next.steps_left, middle, end - 1, at, rounds)
-    if middle.stopped is none {
-      statement_runs(arena, at, statement, depth, middle, rounds)
-    } else {
-      unfold after_statement(statement, arena.walls, middle)
-    }
+    if middle.stopped is none { statement_runs(arena, at, statement, depth, middle, rounds) }
 
     simulates_in_turn(
       arena,
@@ -275,12 +243,7 @@ proof fn statement_runs(
       end,
       rounds,
     )
-  } else if last.stopped is none {
-    simulates_nothing(arena, end, last, rounds)
-  } else {
-    reaches_itself(arena, wreck())
-    unfold arena.simulates(wreck(), next.steps_left, last, end, rounds)
-  }
+  } else if last.stopped is none {}
 
   simulates_one_more(arena, from, now.steps_left, last, end, rounds)
 }
@@ -308,25 +271,16 @@ proof fn rounds_run(
   claim arena.simulates(from, now.steps_left, last, end, rounds)
 
   unfold after_rounds(left, body, arena.walls, now)
-  unfold arena.next(from)
-  if left == 0 {
-    prove from.rounds == rounds
-    simulates_nothing(arena, end, now, rounds)
-  } else if now.steps_left == 0 {
+  if left == 0 {} else if now.steps_left == 0 {
     simulates_stop(arena, from, now, end, rounds)
     return
   } else {
     next = Progress { ..now, steps_left: now.steps_left - 1 }
     fewer = with_rounds(rounds, depth, left - 1)
-    prove arena.next(from).rounds == fewer
     middle = after_block(body, arena.walls, next)
     block_runs(arena, at + 1, body, 0, depth + 1, next, fewer)
     simulates_jump(arena, arena.next(from), next.steps_left, middle, end - 1, at, fewer)
-    if middle.stopped is none {
-      rounds_run(arena, at, left - 1, body, depth, middle, rounds)
-    } else {
-      unfold after_rounds(left - 1, body, arena.walls, middle)
-    }
+    if middle.stopped is none { rounds_run(arena, at, left - 1, body, depth, middle, rounds) }
 
     simulates_in_turn(
       arena,
@@ -347,8 +301,6 @@ proof fn rounds_run(
 pub proof fn is_well_placed_at(compiled: Code, at: Int) {
   require 0 <= at < compiled.instructions.size
   claim code.is_well_placed(compiled.instructions[at], at, compiled.depths, compiled.counter_widths)
-
-  unfold code.is_well_formed(compiled.instructions, compiled.depths, compiled.counter_widths)
 }
 
 // Returns the state that a robot finishes in, if it doesn't run out of steps.
@@ -384,8 +336,4 @@ proof fn program_runs(compiled: Code, world: World, max_steps: Int) {
     Progress { robot: start.robot, steps_left: max_steps },
     start.rounds,
   )
-  last = after_program(compiled.source, world, max_steps)
-  unfold arena.simulates(start, max_steps, last, size_of_block(compiled.source), start.rounds)
-  unfold outcome_of(compiled.source, world, max_steps)
-  unfold steps_of(compiled.source, world, max_steps)
 }

@@ -40,22 +40,16 @@ proof fn empty_planes_hold_nothing(planes: [Lanes], lane: Int) {
   claim number_in(planes, lane) == 0
 
   lane_masks.no_lane_is_set()
-  same_bits(number_in(planes, lane), 0)
 }
 
 pub proof fn settled_in_every_lane(rounds: Rounds, lane: Int) {
   require rounds.is_settled(), 0 <= lane < lane_count
   claim rounds.is_settled_in(lane)
-
-  empty_planes_hold_nothing([no_lanes; low_width], lane)
-  unfold rounds.is_settled_in(lane)
 }
 
 pub proof fn settled_has_no_debts(rounds: Rounds, lane: Int) {
   require rounds.is_settled(), 0 <= lane < lane_count
   claim not has_debts(rounds.left(lane))
-
-  empty_planes_hold_nothing([no_lanes; low_width], lane)
 }
 
 pub proof fn cleared_rounds(rounds: Rounds, readings: [Lanes]) {
@@ -66,23 +60,13 @@ pub proof fn cleared_rounds(rounds: Rounds, readings: [Lanes]) {
     every left in rounds.left(lane) { left == 0 }
   }
 
-  lane_masks.no_lane_is_set()
   prove every counter in 0..rounds.widths.size {
     every lane in 0..lane_count {
       rounds.held(counter, lane) == 0 and rounds.spent(counter, lane) == 0
     }
   } by {
     empty_planes_hold_nothing([no_lanes; low_width], lane)
-    empty_planes_hold_nothing(rounds.bits_of(counter), lane)
   }
-
-  prove every counter in 0..rounds.widths.size {
-    shows(no_lanes, no_lanes, rounds.bits_of(counter))
-  } by {
-    unfold shows(no_lanes, no_lanes, rounds.bits_of(counter))
-  }
-
-  unfold rounds.are_shown_by(readings)
 }
 
 pub proof fn readings_of_rounds(rounds: Rounds, readings: [Lanes], reading: Int, lane: Int) {
@@ -94,9 +78,6 @@ pub proof fn readings_of_rounds(rounds: Rounds, readings: [Lanes], reading: Int,
   claim is_set(readings[reading], lane)
     == (rounds.left(lane)[(reading - 8) / 2] >= if reading % 2 == 0 { 1 } else { 8 })
 
-  counter = (reading - 8) / 2
-  unfold rounds.are_shown_by(readings)
-  unfold shows(readings[8 + 2 * counter], readings[9 + 2 * counter], rounds.bits_of(counter))
   empty_planes_hold_nothing([no_lanes; low_width], lane)
 }
 
@@ -105,12 +86,6 @@ pub proof fn other_readings_can_change(rounds: Rounds, readings: [Lanes], change
   claim readings.size == 8 + 2 * rounds.widths.size
   claim if changed.size == readings.size and changed[8..] == readings[8..] {
     rounds.are_shown_by(changed)
-  }
-
-  unfold rounds.are_shown_by(readings)
-  if changed.size == readings.size and changed[8..] == readings[8..] {
-    prove every i in 8..readings.size { changed[i] == changed[8..][i - 8] }
-    unfold rounds.are_shown_by(changed)
   }
 }
 
@@ -140,14 +115,6 @@ spec fn has_set_bits(bits: [Lanes], before: [Lanes], number: u32, lanes: Lanes) 
   }
 }
 
-proof fn lowest_bit_is_done(number: u32, rest: u32) {
-  require rest != 0, rest & ~number == 0
-  claim every bit in 0..64 {
-    has_bit(number & ~(rest & (rest - 1)), bit)
-      == (has_bit(number & ~rest, bit) or bit == rest.trailing_zeros())
-  } by bits
-}
-
 proof fn setting_bits(bits: [Lanes], before: [Lanes], number: u32, lanes: Lanes, lane: Int) {
   require has_set_bits(bits, before, number, lanes), 0 <= lane < lane_count, bits.size <= 32
   claim is_set(lanes, lane) or number_in(bits, lane) == number_in(before, lane)
@@ -155,11 +122,8 @@ proof fn setting_bits(bits: [Lanes], before: [Lanes], number: u32, lanes: Lanes,
     number_in(bits, lane) == number
   }
 
-  if not is_set(lanes, lane) {
-    same_bits(number_in(bits, lane), number_in(before, lane))
-  } else if number_in(before, lane) == 0 and number < 1 << bits.size {
+  if not is_set(lanes, lane) {} else if number_in(before, lane) == 0 and number < 1 << bits.size {
     counters.fits_in_bits(number, bits.size)
-    prove every bit in 0..64 { not has_bit(number_in(before, lane), bit) }
     same_bits(number_in(bits, lane), number)
   }
 }
@@ -198,21 +162,6 @@ spec fn Rounds.has_added(self, before: Rounds, change: Change, lanes: Lanes) -> 
       lanes,
     ) and @bits_of(counter) == before.bits_of(counter)
   }
-}
-
-proof fn adding_keeps_readings(
-  before: Rounds,
-  after: Rounds,
-  change: Change,
-  lanes: Lanes,
-  readings: [Lanes],
-) {
-  require after.has_added(before, change, lanes), before.are_shown_by(readings)
-  claim after.are_shown_by(readings)
-
-  other_counters_are_alone(before, after, change.counter())
-  unfold before.are_shown_by(readings)
-  unfold after.are_shown_by(readings)
 }
 
 pub spec fn Rounds.has_changed(
@@ -261,12 +210,6 @@ spec fn Rounds.has_begun(
   }
 }
 
-proof fn no_changes_yet(rounds: Rounds, changes: [Change], is_chosen: Bool, lane: Int) {
-  claim rounds.has_begun(rounds, changes, 0, is_chosen, lane)
-
-  unfold rounds.has_begun(rounds, changes, 0, is_chosen, lane)
-}
-
 proof fn adding_one(before: Rounds, after: Rounds, change: Change, lanes: Lanes, lane: Int) {
   require after.has_added(before, change, lanes), 0 <= lane < lane_count
 
@@ -285,7 +228,6 @@ proof fn adding_one(before: Rounds, after: Rounds, change: Change, lanes: Lanes,
   other_counters_are_alone(before, after, counter)
   if change is :start(_, rounds) {
     setting_bits(after.bits_of(counter), before.bits_of(counter), rounds, lanes, lane)
-    prove 1 << before.widths[counter] <= 1 << after.bits_of(counter).size
   }
 
   if change is :spend(_, rounds) {
@@ -308,17 +250,13 @@ proof fn one_more_change(
   claim after.has_begun(first, changes, done + 1, is_set(lanes, lane), lane)
 
   adding_one(before, after, changes[done], lanes, lane)
-  unfold before.has_begun(first, changes, done, is_set(lanes, lane), lane)
   if is_set(lanes, lane) and first.can_make(changes, lane) {
-    unfold all_fit(changes, first.left(lane), first.widths)
     unfold first.is_settled_in(lane)
     rules.is_the_change(changes, changes[done])
     counter = changes[done].counter()
     prove before.is_as_in(first, counter, lane) and first.spent(counter, lane) == 0
     prove changes[done].fits_one(before.held(counter, lane), before.widths[counter])
   }
-
-  unfold after.has_begun(first, changes, done + 1, is_set(lanes, lane), lane)
 }
 
 proof fn all_changes_made(
@@ -331,17 +269,6 @@ proof fn all_changes_made(
   require after.has_begun(before, changes, changes.size, is_chosen, lane),
     after.widths == before.widths
   claim after.has_changed(before, changes, is_chosen, lane)
-
-  unfold after.has_begun(before, changes, changes.size, is_chosen, lane)
-  unfold before.is_settled_in(lane)
-  unfold after.is_settled_in(lane)
-  if is_chosen and before.can_make(changes, lane) {
-    prove every counter in 0..after.widths.size {
-      after.left(lane)[counter] == after_changes(before.left(lane), changes)[counter]
-    } by {
-      cases change_in(changes, counter)
-    }
-  }
 }
 
 spec fn has_subtracted(bits: [Lanes], before: [Lanes], spent: [Lanes; low_width]) -> Bool {
@@ -367,14 +294,6 @@ spec fn Rounds.has_settled(self, before: Rounds, done: Int) -> Bool {
       tally == before.tallies[counter] and @bits_of(counter) == before.bits_of(counter)
     }
   }
-}
-
-proof fn nothing_settled_yet(rounds: Rounds, readings: [Lanes]) {
-  require rounds.are_shown_by(readings)
-  claim rounds.has_settled(rounds, 0) and readings.size >= 8
-
-  unfold rounds.are_shown_by(readings)
-  unfold rounds.has_settled(rounds, 0)
 }
 
 proof fn one_more_settled(
@@ -406,25 +325,6 @@ proof fn one_more_settled(
   claim after.has_settled(first, counter + 1) and after.are_shown_by(readings)
 
   other_counters_are_alone(before, after, counter)
-  prove after.are_shown_by(readings) by {
-    unfold before.are_shown_by(shown)
-    unfold after.are_shown_by(readings)
-  }
-
-  if not before.tallies[counter].is_changed {
-    prove every lane in 0..lane_count { number_in([no_lanes; low_width], lane) == 0 } by {
-      empty_planes_hold_nothing([no_lanes; low_width], lane)
-    }
-
-    unfold has_subtracted(
-      after.bits_of(counter),
-      before.bits_of(counter),
-      before.tallies[counter].spent,
-    )
-  }
-
-  unfold before.has_settled(first, counter)
-  unfold after.has_settled(first, counter + 1)
 }
 
 proof fn all_settled(before: Rounds, after: Rounds) {
@@ -441,11 +341,6 @@ proof fn all_settled(before: Rounds, after: Rounds) {
     }
   } by {
     empty_planes_hold_nothing([no_lanes; low_width], lane)
-    unfold has_subtracted(
-      after.bits_of(counter),
-      before.bits_of(counter),
-      before.tallies[counter].spent,
-    )
   }
 }
 
@@ -503,20 +398,6 @@ proof fn few_or_many(number: u64, i: Int) {
   } by bits
 }
 
-proof fn nothing_subtracted(bits: [Lanes], spent: [Lanes; low_width]) {
-  require bits.size <= 32
-  claim Subtraction {}.is_done_to(0, bits, bits, spent)
-
-  prove every lane in 0..lane_count { Subtraction {}.is_done_in(lane, 0, bits, bits, spent) } by {
-    lane_masks.no_lane_is_set()
-    full_subtractor(number_in(bits, lane), number_in(spent, lane), 0)
-    few_or_many(number_in(bits, lane) -% number_in(spent, lane), 0)
-    unfold Subtraction {}.is_done_in(lane, 0, bits, bits, spent)
-  }
-
-  unfold Subtraction {}.is_done_to(0, bits, bits, spent)
-}
-
 proof fn subtracts_one_bit(
   i: Int,
   was: Subtraction,
@@ -541,15 +422,12 @@ proof fn subtracts_one_bit(
 
   claim now.is_done_to(i + 1, bits, before, spent)
 
-  unfold was.is_done_to(i, planes, before, spent)
   prove every lane in 0..lane_count { now.is_done_in(lane, i + 1, bits, before, spent) } by {
     full_subtractor(number_in(before, lane), number_in(spent, lane), i)
     few_or_many(number_in(before, lane) -% number_in(spent, lane), i)
     unfold was.is_done_in(lane, i, planes, before, spent)
     unfold now.is_done_in(lane, i + 1, bits, before, spent)
   }
-
-  unfold now.is_done_to(i + 1, bits, before, spent)
 }
 
 proof fn all_subtracted(
@@ -579,7 +457,4 @@ proof fn all_subtracted(
       counters.fits_in_bits(wrapped, bits.size)
     }
   }
-
-  unfold shows(any_left, now.many, bits)
-  unfold has_subtracted(bits, before, spent)
 }

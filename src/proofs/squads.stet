@@ -32,7 +32,6 @@ proof fn robot_is_unpacked(robots: Robots, slot: Int, packed: u64) {
 
   prove packed % 64
     == bits_from(packed, 0) + 4 * bits_from(packed, 2) + 16 * bits_from(packed, 4) by bits
-  prove packed / 64 % 4 == bits_from(packed, 6) by bits
 }
 
 // The squares of one color that are numbered below `end`.
@@ -52,39 +51,16 @@ spec fn finds_color(plane: Plane, tokens: Planes, color: Int) -> Bool {
   finds(plane, tokens, low_squares(color, 64))
 }
 
-proof fn zeros_find_nothing(tokens: Planes) {
-  claim finds(zeros, tokens, 0)
-
-  prove every slot in 0..plane_size { not is_set(zeros, slot) }
-
-  unfold finds(zeros, tokens, 0)
-}
-
-proof fn no_tokens_at_first() {
-  claim every color in 0..2 { finds_color(zeros, [zeros; 64], color) }
-
-  prove every slot in 0..plane_size { not is_set(zeros, slot) }
-  prove every slot in 0..plane_size { number_in([zeros; 64], slot) == 0 } by {
-    same_bits(number_in([zeros; 64], slot), 0)
-  }
-
-  unfold finds(zeros, [zeros; 64], low_squares(0, 64))
-  unfold finds(zeros, [zeros; 64], low_squares(1, 64))
-}
-
 proof fn finds_one_more(plane: Plane, tokens: Planes, squares: Squares, square: Int) {
   require finds(plane, tokens, squares), 0 <= square < 64
   claim finds(either(plane, tokens[square]), tokens, squares | only(square))
 
-  unfold finds(plane, tokens, squares)
   prove every slot in 0..plane_size {
     is_set(either(plane, tokens[square]), slot)
       == (number_in(tokens, slot) & (squares | only(square)) != 0)
   } by {
     has_one_more(number_in(tokens, slot), squares, square)
   }
-
-  unfold finds(either(plane, tokens[square]), tokens, squares | only(square))
 }
 
 proof fn has_one_more(tokens: Squares, squares: Squares, square: Int) {
@@ -107,9 +83,6 @@ proof fn either_color(with_tokens_on: [Plane; 2], tokens: Planes, slot: Int) {
 
   unfold finds(with_tokens_on[0], tokens, low_squares(0, 64))
   unfold finds(with_tokens_on[1], tokens, low_squares(1, 64))
-  number = number_in(tokens, slot)
-  prove (number & low_squares(0, 64) != 0 or number & low_squares(1, 64) != 0)
-    == (number != 0) by bits
 }
 
 // Says whether each robot in the first `done` rows has the planes of its own row.
@@ -161,21 +134,6 @@ spec fn is_along_row(tokens: Planes, robots: Robots, color: Color, done: Int, sl
   )
 }
 
-proof fn other_color_is_off_row(
-  plane: Plane,
-  tokens: Planes,
-  robots: Robots,
-  color: Color,
-  slot: Int,
-) {
-  require finds_color(plane, tokens, 1 - color), 0 <= slot < plane_size
-  claim is_set(plane, slot) == is_off_row(tokens, robots, color, 0, slot)
-
-  unfold finds(plane, tokens, low_squares(1 - color, 64))
-  prove off_row(color, value_of(robots.row, slot), 0) == low_squares(1 - color, 64)
-  unfold is_off_row(tokens, robots, color, 0, slot)
-}
-
 proof fn off_row_grows(tokens: Squares, color: Color, own_row: Int, row: Int) {
   require 0 <= own_row < 8, 0 <= row < 8
   claim (tokens & off_row(color, own_row, row + 1) != 0)
@@ -191,8 +149,6 @@ proof fn one_more_row(tokens: Planes, robots: Robots, color: Color, row: Int, sl
         and is_along(number_in(tokens, slot), color, row, 4, 4)))
 
   off_row_grows(number_in(tokens, slot), color, value_of(robots.row, slot), row)
-  unfold is_off_row(tokens, robots, color, row, slot)
-  unfold is_off_row(tokens, robots, color, row + 1, slot)
 }
 
 proof fn off_or_along(tokens: Squares, color: Color, row: Int, pair: Int) {
@@ -216,7 +172,6 @@ proof fn tokens_are_found(tokens: Planes, robots: Robots, color: Color, slot: In
     value_of(robots.row, slot),
     value_of(robots.column, slot) / 2,
   )
-  unfold is_off_row(tokens, robots, color, side, slot)
 }
 
 spec fn are_blocked(by_direction: [Plane; 4], slot: Int, square: Int, walls: Squares) -> Bool {
@@ -259,17 +214,6 @@ proof fn wall_beside(walls: Squares, color: Color, row: Int, column: Int, way: D
   claim is_blocked(side * row + column, way, walls)
     == (not (0 <= next_row < side and 0 <= next_column < side)
       or has_bit(walls, square_of(color, next_row, next_column / 2)))
-
-  prove (side * row + column) / side == row and (side * row + column) % side == column
-  prove (next_row + next_column) % 2 == color or next_row < 0 or next_column < 0 by { cases way }
-  has_its_color(color, next_row, next_column)
-  unfold is_blocked(side * row + column, way, walls)
-}
-
-proof fn has_its_color(color: Color, row: Int, column: Int) {
-  claim if 0 <= row < 8 and 0 <= column < 8 and (row + column) % 2 == color {
-    square_of(color, row, column / 2) == 8 * row + column
-  } by bits
 }
 
 proof fn walls_are_found(
@@ -295,28 +239,6 @@ proof fn walls_are_found(
     == is_blocked(robots.square(slot), :north, number_in(walls, slot))
   prove is_set(by_direction[1], slot)
     == is_blocked(robots.square(slot), :east, number_in(walls, slot))
-  prove is_set(by_direction[2], slot)
-    == is_blocked(robots.square(slot), :south, number_in(walls, slot))
-  prove is_set(by_direction[3], slot)
-    == is_blocked(robots.square(slot), :west, number_in(walls, slot))
-}
-
-proof fn edges_are_found(by_direction: [Plane; 4], robots: Robots, slot: Int) {
-  spec (row, column) = (value_of(robots.row, slot), value_of(robots.column, slot))
-
-  require is_set(by_direction[0], slot) == (row == 0),
-    is_set(by_direction[1], slot) == (column == 7)
-  require is_set(by_direction[2], slot) == (row == 7),
-    is_set(by_direction[3], slot) == (column == 0)
-
-  claim are_blocked(by_direction, slot, robots.square(slot), 0)
-
-  prove every way: Direction {
-    is_set(by_direction[Int(way)], slot) == is_blocked(robots.square(slot), way, 0)
-  } by {
-    cases way
-    unfold is_blocked(robots.square(slot), way, 0)
-  }
 }
 
 // Once a square of this color is done, it has lost the token of any robot that takes in its pair.
@@ -445,8 +367,6 @@ proof fn pairs_find_color(
 
     four_pairs(number_in(tokens, slot), color)
   }
-
-  unfold finds(plane, tokens, low_squares(color, 64))
 }
 
 proof fn token_is_taken(
@@ -476,7 +396,6 @@ proof fn token_is_taken(
         == (is_set(before[square], slot) and square != robots.square(slot))
     } by {
       one_of_each_color(square, robots.square(slot))
-      prove is_taken_if(true, tokens, before, square, robots, color, lanes)
     }
 
     same_bits(number_in(tokens, slot), number_in(before, slot) & ~only(robots.square(slot)))
@@ -524,9 +443,6 @@ proof fn other_color_is_left(
   } by {
     same_on_color(number_in(tokens, slot), number_in(before, slot), 1 - color)
   }
-
-  unfold finds(plane, before, squares)
-  unfold finds(plane, tokens, squares)
 }
 
 proof fn robot_has_moved(
@@ -554,7 +470,4 @@ proof fn robot_has_moved(
   claim not moves
     or sees_wall(turned(robot, turns), 0, 0)
     or after.square(slot) == meaning.square_ahead(turned(robot, turns))
-
-  cases turned(robot, turns).facing
-  unfold is_blocked(robot.square, turned(robot, turns).facing, 0)
 }

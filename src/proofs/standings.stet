@@ -150,49 +150,11 @@ proof fn stays_settled(trial: Trial, later: Trial, before: Standing, after: Stan
     or not (before.has_halted or before.has_crashed)
     or after.counted == before.counted
   claim later.is_settled(after)
-
-  unfold trial.is_settled(before)
-  unfold later.is_settled(after)
 }
 
 proof fn keeps_going(trial: Trial, later: Trial, standing: Standing, color: Int, phase: Phase) {
   require trial.is_going(standing, color, phase), later.follows_on(trial)
   claim later.is_going(standing, color, phase)
-
-  unfold trial.is_going(standing, color, phase)
-  place = trial.place(standing.any_spot())
-  prove later.place(standing.any_spot()) == place
-  prove later.has_got_to(trial.state(standing), place.steps, standing.counted) by {
-    unfold trial.has_got_to(trial.state(standing), place.steps, standing.counted)
-    prove every steps: Count {
-      if trial.has_got_to_in(trial.state(standing), place.steps, standing.counted, steps) {
-        later.has_got_to_in(trial.state(standing), place.steps, standing.counted, steps)
-      }
-    }
-
-    unfold later.has_got_to(trial.state(standing), place.steps, standing.counted)
-  }
-
-  stays_behind(trial, later, standing.own, standing, phase != :begun)
-  stays_behind(trial, later, standing.other, standing, standing.spot % 2 == 0)
-  unfold later.is_going(standing, color, phase)
-}
-
-proof fn stays_behind(
-  trial: Trial,
-  later: Trial,
-  sighting: Sighting,
-  standing: Standing,
-  may_be_new: Bool,
-) {
-  require trial.is_behind(sighting, standing, may_be_new),
-    later.follows_on(trial),
-    later.state(standing) == trial.state(standing)
-  claim later.is_behind(sighting, standing, may_be_new)
-
-  then = trial.place(sighting.spot).state(sighting.robot, sighting.left)
-  unfold trial.has_left(then, trial.state(standing), standing.robot.tokens_left)
-  unfold later.has_left(then, trial.state(standing), standing.robot.tokens_left)
 }
 
 proof fn starts_on_track(trial: Trial, standing: Standing) {
@@ -204,11 +166,8 @@ proof fn starts_on_track(trial: Trial, standing: Standing) {
   require not trial.has_world or standing.is_at_start(trial.world, trial.code)
   claim trial.holds(standing, 0, :begun)
 
-  unfold trial.is_settled(standing)
   if trial.has_world {
     place = trial.places[0]
-    prove standing.left == start_of(trial.code, trial.world).rounds
-    unfold place.is_on_from(trial.code, 0)
     prove place.is_on_in(trial.code, 0, Situation {
       walls: trial.world.walls,
       robot: standing.robot,
@@ -219,9 +178,6 @@ proof fn starts_on_track(trial: Trial, standing: Standing) {
     prove trial.has_got_to_in(trial.state(standing), place.steps, standing.counted, Count {
       value: 0,
     })
-
-    unfold trial.has_got_to(trial.state(standing), place.steps, standing.counted)
-    unfold trial.is_going(standing, 0, :begun)
   }
 }
 
@@ -263,7 +219,6 @@ proof fn is_watched(
   if before.is_running and is_repeating {
     state = trial.state(before)
     then = trial.place(before.own.spot).state(before.own.robot, before.own.left)
-    unfold trial.has_left(then, state, before.robot.tokens_left)
     if trial.place(before.spot).takes_token {
       execution.subsets(
         before.robot.tokens_left, then.robot.tokens_left, before.own.robot.tokens_left,
@@ -271,14 +226,8 @@ proof fn is_watched(
       )
     }
 
-    prove state == then.with_tokens(before.robot.tokens_left)
     execution.repeating_never_finishes(trial.arena(), then, state)
     never_finishing_runs_out(trial, state, trial.place(before.spot).steps, before.counted)
-    unfold trial.is_settled(before)
-    unfold trial.is_settled(after)
-  } else {
-    stays_settled(trial, trial, before, after)
-    unfold trial.is_going(after, color, :watched)
   }
 }
 
@@ -291,7 +240,6 @@ proof fn never_finishing_runs_out(trial: Trial, state: State, uncounted: Int, co
   require trial.has_got_to(state, uncounted, counted), trial.arena().never_finishes(state)
   claim trial.runs_out()
 
-  unfold trial.has_got_to(state, uncounted, counted)
   prove every steps: Count {
     if trial.has_got_to_in(state, uncounted, counted, steps) { trial.runs_out() }
   } by {
@@ -336,12 +284,6 @@ proof fn is_ready(
   claim later.holds(after, color, :ready)
 
   stays_settled(trial, later, before, after)
-  if before.is_running {
-    keeps_going(trial, later, before, color, :watched)
-    unfold later.is_going(before, color, :watched)
-    prove after.any_spot() / 2 == before.any_spot() / 2
-    unfold later.is_going(after, color, :ready)
-  }
 }
 
 // What one lane is told to do, and what it saw.
@@ -417,47 +359,6 @@ spec fn Standing.decided(self, effect: Effect) -> Standing {
   }
 }
 
-proof fn doing_nothing(after: Standing, before: Standing, order: Order) {
-  require after.is_after(before, order), order.deed == no_deed(), order.steps == 0
-  claim not before.is_used
-    or (after.is_used and after.robot == before.robot and after.walls == before.walls)
-  claim after.spot == before.spot
-    and after.next_spot == before.next_spot
-    and after.left == before.left
-    and after.own == before.own
-    and after.other == before.other
-  claim if not order.is_exact or before.counted <= min(order.most_steps, order.max_steps) {
-    after.is_running == before.is_running
-      and after.has_halted == before.has_halted
-      and after.has_crashed == before.has_crashed
-      and (not order.is_exact or after.counted == before.counted)
-  } else {
-    (before.is_running or not after.is_running)
-      and (before.has_halted or not after.has_halted)
-      and (before.has_crashed or not after.has_crashed)
-  }
-
-  unfold after.is_after(before, order)
-  unfold fleet.has_acted(after.robot, before.robot, order.color, false, 0, false)
-}
-
-proof fn stopped_lane_waits(
-  trial: Trial,
-  ready: Standing,
-  effect: Effect,
-  order: Order,
-  after: Standing,
-  color: Int,
-) {
-  require trial.is_settled(ready), not ready.is_running, trial.gives(order, color)
-  require after.is_after(ready.decided(effect), order), order.deed == no_deed(), order.steps == 0
-  claim trial.holds(after, 1 - color, :begun)
-
-  doing_nothing(after, ready.decided(effect), order)
-  unfold trial.is_settled(ready)
-  unfold trial.is_settled(after)
-}
-
 proof fn resting_lane_waits(
   trial: Trial,
   ready: Standing,
@@ -476,23 +377,6 @@ proof fn resting_lane_waits(
   )
   require after.is_after(ready.decided(effect), order), order.deed == no_deed(), order.steps == 0
   claim trial.holds(after, 1 - color, :begun)
-
-  doing_nothing(after, ready.decided(effect), order)
-  unfold trial.is_settled(ready)
-  unfold trial.is_going(ready, color, :ready)
-  (state, uncounted) = (trial.state(ready), trial.place(ready.any_spot()).steps)
-  unfold trial.has_got_to(state, uncounted, ready.counted)
-  prove not trial.is_exact or ready.counted <= min(trial.most_steps, trial.max_steps)
-  prove after.any_spot() / 2 == ready.any_spot() / 2 and trial.state(after) == state
-  prove every steps: Count {
-    if trial.has_got_to_in(state, uncounted, ready.counted, steps) {
-      trial.has_got_to_in(state, uncounted, after.counted, steps)
-    }
-  }
-
-  unfold trial.has_got_to(state, uncounted, after.counted)
-  unfold trial.is_settled(after)
-  unfold trial.is_going(after, 1 - color, :begun)
 }
 
 spec fn Standing.situation(self, seen: [Bool]) -> Situation {
@@ -509,10 +393,7 @@ proof fn situation_is_possible(trial: Trial, ready: Standing, seen: [Bool], colo
   require trial.is_going(ready, color, :ready), ready.spot >= 0, ready.has_seen(seen, trial.code)
   claim ready.situation(seen).is_possible(trial.code, trial.place(ready.spot))
 
-  unfold trial.is_going(ready, color, :ready)
   (state, uncounted) = (trial.state(ready), trial.place(ready.spot).steps)
-  unfold trial.has_got_to(state, uncounted, ready.counted)
-  execution.starts_tidy(trial.code, trial.world)
   prove every steps: Count {
     if trial.has_got_to_in(state, uncounted, ready.counted, steps) { trial.arena().is_tidy(state) }
   } by {
@@ -523,8 +404,6 @@ proof fn situation_is_possible(trial: Trial, ready: Standing, seen: [Bool], colo
       steps.value + uncounted,
     )
   }
-
-  unfold ready.situation(seen).is_possible(trial.code, trial.place(ready.spot))
 }
 
 // A robot that's ready, with the rule that it has been given.
@@ -596,7 +475,7 @@ proof fn rule_is_carried_out(trial: Trial, turn: Move, steps: Int) {
     unfold trial.is_settled(ready)
   }
 
-  prove color_of(ready.robot.square) == color by { unfold trial.is_going(ready, color, :ready) }
+  prove color_of(ready.robot.square) == color
   prove sees(order.seen, rule.turns) == sees_wall(turn.done(), 0, ready.walls)
   prove sees(order.seen, rules.token_here)
     == (trial.code.asks_about_tokens and is_in(ready.robot.tokens_left, ready.robot.square))
@@ -606,23 +485,12 @@ proof fn rule_is_carried_out(trial: Trial, turn: Move, steps: Int) {
   prove after_deeds(ready.robot, order.deed.turns, finds_token)
     == after_deeds(ready.robot, order.deed.turns, rule.takes_token)
   moving_changes_color(turn.done(), ready.walls)
-  unfold after.is_after(ready.decided(effect), order)
-  unfold fleet.has_acted(
-    after.robot, ready.robot, color, finds_token, order.deed.turns, order.deed.moves,
-  )
-  cases rule.next
 }
 
 proof fn moving_changes_color(robot: Robot, walls: Squares) {
   claim sees_wall(robot, 0, walls)
     or (not sees_wall(robot, 0, 0)
       and color_of(after_action(robot, :move).square) == 1 - color_of(robot.square))
-
-  prove meaning.turned(robot, 0) == robot
-
-  unfold meaning.is_blocked(robot.square, robot.facing, walls)
-  unfold meaning.is_blocked(robot.square, robot.facing, 0)
-  cases robot.facing
 }
 
 proof fn ready_lane_follows_its_rule(earlier: Trial, trial: Trial, turn: Move) {
@@ -632,10 +500,7 @@ proof fn ready_lane_follows_its_rule(earlier: Trial, trial: Trial, turn: Move) {
   require earlier.most_steps + plans.steps_of(turn.rule) <= trial.most_steps
   claim trial.holds(turn.after, 1 - turn.color, :begun)
 
-  unfold earlier.is_going(turn.ready, turn.color, :ready)
   (state, uncounted) = (earlier.state(turn.ready), earlier.place(turn.ready.spot).steps)
-  prove trial.place(turn.ready.spot) == earlier.place(turn.ready.spot)
-  unfold earlier.has_got_to(state, uncounted, turn.ready.counted)
   prove every steps: Count {
     if earlier.has_got_to_in(state, uncounted, turn.ready.counted, steps) {
       trial.holds(turn.after, 1 - turn.color, :begun)
@@ -671,7 +536,6 @@ proof fn last_rule(trial: Trial, turn: Move, steps: Int) {
   Move { ready, seen, rule, after, .. } = turn
   place = trial.place(ready.spot)
   state = place.state(ready.robot, ready.left)
-  prove trial.has_world by { unfold trial.is_settled(ready) }
   unfold rule.is_right(trial.code, trial.places, place, ready.situation(seen))
   if rule.next == :spin {
     execution.going_on_for_ever(
@@ -685,8 +549,6 @@ proof fn last_rule(trial: Trial, turn: Move, steps: Int) {
     outcome: Outcome = if turn.crashes() { :crashed } else { meaning.outcome_at_end(turn.done()) }
     finishing(trial, state, steps + place.steps, outcome, rule.steps - place.steps)
   }
-
-  unfold trial.is_settled(after)
 }
 
 proof fn finishing(trial: Trial, state: State, steps: Int, outcome: Outcome, more: Int) {
@@ -703,7 +565,6 @@ proof fn finishing(trial: Trial, state: State, steps: Int, outcome: Outcome, mor
 
   claim is_so
 
-  unfold trial.arena().finishes(state, outcome, more)
   prove every last: State {
     if trial.arena().finishes_at(state, outcome, more, last) { is_so }
   } by {
@@ -729,11 +590,9 @@ proof fn next_rule(trial: Trial, turn: Move, steps: Int) {
     next_place.state(robot, rules.after_changes(ready.left, rule.changes)),
   )
   prove next_spot / 2 < trial.places.size
-      and (rule.takes_token or not place.takes_token)
-      and trial.arena().reaches(from, to, rule.steps - place.steps + next_place.steps)
-      and trial.arena().comes_before(from, to) by {
-    unfold rule.is_right(trial.code, trial.places, place, ready.situation(seen))
-  }
+    and (rule.takes_token or not place.takes_token)
+    and trial.arena().reaches(from, to, rule.steps - place.steps + next_place.steps)
+    and trial.arena().comes_before(from, to)
 
   execution.reaches_on(
     trial.arena(),
@@ -743,7 +602,7 @@ proof fn next_rule(trial: Trial, turn: Move, steps: Int) {
     steps + place.steps,
     rule.steps - place.steps + next_place.steps,
   )
-  prove trial.has_world by { unfold trial.is_settled(ready) }
+  prove trial.has_world
   if total > trial.max_steps {
     execution.taking_too_long(
       trial.code,
@@ -754,27 +613,18 @@ proof fn next_rule(trial: Trial, turn: Move, steps: Int) {
     )
   } else {
     prove after.any_spot() == next_spot and trial.state(after) == to
-    prove trial.has_got_to_in(to, next_place.steps, after.counted, Count { value: total })
-    prove trial.has_got_to(to, next_place.steps, after.counted) by {
-      unfold trial.has_got_to(to, next_place.steps, after.counted)
-    }
 
     is_forgotten =
       trial.is_watching and takes_what_matters(trial.code, rule.takes_token, order.seen)
     prove after.own == ready.forgotten(is_forgotten).other
-        and after.other == ready.forgotten(is_forgotten).own by {
-      unfold after.is_after(ready.decided(effect), order)
-    }
+      and after.other == ready.forgotten(is_forgotten).own
 
     unfold trial.is_going(ready, color, :ready)
     if after.own.is_watched { falls_behind(trial, turn, after.own) }
     if after.other.is_watched { falls_behind(trial, turn, after.other) }
     moving_changes_color(turn.done(), ready.walls)
     prove color_of(after.robot.square) == (1 - color + after.spot) % 2
-    unfold trial.is_going(after, 1 - color, :begun)
   }
-
-  unfold trial.is_settled(after)
 }
 
 proof fn falls_behind(trial: Trial, turn: Move, sighting: Sighting) {
@@ -800,13 +650,10 @@ proof fn falls_behind(trial: Trial, turn: Move, sighting: Sighting) {
     == rules.true_reading(rules.token_elsewhere, trial.code, ready.walls, ready.robot, ready.left)
   prove fewer & ~tokens == 0 and execution.makes_no_difference(trial.code, tokens, fewer)
   if trial.has_left(then, trial.state(ready), tokens) {
-    unfold trial.has_left(then, trial.state(ready), tokens)
     execution.comes_before_in_turn(trial.arena(), then, trial.state(ready), trial.state(after))
     execution.subsets(fewer, tokens, then.robot.tokens_left, 0)
   } else {
     prove then == trial.state(ready)
       and (then.robot.tokens_left == tokens or then.robot.tokens_left == fewer)
   }
-
-  unfold trial.has_left(then, trial.state(after), fewer)
 }

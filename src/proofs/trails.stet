@@ -153,7 +153,6 @@ proof fn try_leads_onward(robot: Robot, walls: Squares) {
     pose_of(robot).onward(walls).matches_at(pose_of(next), square)
   } by {
     onward_at(pose_of(robot), walls, square)
-    cases robot.facing
   }
 
   same_by_squares(pose_of(robot).onward(walls), pose_of(next))
@@ -176,9 +175,6 @@ proof fn try_by_squares(robot: Robot, walls: Squares) {
       and Int(next.facing) == (Int(robot.facing) + 1) % 4
       and next.tokens_left == robot.tokens_left
   }
-
-  unfold is_blocked(robot.square, robot.facing, walls)
-  cases robot.facing
 }
 
 proof fn only_one_leads_to_each(these: Poses, others: Poses, walls: Squares) {

@@ -43,19 +43,6 @@ spec fn has_bits_transposed(plane: Plane, before: Planes, row: Int) -> Bool {
   }
 }
 
-proof fn bytes_of_rows(rows: [Plane; 8], plane: Plane, first: Int, i: Int, numbers: [u64]) {
-  require 0 <= first < 8, is_column_of_bytes(plane, i, rows)
-  require every j in 0..8 { is_row_of(rows[j], first + 8 * j, numbers) }
-  claim has_bytes_of(plane, first + 8 * i, numbers)
-
-  prove (first + 8 * i) % 8 == first and (first + 8 * i) / 8 == i
-  prove every k in 0..8 {
-    every bit in 0..64 { rows[bit / 8][k] == numbers[8 * (first + bit / 8 * 8) + k] }
-  }
-
-  unfold has_bytes_of(plane, first + 8 * i, numbers)
-}
-
 proof fn bytes_then_bits(numbers: [u64], halfway: Planes, planes: Planes, slot: Int) {
   require 0 <= slot < plane_size, numbers.size >= plane_size
   require every row in 0..64 { has_bytes_of(halfway[row], row, numbers) }
@@ -65,14 +52,8 @@ proof fn bytes_then_bits(numbers: [u64], halfway: Planes, planes: Planes, slot: 
   prove every bit in 0..64 { is_set(planes[bit], slot) == has_bit(numbers[slot], bit) } by {
     row = bit / 8 * 8 + slot / 8 % 8
     at = slot / 8 / 8 * 8 + bit % 8
-    unfold is_set(planes[bit], slot)
-    unfold has_bits_transposed(planes[bit], halfway, bit)
     prove is_set(planes[bit], slot) == has_bit(halfway[row][slot % 8], at)
-    prove 8 * (row % 8 + at / 8 * 8) + slot % 8 == slot and row / 8 * 8 + at % 8 == bit
-    unfold has_bytes_of(halfway[row], row, numbers)
   }
-
-  unfold holds_number(planes, slot, numbers[slot])
 }
 
 proof fn bits_then_bytes(
@@ -89,13 +70,7 @@ proof fn bits_then_bytes(
 
   slot = 8 * (first + 8 * i) + k
   prove every bit in 0..64 { is_set(planes[bit], slot) == has_bit(plane[k], bit) } by {
-    row = first + 8 * (bit / 8)
     at = 8 * i + bit % 8
     prove has_bit(plane[k], bit) == has_bit(rows[bit / 8][k], at)
-    prove row / 8 * 8 + at % 8 == bit and at / 8 * 8 + row % 8 == first + 8 * i
-    unfold has_bits_transposed(rows[bit / 8], planes, row)
-    unfold is_set(planes[bit], slot)
   }
-
-  unfold holds_number(planes, slot, plane[k])
 }

@@ -106,30 +106,24 @@ proof fn all_start_on_track(machine: Machine, race: Race, terms: Terms) {
   } by {
     starts_on_track(machine.trial(race, terms, lane), machine.standing(race, 0, lane))
   }
-
-  unfold machine.is_on_track(race, terms, 0, :begun)
 }
 
 proof fn skipping_the_lookout(machine: Machine, race: Race, terms: Terms, color: Color) {
   require machine.is_on_track(race, terms, color, :begun)
   claim machine.is_on_track(race, terms, color, :watched)
 
-  unfold machine.is_on_track(race, terms, color, :begun)
   prove every lane in 0..lane_count {
     machine.trial(race, terms, lane).holds(machine.standing(race, color, lane), color, :watched)
   } by {
     standing = machine.standing(race, color, lane)
     is_watched(machine.trial(race, terms, lane), standing, standing, color, false)
   }
-
-  unfold machine.is_on_track(race, terms, color, :watched)
 }
 
 proof fn skipping_the_rest(machine: Machine, race: Race, terms: Terms, color: Color) {
   require machine.is_on_track(race, terms, color, :watched)
   claim machine.is_on_track(race, terms, color, :ready)
 
-  lane_masks.no_lane_is_set()
   all_are_ready(machine, machine, race, no_lanes, terms, color)
 }
 
@@ -154,7 +148,6 @@ proof fn all_are_watched(
     or after.lookouts[color].then == lookout.memory_of(before.fleet, before.control, color)
   claim after.is_on_track(race, terms, color, :watched)
 
-  unfold before.is_on_track(race_before, terms, color, :begun)
   prove every lane in 0..lane_count {
     after.trial(race, terms, lane).holds(after.standing(race, color, lane), color, :watched)
   } by {
@@ -166,8 +159,6 @@ proof fn all_are_watched(
       is_set(repeating, lane),
     )
   }
-
-  unfold after.is_on_track(race, terms, color, :watched)
 }
 
 proof fn all_are_ready(
@@ -196,7 +187,6 @@ proof fn all_are_ready(
 
   claim after.is_on_track(race, terms, color, :ready)
 
-  unfold before.is_on_track(race, terms, color, :watched)
   prove every lane in 0..lane_count {
     after.trial(race, terms, lane).holds(after.standing(race, color, lane), color, :ready)
   } by {
@@ -209,8 +199,6 @@ proof fn all_are_ready(
       is_set(held, lane),
     )
   }
-
-  unfold after.is_on_track(race, terms, color, :ready)
 }
 
 // Says whether only the Control has changed, and the most steps that a robot may have taken.
@@ -237,19 +225,9 @@ proof fn giving_up(
     decided.has_only_decided(race, ready, race_before)
   claim decided.is_settled(race, terms)
 
-  unfold ready.is_on_track(race_before, terms, color, :ready)
   prove every lane in 0..lane_count {
     decided.trial(race, terms, lane).is_settled(decided.standing(race, 0, lane))
-  } by {
-    stays_settled(
-      ready.trial(race_before, terms, lane),
-      decided.trial(race, terms, lane),
-      ready.standing(race_before, color, lane),
-      decided.standing(race, 0, lane),
-    )
   }
-
-  unfold decided.is_settled(race, terms)
 }
 
 proof fn all_take_a_turn(
@@ -298,7 +276,6 @@ proof fn all_take_a_turn(
 
   claim after.is_on_track(race, terms, 1 - color, :begun)
 
-  unfold ready.is_on_track(race_before, terms, color, :ready)
   prove every lane in 0..lane_count {
     after.trial(race, terms, lane).holds(after.standing(race, 1 - color, lane), 1 - color, :begun)
   } by {
@@ -306,9 +283,6 @@ proof fn all_take_a_turn(
     effect = decided.control.effect(color, deeds, terms.is_exact, lane)
     order = decided.order(code, color, deeds, terms.is_exact, terms.is_watching, most_steps, lane)
     seen = seen_by(looked.readings, lane)
-    prove every reading in 0..8 {
-      decided.control.readings.get(reading) == looked.readings.get(reading)
-    }
 
     prove order.seen == seen[..8]
     prove decided.standing(race_decided, 1 - color, lane) == standing.decided(effect)
@@ -330,8 +304,6 @@ proof fn all_take_a_turn(
       color,
     )
   }
-
-  unfold after.is_on_track(race, terms, 1 - color, :begun)
 }
 
 proof fn takes_a_turn(
@@ -368,26 +340,9 @@ proof fn takes_a_turn(
   claim trial.holds(after, 1 - color, :begun)
 
   stays_settled(earlier, trial, ready, ready)
-  unfold decided.is_effect(
-    effect,
-    outlook,
-    ready.is_running,
-    trial.is_exact,
-    trial.most_steps - earlier.most_steps,
-  )
-  if not ready.is_running {
-    stopped_lane_waits(trial, ready, effect, order, after, color)
-    return
-  }
+  if not ready.is_running { return }
 
   keeps_going(earlier, trial, ready, color, :ready)
-  prove ready.is_used by { unfold trial.is_settled(ready) }
-  prove ready.spot == nowhere
-      or (ready.spot >= 0
-        and ready.next_spot == nowhere
-        and color_of(ready.robot.square) == (color + ready.spot) % 2) by {
-    unfold trial.is_going(ready, color, :ready)
-  }
 
   if ready.spot == nowhere or ready.spot % 2 == 1 {
     resting_lane_waits(trial, ready, effect, order, after, color)
@@ -397,9 +352,6 @@ proof fn takes_a_turn(
   situation_is_possible(trial, ready, seen, color)
   control.rule_is_right(decided, ready.spot / 2, ready.situation(seen))
   rule = decided.rule_at(ready.spot / 2, seen) else never
-  prove rules.all_fit(rule.changes, ready.left, trial.code.counter_widths) by {
-    unfold rule.is_right(trial.code, trial.places, trial.place(ready.spot), ready.situation(seen))
-  }
 
   ready_lane_follows_its_rule(earlier, trial, Move {
     ready,
@@ -430,7 +382,6 @@ proof fn outcomes_are_right(machine: Machine, race: Race, terms: Terms, outcomes
   claim if terms.is_exact and race.running == no_lanes { machine.has_right_steps(terms.batch) }
 
   lane_masks.no_lane_is_set()
-  unfold machine.is_settled(race, terms)
   prove every lane in 0..lane_count {
     (trial, outcome) = (
       machine.trial(race, terms, lane),
@@ -449,9 +400,6 @@ proof fn outcomes_are_right(machine: Machine, race: Race, terms: Terms, outcomes
     unfold machine.trial(race, terms, lane).is_settled(machine.standing(race, 0, lane))
     unfold machine.trial(race, terms, lane).is_settled(machine.standing(race, 1, lane))
   }
-
-  unfold outcomes.are_right(machine.control.code, terms.batch, machine.max_steps)
-  unfold machine.has_right_steps(terms.batch)
 }
 
 pub proof fn ending_is_right(
@@ -470,7 +418,4 @@ pub proof fn ending_is_right(
     ending.steps == machine.steps_for(ending.outcome, lane)
   claim lane < batch.size
     and is_ending(ending, code.source, batch.world_in(lane), machine.max_steps)
-
-  unfold outcomes.are_right(code, batch, machine.max_steps)
-  unfold machine.has_right_steps(batch)
 }

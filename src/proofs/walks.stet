@@ -11,19 +11,6 @@ pub spec fn are_neighbors(from: Int, to: Int) -> Bool {
       or (to % side < side - 1 and from == to + 1))
 }
 
-proof fn no_moves(world: World) {
-  claim can_walk_to_all(world, only(world.start) & ~world.walls, 0)
-  claim is_in(world.walls, world.start) or is_in(only(world.start) & ~world.walls, world.start)
-  claim only(world.start) & ~world.walls == 0 or (only(world.start) & ~world.walls).count_ones() > 0
-
-  prove every square in 0..64 {
-    is_in(only(world.start) & ~world.walls, square)
-      == (square == world.start and not is_in(world.walls, square))
-  }
-
-  unfold can_walk_to_all(world, only(world.start) & ~world.walls, 0)
-}
-
 pub proof fn spare_moves(world: World, to: Int, moves: Int, more: Int) {
   require can_walk(world, to, moves), moves <= more
   decreases moves
@@ -57,20 +44,6 @@ proof fn one_more_move(world: World, reached: Squares, further: Squares, moves: 
   }
 
   unfold can_walk_to_all(world, reached, moves)
-  prove every square in 0..64 {
-    if is_in(further, square) { can_walk(world, square, moves + 1) }
-  } by {
-    if is_in(reached, square) {
-      spare_moves(world, square, moves, moves + 1)
-    } else {
-      prove is_in(beside(reached), square) and not is_in(world.walls, square)
-      unfold can_walk(world, square, moves + 1)
-    }
-  }
-
-  prove can_walk_to_all(world, further, moves + 1) by {
-    unfold can_walk_to_all(world, further, moves + 1)
-  }
 
   prove every square in 0..64 {
     if is_in(reached, square) { can_walk(world, square, 63) }
@@ -78,7 +51,6 @@ proof fn one_more_move(world: World, reached: Squares, further: Squares, moves: 
     spare_moves(world, square, moves, 63)
   }
 
-  prove can_walk_to_all(world, reached, 63) by { unfold can_walk_to_all(world, reached, 63) }
   grows(reached, further, world.walls)
 }
 
@@ -107,18 +79,11 @@ pub proof fn more_squares(fewer: Squares, more: Squares) {
 
 proof fn nothing_or_everything(area: Squares, walls: Squares) {
   claim if area == 0 or area.count_ones() == 64 { is_enclosed(area, walls) }
-
-  prove if area.count_ones() == 64 { ~area == 0 }
-
-  unfold is_enclosed(area, walls)
 }
 
 pub proof fn stays_inside(area: Squares, walls: Squares, from: Int, to: Int) {
   require is_enclosed(area, walls), are_neighbors(from, to)
   claim if is_in(area, from) and not is_in(walls, to) { is_in(area, to) }
-
-  unfold is_enclosed(area, walls)
-  prove is_in(walls, to) or is_in(area, to) or not is_in(beside(area), to)
 }
 
 pub proof fn walk_stays_inside(world: World, area: Squares, to: Int, moves: Int) {
@@ -129,7 +94,6 @@ pub proof fn walk_stays_inside(world: World, area: Squares, to: Int, moves: Int)
   if to != world.start {
     from = previous_square(world, to, moves)
     walk_stays_inside(world, area, from, moves - 1)
-    stays_inside(area, world.walls, from, to)
   }
 }
 
@@ -139,8 +103,6 @@ pub proof fn reachable_is_exact(world: World, reached: Squares) {
   claim can_walk_to_every_token(world)
     == (not is_in(world.walls, world.start) and world.tokens & ~reached == 0)
 
-  unfold can_walk_to_all(world, reached, 63)
-  unfold can_walk_to_all(world, world.tokens, 63)
   subset_by_squares(world.tokens, reached)
   if can_walk_to_every_token(world) {
     prove every square in 0..64 {
@@ -170,16 +132,6 @@ pub proof fn straight_walks_stay_inside(world: World, area: Squares, moves: Int)
 proof fn step_stays_inside(from: Squares, facing: Direction, area: Squares, walls: Squares) {
   require is_enclosed(area, walls), from & ~area == 0
   claim (from | (shifted(from, facing) & ~walls)) & ~area == 0
-
-  unfold is_enclosed(area, walls)
-}
-
-pub proof fn edge_has_no_islands(walls: Squares) {
-  claim has_no_islands(walls & edge)
-
-  prove every island: Squares { not is_island(island, walls & edge) }
-
-  unfold has_no_islands(walls & edge)
 }
 
 // Walls make no island if each is added on the edge, or against one that was there already.
@@ -187,13 +139,9 @@ pub proof fn growth_makes_no_islands(walls: Squares, more: Squares) {
   require has_no_islands(walls), walls & ~more == 0, more & ~(around(walls) | edge) == 0
   claim has_no_islands(more)
 
-  unfold has_no_islands(walls)
   prove every island: Squares { not is_island(island, more) } by {
     part_of_island(walls, more, island)
-    prove not is_island(island & walls, walls)
   }
-
-  unfold has_no_islands(more)
 }
 
 proof fn part_of_island(walls: Squares, more: Squares, island: Squares) {
@@ -208,18 +156,10 @@ pub proof fn spreading_from_edge(walls: Squares, joined: Squares, further: Squar
   claim has_no_islands(further) and further & ~walls == 0 and walls & edge & ~further == 0
   claim if further == joined and joined != walls { not has_no_islands(walls) }
 
-  prove joined & ~further == 0 and further & ~(around(joined) | edge) == 0
-
   growth_makes_no_islands(joined, further)
-  if further == joined and joined != walls {
-    prove is_island(walls & ~joined, walls) by bits
-    unfold has_no_islands(walls)
-  }
+  if further == joined and joined != walls { prove is_island(walls & ~joined, walls) by bits }
 }
 
 pub proof fn no_area_is_enclosed_without_walls(area: Squares) {
   claim if is_enclosed(area, 0) { area == 0 or ~area == 0 }
-
-  unfold is_enclosed(area, 0)
-  prove if beside(area) & ~area == 0 { area == 0 or ~area == 0 } by bits
 }
