@@ -8,15 +8,17 @@
   stripping finds, from the simplest of the worlds that failed.
 - **Which line is responsible for tokens that were left, or for running out of steps?** SPEC.md
   doesn't say, and no one line need be wrong. README.md gives the rule that was chosen.
+- **Is an answer "right" if it needs more than the default 10,000 steps?** No limit is enough for
+  every program that would finish in the end. Here such an answer runs out of steps, like any other.
 
 ## Rules that must always hold
 1. Every world's outcome and step count are exactly what a plain interpreter gives.
 2. The world that I'm shown can be solved, within the steps that my program was allowed.
 3. My program really fails in the world that I'm shown, in the way that the report says.
 4. Running out of steps is never reported as a crash or as leaving tokens, nor the other way round.
-5. I'm never marked in a world that breaks my exercise's promise. So at the default limit of 10,000
-   steps, the right answers in examples/ always pass. A slower answer, or a lower `--steps`, can run
-   out of steps.
+5. I'm never marked in a world that breaks my exercise's promise, so a right answer always passes
+   if it's allowed enough steps. The default limit of 10,000 is always enough for the answers in
+   examples/. A lower `--steps` may not be.
 6. The same program and options get the same report, on any computer.
 
 ## Other rules

@@ -90,7 +90,7 @@ Choose one with `--exercise`. Every world has at least one token, and the robot 
 | `cave`, the default | The robot starts at the top left, facing east. Every wall is joined to the edge, and every token is beside a wall or the edge. |
 | `wild` | Anything solvable. Don't expect a program to pass them all: see who gets the most. |
 
-examples/ has a right answer to each of the first three.
+examples/ has a right answer to each of the first three. Each always passes at the default limit of 10,000 steps. A lower limit can be too few: with `--steps 500`, the cave's answer runs out in 82 of the first million caves.
 
 ## The example, and its marked line
 The simplest world has the fewest walls and tokens, and then the fewest steps. The 32 simplest failures are each stripped, a wall or a token at a time, for as long as the world still fits the exercise and fails in the same way. The simplest result is shown.
@@ -106,7 +106,7 @@ A world is two 64-bit masks. Each core runs 1,024 worlds at once, one in each on
 
 | Step | What happens | In src/ |
 |-|-|-|
-| Generate | Vector code makes 512 worlds at a time. They're the same worlds that the plain generator in exercise.stet makes, so the two have to change together. | generator, drafts, floods, streams |
+| Generate | Vector code makes 512 worlds at a time. The tests expect the worlds that the plain generator in exercise.stet makes, so the two have to change together. | generator, drafts, floods, streams |
 | Compile | The program becomes rules. Each is a path from one move to the next, such as "with a wall ahead and none to the left, take, turn left and move". | code, rules, plans |
 | Run | In each turn, the robots look, follow their rules, and move together. | lanes, control, fleet, squad |
 | Stop early | A robot that comes round with nothing changed has run out of steps, without having to take them. | lookout |
@@ -115,6 +115,33 @@ A world is two 64-bit masks. Each core runs 1,024 worlds at once, one in each on
 `bench/time.py tmp/robot-marker` times a club's homework: 21 programs, in 20,000,000 worlds each. On four cores with AVX-512, each takes 35 to 250 ms and about 3 MB. Together they take under 2 s, or about 5 s with AVX2. The example above takes about 2 ms. It's tuned for short programs: one of 3,000 random lines takes 0.3 s and 12 MB for a million worlds.
 
 ## What's proved, and what isn't
-- **Proved:** the world that's picked to show has a token, and a walk from the robot to each token that touches no wall and crosses no edge. So does every world that the plain generator makes.
-- **Checked on every run:** the plain interpreter runs the program again in the world that's shown. It has to fail in the same way after the same number of steps, or the marker stops without a report.
-- **Only tested:** that the worlds which are counted are the plain generator's, and so can be solved too. That the lanes give the plain interpreter's outcome and step count in them, on random programs and worlds and at the step limit, and that screening and stopping early change no outcome. So are the parser, the exercises' promises, that 500 steps are enough for the world shown, that nothing more can be stripped from it, the choice of line, and the printing.
+The proofs are about two definitions. src/meaning.stet says what a program does, step by step, and `Exercise.is_kept_by` in src/exercise.stet states the exercises' promises. The longer arguments are in src/proofs/.
+
+### Proved
+| What | Where it's claimed |
+|-|-|
+| For any program, world and step limit, the lanes give just the outcome and step count that the program means. So does the plain interpreter. This covers the compiler, the rules, the counters and stopping an endless loop early. Screening gives that outcome too, or else leaves the world undecided. | `Machine.run`, `Machine.screen`, `interpreter.run` |
+| Each world that's tried is counted once, under that outcome, whether it's screened or set aside to run in full. | `marking.mark` |
+| Every world that's counted or shown has a token, lets the robot walk to each token, and keeps its exercise's promise. | `marking.mark`, `stripping.simplest` |
+| Once the report is written, the exit code is 0 just when every token was collected in every world, 1 just when the robot crashed or left tokens in one, and otherwise 3. | `exit_code` |
+| The program really fails in the world that's picked to show, with that outcome and after that many steps. | `stripping.simplest` |
+| Some program solves that world within the steps allowed. It may be one that's written for that world alone. | `stripping.simplest`, src/solving.stet |
+| With 10,000 steps or more, each of the three right answers in examples/ collects every token, in every world that its exercise allows. | src/answers.stet |
+
+### Where the proofs stop
+- They begin with the parsed program and options, and end with the counts, the world to show and the exit code. They don't cover reading the text or printing the report.
+- They say what's true if the marker finishes. They don't rule out a hang, or a panic such as an index out of range, which would stop it without a report.
+- They don't say which fair worlds are tried. A generator that made one world over and over would meet them.
+- They take Stet's compiler and the processor on trust.
+
+### Checked on every run
+If either check fails, the marker stops without a report.
+- The counts add up to the number of worlds that was asked for.
+- The plain interpreter runs the program again in the world that's shown, and has to fail in the same way after the same number of steps.
+
+### Only tested
+- That the worlds which are tried are the plain generator's, each once, and that those are varied.
+- That real vector instructions do as the source says. test/vectors.sh runs 3,000 random programs on them, with repeats up to the largest and limits up to about a million steps, and compares each world's outcome and steps with the plain interpreter's.
+- That the report is the same on any computer. test/reports.sh compares whole reports with saved ones, on one core and on several, and with and without AVX-512.
+- That a failing program is always shown a world, that the 32 simplest failures are the ones kept, and that nothing more can be stripped from the one that's shown.
+- The parser, the options, the replay, the choice of line, and the printing.

@@ -47,7 +47,7 @@ pub fn Exercise.allows(self, world: World) -> Bool {
 }
 
 // Returns the world with this number. It depends on nothing else, so any core can make it. The
-// module generator makes the same worlds faster, and has to change along with this.
+// marker uses the faster module generator, and the tests check that it makes just these worlds.
 pub fn Exercise.generate(self, seed: u64, number: Size) -> World {
   claim @allows(result)
   claim @is_kept_by(result)
