@@ -96,6 +96,14 @@ test "running out of steps has its own count and exit code" with scenarios {
   })
 }
 
+test "a corridor's report says that a token may be under the robot" with scenarios {
+  with_tool(() => {
+    result = run_command("-e corridor --worlds 50", input: "while not wall ahead\nmove\ntake\nend")
+    expect ["^o", ">o", "vo", "<o"].any(cell => result.stdout.contains(" {cell}"))
+    expect result.stdout.lines()[1].contains("under the robot")
+  })
+}
+
 test "a file from Notepad is read" with scenarios {
   source = "\u{feff}" + cave_answer.utf8_lossy().replace("\n", "\r\n")
   with_tool(() => {
