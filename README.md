@@ -81,14 +81,14 @@ The questions are `wall ahead`, `wall left`, `wall right`, `token here` and `tok
 A program passes if it reaches its end with every token taken. A step is one action, one question or one round of a `repeat`.
 
 ## Exercises
-Choose one with `--exercise`. Every world has at least one token, and the robot can walk to them all.
+Choose one with `--exercise`. Every world has at least one token, and the robot can walk to them all. The report repeats the first sentence of each row.
 
 | Exercise | Its worlds |
 |-|-|
 | `corridor` | Every token is under the robot or straight ahead, before the first wall. |
-| `room` | There are no walls but the edge. The robot and the tokens are anywhere. |
-| `cave`, the default | The robot starts at the top left, facing east. Every wall is joined to the edge, and every token is beside a wall or the edge. |
-| `wild` | Anything solvable. Don't expect a program to pass them all: see who gets the most. |
+| `room` | There are no walls, apart from the edge. The robot and the tokens are anywhere. |
+| `cave`, the default | Following the wall from the top left corner passes every token. The robot starts there, facing east. Every wall is joined to the edge, and every token is beside a wall or the edge. |
+| `wild` | Walls can be anywhere, but the robot can walk to every token. Don't expect a program to pass them all: see who gets the most. |
 
 examples/ has a right answer to each of the first three. Each always passes at the default limit of 10,000 steps. A lower limit can be too few: with `--steps 500`, the cave's answer runs out in 82 of the first million caves.
 

@@ -5,6 +5,7 @@ import ./program
 const corridor_answer: [u8] = embed "../examples/corridor.robot"
 const room_answer: [u8] = embed "../examples/room.robot"
 const cave_answer: [u8] = embed "../examples/cave.robot"
+const readme: [u8] = embed "../README.md"
 
 test "no exercise allows a world that's unsolvable, or has no token" {
   exercise = each(Exercise.all)
@@ -20,6 +21,14 @@ test "each exercise keeps its promise" {
   expect Exercise.cave.allows(drawn(">.#/...#/...o"))
   expect not Exercise.cave.allows(drawn(each(">o//..#", ">/.o", ".>o", "vo")))
   expect Exercise.wild.allows(drawn("/.v/..#/.....o"))
+}
+
+test "a learner is given the promise that README.md gives the mentor" {
+  exercise = each(Exercise.all)
+  text = readme.utf8_lossy()
+  row = text.lines().first_where(line => line.starts_with("| `{exercise.name}`"))
+    else panic("the exercise has no row")
+  expect row.split('|').list()[2].trim().starts_with(exercise.promise)
 }
 
 test "a right answer collects every token" (seed: u64) {
