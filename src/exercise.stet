@@ -6,7 +6,7 @@ import ./world {
 }
 
 pub table Exercise | promise: Str {
-  corridor         | "Every token is straight ahead of the robot, before the first wall."
+  corridor         | "Every token is under the robot or straight ahead, before the first wall."
   room             | "There are no walls, apart from the edge."
   cave             | "Following the wall from the top left corner passes every token."
   wild             | "Walls can be anywhere, but the robot can walk to every token."

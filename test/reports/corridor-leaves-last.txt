@@ -1,5 +1,5 @@
 Marked in 20,000 corridor worlds.
-Every token is straight ahead of the robot, before the first wall.
+Every token is under the robot or straight ahead, before the first wall.
 
   collected every token  11,389
   crashed                     0
