@@ -6,6 +6,12 @@ test "case, spacing and comments don't matter, and blank lines are counted" {
   expect parse("").is_empty()
 }
 
+test "any kind of space will do, such as the no-break spaces of a web page" {
+  space = each("\u{a0}", "\u{2003}", "\u{202f}", "\u{3000}")
+  source = "repeat 2\n  turn left # again\n \nend "
+  expect parse(source.replace(" ", space)) == parse(source)
+}
+
 test "a program reads back as it was written" (seed: u64) {
   sample = any_program(seed)
   expect parse(sample.source) == sample.statements
