@@ -26,6 +26,7 @@
 - A program that ends on its last allowed step hasn't run out of steps. A move that crashes is a step.
 - Ifs and loops nest at most 200 deep. A repeat's count and `--steps` go up to 4,294,967,295.
 - Only the first mistake in a program's text is reported, with its line.
+- Any Unicode space, such as a no-break space, counts as a space.
 - A comment can hold any bytes. Control characters in it are shown as U+FFFD.
 - A replay has the first 3 steps, the last 9 up to the mistake, and 12 lines of the program on each
   side of the marked one. For an endless loop, it stops where the robot first repeats itself.

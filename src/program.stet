@@ -1,4 +1,5 @@
 // The learners' language, and its parser. README.md describes it.
+import unicode
 
 pub table Action | words: Str {
   move           | "move"
@@ -57,7 +58,7 @@ pub fn parse(source: Str) -> List<Statement> {
 // Returns a line in lower case, with single spaces and no comment.
 pub fn words_of(line: Str) -> Text {
   (code, _) = line.cut('#')
-  code.lower_ascii().words().list().join(" ")
+  unicode.words(code.lower_ascii()).join(" ")
 }
 
 fn significant_lines(source: Str) -> Deque<Line> {
