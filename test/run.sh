@@ -67,6 +67,10 @@ yes 'turn left' | head -n 1000000 > long
 expect_exit 3 "$PROGRAM" long
 expect_text out '=> 10000 | turn left'
 
+# There are too many worlds to number.
+expect_exit 2 timeout 20 "$PROGRAM" --worlds 9223372036854775807 "$examples/hasty.robot"
+expect_text err --worlds
+
 expect_exit 2 "$PROGRAM" missing
 expect_text err 'no such file or folder'
 
