@@ -23,6 +23,17 @@ test "each world is counted once, under the plain interpreter's outcome" {
   }
 }
 
+test "the last world can be marked, however many are asked for" (
+  world_count: WorldCount,
+  exercise: Exercise,
+  seed: u64,
+) {
+  settings = Settings { exercise, world_count, seed, max_steps: 500 }
+  marks = mark_part(code.compile([]), settings, world_count - 1, world_count)
+  expect marks.simplest_failures().map(failure => failure.world)
+    == [exercise.generate(seed, world_count - 1)]
+}
+
 test "the simplest failures are kept, from whichever part" {
   world_count = 2 * min_part_size + 500
   statements = program.parse(unreliable)
