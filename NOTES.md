@@ -24,7 +24,8 @@
 ## Other rules
 - The robot carries on after its last token, so it can still crash or run out of steps.
 - A program that ends on its last allowed step hasn't run out of steps. A move that crashes is a step.
-- Ifs and loops nest at most 200 deep. A repeat's count and `--steps` go up to 4,294,967,295.
+- Ifs and loops nest at most 200 deep. A repeat's count and `--steps` go up to 4,294,967,295,
+  and `--worlds` up to 2^56.
 - Only the first mistake in a program's text is reported, with its line.
 - Any Unicode space, such as a no-break space, counts as a space.
 - A comment can hold any bytes. Control characters in it are shown as U+FFFD.

@@ -120,6 +120,7 @@ test "what can't be marked exits with 2" with scenarios {
       stderr: "robot-marker: line 2: this line needs an end further down\n",
     }
 
+    expect run_command("cave.robot --worlds 72057594037927937").exit_code == 2
     for option in ["--worlds 0", "--steps 499", "--steps 4294967296", "--seed -1", "-e moon"] {
       result = run_command("cave.robot {option}")
       expect result.exit_code == 2 and result.stdout == ""

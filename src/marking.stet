@@ -17,7 +17,8 @@ import ./world { World }
 
 part proofs/tallies
 
-pub type WorldCount = Int where it >= 1, "must be at least 1"
+// A world's number, and each outcome's count, is a Size.
+pub type WorldCount = Int where 1 <= it <= 1 << 56, "must be from 1 to 72057594037927936"
 
 // `stripping.simplest` claims that this is enough to solve the world that's shown.
 pub type StepLimit = u32 where it >= 500, "must be at least 500, so that every world can be solved"
