@@ -54,6 +54,10 @@ printf 'while tokens remain\nif wall ahead\nturn right\nelse\nmove\nend\nend\n' 
 expect_exit 3 "$PROGRAM" -e wild --worlds 1000000 --steps 50000000 endless
 expect_counts endless '0 0 0 1000000'
 
+# The one that's shown isn't followed to the limit either.
+expect_exit 3 timeout 20 "$PROGRAM" --steps 4294967295 endless
+expect_text out 'this loop never ends'
+
 # The largest step limit, and a repeat that takes more steps than a smaller one allows.
 printf 'repeat 100000\nend\nrepeat 8\nmove\nend\n' > slow
 expect_exit 1 "$PROGRAM" --worlds 100 --steps 4294967295 slow
