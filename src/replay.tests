@@ -1,10 +1,11 @@
 import ./code
 import ./drawings { drawn }
 import ./exercise { Exercise }
+import ./interpreter { Ending }
 import ./marking { Settings }
 import ../test/random_programs { any_program }
 import ./stripping
-import ./world { Direction, World }
+import ./world { Direction, Square, World }
 
 // Semicolons stand for line breaks.
 fn replayed(short_source: Str, drawing: Str) -> Text {
@@ -92,4 +93,24 @@ test "the world that's printed is fair, and the program fails there as the text 
   expect report.lines()[0].ends_with("where it {outcome.words}.")
   expect report.lines().count(line => line.starts_with("=>") and line.contains(" | "))
     == min(sample.statements.size, 1)
+}
+
+// A room with one token can't be stripped, so the program only has to run in that one world.
+test "more steps make no difference to a report, and cost nothing, once its mistake has shown" (
+  seed: u64,
+  token: Square,
+) {
+  source = "while tokens remain\n{any_program(seed).source}\nend\nrepeat 8\nmove\nend"
+  statements = program.parse(source)
+  room = World { ..Exercise.room.generate(seed, 0), tokens: only(token) }
+  ending = interpreter.run(statements, room, 500)
+  early = Failure.of(room, ending) else panic("it can't pass")
+  if blame.find(statements, early).cause == :too_slow { return }
+
+  max_steps = u32.max_value()
+  steps = if ending.outcome == :out_of_steps { max_steps } else { ending.steps }
+  late = Failure.of(room, Ending { ..ending, steps }) else panic("it can't pass")
+  settings = Settings { exercise: :room, world_count: 1, seed, max_steps }
+  expect stripping.simplest(statements, settings, [late]) == late
+  expect text(source, statements, late) == text(source, statements, early)
 }
