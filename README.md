@@ -137,7 +137,7 @@ The proofs are about two definitions. src/meaning.stet says what a program does,
 ### Checked on every run
 If either check fails, the marker stops without a report.
 - The counts add up to the number of worlds that was asked for.
-- The plain interpreter runs the program again in the world that's shown, and has to fail in the same way after the same number of steps.
+- The plain interpreter runs the program again in the world that's shown, and has to fail in the same way after the same number of steps. For an endless loop, it stops once the robot comes round with nothing changed.
 
 ### Only tested
 - That the worlds which are tried are the plain generator's, each once, and that those are varied.

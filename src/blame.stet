@@ -16,23 +16,30 @@ pub data Blame { cause: Cause, line: Size?, step: u32 }
 
 pub fn find(statements: [Statement], failure: Failure) -> Blame {
   (world, steps) = (failure.world, failure.ending.steps)
-  var last: Step? = none
-  _ = follow(statements, world, steps, step => last = step)
-
   match failure.ending.outcome {
-    :crashed => Blame { cause: :crash, line: last?.line, step: steps }
+    :crashed => Blame {
+      cause: :crash,
+      line: last_step(statements, world, steps)?.line,
+      step: steps,
+    }
     :left_tokens => {
-      tokens_left = last?.robot.tokens_left else world.tokens
+      tokens_left = last_step(statements, world, steps)?.robot.tokens_left else world.tokens
       first_walk_off(statements, world, steps, tokens_left)
         else Blame { cause: :ended_early, line: statements.last()?.line, step: steps }
     }
     :out_of_steps => first_endless_loop(statements, world, steps) else Blame {
       cause: :too_slow,
-      line: busiest_loop(statements, world, steps) else last?.line,
+      line: busiest_loop(statements, world, steps) else last_step(statements, world, steps)?.line,
       step: steps,
     }
     :collected => panic("a Failure is never a success")
   }
+}
+
+fn last_step(statements: [Statement], world: World, steps: u32) -> Step? {
+  var last: Step? = none
+  _ = follow(statements, world, steps, step => last = step)
+  last
 }
 
 // Finds the first move away from a token that's never taken.
@@ -54,9 +61,20 @@ fn first_walk_off(
   found
 }
 
+// A loop usually shows long before the limit, which may be billions of steps. So this tries a short
+// run first, and then ever longer ones.
+pub fn first_endless_loop(statements: [Statement], world: World, max_steps: u32) -> Blame? {
+  var steps = min(max_steps, 64)
+  loop {
+    found = endless_loop_within(statements, world, steps)
+    if found is not none or steps == max_steps { return found }
+    steps += min(steps, max_steps - steps)
+  }
+}
+
 // A robot remembers nothing. So if a while begins two of its rounds with the robot and the tokens
 // just the same, it will go on doing so for ever.
-fn first_endless_loop(statements: [Statement], world: World, steps: u32) -> Blame? {
+fn endless_loop_within(statements: [Statement], world: World, steps: u32) -> Blame? {
   var found: Blame? = none, rounds_by_line = Map<Size, Map<Robot, u32>>()
   _ = follow(statements, world, steps, step => {
     if found is not none { return }

@@ -41,6 +41,14 @@ test "a loop that ends each time isn't called endless" {
     == :too_slow
 }
 
+test "a loop is found on the last step that's allowed, and not after it" {
+  rounds: u32 = each(62, 63, 126, 700)
+  statements = program.parse("while tokens remain\nrepeat {rounds}\nend\nend")
+  expect first_endless_loop(statements, drawn(">o"), rounds + 1) is none
+  expect first_endless_loop(statements, drawn(">o"), rounds + 2)
+    == Blame { cause: :endless_loop(1), line: 1, step: rounds + 2 }
+}
+
 test "a slow program is the fault of its busiest loop, or else of where it had got to" {
   expect blamed("repeat 2; repeat 999; end; end", ">o")
     == Blame { cause: :too_slow, line: 2, step: 100 }

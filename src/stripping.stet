@@ -1,8 +1,9 @@
 // Makes a failing world simpler, by taking away the walls and tokens that don't matter.
 import parallel
+import ./blame
 import ./code { Code }
 import ./failure { Failure }
-import ./interpreter
+import ./interpreter { Ending }
 import ./lanes { Machine }
 import ./marking { Settings, is_real }
 import ./program { Statement }
@@ -27,12 +28,19 @@ pub fn simplest(statements: [Statement], settings: Settings, failures: [Failure]
 
   // The claims hold without the next check. It's for what no proof covers, such as the processor.
   prove is_real(best, statements, settings)
-  if interpreter.run(statements, best.world, settings.max_steps) != best.ending {
+  if not interpreter_agrees(statements, best, settings.max_steps) {
     panic("the lanes and the plain interpreter disagree")
   }
 
   proof solving.walkable_worlds_can_be_solved(best.world, settings.max_steps)
   best
+}
+
+// A robot that comes round with nothing changed is sure to use up all of its steps.
+fn interpreter_agrees(statements: [Statement], failure: Failure, max_steps: u32) -> Bool {
+  is_endless = failure.ending == Ending { outcome: :out_of_steps, steps: max_steps }
+    and blame.first_endless_loop(statements, failure.world, max_steps) is not none
+  is_endless or interpreter.run(statements, failure.world, max_steps) == failure.ending
 }
 
 fn strip(code: Code, settings: Settings, failure: Failure) -> Failure {

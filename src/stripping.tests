@@ -1,5 +1,6 @@
 import ./drawings { drawn }
 import ./exercise { Exercise }
+import ./interpreter { Outcome }
 import ../test/random_programs { any_program }
 import ./world { Direction, side }
 
@@ -32,6 +33,16 @@ test "a cave keeps the walls that hold its token" {
 test "the failure that ends up simplest wins, wherever it started" {
   expect stripped_drawing("move; take", :wild, [">#/o", ">.o/####"]) == drawn(">.o")
   expect stripped_drawing("move; take", :wild, [">o"]) is none
+}
+
+test "the last check accepts the true ending, and no other" (seed: u64, claimed: Outcome) {
+  statements = any_program(seed).statements
+  world = Exercise.wild.generate(seed, 0)
+  ending = interpreter.run(statements, world, 500)
+  for steps in [ending.steps, 499, 500] {
+    failure = Failure.of(world, Ending { outcome: claimed, steps }) else return
+    expect interpreter_agrees(statements, failure, 500) == (failure.ending == ending)
+  }
 }
 
 // Writes a program that goes to every square that it can, and comes back facing the same way.
