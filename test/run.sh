@@ -58,6 +58,18 @@ expect_counts endless '0 0 0 1000000'
 expect_exit 3 timeout 20 "$PROGRAM" --steps 4294967295 endless
 expect_text out 'this loop never ends'
 
+# They're spotted in a longer program too, whose robots spread out.
+{
+  echo 'while tokens remain'
+  for way in left right right left left left right left right right; do
+    printf 'if wall ahead\nturn %s\nelse\nmove\nend\n' "$way" right
+    echo take
+  done
+  echo end
+} > wandering
+expect_exit 3 timeout 20 "$PROGRAM" -e wild --steps 4294967295 wandering
+expect_counts wandering '731 0 0 9269'
+
 # The largest step limit, and a repeat that takes more steps than a smaller one allows.
 printf 'repeat 100000\nend\nrepeat 8\nmove\nend\n' > slow
 expect_exit 1 "$PROGRAM" --worlds 100 --steps 4294967295 slow
