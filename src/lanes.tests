@@ -1,4 +1,5 @@
 import random
+import ./blame
 import ./exercise { Exercise }
 import ./program { Statement }
 import ../test/random_programs { any_patient_program, any_program }
@@ -127,16 +128,38 @@ test "a robot that goes round again isn't endless if its tokens or its rounds ha
   expect_same(program.parse(source.replace(";", "\n")), mixed_worlds(6, 200), 2000)
 }
 
-test "they agree in a program that's long enough for the robots to spread out" {
-  set_time_limit(120s)
-  var rng = random.new(each(1, 2)), body = ""
-  for _ in 0..80 {
+// Writes that many ifs, with moves among them that can't crash.
+fn random_choices(seed: u64, count: Size) -> Text {
+  var rng = random.new(seed), body = ""
+  for _ in 0..count {
     sensor = program.Sensor.all[rng.below(5)]
     action = program.Action.all[1 + rng.below(3)]
     body.add("if {sensor.words}\n{action.words}\nend\n")
     if rng.chance(0.4) { body.add("if not wall ahead\nmove\nend\n") }
   }
 
+  body
+}
+
+test "they agree in a program that's long enough for the robots to spread out" {
+  set_time_limit(120s)
+  body = random_choices(each(1, 2), 80)
   source = each("{body}move", "while tokens remain\n{body}end", "repeat 2\n{body}end")
   expect_same(program.parse(source), mixed_worlds(7, 150), 700)
+}
+
+test "the lanes spot each endless loop that the plain interpreter does, in a program of any length" (
+  seed: u64,
+  length: u8,
+) {
+  statements = program.parse("while tokens remain\n{random_choices(seed, length / 2)}end")
+  worlds = mixed_worlds(seed, 32).filter(world => {
+    blame.first_endless_loop(statements, world, 2000) is not none
+  })
+
+  compiled = code.compile(statements)
+  var machine = Machine.new(compiled, u32.max_value())
+  for ending in machine.endings(compiled, worlds) {
+    expect ending == Ending { outcome: :out_of_steps, steps: u32.max_value() }
+  }
 }
