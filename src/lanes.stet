@@ -205,7 +205,9 @@ inline fn Machine.take_turns(edit self, code: Code, batch: Batch, is_exact: Bool
     proof skipping_the_lookout(self, race, terms, color)
     if is_watching { @stop_endless_loops(turn, edit race, proof_only(terms)) }
     proof skipping_the_rest(self, race, terms, color)
-    if @control.is_spread_out(color) { @hold_back_leaders(color, race, proof_only(terms)) }
+    if may_hold_back(code, turn) and @control.is_spread_out(color) {
+      @hold_back_leaders(color, race, proof_only(terms))
+    }
 
     spec (ready, race_before) = (self, race)
     @control.look(code, @fleet, color)
@@ -341,6 +343,10 @@ inline fn Machine.stop_endless_loops(
   race.running = without(race.running, lanes)
   proof all_are_watched(old self, old race, self, race, lanes, _terms, color)
 }
+
+// The lookouts can't watch robots that keep being held back. So that only goes on for about as long
+// as it takes to go through the program once.
+inline fn may_hold_back(code: Code, turn: Size) -> Bool { turn < code.instructions.size }
 
 // A robot that's held back looks just like one in an endless loop.
 inline fn Machine.hold_back_leaders(edit self, color: Color, race: Race, _terms: ProofOnly<Terms>) {
