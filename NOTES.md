@@ -10,6 +10,14 @@
   doesn't say, and no one line need be wrong. README.md gives the rule that was chosen.
 - **Is an answer "right" if it needs more than the default 10,000 steps?** No limit is enough for
   every program that would finish in the end. Here such an answer runs out of steps, like any other.
+- **Is it enough to pass the worlds that were tried?** Here it is. A wall follower that stops after
+  80 moves passes the default 10,000 caves, and leaves a token in one of the first ten million.
+  Adding some hand-made hard worlds would catch more, but would change everyone's counts.
+- **Should a carriage return alone end a line?** Here only LF and CR LF do. So in a file with the old
+  Mac line ends, a comment hides all that follows it, and a right answer is told that it has no
+  commands. The other choice is that a comment can't hold that byte.
+- **Should a huge `repeat` count as an endless loop?** Here it doesn't, so `repeat 1000000000` takes
+  every step that it's allowed. With `--steps 10000000`, that's about 9 s for a robot that moves.
 
 ## Rules that must always hold
 1. Every world's outcome and step count are exactly what a plain interpreter gives.

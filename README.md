@@ -131,7 +131,7 @@ The proofs are about two definitions. src/meaning.stet says what a program does,
 ### Where the proofs stop
 - They begin with the parsed program and options, and end with the counts, the world to show and the exit code. They don't cover reading the text or printing the report.
 - They say what's true if the marker finishes. They don't rule out a hang, or a panic such as an index out of range, which would stop it without a report.
-- They don't say which fair worlds are tried. A generator that made one world over and over would meet them.
+- They don't say which fair worlds are tried. A generator that made one world over and over would meet them. So a program that passes may still fail in a world that wasn't tried.
 - They take Stet's compiler and the processor on trust.
 
 ### Checked on every run
@@ -144,4 +144,5 @@ If either check fails, the marker stops without a report.
 - That real vector instructions do as the source says. test/vectors.sh runs 3,000 random programs on them, with repeats up to the largest and limits up to about a million steps, and compares each world's outcome and steps with the plain interpreter's.
 - That the report is the same on any computer. test/reports.sh compares whole reports with saved ones, on one core and on several, and with and without AVX-512.
 - That a failing program is always shown a world, that the 32 simplest failures are the ones kept, and that nothing more can be stripped from the one that's shown.
+- That an endless loop is spotted soon after it comes round, however high the limit.
 - The parser, the options, the replay, the choice of line, and the printing.
