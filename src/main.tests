@@ -1,5 +1,5 @@
 // These tests run the real main on a simulated machine.
-import server/scenarios { CommandResult, run_command }
+import server/scenarios { CommandResult, run_command, write_file }
 
 const cave_answer: [u8] = embed "../examples/cave.robot"
 const hasty_answer: [u8] = embed "../examples/hasty.robot"
@@ -108,6 +108,70 @@ test "a file from Notepad is read" with scenarios {
   source = "\u{feff}" + cave_answer.utf8_lossy().replace("\n", "\r\n")
   with_tool(() => {
     expect run_command("--worlds 50", input: source).exit_code == 0
+  })
+}
+
+test "a right answer passes with a CR alone at the end of each line" with scenarios {
+  source = "# Walk to the wall\rtake\rwhile not wall ahead\r  move\r  take\rend\r"
+  expected = """
+    Marked in 10,000 corridor worlds.
+    Every token is under the robot or straight ahead, before the first wall.
+
+      collected every token  10,000
+      crashed                     0
+      left tokens behind          0
+      ran out of steps            0
+
+    """
+  with_tool(() => {
+    write_file("old.robot", source)
+    expect run_command("-e corridor old.robot") == CommandResult { stdout: expected }
+  })
+}
+
+test "line numbers and the listing follow a mix of line ends" with scenarios {
+  source = "# I forgot the last square\r\n\rwhile not wall ahead # walk\r  take\n  move\r\nend"
+  expected = """
+    Marked in 200 corridor worlds.
+    Every token is under the robot or straight ahead, before the first wall.
+
+      collected every token  103
+      crashed                  0
+      left tokens behind      97
+      ran out of steps         0
+
+    Here is the simplest world found where it left tokens behind.
+
+        At the start                      After step 1
+          A  B  C  D  E  F  G  H            A  B  C  D  E  F  G  H
+        +------------------------+        +------------------------+
+      1 | .  .  .  .  .  .  .  ^o|      1 | .  .  .  .  .  .  .  ^o|
+      2 | .  .  .  .  .  .  .  . |      2 | .  .  .  .  .  .  .  . |
+      3 | .  .  .  .  .  .  .  . |      3 | .  .  .  .  .  .  .  . |
+      4 | .  .  .  .  .  .  .  . |      4 | .  .  .  .  .  .  .  . |
+      5 | .  .  .  .  .  .  .  . |      5 | .  .  .  .  .  .  .  . |
+      6 | .  .  .  .  .  .  .  . |      6 | .  .  .  .  .  .  .  . |
+      7 | .  .  .  .  .  .  .  . |      7 | .  .  .  .  .  .  .  . |
+      8 | .  .  .  .  .  .  .  . |      8 | .  .  .  .  .  .  .  . |
+        +------------------------+        +------------------------+
+        ^ > v < robot    o token    # wall    * been here
+
+       step  line
+    =>    1     3  while not wall ahead     no
+
+          1 | # I forgot the last square
+          2 |
+    =>    3 | while not wall ahead # walk
+          4 |   take
+          5 |   move
+          6 | end
+
+    Line 3: the program ends after this, with a token still on H1.
+
+    """
+  with_tool(() => {
+    expect run_command("-e corridor --worlds 200", input: source)
+      == CommandResult { exit_code: 1, stdout: expected }
   })
 }
 
