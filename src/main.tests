@@ -1,5 +1,7 @@
 // These tests run the real main on a simulated machine.
+import random
 import server/scenarios { CommandResult, run_command, write_file }
+import ../test/random_programs { any_program }
 
 const cave_answer: [u8] = embed "../examples/cave.robot"
 const hasty_answer: [u8] = embed "../examples/hasty.robot"
@@ -172,6 +174,53 @@ test "line numbers and the listing follow a mix of line ends" with scenarios {
   with_tool(() => {
     expect run_command("-e corridor --worlds 200", input: source)
       == CommandResult { exit_code: 1, stdout: expected }
+  })
+}
+
+// Returns a program's lines, with blank ones, comments of any bytes and now and then a mistake.
+fn untidy_lines(edit rng: random.Rng) -> List<List<u8>> {
+  var lines = List<List<u8>>()
+  for line in any_program(rng.next()).source.lines() {
+    comment = concat([" #", rng.bytes(rng.below(4)).filter(byte => byte is not '\r' | '\n')])
+    lines.push(if rng.chance(0.3) { concat([line, comment]) } else { copy line.bytes })
+    while rng.chance(0.3) {
+      lines.push(if rng.chance(0.3) { comment } else { [] })
+    }
+  }
+
+  if rng.chance(0.3) { lines.insert(rng.below(lines.size + 1), copy "jump".bytes) }
+  lines
+}
+
+// Ends each line in one of these ways. The last may be left without an end, unless it's empty.
+fn saved_with(ends: [Str], lines: [List<u8>], edit rng: random.Rng) -> List<u8> {
+  var bytes = List<u8>()
+  for index, line in lines {
+    bytes.extend(line)
+    if index == lines.size - 1 and not line.is_empty() and rng.chance(0.5) { break }
+
+    // An LF straight after a CR would be part of the same line end.
+    end = ends[rng.below(ends.size)]
+    bytes.extend(if end == "\n" and bytes.ends_with("\r") { "\r\n" } else { end })
+  }
+
+  bytes
+}
+
+test "a program gets the same report or message, whatever its line ends" (seed: u64)
+    with scenarios {
+  var rng = random.new(seed)
+  lines = untidy_lines(edit rng)
+  plain = lines.flat_map(line => concat([line, "\n"]))
+  others = [
+    saved_with(["\r"], lines, edit rng),
+    saved_with(["\r\n"], lines, edit rng),
+    saved_with(["\n", "\r\n", "\r"], lines, edit rng),
+  ]
+  options = "-e room --worlds 1 --steps 500"
+  with_tool(() => {
+    expected = run_command(options, input: plain)
+    for saved in others { expect run_command(options, input: saved) == expected }
   })
 }
 
