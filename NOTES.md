@@ -13,9 +13,6 @@
 - **Is it enough to pass the worlds that were tried?** Here it is. A wall follower that stops after
   80 moves passes the default 10,000 caves, and leaves a token in one of the first ten million.
   Adding some hand-made hard worlds would catch more, but would change everyone's counts.
-- **Should a carriage return alone end a line?** Here only LF and CR LF do. So in a file with the old
-  Mac line ends, a comment hides all that follows it, and a right answer is told that it has no
-  commands. The other choice is that a comment can't hold that byte.
 - **Should a huge `repeat` count as an endless loop?** Here it doesn't, so `repeat 1000000000` takes
   every step that it's allowed. With `--steps 10000000`, that's about 9 s for a robot that moves.
 
@@ -28,6 +25,7 @@
    if it's allowed enough steps. The default limit of 10,000 is always enough for the answers in
    examples/. A lower `--steps` may not be.
 6. The same program and options get the same report, on any computer.
+7. My program gets the same report, or the same message, whichever line ends I saved it with.
 
 ## Other rules
 - The robot carries on after its last token, so it can still crash or run out of steps.
@@ -36,7 +34,8 @@
   and `--worlds` up to 2^56.
 - Only the first mistake in a program's text is reported, with its line.
 - Any Unicode space, such as a no-break space, counts as a space.
-- A comment can hold any bytes. Control characters in it are shown as U+FFFD.
+- A comment can hold any bytes but LF and CR, which end it. Control characters in it are shown
+  as U+FFFD.
 - A replay has the first 3 steps, the last 9 up to the mistake, and 12 lines of the program on each
   side of the marked one. For an endless loop, it stops where the robot first repeats itself.
 - One example is shown, even if the program fails in several ways. The counts are of the worlds as

@@ -65,7 +65,7 @@ With no file, it reads standard input. `--worlds` (10,000) says how many worlds 
 It exits with 0 if every world passed, 1 if the robot ever crashed or left tokens, 3 if its only trouble was running out of steps, and 2 if the program couldn't be marked.
 
 ## The language
-Write one thing on each line. Capitals and indentation don't matter, and `#` starts a comment.
+Write one thing on each line. Capitals and indentation don't matter, and `#` starts a comment. LF, CR LF and CR alone each end a line, and one file may mix them.
 
 | Write | To |
 |-|-|
@@ -145,4 +145,5 @@ If either check fails, the marker stops without a report.
 - That the report is the same on any computer. test/reports.sh compares whole reports with saved ones, on one core and on several, and with and without AVX-512.
 - That a failing program is always shown a world, that the 32 simplest failures are the ones kept, and that nothing more can be stripped from the one that's shown.
 - That an endless loop is spotted soon after it comes round, however high the limit.
+- That a program gets the same report or message, whichever line ends it was saved with.
 - The parser, the options, the replay, the choice of line, and the printing.

@@ -41,10 +41,11 @@ fn exit_code(
 }
 
 // Reads standard input if there's no file. A comment needn't be in UTF-8, and some editors begin a
-// file with a byte-order mark.
+// file with a byte-order mark. Every line end becomes LF, so the parser and the listing never see
+// which kind it was.
 fn read_source(file: cli.File?) -> Text {
   bytes = io.reader_or_stdin(file?.path()).read_all()
-  bytes.utf8_lossy().trim_prefix("\u{feff}")
+  bytes.utf8_lossy().trim_prefix("\u{feff}").replace("\r\n", "\n").replace("\r", "\n")
 }
 
 fn give_up(message: Str) -> u8 {
