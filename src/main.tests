@@ -224,6 +224,36 @@ test "a program gets the same report or message, whatever its line ends" (seed: 
   })
 }
 
+test "a common slip is told what to change" with scenarios {
+  (source, message) = each(
+    (
+      "take\nMOVE  3 # to the door\nturn around\n",
+      "line 2: move goes one square, and has nothing after it. To go further, put it inside a repeat",
+    ),
+    ("# Pick it up\rtake token\r", "line 2: take has nothing after it: write just take"),
+    (
+      "move\n\nturn left 2\n",
+      "line 3: write turn left or turn right, with nothing after it. Each is a quarter turn",
+    ),
+    (
+      "if wall ahead\n  turn right\nelse if wall left\n  move\nend\n",
+      "line 3: else has a line to itself. Put what follows on the next line, and give each if its own end",
+    ),
+    (
+      "while not wall ahead\n  move\nend while\n",
+      "line 3: end has a line to itself: write just end",
+    ),
+    (
+      "if token here\n  take\nendif\n",
+      "line 3: this isn't a command. The commands are move, turn left, turn right, take, if, else, while, repeat and end",
+    ),
+  )
+  with_tool(() => {
+    expect run_command("", input: source)
+      == CommandResult { exit_code: 2, stderr: "robot-marker: {message}\n" }
+  })
+}
+
 test "what can't be marked exits with 2" with scenarios {
   with_tool(() => {
     expect run_command("x")
