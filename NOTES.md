@@ -26,6 +26,7 @@
    examples/. A lower `--steps` may not be.
 6. The same program and options get the same report, on any computer.
 7. My program gets the same report, or the same message, whichever line ends I saved it with.
+8. When my program is refused for a line, the message has that line's number, and is true of it.
 
 ## Other rules
 - The robot carries on after its last token, so it can still crash or run out of steps.
@@ -33,6 +34,8 @@
 - Ifs and loops nest at most 200 deep. A repeat's count and `--steps` go up to 4,294,967,295,
   and `--worlds` up to 2^56.
 - Only the first mistake in a program's text is reported, with its line.
+- A line that can't be read gets its message by its first word, wherever it stands. `move`, `take`,
+  `turn`, `else` and `end` each have their own, and an unknown word gets the list of commands.
 - Any Unicode space, such as a no-break space, counts as a space.
 - A comment can hold any bytes but LF and CR, which end it. Control characters in it are shown
   as U+FFFD.

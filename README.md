@@ -146,4 +146,5 @@ If either check fails, the marker stops without a report.
 - That a failing program is always shown a world, that the 32 simplest failures are the ones kept, and that nothing more can be stripped from the one that's shown.
 - That an endless loop is spotted soon after it comes round, however high the limit.
 - That a program gets the same report or message, whichever line ends it was saved with.
-- The parser, the options, the replay, the choice of line, and the printing.
+- That a refused program is told the line of its first mistake, and what's wrong there. The parser is compared with a model that reads a line at a time.
+- The rest of the parser, the options, the replay, the choice of line, and the printing.

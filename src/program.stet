@@ -28,7 +28,12 @@ pub type Kind =
   | repeat_loop(rounds: u32, body: List<Statement>)
 
 pub table Problem  | message: Str {
-  unknown_command  | "a line starts with move, turn left, turn right, take, if, while or repeat"
+  unknown_command  | "this isn't a command. The commands are move, turn left, turn right, take, if, else, while, repeat and end"
+  more_after_move  | "move goes one square, and has nothing after it. To go further, put it inside a repeat"
+  more_after_take  | "take has nothing after it: write just take"
+  more_after_else  | "else has a line to itself. Put what follows on the next line, and give each if its own end"
+  more_after_end   | "end has a line to itself: write just end"
+  bad_turn         | "write turn left or turn right, with nothing after it. Each is a quarter turn"
   unknown_question | "ask about wall ahead, wall left, wall right, token here or tokens remain"
   bad_count        | "repeat needs a whole number from 0 to 4294967295, as in: repeat 3"
   missing_end      | "this line needs an end further down"
@@ -89,7 +94,7 @@ fn parse_kind(line: Line, edit lines: Deque<Line>, depth: Size) -> Kind {
 
   (keyword, after) = line.words.cut(' ')
   rest = after else ""
-  if keyword is not "if" | "while" | "repeat" { fail line.error(:unknown_command) }
+  if keyword is not "if" | "while" | "repeat" { fail line.error(problem_with(keyword)) }
   if depth >= max_nesting { fail line.error(:too_deep) }
 
   kind: Kind = match keyword {
@@ -113,6 +118,16 @@ fn parse_kind(line: Line, edit lines: Deque<Line>, depth: Size) -> Kind {
   if skip(edit lines, "end") { return kind }
   stray = lines.first() else fail line.error(:missing_end)
   fail stray.error(:stray_else)
+}
+
+// Says what's wrong with a line that isn't an action, and doesn't open, divide or close a block.
+table problem_with(first_word: Str) -> Problem {
+  "move" => :more_after_move
+  "take" => :more_after_take
+  "else" => :more_after_else
+  "end"  => :more_after_end
+  "turn" => :bad_turn
+  _      => :unknown_command
 }
 
 fn parse_question(words: Str) -> Question? {

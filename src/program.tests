@@ -21,8 +21,8 @@ test "a program reads back as it was written" (seed: u64) {
 test "each mistake is reported at its line" {
   (source, line, problem) = each(
     ("move\njump", 2, Problem.unknown_command),
-    ("move 3", 1, Problem.unknown_command),
-    ("turn", 1, Problem.unknown_command),
+    ("move 3", 1, Problem.more_after_move),
+    ("turn", 1, Problem.bad_turn),
     ("if\nend", 1, Problem.unknown_question),
     ("while not not wall ahead\nend", 1, Problem.unknown_question),
     ("repeat -1\nend", 1, Problem.bad_count),
