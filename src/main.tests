@@ -254,6 +254,24 @@ test "a common slip is told what to change" with scenarios {
   })
 }
 
+const utf16_refusal = "robot-marker: this program is in UTF-16. Save it as UTF-8\n"
+
+test "a right answer in UTF-16 is refused for that, and not for its first line" with scenarios {
+  is_big_endian = each(false, true)
+  var bytes = List<u8>()
+  for char in "\u{feff}# Walk to the wall\ntake\nwhile not wall ahead\nmove\ntake\nend\n".chars {
+    unit = u16(Int(char))
+    if is_big_endian { bytes.put_be16(unit) } else { bytes.put_le16(unit) }
+  }
+
+  with_tool(() => {
+    write_file("wide.robot", bytes)
+    expected = CommandResult { exit_code: 2, stderr: utf16_refusal }
+    expect run_command("-e corridor wide.robot") == expected
+    expect run_command("-e corridor", input: bytes) == expected
+  })
+}
+
 test "what can't be marked exits with 2" with scenarios {
   with_tool(() => {
     expect run_command("x")
