@@ -272,6 +272,27 @@ test "a right answer in UTF-16 is refused for that, and not for its first line" 
   })
 }
 
+test "the first two bytes alone say whether a program is in UTF-16" (rest: [u8]) with scenarios {
+  starts: List<List<u8>> = [[], [0xFF], [0xFE], [0xEF, 0xBB, 0xBF], ['#'], ['\n']]
+  with_tool(() => {
+    for first in starts {
+      for second in starts {
+        bytes = concat([first, second, rest])
+        result = run_command("-e room --worlds 1 --steps 500", input: bytes)
+        is_refused = result == CommandResult { exit_code: 2, stderr: utf16_refusal }
+        expect is_refused == (bytes.be16(0) is some(0xFFFE | 0xFEFF))
+      }
+    }
+  })
+}
+
+test "a comment may hold the bytes that begin UTF-16" with scenarios {
+  bytes = concat(["#", [0xFF, 0xFE, 0xFF], "\n", cave_answer])
+  with_tool(() => {
+    expect run_command("--worlds 50", input: bytes).exit_code == 0
+  })
+}
+
 test "what can't be marked exits with 2" with scenarios {
   with_tool(() => {
     expect run_command("x")
