@@ -60,7 +60,7 @@ Here is the simplest world found where it crashed.
 Line 7: the robot moves south from H1, and hits a wall.
 ```
 
-With no file, it reads standard input. `--worlds` (10,000) says how many worlds to try, `--steps` (10,000, and at least 500) how many steps the robot gets in each, and `--seed` (1) picks other worlds.
+With no file, it reads standard input. Save programs as UTF-8: one that begins with the bytes FF FE or FE FF is refused as UTF-16. `--worlds` (10,000) says how many worlds to try, `--steps` (10,000, and at least 500) how many steps the robot gets in each, and `--seed` (1) picks other worlds.
 
 It exits with 0 if every world passed, 1 if the robot ever crashed or left tokens, 3 if its only trouble was running out of steps, and 2 if the program couldn't be marked.
 
@@ -147,4 +147,4 @@ If either check fails, the marker stops without a report.
 - That an endless loop is spotted soon after it comes round, however high the limit.
 - That a program gets the same report or message, whichever line ends it was saved with.
 - That a refused program is told the line of its first mistake, and what's wrong there. The parser is compared with a model that reads a line at a time.
-- The rest of the parser, the options, the replay, the choice of line, and the printing.
+- Spotting UTF-16, the rest of the parser, the options, the replay, the choice of line, and the printing.

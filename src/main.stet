@@ -40,11 +40,18 @@ fn exit_code(
   if marks.count(:out_of_steps) > 0 { 3 } else { 0 }
 }
 
+type InUtf16 {}
+
+InUtf16 is Shown {
+  fn text(self) -> LogLine { "this program is in UTF-16. Save it as UTF-8" }
+}
+
 // Reads standard input if there's no file. A comment needn't be in UTF-8, and some editors begin a
 // file with a byte-order mark. Every line end becomes LF, so the parser and the listing never see
 // which kind it was.
 fn read_source(file: cli.File?) -> Text {
   bytes = io.reader_or_stdin(file?.path()).read_all()
+  if bytes.starts_with([0xFF, 0xFE]) or bytes.starts_with([0xFE, 0xFF]) { fail InUtf16 {} }
   bytes.utf8_lossy().trim_prefix("\u{feff}").replace("\r\n", "\n").replace("\r", "\n")
 }
 
