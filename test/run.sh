@@ -83,6 +83,20 @@ yes 'turn left' | head -n 1000000 > long
 expect_exit 3 "$PROGRAM" long
 expect_text out '=> 10000 | turn left'
 
+# The long one gets the same report with a CR alone at the end of each line, and a slip at its end
+# gets the right number.
+mv out with_lf
+tr '\n' '\r' < long > long_cr
+expect_exit 3 "$PROGRAM" long_cr
+cmp with_lf out
+printf 'move 3\r' >> long_cr
+expect_exit 2 "$PROGRAM" long_cr
+expect_text err 'robot-marker: line 1000001: move goes one square'
+
+# A real pipe, with "move" in UTF-16.
+printf '\377\376m\000o\000v\000e\000' | expect_exit 2 "$PROGRAM"
+expect_text err 'robot-marker: this program is in UTF-16. Save it as UTF-8'
+
 # There are too many worlds to number.
 expect_exit 2 timeout 20 "$PROGRAM" --worlds 9223372036854775807 "$examples/hasty.robot"
 expect_text err --worlds
