@@ -1,20 +1,7 @@
 # Notes
 
 ## Open questions
-- **Which worlds should homework have to work in?** SPEC.md only says "solvable". A robot with no
-  memory has no short program for every solvable world, so every learner would fail. So a mentor
-  picks an exercise, which makes a promise about its worlds. One of them promises nothing more.
-- **Does "simplest" mean the simplest of all possible worlds?** Here it's the simplest that
-  stripping finds, from the simplest of the worlds that failed.
-- **Which line is responsible for tokens that were left, or for running out of steps?** SPEC.md
-  doesn't say, and no one line need be wrong. README.md gives the rule that was chosen.
-- **Is an answer "right" if it needs more than the default 10,000 steps?** No limit is enough for
-  every program that would finish in the end. Here such an answer runs out of steps, like any other.
-- **Is it enough to pass the worlds that were tried?** Here it is. A wall follower that stops after
-  80 moves passes the default 10,000 caves, and leaves a token in one of the first ten million.
-  Adding some hand-made hard worlds would catch more, but would change everyone's counts.
-- **Should a huge `repeat` count as an endless loop?** Here it doesn't, so `repeat 1000000000` takes
-  every step that it's allowed. With `--steps 10000000`, that's about 9 s for a robot that moves.
+None.
 
 ## Rules that must always hold
 1. Every world's outcome and step count are exactly what a plain interpreter gives.
@@ -43,3 +30,10 @@
   side of the marked one. For an endless loop, it stops where the robot first repeats itself.
 - One example is shown, even if the program fails in several ways. The counts are of the worlds as
   they were generated, before any stripping.
+- SPEC.md's "solvable" worlds are those of the four exercises in README.md, and a mentor picks one.
+- "Simplest" is the simplest that stripping finds, and not the simplest of all possible worlds.
+- The "responsible line" is the one that README.md's rule picks.
+- An answer that needs more steps than the limit runs out of steps like any other, even if it would
+  finish in the end.
+- Passing the worlds that were tried is enough. No hand-made worlds are added to them.
+- A huge `repeat` isn't an endless loop, so `repeat 1000000000` takes every step that it's allowed.
