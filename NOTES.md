@@ -11,9 +11,13 @@ None.
 5. I'm never marked in a world that breaks my exercise's promise, so a right answer always passes
    if it's allowed enough steps. The default limit of 10,000 is always enough for the answers in
    examples/. A lower `--steps` may not be.
-6. The same program and options get the same report, on any computer.
+6. The same program, options and files of worlds get the same report, on any computer.
 7. My program gets the same report, or the same message, whichever line ends I saved it with.
 8. When my program is refused for a line, the message has that line's number, and is true of it.
+9. A saved world, given back with the same program, exercise and step limit, fails with the same
+   pictures, replay and marked line.
+10. Saving never loses or changes what the file held, and leaves a file that `--in` accepts for
+    that exercise.
 
 ## Other rules
 - The robot carries on after its last token, so it can still crash or run out of steps.
@@ -35,5 +39,17 @@ None.
 - The "responsible line" is the one that README.md's rule picks.
 - An answer that needs more steps than the limit runs out of steps like any other, even if it would
   finish in the end.
-- Passing the worlds that were tried is enough. No hand-made worlds are added to them.
+- Passing the worlds that were tried is enough. They're either generated or, with `--in`, drawn, and
+  never a mix.
 - A huge `repeat` isn't an endless loop, so `repeat 1000000000` takes every step that it's allowed.
+- In a file of worlds, a bad row is one with an unknown square, or without eight squares. Too many or
+  too few rows or robots is a mistake in the whole world, so it's reported at the world's first line.
+- If a drawn world misses its exercise in several ways, the message is about the first of these: the
+  robot's start, a wall, a token that can't be reached, a token in the wrong place, and having no
+  token. Of several squares at fault, it names the first in reading order.
+- With `--in`, a value that's out of range for `--worlds` or `--seed` is still refused.
+- A world's number has no commas, like a line's.
+- A world that's drawn twice is marked and counted twice.
+- `--save` ends the lines that it adds with LF, whatever the file's other lines end with.
+- Runs that save to one file at the same time take turns, so each one's world is kept.
+- A world that's already saved is reported as such, even if the file can't be written.
