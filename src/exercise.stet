@@ -1,8 +1,9 @@
 // The kinds of world that homework can be set in, and how they're generated.
+import masks { first_set_bit }
 import random
 import ./world {
-  Direction, Squares, World, beside, can_walk_to_every_token, edge, has_no_islands, only, shifted,
-  side, straight_ahead,
+  Direction, Square, Squares, World, beside, can_walk_to_every_token, edge, has_no_islands, only,
+  reachable_is_exact, shifted, side, straight_ahead,
 }
 
 pub table Exercise | promise: Str {
@@ -45,6 +46,40 @@ pub fn Exercise.allows(self, world: World) -> Bool {
     and world.tokens & ~@token_places(world) == 0
     and world.is_solvable()
 }
+
+// Why an exercise doesn't allow a world.
+pub type Misfit =
+  | wrong_start  // a cave's robot isn't in the top left corner, facing east
+  | wall_in_room(Square)
+  | island(Square)
+  | out_of_reach(token: Square)
+  | off_the_corridor(token: Square)
+  | away_from_walls(token: Square)
+  | no_token
+
+// Like `allows`, but says what's wrong. Having no token comes last, since it names no square.
+pub fn Exercise.misfit(self, world: World) -> Misfit? {
+  claim (result is none) == @is_kept_by(world)
+
+  if self == :room and first_of(world.walls) is some(wall) { return :wall_in_room(wall) }
+  if self == :cave {
+    if world.start != 0 or world.facing != :east { return :wrong_start }
+    if first_of(world.walls & ~joined_to_edge(world.walls)) is some(wall) { return :island(wall) }
+  }
+
+  reached = world.reachable()
+  proof reachable_is_exact(world, reached)
+  if first_of(world.tokens & ~reached) is some(token) { return :out_of_reach(token) }
+
+  // In a room or a wild world, a token can be on any square that can be reached.
+  if first_of(world.tokens & ~@token_places(world)) is some(token) {
+    return if self == :corridor { :off_the_corridor(token) } else { :away_from_walls(token) }
+  }
+
+  if world.tokens == 0 { :no_token } else { none }
+}
+
+fn first_of(squares: Squares) -> Square? { Square.of(first_set_bit(squares)) }
 
 // Returns the world with this number. It depends on nothing else, so any core can make it. The
 // marker uses the faster module generator, and the tests check that it makes just these worlds.
@@ -115,6 +150,7 @@ fn line_of_sight(world: World) -> Squares {
 // meet at a corner are joined, since the robot can't pass between them.
 fn joined_to_edge(walls: Squares) -> Squares {
   claim (result == walls) == has_no_islands(walls)
+  claim result & ~walls == 0
 
   var joined = walls & edge
   loop {

@@ -23,6 +23,37 @@ test "each exercise keeps its promise" {
   expect Exercise.wild.allows(drawn("/.v/..#/.....o"))
 }
 
+test "a world that doesn't fit is told why, with the first square at fault" {
+  cases: List<(Exercise, Str, Misfit?)> = [
+    (:cave, ".>o", :wrong_start),
+    (:cave, "vo", :wrong_start),
+    (:cave, ">o.#///...#.#", :island(27)),
+    (:cave, ">.#/...#/...o", none),            // Walls are joined by a corner,
+    (:cave, ">.#/.o.o", :away_from_walls(9)),  // but a token has to share a side with one.
+    (:cave, ">#o/##", :out_of_reach(2)),
+    (:cave, ">//..#", :island(18)),
+    (:room, ">o//..##", :wall_in_room(18)),
+    (:corridor, ">o#o", :off_the_corridor(3)),
+    (:corridor, "o>o", :off_the_corridor(0)),
+    (:wild, ">o#o/..##.#/....#", none),
+    (:wild, ">o#o#/...#", :out_of_reach(3)),
+    (:wild, ">#", :no_token),
+  ]
+  for (exercise, drawing, expected) in cases { expect exercise.misfit(drawn(drawing)) == expected }
+}
+
+test "a world has a misfit just when it isn't allowed" (seed: u64, wall: Square, token: Square) {
+  for maker in Exercise.all {
+    fair = maker.generate(seed, 0)
+    walled = World { ..fair, walls: fair.walls | only(wall) }
+    for world in [fair, walled, World { ..fair, tokens: only(token) }, fair.cleared(token)] {
+      for exercise in Exercise.all {
+        expect (exercise.misfit(world) is none) == exercise.allows(world)
+      }
+    }
+  }
+}
+
 test "a learner is given the promise that README.md gives the mentor" {
   exercise = each(Exercise.all)
   text = readme.utf8_lossy()

@@ -69,6 +69,7 @@ pub fn World.cleared(self, square: Square) -> World {
 // Returns the squares that the robot can walk to.
 pub fn World.reachable(self) -> Squares {
   claim can_walk_to_all(self, result, 63)
+  claim if is_in(@walls, @start) { result == 0 }
 
   // It misses none.
   claim is_enclosed(result, @walls) and (is_in(@walls, @start) or is_in(result, @start))
