@@ -20,3 +20,14 @@ pub fn drawn(rows: Str) -> World {
 
   result
 }
+
+// Writes such a drawing out in full, as the eight lines that a file of worlds would have.
+pub fn in_full(rows: Str) -> Text {
+  var text = ""
+  for row in 0..8 {
+    symbols = (rows.split('/').get(row) else "").pad_end(8, '.')
+    text.add("{symbols.chars.map(symbol => "{symbol}").join(" ")}\n")
+  }
+
+  text
+}

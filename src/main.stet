@@ -3,6 +3,7 @@ import cli
 import io
 import system
 import ./code
+import ./decoding
 import ./exercise { Exercise }
 import ./marking { Marks, Settings, StepLimit, WorldCount, default_steps }
 import ./meaning { outcome_of }
@@ -46,13 +47,9 @@ InUtf16 is Shown {
   fn text(self) -> LogLine { "this program is in UTF-16. Save it as UTF-8" }
 }
 
-// Reads standard input if there's no file. A comment needn't be in UTF-8, and some editors begin a
-// file with a byte-order mark. Every line end becomes LF, so the parser and the listing never see
-// which kind it was.
+// Reads standard input if there's no file.
 fn read_source(file: cli.File?) -> Text {
-  bytes = io.reader_or_stdin(file?.path()).read_all()
-  if bytes.starts_with([0xFF, 0xFE]) or bytes.starts_with([0xFE, 0xFF]) { fail InUtf16 {} }
-  bytes.utf8_lossy().trim_prefix("\u{feff}").replace("\r\n", "\n").replace("\r", "\n")
+  decoding.text_of(io.reader_or_stdin(file?.path()).read_all()) else fail InUtf16 {}
 }
 
 fn give_up(message: Str) -> u8 {
