@@ -5,12 +5,15 @@ import system
 import ./code
 import ./decoding
 import ./exercise { Exercise }
+import ./given_worlds
 import ./marking { Marks, Settings, StepLimit, WorldCount, default_steps }
 import ./meaning { outcome_of }
 import ./program { Statement }
 import ./replay
 import ./report
 import ./stripping
+import ./world { World }
+import ./world_file { Mistake }
 
 // Runs a robot program in many worlds, and shows the simplest one where it goes wrong.
 data Options {
@@ -19,9 +22,12 @@ data Options {
   worlds: WorldCount = 10_000,       // how many worlds to try
   steps: StepLimit = default_steps,  // how many steps the robot gets in each
   seed: u64 = 1,                     // another seed gives other worlds
+  drawn: cli.File?,                  // try just the worlds that are drawn in this file
 }
 
-Options is cli.Cli { file as "FILE", exercise as "-e --exercise" }
+Options is cli.Cli {
+  file as "FILE", exercise as "-e --exercise", drawn as "--in FILE"
+}
 
 const not_marked: u8 = 2
 
@@ -52,6 +58,62 @@ fn read_source(file: cli.File?) -> Text {
   decoding.text_of(io.reader_or_stdin(file?.path()).read_all()) else fail InUtf16 {}
 }
 
+fn read_worlds(file: cli.File, exercise: Exercise) -> List<World> {
+  claim if succeeds {
+    every world in result { exercise.is_kept_by(world) }
+  }
+
+  bytes = io.read(file.path()) catch e {
+    fail Mistake { message: "this file can't be read: {e.reason}" }
+  }
+
+  worlds = world_file.parse(bytes, exercise)
+  if worlds.is_empty() {
+    fail Mistake { message: "this file has no worlds. Draw one as eight lines of eight squares" }
+  }
+
+  worlds
+}
+
+// The counts, and the text of the report.
+data Marked { marks: Marks, text: Text }
+
+fn mark_generated(source: Str, statements: [Statement], settings: Settings) -> Marked {
+  claim result.marks.are_right(statements, settings)
+
+  marks = marking.mark(code.compile(statements), settings)
+  var text = report.summary(marks, settings.exercise)
+  if stripping.simplest(statements, settings, marks.simplest_failures()) is some(failure) {
+    text.add("\n{replay.text(source, statements, failure)}")
+  }
+
+  Marked { marks, text }
+}
+
+fn mark_drawn(
+  source: Str,
+  statements: [Statement],
+  settings: Settings,
+  worlds: [World],
+  file_name: Str,
+) -> Marked {
+  proved require every world in worlds { settings.exercise.is_kept_by(world) }
+  claim result.marks.are_right(statements, settings) and result.marks.worlds == worlds
+
+  (marks, endings) = given_worlds.mark(statements, settings, worlds)
+  var text = "{report.summary(marks, settings.exercise, file_name)}\n{report.each_world(endings)}"
+  if given_worlds.first_failure(statements, settings, worlds, endings) is some((index, failure)) {
+    text.add("\n{replay.text(source, statements, failure, index + 1)}")
+  }
+
+  Marked { marks, text }
+}
+
+fn refuse(file: cli.File, mistake: Mistake) -> u8 {
+  place = if mistake.line is some(line) { ", line {line}" } else { "" }
+  give_up("{file.text()}{place}: {mistake.message}")
+}
+
 fn give_up(message: Str) -> u8 {
   io.report(not_marked, "robot-marker: {system.unquoted_line(message)}")
 }
@@ -70,12 +132,16 @@ fn main() -> u8 {
     max_steps: options.steps,
   }
 
-  marks = marking.mark(code.compile(statements), settings)
-  var text = report.summary(marks, settings)
-  if stripping.simplest(statements, settings, marks.simplest_failures()) is some(failure) {
-    text.add("\n{replay.text(source, statements, failure)}")
+  marked = if options.drawn is some(file) {
+    worlds = read_worlds(file, settings.exercise) catch mistake { return refuse(file, mistake) }
+    mark_drawn(source, statements, settings, worlds, file.text())
+  } else {
+    mark_generated(source, statements, settings)
   }
 
-  io.with_stdout(add => add(text)) catch e { return give_up("the report was cut short: {e}") }
-  exit_code(marks, proof_only(statements), proof_only(settings))
+  io.with_stdout(add => add(marked.text)) catch e {
+    return give_up("the report was cut short: {e}")
+  }
+
+  exit_code(marked.marks, proof_only(statements), proof_only(settings))
 }

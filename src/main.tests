@@ -1,6 +1,7 @@
 // These tests run the real main on a simulated machine.
 import random
 import server/scenarios { CommandResult, run_command, write_file }
+import ./drawings { in_full }
 import ../test/random_programs { any_program }
 
 const cave_answer: [u8] = embed "../examples/cave.robot"
@@ -322,5 +323,155 @@ test "the saved reports are the ones that are made without vectors" with scenari
   with_tool(() => {
     result = run_command("-e {name.cut('-').0} --worlds 20000", input: source.utf8_lossy())
     expect "{result.stdout}exit code {result.exit_code}\n" == saved.utf8_lossy()
+  })
+}
+
+const lesson = """
+  > . . o . . . .
+  . . . . . . . .
+  . . . . . . . o
+  . . . . . . . .
+  . . . . . . . .
+  . . . . . . . .
+  # # . . . . . .
+  # # . . o . . .
+
+  """
+
+test "a program is marked in the lesson's example" with scenarios {
+  expected = """
+    Marked in 1 cave world from lesson.txt.
+    Following the wall from the top left corner passes every token.
+
+      collected every token  1
+      crashed                0
+      left tokens behind     0
+      ran out of steps       0
+
+      world 1: collected every token (72 steps)
+
+    """
+  with_tool(() => {
+    write_file("lesson.txt", lesson)
+    expect run_command("--in lesson.txt", input: hasty_answer) == CommandResult { stdout: expected }
+  })
+}
+
+test "each drawn world gets a line, and the first failure is shown as it was drawn" with scenarios {
+  second = in_full("......#/..V//..O..#//..#").replace(". . V . . . . .", ".  .  Vo .  .  .  .  .")
+  last = in_full("^").replace("^", "^o").trim_end()
+  four = "{in_full("//.>.o#")}\n \n{second}\n{in_full("///////......o<")}\n{last}"
+  source = "while tokens remain\n  move\n  take\nend\n"
+  expected = """
+    Marked in 4 corridor worlds from four.txt.
+    Every token is under the robot or straight ahead, before the first wall.
+
+      collected every token  2
+      crashed                2
+      left tokens behind     0
+      ran out of steps       0
+
+      world 1: collected every token (7 steps)
+      world 2: crashed (11 steps)
+      world 3: collected every token (4 steps)
+      world 4: crashed (2 steps)
+
+    Here is world 2, where it crashed.
+
+        At the start                      After step 11
+          A  B  C  D  E  F  G  H            A  B  C  D  E  F  G  H
+        +------------------------+        +------------------------+
+      1 | .  .  .  .  .  .  #  . |      1 | .  .  .  .  .  .  #  . |
+      2 | .  .  vo .  .  .  .  . |      2 | .  .  o  .  .  .  .  . |
+      3 | .  .  .  .  .  .  .  . |      3 | .  .  *  .  .  .  .  . |
+      4 | .  .  o  .  .  #  .  . |      4 | .  .  *  .  .  #  .  . |
+      5 | .  .  .  .  .  .  .  . |      5 | .  .  v  .  .  .  .  . |
+      6 | .  .  #  .  .  .  .  . |      6 | .  .  #  .  .  .  .  . |
+      7 | .  .  .  .  .  .  .  . |      7 | .  .  .  .  .  .  .  . |
+      8 | .  .  .  .  .  .  .  . |      8 | .  .  .  .  .  .  .  . |
+        +------------------------+        +------------------------+
+        ^ > v < robot    o token    # wall    * been here
+
+       step  line
+          1     1  while tokens remain      yes
+          2     2  move                     to C3
+          3     3  take                     nothing here
+          4     1  while tokens remain      yes
+          5     2  move                     to C4
+          6     3  take                     got one
+          7     1  while tokens remain      yes
+          8     2  move                     to C5
+          9     3  take                     nothing here
+         10     1  while tokens remain      yes
+    =>   11     2  move                     CRASH
+
+          1 | while tokens remain
+    =>    2 |   move
+          3 |   take
+          4 | end
+
+    Line 2: the robot moves south from C5, and hits a wall.
+
+    """
+  with_tool(() => {
+    write_file("four.txt", four.replace("\n", "\r\n"))
+    expect run_command("-e corridor --in four.txt --worlds 7 --seed 9", input: source)
+      == CommandResult { exit_code: 1, stdout: expected }
+  })
+}
+
+test "drawn worlds have the same step limit and exit codes" with scenarios {
+  (options, source, line, exit_code) = each(
+    ("", "take", "collected every token (1 step)", 0),
+    ("", "", "left tokens behind (0 steps)", 1),
+    ("", "while tokens remain\nend", "ran out of steps (10,000 steps)", 3),
+    ("--steps 500", "repeat 499\nend\ntake", "collected every token (500 steps)", 0),
+    ("--steps 500", "repeat 500\nend\ntake", "ran out of steps (500 steps)", 3),
+  )
+  with_tool(() => {
+    write_file("one.txt", in_full(">").replace(">", ">o"))
+    result = run_command("--in ./one.txt {options}", input: source)
+    expect result.stdout.starts_with("Marked in 1 cave world from ./one.txt.\n")
+    expect result.stdout.lines()[8] == "  world 1: {line}" and result.exit_code == exit_code
+  })
+}
+
+test "a file of worlds is refused by name, with the line of its first mistake" with scenarios {
+  island = "the cave exercise: the wall on D4 isn't joined to the edge. Join it or remove it"
+  row = ". . . . . . . .\n"
+  cases: List<(List<u8>, Text)> = [
+    (concat([lesson, "\n", in_full(">o///...#")]), ", line 10: this world doesn't fit {island}"),
+    (
+      concat([lesson, "\n> o . . . . . .\n{row.repeat(3)}. . . . . . .\n{row.repeat(3)}"]),
+      ", line 14: this row has 7 squares, and needs 8",
+    ),
+    (concat([" \n\n"]), ": this file has no worlds. Draw one as eight lines of eight squares"),
+    ([0xFF, 0xFE, '>', 0], ": this file is in UTF-16. Save it as UTF-8"),
+  ]
+  with_tool(() => {
+    for (bytes, message) in cases {
+      write_file("bad.txt", bytes)
+      expect run_command("--in bad.txt cave.robot")
+        == CommandResult { exit_code: 2, stderr: "robot-marker: bad.txt{message}\n" }
+    }
+
+    expect run_command("--in x cave.robot") == CommandResult {
+      exit_code: 2,
+      stderr: "robot-marker: x: this file can't be read: no such file or folder\n",
+    }
+  })
+}
+
+test "the program is checked before the worlds" with scenarios {
+  with_tool(() => {
+    expect run_command("--in x", input: "jump") == run_command("", input: "jump")
+  })
+}
+
+test "a file of worlds can't send codes to the terminal" with scenarios {
+  with_tool(() => {
+    write_file("bad.txt", "\u{1b}[2J")
+    result = run_command("--in bad.txt cave.robot")
+    expect result.exit_code == 2 and not result.stderr.contains("\u{1b}")
   })
 }

@@ -5,7 +5,7 @@ import ./code { Code }
 import ./exercise { Exercise }
 import ./failure { Failure }
 import ./generator { Generator }
-import ./interpreter { Outcome }
+import ./interpreter { Ending, Outcome }
 import ./lane_masks {
   LaneQueue, Lanes, count_below, count_lanes, is_empty, lane_count, lanes_at_most, no_lanes,
 }
@@ -31,7 +31,7 @@ pub data Settings { exercise: Exercise, world_count: WorldCount, seed: u64, max_
 pub type Marks {
   counts: [Size; 4] = [0; 4],
   simplest: List<Failed> = [],                                   // in the order of their ranks
-  pub readonly worlds: ProofOnly<List<World>> = proof_only([]),  // as they came from the generator
+  pub readonly worlds: ProofOnly<List<World>> = proof_only([]),  // as they were generated or drawn
 }
 
 // A failure in the world with this number.
@@ -94,10 +94,37 @@ pub fn mark(code: Code, settings: Settings) -> Marks {
   marks
 }
 
+// Counts worlds that have already been run. It keeps none of the failures.
+pub fn Marks.of(
+  worlds: [World],
+  endings: [Ending],
+  _statements: ProofOnly<List<Statement>>,
+  _settings: ProofOnly<Settings>,
+) -> Marks {
+  proved require endings.size == worlds.size
+  proved require every i, world in worlds {
+    _settings.exercise.is_kept_by(world)
+      and endings[i].outcome == outcome_of(_statements, world, _settings.max_steps)
+  }
+
+  claim result.are_right(_statements, _settings) and result.worlds == worlds
+
+  var counts: [Size; 4] = [0; 4]
+  for _at, ending in endings {
+    invariant every way: Outcome {
+      counts[Int(way)] == tally(worlds[.._at], _statements, _settings.max_steps, way)
+    }
+
+    counts[Int(ending.outcome)] += 1
+  }
+
+  Marks { counts, worlds: proof_only(worlds) }
+}
+
 // Returns the number of worlds where the program ended this way.
 pub fn Marks.count(self, outcome: Outcome) -> Size { @counts[Int(outcome)] }
 
-fn Marks.total(self) -> Int { @counts[0] + @counts[1] + @counts[2] + @counts[3] }
+pub fn Marks.total(self) -> Int { @counts[0] + @counts[1] + @counts[2] + @counts[3] }
 
 // Returns the simplest failures, simplest first.
 pub fn Marks.simplest_failures(self) -> List<Failure> { @simplest.map(failed => failed.failure) }

@@ -14,7 +14,8 @@ const closing_steps = 9
 // The listing shows this many lines on each side of the responsible one.
 const context_lines = 12
 
-pub fn text(source: Str, statements: [Statement], failure: Failure) -> Text {
+// A world from a file has its number there.
+pub fn text(source: Str, statements: [Statement], failure: Failure, number: Int? = none) -> Text {
   verdict = blame.find(statements, failure)
   world = failure.world
   lines = source.lines()
@@ -37,8 +38,9 @@ pub fn text(source: Str, statements: [Statement], failure: Failure) -> Text {
     frames.push(Frame { title: "After step {verdict.step}", walls: world.walls, robot, trail })
   }
 
+  name = if number is some(place) { "world {place}," } else { "the simplest world found" }
   var sections: List<Text> = [
-    "Here is the simplest world found where it {failure.ending.outcome.words}.\n",
+    "Here is {name} where it {failure.ending.outcome.words}.\n",
     "{picture.side_by_side(frames)}    {picture.legend}\n",
   ]
   if verdict.step > 0 {

@@ -1,14 +1,28 @@
 // Words the results for a learner.
-import ./interpreter { Outcome }
-import ./marking { Marks, Settings }
+import ./exercise { Exercise }
+import ./interpreter { Ending, Outcome }
+import ./marking { Marks }
 
-pub fn summary(marks: Marks, settings: Settings) -> Text {
-  total = settings.world_count.with_commas()
-  noun = if settings.world_count == 1 { "world" } else { "worlds" }
-  var text = "Marked in {total} {settings.exercise.name} {noun}.\n{settings.exercise.promise}\n\n"
+// `file` names the file of worlds, if they weren't generated.
+pub fn summary(marks: Marks, exercise: Exercise, file: Str? = none) -> Text {
+  total = marks.total().with_commas()
+  noun = if marks.total() == 1 { "world" } else { "worlds" }
+  origin = if file is some(name) { " from {name}" } else { "" }
+  var text = "Marked in {total} {exercise.name} {noun}{origin}.\n{exercise.promise}\n\n"
   for outcome in Outcome.all {
     count = marks.count(outcome).with_commas()
     text.add("  {outcome.words.pad_end(22)} {count.pad_start(total.size)}\n")
+  }
+
+  text
+}
+
+pub fn each_world(endings: [Ending]) -> Text {
+  var text = ""
+  for index, ending in endings {
+    text.add(
+      "  world {index + 1}: {ending.outcome.words} ({Int(ending.steps).with_noun("step")})\n"
+    )
   }
 
   text

@@ -26,14 +26,19 @@ pub fn simplest(statements: [Statement], settings: Settings, failures: [Failure]
   stripped = parallel.map(failures, failure => strip(compiled, settings, failure))
   best = try stripped.min_by(failure => failure.complexity())
 
-  // The claims hold without the next check. It's for what no proof covers, such as the processor.
+  // The claims hold without the next check.
   prove is_real(best, statements, settings)
-  if not interpreter_agrees(statements, best, settings.max_steps) {
-    panic("the lanes and the plain interpreter disagree")
-  }
+  double_check(statements, best, settings.max_steps)
 
   proof solving.walkable_worlds_can_be_solved(best.world, settings.max_steps)
   best
+}
+
+// This is for what no proof covers, such as the processor.
+pub fn double_check(statements: [Statement], shown: Failure, max_steps: u32) {
+  if not interpreter_agrees(statements, shown, max_steps) {
+    panic("the lanes and the plain interpreter disagree")
+  }
 }
 
 // A robot that comes round with nothing changed is sure to use up all of its steps.
