@@ -39,7 +39,8 @@ fn Frame.lines(self) -> List<Text> {
   lines
 }
 
-fn Frame.cell(self, square: Square) -> Text {
+// A file of worlds has the same symbols.
+pub fn Frame.cell(self, square: Square) -> Text {
   has_token = has(@robot.tokens_left, square)
   if square == @robot.square {
     return @robot.facing.arrow + if has_token { "o" } else { "" }

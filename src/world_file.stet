@@ -2,7 +2,8 @@
 import unicode
 import ./decoding
 import ./exercise { Exercise, Misfit }
-import ./picture { square_name }
+import ./interpreter { Robot }
+import ./picture { Frame, square_name }
 import ./world { Direction, Square, Squares, World, only, side }
 
 // Lines are counted from 1. A mistake in the file as a whole has none.
@@ -31,6 +32,25 @@ pub fn parse(bytes: [u8], exercise: Exercise) -> List<World> {
   }
 
   worlds
+}
+
+// Returns what a file should hold, once this world has been added to its end.
+pub fn with_world(held: [u8], world: World) -> List<u8> {
+  claim result.starts_with(held)
+
+  // After a CR, the first LF only completes that line end. So it takes two to leave a blank line.
+  gap = if held.is_empty() { "" } else if held.ends_with("\n") { "\n" } else { "\n\n" }
+  concat([held, gap, drawing_of(world)])
+}
+
+fn drawing_of(world: World) -> Text {
+  frame = Frame { title: "", walls: world.walls, robot: Robot.at_start(world) }
+  var text = ""
+  for row in 0..side {
+    text.add("{List.filled_by(side, column => frame.cell(side * row + column)).join(" ")}\n")
+  }
+
+  text
 }
 
 fn is_blank(line: Str) -> Bool { line.chars.all(char => char.is_space()) }

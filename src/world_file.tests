@@ -1,3 +1,4 @@
+import random
 import ./drawings { drawn, in_full }
 
 fn mistake_in(bytes: [u8], exercise: Exercise) -> Mistake? {
@@ -88,4 +89,40 @@ test "a world's rows are checked before the whole of it, and that before the nex
   expect mistake_in(in_full(">>///////x"), :wild)?.line == 8
   expect mistake_in("{in_full(">o")}. . . . . . . .\n. .", :wild)?.line == 10
   expect mistake_in("{in_full(">")}\n{in_full("x")}", :wild)?.line == 1
+}
+
+test "a world is added in the form that a mentor draws, after a blank line" {
+  first = "vo . # . . . . .\no . . . . . . .\n{". . . . . . . .\n".repeat(6)}"
+  expect with_world([], World { ..drawn("v.#/o"), tokens: 0x101 }) == first.bytes
+  expect with_world(first, drawn(">o")) == concat([first, "\n", in_full(">o")])
+}
+
+// Writes worlds as a careless mentor might, with any of the ways for a file to begin and end.
+fn untidy_file(worlds: [World], edit rng: random.Rng) -> Text {
+  spaces = [" ", "  ", "\t", "\u{a0}"]
+  end = ["\n", "\r\n", "\r"][rng.below(3)]
+  var text = if rng.chance(0.3) { "\u{feff}" } else { "" }
+  for world in worlds {
+    drawing = drawing_of(world).replace(" ", spaces[rng.below(4)]).replace("\n", end)
+    text.add("{end}{if rng.chance(0.5) { drawing.upper_ascii() } else { drawing }}")
+  }
+
+  if rng.chance(0.5) { text = text.trim_end() }
+  for _ in 0..rng.below(3) { text.add([" ", "\u{a0}", "\n", "\r\n", "\r"][rng.below(5)]) }
+  text
+}
+
+test "adding a world keeps a file's bytes and its worlds, and the new one reads back last" (
+  seed: u64,
+  exercise: Exercise,
+) {
+  var rng = random.new(seed)
+  count = rng.below(4)
+  worlds = List.filled_by(count + 2, number => exercise.generate(seed, number))
+  held = untidy_file(worlds[..count], edit rng)
+  expect parse(held, exercise) == worlds[..count]
+
+  longer = with_world(held, worlds[count])
+  expect longer.starts_with(held) and parse(longer, exercise) == worlds[..count + 1]
+  expect parse(with_world(longer, worlds[count + 1]), exercise) == worlds
 }
