@@ -13,7 +13,7 @@ import ./replay
 import ./report
 import ./stripping
 import ./world { World }
-import ./world_file { Mistake }
+import ./world_file { Mistake, Place }
 
 // Runs a robot program in many worlds, and shows the simplest one where it goes wrong.
 data Options {
@@ -23,10 +23,11 @@ data Options {
   steps: StepLimit = default_steps,  // how many steps the robot gets in each
   seed: u64 = 1,                     // another seed gives other worlds
   drawn: cli.File?,                  // try just the worlds that are drawn in this file
+  save: cli.File?,                   // add the world that's shown to this file
 }
 
 Options is cli.Cli {
-  file as "FILE", exercise as "-e --exercise", drawn as "--in FILE"
+  file as "FILE", exercise as "-e --exercise", drawn as "--in FILE", save as "--save FILE"
 }
 
 const not_marked: u8 = 2
@@ -63,10 +64,7 @@ fn read_worlds(file: cli.File, exercise: Exercise) -> List<World> {
     every world in result { exercise.is_kept_by(world) }
   }
 
-  bytes = io.read(file.path()) catch e {
-    fail Mistake { message: "this file can't be read: {e.reason}" }
-  }
-
+  bytes = io.read(file.path()) catch e { fail unreadable(e) }
   worlds = world_file.parse(bytes, exercise)
   if worlds.is_empty() {
     fail Mistake { message: "this file has no worlds. Draw one as eight lines of eight squares" }
@@ -75,8 +73,37 @@ fn read_worlds(file: cli.File, exercise: Exercise) -> List<World> {
   worlds
 }
 
-// The counts, and the text of the report.
-data Marked { marks: Marks, text: Text }
+// A file to save in may be blank, or not there yet.
+fn read_saved(file: cli.File, exercise: Exercise) -> List<World> {
+  bytes = io.read(file.path()) catch e {
+    if e.reason is :missing | :not_folder { return [] }
+    fail unreadable(e)
+  }
+
+  world_file.parse(bytes, exercise)
+}
+
+fn unreadable(e: io.Error) -> Mistake { Mistake { message: "this file can't be read: {e.reason}" } }
+
+// `saved` is what the file had before the marking. A world that's there needs no right to write.
+fn save(file: cli.File, exercise: Exercise, saved: [World], world: World) -> Place {
+  var place = Place.of(world, saved)
+  if not place.is_new { return place }
+
+  // Another run may have saved since then, so the file is read again while others wait.
+  io.update(file.path(), contents => {
+    held = contents else []
+    place = Place.of(world, world_file.parse(held, exercise))
+    if place.is_new { world_file.with_world(held, world) } else { copy held }
+  }) catch io.Error(e) {
+    fail Mistake { message: "this file can't be written: {e.reason}" }
+  }
+
+  place
+}
+
+// The counts, the text of the report, and the world that it shows.
+data Marked { marks: Marks, text: Text, shown: World? = none }
 
 fn mark_generated(source: Str, statements: [Statement], settings: Settings) -> Marked {
   claim result.marks.are_right(statements, settings)
@@ -85,6 +112,7 @@ fn mark_generated(source: Str, statements: [Statement], settings: Settings) -> M
   var text = report.summary(marks, settings.exercise)
   if stripping.simplest(statements, settings, marks.simplest_failures()) is some(failure) {
     text.add("\n{replay.text(source, statements, failure)}")
+    return Marked { marks, text, shown: failure.world }
   }
 
   Marked { marks, text }
@@ -104,6 +132,7 @@ fn mark_drawn(
   var text = "{report.summary(marks, settings.exercise, file_name)}\n{report.each_world(endings)}"
   if given_worlds.first_failure(statements, settings, worlds, endings) is some((index, failure)) {
     text.add("\n{replay.text(source, statements, failure, index + 1)}")
+    return Marked { marks, text, shown: failure.world }
   }
 
   Marked { marks, text }
@@ -132,11 +161,28 @@ fn main() -> u8 {
     max_steps: options.steps,
   }
 
-  marked = if options.drawn is some(file) {
-    worlds = read_worlds(file, settings.exercise) catch mistake { return refuse(file, mistake) }
-    mark_drawn(source, statements, settings, worlds, file.text())
+  // Both files are checked before anything is marked.
+  var drawn = List<World>(), saved = List<World>()
+  if options.drawn is some(file) {
+    drawn = read_worlds(file, settings.exercise) catch mistake { return refuse(file, mistake) }
+  }
+
+  if options.save is some(file) {
+    saved = read_saved(file, settings.exercise) catch mistake { return refuse(file, mistake) }
+  }
+
+  var marked = if options.drawn is some(file) {
+    mark_drawn(source, statements, settings, drawn, file.text())
   } else {
     mark_generated(source, statements, settings)
+  }
+
+  if options.save is some(file) and marked.shown is some(world) {
+    place = save(file, settings.exercise, saved, world) catch mistake {
+      return refuse(file, mistake)
+    }
+
+    marked.text.add("\n{report.saved_as(place, file.text())}")
   }
 
   io.with_stdout(add => add(marked.text)) catch e {

@@ -1,6 +1,8 @@
 // These tests run the real main on a simulated machine.
 import random
-import server/scenarios { CommandResult, run_command, write_file }
+import server/scenarios {
+  CommandResult, main_host, read_file, read_file_bytes, run_command, write_file,
+}
 import ./drawings { in_full }
 import ../test/random_programs { any_program }
 
@@ -473,5 +475,219 @@ test "a file of worlds can't send codes to the terminal" with scenarios {
     write_file("bad.txt", "\u{1b}[2J")
     result = run_command("--in bad.txt cave.robot")
     expect result.exit_code == 2 and not result.stderr.contains("\u{1b}")
+  })
+}
+
+const hasty_crash = """
+      At the start                      After step 33
+        A  B  C  D  E  F  G  H            A  B  C  D  E  F  G  H
+      +------------------------+        +------------------------+
+    1 | >  .  .  .  .  .  .  . |      1 | *  *  *  *  *  *  *  v |
+    2 | .  .  .  .  .  .  .  # |      2 | .  .  .  .  .  .  .  # |
+    3 | .  .  .  .  .  .  .  . |      3 | .  .  .  .  .  .  .  . |
+    4 | .  .  .  .  .  .  .  . |      4 | .  .  .  .  .  .  .  . |
+    5 | .  .  .  .  .  .  .  . |      5 | .  .  .  .  .  .  .  . |
+    6 | .  .  .  .  .  .  .  . |      6 | .  .  .  .  .  .  .  . |
+    7 | .  .  .  .  .  .  .  . |      7 | .  .  .  .  .  .  .  . |
+    8 | .  .  o  .  .  .  .  . |      8 | .  .  o  .  .  .  .  . |
+      +------------------------+        +------------------------+
+      ^ > v < robot    o token    # wall    * been here
+
+     step  line
+        1     2  take                     nothing here
+        2     3  while tokens remain      yes
+        3     4  if wall ahead            no
+      ...
+       25     8  take                     nothing here
+       26     3  while tokens remain      yes
+       27     4  if wall ahead            no
+       28     7  move                     to H1
+       29     8  take                     nothing here
+       30     3  while tokens remain      yes
+       31     4  if wall ahead            yes
+       32     5  turn right               faces south
+  =>   33     7  move                     CRASH
+
+        1 | # This worked on the example!
+        2 | take
+        3 | while tokens remain
+        4 |   if wall ahead
+        5 |     turn right
+        6 |   end
+  =>    7 |   move
+        8 |   take
+        9 | end
+
+  Line 7: the robot moves south from H1, and hits a wall.
+  """
+
+const forgetful = "while tokens remain\n  turn left\n  while wall ahead\n    turn right\n  end\n"
+  + "  move\nend\ntake\n"
+
+test "a class's homework builds up a file of tricky worlds" with scenarios {
+  first = """
+    Marked in 300 cave worlds.
+    Following the wall from the top left corner passes every token.
+
+      collected every token   69
+      crashed                112
+      left tokens behind       0
+      ran out of steps       119
+
+    Here is the simplest world found where it crashed.
+
+    {hasty_crash}
+
+    Saved as world 1 in caught.txt.
+
+    """
+  second = """
+    Marked in 100 cave worlds.
+    Following the wall from the top left corner passes every token.
+
+      collected every token    0
+      crashed                  0
+      left tokens behind       0
+      ran out of steps       100
+
+    Here is the simplest world found where it ran out of steps.
+
+        At the start                      After step 183
+          A  B  C  D  E  F  G  H            A  B  C  D  E  F  G  H
+        +------------------------+        +------------------------+
+      1 | >  .  .  .  .  .  .  . |      1 | *  >  *  *  *  *  *  * |
+      2 | .  .  .  .  .  .  .  . |      2 | *  .  .  .  .  .  .  * |
+      3 | .  .  .  .  .  .  .  . |      3 | *  .  .  .  .  .  .  * |
+      4 | .  .  .  .  .  .  .  . |      4 | *  .  .  .  .  .  .  * |
+      5 | .  .  .  .  .  .  .  . |      5 | *  .  .  .  .  .  .  * |
+      6 | .  .  .  .  .  .  .  . |      6 | *  .  .  .  .  .  .  * |
+      7 | o  .  .  .  .  .  .  . |      7 | o  .  .  .  .  .  .  * |
+      8 | .  .  .  .  .  .  .  . |      8 | *  *  *  *  *  *  *  * |
+        +------------------------+        +------------------------+
+        ^ > v < robot    o token    # wall    * been here
+
+       step  line
+          1     1  while tokens remain      yes
+          2     2  turn left                faces north
+          3     3  while wall ahead         yes
+        ...
+        175     1  while tokens remain      yes
+        176     2  turn left                faces west
+        177     3  while wall ahead         yes
+        178     4  turn right               faces north
+        179     3  while wall ahead         yes
+        180     4  turn right               faces east
+        181     3  while wall ahead         no
+        182     6  move                     to B1
+    =>  183     1  while tokens remain      yes
+
+    =>    1 | while tokens remain
+          2 |   turn left
+          3 |   while wall ahead
+          4 |     turn right
+          5 |   end
+          6 |   move
+          7 | end
+          8 | take
+
+    Line 1: this loop never ends. At step 183, everything is as it was at step 7.
+
+    Saved as world 2 in caught.txt.
+
+    """
+  third = """
+    Marked in 2 cave worlds from caught.txt.
+    Following the wall from the top left corner passes every token.
+
+      collected every token  1
+      crashed                1
+      left tokens behind     0
+      ran out of steps       0
+
+      world 1: crashed (33 steps)
+      world 2: collected every token (93 steps)
+
+    Here is world 1, where it crashed.
+
+    {hasty_crash}
+
+    Already saved as world 1 in caught.txt.
+
+    """
+  with_tool(() => {
+    expect run_command("--worlds 300 --save caught.txt", input: hasty_answer)
+      == CommandResult { exit_code: 1, stdout: first }
+    expect run_command("--worlds 100 --steps 500 --save caught.txt", input: forgetful)
+      == CommandResult { exit_code: 3, stdout: second }
+    expect run_command("--in caught.txt --save caught.txt", input: hasty_answer)
+      == CommandResult { exit_code: 1, stdout: third }
+    expect read_file("caught.txt") == "{in_full(">/.......#//////..o")}\n{in_full(">//////o")}"
+  })
+}
+
+test "a world is already saved only if its robot is the same, and has its first number"
+    with scenarios {
+  others = "{in_full("v.o")}\n{in_full(".>o")}"
+  held = "{others}\n{in_full(">.o").upper_ascii()}\n{in_full(">.o")}"
+  (before, line, after) = each(
+    (held, "Already saved as world 3", held),
+    (others, "Saved as world 3", "{others}\n{in_full(">.o")}"),
+    (" \n", "Saved as world 1", " \n\n{in_full(">.o")}"),
+  )
+  with_tool(() => {
+    write_file("one.txt", in_full(">.o"))
+    write_file("kept.txt", before)
+    report = run_command("-e room --in one.txt").stdout
+    expect run_command("-e room --in one.txt --save kept.txt")
+      == CommandResult { exit_code: 1, stdout: "{report}\n{line} in kept.txt.\n" }
+    expect read_file("kept.txt") == after
+  })
+}
+
+test "a program that passes neither makes nor changes the file" with scenarios {
+  with_tool(() => {
+    write_file("lesson.txt", lesson)
+    expected = run_command("cave.robot --worlds 50")
+    for name in ["new.txt", "lesson.txt", "nowhere/new.txt", "lesson.txt/new.txt"] {
+      expect run_command("cave.robot --worlds 50 --save {name}") == expected
+    }
+
+    expect read_file("new.txt") is none and read_file("lesson.txt") == lesson
+  })
+}
+
+test "a file that --in refuses isn't saved in, whether or not the program passes" with scenarios {
+  source = each(hasty_answer, cave_answer)
+  files: List<List<u8>> = [concat([forgetful]), concat([in_full("o<")]), [0xFF, 0xFE]]
+  with_tool(() => {
+    for held in files {
+      write_file("amina.robot", held)
+      result = run_command("--save amina.robot", input: source)
+      expect result.exit_code == 2 and result.stderr.starts_with("robot-marker: amina.robot")
+      expect result == run_command("--in amina.robot", input: source)
+      expect read_file_bytes("amina.robot") == held
+      expect run_command("--in x --save amina.robot", input: source)
+        == run_command("--in x", input: source)
+    }
+  })
+}
+
+test "a file that can't be written gets no report, and stays as it was" with scenarios {
+  with_tool(() => {
+    expect run_command("--worlds 1 --save nowhere/new.txt") == CommandResult {
+      exit_code: 2,
+      stderr: "robot-marker: nowhere/new.txt: this file can't be written: no such file or folder\n",
+    }
+
+    write_file("lesson.txt", lesson)
+    main_host().edit_disk(disk => { disk.free_bytes = 0 })
+    result = run_command("--worlds 1 --save lesson.txt")
+    expect result.exit_code == 2 and result.stdout == ""
+    expect result.stderr.starts_with("robot-marker: lesson.txt: this file can't be written: ")
+    expect read_file("lesson.txt") == lesson
+
+    // There's nothing to write for a world that's there.
+    expect run_command("--in lesson.txt --save lesson.txt").stdout
+      .ends_with("Already saved as world 1 in lesson.txt.\n")
   })
 }

@@ -2,6 +2,7 @@
 import ./exercise { Exercise }
 import ./interpreter { Ending, Outcome }
 import ./marking { Marks }
+import ./world_file { Place }
 
 // `file` names the file of worlds, if they weren't generated.
 pub fn summary(marks: Marks, exercise: Exercise, file: Str? = none) -> Text {
@@ -26,4 +27,8 @@ pub fn each_world(endings: [Ending]) -> Text {
   }
 
   text
+}
+
+pub fn saved_as(place: Place, file: Str) -> Text {
+  "{if place.is_new { "Saved" } else { "Already saved" }} as world {place.number} in {file}.\n"
 }
