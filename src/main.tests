@@ -1,9 +1,11 @@
 // These tests run the real main on a simulated machine.
 import random
 import server/scenarios {
-  CommandResult, main_host, read_file, read_file_bytes, run_command, write_file,
+  CommandResult, check_all_or_nothing, check_concurrent, main_host, read_file, read_file_bytes,
+  run_command, write_file,
 }
 import ./drawings { in_full }
+import ./interpreter { Outcome }
 import ../test/random_programs { any_program }
 
 const cave_answer: [u8] = embed "../examples/cave.robot"
@@ -689,5 +691,77 @@ test "a file that can't be written gets no report, and stays as it was" with sce
     // There's nothing to write for a world that's there.
     expect run_command("--in lesson.txt --save lesson.txt").stdout
       .ends_with("Already saved as world 1 in lesson.txt.\n")
+  })
+}
+
+// Returns a report from the end of the heading "Here is …" on, or none if it shows no world.
+fn replay_in(report: Str) -> Str? { report.cut_text(" where it ").1 }
+
+test "a saved world fails with the same pictures, replay and marked line" (
+  seed: u64,
+  exercise: Exercise,
+) with scenarios {
+  source = any_program(seed).source
+  options = "-e {exercise.name} --steps 500"
+  with_tool(() => {
+    first = run_command("{options} --worlds 1 --seed {seed} --save kept.txt", input: source)
+    expect (read_file("kept.txt") is none) == (first.exit_code == 0)
+    if first.exit_code == 0 { return }
+
+    again = run_command("{options} --in kept.txt", input: source)
+    replay = replay_in(again.stdout) else panic("the program has to fail again")
+    expect replay_in(first.stdout) == "{replay}\nSaved as world 1 in kept.txt.\n"
+    expect again.exit_code == first.exit_code
+  })
+}
+
+test "a report on drawn worlds agrees with the plain interpreter" (seed: u64, exercise: Exercise)
+    with scenarios {
+  sample = any_program(seed)
+  worlds = List.filled_by(6, number => exercise.generate(seed, number))
+  endings = worlds.map(world => interpreter.run(sample.statements, world, 500))
+  var bytes = List<u8>(), expected = List<Text>()
+  for world in worlds { bytes = world_file.with_world(bytes, world) }
+  for way in Outcome.all {
+    expected.push("  {way.words.pad_end(23)}{endings.count(ending => ending.outcome == way)}")
+  }
+
+  expected.push("")
+  for i, ending in endings {
+    steps = if ending.steps == 1 { "1 step" } else { "{ending.steps} steps" }
+    expected.push("  world {i + 1}: {ending.outcome.words} ({steps})")
+  }
+
+  failed = endings.find_where(ending => ending.outcome != :collected)
+  if failed is some(i) {
+    expected.append(["", "Here is world {i + 1}, where it {endings[i].outcome.words}."])
+  }
+
+  with_tool(() => {
+    write_file("six.txt", bytes)
+    options = "-e {exercise.name} --steps 500 --in six.txt --save shown.txt"
+    lines = run_command(options, input: sample.source).stdout.lines()
+    expect lines[3..].first_items(13).join("\n") == expected.join("\n")
+    expect read_file_bytes("shown.txt") == failed.map(i => world_file.with_world([], worlds[i]))
+  })
+}
+
+test "two runs that save at once keep both worlds, or one of two that are alike" with scenarios {
+  set_time_limit(120s)
+  (other, is_there) = (each("one.txt", "two.txt"), each(false, true))
+  with_tool(() => {
+    write_file("one.txt", in_full(">o"))
+    write_file("two.txt", in_full(">.o"))
+    if is_there { write_file("kept.txt", lesson) }
+    check_concurrent("--in one.txt --save kept.txt", "--in {other} --save kept.txt")
+  })
+}
+
+test "a kill, a power cut or a failing disk leaves the old file or the new one" with scenarios {
+  set_time_limit(120s)
+  with_tool(() => {
+    write_file("one.txt", in_full(">o"))
+    write_file("kept.txt", lesson)
+    check_all_or_nothing("--in one.txt --save kept.txt")
   })
 }
