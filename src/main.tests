@@ -330,17 +330,8 @@ test "the saved reports are the ones that are made without vectors" with scenari
   })
 }
 
-const lesson = """
-  > . . o . . . .
-  . . . . . . . .
-  . . . . . . . o
-  . . . . . . . .
-  . . . . . . . .
-  . . . . . . . .
-  # # . . . . . .
-  # # . . o . . .
-
-  """
+const lesson_file: [u8] = embed "../examples/lesson.txt"
+const lesson = lesson_file.utf8_lossy()
 
 test "a program is marked in the lesson's example" with scenarios {
   expected = """

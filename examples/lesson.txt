@@ -1,0 +1,8 @@
+> . . o . . . .
+. . . . . . . .
+. . . . . . . o
+. . . . . . . .
+. . . . . . . .
+. . . . . . . .
+# # . . . . . .
+# # . . o . . .

@@ -1,0 +1,70 @@
+#!/bin/sh
+# Tries files of worlds on the built program, $PROGRAM, with a real disk and real processes.
+set -eu
+here=$(dirname "$0")
+examples=$here/../examples
+hasty=$examples/hasty.robot
+
+fail() { echo "$1"; exit 1; }
+
+# Runs the marker, saves its report in the file out, and checks its exit code.
+expect_exit() {
+  expected_code=$1
+  shift
+  code=0
+  timeout 60 "$PROGRAM" "$@" > out 2> err || code=$?
+  [ "$code" = "$expected_code" ] || fail "$*: exit code $code, not $expected_code: $(cat err)"
+}
+
+expect_text() { grep -qF -- "$2" "$1" || fail "expected '$2' in $1"; }
+
+# Prints the pictures, replay, listing and marked line of the report that's in this file.
+replay_in() { sed -n '/^    At the start/,/^Line /p' "$1"; }
+
+# Each piece of homework that fails does so in the same way in the world that it saved.
+for homework in "$here"/../bench/homework/*.robot; do
+  name=$(basename "$homework" .robot)
+  "$PROGRAM" -e "${name%%-*}" --save "$name.txt" "$homework" > first && continue
+  "$PROGRAM" -e "${name%%-*}" --in "$name.txt" "$homework" > again && fail "$name passed"
+  expect_text again 'Here is world 1, where it'
+  [ "$(replay_in first)" = "$(replay_in again)" ] || fail "$name has another replay"
+done
+
+# Sixteen runs save at once, two for each of eight worlds. Each is told where its world is.
+: > empty.robot
+for seed in 1 2 3 4 5 6 7 8; do
+  for run in a b; do
+    "$PROGRAM" -e room --worlds 1 --seed "$seed" --save class.txt empty.robot > "$seed$run" &
+  done
+done
+wait
+[ "$(cat ?a ?b | grep -c '^Saved as world')" = 8 ] || fail 'not eight worlds were saved'
+for seed in 1 2 3 4 5 6 7 8; do
+  expect_exit 1 -e room --worlds 1 --seed "$seed" --save class.txt empty.robot
+  place=$(tail -n 1 out | sed 's/^Already saved//')
+  expect_text "${seed}a" "$place"
+  expect_text "${seed}b" "$place"
+done
+expect_exit 0 -e room --in class.txt "$examples/room.robot"
+expect_text out 'Marked in 8 room worlds from class.txt.'
+
+# An endless loop isn't followed to the limit in a drawn world either.
+printf 'while tokens remain\nturn left\nend\n' > endless.robot
+expect_exit 3 -e room --in class.txt --steps 4294967295 endless.robot
+expect_text out 'world 8: ran out of steps (4,294,967,295 steps)'
+
+# A large file, with no line end after its last row, is added to and marked.
+printf '%s' "$(yes "$(cat "$examples/lesson.txt")
+" | head -n 1800000)" > large.txt
+cp large.txt before.txt
+expect_exit 1 --save large.txt "$hasty"
+expect_text out 'Saved as world 200001 in large.txt.'
+head -c "$(wc -c < before.txt)" large.txt | cmp - before.txt
+expect_exit 1 --in large.txt "$hasty"
+expect_text out 'collected every token  200,000'
+expect_text out 'Here is world 200001, where it crashed.'
+
+# A slip at its end gets the right line.
+printf '. .\n' >> large.txt
+expect_exit 2 --in large.txt "$hasty"
+expect_text err 'robot-marker: large.txt, line 1800009: this row has 2 squares'
