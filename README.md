@@ -60,9 +60,9 @@ Here is the simplest world found where it crashed.
 Line 7: the robot moves south from H1, and hits a wall.
 ```
 
-With no file, it reads standard input. Save programs as UTF-8: one that begins with the bytes FF FE or FE FF is refused as UTF-16. `--worlds` (10,000) says how many worlds to try, `--steps` (10,000, and at least 500) how many steps the robot gets in each, and `--seed` (1) picks other worlds.
+With no file, it reads standard input. Save programs as UTF-8: one that begins with the bytes FF FE or FE FF is refused as UTF-16. `--worlds` (10,000) says how many worlds to try, `--steps` (10,000, and at least 500) how many steps the robot gets in each, and `--seed` (1) picks other worlds. `--in` and `--save` are for [worlds of your own](#your-own-worlds).
 
-It exits with 0 if every world passed, 1 if the robot ever crashed or left tokens, 3 if its only trouble was running out of steps, and 2 if the program couldn't be marked.
+It exits with 0 if every world passed, 1 if the robot ever crashed or left tokens, 3 if its only trouble was running out of steps, and 2 if the program couldn't be marked or its world couldn't be saved.
 
 ## The language
 Write one thing on each line. Capitals and indentation don't matter, and `#` starts a comment. LF, CR LF and CR alone each end a line, and one file may mix them.
@@ -87,13 +87,41 @@ Choose one with `--exercise`. Every world has at least one token, and the robot 
 |-|-|
 | `corridor` | Every token is under the robot or straight ahead, before the first wall. |
 | `room` | There are no walls, apart from the edge. The robot and the tokens are anywhere. |
-| `cave`, the default | Following the wall from the top left corner passes every token. The robot starts there, facing east. Every wall is joined to the edge, and every token is beside a wall or the edge. |
+| `cave`, the default | Following the wall from the top left corner passes every token. The robot starts there, facing east. Every wall is joined to the edge, and every token is beside a wall or the edge. Walls that meet at a corner are joined, but a token has to share a side with one. |
 | `wild` | Walls can be anywhere, but the robot can walk to every token. Don't expect a program to pass them all: see who gets the most. |
 
 examples/ has a right answer to each of the first three. Each always passes at the default limit of 10,000 steps. A lower limit can be too few: with `--steps 500`, the cave's answer runs out in 82 of the first million caves.
 
+## Your own worlds
+A world is eight lines of eight squares, with spaces between the squares. This is examples/lesson.txt:
+
+```text
+> . . o . . . .
+. . . . . . . .
+. . . . . . . o
+. . . . . . . .
+. . . . . . . .
+. . . . . . . .
+# # . . . . . .
+# # . . o . . .
+```
+
+The squares are `.`, a wall `#`, a token `o`, and the robot, `^`, `>`, `v` or `<`. `>o` is a robot on a token, and likewise for the other three. Blank lines separate worlds, which are numbered from 1. Capitals, spaces, line ends and encodings are treated as in programs, but there are no comments.
+
+    tmp/robot-marker --in examples/lesson.txt examples/hasty.robot
+    tmp/robot-marker --save caught.txt examples/hasty.robot
+    tmp/robot-marker --in caught.txt examples/cave.robot
+
+**`--in FILE`** marks the program in just FILE's worlds, so `--worlds` and `--seed` have no effect. After the counts, each world gets a line, such as `world 3: crashed (33 steps)`. The first that fails is shown as you drew it, with nothing stripped.
+
+Every world needs exactly one robot, and has to meet all that's said above of the exercise's worlds. Otherwise nothing is marked, and the first mistake is reported as `robot-marker: FILE, line N: MESSAGE`. The program is checked first, and then each world: its rows, and then the whole of it. N is the bad row's line, or else the world's first. A file that can't be read, is in UTF-16 or has no worlds is refused by name alone.
+
+**`--save FILE`** adds the world that's shown to the end of FILE, and makes FILE if there's none. So a class's homework builds up a file of tricky worlds. The report ends with `Saved as world 3 in FILE.`, or `Already saved as world 2 in FILE.` if it has that world with the same robot. If every world passed, FILE is left alone. `--in` may name the same file.
+
+A FILE that exists has to be blank, or one that `--in` accepts for this exercise, even if the program would pass. If it can't be written, there's no report. It's replaced whole by a longer copy, so you need to be able to write in its folder too.
+
 ## The example, and its marked line
-The simplest world has the fewest walls and tokens, and then the fewest steps. The 32 simplest failures are each stripped, a wall or a token at a time, for as long as the world still fits the exercise and fails in the same way. The simplest result is shown.
+Among generated worlds, the simplest world has the fewest walls and tokens, and then the fewest steps. The 32 simplest failures are each stripped, a wall or a token at a time, for as long as the world still fits the exercise and fails in the same way. The simplest result is shown.
 
 | If the robot | The marked line is |
 |-|-|
@@ -112,7 +140,7 @@ A world is two 64-bit masks. Each core runs 1,024 worlds at once, one in each on
 | Stop early | A robot that comes round with nothing changed has run out of steps, without having to take them. | lookout |
 | Mark | Most worlds are screened, which finds the outcome without counting steps. A world is run again in full if its robot may be near the limit or was one of the last still going, or if it could be one of the simplest failures. | marking |
 
-`bench/time.py tmp/robot-marker` times a club's homework: 21 programs, in 20,000,000 worlds each. On four cores with AVX-512, each takes 35 to 250 ms and about 3 MB. Together they take under 2 s, or about 5 s with AVX2. The example above takes about 2 ms. It's tuned for short programs: one of 3,000 random lines takes 0.3 s and 12 MB for a million worlds.
+`bench/time.py tmp/robot-marker` times a club's homework: 21 programs, in 20,000,000 worlds each. On four cores with AVX-512, each takes 35 to 250 ms and about 3 MB. Together they take under 2 s, or about 5 s with AVX2. The example above takes about 2 ms. It's tuned for short programs: one of 3,000 random lines takes 0.3 s and 12 MB for a million worlds. A file of worlds is read whole: two million of them take 3 to 5 s and under 900 MB.
 
 ## What's proved, and what isn't
 The proofs are about two definitions. src/meaning.stet says what a program does, step by step, and `Exercise.is_kept_by` in src/exercise.stet states the exercises' promises. The longer arguments are in src/proofs/.
@@ -122,29 +150,35 @@ The proofs are about two definitions. src/meaning.stet says what a program does,
 |-|-|
 | For any program, world and step limit, the lanes give just the outcome and step count that the program means. So does the plain interpreter. This covers the compiler, the rules, the counters and stopping an endless loop early. Screening gives that outcome too, or else leaves the world undecided. | `Machine.run`, `Machine.screen`, `interpreter.run` |
 | Each world that's tried is counted once, under that outcome, whether it's screened or set aside to run in full. | `marking.mark` |
-| Every world that's counted or shown has a token, lets the robot walk to each token, and keeps its exercise's promise. | `marking.mark`, `stripping.simplest` |
+| Every world that's counted or shown has a token, lets the robot walk to each token, and keeps its exercise's promise. | `marking.mark`, `stripping.simplest`, `world_file.parse`, src/given_worlds.stet |
+| The check of a drawn world against its exercise finds a fault just when the world breaks one of those rules. Which fault and square it names is only tested. | `Exercise.misfit` |
+| With `--in`, just the worlds that were read are counted, each once, and each gets the outcome and step count that the program means. The one that's picked to show is the first that fails, unchanged. | src/given_worlds.stet |
 | Once the report is written, the exit code is 0 just when every token was collected in every world, 1 just when the robot crashed or left tokens in one, and otherwise 3. | `exit_code` |
-| The program really fails in the world that's picked to show, with that outcome and after that many steps. | `stripping.simplest` |
-| Some program solves that world within the steps allowed. It may be one that's written for that world alone. | `stripping.simplest`, src/solving.stet |
+| The program really fails in the world that's picked to show, with that outcome and after that many steps. | `stripping.simplest`, `given_worlds.first_failure` |
+| Some program solves that world within the steps allowed. It may be one that's written for that world alone. | `stripping.simplest`, `given_worlds.first_failure`, src/solving.stet |
 | With 10,000 steps or more, each of the three right answers in examples/ collects every token, in every world that its exercise allows. | src/answers.stet |
+| Adding a world to a file's bytes keeps all of them, at the front. What's added, and reading and writing the file, are only tested. | `world_file.with_world` |
 
 ### Where the proofs stop
-- They begin with the parsed program and options, and end with the counts, the world to show and the exit code. They don't cover reading the text or printing the report.
+- They begin with the parsed program, options and drawn worlds, and end with the counts, the world to show and the exit code. They don't cover reading the text or printing the report.
 - They say what's true if the marker finishes. They don't rule out a hang, or a panic such as an index out of range, which would stop it without a report.
 - They don't say which fair worlds are tried. A generator that made one world over and over would meet them. So a program that passes may still fail in a world that wasn't tried.
 - They take Stet's compiler and the processor on trust.
 
 ### Checked on every run
 If either check fails, the marker stops without a report.
-- The counts add up to the number of worlds that was asked for.
+- For generated worlds, the counts add up to the number that was asked for.
 - The plain interpreter runs the program again in the world that's shown, and has to fail in the same way after the same number of steps. For an endless loop, it stops once the robot comes round with nothing changed.
 
 ### Only tested
 - That the worlds which are tried are the plain generator's, each once, and that those are varied.
 - That real vector instructions do as the source says. test/vectors.sh runs 3,000 random programs on them, with repeats up to the largest and limits up to about a million steps, and compares each world's outcome and steps with the plain interpreter's.
 - That the report is the same on any computer. test/reports.sh compares whole reports with saved ones, on one core and on several, and with and without AVX-512.
-- That a failing program is always shown a world, that the 32 simplest failures are the ones kept, and that nothing more can be stripped from the one that's shown.
+- That a program which fails in generated worlds is always shown one, that the 32 simplest failures are the ones kept, and that nothing more can be stripped from the one that's shown.
 - That an endless loop is spotted soon after it comes round, however high the limit.
 - That a program gets the same report or message, whichever line ends it was saved with.
 - That a refused program is told the line of its first mistake, and what's wrong there. The parser is compared with a model that reads a line at a time.
+- That a file's worlds are read as they were drawn, and that a refusal has the right line and message.
+- That a saved world fails again with the same pictures, replay and marked line. This is tried with random programs, and with the homework in bench/.
+- That saving leaves a file that `--in` accepts, with its old worlds and then the new one. Simulations try two runs at once, a kill, a power cut and a failing disk, and test/drawn.sh has sixteen real runs save at once.
 - Spotting UTF-16, the rest of the parser, the options, the replay, the choice of line, and the printing.
