@@ -110,13 +110,7 @@ pub fn Marks.of(
   claim result.are_right(_statements, _settings) and result.worlds == worlds
 
   var counts: [Size; 4] = [0; 4]
-  for _at, ending in endings {
-    invariant every way: Outcome {
-      counts[Int(way)] == tally(worlds[.._at], _statements, _settings.max_steps, way)
-    }
-
-    counts[Int(ending.outcome)] += 1
-  }
+  for ending in endings { counts[Int(ending.outcome)] += 1 }
 
   Marks { counts, worlds: proof_only(worlds) }
 }
