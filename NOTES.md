@@ -1,7 +1,9 @@
 # Notes
 
 ## Open questions
-None.
+- Should I be shown a world that no program could solve in my steps? A tight `--steps` makes such
+  worlds possible, and the ticket that allowed it doesn't mention rule 2. So rule 2 stands: they're
+  counted, but never shown or saved, and a report can have failures and no example.
 
 ## Rules that must always hold
 1. Every world's outcome and step count are exactly what a plain interpreter gives.
@@ -18,12 +20,23 @@ None.
    pictures, replay and marked line.
 10. Saving never loses or changes what the file held, and leaves a file that `--in` accepts for
     that exercise.
+11. If my program passes, crashes or leaves tokens in a world, it does just the same at any higher
+    limit, after the same number of steps.
+12. The step limit doesn't change which worlds are tried.
+13. With a limit of 500 or more, no failing world is passed over as unsolvable, and no time goes on
+    looking for a solution.
 
 ## Other rules
 - The robot carries on after its last token, so it can still crash or run out of steps.
 - A program that ends on its last allowed step hasn't run out of steps. A move that crashes is a step.
-- Ifs and loops nest at most 200 deep. A repeat's count and `--steps` go up to 4,294,967,295,
-  and `--worlds` up to 2^56.
+  One that needs another step has run out, even if it has taken every token.
+- Ifs and loops nest at most 200 deep. A repeat's count goes up to 4,294,967,295, and `--worlds` up
+  to 2^56.
+- Any whole number that's out of range for `--steps`, even a negative one, is told the range.
+- A world that can't be solved within the limit is marked like any other, and `--in` and `--save`
+  accept a file that has one.
+- The search for a solution has a bounded size. In a crowded world, with a limit very near the
+  fewest steps possible, it may miss one. That world is then passed over as if it had none.
 - Only the first mistake in a program's text is reported, with its line.
 - A line that can't be read gets its message by its first word, wherever it stands. `move`, `take`,
   `turn`, `else` and `end` each have their own, and an unknown word gets the list of commands.
