@@ -165,14 +165,14 @@ fn Run.open_neighbor(self, direction: Direction) -> Square? {
   if has(@walls, square) { none } else { square }
 }
 
-table left_of(direction: Direction) -> Direction {
+pub table left_of(direction: Direction) -> Direction {
   :north => :west
   :east  => :north
   :south => :east
   :west  => :south
 }
 
-table right_of(direction: Direction) -> Direction {
+pub table right_of(direction: Direction) -> Direction {
   :north => :east
   :east  => :south
   :south => :west
