@@ -32,7 +32,7 @@
   One that needs another step has run out, even if it has taken every token.
 - Ifs and loops nest at most 200 deep. A repeat's count goes up to 4,294,967,295, and `--worlds` up
   to 2^56.
-- Any whole number that's out of range for `--steps`, even a negative one, is told the range.
+- A negative or too large `--steps` gets the same message as 0, so long as it fits in 64 bits.
 - A world that can't be solved within the limit is marked like any other, and `--in` and `--save`
   accept a file that has one.
 - The search for a solution has a bounded size. In a crowded world, with a limit very near the

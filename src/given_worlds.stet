@@ -6,6 +6,7 @@ import ./lanes { Machine }
 import ./marking { Marks, Settings, is_real }
 import ./meaning { is_ending, outcome_of }
 import ./program { Statement }
+import ./solver { finds_solution }
 import ./solving { can_be_solved }
 import ./stripping
 import ./world { World }
@@ -32,7 +33,8 @@ pub spec fn are_endings(
     and every i, ending in endings { is_ending(ending, statements, worlds[i], settings.max_steps) }
 }
 
-// Returns the first world that the program fails in, with nothing stripped, and its index.
+// Returns the first world that the program fails in and that can be solved within the limit, with
+// nothing stripped, and its index.
 pub fn first_failure(
   statements: [Statement],
   settings: Settings,
@@ -42,7 +44,9 @@ pub fn first_failure(
   proved require every world in worlds { settings.exercise.is_kept_by(world) }
   proved require are_endings(endings, statements, settings, worlds)
   claim every i in 0..(result?.0 else worlds.size) {
-    i < worlds.size and outcome_of(statements, worlds[i], settings.max_steps) == :collected
+    i < worlds.size
+      and (outcome_of(statements, worlds[i], settings.max_steps) == :collected
+        or not finds_solution(worlds[i], settings.max_steps))
   }
 
   claim if result is some((index, shown)) {
@@ -51,9 +55,12 @@ pub fn first_failure(
       and can_be_solved(shown.world, settings.max_steps)
   }
 
-  index = try endings.find_where(ending => ending.outcome != :collected)
-  failure = try Failure.of(worlds[index], endings[index])
-  stripping.double_check(statements, failure, settings.max_steps)
-  proof solving.walkable_worlds_can_be_solved(failure.world, settings.max_steps)
-  (index, failure)
+  for index, world in worlds {
+    failure = Failure.of(world, endings[index]) else continue
+    if not finds_solution(world, settings.max_steps) { continue }
+    stripping.double_check(statements, failure, settings.max_steps)
+    return (index, failure)
+  }
+
+  none
 }

@@ -6,7 +6,7 @@ import ./code
 import ./decoding
 import ./exercise { Exercise }
 import ./given_worlds
-import ./marking { Marks, Settings, StepLimit, WorldCount, default_steps }
+import ./marking { Marks, Settings, WorldCount, default_steps }
 import ./meaning { outcome_of }
 import ./program { Statement }
 import ./replay
@@ -15,15 +15,18 @@ import ./stripping
 import ./world { World }
 import ./world_file { Mistake, Place }
 
+// As a u32, a value that's negative or too large would be told that the range starts at 0.
+type StepOption = Int where 1 <= it <= 4_294_967_295, "must be from 1 to 4294967295"
+
 // Runs a robot program in many worlds, and shows the simplest one where it goes wrong.
 data Options {
   file: cli.File?,
-  exercise: Exercise = :cave,        // the kind of world to try
-  worlds: WorldCount = 10_000,       // how many worlds to try
-  steps: StepLimit = default_steps,  // how many steps the robot gets in each
-  seed: u64 = 1,                     // another seed gives other worlds
-  drawn: cli.File?,                  // try just the worlds that are drawn in this file
-  save: cli.File?,                   // add the world that's shown to this file
+  exercise: Exercise = :cave,         // the kind of world to try
+  worlds: WorldCount = 10_000,        // how many worlds to try
+  steps: StepOption = default_steps,  // how many steps the robot gets in each
+  seed: u64 = 1,                      // another seed gives other worlds
+  drawn: cli.File?,                   // try just the worlds that are drawn in this file
+  save: cli.File?,                    // add the world that's shown to this file
 }
 
 Options is cli.Cli {
@@ -158,7 +161,7 @@ fn main() -> u8 {
     exercise: options.exercise,
     world_count: options.worlds,
     seed: options.seed,
-    max_steps: options.steps,
+    max_steps: u32(options.steps),
   }
 
   // Both files are checked before anything is marked.
@@ -175,6 +178,10 @@ fn main() -> u8 {
     mark_drawn(source, statements, settings, drawn, file.text())
   } else {
     mark_generated(source, statements, settings)
+  }
+
+  if marked.shown is none and marked.marks.count(:collected) < marked.marks.total() {
+    marked.text.add("\n{report.no_example(settings.max_steps)}")
   }
 
   if options.save is some(file) and marked.shown is some(world) {

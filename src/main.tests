@@ -308,7 +308,7 @@ test "what can't be marked exits with 2" with scenarios {
     }
 
     expect run_command("cave.robot --worlds 72057594037927937").exit_code == 2
-    for option in ["--worlds 0", "--steps 499", "--steps 4294967296", "--seed -1", "-e moon"] {
+    for option in ["--worlds 0", "--steps 0", "--steps 4294967296", "--seed -1", "-e moon"] {
       result = run_command("cave.robot {option}")
       expect result.exit_code == 2 and result.stdout == ""
     }
@@ -754,5 +754,347 @@ test "a kill, a power cut or a failing disk leaves the old file or the new one" 
     write_file("one.txt", in_full(">o"))
     write_file("kept.txt", lesson)
     check_all_or_nothing("--in one.txt --save kept.txt")
+  })
+}
+
+const corridor_answer: [u8] = embed "../examples/corridor.robot"
+
+test "the corridor's right answer passes in 23 steps, and not in 22" with scenarios {
+  set_time_limit(120s)
+  in_23 = """
+    Marked in 10,000 corridor worlds.
+    Every token is under the robot or straight ahead, before the first wall.
+
+      collected every token  10,000
+      crashed                     0
+      left tokens behind          0
+      ran out of steps            0
+
+    """
+  in_22 = """
+    Marked in 10,000 corridor worlds.
+    Every token is under the robot or straight ahead, before the first wall.
+
+      collected every token   8,680
+      crashed                     0
+      left tokens behind          0
+      ran out of steps        1,320
+
+    Here is the simplest world found where it ran out of steps.
+
+        At the start                      After step 22
+          A  B  C  D  E  F  G  H            A  B  C  D  E  F  G  H
+        +------------------------+        +------------------------+
+      1 | .  .  .  .  .  .  .  . |      1 | .  .  .  .  .  .  .  . |
+      2 | .  .  .  .  .  .  .  . |      2 | .  .  .  .  .  .  .  . |
+      3 | .  .  .  .  .  .  .  . |      3 | .  .  .  .  .  .  .  . |
+      4 | >  .  .  .  .  .  o  . |      4 | *  *  *  *  *  *  *  > |
+      5 | .  .  .  .  .  .  .  . |      5 | .  .  .  .  .  .  .  . |
+      6 | .  .  .  .  .  .  .  . |      6 | .  .  .  .  .  .  .  . |
+      7 | .  .  .  .  .  .  .  . |      7 | .  .  .  .  .  .  .  . |
+      8 | .  .  .  .  .  .  .  . |      8 | .  .  .  .  .  .  .  . |
+        +------------------------+        +------------------------+
+        ^ > v < robot    o token    # wall    * been here
+
+       step  line
+          1     2  take                     nothing here
+          2     3  while not wall ahead     yes
+          3     4  move                     to B4
+        ...
+         14     3  while not wall ahead     yes
+         15     4  move                     to F4
+         16     5  take                     nothing here
+         17     3  while not wall ahead     yes
+         18     4  move                     to G4
+         19     5  take                     got one
+         20     3  while not wall ahead     yes
+         21     4  move                     to H4
+         22     5  take                     nothing here
+
+          1 | # A right answer to the corridor exercise.
+          2 | take
+    =>    3 | while not wall ahead
+          4 |   move
+          5 |   take
+          6 | end
+
+    Line 3: the program is still going after 22 steps. It might end if it had more.
+
+    """
+  with_tool(() => {
+    expect run_command("-e corridor --steps 23", input: corridor_answer)
+      == CommandResult { stdout: in_23 }
+    expect run_command("-e corridor --steps 22", input: corridor_answer)
+      == CommandResult { exit_code: 3, stdout: in_22 }
+  })
+}
+
+test "a program that needs one more step has run out, even with every token taken" with scenarios {
+  expected = """
+    Marked in 200 cave worlds.
+    Following the wall from the top left corner passes every token.
+
+      collected every token  151
+      crashed                  0
+      left tokens behind       0
+      ran out of steps        49
+
+    Here is the simplest world found where it ran out of steps.
+
+        At the start                      After step 250
+          A  B  C  D  E  F  G  H            A  B  C  D  E  F  G  H
+        +------------------------+        +------------------------+
+      1 | >  .  .  .  .  .  .  . |      1 | *  *  *  *  *  *  *  * |
+      2 | o  .  .  .  .  .  .  . |      2 | <  *  .  .  .  .  .  * |
+      3 | #  .  .  .  .  .  .  . |      3 | #  *  .  .  .  .  .  * |
+      4 | .  .  .  .  .  .  .  . |      4 | *  *  .  .  .  .  *  * |
+      5 | .  .  .  .  .  .  .  # |      5 | *  .  .  .  .  *  *  # |
+      6 | .  .  .  .  .  .  #  . |      6 | *  .  .  .  .  *  #  * |
+      7 | .  .  .  .  .  .  .  . |      7 | *  .  .  .  .  *  *  * |
+      8 | .  .  .  .  .  .  .  . |      8 | *  *  *  *  *  *  *  * |
+        +------------------------+        +------------------------+
+        ^ > v < robot    o token    # wall    * been here
+
+       step  line
+          1     2  take                     nothing here
+          2     3  while tokens remain      yes
+          3     4  turn left                faces north
+        ...
+        242     6  turn right               faces north
+        243     5  while wall ahead         no
+        244     8  move                     to B2
+        245     9  take                     nothing here
+        246     3  while tokens remain      yes
+        247     4  turn left                faces west
+        248     5  while wall ahead         no
+        249     8  move                     to A2
+        250     9  take                     got one
+
+          1 | # A right answer to the cave exercise: keep your left hand on the wall.
+          2 | take
+          3 | while tokens remain
+          4 |   turn left
+    =>    5 |   while wall ahead
+          6 |     turn right
+          7 |   end
+          8 |   move
+          9 |   take
+         10 | end
+
+    Line 5: the program is still going after 250 steps. It might end if it had more.
+
+    """
+  with_tool(() => {
+    expect run_command("--worlds 200 --steps 250 cave.robot")
+      == CommandResult { exit_code: 3, stdout: expected }
+  })
+}
+
+test "a saved world runs out of steps at 32, and crashes on the last of 33" with scenarios {
+  in_32 = """
+    Marked in 2 cave worlds from two.txt.
+    Following the wall from the top left corner passes every token.
+
+      collected every token  1
+      crashed                0
+      left tokens behind     0
+      ran out of steps       1
+
+      world 1: collected every token (10 steps)
+      world 2: ran out of steps (32 steps)
+
+    Here is world 2, where it ran out of steps.
+
+        At the start                      After step 32
+          A  B  C  D  E  F  G  H            A  B  C  D  E  F  G  H
+        +------------------------+        +------------------------+
+      1 | >  .  .  .  .  .  .  . |      1 | *  *  *  *  *  *  *  v |
+      2 | .  .  .  .  .  .  .  # |      2 | .  .  .  .  .  .  .  # |
+      3 | .  .  .  .  .  .  .  . |      3 | .  .  .  .  .  .  .  . |
+      4 | .  .  .  .  .  .  .  . |      4 | .  .  .  .  .  .  .  . |
+      5 | .  .  .  .  .  .  .  o |      5 | .  .  .  .  .  .  .  o |
+      6 | .  .  .  .  .  .  .  . |      6 | .  .  .  .  .  .  .  . |
+      7 | .  .  .  .  .  .  .  . |      7 | .  .  .  .  .  .  .  . |
+      8 | .  .  .  .  .  .  .  . |      8 | .  .  .  .  .  .  .  . |
+        +------------------------+        +------------------------+
+        ^ > v < robot    o token    # wall    * been here
+
+       step  line
+          1     2  take                     nothing here
+          2     3  while tokens remain      yes
+          3     4  if wall ahead            no
+        ...
+         24     7  move                     to G1
+         25     8  take                     nothing here
+         26     3  while tokens remain      yes
+         27     4  if wall ahead            no
+         28     7  move                     to H1
+         29     8  take                     nothing here
+         30     3  while tokens remain      yes
+         31     4  if wall ahead            yes
+         32     5  turn right               faces south
+
+          1 | # This worked on the example!
+          2 | take
+    =>    3 | while tokens remain
+          4 |   if wall ahead
+          5 |     turn right
+          6 |   end
+          7 |   move
+          8 |   take
+          9 | end
+
+    Line 3: the program is still going after 32 steps. It might end if it had more.
+
+    Saved as world 1 in caught.txt.
+
+    """
+  in_33 = """
+    Marked in 1 cave world from caught.txt.
+    Following the wall from the top left corner passes every token.
+
+      collected every token  0
+      crashed                1
+      left tokens behind     0
+      ran out of steps       0
+
+      world 1: crashed (33 steps)
+
+    Here is world 1, where it crashed.
+
+        At the start                      After step 33
+          A  B  C  D  E  F  G  H            A  B  C  D  E  F  G  H
+        +------------------------+        +------------------------+
+      1 | >  .  .  .  .  .  .  . |      1 | *  *  *  *  *  *  *  v |
+      2 | .  .  .  .  .  .  .  # |      2 | .  .  .  .  .  .  .  # |
+      3 | .  .  .  .  .  .  .  . |      3 | .  .  .  .  .  .  .  . |
+      4 | .  .  .  .  .  .  .  . |      4 | .  .  .  .  .  .  .  . |
+      5 | .  .  .  .  .  .  .  o |      5 | .  .  .  .  .  .  .  o |
+      6 | .  .  .  .  .  .  .  . |      6 | .  .  .  .  .  .  .  . |
+      7 | .  .  .  .  .  .  .  . |      7 | .  .  .  .  .  .  .  . |
+      8 | .  .  .  .  .  .  .  . |      8 | .  .  .  .  .  .  .  . |
+        +------------------------+        +------------------------+
+        ^ > v < robot    o token    # wall    * been here
+
+       step  line
+          1     2  take                     nothing here
+          2     3  while tokens remain      yes
+          3     4  if wall ahead            no
+        ...
+         25     8  take                     nothing here
+         26     3  while tokens remain      yes
+         27     4  if wall ahead            no
+         28     7  move                     to H1
+         29     8  take                     nothing here
+         30     3  while tokens remain      yes
+         31     4  if wall ahead            yes
+         32     5  turn right               faces south
+    =>   33     7  move                     CRASH
+
+          1 | # This worked on the example!
+          2 | take
+          3 | while tokens remain
+          4 |   if wall ahead
+          5 |     turn right
+          6 |   end
+    =>    7 |   move
+          8 |   take
+          9 | end
+
+    Line 7: the robot moves south from H1, and hits a wall.
+
+    """
+  with_tool(() => {
+    write_file("two.txt", "{in_full(">.o")}\n{in_full(">/.......#///.......o")}")
+    expect run_command("--in two.txt --steps 32 --save caught.txt", input: hasty_answer)
+      == CommandResult { exit_code: 3, stdout: in_32 }
+    expect run_command("--in caught.txt --steps 33", input: hasty_answer)
+      == CommandResult { exit_code: 1, stdout: in_33 }
+  })
+}
+
+test "a limit of 1 is 1 step" with scenarios {
+  expected = """
+    Marked in 1 cave world from here.txt.
+    Following the wall from the top left corner passes every token.
+
+      collected every token  0
+      crashed                0
+      left tokens behind     0
+      ran out of steps       1
+
+      world 1: ran out of steps (1 step)
+
+    Here is world 1, where it ran out of steps.
+
+        At the start                      After step 1
+          A  B  C  D  E  F  G  H            A  B  C  D  E  F  G  H
+        +------------------------+        +------------------------+
+      1 | >o .  .  .  .  .  .  . |      1 | >  .  .  .  .  .  .  . |
+      2 | .  .  .  .  .  .  .  . |      2 | .  .  .  .  .  .  .  . |
+      3 | .  .  .  .  .  .  .  . |      3 | .  .  .  .  .  .  .  . |
+      4 | .  .  .  .  .  .  .  . |      4 | .  .  .  .  .  .  .  . |
+      5 | .  .  .  .  .  .  .  . |      5 | .  .  .  .  .  .  .  . |
+      6 | .  .  .  .  .  .  .  . |      6 | .  .  .  .  .  .  .  . |
+      7 | .  .  .  .  .  .  .  . |      7 | .  .  .  .  .  .  .  . |
+      8 | .  .  .  .  .  .  .  . |      8 | .  .  .  .  .  .  .  . |
+        +------------------------+        +------------------------+
+        ^ > v < robot    o token    # wall    * been here
+
+       step  line
+    =>    1     1  take                     got one
+
+    =>    1 | take
+          2 | turn left
+
+    Line 1: the program is still going after 1 step. It might end if it had more.
+
+    """
+  with_tool(() => {
+    write_file("here.txt", in_full(">").replace(">", ">o"))
+    expect run_command("--in here.txt --steps 1", input: "take\nturn left\n")
+      == CommandResult { exit_code: 3, stdout: expected }
+  })
+}
+
+test "a limit that's out of range is told the range" with scenarios {
+  refusal = "robot-marker: --steps: must be from 1 to 4294967295 (see --help)\n"
+  with_tool(() => {
+    for steps in ["0", "-1", "4294967296"] {
+      expect run_command("--steps {steps}", input: "take\n")
+        == CommandResult { exit_code: 2, stderr: refusal }
+    }
+  })
+}
+
+test "a world that can't be solved within the limit is counted, but not shown or saved"
+    with scenarios {
+  expected = """
+    Marked in 2 cave worlds from two.txt.
+    Following the wall from the top left corner passes every token.
+
+      collected every token  0
+      crashed                0
+      left tokens behind     0
+      ran out of steps       2
+
+      world 1: ran out of steps (2 steps)
+      world 2: ran out of steps (2 steps)
+
+    No world is shown, since no way was found to solve a failing one in 2 steps.
+
+    """
+  (far, near) = (in_full(">..o"), in_full(">.o"))
+  with_tool(() => {
+    write_file("two.txt", "{far}\n{near}")
+    expect run_command("--in two.txt --steps 2 --save kept.txt cave.robot")
+      == CommandResult { exit_code: 3, stdout: expected }
+    expect read_file("kept.txt") is none
+
+    expect run_command("--in two.txt --steps 3 --save kept.txt cave.robot").stdout
+      .contains("Here is world 2, where it ran out of steps.")
+    expect run_command("--in two.txt --steps 4 --save kept.txt cave.robot").stdout
+      .contains("Here is world 1, where it ran out of steps.")
+    expect read_file("kept.txt") == "{near}\n{far}"
   })
 }

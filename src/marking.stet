@@ -20,8 +20,7 @@ part proofs/tallies
 // A world's number, and each outcome's count, is a Size.
 pub type WorldCount = Int where 1 <= it <= 1 << 56, "must be from 1 to 72057594037927936"
 
-// `stripping.simplest` claims that this is enough to solve the world that's shown.
-pub type StepLimit = u32 where it >= 500, "must be at least 500, so that every world can be solved"
+pub type StepLimit = u32 where it >= 1
 
 // The module answers proves that this is enough for the right answers in examples/.
 pub const default_steps: StepLimit = 10_000

@@ -105,8 +105,8 @@ fn explanation(verdict: Blame, robot: Robot) -> Text {
     :endless_loop(earlier) =>
       "this loop never ends. At step {verdict.step}, everything is as it was at step {earlier}."
     :too_slow => {
-      steps = Int(verdict.step).with_commas()
-      "the program is still going after {steps} steps. It might end if it had more."
+      steps = Int(verdict.step).with_noun("step")
+      "the program is still going after {steps}. It might end if it had more."
     }
   }
 

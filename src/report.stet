@@ -29,6 +29,12 @@ pub fn each_world(endings: [Ending]) -> Text {
   text
 }
 
+// This takes the place of the example, if the program only failed in worlds that can't be shown.
+pub fn no_example(max_steps: u32) -> Text {
+  steps = Int(max_steps).with_noun("step")
+  "No world is shown, since no way was found to solve a failing one in {steps}.\n"
+}
+
 pub fn saved_as(place: Place, file: Str) -> Text {
   "{if place.is_new { "Saved" } else { "Already saved" }} as world {place.number} in {file}.\n"
 }

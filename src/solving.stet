@@ -1,4 +1,4 @@
-// Why any world whose tokens can be walked to can be solved within the smallest step limit.
+// Why any world whose tokens can be walked to can be solved within `enough_steps`.
 //
 // A walk round a tree of 64 squares takes 126 moves, each after two turns at most, and 64 takes.
 import masks { first_set_bit }

@@ -7,13 +7,16 @@ import ./interpreter { Ending }
 import ./lanes { Machine }
 import ./marking { Settings, is_real }
 import ./program { Statement }
-import ./solving { can_be_solved }
+import ./solver { finds_solution }
+import ./solving { can_be_solved, enough_steps }
 import ./world { World, has }
 
-// Strips each of the failures, and returns the one that ends up simplest.
+// Strips each of the failures. Of those that can then be solved within the limit, it returns the
+// simplest.
 pub fn simplest(statements: [Statement], settings: Settings, failures: [Failure]) -> Failure? {
   proved require every failure in failures { is_real(failure, statements, settings) }
-  claim (result is none) == failures.is_empty()
+  claim if failures.is_empty() { result is none }
+  claim if settings.max_steps >= enough_steps { (result is none) == failures.is_empty() }
   claim if result is some(shown) { is_real(shown, statements, settings) }
   claim if result is some(shown) {
     interpreter.run(statements, shown.world, settings.max_steps) == shown.ending
@@ -24,13 +27,12 @@ pub fn simplest(statements: [Statement], settings: Settings, failures: [Failure]
 
   compiled = code.compile(statements)
   stripped = parallel.map(failures, failure => strip(compiled, settings, failure))
-  best = try stripped.min_by(failure => failure.complexity())
+  solvable = stripped.filter(failure => finds_solution(failure.world, settings.max_steps))
+  best = try solvable.min_by(failure => failure.complexity())
 
   // The claims hold without the next check.
   prove is_real(best, statements, settings)
   double_check(statements, best, settings.max_steps)
-
-  proof solving.walkable_worlds_can_be_solved(best.world, settings.max_steps)
   best
 }
 

@@ -35,6 +35,19 @@ test "the failure that ends up simplest wins, wherever it started" {
   expect stripped_drawing("move; take", :wild, [">o"]) is none
 }
 
+test "the simplest failure that can be solved within the limit wins" {
+  statements = program.parse("move\nmove")
+  (far, near) = (drawn(">#/o/o/o/o/o/o/o"), drawn(">.#/.o"))
+  failures =
+    [far, near].filter_map(world => { Failure.of(world, interpreter.run(statements, world, 2)) })
+
+  // The first is stripped to its last token, which takes 9 steps, and the second takes 4.
+  (max_steps, expected) = each((u32(9), drawn(">#///////o")), (u32(8), near), (u32(4), near))
+  expect simplest(statements, Settings { ..settings_for(:wild), max_steps }, failures)?.world
+    == expected
+  expect simplest(statements, Settings { ..settings_for(:wild), max_steps: 3 }, failures) is none
+}
+
 test "the last check accepts the true ending, and no other" (seed: u64, claimed: Outcome) {
   statements = any_program(seed).statements
   world = Exercise.wild.generate(seed, 0)

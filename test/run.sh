@@ -32,7 +32,7 @@ for exercise in corridor room cave; do
   expect_text out 'collected every token  1,000,000'
 done
 
-# That's at the default limit. The lowest is too few for some winding caves, and is reported as such.
+# That's at the default limit. 500 steps are too few for some winding caves, and the report says so.
 expect_exit 3 "$PROGRAM" --steps 500 --worlds 1000000 "$examples/cave.robot"
 expect_counts 'the right answer in 500 steps' '999918 0 0 82'
 
