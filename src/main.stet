@@ -113,7 +113,7 @@ fn mark_generated(source: Str, statements: [Statement], settings: Settings) -> M
 
   marks = marking.mark(code.compile(statements), settings)
   var text = report.summary(marks, settings.exercise)
-  if stripping.simplest(statements, settings, marks.simplest_failures()) is some(failure) {
+  if stripping.example(statements, settings, marks) is some(failure) {
     text.add("\n{replay.text(source, statements, failure)}")
     return Marked { marks, text, shown: failure.world }
   }

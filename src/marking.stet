@@ -13,6 +13,7 @@ import ./lanes { Machine, Outcomes }
 import ./meaning { is_ending, outcome_of }
 import ./planes { both, either, is_set, without }
 import ./program { Statement }
+import ./solver { finds_solution }
 import ./world { World }
 
 part proofs/tallies
@@ -25,7 +26,13 @@ pub type StepLimit = u32 where it >= 1
 // The module answers proves that this is enough for the right answers in examples/.
 pub const default_steps: StepLimit = 10_000
 
-pub data Settings { exercise: Exercise, world_count: WorldCount, seed: u64, max_steps: StepLimit }
+pub data Settings {
+  exercise: Exercise,
+  world_count: WorldCount,
+  seed: u64,
+  max_steps: StepLimit,
+  keeps_only_solvable: Bool = false,  // Other failures are still counted.
+}
 
 pub type Marks {
   counts: [Size; 4] = [0; 4],
@@ -239,7 +246,8 @@ fn Marks.run_in_full(
   while queue.next() is some(lane) {
     ending = machine.ending(outcomes, lane)
     proof lanes.ending_is_right(machine, outcomes, code, batch, lane, ending)
-    if Failure.of(batch.world(lane), ending) is some(failure) {
+    failure = Failure.of(batch.world(lane), ending) else continue
+    if not settings.keeps_only_solvable or finds_solution(failure.world, settings.max_steps) {
       @keep_if_simple(Failed { number: Int(batch.numbers[lane]), failure })
     }
   }

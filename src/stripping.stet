@@ -5,11 +5,27 @@ import ./code { Code }
 import ./failure { Failure }
 import ./interpreter { Ending }
 import ./lanes { Machine }
-import ./marking { Settings, is_real }
+import ./marking { Marks, Settings, is_real }
 import ./program { Statement }
 import ./solver { finds_solution }
 import ./solving { can_be_solved, enough_steps }
 import ./world { World, has }
+
+// Picks the generated world to show.
+pub fn example(statements: [Statement], settings: Settings, marks: Marks) -> Failure? {
+  proved require marks.has_real_failures(statements, settings)
+  claim if result is some(shown) {
+    is_real(shown, statements, settings) and can_be_solved(shown.world, settings.max_steps)
+  }
+
+  failures = marks.simplest_failures()
+  if failures.is_empty() { return none }
+  if simplest(statements, settings, failures) is some(shown) { return shown }
+
+  // With a very tight limit, the few worlds that can be solved may not be among the simplest.
+  again = marking.mark(code.compile(statements), Settings { ..settings, keeps_only_solvable: true })
+  simplest(statements, settings, again.simplest_failures())
+}
 
 // Strips each of the failures. Of those that can then be solved within the limit, it returns the
 // simplest.

@@ -1,6 +1,7 @@
 import ./drawings { drawn }
 import ./exercise { Exercise }
 import ./interpreter { Outcome }
+import ./quickest { fewest_steps }
 import ../test/random_programs { any_program }
 import ./world { Direction, side }
 
@@ -133,5 +134,38 @@ test "a stripped world is solvable, fails the same way, and has nothing to spare
     expect smaller == shown
       or not exercise.allows(smaller)
       or interpreter.run(statements, smaller, 500).outcome != outcome
+  }
+}
+
+test "a world that can be solved is found, though it isn't among the simplest failures" {
+  statements = program.parse("move")
+  settings = Settings { exercise: :wild, world_count: 2000, seed: 1, max_steps: 1 }
+  marks = marking.mark(code.compile(statements), settings)
+  expect simplest(statements, settings, marks.simplest_failures()) is none
+
+  shown = example(statements, settings, marks)?.world else panic("there's no example")
+  expect shown.tokens == world.only(shown.start)
+}
+
+type TightLimit = u32 where 1 <= it <= 6
+
+test "at a tight limit, an example can be solved, and there's one if any failure can be" (
+  seed: u64,
+  exercise: Exercise,
+  max_steps: TightLimit,
+) {
+  statements = any_program(seed).statements
+  settings = Settings { exercise, world_count: 100, seed, max_steps }
+  marks = marking.mark(code.compile(statements), settings)
+  if example(statements, settings, marks) is some(shown) {
+    expect fewest_steps(shown.world, max_steps) is not none
+    expect interpreter.run(statements, shown.world, max_steps) == shown.ending
+    return
+  }
+
+  for number in 0..settings.world_count {
+    tried = exercise.generate(seed, number)
+    expect interpreter.run(statements, tried, max_steps).outcome == :collected
+      or fewest_steps(tried, max_steps) is none
   }
 }

@@ -44,7 +44,7 @@ fn trial(seed: u64) -> List<Ending> {
 }
 
 fn compare_lanes(statements: [Statement], settings: Settings, endings: [Ending]) {
-  Settings { exercise, world_count, seed, max_steps } = settings
+  Settings { exercise, world_count, seed, max_steps, .. } = settings
   compiled = code.compile(statements)
   var generator = Generator.new(exercise, seed, 0, world_count), batch = Batch {}
   var machine = Machine.new(compiled, max_steps), numbers = List<Int>()
