@@ -6,6 +6,7 @@ import server/scenarios {
 }
 import ./drawings { in_full }
 import ./interpreter { Outcome }
+import ./quickest { fewest_steps }
 import ../test/random_programs { any_program }
 
 const cave_answer: [u8] = embed "../examples/cave.robot"
@@ -1096,5 +1097,50 @@ test "a world that can't be solved within the limit is counted, but not shown or
     expect run_command("--in two.txt --steps 4 --save kept.txt cave.robot").stdout
       .contains("Here is world 1, where it ran out of steps.")
     expect read_file("kept.txt") == "{near}\n{far}"
+  })
+}
+
+type TightLimit = u32 where 1 <= it <= 12
+
+test "at a tight limit, a saved world can be solved, and fails again with the same replay" (
+  seed: u64,
+  exercise: Exercise,
+  max_steps: TightLimit,
+) with scenarios {
+  source = any_program(seed).source
+  options = "-e {exercise.name} --steps {max_steps}"
+  with_tool(() => {
+    first = run_command("{options} --worlds 3 --seed {seed} --save kept.txt", input: source)
+    saved = read_file_bytes("kept.txt")
+    expect (saved is none) == (replay_in(first.stdout) is none)
+    expect first.stdout.contains("No world is shown") == (saved is none and first.exit_code != 0)
+
+    bytes = saved else return
+    expect fewest_steps(world_file.parse(bytes, exercise)[0], max_steps) is not none
+    again = run_command("{options} --in kept.txt", input: source)
+    replay = replay_in(again.stdout) else panic("the program has to fail again")
+    expect replay_in(first.stdout) == "{replay}\nSaved as world 1 in kept.txt.\n"
+  })
+}
+
+test "at a tight limit, the drawn world that's shown is the first failure that can be solved" (
+  seed: u64,
+  exercise: Exercise,
+  max_steps: TightLimit,
+) with scenarios {
+  sample = any_program(seed)
+  worlds = List.filled_by(6, number => exercise.generate(seed, number))
+  var bytes = List<u8>()
+  for world in worlds { bytes = world_file.with_world(bytes, world) }
+  expected = worlds.first_where(world => {
+    interpreter.run(sample.statements, world, max_steps).outcome != :collected
+      and fewest_steps(world, max_steps) is not none
+  })
+
+  with_tool(() => {
+    write_file("six.txt", bytes)
+    options = "-e {exercise.name} --steps {max_steps} --in six.txt --save shown.txt"
+    _ = run_command(options, input: sample.source)
+    expect read_file_bytes("shown.txt") == expected.map(world => world_file.with_world([], world))
   })
 }

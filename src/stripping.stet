@@ -18,6 +18,10 @@ pub fn example(statements: [Statement], settings: Settings, marks: Marks) -> Fai
     is_real(shown, statements, settings) and can_be_solved(shown.world, settings.max_steps)
   }
 
+  claim if settings.max_steps >= enough_steps {
+    (result is none) == marks.simplest_failures().is_empty()
+  }
+
   failures = marks.simplest_failures()
   if failures.is_empty() { return none }
   if simplest(statements, settings, failures) is some(shown) { return shown }

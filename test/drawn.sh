@@ -53,6 +53,22 @@ printf 'while tokens remain\nturn left\nend\n' > endless.robot
 expect_exit 3 -e room --in class.txt --steps 4294967295 endless.robot
 expect_text out 'world 8: ran out of steps (4,294,967,295 steps)'
 
+# Only the widest search solves this room in 104 steps.
+cat > crowded.txt <<'END'
+> o . o o . . o
+o . o . . o o .
+. o o . o . o o
+o . . o o o . .
+. o . . o . o o
+o o . o . o . .
+. . o o . o o o
+o . o . o . . o
+END
+expect_exit 3 -e room --in crowded.txt --steps 104 endless.robot
+expect_text out 'Here is world 1, where it ran out of steps.'
+expect_exit 3 -e room --in crowded.txt --steps 90 endless.robot
+expect_text out 'No world is shown'
+
 # A large file, with no line end after its last row, is added to and marked.
 printf '%s' "$(yes "$(cat "$examples/lesson.txt")
 " | head -n 1800000)" > large.txt
@@ -63,6 +79,10 @@ head -c "$(wc -c < before.txt)" large.txt | cmp - before.txt
 expect_exit 1 --in large.txt "$hasty"
 expect_text out 'collected every token  200,000'
 expect_text out 'Here is world 200001, where it crashed.'
+
+# The lesson's cave takes 22 steps at best, so 21 pass over every copy of it.
+expect_exit 3 --in large.txt --steps 21 "$hasty"
+expect_text out 'Here is world 200001, where it ran out of steps.'
 
 # A slip at its end gets the right line.
 printf '. .\n' >> large.txt

@@ -22,17 +22,19 @@ data Difference { seed: u64, what: Text }
 const steps_per_trial = 3_000_000
 
 // Returns how the program ended in each world.
-fn trial(seed: u64) -> List<Ending> {
+fn trial(seed: u64, is_tight: Bool) -> List<Ending> {
   sample = if seed % 4 == 0 { any_program(seed) } else { any_patient_program(seed) }
   var rng = random.stream(seed, 1)
   exercise = Exercise.all[rng.below(Exercise.all.size)]
-  var max_steps = 500 + any_count(edit rng, 20)
+  lowest: u32 = if is_tight { 1 } else { 500 }
+  var max_steps = lowest + any_count(edit rng, if is_tight { 9 } else { 20 })
 
   // Often the limit is just enough for the first world, or one too few.
   first = interpreter.run(sample.statements, exercise.generate(seed, 0), max_steps)
-  if first.steps > 500 and rng.chance(0.5) { max_steps = first.steps - u32(rng.below(2)) }
+  if first.steps > lowest and rng.chance(0.5) { max_steps = first.steps - u32(rng.below(2)) }
 
-  world_count = min(steps_per_trial / (Int(first.steps) + Int(max_steps) / 8), 3 * lane_count + 99)
+  steps_per_world = Int(first.steps) + Int(max_steps) / 8 + Int(is_tight)
+  world_count = min(steps_per_trial / steps_per_world, 3 * lane_count + 99)
   settings = Settings { exercise, world_count, seed, max_steps }
   endings = List.filled_by(world_count, number => {
     interpreter.run(sample.statements, exercise.generate(seed, number), max_steps)
@@ -110,7 +112,10 @@ fn longest_runs(endings: [Ending]) -> List<u32> {
 
 fn main() -> u8 {
   count = Env.args().first()?.to_int() else 100
-  runs = parallel.filled_by(count, seed => longest_runs(trial(u64(seed)))) catch e {
+  runs = parallel.filled_by(count, seed => {
+    _ = trial(u64(seed), is_tight: true)
+    longest_runs(trial(u64(seed), is_tight: false))
+  }) catch e {
     Console.print("With seed {e.seed}, {e.what}.")
     return 1
   }

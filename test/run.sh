@@ -36,6 +36,16 @@ done
 expect_exit 3 "$PROGRAM" --steps 500 --worlds 1000000 "$examples/cave.robot"
 expect_counts 'the right answer in 500 steps' '999918 0 0 82'
 
+# Even with one step, each exercise has a world to show. No world that one step solves can catch out
+# a program that just takes, and that's only known once they've all been looked at.
+echo take > just_take
+for exercise in corridor room cave wild; do
+  expect_exit 3 "$PROGRAM" -e "$exercise" --steps 1 "$examples/cave.robot"
+  expect_text out 'still going after 1 step.'
+  expect_exit 1 timeout 60 "$PROGRAM" -e "$exercise" --steps 1 --worlds 1000000 just_take
+  expect_text out 'No world is shown, since no way was found to solve a failing one in 1 step.'
+done
+
 # The real vector instructions give the plain interpreter's counts.
 while read -r name exercise expected; do
   "$PROGRAM" -e "$exercise" --worlds 3000 --steps 500 "$examples/$name.robot" > out || true
