@@ -35,8 +35,8 @@
 - A negative or too large `--steps` gets the same message as 0, so long as it fits in 64 bits.
 - A world that can't be solved within the limit is marked like any other, and `--in` and `--save`
   accept a file that has one.
-- The search for a solution has a bounded size. In a crowded world, with a limit very near the
-  fewest steps possible, it may miss one. That world is then passed over as if it had none.
+- If the search for a solution misses one, that world is passed over as if it had none.
+- With `--in`, the report doesn't say why an earlier failing world was passed over.
 - Only the first mistake in a program's text is reported, with its line.
 - A line that can't be read gets its message by its first word, wherever it stands. `move`, `take`,
   `turn`, `else` and `end` each have their own, and an unknown word gets the list of commands.

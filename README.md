@@ -60,7 +60,7 @@ Here is the simplest world found where it crashed.
 Line 7: the robot moves south from H1, and hits a wall.
 ```
 
-With no file, it reads standard input. Save programs as UTF-8: one that begins with the bytes FF FE or FE FF is refused as UTF-16. `--worlds` (10,000) says how many worlds to try, `--steps` (10,000, and at least 500) how many steps the robot gets in each, and `--seed` (1) picks other worlds. `--in` and `--save` are for [worlds of your own](#your-own-worlds).
+With no file, it reads standard input. Save programs as UTF-8: one that begins with the bytes FF FE or FE FF is refused as UTF-16. `--worlds` (10,000) says how many worlds to try, `--steps` (10,000, and from 1 to 4,294,967,295) how many steps the robot gets in each, and `--seed` (1) picks other worlds. `--in` and `--save` are for [worlds of your own](#your-own-worlds).
 
 It exits with 0 if every world passed, 1 if the robot ever crashed or left tokens, 3 if its only trouble was running out of steps, and 2 if the program couldn't be marked or its world couldn't be saved.
 
@@ -112,16 +112,34 @@ The squares are `.`, a wall `#`, a token `o`, and the robot, `^`, `>`, `v` or `<
     tmp/robot-marker --save caught.txt examples/hasty.robot
     tmp/robot-marker --in caught.txt examples/cave.robot
 
-**`--in FILE`** marks the program in just FILE's worlds, so `--worlds` and `--seed` have no effect. After the counts, each world gets a line, such as `world 3: crashed (33 steps)`. The first that fails is shown as you drew it, with nothing stripped.
+**`--in FILE`** marks the program in just FILE's worlds, so `--worlds` and `--seed` have no effect. After the counts, each world gets a line, such as `world 3: crashed (33 steps)`. The first that fails, and [can be solved within the limit](#setting-a-challenge), is shown as you drew it, with nothing stripped.
 
 Every world needs exactly one robot, and has to meet all that's said above of the exercise's worlds. Otherwise nothing is marked, and the first mistake is reported as `robot-marker: FILE, line N: MESSAGE`. The program is checked first, and then each world: its rows, and then the whole of it. N is the bad row's line, or else the world's first. A file that can't be read, is in UTF-16 or has no worlds is refused by name alone.
 
-**`--save FILE`** adds the world that's shown to the end of FILE, and makes FILE if there's none. So a class's homework builds up a file of tricky worlds. The report ends with `Saved as world 3 in FILE.`, or `Already saved as world 2 in FILE.` if it has that world with the same robot. If every world passed, FILE is left alone. `--in` may name the same file.
+**`--save FILE`** adds the world that's shown to the end of FILE, and makes FILE if there's none. So a class's homework builds up a file of tricky worlds. The report ends with `Saved as world 3 in FILE.`, or `Already saved as world 2 in FILE.` if it has that world with the same robot. If no world is shown, FILE is left alone. `--in` may name the same file.
 
 A FILE that exists has to be blank, or one that `--in` accepts for this exercise, even if the program would pass. If it can't be written, there's no report. It's replaced whole by a longer copy, so you need to be able to write in its folder too.
 
+## Setting a challenge
+Once a program works, lower `--steps`. These ask for the corridor in 25 steps, and the lesson's cave in 60:
+
+    tmp/robot-marker --exercise corridor --steps 25 examples/corridor.robot
+    tmp/robot-marker --in examples/lesson.txt --steps 60 examples/hasty.robot
+
+The first passes, since it needs 23 steps at most. The second needs 72, so it runs out of steps. A program has to reach its end within the limit, and not just take its last token.
+
+The same worlds are tried at every limit, so you can compare the counts. A program that passes, crashes or leaves tokens in a world does just the same at any higher limit.
+
+A limit can be so tight that no program could solve some of the worlds. They're still counted, but the world that's shown or saved is always one that can be solved within the limit. If the program failed in none of those, the report may have no example, and then it ends like this:
+
+```text
+No world is shown, since no way was found to solve a failing one in 21 steps.
+```
+
+Any world can be solved in 442 steps. Below that, the marker searches for a solution. In a crowded world, with a limit near the fewest steps possible, that can take 2 s and 400 MB, and may miss one.
+
 ## The example, and its marked line
-Among generated worlds, the simplest world has the fewest walls and tokens, and then the fewest steps. The 32 simplest failures are each stripped, a wall or a token at a time, for as long as the world still fits the exercise and fails in the same way. The simplest result is shown.
+Among generated worlds, the simplest world has the fewest walls and tokens, and then the fewest steps. The 32 simplest failures are each stripped, a wall or a token at a time, for as long as the world still fits the exercise and fails in the same way. The simplest result that can be solved within the limit is shown. If there's none, the 32 simplest failures that can be solved are stripped instead.
 
 | If the robot | The marked line is |
 |-|-|
@@ -149,13 +167,14 @@ The proofs are about two definitions. src/meaning.stet says what a program does,
 | What | Where it's claimed |
 |-|-|
 | For any program, world and step limit, the lanes give just the outcome and step count that the program means. So does the plain interpreter. This covers the compiler, the rules, the counters and stopping an endless loop early. Screening gives that outcome too, or else leaves the world undecided. | `Machine.run`, `Machine.screen`, `interpreter.run` |
+| If a program passes, crashes or leaves tokens in a world, it does the same at any higher limit, after the same number of steps. | src/higher_limits.stet |
 | Each world that's tried is counted once, under that outcome, whether it's screened or set aside to run in full. | `marking.mark` |
-| Every world that's counted or shown has a token, lets the robot walk to each token, and keeps its exercise's promise. | `marking.mark`, `stripping.simplest`, `world_file.parse`, src/given_worlds.stet |
+| Every world that's counted or shown has a token, lets the robot walk to each token, and keeps its exercise's promise. | `marking.mark`, `stripping.example`, `world_file.parse`, src/given_worlds.stet |
 | The check of a drawn world against its exercise finds a fault just when the world breaks one of those rules. Which fault and square it names is only tested. | `Exercise.misfit` |
-| With `--in`, just the worlds that were read are counted, each once, and each gets the outcome and step count that the program means. The one that's picked to show is the first that fails, unchanged. | src/given_worlds.stet |
+| With `--in`, just the worlds that were read are counted, each once, and each gets the outcome and step count that the program means. The one that's picked to show is unchanged, and is the first that fails and for which a solution is found. With 442 steps or more, that's the first that fails. | src/given_worlds.stet |
 | Once the report is written, the exit code is 0 just when every token was collected in every world, 1 just when the robot crashed or left tokens in one, and otherwise 3. | `exit_code` |
-| The program really fails in the world that's picked to show, with that outcome and after that many steps. | `stripping.simplest`, `given_worlds.first_failure` |
-| Some program solves that world within the steps allowed. It may be one that's written for that world alone. | `stripping.simplest`, `given_worlds.first_failure`, src/solving.stet |
+| The program really fails in the world that's picked to show, with that outcome and after that many steps. | `stripping.example`, `given_worlds.first_failure` |
+| Some program solves that world within the steps allowed. It may be one that's written for that world alone. Below 442 steps, this rests on a check that's made on every run. | `stripping.example`, `given_worlds.first_failure`, `solver.finds_solution`, src/solving.stet |
 | With 10,000 steps or more, each of the three right answers in examples/ collects every token, in every world that its exercise allows. | src/answers.stet |
 | Adding a world to a file's bytes keeps all of them, at the front. What's added, and reading and writing the file, are only tested. | `world_file.with_world` |
 
@@ -166,15 +185,17 @@ The proofs are about two definitions. src/meaning.stet says what a program does,
 - They take Stet's compiler and the processor on trust.
 
 ### Checked on every run
-If either check fails, the marker stops without a report.
+If a check fails, the marker stops without a report.
 - For generated worlds, the counts add up to the number that was asked for.
 - The plain interpreter runs the program again in the world that's shown, and has to fail in the same way after the same number of steps. For an endless loop, it stops once the robot comes round with nothing changed.
+- Below 442 steps, the plain interpreter runs the solution that was found for that world, which has to collect every token within the limit.
 
 ### Only tested
-- That the worlds which are tried are the plain generator's, each once, and that those are varied.
-- That real vector instructions do as the source says. test/vectors.sh runs 3,000 random programs on them, with repeats up to the largest and limits up to about a million steps, and compares each world's outcome and steps with the plain interpreter's.
+- That the worlds which are tried are the plain generator's, each once, whatever the limit, and that those are varied.
+- That real vector instructions do as the source says. test/vectors.sh runs 3,000 random programs on them, with repeats up to the largest and limits from 1 to about a million steps, and compares each world's outcome and steps with the plain interpreter's.
 - That the report is the same on any computer. test/reports.sh compares whole reports with saved ones, on one core and on several, and with and without AVX-512.
-- That a program which fails in generated worlds is always shown one, that the 32 simplest failures are the ones kept, and that nothing more can be stripped from the one that's shown.
+- That the search finds a solution when there is one. It's compared with a model that tries everything, in worlds of up to six tokens, and in crowded ones at limits of up to 12 steps.
+- That a program which fails in a generated world that can be solved within the limit is shown one, that the 32 simplest failures are the ones kept, and that nothing more can be stripped from the one that's shown.
 - That an endless loop is spotted soon after it comes round, however high the limit.
 - That a program gets the same report or message, whichever line ends it was saved with.
 - That a refused program is told the line of its first mistake, and what's wrong there. The parser is compared with a model that reads a line at a time.
