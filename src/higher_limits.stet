@@ -1,6 +1,6 @@
 // Why more steps make no difference to a program that didn't run out of them.
 import ./interpreter { Ending }
-import ./meaning { Progress, after_block, after_rounds, after_statement, is_ending, says_yes }
+import ./meaning { Progress, after_block, after_rounds, after_statement, is_ending }
 import ./program { Statement }
 import ./world { Squares, World }
 
@@ -16,10 +16,6 @@ pub proof fn higher_limits_end_alike(
 
   start = Progress { robot: interpreter.Robot.at_start(world), steps_left: low }
   block_is_alike(statements, world.walls, start, high - low)
-  unfold meaning.outcome_of(statements, world, low)
-  unfold meaning.outcome_of(statements, world, high)
-  unfold meaning.steps_of(statements, world, low)
-  unfold meaning.steps_of(statements, world, high)
 }
 
 spec fn with_more(now: Progress, more: Int) -> Progress {
@@ -40,13 +36,10 @@ proof fn block_is_alike(statements: [Statement], walls: Squares, now: Progress, 
     more,
   )
 
-  unfold after_block(statements, walls, now)
-  unfold after_block(statements, walls, with_more(now, more))
   if statements.size > 0 and now.stopped is none {
     next = after_statement(statements[0], walls, now)
     statement_is_alike(statements[0], walls, now, more)
     block_is_alike(statements[1..], walls, next, more)
-    unfold after_block(statements[1..], walls, next)
   }
 }
 
@@ -59,8 +52,6 @@ proof fn statement_is_alike(statement: Statement, walls: Squares, now: Progress,
     more,
   )
 
-  unfold after_statement(statement, walls, now)
-  unfold after_statement(statement, walls, with_more(now, more))
   next = Progress { ..now, steps_left: now.steps_left - 1 }
   match statement.kind {
     :act(_) => {}
@@ -92,12 +83,9 @@ proof fn rounds_are_alike(
     more,
   )
 
-  unfold after_rounds(rounds, body, walls, now)
-  unfold after_rounds(rounds, body, walls, with_more(now, more))
   if rounds > 0 and now.steps_left > 0 {
     next = Progress { ..now, steps_left: now.steps_left - 1 }
     block_is_alike(body, walls, next, more)
     rounds_are_alike(rounds - 1, body, walls, after_block(body, walls, next), more)
-    unfold after_rounds(rounds - 1, body, walls, after_block(body, walls, next))
   }
 }

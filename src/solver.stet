@@ -2,7 +2,7 @@
 import masks { first_set_bit }
 import ./interpreter { Robot }
 import ./program { Action, Statement }
-import ./solving { Solution, can_be_solved, enough_steps, is_solution }
+import ./solving { can_be_solved, enough_steps }
 import ./world {
   Direction, Square, Squares, World, beside, can_walk_to_every_token, has, only, shifted, side,
   west_column,
@@ -25,8 +25,6 @@ pub fn finds_solution(world: World, max_steps: u32) -> Bool {
   ending = interpreter.run(statements, world, max_steps)
   if ending.outcome != :collected { panic("the search's solution doesn't work") }
 
-  prove is_solution(Solution { statements, ending }, world, max_steps)
-  proof unfold can_be_solved(world, max_steps)
   true
 }
 
