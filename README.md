@@ -130,7 +130,7 @@ The first passes, since it needs 23 steps at most. The second needs 72, so it ru
 
 The same worlds are tried at every limit, so you can compare the counts. A program that passes, crashes or leaves tokens in a world does just the same at any higher limit.
 
-A limit can be so tight that no program could solve some of the worlds. They're still counted, but the world that's shown or saved is always one that can be solved within the limit. If the program failed in none of those, the report may have no example, and then it ends like this:
+A limit can be so tight that no program could solve some of the worlds. They're still counted, but the world that's shown or saved is always one that can be solved within the limit. If the program failed only in the others, the report may have no example, and then it ends like this:
 
 ```text
 No world is shown, since no way was found to solve a failing one in 21 steps.
