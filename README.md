@@ -161,45 +161,47 @@ A world is two 64-bit masks. Each core runs 1,024 worlds at once, one in each on
 `bench/time.py tmp/robot-marker` times a club's homework: 21 programs, in 20,000,000 worlds each. On four cores with AVX-512, each takes 35 to 250 ms and about 3 MB. Together they take under 2 s, or about 5 s with AVX2. The example above takes about 2 ms. It's tuned for short programs: one of 3,000 random lines takes 0.3 s and 12 MB for a million worlds. A file of worlds is read whole: two million of them take 3 to 5 s and under 900 MB.
 
 ## What's proved, and what isn't
-The proofs are about two definitions. src/meaning.stet says what a program does, step by step, and `Exercise.is_kept_by` in src/exercise.stet states the exercises' promises. The longer arguments are in src/proofs/.
+The proofs rest on two definitions. src/meaning.stet says what a program does, step by step, and `Exercise.is_kept_by` in src/exercise.stet says which worlds are fair. A fair world has a token, lets the robot walk to every token, and fits its [exercise](#exercises). The longer arguments are in src/proofs/.
 
 ### Proved
 | What | Where it's claimed |
 |-|-|
-| For any program, world and step limit, the lanes give just the outcome and step count that the program means. So does the plain interpreter. This covers the compiler, the rules, the counters and stopping an endless loop early. Screening gives that outcome too, or else leaves the world undecided. | `Machine.run`, `Machine.screen`, `interpreter.run` |
+| For any program, world and step limit, the marker gets the same outcome and step count as a plain interpreter that takes one step at a time. None of its shortcuts changes an answer. | `Machine.run`, `Machine.screen`, `interpreter.run` |
 | If a program passes, crashes or leaves tokens in a world, it does the same at any higher limit, after the same number of steps. | src/higher_limits.stet |
-| Each world that's tried is counted once, under that outcome, whether it's screened or set aside to run in full. | `marking.mark` |
-| Every world that's counted or shown has a token, lets the robot walk to each token, and keeps its exercise's promise. | `marking.mark`, `stripping.example`, `world_file.parse`, src/given_worlds.stet |
-| The check of a drawn world against its exercise finds a fault just when the world breaks one of those rules. Which fault and square it names is only tested. | `Exercise.misfit` |
-| With `--in`, just the worlds that were read are counted, each once, and each gets the outcome and step count that the program means. The one that's picked to show is unchanged, and is the first that fails and for which a solution is found. With 442 steps or more, that's the first that fails. | src/given_worlds.stet |
-| Once the report is written, the exit code is 0 just when every token was collected in every world, 1 just when the robot crashed or left tokens in one, and otherwise 3. | `exit_code` |
-| The program really fails in the world that's picked to show, with that outcome and after that many steps. | `stripping.example`, `given_worlds.first_failure` |
-| Some program solves that world within the steps allowed. It may be one that's written for that world alone. Below 442 steps, this rests on a check that's made on every run. | `stripping.example`, `given_worlds.first_failure`, `solver.finds_solution`, src/solving.stet |
-| With 10,000 steps or more, each of the three right answers in examples/ collects every token, in every world that its exercise allows. | src/answers.stet |
-| Adding a world to a file's bytes keeps all of them, at the front. What's added, and reading and writing the file, are only tested. | `world_file.with_world` |
+| Each world that's tried is counted once, under the right outcome. | `marking.mark`, `given_worlds.mark` |
+| Every world that's counted or shown is fair. | `marking.mark`, `stripping.example`, `world_file.parse`, src/given_worlds.stet |
+| A drawn world is refused for not fitting its exercise only if it really isn't fair. | `Exercise.misfit` |
+| With `--in`, just the worlds that were read are tried. The one that's shown is unchanged, and is the first that fails. Below 442 steps, it's the first that fails and for which the marker finds a solution. | src/given_worlds.stet |
+| Once the report is written, the exit code is 0 if every world passed, 1 if the robot crashed or left tokens in any, and otherwise 3. | `exit_code` |
+| The program really fails in the world that's shown, with that outcome and after that many steps. | `stripping.example`, `given_worlds.first_failure` |
+| The world that's shown can be solved within the limit, though perhaps only by a program that's written for that world alone. Below 442 steps, this is checked on every run. | `stripping.example`, `given_worlds.first_failure`, `solver.finds_solution`, src/solving.stet |
+| With 10,000 steps or more, each of the three right answers in examples/ passes in every fair world of its exercise. | src/answers.stet |
+| The copy of a file that `--save` makes begins with all that was read from the file, unchanged. | `world_file.with_world` |
 
 ### Where the proofs stop
-- They begin with the parsed program, options and drawn worlds, and end with the counts, the world to show and the exit code. They don't cover reading the text or printing the report.
+- They cover the marking, and not what comes before or after it. Reading the program, the options and the worlds, choosing the marked line, printing the replay and the report, and writing the file are only tested.
+- They say that the world that's shown is a real failure, but not that it's the simplest. Nor do they say that a program which fails is shown a world at all, except with `--in` and 442 steps or more.
+- They don't say which fair worlds are generated. A generator that made one world over and over would meet them. So a program that passes may still fail in a world that wasn't tried.
 - They say what's true if the marker finishes. They don't rule out a hang, or a panic such as an index out of range, which would stop it without a report.
-- They don't say which fair worlds are tried. A generator that made one world over and over would meet them. So a program that passes may still fail in a world that wasn't tried.
 - They take Stet's compiler and the processor on trust.
 
 ### Checked on every run
 If a check fails, the marker stops without a report.
 - For generated worlds, the counts add up to the number that was asked for.
 - The plain interpreter runs the program again in the world that's shown, and has to fail in the same way after the same number of steps. For an endless loop, it stops once the robot comes round with nothing changed.
-- Below 442 steps, the plain interpreter runs the solution that was found for that world, which has to collect every token within the limit.
+- Below 442 steps, the marker searches for a solution to that world. The plain interpreter runs it, and it has to collect every token within the limit.
 
 ### Only tested
-- That the worlds which are tried are the plain generator's, each once, whatever the limit, and that those are varied.
+- That the generated worlds are varied, and are the same at every limit. They're compared with those of a slow, plain generator.
 - That real vector instructions do as the source says. test/vectors.sh runs 3,000 random programs on them, with repeats up to the largest and limits from 1 to about a million steps, and compares each world's outcome and steps with the plain interpreter's.
 - That the report is the same on any computer. test/reports.sh compares whole reports with saved ones, on one core and on several, and with and without AVX-512.
-- That the search finds a solution when there is one. It's compared with a model that tries everything, in worlds of up to six tokens, and in crowded ones at limits of up to 12 steps.
-- That a program which fails in a generated world that can be solved within the limit is shown one, that the 32 simplest failures are the ones kept, and that nothing more can be stripped from the one that's shown.
+- That the search finds a solution when there is one, in worlds of up to six tokens, and in crowded ones at limits of up to 12 steps. It's compared with a model that tries everything. In crowded worlds at higher limits it does sometimes miss one, and REVIEWS.md has an example.
+- That a program is shown an example if it fails in a generated world that can be solved within the limit.
+- That the 32 simplest failures are the ones kept, and that nothing more can be stripped from the one that's shown.
 - That an endless loop is spotted soon after it comes round, however high the limit.
 - That a program gets the same report or message, whichever line ends it was saved with.
 - That a refused program is told the line of its first mistake, and what's wrong there. The parser is compared with a model that reads a line at a time.
-- That a file's worlds are read as they were drawn, and that a refusal has the right line and message.
+- That a file's worlds are read as they were drawn, and that a refusal names the right line, fault and square.
 - That a saved world fails again with the same pictures, replay and marked line. This is tried with random programs, and with the homework in bench/.
 - That saving leaves a file that `--in` accepts, with its old worlds and then the new one. Simulations try two runs at once, a kill, a power cut and a failing disk, and test/drawn.sh has sixteen real runs save at once.
 - Spotting UTF-16, the rest of the parser, the options, the replay, the choice of line, and the printing.
