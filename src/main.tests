@@ -1144,3 +1144,188 @@ test "at a tight limit, the drawn world that's shown is the first failure that c
     expect read_file_bytes("shown.txt") == expected.map(world => world_file.with_world([], world))
   })
 }
+
+test "at a tight limit, a program that circles the room is told that it never ends" with scenarios {
+  source = """
+    # Only goes round the edge.
+    while tokens remain
+      while not wall ahead
+        move
+        take
+      end
+      turn right
+    end
+
+    """
+  expected = """
+    Marked in 200 room worlds.
+    There are no walls, apart from the edge.
+
+      collected every token    5
+      crashed                  0
+      left tokens behind       0
+      ran out of steps       195
+
+    Here is the simplest world found where it ran out of steps.
+
+        At the start                      After step 60
+          A  B  C  D  E  F  G  H            A  B  C  D  E  F  G  H
+        +------------------------+        +------------------------+
+      1 | .  .  .  .  .  .  .  . |      1 | *  *  *  *  *  *  *  * |
+      2 | .  <  .  .  .  .  .  . |      2 | *  *  .  .  .  .  .  * |
+      3 | .  .  .  .  .  .  .  . |      3 | .  .  .  .  .  .  .  * |
+      4 | .  .  .  .  .  .  .  . |      4 | .  .  .  .  .  .  .  * |
+      5 | .  .  .  .  .  .  .  . |      5 | .  .  .  .  .  .  .  * |
+      6 | .  o  .  .  .  .  .  . |      6 | .  o  .  .  .  .  .  * |
+      7 | .  .  .  .  .  .  .  . |      7 | .  .  .  .  .  .  .  * |
+      8 | .  .  .  .  .  .  .  . |      8 | .  .  .  .  .  .  .  < |
+        +------------------------+        +------------------------+
+        ^ > v < robot    o token    # wall    * been here
+
+       step  line
+          1     2  while tokens remain      yes
+          2     3  while not wall ahead     yes
+          3     4  move                     to A2
+        ...
+         52     5  take                     nothing here
+         53     3  while not wall ahead     yes
+         54     4  move                     to H7
+         55     5  take                     nothing here
+         56     3  while not wall ahead     yes
+         57     4  move                     to H8
+         58     5  take                     nothing here
+         59     3  while not wall ahead     no
+         60     7  turn right               faces west
+
+          1 | # Only goes round the edge.
+    =>    2 | while tokens remain
+          3 |   while not wall ahead
+          4 |     move
+          5 |     take
+          6 |   end
+          7 |   turn right
+          8 | end
+
+    Line 2: the program is still going after 60 steps. More wouldn't help, since this loop would never end.
+
+    """
+  with_tool(() => {
+    expect run_command("-e room --worlds 200 --steps 60", input: source)
+      == CommandResult { exit_code: 3, stdout: expected }
+  })
+}
+
+test "an endless loop is marked before it has come round, or even been reached" with scenarios {
+  source = "repeat 50\n  turn left\nend\nwhile tokens remain\n  turn left\nend\n"
+  in_105 = """
+    Marked in 1 cave world from lesson.txt.
+    Following the wall from the top left corner passes every token.
+
+      collected every token  0
+      crashed                0
+      left tokens behind     0
+      ran out of steps       1
+
+      world 1: ran out of steps (105 steps)
+
+    Here is world 1, where it ran out of steps.
+
+        At the start                      After step 105
+          A  B  C  D  E  F  G  H            A  B  C  D  E  F  G  H
+        +------------------------+        +------------------------+
+      1 | >  .  .  o  .  .  .  . |      1 | >  .  .  o  .  .  .  . |
+      2 | .  .  .  .  .  .  .  . |      2 | .  .  .  .  .  .  .  . |
+      3 | .  .  .  .  .  .  .  o |      3 | .  .  .  .  .  .  .  o |
+      4 | .  .  .  .  .  .  .  . |      4 | .  .  .  .  .  .  .  . |
+      5 | .  .  .  .  .  .  .  . |      5 | .  .  .  .  .  .  .  . |
+      6 | .  .  .  .  .  .  .  . |      6 | .  .  .  .  .  .  .  . |
+      7 | #  #  .  .  .  .  .  . |      7 | #  #  .  .  .  .  .  . |
+      8 | #  #  .  .  o  .  .  . |      8 | #  #  .  .  o  .  .  . |
+        +------------------------+        +------------------------+
+        ^ > v < robot    o token    # wall    * been here
+
+       step  line
+          1     1  repeat 50                round 1
+          2     2  turn left                faces north
+          3     1  repeat 50                round 2
+        ...
+         97     1  repeat 50                round 49
+         98     2  turn left                faces north
+         99     1  repeat 50                round 50
+        100     2  turn left                faces west
+        101     4  while tokens remain      yes
+        102     5  turn left                faces south
+        103     4  while tokens remain      yes
+        104     5  turn left                faces east
+    =>  105     4  while tokens remain      yes
+
+          1 | repeat 50
+          2 |   turn left
+          3 | end
+    =>    4 | while tokens remain
+          5 |   turn left
+          6 | end
+
+    Line 4: the program is still going after 105 steps. More wouldn't help, since this loop would never end.
+
+    """
+  in_60 = """
+    Marked in 1 cave world from lesson.txt.
+    Following the wall from the top left corner passes every token.
+
+      collected every token  0
+      crashed                0
+      left tokens behind     0
+      ran out of steps       1
+
+      world 1: ran out of steps (60 steps)
+
+    Here is world 1, where it ran out of steps.
+
+        At the start                      After step 60
+          A  B  C  D  E  F  G  H            A  B  C  D  E  F  G  H
+        +------------------------+        +------------------------+
+      1 | >  .  .  o  .  .  .  . |      1 | <  .  .  o  .  .  .  . |
+      2 | .  .  .  .  .  .  .  . |      2 | .  .  .  .  .  .  .  . |
+      3 | .  .  .  .  .  .  .  o |      3 | .  .  .  .  .  .  .  o |
+      4 | .  .  .  .  .  .  .  . |      4 | .  .  .  .  .  .  .  . |
+      5 | .  .  .  .  .  .  .  . |      5 | .  .  .  .  .  .  .  . |
+      6 | .  .  .  .  .  .  .  . |      6 | .  .  .  .  .  .  .  . |
+      7 | #  #  .  .  .  .  .  . |      7 | #  #  .  .  .  .  .  . |
+      8 | #  #  .  .  o  .  .  . |      8 | #  #  .  .  o  .  .  . |
+        +------------------------+        +------------------------+
+        ^ > v < robot    o token    # wall    * been here
+
+       step  line
+          1     1  repeat 50                round 1
+          2     2  turn left                faces north
+          3     1  repeat 50                round 2
+        ...
+         52     2  turn left                faces west
+         53     1  repeat 50                round 27
+         54     2  turn left                faces south
+         55     1  repeat 50                round 28
+         56     2  turn left                faces east
+         57     1  repeat 50                round 29
+         58     2  turn left                faces north
+         59     1  repeat 50                round 30
+         60     2  turn left                faces west
+
+          1 | repeat 50
+          2 |   turn left
+          3 | end
+    =>    4 | while tokens remain
+          5 |   turn left
+          6 | end
+
+    Line 4: the program is still going after 60 steps. More wouldn't help, since this loop would never end.
+
+    """
+  with_tool(() => {
+    write_file("lesson.txt", lesson)
+    expect run_command("--in lesson.txt --steps 105", input: source)
+      == CommandResult { exit_code: 3, stdout: in_105 }
+    expect run_command("--in lesson.txt --steps 60", input: source)
+      == CommandResult { exit_code: 3, stdout: in_60 }
+  })
+}
