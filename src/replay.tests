@@ -1,9 +1,10 @@
+import random
 import ./code
 import ./drawings { drawn }
 import ./exercise { Exercise }
 import ./interpreter { Ending }
-import ./marking { Settings }
-import ../test/random_programs { any_program }
+import ./marking { Settings, default_steps }
+import ../test/random_programs { Sample, any_count, any_patient_program, any_program }
 import ./stripping
 import ./world { Direction, Square, World }
 
@@ -113,4 +114,27 @@ test "more steps make no difference to a report, and cost nothing, once its mist
   settings = Settings { exercise: :room, world_count: 1, seed, max_steps }
   expect stripping.simplest(statements, settings, [late]) == late
   expect text(source, statements, late) == text(source, statements, early)
+}
+
+// Returns the report's last line, or none if the robot doesn't run out of steps.
+fn verdict_on_running_out(sample: Sample, start: World, max_steps: u32) -> Text? {
+  ending = interpreter.run(sample.statements, start, max_steps)
+  if ending.outcome != :out_of_steps { return none }
+  "{try text(sample.source, sample.statements, try Failure.of(start, ending)).lines().last()}"
+}
+
+test "at any lower limit, a loop is called endless just if the default limit would say so" (
+  seed: u64,
+  exercise: Exercise,
+) {
+  var rng = random.stream(seed, 1)
+  sample = if rng.chance(0.5) { any_program(seed) } else { any_patient_program(seed) }
+  start = exercise.generate(seed, 0)
+  max_steps = 1 + any_count(edit rng, 13)
+  verdict = verdict_on_running_out(sample, start, max_steps) else return
+  by_default = verdict_on_running_out(sample, start, default_steps) else ""
+
+  is_endless = by_default.contains("this loop never ends")
+  expect verdict.ends_with("It might end if it had more.") == not is_endless
+  if is_endless { expect verdict.cut(':').0 == by_default.cut(':').0 }
 }
