@@ -25,6 +25,7 @@
 12. The step limit doesn't change which worlds are tried.
 13. With a limit of 500 or more, no failing world is passed over as unsolvable, and no time goes on
     looking for a solution.
+14. I'm never told that a program might end, if 10,000 steps in that world would show that it can't.
 
 ## Other rules
 - The robot carries on after its last token, so it can still crash or run out of steps.
@@ -44,7 +45,8 @@
 - A comment can hold any bytes but LF and CR, which end it. Control characters in it are shown
   as U+FFFD.
 - A replay has the first 3 steps, the last 9 up to the mistake, and 12 lines of the program on each
-  side of the marked one. For an endless loop, it stops where the robot first repeats itself.
+  side of the marked one. For an endless loop, it stops where the robot first repeats itself, if
+  that's within the limit.
 - One example is shown, even if the program fails in several ways. The counts are of the worlds as
   they were generated, before any stripping.
 - SPEC.md's "solvable" worlds are those of the four exercises in README.md, and a mentor picks one.
@@ -54,6 +56,8 @@
   finish in the end.
 - Passing the worlds that were tried is enough. They're either generated or, with `--in`, drawn, and
   never a mix.
+- Looking past a tight limit only finds endless loops. Any other marked line goes by the steps that
+  were allowed.
 - A huge `repeat` isn't an endless loop, so `repeat 1000000000` takes every step that it's allowed.
 - In a file of worlds, a bad row is one with an unknown square, or without eight squares. Too many or
   too few rows or robots is a mistake in the whole world, so it's reported at the world's first line.

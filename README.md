@@ -147,6 +147,12 @@ Among generated worlds, the simplest world has the fewest walls and tokens, and 
 | left tokens behind | the first `move` away from a token that's never taken. If there's none, it's the program's last action, `if` or loop that isn't inside another |
 | ran out of steps | the `while` that came round with nothing changed, and so can never end. If there's none, it's the loop that went round most, or else the line that was reached |
 
+At a limit under 10,000, an endless `while` is also marked if 10,000 steps in that world would show it, even if the robot hasn't reached it. The pictures and replay still stop at the limit, and the report ends like this:
+
+```text
+Line 2: the program is still going after 60 steps. More wouldn't help, since this loop would never end.
+```
+
 ## How it works
 A world is two 64-bit masks. Each core runs 1,024 worlds at once, one in each one-bit SIMD lane, and masks say which lanes take a branch and which have finished.
 
@@ -199,6 +205,7 @@ If a check fails, the marker stops without a report.
 - That a program is shown an example if it fails in a generated world that can be solved within the limit.
 - That the 32 simplest failures are the ones kept, and that nothing more can be stripped from the one that's shown.
 - That an endless loop is spotted soon after it comes round, however high the limit.
+- That a program is never told that it might end, if 10,000 steps in that world would show an endless loop.
 - That a program gets the same report or message, whichever line ends it was saved with.
 - That a refused program is told the line of its first mistake, and what's wrong there. The parser is compared with a model that reads a line at a time.
 - That a file's worlds are read as they were drawn, and that a refusal names the right line, fault and square.

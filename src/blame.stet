@@ -1,6 +1,7 @@
 // Works out which line is responsible for a failure.
 import ./failure { Failure }
 import ./interpreter { Robot, Step, follow }
+import ./marking { default_steps }
 import ./program { Statement }
 import ./world { Square, Squares, World, has }
 
@@ -9,9 +10,11 @@ pub type Cause =
   | walked_off(token: Square)
   | ended_early
   | endless_loop(same_as_step: u32)
+  | endless_later  // a loop that only comes round after the limit
   | too_slow
 
-// `step` is the one at which the mistake shows. Only a program with no statements has no line.
+// `step` is the one at which the mistake shows, or else the last that was allowed. Only a program
+// with no statements has no line.
 pub data Blame { cause: Cause, line: Size?, step: u32 }
 
 pub fn find(statements: [Statement], failure: Failure) -> Blame {
@@ -27,13 +30,21 @@ pub fn find(statements: [Statement], failure: Failure) -> Blame {
       first_walk_off(statements, world, steps, tokens_left)
         else Blame { cause: :ended_early, line: statements.last()?.line, step: steps }
     }
-    :out_of_steps => first_endless_loop(statements, world, steps) else Blame {
-      cause: :too_slow,
-      line: busiest_loop(statements, world, steps) else last_step(statements, world, steps)?.line,
-      step: steps,
-    }
+    :out_of_steps => why_still_going(statements, world, steps)
     :collected => panic("a Failure is never a success")
   }
+}
+
+// A tight limit can stop the robot before an endless loop shows, so this looks at least as far as
+// the default limit would.
+fn why_still_going(statements: [Statement], world: World, steps: u32) -> Blame {
+  if first_endless_loop(statements, world, max(steps, default_steps)) is some(endless) {
+    if endless.step <= steps { return endless }
+    return Blame { cause: :endless_later, line: endless.line, step: steps }
+  }
+
+  line = busiest_loop(statements, world, steps) else last_step(statements, world, steps)?.line
+  Blame { cause: :too_slow, line, step: steps }
 }
 
 fn last_step(statements: [Statement], world: World, steps: u32) -> Step? {

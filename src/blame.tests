@@ -49,6 +49,17 @@ test "a loop is found on the last step that's allowed, and not after it" {
     == Blame { cause: :endless_loop(1), line: 1, step: rounds + 2 }
 }
 
+test "a loop that comes round after the limit is endless if it does so within 10,000 steps" {
+  (rounds, cause, line, step) = each(
+    (98, Cause.endless_loop(1), 1, u32(100)),
+    (99, Cause.endless_later, 1, u32(100)),
+    (9998, Cause.endless_later, 1, u32(100)),
+    (9999, Cause.too_slow, 2, u32(100)),
+  )
+  expect blamed("while tokens remain; repeat {rounds}; end; end", ">o")
+    == Blame { cause, line, step }
+}
+
 test "a slow program is the fault of its busiest loop, or else of where it had got to" {
   expect blamed("repeat 2; repeat 999; end; end", ">o")
     == Blame { cause: :too_slow, line: 2, step: 100 }
@@ -59,7 +70,7 @@ test "a loop that's called endless doesn't end with more steps" (seed: u64) {
   statements = any_program(seed).statements
   start = Exercise.wild.generate(seed, 0)
   failure = Failure.of(start, interpreter.run(statements, start, 100)) else return
-  if find(statements, failure).cause is :endless_loop(_) {
-    expect interpreter.run(statements, start, 5000).outcome == :out_of_steps
+  if find(statements, failure).cause is :endless_loop(_) | :endless_later {
+    expect interpreter.run(statements, start, 20_000).outcome == :out_of_steps
   }
 }

@@ -104,13 +104,15 @@ fn explanation(verdict: Blame, robot: Robot) -> Text {
     :ended_early => "the program ends after this, with {tokens_on(robot.tokens_left)}."
     :endless_loop(earlier) =>
       "this loop never ends. At step {verdict.step}, everything is as it was at step {earlier}."
-    :too_slow => {
-      steps = Int(verdict.step).with_noun("step")
-      "the program is still going after {steps}. It might end if it had more."
-    }
+    :endless_later => "{still_going(verdict)} More wouldn't help, since this loop would never end."
+    :too_slow => "{still_going(verdict)} It might end if it had more."
   }
 
   "Line {line}: {reason}"
+}
+
+fn still_going(verdict: Blame) -> Text {
+  "the program is still going after {Int(verdict.step).with_noun("step")}."
 }
 
 fn tokens_on(tokens: Squares) -> Text {

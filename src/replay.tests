@@ -106,7 +106,7 @@ test "more steps make no difference to a report, and cost nothing, once its mist
   room = World { ..Exercise.room.generate(seed, 0), tokens: only(token) }
   ending = interpreter.run(statements, room, 500)
   early = Failure.of(room, ending) else panic("it can't pass")
-  if blame.find(statements, early).cause == :too_slow { return }
+  if blame.find(statements, early).cause is :too_slow | :endless_later { return }
 
   max_steps = u32.max_value()
   steps = if ending.outcome == :out_of_steps { max_steps } else { ending.steps }
