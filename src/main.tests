@@ -1329,3 +1329,80 @@ test "an endless loop is marked before it has come round, or even been reached" 
       == CommandResult { exit_code: 3, stdout: in_60 }
   })
 }
+
+test "a huge repeat is marked, and not the correct loop inside it" with scenarios {
+  source = """
+    # Keep going for ever.
+    take
+    repeat 1000000
+      turn left
+      while wall ahead
+        turn right
+      end
+      move
+      take
+    end
+
+    """
+  expected = """
+    Marked in 1 cave world from lesson.txt.
+    Following the wall from the top left corner passes every token.
+
+      collected every token  0
+      crashed                0
+      left tokens behind     0
+      ran out of steps       1
+
+      world 1: ran out of steps (10,000 steps)
+
+    Here is world 1, where it ran out of steps.
+
+        At the start                      After step 10000
+          A  B  C  D  E  F  G  H            A  B  C  D  E  F  G  H
+        +------------------------+        +------------------------+
+      1 | >  .  .  o  .  .  .  . |      1 | ^  *  *  *  *  *  *  * |
+      2 | .  .  .  .  .  .  .  . |      2 | *  .  .  .  .  .  .  * |
+      3 | .  .  .  .  .  .  .  o |      3 | *  .  .  .  .  .  .  * |
+      4 | .  .  .  .  .  .  .  . |      4 | *  .  .  .  .  .  .  * |
+      5 | .  .  .  .  .  .  .  . |      5 | *  .  .  .  .  .  .  * |
+      6 | .  .  .  .  .  .  .  . |      6 | *  *  *  .  .  .  .  * |
+      7 | #  #  .  .  .  .  .  . |      7 | #  #  *  .  .  .  .  * |
+      8 | #  #  .  .  o  .  .  . |      8 | #  #  *  *  *  *  *  * |
+        +------------------------+        +------------------------+
+        ^ > v < robot    o token    # wall    * been here
+
+        step  line
+           1     2  take                     nothing here
+           2     3  repeat 1000000           round 1
+           3     4  turn left                faces north
+         ...
+        9992     6  turn right               faces north
+        9993     5  while wall ahead         no
+        9994     8  move                     to A1
+        9995     9  take                     nothing here
+        9996     3  repeat 1000000           round 1373
+        9997     4  turn left                faces west
+        9998     5  while wall ahead         yes
+        9999     6  turn right               faces north
+       10000     5  while wall ahead         yes
+
+          1 | # Keep going for ever.
+          2 | take
+    =>    3 | repeat 1000000
+          4 |   turn left
+          5 |   while wall ahead
+          6 |     turn right
+          7 |   end
+          8 |   move
+          9 |   take
+         10 | end
+
+    Line 3: the program is still going after 10,000 steps. It might end if it had more.
+
+    """
+  with_tool(() => {
+    write_file("lesson.txt", lesson)
+    expect run_command("--in lesson.txt", input: source)
+      == CommandResult { exit_code: 3, stdout: expected }
+  })
+}
