@@ -1,6 +1,7 @@
+import random
 import ./drawings { drawn }
 import ./exercise { Exercise }
-import ../test/random_programs { any_program }
+import ../test/random_programs { Sample, any_count, any_patient_program, any_program }
 
 // Semicolons stand for line breaks.
 fn blamed(source: Str, drawing: Str) -> Blame? {
@@ -73,4 +74,44 @@ test "a loop that's called endless doesn't end with more steps" (seed: u64) {
   if find(statements, failure).cause is :endless_loop(_) | :endless_later {
     expect interpreter.run(statements, start, 20_000).outcome == :out_of_steps
   }
+}
+
+test "a repeat that's meant to go on for ever is blamed, whatever goes round inside it" (
+  seed: u64,
+  exercise: Exercise,
+) {
+  statements = program.parse("take\nrepeat 1000000\n{any_program(seed).source}\nend")
+  start = exercise.generate(seed, 0)
+  failure = Failure.of(start, interpreter.run(statements, start, 1000)) else panic("it can't pass")
+  verdict = find(statements, failure)
+  if verdict.cause == :too_slow { expect verdict.line == 2 }
+}
+
+// Returns each loop that has gone round, in the order that they first did. Its score is the rounds
+// that it has begun, and for a repeat, those that are still to come.
+fn loop_scores(sample: Sample, start: World, max_steps: u32) -> List<(Size, Int)> {
+  var begun = Map<Size, Int>(), to_come = Map<Size, Int>()
+  lines = sample.source.lines()
+  _ = follow(sample.statements, start, max_steps, step => {
+    if step.event is :asked_while(true) { begun.increment(step.line) }
+    if lines[step.line - 1].strip_prefix("repeat ")?.to_int() is some(count) {
+      begun.increment(step.line)
+      left = to_come.get(step.line) else 0
+      to_come[step.line] = if left == 0 { count - 1 } else { left - 1 }
+    }
+  })
+
+  begun.map((line, rounds) => (line, rounds + (to_come.get(line) else 0)))
+}
+
+test "the busiest loop is the first with the most rounds, counting a repeat's that are to come" (
+  seed: u64,
+  exercise: Exercise,
+) {
+  var rng = random.stream(seed, 1)
+  sample = if rng.chance(0.5) { any_program(seed) } else { any_patient_program(seed) }
+  (start, max_steps) = (exercise.generate(seed, 0), any_count(edit rng, 10))
+  scores = loop_scores(sample, start, max_steps)
+  expect busiest_loop(sample.statements, start, max_steps)
+    == scores.first_where(score => scores.all(other => other.1 <= score.1))?.0
 }
