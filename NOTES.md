@@ -58,6 +58,8 @@
   never a mix.
 - Looking past a tight limit only finds endless loops. Any other marked line goes by the steps that
   were allowed.
+- A `repeat` is under way once its first round has begun. Its remaining rounds count for it alone,
+  and not for the loops inside it. Of loops that tie, the one that went round first is marked.
 - A huge `repeat` isn't an endless loop, so `repeat 1000000000` takes every step that it's allowed.
 - In a file of worlds, a bad row is one with an unknown square, or without eight squares. Too many or
   too few rows or robots is a mistake in the whole world, so it's reported at the world's first line.

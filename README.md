@@ -145,7 +145,7 @@ Among generated worlds, the simplest world has the fewest walls and tokens, and 
 |-|-|
 | crashed | that `move` |
 | left tokens behind | the first `move` away from a token that's never taken. If there's none, it's the program's last action, `if` or loop that isn't inside another |
-| ran out of steps | the `while` that came round with nothing changed, and so can never end. If there's none, it's the loop that went round most, or else the line that was reached |
+| ran out of steps | the `while` that came round with nothing changed, and so can never end. If there's none, it's the loop that went round most, or else the line that was reached. A `repeat` that's under way counts its remaining rounds too |
 
 At a limit under 10,000, an endless `while` is also marked if 10,000 steps in that world would show it, even if the robot hasn't reached it. The pictures and replay still stop at the limit, and the report ends like this:
 

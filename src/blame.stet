@@ -103,11 +103,16 @@ fn endless_loop_within(statements: [Statement], world: World, steps: u32) -> Bla
   found
 }
 
-// Returns the line of the loop that went round most often.
+// Returns the line of the loop that went round most often. A repeat's rounds all count as soon as
+// it begins, so one that's under way includes those that remain.
 fn busiest_loop(statements: [Statement], world: World, steps: u32) -> Size? {
   var rounds_by_line = Map<Size, Int>()
   _ = follow(statements, world, steps, step => {
-    if step.event is :asked_while(true) | :began_round(_) { rounds_by_line.increment(step.line) }
+    match step.event {
+      :asked_while(true) => rounds_by_line.increment(step.line)
+      :began_round(1, rounds) => rounds_by_line.get_or_insert(step.line, 0) += rounds
+      else => {}
+    }
   })
 
   rounds_by_line.entry_list().max_by(entry => entry.value)?.key

@@ -67,6 +67,18 @@ test "a slow program is the fault of its busiest loop, or else of where it had g
   expect blamed("take;".repeat(101), ">o") == Blame { cause: :too_slow, line: 100, step: 100 }
 }
 
+test "a repeat's remaining rounds count once it has begun, and a tie goes to the first loop" {
+  (source, line) = each(
+    ("repeat 60; end; repeat 60; end", 1),
+    ("repeat 60; end; repeat 61; end", 3),
+    ("repeat 100; end; repeat 999; end", 1),
+    ("repeat 99; end; repeat 999; end", 3),
+    ("repeat 150; repeat 75; end; end", 1),
+    ("repeat 149; repeat 75; end; end", 2),
+  )
+  expect blamed(source, ">o") == Blame { cause: :too_slow, line, step: 100 }
+}
+
 test "a loop that's called endless doesn't end with more steps" (seed: u64) {
   statements = any_program(seed).statements
   start = Exercise.wild.generate(seed, 0)

@@ -21,7 +21,7 @@ pub type Event =
   | crashed
   | asked_if(answer: Bool)
   | asked_while(answer: Bool)
-  | began_round(Size)  // counted from 1
+  | began_round(round: Size, rounds: u32)  // The first round is 1.
 
 // Steps are counted from 1, and `robot` is how the step left it.
 pub data Step { number: u32, line: Size, event: Event, robot: Robot }
@@ -96,7 +96,7 @@ fn Run.statement(edit self, statement: Statement, watch: fn(Step)) {
 
       proof unfold after_rounds(rounds - done, body, @walls, @progress(none)) 2
       @count_step()
-      watch(@step(line, :began_round(done + 1)))
+      watch(@step(line, :began_round(done + 1, rounds)))
       @block(body, watch)
     }
   }

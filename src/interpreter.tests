@@ -67,11 +67,11 @@ test "a watcher sees each step once" {
   })
 
   expect seen == [
-    (1, 1, :began_round(1), 0),
+    (1, 1, :began_round(1, 2), 0),
     (2, 2, :asked_if(false), 0),
     (3, 4, :asked_while(false), 0),
     (4, 6, :acted(:move), 1),
-    (5, 1, :began_round(2), 1),
+    (5, 1, :began_round(2, 2), 1),
     (6, 2, :asked_if(true), 1),
     (7, 4, :asked_while(false), 1),
     (8, 6, :crashed, 1),

@@ -69,7 +69,7 @@ fn step_row(step: Step, before: Robot, source_line: Str, verdict: Blame) -> Text
     }
     :crashed => "CRASH"
     :asked_if(answer) | :asked_while(answer) => if answer { "yes" } else { "no" }
-    :began_round(round) => "round {round}"
+    :began_round(round, _) => "round {round}"
   }
 
   mark = marker(step.number == verdict.step and verdict.line == step.line)
