@@ -1406,3 +1406,116 @@ test "a huge repeat is marked, and not the correct loop inside it" with scenario
       == CommandResult { exit_code: 3, stdout: expected }
   })
 }
+
+test "a wall follower that guesses its rounds is caught in 1,000 caves or more" with scenarios {
+  set_time_limit(120s)
+  source = """
+    take
+    repeat 100
+      if not wall left
+        turn left
+      end
+      if wall ahead
+        turn right
+        turn right
+      else
+        move
+        take
+      end
+    end
+
+    """
+  example = """
+    Here is the simplest world found where it left tokens behind.
+
+        At the start                      After step 546
+          A  B  C  D  E  F  G  H            A  B  C  D  E  F  G  H
+        +------------------------+        +------------------------+
+      1 | >  .  #  .  .  .  .  . |      1 | *  *  #  *  *  *  *  * |
+      2 | .  #  .  .  #  .  #  . |      2 | *  #  *  *  #  *  #  * |
+      3 | .  .  .  #  .  #  .  . |      3 | *  *  *  #  *  #  *  * |
+      4 | o  .  .  #  .  .  #  . |      4 | o  .  *  #  *  *  #  * |
+      5 | .  .  .  .  #  .  .  # |      5 | ^  *  *  *  #  *  *  # |
+      6 | .  .  #  .  .  #  .  . |      6 | *  *  #  *  *  #  *  * |
+      7 | .  #  .  #  .  .  .  . |      7 | *  #  *  #  *  *  *  * |
+      8 | .  .  .  .  #  .  .  . |      8 | *  *  *  *  #  *  *  * |
+        +------------------------+        +------------------------+
+        ^ > v < robot    o token    # wall    * been here
+
+       step  line
+          1     1  take                     nothing here
+          2     2  repeat 100               round 1
+          3     3  if not wall left         no
+        ...
+        538     3  if not wall left         no
+        539     6  if wall ahead            no
+        540    10  move                     to A6
+        541    11  take                     nothing here
+        542     2  repeat 100               round 100
+        543     3  if not wall left         no
+        544     6  if wall ahead            no
+        545    10  move                     to A5
+        546    11  take                     nothing here
+
+          1 | take
+    =>    2 | repeat 100
+          3 |   if not wall left
+          4 |     turn left
+          5 |   end
+          6 |   if wall ahead
+          7 |     turn right
+          8 |     turn right
+          9 |   else
+         10 |     move
+         11 |     take
+         12 |   end
+         13 | end
+
+    Line 2: the program ends after this, with a token still on A4.
+    """
+  in_10000 = """
+    Marked in 10,000 cave worlds.
+    Following the wall from the top left corner passes every token.
+
+      collected every token   9,999
+      crashed                     0
+      left tokens behind          1
+      ran out of steps            0
+
+    {example}
+
+    Saved as world 1 in caught.txt.
+
+    """
+  in_999 = """
+    Marked in 999 cave worlds.
+    Following the wall from the top left corner passes every token.
+
+      collected every token  999
+      crashed                  0
+      left tokens behind       0
+      ran out of steps         0
+
+    """
+  in_1000 = """
+    Marked in 1,000 cave worlds.
+    Following the wall from the top left corner passes every token.
+
+      collected every token    999
+      crashed                    0
+      left tokens behind         1
+      ran out of steps           0
+
+    {example}
+
+    Already saved as world 1 in caught.txt.
+
+    """
+  with_tool(() => {
+    expect run_command("--save caught.txt", input: source)
+      == CommandResult { exit_code: 1, stdout: in_10000 }
+    expect run_command("--worlds 999", input: source) == CommandResult { stdout: in_999 }
+    expect run_command("--worlds 1000 --seed 7 --save caught.txt", input: source)
+      == CommandResult { exit_code: 1, stdout: in_1000 }
+  })
+}
