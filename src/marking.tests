@@ -1,4 +1,5 @@
 import ./program
+import ../test/tried_worlds { tried_world }
 
 // It crashes, goes round for ever or leaves tokens in some caves, and works in others.
 const unreliable = "take\nif wall right\nwhile tokens remain\nend\nend\nrepeat 4\nmove\ntake\nend"
@@ -6,15 +7,10 @@ const unreliable = "take\nif wall right\nwhile tokens remain\nend\nend\nrepeat 4
 test "each world is counted once, under the plain interpreter's outcome" {
   world_count = each(1, min_part_size, 2 * min_part_size + 1)
   statements = program.parse(unreliable)
-  marks = mark(code.compile(statements), Settings {
-    exercise: :cave,
-    world_count,
-    seed: 7,
-    max_steps: 500,
-  })
-
+  settings = Settings { exercise: :cave, world_count, seed: 7, max_steps: 500 }
+  marks = mark(code.compile(statements), settings)
   outcomes = List.filled_by(world_count, number => {
-    interpreter.run(statements, Exercise.cave.generate(7, number), 500).outcome
+    interpreter.run(statements, tried_world(settings, number), 500).outcome
   })
 
   for outcome in Outcome.all {
@@ -31,25 +27,54 @@ test "the last world can be marked, however many are asked for" (
   settings = Settings { exercise, world_count, seed, max_steps: 500 }
   marks = mark_part(code.compile([]), settings, world_count - 1, world_count)
   expect marks.simplest_failures().map(failure => failure.world)
-    == [exercise.generate(seed, world_count - 1)]
+    == [tried_world(settings, world_count - 1)]
+}
+
+test "only the last of 1,000 caves or more is replaced, at any seed and limit" (
+  seed: u64,
+  max_steps: StepLimit,
+) {
+  world_count = each(999, 1000, 1001, min_part_size + 1)
+  settings = Settings { exercise: each(Exercise.all), world_count, seed, max_steps }
+  for (first, end) in [(0, 10), (world_count - 10, world_count)] {
+    marks = mark_part(code.compile([]), settings, first, end)
+    expect marks.simplest.sorted_by(failed => failed.number).map(failed => failed.failure.world)
+      == List.filled_by(end - first, i => tried_world(settings, first + i))
+  }
+}
+
+type Guess = Int where 90 <= it <= 130
+
+test "a wall follower is caught at any seed, if it guesses too few rounds for the last cave" (
+  rounds: Guess,
+  seed: u64,
+) {
+  set_time_limit(120s)
+  source = "take;repeat {rounds};if not wall left;turn left;end;if wall ahead;turn right;"
+    + "turn right;else;move;take;end;end"
+  statements = program.parse(source.replace(";", "\n"))
+  settings = Settings { exercise: :cave, world_count: 1000, seed, max_steps: default_steps }
+  if interpreter.run(statements, tried_world(settings, 999), default_steps).outcome != :collected {
+    expect mark(code.compile(statements), settings).count(:left_tokens) > 0
+  }
 }
 
 test "the simplest failures are kept, from whichever part" {
   world_count = 2 * min_part_size + 500
   statements = program.parse(unreliable)
+  settings = Settings { exercise: :cave, world_count, seed: 7, max_steps: 500 }
   var expected = List<(Int, u32, Size)>()
   for number in 0..world_count {
-    cave = Exercise.cave.generate(7, number)
+    cave = tried_world(settings, number)
     ending = interpreter.run(statements, cave, 500)
     if ending.outcome != :collected {
       expected.push(((cave.walls | cave.tokens).count_ones(), ending.steps, number))
     }
   }
 
-  settings = Settings { exercise: :cave, world_count, seed: 7, max_steps: 500 }
   marks = mark(code.compile(statements), settings)
   expect marks.simplest_failures().map(failure => failure.world)
-    == expected.sorted()[..failures_kept].map(entry => Exercise.cave.generate(7, entry.2))
+    == expected.sorted()[..failures_kept].map(entry => tried_world(settings, entry.2))
 }
 
 test "marks are exact whether screening decides most worlds, or hardly any" {
@@ -86,9 +111,10 @@ test "the counts that the built program has to match are the plain interpreter's
   (_, source) = examples.first_where(file => file.0 == "{fields[0]}.robot") else panic("no example")
   kind = Exercise.from_name(fields[1]) else panic("no exercise")
   statements = program.parse(source.utf8_lossy())
+  settings = Settings { exercise: kind, world_count: 3000, seed: 1, max_steps: 500 }
   var counts = [0; 4]
   for number in 0..3000 {
-    counts[Int(interpreter.run(statements, kind.generate(1, number), 500).outcome)] += 1
+    counts[Int(interpreter.run(statements, tried_world(settings, number), 500).outcome)] += 1
   }
 
   expect fields[2..].join(" ") == counts.map(count => "{count}").join(" ")

@@ -15,6 +15,7 @@ import /src/lanes { Machine }
 import /src/marking { Settings }
 import /src/program { Statement }
 import ./random_programs { any_count, any_patient_program, any_program }
+import ./tried_worlds { tried_world }
 
 data Difference { seed: u64, what: Text }
 
@@ -82,7 +83,11 @@ fn compare_lanes(statements: [Statement], settings: Settings, endings: [Ending])
   }
 }
 
-fn compare_marks(statements: [Statement], settings: Settings, endings: [Ending]) {
+fn compare_marks(statements: [Statement], settings: Settings, take endings: List<Ending>) {
+  // A marking's last world may not be the generator's.
+  last = settings.world_count - 1
+  endings[last] = interpreter.run(statements, tried_world(settings, last), settings.max_steps)
+
   seed = settings.seed
   marks = marking.mark(code.compile(statements), settings)
   for outcome in Outcome.all {
@@ -93,7 +98,7 @@ fn compare_marks(statements: [Statement], settings: Settings, endings: [Ending])
 
   var failures = List<Failure>()
   for number, ending in endings {
-    world = settings.exercise.generate(seed, number)
+    world = tried_world(settings, number)
     if Failure.of(world, ending) is some(failure) { failures.push(failure) }
   }
 

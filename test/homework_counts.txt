@@ -1,5 +1,5 @@
 cave-crashes-many 4263309 8518536 0 7218155
-cave-leaves-few 19283634 0 716366 0
+cave-leaves-few 19283633 0 716367 0
 cave-loops-all 0 0 0 20000000
 cave-loops-few 19533546 0 0 466454
 cave-right-choices 20000000 0 0 0
