@@ -54,8 +54,8 @@
 - The "responsible line" is the one that README.md's rule picks.
 - An answer that needs more steps than the limit runs out of steps like any other, even if it would
   finish in the end.
-- Passing the worlds that were tried is enough. They're either generated or, with `--in`, drawn, and
-  never a mix.
+- Passing the worlds that were tried is enough. They're either the exercise's own, which can
+  include the winding cave, or those of `--in`, and never a mix.
 - Looking past a tight limit only finds endless loops. Any other marked line goes by the steps that
   were allowed.
 - A `repeat` is under way once its first round has begun. Its remaining rounds count for it alone,

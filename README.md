@@ -11,8 +11,8 @@ The first program passes. The second only worked on the example:
 Marked in 10,000 cave worlds.
 Following the wall from the top left corner passes every token.
 
-  collected every token   2,189
-  crashed                 4,185
+  collected every token   2,188
+  crashed                 4,186
   left tokens behind          0
   ran out of steps        3,626
 
@@ -90,7 +90,22 @@ Choose one with `--exercise`. Every world has at least one token, and the robot 
 | `cave`, the default | Following the wall from the top left corner passes every token. The robot starts there, facing east. Every wall is joined to the edge, and every token is beside a wall or the edge. Walls that meet at a corner are joined, but a token has to share a side with one. |
 | `wild` | Walls can be anywhere, but the robot can walk to every token. Don't expect a program to pass them all: see who gets the most. |
 
-examples/ has a right answer to each of the first three. Each always passes at the default limit of 10,000 steps. A lower limit can be too few: with `--steps 500`, the cave's answer runs out in 82 of the first million caves.
+examples/ has a right answer to each of the first three. Each always passes at the default limit of 10,000 steps. A lower limit can be too few: with `--steps 500`, the cave's answer runs out in 83 of a million caves.
+
+Long winding caves are hardly ever generated, so a guessed `repeat 100` could pass them all. When `--worlds` is 1,000 or more, this cave takes the place of the last one, at every seed and limit:
+
+```text
+>o o # o o o o o
+o # o o # o # o
+o o o # o # o o
+o # o # o o # o
+# o o o # o o #
+o o # o o # o o
+o # o # o o # o
+o o o o # o o o
+```
+
+It's counted, stripped, shown and saved like any other, and isn't added to the worlds of `--in`. A pass is still no guarantee: a program may fail in a world that wasn't tried.
 
 ## Your own worlds
 A world is eight lines of eight squares, with spaces between the squares. This is examples/lesson.txt:
@@ -199,6 +214,7 @@ If a check fails, the marker stops without a report.
 
 ### Only tested
 - That the generated worlds are varied, and are the same at every limit. They're compared with those of a slow, plain generator.
+- That the winding cave takes the place of the last of 1,000 caves or more, and that no other world changes.
 - That real vector instructions do as the source says. test/vectors.sh runs 3,000 random programs on them, with repeats up to the largest and limits from 1 to about a million steps, and compares each world's outcome and steps with the plain interpreter's.
 - That the report is the same on any computer. test/reports.sh compares whole reports with saved ones, on one core and on several, and with and without AVX-512.
 - That the search finds a solution when there is one, in worlds of up to six tokens, and in crowded ones at limits of up to 12 steps. It's compared with a model that tries everything. In crowded worlds at higher limits it does sometimes miss one, and REVIEWS.md has an example.

@@ -81,6 +81,15 @@ pub fn Exercise.misfit(self, world: World) -> Misfit? {
 
 fn first_of(squares: Squares) -> Square? { Square.of(first_set_bit(squares)) }
 
+// Following the wall takes far longer in this cave than in nearly any that's generated. README.md
+// has a drawing of it.
+pub const winding_cave = World {
+  walls: 0x104a_2491_4a28_5204,
+  tokens: 0xefb5_db6e_b5d7_adfb,
+  start: 0,
+  facing: :east,
+}
+
 // Returns the world with this number. It depends on nothing else, so any core can make it. The
 // marker uses the faster module generator, and the tests check that it makes just these worlds.
 pub fn Exercise.generate(self, seed: u64, number: Size) -> World {

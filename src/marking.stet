@@ -2,7 +2,7 @@
 import parallel
 import ./batch { Batch }
 import ./code { Code }
-import ./exercise { Exercise }
+import ./exercise { Exercise, winding_cave }
 import ./failure { Failure }
 import ./generator { Generator }
 import ./interpreter { Ending, Outcome }
@@ -32,6 +32,13 @@ pub data Settings {
   seed: u64,
   max_steps: StepLimit,
   keeps_only_solvable: Bool = false,  // Other failures are still counted.
+}
+
+// With this many caves or more, the winding cave takes the place of the last.
+const min_caves_for_winding = 1000
+
+fn Settings.ends_with_winding_cave(self) -> Bool {
+  @exercise == :cave and @world_count >= min_caves_for_winding
 }
 
 pub type Marks {
@@ -134,9 +141,16 @@ pub fn Marks.simplest_failures(self) -> List<Failure> { @simplest.map(failed => 
 fn mark_part(code: Code, settings: Settings, first: Int, end: Int) -> Marks {
   claim result.are_right(code.source, settings)
 
-  var generator = Generator.new(settings.exercise, settings.seed, first, end)
   var machine = Machine.new(code, settings.max_steps), marks = Marks {}
-  var batch = Batch {}, set_aside = Batch {}
+  var batch = Batch {}, set_aside = Batch {}, generated_end = end
+
+  // The winding cave shares a batch with generated ones, so it needs no run of its own.
+  if end == settings.world_count and settings.ends_with_winding_cave() {
+    generated_end -= 1
+    batch = batch_with_winding_cave(generated_end)
+  }
+
+  var generator = Generator.new(settings.exercise, settings.seed, first, generated_end)
 
   // The first batch shows how simple a failure has to be, and whether there are endless loops.
   var should_screen = false, has_screening_failed = false
@@ -166,6 +180,16 @@ fn mark_part(code: Code, settings: Settings, first: Int, end: Int) -> Marks {
 
   marks.run_in_full(edit machine, code, settings, set_aside)
   marks
+}
+
+fn batch_with_winding_cave(number: Int) -> Batch {
+  claim result.is_fair(:cave)
+
+  var batch = Batch {}
+  batch.push(winding_cave)
+  batch.numbers[0] = u64(number)
+  prove Exercise.cave.allows(winding_cave)
+  batch
 }
 
 // Counts the batch's worlds that are settled by screening, and sets the rest aside. Returns how

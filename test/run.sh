@@ -34,7 +34,7 @@ done
 
 # That's at the default limit. 500 steps are too few for some winding caves, and the report says so.
 expect_exit 3 "$PROGRAM" --steps 500 --worlds 1000000 "$examples/cave.robot"
-expect_counts 'the right answer in 500 steps' '999918 0 0 82'
+expect_counts 'the right answer in 500 steps' '999917 0 0 83'
 
 # Even with one step, each exercise has a world to show. No world that one step solves can catch out
 # a program that just takes, and that's only known once they've all been looked at.
@@ -52,7 +52,8 @@ while read -r name exercise expected; do
   expect_counts "$name in $exercise" "$expected"
 done < "$here/plain_counts.txt"
 
-# These counts are from an earlier marker, which had the plain generator and ran every step.
+# These counts are from an earlier marker, which had the plain generator and ran every step. The
+# winding cave's outcome has been put in place of the last cave's.
 while read -r name expected; do
   homework=$here/../bench/homework/$name.robot
   "$PROGRAM" -e "${name%%-*}" --worlds 20000000 "$homework" > out || true

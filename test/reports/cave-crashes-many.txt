@@ -2,9 +2,9 @@ Marked in 20,000 cave worlds.
 Following the wall from the top left corner passes every token.
 
   collected every token   4,330
-  crashed                 8,330
+  crashed                 8,331
   left tokens behind          0
-  ran out of steps        7,340
+  ran out of steps        7,339
 
 Here is the simplest world found where it crashed.
 
