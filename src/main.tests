@@ -1,8 +1,9 @@
 // These tests run the real main on a simulated machine.
 import random
+import sim
 import server/scenarios {
   CommandResult, check_all_or_nothing, check_concurrent, main_host, read_file, read_file_bytes,
-  run_command, write_file,
+  remove_file, run_command, write_file,
 }
 import ./drawings { in_full }
 import ./interpreter { Outcome }
@@ -1517,5 +1518,55 @@ test "a wall follower that guesses its rounds is caught in 1,000 caves or more" 
     expect run_command("--worlds 999", input: source) == CommandResult { stdout: in_999 }
     expect run_command("--worlds 1000 --seed 7 --save caught.txt", input: source)
       == CommandResult { exit_code: 1, stdout: in_1000 }
+  })
+}
+
+// Makes kept.txt hold this, or not be there.
+fn set_kept(contents: Text?) {
+  if contents is some(text) {
+    write_file("kept.txt", text)
+  } else if read_file("kept.txt") is not none {
+    remove_file("kept.txt")
+  }
+}
+
+// Runs a command that finds `before` in kept.txt, which becomes `during` as the marking goes on.
+fn run_as_kept_changes(command: Str, source: Str, before: Text?, during: Text?) -> CommandResult {
+  // Marking uses no files. So it comes after the operations of a run that refuses the file.
+  set_kept("no world")
+  var operation = 1
+  while sim.pause_at_file_operation(
+    operation,
+    1m,
+    () => run_command(command, input: source),
+    _ => {},
+  ).1 is not none {
+    operation += 1
+  }
+
+  set_kept(before)
+  (result, changed) = sim.pause_at_file_operation(
+    operation,
+    1m,
+    () => run_command(command, input: source),
+    _ => set_kept(during),
+  )
+  if changed is none { set_kept(during) }  // It never looked again.
+  result
+}
+
+test "a world that's lost from the file during the marking is saved again" with scenarios {
+  caught = in_full(">/.......#//////..o")
+  older: Text? = each(some("{lesson}"), none)
+  (number, expected) = if older is none { (1, caught) } else { (2, "{lesson}\n{caught}") }
+  with_tool(() => {
+    result = run_as_kept_changes(
+      "--worlds 300 --save kept.txt",
+      hasty_answer.utf8_lossy(),
+      "{lesson}\n{caught}",
+      older,
+    )
+    expect result.stdout.lines().last() == "Saved as world {number} in kept.txt."
+    expect read_file("kept.txt") == expected
   })
 }
