@@ -5,7 +5,7 @@ import server/scenarios {
   CommandResult, check_all_or_nothing, check_concurrent, main_host, read_file, read_file_bytes,
   remove_file, run_command, write_file,
 }
-import ./drawings { in_full }
+import ./drawings { drawn, in_full }
 import ./interpreter { Outcome }
 import ./quickest { fewest_steps }
 import ../test/random_programs { any_program }
@@ -1568,5 +1568,40 @@ test "a world that's lost from the file during the marking is saved again" with 
     )
     expect result.stdout.lines().last() == "Saved as world {number} in kept.txt."
     expect read_file("kept.txt") == expected
+  })
+}
+
+type Piece = shown | other | no_world
+
+fn file_of(pieces: List<Piece>?) -> Text? {
+  (try pieces)
+    .map(piece => match piece {
+      :shown => in_full(">o")
+      :other => in_full(">.o")
+      :no_world => "take\n"
+    })
+    .join("\n")
+}
+
+test "whatever a file held at first, saving goes by what it holds when the marking ends" (
+  before: List<Piece>?,
+  during: List<Piece>?,
+  passes: Bool,
+) with scenarios {
+  (command, source) = ("--in one.txt --save kept.txt", if passes { "move\ntake" } else { "" })
+  accepted = file_of(before.map(pieces => pieces.filter(piece => piece != :no_world)))
+  with_tool(() => {
+    write_file("one.txt", in_full(">o"))
+    result = run_as_kept_changes(command, source, accepted, file_of(during))
+    kept = read_file("kept.txt")
+    if result.stdout.cut_text("aved as world ").1 is some(rest) {
+      number = rest.cut(' ').0.to_int() else panic("the world has no number")
+      expect world_file.parse(kept else "", :cave).get(number - 1) == drawn(">o")
+    }
+
+    // It's just as if the file had been like that all along.
+    set_kept(file_of(during))
+    expect result == run_command(command, input: source)
+    expect kept == read_file("kept.txt")
   })
 }
