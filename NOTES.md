@@ -26,6 +26,7 @@
 13. With a limit of 500 or more, no failing world is passed over as unsolvable, and no time goes on
     looking for a solution.
 14. I'm never told that a program might end, if 10,000 steps in that world would show that it can't.
+15. "Saved" and "Already saved" mean that the file has that world, at that number, after the marking.
 
 ## Other rules
 - The robot carries on after its last token, so it can still crash or run out of steps.

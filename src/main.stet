@@ -76,27 +76,44 @@ fn read_worlds(file: cli.File, exercise: Exercise) -> List<World> {
   worlds
 }
 
-// A file to save in may be blank, or not there yet.
-fn read_saved(file: cli.File, exercise: Exercise) -> List<World> {
-  bytes = io.read(file.path()) catch e {
-    if e.reason is :missing | :not_folder { return [] }
-    fail unreadable(e)
-  }
-
-  world_file.parse(bytes, exercise)
-}
-
 fn unreadable(e: io.Error) -> Mistake { Mistake { message: "this file can't be read: {e.reason}" } }
 
-// `saved` is what the file had before the marking. A world that's there needs no right to write.
-fn save(file: cli.File, exercise: Exercise, saved: [World], world: World) -> Place {
-  var place = Place.of(world, saved)
+// What the file to save in held when it was last read.
+type Saved { bytes: List<u8> = [], worlds: List<World> = [] }
+
+// The file may be blank, or not there yet.
+fn Saved.read_from(edit self, file: cli.File, exercise: Exercise) {
+  bytes = io.read(file.path()) catch e {
+    if e.reason is not :missing | :not_folder { fail unreadable(e) }
+    []
+  }
+
+  @set(bytes, exercise)
+}
+
+// A large file takes seconds to parse, so that's only done again if it has changed.
+fn Saved.set(edit self, bytes: [u8], exercise: Exercise) {
+  if bytes == @bytes { return }
+  @worlds = world_file.parse(bytes, exercise)
+  @bytes = copy bytes
+}
+
+// Goes by the file as it is now, since anything may have become of it during the marking. Returns
+// none if there's no world to save.
+fn save(file: cli.File, exercise: Exercise, take saved: Saved, shown: World?) -> Place? {
+  saved.read_from(file, exercise)
+  world = try shown
+
+  // A world that's there needs no right to write.
+  var place = Place.of(world, saved.worlds)
   if not place.is_new { return place }
 
-  // Another run may have saved since then, so the file is read again while others wait.
+  // Another run may be saving too, so the file is read again while others wait.
   io.update(file.path(), contents => {
     held = contents else []
-    place = Place.of(world, world_file.parse(held, exercise))
+    saved.set(held, exercise)
+    place = Place.of(world, saved.worlds)
+    saved = Saved {}  // This makes room for the longer copy.
     if place.is_new { world_file.with_world(held, world) } else { copy held }
   }) catch io.Error(e) {
     fail Mistake { message: "this file can't be written: {e.reason}" }
@@ -165,13 +182,13 @@ fn main() -> u8 {
   }
 
   // Both files are checked before anything is marked.
-  var drawn = List<World>(), saved = List<World>()
+  var drawn = List<World>(), saved = Saved {}
   if options.drawn is some(file) {
     drawn = read_worlds(file, settings.exercise) catch mistake { return refuse(file, mistake) }
   }
 
   if options.save is some(file) {
-    saved = read_saved(file, settings.exercise) catch mistake { return refuse(file, mistake) }
+    saved.read_from(file, settings.exercise) catch mistake { return refuse(file, mistake) }
   }
 
   var marked = if options.drawn is some(file) {
@@ -184,12 +201,12 @@ fn main() -> u8 {
     marked.text.add("\n{report.no_example(settings.max_steps)}")
   }
 
-  if options.save is some(file) and marked.shown is some(world) {
-    place = save(file, settings.exercise, saved, world) catch mistake {
+  if options.save is some(file) {
+    place = save(file, settings.exercise, saved, marked.shown) catch mistake {
       return refuse(file, mistake)
     }
 
-    marked.text.add("\n{report.saved_as(place, file.text())}")
+    if place is some(found) { marked.text.add("\n{report.saved_as(found, file.text())}") }
   }
 
   io.with_stdout(add => add(marked.text)) catch e {

@@ -1605,3 +1605,13 @@ test "whatever a file held at first, saving goes by what it holds when the marki
     expect kept == read_file("kept.txt")
   })
 }
+
+test "nothing at all is written for a world that was added during the marking" with scenarios {
+  with_tool(() => {
+    write_file("one.txt", in_full(">o"))
+    changes = main_host().edit_disk(disk => disk.changes_tried)
+    result = run_as_kept_changes("--in one.txt --save kept.txt", "", lesson, in_full(">o"))
+    expect result.stdout.ends_with("Already saved as world 1 in kept.txt.\n")
+    expect main_host().edit_disk(disk => disk.changes_tried) == changes
+  })
+}
