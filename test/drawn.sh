@@ -48,6 +48,17 @@ done
 expect_exit 0 -e room --in class.txt "$examples/room.robot"
 expect_text out 'Marked in 8 room worlds from class.txt.'
 
+# A pipe isn't waited for, even with a right answer.
+expect_not_ordinary() {
+  expect_exit 2 --save "$@"
+  [ ! -s out ] || fail "$1 got a report"
+  [ "$(cat err)" = "robot-marker: $1: worlds can only be saved in an ordinary file" ] ||
+    fail "$1: $(cat err)"
+}
+
+mkfifo pipe
+expect_not_ordinary pipe "$examples/cave.robot"
+
 # An endless loop isn't followed to the limit in a drawn world either.
 printf 'while tokens remain\nturn left\nend\n' > endless.robot
 expect_exit 3 -e room --in class.txt --steps 4294967295 endless.robot
