@@ -48,7 +48,8 @@ done
 expect_exit 0 -e room --in class.txt "$examples/room.robot"
 expect_text out 'Marked in 8 room worlds from class.txt.'
 
-# A pipe isn't waited for, even with a right answer.
+# Only an ordinary file can be saved in. Anything else is refused before the marking, which here
+# would take years.
 expect_not_ordinary() {
   expect_exit 2 --save "$@"
   [ ! -s out ] || fail "$1 got a report"
@@ -57,7 +58,29 @@ expect_not_ordinary() {
 }
 
 mkfifo pipe
-expect_not_ordinary pipe "$examples/cave.robot"
+python3 -c 'import socket; socket.socket(socket.AF_UNIX).bind("socket")'
+for name in socket pipe /dev/null; do
+  ln -sf "$name" link
+  for answer in "$examples/cave.robot" "$hasty"; do
+    expect_not_ordinary "$name" --worlds 72057594037927936 "$answer"
+    expect_not_ordinary link --worlds 72057594037927936 "$answer"
+    expect_not_ordinary "$name" --in pipe "$answer"
+  done
+done
+timeout 60 "$PROGRAM" --save /dev/stdout "$hasty" 2> err | cat > out
+expect_text err 'robot-marker: /dev/stdout: worlds can only be saved in an ordinary file'
+
+# A folder has its own message, a link to a file is followed, and --in reads a pipe.
+mkdir folder
+expect_exit 2 --save folder "$hasty"
+expect_text err "robot-marker: folder: this file can't be read: it's a folder"
+: > linked.txt
+ln -sf linked.txt link
+expect_exit 1 --save link "$hasty"
+timeout 60 sh -c 'cat linked.txt > pipe' &
+expect_exit 1 --in pipe --save link "$hasty"
+expect_text out 'Already saved as world 1 in link.'
+wait
 
 # An endless loop isn't followed to the limit in a drawn world either.
 printf 'while tokens remain\nturn left\nend\n' > endless.robot
