@@ -68,6 +68,8 @@
   robot's start, a wall, a token that can't be reached, a token in the wrong place, and having no
   token. Of several squares at fault, it names the first in reading order.
 - With `--in`, a value that's out of range for `--worlds` or `--seed` is still refused.
+- The program is checked first, then the file of `--in`, and then that of `--save`. But if both are
+  pipes, devices or sockets, `--save` is refused without waiting for `--in`.
 - A world's number has no commas, like a line's.
 - A world that's drawn twice is marked and counted twice.
 - `--save` ends the lines that it adds with LF, whatever the file's other lines end with.

@@ -135,6 +135,8 @@ Every world needs exactly one robot, and has to meet all that's said above of th
 
 A FILE that exists has to be blank, or one that `--in` accepts for this exercise, even if the program would pass. It's checked before the marking and again after it, and the saving and the last line go by what it holds then. If a world has to be added and FILE can't be written, there's no report. It's replaced whole by a longer copy, so you need to be able to write in its folder too.
 
+`--in` can read a pipe, but `--save` refuses a pipe, a device or a socket, or a link to one, before marking: `robot-marker: FILE: worlds can only be saved in an ordinary file`.
+
 ## Setting a challenge
 Once a program works, lower `--steps`. These ask for the corridor in 25 steps, and the lesson's cave in 60:
 
@@ -228,4 +230,5 @@ If a check fails, the marker stops without a report.
 - That a saved world fails again with the same pictures, replay and marked line. This is tried with random programs, and with the homework in bench/.
 - That saving leaves a file that `--in` accepts, with its old worlds and then the new one. Simulations try two runs at once, a kill, a power cut and a failing disk, and test/drawn.sh has sixteen real runs save at once.
 - That "Saved" and "Already saved" mean that the file has the world, at that number, even if the file was changed or removed during the marking.
+- That `--save` refuses a pipe, a device or a socket without waiting.
 - Spotting UTF-16, the rest of the parser, the options, the replay, the choice of line, and the printing.

@@ -1,5 +1,6 @@
 // robot-marker [OPTIONS] [FILE]
 import cli
+import file_details
 import io
 import system
 import ./code
@@ -78,12 +79,21 @@ fn read_worlds(file: cli.File, exercise: Exercise) -> List<World> {
 
 fn unreadable(e: io.Error) -> Mistake { Mistake { message: "this file can't be read: {e.reason}" } }
 
+const not_ordinary = Mistake { message: "worlds can only be saved in an ordinary file" }
+
+// Any other trouble with the file shows when it's read.
+fn is_pipe_or_device(file: cli.File) -> Bool {
+  stat = io.stat(file.path()) catch _ { return false }
+  stat?.kind is some(:pipe | :socket | :char_device | :block_device)
+}
+
 // What the file to save in held when it was last read.
 type Saved { bytes: List<u8> = [], worlds: List<World> = [] }
 
 // The file may be blank, or not there yet.
 fn Saved.read_from(edit self, file: cli.File, exercise: Exercise) {
-  bytes = io.read(file.path()) catch e {
+  bytes = (file_details.open_regular_file(file.path()).read_all()) catch e {
+    if e.reason is :not_file { fail not_ordinary }
     if e.reason is not :missing | :not_folder { fail unreadable(e) }
     []
   }
@@ -184,6 +194,11 @@ fn main() -> u8 {
   // Both files are checked before anything is marked.
   var drawn = List<World>(), saved = Saved {}
   if options.drawn is some(file) {
+    // Reading a pipe can wait for ever, and the refusal of one to save in mustn't wait for that.
+    if options.save is some(target) and is_pipe_or_device(file) and is_pipe_or_device(target) {
+      return refuse(target, not_ordinary)
+    }
+
     drawn = read_worlds(file, settings.exercise) catch mistake { return refuse(file, mistake) }
   }
 

@@ -1530,20 +1530,21 @@ fn set_kept(contents: Text?) {
   }
 }
 
-// Runs a command that finds `before` in kept.txt, which becomes `during` as the marking goes on.
-fn run_as_kept_changes(command: Str, source: Str, before: Text?, during: Text?) -> CommandResult {
-  // Marking uses no files. So it comes after the operations of a run that refuses the file.
+// Saves in kept.txt, which holds `before`, and becomes `during` as the marking goes on.
+fn run_as_kept_changes(options: Str, source: Str, before: Text?, during: Text?) -> CommandResult {
+  // Marking uses no files. So it comes after the operations of a run that refuses the file. A
+  // folder stands in for one that's missing, since neither is opened.
   set_kept("no world")
-  var operation = 1
-  while sim.pause_at_file_operation(
-    operation,
-    1m,
-    () => run_command(command, input: source),
-    _ => {},
-  ).1 is not none {
+  refused = "{options} --save {if before is none { "." } else { "kept.txt" }}"
+  var operation = 0
+  loop {
     operation += 1
+    (_, paused) =
+      sim.pause_at_file_operation(operation, 1m, () => run_command(refused, input: source), _ => {})
+    if paused is none { break }
   }
 
+  command = "{options} --save kept.txt"
   set_kept(before)
   (result, changed) = sim.pause_at_file_operation(
     operation,
@@ -1560,12 +1561,8 @@ test "a world that's lost from the file during the marking is saved again" with 
   older: Text? = each(some("{lesson}"), none)
   (number, expected) = if older is none { (1, caught) } else { (2, "{lesson}\n{caught}") }
   with_tool(() => {
-    result = run_as_kept_changes(
-      "--worlds 300 --save kept.txt",
-      hasty_answer.utf8_lossy(),
-      "{lesson}\n{caught}",
-      older,
-    )
+    result =
+      run_as_kept_changes("--worlds 300", hasty_answer.utf8_lossy(), "{lesson}\n{caught}", older)
     expect result.stdout.lines().last() == "Saved as world {number} in kept.txt."
     expect read_file("kept.txt") == expected
   })
@@ -1588,11 +1585,11 @@ test "whatever a file held at first, saving goes by what it holds when the marki
   during: List<Piece>?,
   passes: Bool,
 ) with scenarios {
-  (command, source) = ("--in one.txt --save kept.txt", if passes { "move\ntake" } else { "" })
+  source = if passes { "move\ntake" } else { "" }
   accepted = file_of(before.map(pieces => pieces.filter(piece => piece != :no_world)))
   with_tool(() => {
     write_file("one.txt", in_full(">o"))
-    result = run_as_kept_changes(command, source, accepted, file_of(during))
+    result = run_as_kept_changes("--in one.txt", source, accepted, file_of(during))
     kept = read_file("kept.txt")
     if result.stdout.cut_text("aved as world ").1 is some(rest) {
       number = rest.cut(' ').0.to_int() else panic("the world has no number")
@@ -1601,7 +1598,7 @@ test "whatever a file held at first, saving goes by what it holds when the marki
 
     // It's just as if the file had been like that all along.
     set_kept(file_of(during))
-    expect result == run_command(command, input: source)
+    expect result == run_command("--in one.txt --save kept.txt", input: source)
     expect kept == read_file("kept.txt")
   })
 }
@@ -1610,7 +1607,7 @@ test "nothing at all is written for a world that was added during the marking" w
   with_tool(() => {
     write_file("one.txt", in_full(">o"))
     changes = main_host().edit_disk(disk => disk.changes_tried)
-    result = run_as_kept_changes("--in one.txt --save kept.txt", "", lesson, in_full(">o"))
+    result = run_as_kept_changes("--in one.txt", "", lesson, in_full(">o"))
     expect result.stdout.ends_with("Already saved as world 1 in kept.txt.\n")
     expect main_host().edit_disk(disk => disk.changes_tried) == changes
   })
