@@ -1,9 +1,8 @@
 # Notes
 
 ## Open questions
-- Should I be shown a world that no program could solve in my steps? A tight `--steps` makes such
-  worlds possible, and the ticket that allowed it doesn't mention rule 2. So rule 2 stands: they're
-  counted, but never shown or saved, and a report can have failures and no example.
+- If the file of `--save` goes bad during the marking, and there's no world to save, should it still
+  be refused? For now it is, with no report, just as if it had been bad from the start.
 
 ## Rules that must always hold
 1. Every world's outcome and step count are exactly what a plain interpreter gives.
@@ -35,9 +34,8 @@
 - Ifs and loops nest at most 200 deep. A repeat's count goes up to 4,294,967,295, and `--worlds` up
   to 2^56.
 - A negative or too large `--steps` gets the same message as 0, so long as it fits in 64 bits.
-- A world that can't be solved within the limit is marked like any other, and `--in` and `--save`
-  accept a file that has one.
-- If the search for a solution misses one, that world is passed over as if it had none.
+- A world that can't be solved within the limit is counted like any other, but never shown or saved.
+  `--in` and `--save` accept a file that has one.
 - With `--in`, the report doesn't say why an earlier failing world was passed over.
 - Only the first mistake in a program's text is reported, with its line.
 - A line that can't be read gets its message by its first word, wherever it stands. `move`, `take`,
@@ -61,7 +59,6 @@
   were allowed.
 - A `repeat` is under way once its first round has begun. Its remaining rounds count for it alone,
   and not for the loops inside it. Of loops that tie, the one that went round first is marked.
-- A huge `repeat` isn't an endless loop, so `repeat 1000000000` takes every step that it's allowed.
 - In a file of worlds, a bad row is one with an unknown square, or without eight squares. Too many or
   too few rows or robots is a mistake in the whole world, so it's reported at the world's first line.
 - If a drawn world misses its exercise in several ways, the message is about the first of these: the

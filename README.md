@@ -153,7 +153,7 @@ A limit can be so tight that no program could solve some of the worlds. They're 
 No world is shown, since no way was found to solve a failing one in 21 steps.
 ```
 
-Any world can be solved in 442 steps. Below that, the marker searches for a solution. In a crowded world, with a limit near the fewest steps possible, that can take 2 s and 400 MB, and may miss one.
+Any world can be solved in 442 steps. Below that, the marker searches for a solution, which has its [limits](#limits).
 
 ## The example, and its marked line
 Among generated worlds, the simplest world has the fewest walls and tokens, and then the fewest steps. The 32 simplest failures are each stripped, a wall or a token at a time, for as long as the world still fits the exercise and fails in the same way. The simplest result that can be solved within the limit is shown. If there's none, the 32 simplest failures that can be solved are stripped instead.
@@ -169,6 +169,11 @@ At a limit under 10,000, an endless `while` is also marked if 10,000 steps in th
 ```text
 Line 2: the program is still going after 60 steps. More wouldn't help, since this loop would never end.
 ```
+
+## Limits
+- **The search can miss a solution,** in a crowded world with a limit near the fewest steps possible. That world is then counted, but not shown or saved.
+- **Each crowded world can take seconds** at such a limit: about 2 s and 400 MB. A file of many that are passed over can take minutes.
+- **A huge `repeat` at a high limit can take minutes,** with no sign of progress. It isn't an endless loop, so the robot takes every step that it's allowed.
 
 ## How it works
 A world is two 64-bit masks. Each core runs 1,024 worlds at once, one in each one-bit SIMD lane, and masks say which lanes take a branch and which have finished.
