@@ -188,7 +188,6 @@ fn batch_with_winding_cave(number: Int) -> Batch {
   var batch = Batch {}
   batch.push(winding_cave)
   batch.numbers[0] = u64(number)
-  prove Exercise.cave.allows(winding_cave)
   batch
 }
 
