@@ -224,7 +224,7 @@ If a check fails, the marker stops without a report.
 - That the winding cave takes the place of the last of 1,000 caves or more, and that no other world changes.
 - That real vector instructions do as the source says. test/vectors.sh runs 3,000 random programs on them, with repeats up to the largest and limits from 1 to about a million steps, and compares each world's outcome and steps with the plain interpreter's.
 - That the report is the same on any computer. test/reports.sh compares whole reports with saved ones, on one core and on several, and with and without AVX-512.
-- That the search finds a solution when there is one, in worlds of up to six tokens, and in crowded ones at limits of up to 12 steps. It's compared with a model that tries everything. In crowded worlds at higher limits it does sometimes miss one, and REVIEWS.md has an example.
+- That the search finds a solution when there is one, in worlds of up to six tokens, and in crowded ones at limits of up to 12 steps. It's compared with a model that tries everything. In crowded worlds at higher limits it does sometimes miss one.
 - That a program is shown an example if it fails in a generated world that can be solved within the limit.
 - That the 32 simplest failures are the ones kept, and that nothing more can be stripped from the one that's shown.
 - That an endless loop is spotted soon after it comes round, however high the limit.
