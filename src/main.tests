@@ -13,8 +13,16 @@ import ../test/random_programs { any_program }
 const cave_answer: [u8] = embed "../examples/cave.robot"
 const hasty_answer: [u8] = embed "../examples/hasty.robot"
 
-fn with_tool(scene: fn()) {
+pub fn with_tool(scene: fn()) {
   scenarios.run(main, autostart: false, files: [("cave.robot", cave_answer.utf8_lossy())], scene)
+}
+
+const replays = embed "../test/replays/"
+
+// Returns the middle of a report, from test/replays/: its pictures, its steps and its listing.
+pub fn expected_replay(name: Str) -> Text {
+  (_, bytes) = replays.first_where(file => file.0 == "{name}.txt") else panic("no such replay")
+  bytes.utf8_lossy().trim_suffix("\n")
 }
 
 test "a right answer passes" with scenarios {

@@ -1,0 +1,24 @@
+    At the start                      After step 3
+      A  B  C  D  E  F  G  H            A  B  C  D  E  F  G  H
+    +------------------------+        +------------------------+
+  1 | >  .  o  .  .  .  .  . |      1 | *  >  o  .  .  .  .  . |
+  2 | .  .  .  .  .  .  .  . |      2 | .  .  .  .  .  .  .  . |
+  3 | .  .  .  .  .  .  .  . |      3 | .  .  .  .  .  .  .  . |
+  4 | .  .  .  .  .  .  .  . |      4 | .  .  .  .  .  .  .  . |
+  5 | .  .  .  .  .  .  .  . |      5 | .  .  .  .  .  .  .  . |
+  6 | .  .  .  .  .  .  .  . |      6 | .  .  .  .  .  .  .  . |
+  7 | .  .  .  .  .  .  .  . |      7 | .  .  .  .  .  .  .  . |
+  8 | .  .  .  .  .  .  .  . |      8 | .  .  .  .  .  .  .  . |
+    +------------------------+        +------------------------+
+    ^ > v < robot    o token    # wall    * been here
+
+   step  line
+      1     1  take                     nothing here
+      2     2  while tokens remain      yes
+      3     3  move                     to B1
+
+      1 | take
+=>    2 | while tokens remain
+      3 |   move
+      4 |   take
+      5 | end
