@@ -1,6 +1,5 @@
 // robot-marker [OPTIONS] [FILE]
 import cli
-import file_details
 import io
 import system
 import ./code
@@ -14,7 +13,7 @@ import ./replay
 import ./report
 import ./stripping
 import ./world { World }
-import ./world_file { Mistake, Place }
+import ./world_io
 
 // As a u32, a value that's negative or too large would be told that the range starts at 0.
 type StepOption = Int where 1 <= it <= 4_294_967_295, "must be from 1 to 4294967295"
@@ -63,75 +62,6 @@ fn read_source(file: cli.File?) -> Text {
   decoding.text_of(io.reader_or_stdin(file?.path()).read_all()) else fail InUtf16 {}
 }
 
-fn read_worlds(file: cli.File, exercise: Exercise) -> List<World> {
-  claim if succeeds {
-    every world in result { exercise.is_kept_by(world) }
-  }
-
-  bytes = io.read(file.path()) catch e { fail unreadable(e) }
-  worlds = world_file.parse(bytes, exercise)
-  if worlds.is_empty() {
-    fail Mistake { message: "this file has no worlds. Draw one as eight lines of eight squares" }
-  }
-
-  worlds
-}
-
-fn unreadable(e: io.Error) -> Mistake { Mistake { message: "this file can't be read: {e.reason}" } }
-
-const not_ordinary = Mistake { message: "worlds can only be saved in an ordinary file" }
-
-// Any other trouble with the file shows when it's read.
-fn is_pipe_or_device(file: cli.File) -> Bool {
-  stat = io.stat(file.path()) catch _ { return false }
-  stat?.kind is some(:pipe | :socket | :char_device | :block_device)
-}
-
-// What the file to save in held when it was last read.
-type Saved { bytes: List<u8> = [], worlds: List<World> = [] }
-
-// The file may be blank, or not there yet.
-fn Saved.read_from(edit self, file: cli.File, exercise: Exercise) {
-  bytes = (file_details.open_regular_file(file.path()).read_all()) catch e {
-    if e.reason is :not_file { fail not_ordinary }
-    if e.reason is not :missing | :not_folder { fail unreadable(e) }
-    []
-  }
-
-  @set(bytes, exercise)
-}
-
-// A large file takes seconds to parse, so that's only done again if it has changed.
-fn Saved.set(edit self, bytes: [u8], exercise: Exercise) {
-  if bytes == @bytes { return }
-  @worlds = world_file.parse(bytes, exercise)
-  @bytes = copy bytes
-}
-
-// Goes by the file as it is now, since anything may have become of it during the marking. Returns
-// none if there's no world to save.
-fn save(file: cli.File, exercise: Exercise, take saved: Saved, shown: World?) -> Place? {
-  saved.read_from(file, exercise)
-  world = try shown
-
-  // A world that's there needs no right to write.
-  var place = Place.of(world, saved.worlds)
-  if not place.is_new { return place }
-
-  // Another run may be saving too, so the file is read again while others wait.
-  io.update(file.path(), contents => {
-    held = contents else []
-    saved.set(held, exercise)
-    place = Place.of(world, saved.worlds)
-    saved = Saved {}  // This makes room for the longer copy.
-    if place.is_new { world_file.with_world(held, world) } else { copy held }
-  }) catch io.Error(e) {
-    fail Mistake { message: "this file can't be written: {e.reason}" }
-  }
-
-  place
-}
-
 // The counts, the text of the report, and the world that it shows.
 data Marked { marks: Marks, text: Text, shown: World? = none }
 
@@ -168,11 +98,6 @@ fn mark_drawn(
   Marked { marks, text }
 }
 
-fn refuse(file: cli.File, mistake: Mistake) -> u8 {
-  place = if mistake.line is some(line) { ", line {line}" } else { "" }
-  give_up("{file.text()}{place}: {mistake.message}")
-}
-
 fn give_up(message: Str) -> u8 {
   io.report(not_marked, "robot-marker: {system.unquoted_line(message)}")
 }
@@ -191,23 +116,12 @@ fn main() -> u8 {
     max_steps: u32(options.steps),
   }
 
-  // Both files are checked before anything is marked.
-  var drawn = List<World>(), saved = Saved {}
-  if options.drawn is some(file) {
-    // Reading a pipe can wait for ever, and the refusal of one to save in mustn't wait for that.
-    if options.save is some(target) and is_pipe_or_device(file) and is_pipe_or_device(target) {
-      return refuse(target, not_ordinary)
-    }
-
-    drawn = read_worlds(file, settings.exercise) catch mistake { return refuse(file, mistake) }
+  (drawn, save_file) = world_io.open(options.drawn, options.save, settings.exercise) catch refusal {
+    return give_up(refusal.message)
   }
 
-  if options.save is some(file) {
-    saved.read_from(file, settings.exercise) catch mistake { return refuse(file, mistake) }
-  }
-
-  var marked = if options.drawn is some(file) {
-    mark_drawn(source, statements, settings, drawn, file.text())
+  var marked = if drawn is some(given) {
+    mark_drawn(source, statements, settings, given.worlds, given.file_name)
   } else {
     mark_generated(source, statements, settings)
   }
@@ -216,12 +130,9 @@ fn main() -> u8 {
     marked.text.add("\n{report.no_example(settings.max_steps)}")
   }
 
-  if options.save is some(file) {
-    place = save(file, settings.exercise, saved, marked.shown) catch mistake {
-      return refuse(file, mistake)
-    }
-
-    if place is some(found) { marked.text.add("\n{report.saved_as(found, file.text())}") }
+  if take save_file is some(target) {
+    saved = target.save(marked.shown) catch refusal { return give_up(refusal.message) }
+    if saved is some(entry) { marked.text.add("\n{report.saved_as(entry)}") }
   }
 
   io.with_stdout(add => add(marked.text)) catch e {

@@ -9,6 +9,7 @@ import ./drawings { drawn, in_full }
 import ./interpreter { Outcome }
 import ./quickest { fewest_steps }
 import ../test/random_programs { any_program }
+import ./world_file
 
 const cave_answer: [u8] = embed "../examples/cave.robot"
 const hasty_answer: [u8] = embed "../examples/hasty.robot"

@@ -2,7 +2,7 @@
 import ./exercise { Exercise }
 import ./interpreter { Ending, Outcome }
 import ./marking { Marks }
-import ./world_file { Place }
+import ./world_io { Entry }
 
 // `file` names the file of worlds, if they weren't generated.
 pub fn summary(marks: Marks, exercise: Exercise, file: Str? = none) -> Text {
@@ -35,6 +35,7 @@ pub fn no_example(max_steps: u32) -> Text {
   "No world is shown, since no way was found to solve a failing one in {steps}.\n"
 }
 
-pub fn saved_as(place: Place, file: Str) -> Text {
-  "{if place.is_new { "Saved" } else { "Already saved" }} as world {place.number} in {file}.\n"
+pub fn saved_as(entry: Entry) -> Text {
+  verb = if entry.is_new { "Saved" } else { "Already saved" }
+  "{verb} as world {entry.number} in {entry.file_name}.\n"
 }

@@ -34,14 +34,6 @@ pub fn parse(bytes: [u8], exercise: Exercise) -> List<World> {
   worlds
 }
 
-// The number that a world has in a file, or will have once it's added.
-pub data Place { number: Int, is_new: Bool }
-
-pub fn Place.of(world: World, saved: [World]) -> Place {
-  index = saved.find(world) else saved.size
-  Place { number: index + 1, is_new: index == saved.size }
-}
-
 // Returns what a file should hold, once this world has been added to its end.
 pub fn with_world(held: [u8], world: World) -> List<u8> {
   claim result.starts_with(held)
