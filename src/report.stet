@@ -1,11 +1,28 @@
 // Words the results for a learner.
 import ./exercise { Exercise }
+import ./findings { Findings }
 import ./interpreter { Ending, Outcome }
-import ./marking { Marks }
+import ./marking { Marks, Settings }
+import ./program { Statement }
+import ./replay
 import ./world_io { Entry }
 
+// Returns the whole report, apart from its line on saving.
+pub fn of(found: Findings, source: Str, statements: [Statement], settings: Settings) -> Text {
+  var text = summary(found.marks, settings.exercise, found.in_file?.file_name)
+  if found.in_file is some(results) { text.add("\n{each_world(results.endings)}") }
+
+  if found.example is some(shown) {
+    text.add("\n{replay.text(source, statements, shown.failure, shown.number)}")
+  } else if found.marks.count(:collected) < found.marks.total() {
+    text.add("\n{no_example(settings.max_steps)}")
+  }
+
+  text
+}
+
 // `file` names the file of worlds, if they weren't generated.
-pub fn summary(marks: Marks, exercise: Exercise, file: Str? = none) -> Text {
+fn summary(marks: Marks, exercise: Exercise, file: Str?) -> Text {
   total = marks.total().with_commas()
   noun = if marks.total() == 1 { "world" } else { "worlds" }
   origin = if file is some(name) { " from {name}" } else { "" }
@@ -18,7 +35,7 @@ pub fn summary(marks: Marks, exercise: Exercise, file: Str? = none) -> Text {
   text
 }
 
-pub fn each_world(endings: [Ending]) -> Text {
+fn each_world(endings: [Ending]) -> Text {
   var text = ""
   for index, ending in endings {
     text.add(
@@ -30,7 +47,7 @@ pub fn each_world(endings: [Ending]) -> Text {
 }
 
 // This takes the place of the example, if the program only failed in worlds that can't be shown.
-pub fn no_example(max_steps: u32) -> Text {
+fn no_example(max_steps: u32) -> Text {
   steps = Int(max_steps).with_noun("step")
   "No world is shown, since no way was found to solve a failing one in {steps}.\n"
 }
