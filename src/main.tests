@@ -26,6 +26,17 @@ pub fn expected_replay(name: Str) -> Text {
   bytes.utf8_lossy().trim_suffix("\n")
 }
 
+// examples/hasty.robot crashes alike with its token on C8 or H5, so only the pictures differ.
+pub fn hasty_crash(token: Str) -> Text {
+  """
+    {expected_replay("hasty_token_on_{token}")}
+
+    {expected_replay("hasty_crash")}
+
+    Line 7: the robot moves south from H1, and hits a wall.
+    """
+}
+
 test "a right answer passes" with scenarios {
   expected = """
     Marked in 1,000 cave worlds.
@@ -54,46 +65,7 @@ test "a wrong answer gets a replay" with scenarios {
 
     Here is the simplest world found where it crashed.
 
-        At the start                      After step 33
-          A  B  C  D  E  F  G  H            A  B  C  D  E  F  G  H
-        +------------------------+        +------------------------+
-      1 | >  .  .  .  .  .  .  . |      1 | *  *  *  *  *  *  *  v |
-      2 | .  .  .  .  .  .  .  # |      2 | .  .  .  .  .  .  .  # |
-      3 | .  .  .  .  .  .  .  . |      3 | .  .  .  .  .  .  .  . |
-      4 | .  .  .  .  .  .  .  . |      4 | .  .  .  .  .  .  .  . |
-      5 | .  .  .  .  .  .  .  . |      5 | .  .  .  .  .  .  .  . |
-      6 | .  .  .  .  .  .  .  . |      6 | .  .  .  .  .  .  .  . |
-      7 | .  .  .  .  .  .  .  . |      7 | .  .  .  .  .  .  .  . |
-      8 | .  .  o  .  .  .  .  . |      8 | .  .  o  .  .  .  .  . |
-        +------------------------+        +------------------------+
-        ^ > v < robot    o token    # wall    * been here
-
-       step  line
-          1     2  take                     nothing here
-          2     3  while tokens remain      yes
-          3     4  if wall ahead            no
-        ...
-         25     8  take                     nothing here
-         26     3  while tokens remain      yes
-         27     4  if wall ahead            no
-         28     7  move                     to H1
-         29     8  take                     nothing here
-         30     3  while tokens remain      yes
-         31     4  if wall ahead            yes
-         32     5  turn right               faces south
-    =>   33     7  move                     CRASH
-
-          1 | # This worked on the example!
-          2 | take
-          3 | while tokens remain
-          4 |   if wall ahead
-          5 |     turn right
-          6 |   end
-    =>    7 |   move
-          8 |   take
-          9 | end
-
-    Line 7: the robot moves south from H1, and hits a wall.
+    {hasty_crash("C8")}
 
     """
   with_tool(() => {
@@ -160,29 +132,7 @@ test "line numbers and the listing follow a mix of line ends" with scenarios {
 
     Here is the simplest world found where it left tokens behind.
 
-        At the start                      After step 1
-          A  B  C  D  E  F  G  H            A  B  C  D  E  F  G  H
-        +------------------------+        +------------------------+
-      1 | .  .  .  .  .  .  .  ^o|      1 | .  .  .  .  .  .  .  ^o|
-      2 | .  .  .  .  .  .  .  . |      2 | .  .  .  .  .  .  .  . |
-      3 | .  .  .  .  .  .  .  . |      3 | .  .  .  .  .  .  .  . |
-      4 | .  .  .  .  .  .  .  . |      4 | .  .  .  .  .  .  .  . |
-      5 | .  .  .  .  .  .  .  . |      5 | .  .  .  .  .  .  .  . |
-      6 | .  .  .  .  .  .  .  . |      6 | .  .  .  .  .  .  .  . |
-      7 | .  .  .  .  .  .  .  . |      7 | .  .  .  .  .  .  .  . |
-      8 | .  .  .  .  .  .  .  . |      8 | .  .  .  .  .  .  .  . |
-        +------------------------+        +------------------------+
-        ^ > v < robot    o token    # wall    * been here
-
-       step  line
-    =>    1     3  while not wall ahead     no
-
-          1 | # I forgot the last square
-          2 |
-    =>    3 | while not wall ahead # walk
-          4 |   take
-          5 |   move
-          6 | end
+    {expected_replay("last_square_forgotten")}
 
     Line 3: the program ends after this, with a token still on H1.
 
@@ -384,37 +334,7 @@ test "each drawn world gets a line, and the first failure is shown as it was dra
 
     Here is world 2, where it crashed.
 
-        At the start                      After step 11
-          A  B  C  D  E  F  G  H            A  B  C  D  E  F  G  H
-        +------------------------+        +------------------------+
-      1 | .  .  .  .  .  .  #  . |      1 | .  .  .  .  .  .  #  . |
-      2 | .  .  vo .  .  .  .  . |      2 | .  .  o  .  .  .  .  . |
-      3 | .  .  .  .  .  .  .  . |      3 | .  .  *  .  .  .  .  . |
-      4 | .  .  o  .  .  #  .  . |      4 | .  .  *  .  .  #  .  . |
-      5 | .  .  .  .  .  .  .  . |      5 | .  .  v  .  .  .  .  . |
-      6 | .  .  #  .  .  .  .  . |      6 | .  .  #  .  .  .  .  . |
-      7 | .  .  .  .  .  .  .  . |      7 | .  .  .  .  .  .  .  . |
-      8 | .  .  .  .  .  .  .  . |      8 | .  .  .  .  .  .  .  . |
-        +------------------------+        +------------------------+
-        ^ > v < robot    o token    # wall    * been here
-
-       step  line
-          1     1  while tokens remain      yes
-          2     2  move                     to C3
-          3     3  take                     nothing here
-          4     1  while tokens remain      yes
-          5     2  move                     to C4
-          6     3  take                     got one
-          7     1  while tokens remain      yes
-          8     2  move                     to C5
-          9     3  take                     nothing here
-         10     1  while tokens remain      yes
-    =>   11     2  move                     CRASH
-
-          1 | while tokens remain
-    =>    2 |   move
-          3 |   take
-          4 | end
+    {expected_replay("crash_in_a_drawn_corridor")}
 
     Line 2: the robot moves south from C5, and hits a wall.
 
@@ -482,49 +402,6 @@ test "a file of worlds can't send codes to the terminal" with scenarios {
   })
 }
 
-const hasty_crash = """
-      At the start                      After step 33
-        A  B  C  D  E  F  G  H            A  B  C  D  E  F  G  H
-      +------------------------+        +------------------------+
-    1 | >  .  .  .  .  .  .  . |      1 | *  *  *  *  *  *  *  v |
-    2 | .  .  .  .  .  .  .  # |      2 | .  .  .  .  .  .  .  # |
-    3 | .  .  .  .  .  .  .  . |      3 | .  .  .  .  .  .  .  . |
-    4 | .  .  .  .  .  .  .  . |      4 | .  .  .  .  .  .  .  . |
-    5 | .  .  .  .  .  .  .  . |      5 | .  .  .  .  .  .  .  . |
-    6 | .  .  .  .  .  .  .  . |      6 | .  .  .  .  .  .  .  . |
-    7 | .  .  .  .  .  .  .  . |      7 | .  .  .  .  .  .  .  . |
-    8 | .  .  o  .  .  .  .  . |      8 | .  .  o  .  .  .  .  . |
-      +------------------------+        +------------------------+
-      ^ > v < robot    o token    # wall    * been here
-
-     step  line
-        1     2  take                     nothing here
-        2     3  while tokens remain      yes
-        3     4  if wall ahead            no
-      ...
-       25     8  take                     nothing here
-       26     3  while tokens remain      yes
-       27     4  if wall ahead            no
-       28     7  move                     to H1
-       29     8  take                     nothing here
-       30     3  while tokens remain      yes
-       31     4  if wall ahead            yes
-       32     5  turn right               faces south
-  =>   33     7  move                     CRASH
-
-        1 | # This worked on the example!
-        2 | take
-        3 | while tokens remain
-        4 |   if wall ahead
-        5 |     turn right
-        6 |   end
-  =>    7 |   move
-        8 |   take
-        9 | end
-
-  Line 7: the robot moves south from H1, and hits a wall.
-  """
-
 const forgetful = "while tokens remain\n  turn left\n  while wall ahead\n    turn right\n  end\n"
   + "  move\nend\ntake\n"
 
@@ -540,7 +417,7 @@ test "a class's homework builds up a file of tricky worlds" with scenarios {
 
     Here is the simplest world found where it crashed.
 
-    {hasty_crash}
+    {hasty_crash("C8")}
 
     Saved as world 1 in caught.txt.
 
@@ -556,43 +433,7 @@ test "a class's homework builds up a file of tricky worlds" with scenarios {
 
     Here is the simplest world found where it ran out of steps.
 
-        At the start                      After step 183
-          A  B  C  D  E  F  G  H            A  B  C  D  E  F  G  H
-        +------------------------+        +------------------------+
-      1 | >  .  .  .  .  .  .  . |      1 | *  >  *  *  *  *  *  * |
-      2 | .  .  .  .  .  .  .  . |      2 | *  .  .  .  .  .  .  * |
-      3 | .  .  .  .  .  .  .  . |      3 | *  .  .  .  .  .  .  * |
-      4 | .  .  .  .  .  .  .  . |      4 | *  .  .  .  .  .  .  * |
-      5 | .  .  .  .  .  .  .  . |      5 | *  .  .  .  .  .  .  * |
-      6 | .  .  .  .  .  .  .  . |      6 | *  .  .  .  .  .  .  * |
-      7 | o  .  .  .  .  .  .  . |      7 | o  .  .  .  .  .  .  * |
-      8 | .  .  .  .  .  .  .  . |      8 | *  *  *  *  *  *  *  * |
-        +------------------------+        +------------------------+
-        ^ > v < robot    o token    # wall    * been here
-
-       step  line
-          1     1  while tokens remain      yes
-          2     2  turn left                faces north
-          3     3  while wall ahead         yes
-        ...
-        175     1  while tokens remain      yes
-        176     2  turn left                faces west
-        177     3  while wall ahead         yes
-        178     4  turn right               faces north
-        179     3  while wall ahead         yes
-        180     4  turn right               faces east
-        181     3  while wall ahead         no
-        182     6  move                     to B1
-    =>  183     1  while tokens remain      yes
-
-    =>    1 | while tokens remain
-          2 |   turn left
-          3 |   while wall ahead
-          4 |     turn right
-          5 |   end
-          6 |   move
-          7 | end
-          8 | take
+    {expected_replay("forgetful")}
 
     Line 1: this loop never ends. At step 183, everything is as it was at step 7.
 
@@ -613,7 +454,7 @@ test "a class's homework builds up a file of tricky worlds" with scenarios {
 
     Here is world 1, where it crashed.
 
-    {hasty_crash}
+    {hasty_crash("C8")}
 
     Already saved as world 1 in caught.txt.
 
@@ -793,41 +634,7 @@ test "the corridor's right answer passes in 23 steps, and not in 22" with scenar
 
     Here is the simplest world found where it ran out of steps.
 
-        At the start                      After step 22
-          A  B  C  D  E  F  G  H            A  B  C  D  E  F  G  H
-        +------------------------+        +------------------------+
-      1 | .  .  .  .  .  .  .  . |      1 | .  .  .  .  .  .  .  . |
-      2 | .  .  .  .  .  .  .  . |      2 | .  .  .  .  .  .  .  . |
-      3 | .  .  .  .  .  .  .  . |      3 | .  .  .  .  .  .  .  . |
-      4 | >  .  .  .  .  .  o  . |      4 | *  *  *  *  *  *  *  > |
-      5 | .  .  .  .  .  .  .  . |      5 | .  .  .  .  .  .  .  . |
-      6 | .  .  .  .  .  .  .  . |      6 | .  .  .  .  .  .  .  . |
-      7 | .  .  .  .  .  .  .  . |      7 | .  .  .  .  .  .  .  . |
-      8 | .  .  .  .  .  .  .  . |      8 | .  .  .  .  .  .  .  . |
-        +------------------------+        +------------------------+
-        ^ > v < robot    o token    # wall    * been here
-
-       step  line
-          1     2  take                     nothing here
-          2     3  while not wall ahead     yes
-          3     4  move                     to B4
-        ...
-         14     3  while not wall ahead     yes
-         15     4  move                     to F4
-         16     5  take                     nothing here
-         17     3  while not wall ahead     yes
-         18     4  move                     to G4
-         19     5  take                     got one
-         20     3  while not wall ahead     yes
-         21     4  move                     to H4
-         22     5  take                     nothing here
-
-          1 | # A right answer to the corridor exercise.
-          2 | take
-    =>    3 | while not wall ahead
-          4 |   move
-          5 |   take
-          6 | end
+    {expected_replay("corridor_answer_for_22_steps")}
 
     Line 3: the program is still going after 22 steps. It might end if it had more.
 
@@ -852,45 +659,7 @@ test "a program that needs one more step has run out, even with every token take
 
     Here is the simplest world found where it ran out of steps.
 
-        At the start                      After step 250
-          A  B  C  D  E  F  G  H            A  B  C  D  E  F  G  H
-        +------------------------+        +------------------------+
-      1 | >  .  .  .  .  .  .  . |      1 | *  *  *  *  *  *  *  * |
-      2 | o  .  .  .  .  .  .  . |      2 | <  *  .  .  .  .  .  * |
-      3 | #  .  .  .  .  .  .  . |      3 | #  *  .  .  .  .  .  * |
-      4 | .  .  .  .  .  .  .  . |      4 | *  *  .  .  .  .  *  * |
-      5 | .  .  .  .  .  .  .  # |      5 | *  .  .  .  .  *  *  # |
-      6 | .  .  .  .  .  .  #  . |      6 | *  .  .  .  .  *  #  * |
-      7 | .  .  .  .  .  .  .  . |      7 | *  .  .  .  .  *  *  * |
-      8 | .  .  .  .  .  .  .  . |      8 | *  *  *  *  *  *  *  * |
-        +------------------------+        +------------------------+
-        ^ > v < robot    o token    # wall    * been here
-
-       step  line
-          1     2  take                     nothing here
-          2     3  while tokens remain      yes
-          3     4  turn left                faces north
-        ...
-        242     6  turn right               faces north
-        243     5  while wall ahead         no
-        244     8  move                     to B2
-        245     9  take                     nothing here
-        246     3  while tokens remain      yes
-        247     4  turn left                faces west
-        248     5  while wall ahead         no
-        249     8  move                     to A2
-        250     9  take                     got one
-
-          1 | # A right answer to the cave exercise: keep your left hand on the wall.
-          2 | take
-          3 | while tokens remain
-          4 |   turn left
-    =>    5 |   while wall ahead
-          6 |     turn right
-          7 |   end
-          8 |   move
-          9 |   take
-         10 | end
+    {expected_replay("cave_answer_for_250_steps")}
 
     Line 5: the program is still going after 250 steps. It might end if it had more.
 
@@ -916,44 +685,7 @@ test "a saved world runs out of steps at 32, and crashes on the last of 33" with
 
     Here is world 2, where it ran out of steps.
 
-        At the start                      After step 32
-          A  B  C  D  E  F  G  H            A  B  C  D  E  F  G  H
-        +------------------------+        +------------------------+
-      1 | >  .  .  .  .  .  .  . |      1 | *  *  *  *  *  *  *  v |
-      2 | .  .  .  .  .  .  .  # |      2 | .  .  .  .  .  .  .  # |
-      3 | .  .  .  .  .  .  .  . |      3 | .  .  .  .  .  .  .  . |
-      4 | .  .  .  .  .  .  .  . |      4 | .  .  .  .  .  .  .  . |
-      5 | .  .  .  .  .  .  .  o |      5 | .  .  .  .  .  .  .  o |
-      6 | .  .  .  .  .  .  .  . |      6 | .  .  .  .  .  .  .  . |
-      7 | .  .  .  .  .  .  .  . |      7 | .  .  .  .  .  .  .  . |
-      8 | .  .  .  .  .  .  .  . |      8 | .  .  .  .  .  .  .  . |
-        +------------------------+        +------------------------+
-        ^ > v < robot    o token    # wall    * been here
-
-       step  line
-          1     2  take                     nothing here
-          2     3  while tokens remain      yes
-          3     4  if wall ahead            no
-        ...
-         24     7  move                     to G1
-         25     8  take                     nothing here
-         26     3  while tokens remain      yes
-         27     4  if wall ahead            no
-         28     7  move                     to H1
-         29     8  take                     nothing here
-         30     3  while tokens remain      yes
-         31     4  if wall ahead            yes
-         32     5  turn right               faces south
-
-          1 | # This worked on the example!
-          2 | take
-    =>    3 | while tokens remain
-          4 |   if wall ahead
-          5 |     turn right
-          6 |   end
-          7 |   move
-          8 |   take
-          9 | end
+    {expected_replay("hasty_for_32_steps")}
 
     Line 3: the program is still going after 32 steps. It might end if it had more.
 
@@ -973,46 +705,7 @@ test "a saved world runs out of steps at 32, and crashes on the last of 33" with
 
     Here is world 1, where it crashed.
 
-        At the start                      After step 33
-          A  B  C  D  E  F  G  H            A  B  C  D  E  F  G  H
-        +------------------------+        +------------------------+
-      1 | >  .  .  .  .  .  .  . |      1 | *  *  *  *  *  *  *  v |
-      2 | .  .  .  .  .  .  .  # |      2 | .  .  .  .  .  .  .  # |
-      3 | .  .  .  .  .  .  .  . |      3 | .  .  .  .  .  .  .  . |
-      4 | .  .  .  .  .  .  .  . |      4 | .  .  .  .  .  .  .  . |
-      5 | .  .  .  .  .  .  .  o |      5 | .  .  .  .  .  .  .  o |
-      6 | .  .  .  .  .  .  .  . |      6 | .  .  .  .  .  .  .  . |
-      7 | .  .  .  .  .  .  .  . |      7 | .  .  .  .  .  .  .  . |
-      8 | .  .  .  .  .  .  .  . |      8 | .  .  .  .  .  .  .  . |
-        +------------------------+        +------------------------+
-        ^ > v < robot    o token    # wall    * been here
-
-       step  line
-          1     2  take                     nothing here
-          2     3  while tokens remain      yes
-          3     4  if wall ahead            no
-        ...
-         25     8  take                     nothing here
-         26     3  while tokens remain      yes
-         27     4  if wall ahead            no
-         28     7  move                     to H1
-         29     8  take                     nothing here
-         30     3  while tokens remain      yes
-         31     4  if wall ahead            yes
-         32     5  turn right               faces south
-    =>   33     7  move                     CRASH
-
-          1 | # This worked on the example!
-          2 | take
-          3 | while tokens remain
-          4 |   if wall ahead
-          5 |     turn right
-          6 |   end
-    =>    7 |   move
-          8 |   take
-          9 | end
-
-    Line 7: the robot moves south from H1, and hits a wall.
+    {hasty_crash("H5")}
 
     """
   with_tool(() => {
@@ -1038,25 +731,7 @@ test "a limit of 1 is 1 step" with scenarios {
 
     Here is world 1, where it ran out of steps.
 
-        At the start                      After step 1
-          A  B  C  D  E  F  G  H            A  B  C  D  E  F  G  H
-        +------------------------+        +------------------------+
-      1 | >o .  .  .  .  .  .  . |      1 | >  .  .  .  .  .  .  . |
-      2 | .  .  .  .  .  .  .  . |      2 | .  .  .  .  .  .  .  . |
-      3 | .  .  .  .  .  .  .  . |      3 | .  .  .  .  .  .  .  . |
-      4 | .  .  .  .  .  .  .  . |      4 | .  .  .  .  .  .  .  . |
-      5 | .  .  .  .  .  .  .  . |      5 | .  .  .  .  .  .  .  . |
-      6 | .  .  .  .  .  .  .  . |      6 | .  .  .  .  .  .  .  . |
-      7 | .  .  .  .  .  .  .  . |      7 | .  .  .  .  .  .  .  . |
-      8 | .  .  .  .  .  .  .  . |      8 | .  .  .  .  .  .  .  . |
-        +------------------------+        +------------------------+
-        ^ > v < robot    o token    # wall    * been here
-
-       step  line
-    =>    1     1  take                     got one
-
-    =>    1 | take
-          2 | turn left
+    {expected_replay("take_for_1_step")}
 
     Line 1: the program is still going after 1 step. It might end if it had more.
 
@@ -1178,43 +853,7 @@ test "at a tight limit, a program that circles the room is told that it never en
 
     Here is the simplest world found where it ran out of steps.
 
-        At the start                      After step 60
-          A  B  C  D  E  F  G  H            A  B  C  D  E  F  G  H
-        +------------------------+        +------------------------+
-      1 | .  .  .  .  .  .  .  . |      1 | *  *  *  *  *  *  *  * |
-      2 | .  <  .  .  .  .  .  . |      2 | *  *  .  .  .  .  .  * |
-      3 | .  .  .  .  .  .  .  . |      3 | .  .  .  .  .  .  .  * |
-      4 | .  .  .  .  .  .  .  . |      4 | .  .  .  .  .  .  .  * |
-      5 | .  .  .  .  .  .  .  . |      5 | .  .  .  .  .  .  .  * |
-      6 | .  o  .  .  .  .  .  . |      6 | .  o  .  .  .  .  .  * |
-      7 | .  .  .  .  .  .  .  . |      7 | .  .  .  .  .  .  .  * |
-      8 | .  .  .  .  .  .  .  . |      8 | .  .  .  .  .  .  .  < |
-        +------------------------+        +------------------------+
-        ^ > v < robot    o token    # wall    * been here
-
-       step  line
-          1     2  while tokens remain      yes
-          2     3  while not wall ahead     yes
-          3     4  move                     to A2
-        ...
-         52     5  take                     nothing here
-         53     3  while not wall ahead     yes
-         54     4  move                     to H7
-         55     5  take                     nothing here
-         56     3  while not wall ahead     yes
-         57     4  move                     to H8
-         58     5  take                     nothing here
-         59     3  while not wall ahead     no
-         60     7  turn right               faces west
-
-          1 | # Only goes round the edge.
-    =>    2 | while tokens remain
-          3 |   while not wall ahead
-          4 |     move
-          5 |     take
-          6 |   end
-          7 |   turn right
-          8 | end
+    {expected_replay("round_the_edge")}
 
     Line 2: the program is still going after 60 steps. More wouldn't help, since this loop would never end.
 
@@ -1240,41 +879,7 @@ test "an endless loop is marked before it has come round, or even been reached" 
 
     Here is world 1, where it ran out of steps.
 
-        At the start                      After step 105
-          A  B  C  D  E  F  G  H            A  B  C  D  E  F  G  H
-        +------------------------+        +------------------------+
-      1 | >  .  .  o  .  .  .  . |      1 | >  .  .  o  .  .  .  . |
-      2 | .  .  .  .  .  .  .  . |      2 | .  .  .  .  .  .  .  . |
-      3 | .  .  .  .  .  .  .  o |      3 | .  .  .  .  .  .  .  o |
-      4 | .  .  .  .  .  .  .  . |      4 | .  .  .  .  .  .  .  . |
-      5 | .  .  .  .  .  .  .  . |      5 | .  .  .  .  .  .  .  . |
-      6 | .  .  .  .  .  .  .  . |      6 | .  .  .  .  .  .  .  . |
-      7 | #  #  .  .  .  .  .  . |      7 | #  #  .  .  .  .  .  . |
-      8 | #  #  .  .  o  .  .  . |      8 | #  #  .  .  o  .  .  . |
-        +------------------------+        +------------------------+
-        ^ > v < robot    o token    # wall    * been here
-
-       step  line
-          1     1  repeat 50                round 1
-          2     2  turn left                faces north
-          3     1  repeat 50                round 2
-        ...
-         97     1  repeat 50                round 49
-         98     2  turn left                faces north
-         99     1  repeat 50                round 50
-        100     2  turn left                faces west
-        101     4  while tokens remain      yes
-        102     5  turn left                faces south
-        103     4  while tokens remain      yes
-        104     5  turn left                faces east
-    =>  105     4  while tokens remain      yes
-
-          1 | repeat 50
-          2 |   turn left
-          3 | end
-    =>    4 | while tokens remain
-          5 |   turn left
-          6 | end
+    {expected_replay("dizzy_for_105_steps")}
 
     Line 4: the program is still going after 105 steps. More wouldn't help, since this loop would never end.
 
@@ -1292,41 +897,7 @@ test "an endless loop is marked before it has come round, or even been reached" 
 
     Here is world 1, where it ran out of steps.
 
-        At the start                      After step 60
-          A  B  C  D  E  F  G  H            A  B  C  D  E  F  G  H
-        +------------------------+        +------------------------+
-      1 | >  .  .  o  .  .  .  . |      1 | <  .  .  o  .  .  .  . |
-      2 | .  .  .  .  .  .  .  . |      2 | .  .  .  .  .  .  .  . |
-      3 | .  .  .  .  .  .  .  o |      3 | .  .  .  .  .  .  .  o |
-      4 | .  .  .  .  .  .  .  . |      4 | .  .  .  .  .  .  .  . |
-      5 | .  .  .  .  .  .  .  . |      5 | .  .  .  .  .  .  .  . |
-      6 | .  .  .  .  .  .  .  . |      6 | .  .  .  .  .  .  .  . |
-      7 | #  #  .  .  .  .  .  . |      7 | #  #  .  .  .  .  .  . |
-      8 | #  #  .  .  o  .  .  . |      8 | #  #  .  .  o  .  .  . |
-        +------------------------+        +------------------------+
-        ^ > v < robot    o token    # wall    * been here
-
-       step  line
-          1     1  repeat 50                round 1
-          2     2  turn left                faces north
-          3     1  repeat 50                round 2
-        ...
-         52     2  turn left                faces west
-         53     1  repeat 50                round 27
-         54     2  turn left                faces south
-         55     1  repeat 50                round 28
-         56     2  turn left                faces east
-         57     1  repeat 50                round 29
-         58     2  turn left                faces north
-         59     1  repeat 50                round 30
-         60     2  turn left                faces west
-
-          1 | repeat 50
-          2 |   turn left
-          3 | end
-    =>    4 | while tokens remain
-          5 |   turn left
-          6 | end
+    {expected_replay("dizzy_for_60_steps")}
 
     Line 4: the program is still going after 60 steps. More wouldn't help, since this loop would never end.
 
@@ -1367,45 +938,7 @@ test "a huge repeat is marked, and not the correct loop inside it" with scenario
 
     Here is world 1, where it ran out of steps.
 
-        At the start                      After step 10000
-          A  B  C  D  E  F  G  H            A  B  C  D  E  F  G  H
-        +------------------------+        +------------------------+
-      1 | >  .  .  o  .  .  .  . |      1 | ^  *  *  *  *  *  *  * |
-      2 | .  .  .  .  .  .  .  . |      2 | *  .  .  .  .  .  .  * |
-      3 | .  .  .  .  .  .  .  o |      3 | *  .  .  .  .  .  .  * |
-      4 | .  .  .  .  .  .  .  . |      4 | *  .  .  .  .  .  .  * |
-      5 | .  .  .  .  .  .  .  . |      5 | *  .  .  .  .  .  .  * |
-      6 | .  .  .  .  .  .  .  . |      6 | *  *  *  .  .  .  .  * |
-      7 | #  #  .  .  .  .  .  . |      7 | #  #  *  .  .  .  .  * |
-      8 | #  #  .  .  o  .  .  . |      8 | #  #  *  *  *  *  *  * |
-        +------------------------+        +------------------------+
-        ^ > v < robot    o token    # wall    * been here
-
-        step  line
-           1     2  take                     nothing here
-           2     3  repeat 1000000           round 1
-           3     4  turn left                faces north
-         ...
-        9992     6  turn right               faces north
-        9993     5  while wall ahead         no
-        9994     8  move                     to A1
-        9995     9  take                     nothing here
-        9996     3  repeat 1000000           round 1373
-        9997     4  turn left                faces west
-        9998     5  while wall ahead         yes
-        9999     6  turn right               faces north
-       10000     5  while wall ahead         yes
-
-          1 | # Keep going for ever.
-          2 | take
-    =>    3 | repeat 1000000
-          4 |   turn left
-          5 |   while wall ahead
-          6 |     turn right
-          7 |   end
-          8 |   move
-          9 |   take
-         10 | end
+    {expected_replay("huge_repeat")}
 
     Line 3: the program is still going after 10,000 steps. It might end if it had more.
 
@@ -1438,48 +971,7 @@ test "a wall follower that guesses its rounds is caught in 1,000 caves or more" 
   example = """
     Here is the simplest world found where it left tokens behind.
 
-        At the start                      After step 546
-          A  B  C  D  E  F  G  H            A  B  C  D  E  F  G  H
-        +------------------------+        +------------------------+
-      1 | >  .  #  .  .  .  .  . |      1 | *  *  #  *  *  *  *  * |
-      2 | .  #  .  .  #  .  #  . |      2 | *  #  *  *  #  *  #  * |
-      3 | .  .  .  #  .  #  .  . |      3 | *  *  *  #  *  #  *  * |
-      4 | o  .  .  #  .  .  #  . |      4 | o  .  *  #  *  *  #  * |
-      5 | .  .  .  .  #  .  .  # |      5 | ^  *  *  *  #  *  *  # |
-      6 | .  .  #  .  .  #  .  . |      6 | *  *  #  *  *  #  *  * |
-      7 | .  #  .  #  .  .  .  . |      7 | *  #  *  #  *  *  *  * |
-      8 | .  .  .  .  #  .  .  . |      8 | *  *  *  *  #  *  *  * |
-        +------------------------+        +------------------------+
-        ^ > v < robot    o token    # wall    * been here
-
-       step  line
-          1     1  take                     nothing here
-          2     2  repeat 100               round 1
-          3     3  if not wall left         no
-        ...
-        538     3  if not wall left         no
-        539     6  if wall ahead            no
-        540    10  move                     to A6
-        541    11  take                     nothing here
-        542     2  repeat 100               round 100
-        543     3  if not wall left         no
-        544     6  if wall ahead            no
-        545    10  move                     to A5
-        546    11  take                     nothing here
-
-          1 | take
-    =>    2 | repeat 100
-          3 |   if not wall left
-          4 |     turn left
-          5 |   end
-          6 |   if wall ahead
-          7 |     turn right
-          8 |     turn right
-          9 |   else
-         10 |     move
-         11 |     take
-         12 |   end
-         13 | end
+    {expected_replay("guessed_rounds")}
 
     Line 2: the program ends after this, with a token still on A4.
     """

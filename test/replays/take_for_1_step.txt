@@ -1,0 +1,19 @@
+    At the start                      After step 1
+      A  B  C  D  E  F  G  H            A  B  C  D  E  F  G  H
+    +------------------------+        +------------------------+
+  1 | >o .  .  .  .  .  .  . |      1 | >  .  .  .  .  .  .  . |
+  2 | .  .  .  .  .  .  .  . |      2 | .  .  .  .  .  .  .  . |
+  3 | .  .  .  .  .  .  .  . |      3 | .  .  .  .  .  .  .  . |
+  4 | .  .  .  .  .  .  .  . |      4 | .  .  .  .  .  .  .  . |
+  5 | .  .  .  .  .  .  .  . |      5 | .  .  .  .  .  .  .  . |
+  6 | .  .  .  .  .  .  .  . |      6 | .  .  .  .  .  .  .  . |
+  7 | .  .  .  .  .  .  .  . |      7 | .  .  .  .  .  .  .  . |
+  8 | .  .  .  .  .  .  .  . |      8 | .  .  .  .  .  .  .  . |
+    +------------------------+        +------------------------+
+    ^ > v < robot    o token    # wall    * been here
+
+   step  line
+=>    1     1  take                     got one
+
+=>    1 | take
+      2 | turn left
