@@ -2,10 +2,10 @@ import random
 import ./drawings { drawn }
 import ./exercise { Exercise }
 import ../test/random_programs { Sample, any_count, any_patient_program, any_program }
+import ./sources { statements_of }
 
-// Semicolons stand for line breaks.
 fn blamed(source: Str, drawing: Str) -> Blame? {
-  statements = program.parse(source.replace(";", "\n"))
+  statements = statements_of(source)
   start = drawn(drawing)
   find(statements, try Failure.of(start, interpreter.run(statements, start, 100)))
 }

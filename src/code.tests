@@ -1,4 +1,6 @@
-fn compiled(source: Str) -> Code { compile(program.parse(source.replace(";", "\n"))) }
+import ./sources { statements_of }
+
+fn compiled(source: Str) -> Code { compile(statements_of(source)) }
 
 const wall_ahead = Question { sensor: :wall_ahead }
 

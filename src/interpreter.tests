@@ -1,8 +1,8 @@
 import ./drawings { drawn }
+import ./sources { statements_of }
 
-// Semicolons stand for line breaks.
 fn ending(source: Str, drawing: Str, max_steps: u32 = 100) -> (Outcome, u32) {
-  result = run(program.parse(source.replace(";", "\n")), drawn(drawing), max_steps)
+  result = run(statements_of(source), drawn(drawing), max_steps)
   (result.outcome, result.steps)
 }
 

@@ -3,6 +3,7 @@ import ./blame
 import ./exercise { Exercise }
 import ./program { Statement }
 import ../test/random_programs { any_patient_program, any_program }
+import ./sources { statements_of }
 import ./world { Direction }
 
 const cave_answer: [u8] = embed "../examples/cave.robot"
@@ -108,7 +109,7 @@ test "an endless loop is spotted, however many steps are allowed" {
     "repeat 9;if not wall ahead;move;end;end;turn left",
     "turn left;while wall ahead;turn right;end;move;if token here;turn right;end",
   )
-  statements = program.parse("while tokens remain;{body};end".replace(";", "\n"))
+  statements = statements_of("while tokens remain;{body};end")
   compiled = code.compile(statements)
   var machine = Machine.new(compiled, u32.max_value())
   for ending in machine.endings(compiled, mixed_worlds(5, 100)) {
@@ -125,7 +126,7 @@ test "a robot that goes round again isn't endless if its tokens or its rounds ha
     "while tokens remain;turn left;while wall ahead;turn right;end;move;if token here;take;end;end",
     "repeat 20;if not wall ahead;move;end;turn left;end",
   )
-  expect_same(program.parse(source.replace(";", "\n")), mixed_worlds(6, 200), 2000)
+  expect_same(statements_of(source), mixed_worlds(6, 200), 2000)
 }
 
 // Writes that many ifs, with moves among them that can't crash.

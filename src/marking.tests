@@ -1,4 +1,5 @@
 import ./program
+import ./sources { statements_of }
 import ../test/tried_worlds { tried_world }
 
 // It crashes, goes round for ever or leaves tokens in some caves, and works in others.
@@ -52,7 +53,7 @@ test "a wall follower is caught at any seed, if it guesses too few rounds for th
   set_time_limit(120s)
   source = "take;repeat {rounds};if not wall left;turn left;end;if wall ahead;turn right;"
     + "turn right;else;move;take;end;end"
-  statements = program.parse(source.replace(";", "\n"))
+  statements = statements_of(source)
   settings = Settings { exercise: :cave, world_count: 1000, seed, max_steps: default_steps }
   if interpreter.run(statements, tried_world(settings, 999), default_steps).outcome != :collected {
     expect mark(code.compile(statements), settings).count(:left_tokens) > 0
@@ -84,7 +85,7 @@ test "marks are exact whether screening decides most worlds, or hardly any" {
     "repeat 245;if wall left;take;end;end;take;repeat 2;move;take;end",
     "repeat 120;if not wall ahead;move;end;take;turn left;end",
   )
-  statements = program.parse(source.replace(";", "\n"))
+  statements = statements_of(source)
   settings = Settings { exercise: each(:room, :wild), world_count: 3200, seed: 3, max_steps: 500 }
   var counts = [0; 4], failures = List<Failure>()
   for number in 0..settings.world_count {

@@ -5,12 +5,12 @@ import ./exercise { Exercise }
 import ./interpreter { Ending }
 import ./marking { Settings, default_steps }
 import ../test/random_programs { Sample, any_count, any_patient_program, any_program }
+import ./sources { in_lines }
 import ./stripping
 import ./world { Direction, Square, World }
 
-// Semicolons stand for line breaks.
 fn replayed(short_source: Str, drawing: Str) -> Text {
-  source = short_source.replace(";", "\n")
+  source = in_lines(short_source)
   statements = program.parse(source)
   start = drawn(drawing)
   failure = Failure.of(start, interpreter.run(statements, start, 1000)) else panic("it has to fail")

@@ -1,10 +1,11 @@
 import ./exercise { Exercise }
 import ./interpreter { Ending, Robot }
 import ../test/random_programs { any_program }
+import ./sources { statements_of }
 import ./world { Direction, World, only, shifted }
 
 fn first_rules(source: Str) -> List<Rule> {
-  compiled = code.compile(program.parse(source.replace(";", "\n")))
+  compiled = code.compile(statements_of(source))
   var book = Rulebook.new(compiled)
   book.rules_at(compiled, start)
 }

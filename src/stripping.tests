@@ -3,6 +3,7 @@ import ./exercise { Exercise }
 import ./interpreter { Outcome }
 import ./quickest { fewest_steps }
 import ../test/random_programs { any_program }
+import ./sources { statements_of }
 import ./world { Direction, side }
 
 fn settings_for(exercise: Exercise) -> Settings {
@@ -15,7 +16,7 @@ fn stripped(statements: [Statement], exercise: Exercise, worlds: [World]) -> Fai
 }
 
 fn stripped_drawing(source: Str, exercise: Exercise, drawings: [Str]) -> World? {
-  statements = program.parse(source.replace(";", "\n"))
+  statements = statements_of(source)
   stripped(statements, exercise, drawings.map(drawing => drawn(drawing)))?.world
 }
 
