@@ -11,9 +11,9 @@ import ./world { Direction, Squares, World, is_in, only, shifted, side, straight
 
 part proofs/corridor_answer, proofs/room_answer, proofs/cave_answer
 
-const corridor_source: [u8] = embed "../examples/corridor.robot"
-const room_source: [u8] = embed "../examples/room.robot"
-const cave_source: [u8] = embed "../examples/cave.robot"
+pub const corridor_source: [u8] = embed "../examples/corridor.robot"
+pub const room_source: [u8] = embed "../examples/room.robot"
+pub const cave_source: [u8] = embed "../examples/cave.robot"
 
 pub const corridor_answer = parsed(corridor_source)
 pub const room_answer = parsed(room_source)

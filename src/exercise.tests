@@ -1,10 +1,7 @@
+import ./answers { cave_answer, corridor_answer, room_answer }
 import ./drawings { drawn }
 import ./interpreter
-import ./program
 
-const corridor_answer: [u8] = embed "../examples/corridor.robot"
-const room_answer: [u8] = embed "../examples/room.robot"
-const cave_answer: [u8] = embed "../examples/cave.robot"
 const readme: [u8] = embed "../README.md"
 
 test "no exercise allows a world that's unsolvable, or has no token" {
@@ -68,10 +65,8 @@ test "a right answer collects every token" (seed: u64) {
     (Exercise.room, room_answer),
     (Exercise.cave, cave_answer),
   )
-  statements = program.parse(answer.utf8_lossy())
   for number in 0..20 {
-    expect interpreter.run(statements, exercise.generate(seed, number), 10_000).outcome
-      == :collected
+    expect interpreter.run(answer, exercise.generate(seed, number), 10_000).outcome == :collected
   }
 }
 

@@ -1,13 +1,11 @@
 import random
+import ./answers { cave_answer, cave_source, room_answer }
 import ./blame
 import ./exercise { Exercise }
 import ./program { Statement }
 import ../test/random_programs { any_patient_program, any_program }
 import ./sources { statements_of }
 import ./world { Direction }
-
-const cave_answer: [u8] = embed "../examples/cave.robot"
-const room_answer: [u8] = embed "../examples/room.robot"
 
 fn expect_same(statements: [Statement], worlds: [World], max_steps: u32) {
   compiled = code.compile(statements)
@@ -84,12 +82,12 @@ test "every sensor and action agrees on every square, facing every way" {
 }
 
 test "long runs agree, whether or not the lanes are all filled" {
-  answer = program.parse(each(cave_answer, room_answer).utf8_lossy())
+  answer = each(cave_answer, room_answer)
   expect_same(answer, mixed_worlds(2, each(0, 1, 64, 65, 200, 512, 513, 1024, 1025)), 1000)
 }
 
 test "they agree at every limit on the steps" {
-  answer = program.parse(cave_answer.utf8_lossy() + "repeat 3\nmove\nend")
+  answer = program.parse(cave_source.utf8_lossy() + "repeat 3\nmove\nend")
   worlds = mixed_worlds(3, 40)
   for max_steps in u32(0)..80 { expect_same(answer, worlds, max_steps) }
 }

@@ -5,17 +5,16 @@ import server/scenarios {
   CommandResult, check_all_or_nothing, check_concurrent, main_host, read_file, read_file_bytes,
   remove_file, run_command, write_file,
 }
+import ./answers { cave_source, corridor_source }
 import ./drawings { drawn, in_full }
 import ./interpreter { Outcome }
 import ./quickest { fewest_steps }
 import ../test/random_programs { any_program }
+import ./sources { hasty_source, lesson }
 import ./world_file
 
-const cave_answer: [u8] = embed "../examples/cave.robot"
-const hasty_answer: [u8] = embed "../examples/hasty.robot"
-
 pub fn with_tool(scene: fn()) {
-  scenarios.run(main, autostart: false, files: [("cave.robot", cave_answer.utf8_lossy())], scene)
+  scenarios.run(main, autostart: false, files: [("cave.robot", cave_source.utf8_lossy())], scene)
 }
 
 const replays = embed "../test/replays/"
@@ -69,7 +68,7 @@ test "a wrong answer gets a replay" with scenarios {
 
     """
   with_tool(() => {
-    expect run_command("--worlds 1000", input: hasty_answer.utf8_lossy())
+    expect run_command("--worlds 1000", input: hasty_source.utf8_lossy())
       == CommandResult { exit_code: 1, stdout: expected }
   })
 }
@@ -95,7 +94,7 @@ test "a corridor's report says that a token may be under the robot" with scenari
 }
 
 test "a file from Notepad is read" with scenarios {
-  source = "\u{feff}" + cave_answer.utf8_lossy().replace("\n", "\r\n")
+  source = "\u{feff}" + cave_source.utf8_lossy().replace("\n", "\r\n")
   with_tool(() => {
     expect run_command("--worlds 50", input: source).exit_code == 0
   })
@@ -253,7 +252,7 @@ test "the first two bytes alone say whether a program is in UTF-16" (rest: [u8])
 }
 
 test "a comment may hold the bytes that begin UTF-16" with scenarios {
-  bytes = concat(["#", [0xFF, 0xFE, 0xFF], "\n", cave_answer])
+  bytes = concat(["#", [0xFF, 0xFE, 0xFF], "\n", cave_source])
   with_tool(() => {
     expect run_command("--worlds 50", input: bytes).exit_code == 0
   })
@@ -291,9 +290,6 @@ test "the saved reports are the ones that are made without vectors" with scenari
   })
 }
 
-const lesson_file: [u8] = embed "../examples/lesson.txt"
-const lesson = lesson_file.utf8_lossy()
-
 test "a program is marked in the lesson's example" with scenarios {
   expected = """
     Marked in 1 cave world from lesson.txt.
@@ -309,7 +305,7 @@ test "a program is marked in the lesson's example" with scenarios {
     """
   with_tool(() => {
     write_file("lesson.txt", lesson)
-    expect run_command("--in lesson.txt", input: hasty_answer) == CommandResult { stdout: expected }
+    expect run_command("--in lesson.txt", input: hasty_source) == CommandResult { stdout: expected }
   })
 }
 
@@ -460,11 +456,11 @@ test "a class's homework builds up a file of tricky worlds" with scenarios {
 
     """
   with_tool(() => {
-    expect run_command("--worlds 300 --save caught.txt", input: hasty_answer)
+    expect run_command("--worlds 300 --save caught.txt", input: hasty_source)
       == CommandResult { exit_code: 1, stdout: first }
     expect run_command("--worlds 100 --steps 500 --save caught.txt", input: forgetful)
       == CommandResult { exit_code: 3, stdout: second }
-    expect run_command("--in caught.txt --save caught.txt", input: hasty_answer)
+    expect run_command("--in caught.txt --save caught.txt", input: hasty_source)
       == CommandResult { exit_code: 1, stdout: third }
     expect read_file("caught.txt") == "{in_full(">/.......#//////..o")}\n{in_full(">//////o")}"
   })
@@ -502,7 +498,7 @@ test "a program that passes neither makes nor changes the file" with scenarios {
 }
 
 test "a file that --in refuses isn't saved in, whether or not the program passes" with scenarios {
-  source = each(hasty_answer, cave_answer)
+  source = each(hasty_source, cave_source)
   files: List<List<u8>> = [concat([forgetful]), concat([in_full("o<")]), [0xFF, 0xFE]]
   with_tool(() => {
     for held in files {
@@ -609,8 +605,6 @@ test "a kill, a power cut or a failing disk leaves the old file or the new one" 
   })
 }
 
-const corridor_answer: [u8] = embed "../examples/corridor.robot"
-
 test "the corridor's right answer passes in 23 steps, and not in 22" with scenarios {
   set_time_limit(120s)
   in_23 = """
@@ -640,9 +634,9 @@ test "the corridor's right answer passes in 23 steps, and not in 22" with scenar
 
     """
   with_tool(() => {
-    expect run_command("-e corridor --steps 23", input: corridor_answer)
+    expect run_command("-e corridor --steps 23", input: corridor_source)
       == CommandResult { stdout: in_23 }
-    expect run_command("-e corridor --steps 22", input: corridor_answer)
+    expect run_command("-e corridor --steps 22", input: corridor_source)
       == CommandResult { exit_code: 3, stdout: in_22 }
   })
 }
@@ -710,9 +704,9 @@ test "a saved world runs out of steps at 32, and crashes on the last of 33" with
     """
   with_tool(() => {
     write_file("two.txt", "{in_full(">.o")}\n{in_full(">/.......#///.......o")}")
-    expect run_command("--in two.txt --steps 32 --save caught.txt", input: hasty_answer)
+    expect run_command("--in two.txt --steps 32 --save caught.txt", input: hasty_source)
       == CommandResult { exit_code: 3, stdout: in_32 }
-    expect run_command("--in caught.txt --steps 33", input: hasty_answer)
+    expect run_command("--in caught.txt --steps 33", input: hasty_source)
       == CommandResult { exit_code: 1, stdout: in_33 }
   })
 }
@@ -1063,7 +1057,7 @@ test "a world that's lost from the file during the marking is saved again" with 
   (number, expected) = if older is none { (1, caught) } else { (2, "{lesson}\n{caught}") }
   with_tool(() => {
     result =
-      run_as_kept_changes("--worlds 300", hasty_answer.utf8_lossy(), "{lesson}\n{caught}", older)
+      run_as_kept_changes("--worlds 300", hasty_source.utf8_lossy(), "{lesson}\n{caught}", older)
     expect result.stdout.lines().last() == "Saved as world {number} in kept.txt."
     expect read_file("kept.txt") == expected
   })

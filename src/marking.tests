@@ -1,5 +1,6 @@
+import ./answers { cave_answer, corridor_answer, room_answer }
 import ./program
-import ./sources { statements_of }
+import ./sources { hasty_source, statements_of }
 import ../test/tried_worlds { tried_world }
 
 // It crashes, goes round for ever or leaves tokens in some caves, and works in others.
@@ -104,14 +105,22 @@ test "marks are exact whether screening decides most worlds, or hardly any" {
 // Each line has an example's name, an exercise, and the count of each outcome. test/run.sh expects
 // the same counts from the built program, since only that uses real vector instructions.
 const plain_counts: [u8] = embed "../test/plain_counts.txt"
-const examples = embed "../examples/"
+
+fn example_named(name: Str) -> List<Statement> {
+  match name {
+    "corridor" => corridor_answer
+    "room" => room_answer
+    "cave" => cave_answer
+    "hasty" => program.parse(hasty_source.utf8_lossy())
+    else => panic("no example")
+  }
+}
 
 test "the counts that the built program has to match are the plain interpreter's" {
   line = each(plain_counts.utf8_lossy().lines().map(text => "{text}"))
   fields = line.words().list()
-  (_, source) = examples.first_where(file => file.0 == "{fields[0]}.robot") else panic("no example")
   kind = Exercise.from_name(fields[1]) else panic("no exercise")
-  statements = program.parse(source.utf8_lossy())
+  statements = example_named(fields[0])
   settings = Settings { exercise: kind, world_count: 3000, seed: 1, max_steps: 500 }
   var counts = [0; 4]
   for number in 0..3000 {
