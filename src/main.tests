@@ -8,6 +8,7 @@ import server/scenarios {
 import ./answers { cave_source, corridor_source }
 import ./drawings { drawn, in_full }
 import ./interpreter { Outcome }
+import ../test/limits { TightLimit, modest_steps }
 import ./quickest { fewest_steps }
 import ../test/random_programs { any_program }
 import ./sources { hasty_source, lesson }
@@ -80,7 +81,7 @@ test "running out of steps has its own count and exit code" with scenarios {
     ("while tokens remain\nend", "  ran out of steps       50\n", 3),
   )
   with_tool(() => {
-    result = run_command("--worlds 50 --steps 500", input: source)
+    result = run_command("--worlds 50 --steps {modest_steps}", input: source)
     expect result.stdout.contains(line) and result.exit_code == exit_code
   })
 }
@@ -182,7 +183,7 @@ test "a program gets the same report or message, whatever its line ends" (seed: 
     saved_with(["\r\n"], lines, edit rng),
     saved_with(["\n", "\r\n", "\r"], lines, edit rng),
   ]
-  options = "-e room --worlds 1 --steps 500"
+  options = "-e room --worlds 1 --steps {modest_steps}"
   with_tool(() => {
     expected = run_command(options, input: plain)
     for saved in others { expect run_command(options, input: saved) == expected }
@@ -243,7 +244,7 @@ test "the first two bytes alone say whether a program is in UTF-16" (rest: [u8])
     for first in starts {
       for second in starts {
         bytes = concat([first, second, rest])
-        result = run_command("-e room --worlds 1 --steps 500", input: bytes)
+        result = run_command("-e room --worlds 1 --steps {modest_steps}", input: bytes)
         is_refused = result == CommandResult { exit_code: 2, stderr: utf16_refusal }
         expect is_refused == (bytes.be16(0) is some(0xFFFE | 0xFEFF))
       }
@@ -343,12 +344,13 @@ test "each drawn world gets a line, and the first failure is shown as it was dra
 }
 
 test "drawn worlds have the same step limit and exit codes" with scenarios {
+  n = modest_steps
   (options, source, line, exit_code) = each(
     ("", "take", "collected every token (1 step)", 0),
     ("", "", "left tokens behind (0 steps)", 1),
     ("", "while tokens remain\nend", "ran out of steps (10,000 steps)", 3),
-    ("--steps 500", "repeat 499\nend\ntake", "collected every token (500 steps)", 0),
-    ("--steps 500", "repeat 500\nend\ntake", "ran out of steps (500 steps)", 3),
+    ("--steps {n}", "repeat {n - 1}\nend\ntake", "collected every token ({n} steps)", 0),
+    ("--steps {n}", "repeat {n}\nend\ntake", "ran out of steps ({n} steps)", 3),
   )
   with_tool(() => {
     write_file("one.txt", in_full(">").replace(">", ">o"))
@@ -458,7 +460,7 @@ test "a class's homework builds up a file of tricky worlds" with scenarios {
   with_tool(() => {
     expect run_command("--worlds 300 --save caught.txt", input: hasty_source)
       == CommandResult { exit_code: 1, stdout: first }
-    expect run_command("--worlds 100 --steps 500 --save caught.txt", input: forgetful)
+    expect run_command("--worlds 100 --steps {modest_steps} --save caught.txt", input: forgetful)
       == CommandResult { exit_code: 3, stdout: second }
     expect run_command("--in caught.txt --save caught.txt", input: hasty_source)
       == CommandResult { exit_code: 1, stdout: third }
@@ -541,7 +543,7 @@ test "a saved world fails with the same pictures, replay and marked line" (
   exercise: Exercise,
 ) with scenarios {
   source = any_program(seed).source
-  options = "-e {exercise.name} --steps 500"
+  options = "-e {exercise.name} --steps {modest_steps}"
   with_tool(() => {
     first = run_command("{options} --worlds 1 --seed {seed} --save kept.txt", input: source)
     expect (read_file("kept.txt") is none) == (first.exit_code == 0)
@@ -558,7 +560,7 @@ test "a report on drawn worlds agrees with the plain interpreter" (seed: u64, ex
     with scenarios {
   sample = any_program(seed)
   worlds = List.filled_by(6, number => exercise.generate(seed, number))
-  endings = worlds.map(world => interpreter.run(sample.statements, world, 500))
+  endings = worlds.map(world => interpreter.run(sample.statements, world, modest_steps))
   var bytes = List<u8>(), expected = List<Text>()
   for world in worlds { bytes = world_file.with_world(bytes, world) }
   for way in Outcome.all {
@@ -578,7 +580,7 @@ test "a report on drawn worlds agrees with the plain interpreter" (seed: u64, ex
 
   with_tool(() => {
     write_file("six.txt", bytes)
-    options = "-e {exercise.name} --steps 500 --in six.txt --save shown.txt"
+    options = "-e {exercise.name} --steps {modest_steps} --in six.txt --save shown.txt"
     lines = run_command(options, input: sample.source).stdout.lines()
     expect lines[3..].first_items(13).join("\n") == expected.join("\n")
     expect read_file_bytes("shown.txt") == failed.map(i => world_file.with_world([], worlds[i]))
@@ -778,8 +780,6 @@ test "a world that can't be solved within the limit is counted, but not shown or
     expect read_file("kept.txt") == "{near}\n{far}"
   })
 }
-
-type TightLimit = u32 where 1 <= it <= 12
 
 test "at a tight limit, a saved world can be solved, and fails again with the same replay" (
   seed: u64,

@@ -1,4 +1,5 @@
 import ./answers { cave_answer, corridor_answer, room_answer }
+import ../test/limits { modest_steps }
 import ./program
 import ./sources { hasty_source, statements_of }
 import ../test/tried_worlds { tried_world }
@@ -9,10 +10,10 @@ const unreliable = "take\nif wall right\nwhile tokens remain\nend\nend\nrepeat 4
 test "each world is counted once, under the plain interpreter's outcome" {
   world_count = each(1, min_part_size, 2 * min_part_size + 1)
   statements = program.parse(unreliable)
-  settings = Settings { exercise: :cave, world_count, seed: 7, max_steps: 500 }
+  settings = Settings { exercise: :cave, world_count, seed: 7, max_steps: modest_steps }
   marks = mark(code.compile(statements), settings)
   outcomes = List.filled_by(world_count, number => {
-    interpreter.run(statements, tried_world(settings, number), 500).outcome
+    interpreter.run(statements, tried_world(settings, number), modest_steps).outcome
   })
 
   for outcome in Outcome.all {
@@ -26,7 +27,7 @@ test "the last world can be marked, however many are asked for" (
   exercise: Exercise,
   seed: u64,
 ) {
-  settings = Settings { exercise, world_count, seed, max_steps: 500 }
+  settings = Settings { exercise, world_count, seed, max_steps: modest_steps }
   marks = mark_part(code.compile([]), settings, world_count - 1, world_count)
   expect marks.simplest_failures().map(failure => failure.world)
     == [tried_world(settings, world_count - 1)]
@@ -64,11 +65,11 @@ test "a wall follower is caught at any seed, if it guesses too few rounds for th
 test "the simplest failures are kept, from whichever part" {
   world_count = 2 * min_part_size + 500
   statements = program.parse(unreliable)
-  settings = Settings { exercise: :cave, world_count, seed: 7, max_steps: 500 }
+  settings = Settings { exercise: :cave, world_count, seed: 7, max_steps: modest_steps }
   var expected = List<(Int, u32, Size)>()
   for number in 0..world_count {
     cave = tried_world(settings, number)
-    ending = interpreter.run(statements, cave, 500)
+    ending = interpreter.run(statements, cave, modest_steps)
     if ending.outcome != :collected {
       expected.push(((cave.walls | cave.tokens).count_ones(), ending.steps, number))
     }
@@ -87,7 +88,13 @@ test "marks are exact whether screening decides most worlds, or hardly any" {
     "repeat 120;if not wall ahead;move;end;take;turn left;end",
   )
   statements = statements_of(source)
-  settings = Settings { exercise: each(:room, :wild), world_count: 3200, seed: 3, max_steps: 500 }
+  settings = Settings {
+    exercise: each(:room, :wild),
+    world_count: 3200,
+    seed: 3,
+    max_steps: modest_steps,
+  }
+
   var counts = [0; 4], failures = List<Failure>()
   for number in 0..settings.world_count {
     world = settings.exercise.generate(settings.seed, number)
@@ -121,10 +128,12 @@ test "the counts that the built program has to match are the plain interpreter's
   fields = line.words().list()
   kind = Exercise.from_name(fields[1]) else panic("no exercise")
   statements = example_named(fields[0])
-  settings = Settings { exercise: kind, world_count: 3000, seed: 1, max_steps: 500 }
+  settings = Settings { exercise: kind, world_count: 3000, seed: 1, max_steps: modest_steps }
   var counts = [0; 4]
   for number in 0..3000 {
-    counts[Int(interpreter.run(statements, tried_world(settings, number), 500).outcome)] += 1
+    counts[
+      Int(interpreter.run(statements, tried_world(settings, number), modest_steps).outcome)
+    ] += 1
   }
 
   expect fields[2..].join(" ") == counts.map(count => "{count}").join(" ")

@@ -3,6 +3,7 @@ import ./code
 import ./drawings { drawn }
 import ./exercise { Exercise }
 import ./interpreter { Ending }
+import ../test/limits { modest_steps }
 import ./marking { Settings, default_steps }
 import ../test/random_programs { Sample, any_count, any_patient_program, any_program }
 import ./sources { in_lines }
@@ -80,7 +81,7 @@ test "the world that's printed is fair, and the program fails there as the text 
 ) {
   sample = any_program(seed)
   world_count = Int(seed % 4) + 1
-  settings = Settings { exercise, world_count, seed, max_steps: 500 }
+  settings = Settings { exercise, world_count, seed, max_steps: modest_steps }
   marks = marking.mark(code.compile(sample.statements), settings)
   simplest = stripping.simplest(sample.statements, settings, marks.simplest_failures())
   expect (simplest is none) == (marks.count(:collected) == world_count)
@@ -88,7 +89,7 @@ test "the world that's printed is fair, and the program fails there as the text 
   failure = simplest else return
   report = text(sample.source, sample.statements, failure)
   shown = pictured_world(report)
-  outcome = interpreter.run(sample.statements, shown, 500).outcome
+  outcome = interpreter.run(sample.statements, shown, modest_steps).outcome
   expect exercise.allows(shown)
   expect outcome != :collected and marks.count(outcome) > 0
   expect report.lines()[0].ends_with("where it {outcome.words}.")
@@ -104,7 +105,7 @@ test "more steps make no difference to a report, and cost nothing, once its mist
   source = "while tokens remain\n{any_program(seed).source}\nend\nrepeat 8\nmove\nend"
   statements = program.parse(source)
   room = World { ..Exercise.room.generate(seed, 0), tokens: only(token) }
-  ending = interpreter.run(statements, room, 500)
+  ending = interpreter.run(statements, room, modest_steps)
   early = Failure.of(room, ending) else panic("it can't pass")
   if blame.find(statements, early).cause is :too_slow | :endless_later { return }
 

@@ -1,5 +1,6 @@
 import ./exercise { Exercise }
 import ./interpreter { Ending, Robot }
+import ../test/limits { modest_steps }
 import ../test/random_programs { any_program }
 import ./sources { statements_of }
 import ./world { Direction, World, only, shifted }
@@ -99,6 +100,7 @@ test "so it does on either side of a repeat's many rounds" {
   statements = program.parse("repeat {each(0..20)}\nif not wall ahead\nmove\nend\ntake\nend")
   for number in 0..20 {
     world = Exercise.corridor.generate(1, number)
-    expect by_rules(code.compile(statements), world, 500) == interpreter.run(statements, world, 500)
+    expect by_rules(code.compile(statements), world, modest_steps)
+      == interpreter.run(statements, world, modest_steps)
   }
 }

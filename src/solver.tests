@@ -1,11 +1,14 @@
 import random
 import ./drawings { drawn }
 import ./exercise { Exercise }
+import ../test/limits { modest_steps }
 import ./quickest { fewest_steps }
 
 fn needs_just(world: World, steps: u32) -> Bool {
   finds_solution(world, steps) and not finds_solution(world, steps - 1)
 }
+
+test "the tests' modest limit needs no search" { expect modest_steps >= enough_steps }
 
 test "each move, turn and take is a step" {
   expect needs_just(World { ..drawn(">"), tokens: 1 }, 1)
@@ -34,7 +37,7 @@ fn thinned(world: World, token_count: Int, seed: u64) -> World {
 
 test "a solution is found at just the limits that have one" (seed: u64, exercise: Exercise) {
   world = thinned(exercise.generate(seed, 0), 6, seed)
-  steps = fewest_steps(world, 500) else panic("every world can be solved")
+  steps = fewest_steps(world, modest_steps) else panic("every world can be solved")
   expect needs_just(world, steps)
   for max_steps in [1, steps / 2, steps + 1, 2 * steps, enough_steps - 1] {
     expect finds_solution(world, max_steps) == (max_steps >= steps)
@@ -43,7 +46,7 @@ test "a solution is found at just the limits that have one" (seed: u64, exercise
 
 test "a search that's too narrow never calls a world impossible" (seed: u64, exercise: Exercise) {
   world = thinned(exercise.generate(seed, 0), 5, seed)
-  steps = fewest_steps(world, 500) else panic("every world can be solved")
+  steps = fewest_steps(world, modest_steps) else panic("every world can be solved")
   expect search(world, steps, 1) != :impossible
 }
 

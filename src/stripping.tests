@@ -1,17 +1,19 @@
 import ./drawings { drawn }
 import ./exercise { Exercise }
 import ./interpreter { Outcome }
+import ../test/limits { TightLimit, modest_steps }
 import ./quickest { fewest_steps }
 import ../test/random_programs { any_program }
 import ./sources { statements_of }
 import ./world { Direction, side }
 
 fn settings_for(exercise: Exercise) -> Settings {
-  Settings { exercise, world_count: 1, seed: 0, max_steps: 500 }
+  Settings { exercise, world_count: 1, seed: 0, max_steps: modest_steps }
 }
 
 fn stripped(statements: [Statement], exercise: Exercise, worlds: [World]) -> Failure? {
-  failures = worlds.filter_map(world => Failure.of(world, interpreter.run(statements, world, 500)))
+  failures =
+    worlds.filter_map(world => Failure.of(world, interpreter.run(statements, world, modest_steps)))
   simplest(statements, settings_for(exercise), failures)
 }
 
@@ -53,10 +55,10 @@ test "the simplest failure that can be solved within the limit wins" {
 test "the last check accepts the true ending, and no other" (seed: u64, claimed: Outcome) {
   statements = any_program(seed).statements
   world = Exercise.wild.generate(seed, 0)
-  ending = interpreter.run(statements, world, 500)
-  for steps in [ending.steps, 499, 500] {
+  ending = interpreter.run(statements, world, modest_steps)
+  for steps in [ending.steps, modest_steps - 1, modest_steps] {
     failure = Failure.of(world, Ending { outcome: claimed, steps }) else return
-    expect interpreter_agrees(statements, failure, 500) == (failure.ending == ending)
+    expect interpreter_agrees(statements, failure, modest_steps) == (failure.ending == ending)
   }
 }
 
@@ -105,10 +107,11 @@ fn with_short_turns(source: Str) -> Text {
   result
 }
 
-fn can_be_solved_in_500_steps(world: World) -> Bool {
+fn is_solved_by_a_tour(world: World) -> Bool {
   var seen = Set<Int>()
   source = tour(world, world.start / side, world.start % side, Int(world.facing), edit seen)
-  interpreter.run(program.parse(with_short_turns(source)), world, 500).outcome == :collected
+  interpreter.run(program.parse(with_short_turns(source)), world, modest_steps).outcome
+    == :collected
 }
 
 test "a stripped world is solvable, fails the same way, and has nothing to spare" (
@@ -117,13 +120,13 @@ test "a stripped world is solvable, fails the same way, and has nothing to spare
 ) {
   statements = any_program(seed).statements
   original = exercise.generate(seed, 0)
-  outcome = interpreter.run(statements, original, 500).outcome
+  outcome = interpreter.run(statements, original, modest_steps).outcome
   failure = stripped(statements, exercise, [original])
   expect (failure is none) == (outcome == :collected)
 
   shown = failure?.world else return
-  expect interpreter.run(statements, shown, 500).outcome == outcome
-  expect exercise.allows(shown) and can_be_solved_in_500_steps(shown)
+  expect interpreter.run(statements, shown, modest_steps).outcome == outcome
+  expect exercise.allows(shown) and is_solved_by_a_tour(shown)
   expect shown == World {
     ..original,
     walls: original.walls & shown.walls,
@@ -134,7 +137,7 @@ test "a stripped world is solvable, fails the same way, and has nothing to spare
     smaller = shown.cleared(square)
     expect smaller == shown
       or not exercise.allows(smaller)
-      or interpreter.run(statements, smaller, 500).outcome != outcome
+      or interpreter.run(statements, smaller, modest_steps).outcome != outcome
   }
 }
 
@@ -147,8 +150,6 @@ test "a world that can be solved is found, though it isn't among the simplest fa
   shown = example(statements, settings, marks)?.world else panic("there's no example")
   expect shown.tokens == world.only(shown.start)
 }
-
-type TightLimit = u32 where 1 <= it <= 6
 
 test "at a tight limit, an example can be solved, and there's one if any failure can be" (
   seed: u64,

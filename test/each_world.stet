@@ -14,6 +14,7 @@ import /src/lane_masks { has_lane, lane_count }
 import /src/lanes { Machine }
 import /src/marking { Settings }
 import /src/program { Statement }
+import ./limits { modest_steps }
 import ./random_programs { any_count, any_patient_program, any_program }
 import ./tried_worlds { tried_world }
 
@@ -27,7 +28,7 @@ fn trial(seed: u64, is_tight: Bool) -> List<Ending> {
   sample = if seed % 4 == 0 { any_program(seed) } else { any_patient_program(seed) }
   var rng = random.stream(seed, 1)
   exercise = Exercise.all[rng.below(Exercise.all.size)]
-  lowest: u32 = if is_tight { 1 } else { 500 }
+  lowest: u32 = if is_tight { 1 } else { modest_steps }
   var max_steps = lowest + any_count(edit rng, if is_tight { 9 } else { 20 })
 
   // Often the limit is just enough for the first world, or one too few.

@@ -3,6 +3,7 @@
 set -eu
 here=$(dirname "$0")
 examples=$here/../examples
+modest_steps=500  # limits.stet says why.
 
 # Runs a command, saves what it prints in the files out and err, and checks its exit code.
 expect_exit() {
@@ -32,9 +33,9 @@ for exercise in corridor room cave; do
   expect_text out 'collected every token  1,000,000'
 done
 
-# That's at the default limit. 500 steps are too few for some winding caves, and the report says so.
-expect_exit 3 "$PROGRAM" --steps 500 --worlds 1000000 "$examples/cave.robot"
-expect_counts 'the right answer in 500 steps' '999917 0 0 83'
+# That's at the default limit. A modest one is too low for some winding caves, and the report says so.
+expect_exit 3 "$PROGRAM" --steps "$modest_steps" --worlds 1000000 "$examples/cave.robot"
+expect_counts "the right answer in $modest_steps steps" '999917 0 0 83'
 
 # Even with one step, each exercise has a world to show. No world that one step solves can catch out
 # a program that just takes, and that's only known once they've all been looked at.
@@ -48,7 +49,7 @@ done
 
 # The real vector instructions give the plain interpreter's counts.
 while read -r name exercise expected; do
-  "$PROGRAM" -e "$exercise" --worlds 3000 --steps 500 "$examples/$name.robot" > out || true
+  "$PROGRAM" -e "$exercise" --worlds 3000 --steps "$modest_steps" "$examples/$name.robot" > out || true
   expect_counts "$name in $exercise" "$expected"
 done < "$here/plain_counts.txt"
 
