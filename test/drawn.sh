@@ -2,21 +2,9 @@
 # Tries files of worlds on the built program, $PROGRAM, with a real disk and real processes.
 set -eu
 here=$(dirname "$0")
+. "$here/helpers.sh"
 examples=$here/../examples
 hasty=$examples/hasty.robot
-
-fail() { echo "$1"; exit 1; }
-
-# Runs the marker, saves its report in the file out, and checks its exit code.
-expect_exit() {
-  expected_code=$1
-  shift
-  code=0
-  timeout 60 "$PROGRAM" "$@" > out 2> err || code=$?
-  [ "$code" = "$expected_code" ] || fail "$*: exit code $code, not $expected_code: $(cat err)"
-}
-
-expect_text() { grep -qF -- "$2" "$1" || fail "expected '$2' in $1"; }
 
 # Prints the pictures, replay, listing and marked line of the report that's in this file.
 replay_in() { sed -n '/^    At the start/,/^Line /p' "$1"; }
@@ -41,9 +29,9 @@ wait
 [ "$(cat ?a ?b | grep -c '^Saved as world')" = 8 ] || fail 'not eight worlds were saved'
 for seed in 1 2 3 4 5 6 7 8; do
   expect_exit 1 -e room --worlds 1 --seed "$seed" --save class.txt empty.robot
-  place=$(tail -n 1 out | sed 's/^Already saved//')
-  expect_text "${seed}a" "$place"
-  expect_text "${seed}b" "$place"
+  entry=$(tail -n 1 out | sed 's/^Already saved//')
+  expect_text "${seed}a" "$entry"
+  expect_text "${seed}b" "$entry"
 done
 expect_exit 0 -e room --in class.txt "$examples/room.robot"
 expect_text out 'Marked in 8 room worlds from class.txt.'

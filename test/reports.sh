@@ -3,6 +3,7 @@
 # vector instructions. src/main.tests expects the saved reports with no vectors at all.
 set -eu
 here=$(dirname "$0")
+. "$here/helpers.sh"
 stet build "$here/../src/main.stet" --no-avx512 -o narrower
 
 # Takes a build, a number of cores, a piece of homework and a number of worlds.
@@ -17,7 +18,7 @@ expect_everywhere() {
   for build in "$PROGRAM" ./narrower; do
     for cores in 1 2 3 8; do
       report "$build" "$cores" "$2" "$3" > out
-      diff "$1" out || { echo "$2 differs with $build on $cores cores"; exit 1; }
+      diff "$1" out || fail "$2 differs with $build on $cores cores"
     done
   done
 }
@@ -30,6 +31,6 @@ done
 for homework in "$here"/../bench/homework/*.robot; do
   name=$(basename "$homework" .robot)
   report "$PROGRAM" 1 "$name" 600001 > one_core
-  grep -q '^exit code [013]$' one_core || { echo "$name wasn't marked"; exit 1; }
+  grep -q '^exit code [013]$' one_core || fail "$name wasn't marked"
   expect_everywhere one_core "$name" 600001
 done
