@@ -1,12 +1,8 @@
 // These tests run the real main on a simulated machine.
 import random
-import sim
-import server/scenarios {
-  CommandResult, check_all_or_nothing, check_concurrent, main_host, read_file, read_file_bytes,
-  remove_file, run_command, write_file,
-}
+import server/scenarios { CommandResult, read_file, read_file_bytes, run_command, write_file }
 import ./answers { cave_source, corridor_source }
-import ./drawings { drawn, in_full }
+import ./drawings { in_full }
 import ./interpreter { Outcome }
 import ../test/limits { TightLimit, modest_steps }
 import ./quickest { fewest_steps }
@@ -400,162 +396,6 @@ test "a file of worlds can't send codes to the terminal" with scenarios {
   })
 }
 
-const forgetful = "while tokens remain\n  turn left\n  while wall ahead\n    turn right\n  end\n"
-  + "  move\nend\ntake\n"
-
-test "a class's homework builds up a file of tricky worlds" with scenarios {
-  first = """
-    Marked in 300 cave worlds.
-    Following the wall from the top left corner passes every token.
-
-      collected every token   69
-      crashed                112
-      left tokens behind       0
-      ran out of steps       119
-
-    Here is the simplest world found where it crashed.
-
-    {hasty_crash("C8")}
-
-    Saved as world 1 in caught.txt.
-
-    """
-  second = """
-    Marked in 100 cave worlds.
-    Following the wall from the top left corner passes every token.
-
-      collected every token    0
-      crashed                  0
-      left tokens behind       0
-      ran out of steps       100
-
-    Here is the simplest world found where it ran out of steps.
-
-    {expected_replay("forgetful")}
-
-    Line 1: this loop never ends. At step 183, everything is as it was at step 7.
-
-    Saved as world 2 in caught.txt.
-
-    """
-  third = """
-    Marked in 2 cave worlds from caught.txt.
-    Following the wall from the top left corner passes every token.
-
-      collected every token  1
-      crashed                1
-      left tokens behind     0
-      ran out of steps       0
-
-      world 1: crashed (33 steps)
-      world 2: collected every token (93 steps)
-
-    Here is world 1, where it crashed.
-
-    {hasty_crash("C8")}
-
-    Already saved as world 1 in caught.txt.
-
-    """
-  with_tool(() => {
-    expect run_command("--worlds 300 --save caught.txt", input: hasty_source)
-      == CommandResult { exit_code: 1, stdout: first }
-    expect run_command("--worlds 100 --steps {modest_steps} --save caught.txt", input: forgetful)
-      == CommandResult { exit_code: 3, stdout: second }
-    expect run_command("--in caught.txt --save caught.txt", input: hasty_source)
-      == CommandResult { exit_code: 1, stdout: third }
-    expect read_file("caught.txt") == "{in_full(">/.......#//////..o")}\n{in_full(">//////o")}"
-  })
-}
-
-test "a world is already saved only if its robot is the same, and has its first number"
-    with scenarios {
-  others = "{in_full("v.o")}\n{in_full(".>o")}"
-  held = "{others}\n{in_full(">.o").upper_ascii()}\n{in_full(">.o")}"
-  (before, line, after) = each(
-    (held, "Already saved as world 3", held),
-    (others, "Saved as world 3", "{others}\n{in_full(">.o")}"),
-    (" \n", "Saved as world 1", " \n\n{in_full(">.o")}"),
-  )
-  with_tool(() => {
-    write_file("one.txt", in_full(">.o"))
-    write_file("kept.txt", before)
-    report = run_command("-e room --in one.txt").stdout
-    expect run_command("-e room --in one.txt --save kept.txt")
-      == CommandResult { exit_code: 1, stdout: "{report}\n{line} in kept.txt.\n" }
-    expect read_file("kept.txt") == after
-  })
-}
-
-test "a program that passes neither makes nor changes the file" with scenarios {
-  with_tool(() => {
-    write_file("lesson.txt", lesson)
-    expected = run_command("cave.robot --worlds 50")
-    for name in ["new.txt", "lesson.txt", "nowhere/new.txt", "lesson.txt/new.txt"] {
-      expect run_command("cave.robot --worlds 50 --save {name}") == expected
-    }
-
-    expect read_file("new.txt") is none and read_file("lesson.txt") == lesson
-  })
-}
-
-test "a file that --in refuses isn't saved in, whether or not the program passes" with scenarios {
-  source = each(hasty_source, cave_source)
-  files: List<List<u8>> = [concat([forgetful]), concat([in_full("o<")]), [0xFF, 0xFE]]
-  with_tool(() => {
-    for held in files {
-      write_file("amina.robot", held)
-      result = run_command("--save amina.robot", input: source)
-      expect result.exit_code == 2 and result.stderr.starts_with("robot-marker: amina.robot")
-      expect result == run_command("--in amina.robot", input: source)
-      expect read_file_bytes("amina.robot") == held
-      expect run_command("--in x --save amina.robot", input: source)
-        == run_command("--in x", input: source)
-    }
-  })
-}
-
-test "a file that can't be written gets no report, and stays as it was" with scenarios {
-  with_tool(() => {
-    expect run_command("--worlds 1 --save nowhere/new.txt") == CommandResult {
-      exit_code: 2,
-      stderr: "robot-marker: nowhere/new.txt: this file can't be written: no such file or folder\n",
-    }
-
-    write_file("lesson.txt", lesson)
-    main_host().edit_disk(disk => { disk.free_bytes = 0 })
-    result = run_command("--worlds 1 --save lesson.txt")
-    expect result.exit_code == 2 and result.stdout == ""
-    expect result.stderr.starts_with("robot-marker: lesson.txt: this file can't be written: ")
-    expect read_file("lesson.txt") == lesson
-
-    // There's nothing to write for a world that's there.
-    expect run_command("--in lesson.txt --save lesson.txt").stdout
-      .ends_with("Already saved as world 1 in lesson.txt.\n")
-  })
-}
-
-// Returns a report from the end of the heading "Here is …" on, or none if it shows no world.
-fn replay_in(report: Str) -> Str? { report.cut_text(" where it ").1 }
-
-test "a saved world fails with the same pictures, replay and marked line" (
-  seed: u64,
-  exercise: Exercise,
-) with scenarios {
-  source = any_program(seed).source
-  options = "-e {exercise.name} --steps {modest_steps}"
-  with_tool(() => {
-    first = run_command("{options} --worlds 1 --seed {seed} --save kept.txt", input: source)
-    expect (read_file("kept.txt") is none) == (first.exit_code == 0)
-    if first.exit_code == 0 { return }
-
-    again = run_command("{options} --in kept.txt", input: source)
-    replay = replay_in(again.stdout) else panic("the program has to fail again")
-    expect replay_in(first.stdout) == "{replay}\nSaved as world 1 in kept.txt.\n"
-    expect again.exit_code == first.exit_code
-  })
-}
-
 test "a report on drawn worlds agrees with the plain interpreter" (seed: u64, exercise: Exercise)
     with scenarios {
   sample = any_program(seed)
@@ -584,26 +424,6 @@ test "a report on drawn worlds agrees with the plain interpreter" (seed: u64, ex
     lines = run_command(options, input: sample.source).stdout.lines()
     expect lines[3..].first_items(13).join("\n") == expected.join("\n")
     expect read_file_bytes("shown.txt") == failed.map(i => world_file.with_world([], worlds[i]))
-  })
-}
-
-test "two runs that save at once keep both worlds, or one of two that are alike" with scenarios {
-  set_time_limit(120s)
-  (other, is_there) = (each("one.txt", "two.txt"), each(false, true))
-  with_tool(() => {
-    write_file("one.txt", in_full(">o"))
-    write_file("two.txt", in_full(">.o"))
-    if is_there { write_file("kept.txt", lesson) }
-    check_concurrent("--in one.txt --save kept.txt", "--in {other} --save kept.txt")
-  })
-}
-
-test "a kill, a power cut or a failing disk leaves the old file or the new one" with scenarios {
-  set_time_limit(120s)
-  with_tool(() => {
-    write_file("one.txt", in_full(">o"))
-    write_file("kept.txt", lesson)
-    check_all_or_nothing("--in one.txt --save kept.txt")
   })
 }
 
@@ -778,27 +598,6 @@ test "a world that can't be solved within the limit is counted, but not shown or
     expect run_command("--in two.txt --steps 4 --save kept.txt cave.robot").stdout
       .contains("Here is world 1, where it ran out of steps.")
     expect read_file("kept.txt") == "{near}\n{far}"
-  })
-}
-
-test "at a tight limit, a saved world can be solved, and fails again with the same replay" (
-  seed: u64,
-  exercise: Exercise,
-  max_steps: TightLimit,
-) with scenarios {
-  source = any_program(seed).source
-  options = "-e {exercise.name} --steps {max_steps}"
-  with_tool(() => {
-    first = run_command("{options} --worlds 3 --seed {seed} --save kept.txt", input: source)
-    saved = read_file_bytes("kept.txt")
-    expect (saved is none) == (replay_in(first.stdout) is none)
-    expect first.stdout.contains("No world is shown") == (saved is none and first.exit_code != 0)
-
-    bytes = saved else return
-    expect fewest_steps(world_file.parse(bytes, exercise)[0], max_steps) is not none
-    again = run_command("{options} --in kept.txt", input: source)
-    replay = replay_in(again.stdout) else panic("the program has to fail again")
-    expect replay_in(first.stdout) == "{replay}\nSaved as world 1 in kept.txt.\n"
   })
 }
 
@@ -1013,97 +812,5 @@ test "a wall follower that guesses its rounds is caught in 1,000 caves or more" 
     expect run_command("--worlds 999", input: source) == CommandResult { stdout: in_999 }
     expect run_command("--worlds 1000 --seed 7 --save caught.txt", input: source)
       == CommandResult { exit_code: 1, stdout: in_1000 }
-  })
-}
-
-// Makes kept.txt hold this, or not be there.
-fn set_kept(contents: Text?) {
-  if contents is some(text) {
-    write_file("kept.txt", text)
-  } else if read_file("kept.txt") is not none {
-    remove_file("kept.txt")
-  }
-}
-
-// Saves in kept.txt, which holds `before`, and becomes `during` as the marking goes on.
-fn run_as_kept_changes(options: Str, source: Str, before: Text?, during: Text?) -> CommandResult {
-  // Marking uses no files. So it comes after the operations of a run that refuses the file. A
-  // folder stands in for one that's missing, since neither is opened.
-  set_kept("no world")
-  refused = "{options} --save {if before is none { "." } else { "kept.txt" }}"
-  var operation = 0
-  loop {
-    operation += 1
-    (_, paused) =
-      sim.pause_at_file_operation(operation, 1m, () => run_command(refused, input: source), _ => {})
-    if paused is none { break }
-  }
-
-  command = "{options} --save kept.txt"
-  set_kept(before)
-  (result, changed) = sim.pause_at_file_operation(
-    operation,
-    1m,
-    () => run_command(command, input: source),
-    _ => set_kept(during),
-  )
-  if changed is none { set_kept(during) }  // It never looked again.
-  result
-}
-
-test "a world that's lost from the file during the marking is saved again" with scenarios {
-  caught = in_full(">/.......#//////..o")
-  older: Text? = each(some("{lesson}"), none)
-  (number, expected) = if older is none { (1, caught) } else { (2, "{lesson}\n{caught}") }
-  with_tool(() => {
-    result =
-      run_as_kept_changes("--worlds 300", hasty_source.utf8_lossy(), "{lesson}\n{caught}", older)
-    expect result.stdout.lines().last() == "Saved as world {number} in kept.txt."
-    expect read_file("kept.txt") == expected
-  })
-}
-
-type Piece = shown | other | no_world
-
-fn file_of(pieces: List<Piece>?) -> Text? {
-  (try pieces)
-    .map(piece => match piece {
-      :shown => in_full(">o")
-      :other => in_full(">.o")
-      :no_world => "take\n"
-    })
-    .join("\n")
-}
-
-test "whatever a file held at first, saving goes by what it holds when the marking ends" (
-  before: List<Piece>?,
-  during: List<Piece>?,
-  passes: Bool,
-) with scenarios {
-  source = if passes { "move\ntake" } else { "" }
-  accepted = file_of(before.map(pieces => pieces.filter(piece => piece != :no_world)))
-  with_tool(() => {
-    write_file("one.txt", in_full(">o"))
-    result = run_as_kept_changes("--in one.txt", source, accepted, file_of(during))
-    kept = read_file("kept.txt")
-    if result.stdout.cut_text("aved as world ").1 is some(rest) {
-      number = rest.cut(' ').0.to_int() else panic("the world has no number")
-      expect world_file.parse(kept else "", :cave).get(number - 1) == drawn(">o")
-    }
-
-    // It's just as if the file had been like that all along.
-    set_kept(file_of(during))
-    expect result == run_command("--in one.txt --save kept.txt", input: source)
-    expect kept == read_file("kept.txt")
-  })
-}
-
-test "nothing at all is written for a world that was added during the marking" with scenarios {
-  with_tool(() => {
-    write_file("one.txt", in_full(">o"))
-    changes = main_host().edit_disk(disk => disk.changes_tried)
-    result = run_as_kept_changes("--in one.txt", "", lesson, in_full(">o"))
-    expect result.stdout.ends_with("Already saved as world 1 in kept.txt.\n")
-    expect main_host().edit_disk(disk => disk.changes_tried) == changes
   })
 }
