@@ -1,6 +1,6 @@
 #!/bin/sh
 # The same program and options get the same whole report, on any number of cores and with any
-# vector instructions. src/main.tests expects the saved reports with no vectors at all.
+# vector instructions. src/command/reports.tests expects the saved reports with no vectors at all.
 set -eu
 here=$(dirname "$0")
 . "$here/helpers.sh"
