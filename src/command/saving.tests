@@ -161,21 +161,30 @@ test "a folder can't be saved in" with scenarios {
 // Returns a report from the end of the heading "Here is …" on, or none if it shows no world.
 fn replay_in(report: Str) -> Str? { report.cut_text(" where it ").1 }
 
-test "a saved world fails with the same pictures, replay and marked line" (
+// Marks a random program with --save. A world has to be saved just if it's shown, and then to give
+// the same pictures, replay and marked line with --in. Returns both runs' exit codes.
+fn save_and_mark_again(seed: u64, exercise: Exercise, worlds: Int, max_steps: u32) -> (Int, Int?) {
+  source = any_program(seed).source
+  options = "-e {exercise.name} --steps {max_steps}"
+  first = run_command("{options} --worlds {worlds} --seed {seed} --save kept.txt", input: source)
+  is_saved = read_file_bytes("kept.txt") is not none
+  expect is_saved == (replay_in(first.stdout) is not none)
+  expect first.stdout.contains("No world is shown") == (not is_saved and first.exit_code != 0)
+  if not is_saved { return (first.exit_code, none) }
+
+  again = run_command("{options} --in kept.txt", input: source)
+  replay = replay_in(again.stdout) else panic("the program has to fail again")
+  expect replay_in(first.stdout) == "{replay}\nSaved as world 1 in kept.txt.\n"
+  (first.exit_code, again.exit_code)
+}
+
+test "a world that fails is saved, and fails again with the same replay and exit code" (
   seed: u64,
   exercise: Exercise,
 ) with scenarios {
-  source = any_program(seed).source
-  options = "-e {exercise.name} --steps {modest_steps}"
   with_tool(() => {
-    first = run_command("{options} --worlds 1 --seed {seed} --save kept.txt", input: source)
-    expect (read_file("kept.txt") is none) == (first.exit_code == 0)
-    if first.exit_code == 0 { return }
-
-    again = run_command("{options} --in kept.txt", input: source)
-    replay = replay_in(again.stdout) else panic("the program has to fail again")
-    expect replay_in(first.stdout) == "{replay}\nSaved as world 1 in kept.txt.\n"
-    expect again.exit_code == first.exit_code
+    (first, again) = save_and_mark_again(seed, exercise, 1, modest_steps)
+    expect again == if first == 0 { none } else { some(first) }
   })
 }
 
@@ -184,18 +193,9 @@ test "at a tight limit, a saved world can be solved, and fails again with the sa
   exercise: Exercise,
   max_steps: TightLimit,
 ) with scenarios {
-  source = any_program(seed).source
-  options = "-e {exercise.name} --steps {max_steps}"
   with_tool(() => {
-    first = run_command("{options} --worlds 3 --seed {seed} --save kept.txt", input: source)
-    saved = read_file_bytes("kept.txt")
-    expect (saved is none) == (replay_in(first.stdout) is none)
-    expect first.stdout.contains("No world is shown") == (saved is none and first.exit_code != 0)
-
-    bytes = saved else return
-    expect fewest_steps(world_file.parse(bytes, exercise)[0], max_steps) is not none
-    again = run_command("{options} --in kept.txt", input: source)
-    replay = replay_in(again.stdout) else panic("the program has to fail again")
-    expect replay_in(first.stdout) == "{replay}\nSaved as world 1 in kept.txt.\n"
+    _ = save_and_mark_again(seed, exercise, 3, max_steps)
+    saved = read_file_bytes("kept.txt") else return
+    expect fewest_steps(world_file.parse(saved, exercise)[0], max_steps) is not none
   })
 }
