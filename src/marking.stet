@@ -26,13 +26,8 @@ pub type StepLimit = u32 where it >= 1
 // The module answers proves that this is enough for the right answers in examples/.
 pub const default_steps: StepLimit = 10_000
 
-pub data Settings {
-  exercise: Exercise,
-  world_count: WorldCount,
-  seed: u64,
-  max_steps: StepLimit,
-  keeps_only_solvable: Bool = false,  // Other failures are still counted.
-}
+// What the mentor asked for.
+pub data Settings { exercise: Exercise, world_count: WorldCount, seed: u64, max_steps: StepLimit }
 
 // With this many caves or more, the winding cave takes the place of the last.
 const min_caves_for_winding = 1000
@@ -41,7 +36,15 @@ fn Settings.ends_with_winding_cave(self) -> Bool {
   @exercise == :cave and @world_count >= min_caves_for_winding
 }
 
+// Which failures may be kept among the simplest. The others are still counted.
+pub type Keeping = any_failure | only_solvable
+
+fn Keeping.admits(self, failure: Failure, max_steps: u32) -> Bool {
+  self == :any_failure or finds_solution(failure.world, max_steps)
+}
+
 pub type Marks {
+  keeping: Keeping = :any_failure,
   counts: [Size; 4] = [0; 4],
   simplest: List<Failed> = [],                                   // in the order of their ranks
   pub readonly worlds: ProofOnly<List<World>> = proof_only([]),  // as they were generated or drawn
@@ -85,17 +88,17 @@ const failures_kept = 32
 const max_parts = 64
 const min_part_size = 8 * lane_count
 
-pub fn mark(code: Code, settings: Settings) -> Marks {
+pub fn mark(code: Code, settings: Settings, keeping: Keeping = :any_failure) -> Marks {
   claim result.are_right(code.source, settings)
   claim result.worlds.size == settings.world_count
 
   part_size = max(settings.world_count.ceil_div(max_parts), min_part_size)
   parts = parallel.filled_by(settings.world_count.ceil_div(part_size), part => {
     first = part * part_size
-    mark_part(code, settings, first, first + min(part_size, settings.world_count - first))
+    mark_part(code, settings, keeping, first, first + min(part_size, settings.world_count - first))
   })
 
-  var marks = Marks {}
+  var marks = Marks { keeping }
   for part in parts {
     proof tallies_add_up(marks.worlds, part.worlds, code.source, settings.max_steps)
     marks.add(part)
@@ -138,10 +141,10 @@ pub fn Marks.simplest_failures(self) -> List<Failure> { @simplest.map(failed => 
 
 // Most worlds are only screened, since their outcomes are all that's needed. The rest are set aside
 // until there's a batch of them to run in full.
-fn mark_part(code: Code, settings: Settings, first: Int, end: Int) -> Marks {
+fn mark_part(code: Code, settings: Settings, keeping: Keeping, first: Int, end: Int) -> Marks {
   claim result.are_right(code.source, settings)
 
-  var machine = Machine.new(code, settings.max_steps), marks = Marks {}
+  var machine = Machine.new(code, settings.max_steps), marks = Marks { keeping }
   var batch = Batch {}, set_aside = Batch {}, generated_end = end
 
   // The winding cave shares a batch with generated ones, so it needs no run of its own.
@@ -270,7 +273,7 @@ fn Marks.run_in_full(
     ending = machine.ending(outcomes, lane)
     proof lanes.ending_is_right(machine, outcomes, code, batch, lane, ending)
     failure = Failure.of(batch.world(lane), ending) else continue
-    if not settings.keeps_only_solvable or finds_solution(failure.world, settings.max_steps) {
+    if @keeping.admits(failure, settings.max_steps) {
       @keep_if_simple(Failed { number: Int(batch.numbers[lane]), failure })
     }
   }

@@ -28,7 +28,7 @@ test "the last world can be marked, however many are asked for" (
   seed: u64,
 ) {
   settings = Settings { exercise, world_count, seed, max_steps: modest_steps }
-  marks = mark_part(code.compile([]), settings, world_count - 1, world_count)
+  marks = mark_part(code.compile([]), settings, :any_failure, world_count - 1, world_count)
   expect marks.simplest_failures().map(failure => failure.world)
     == [tried_world(settings, world_count - 1)]
 }
@@ -40,7 +40,7 @@ test "only the last of 1,000 caves or more is replaced, at any seed and limit" (
   world_count = each(999, 1000, 1001, min_part_size + 1)
   settings = Settings { exercise: each(Exercise.all), world_count, seed, max_steps }
   for (first, end) in [(0, 10), (world_count - 10, world_count)] {
-    marks = mark_part(code.compile([]), settings, first, end)
+    marks = mark_part(code.compile([]), settings, :any_failure, first, end)
     expect marks.simplest.sorted_by(failed => failed.number).map(failed => failed.failure.world)
       == List.filled_by(end - first, i => tried_world(settings, first + i))
   }

@@ -27,7 +27,7 @@ pub fn example(statements: [Statement], settings: Settings, marks: Marks) -> Fai
   if simplest(statements, settings, failures) is some(shown) { return shown }
 
   // With a very tight limit, the few worlds that can be solved may not be among the simplest.
-  again = marking.mark(code.compile(statements), Settings { ..settings, keeps_only_solvable: true })
+  again = marking.mark(code.compile(statements), settings, :only_solvable)
   simplest(statements, settings, again.simplest_failures())
 }
 
