@@ -60,15 +60,20 @@ pub inline fn Batch.is_full(self) -> Bool { @size >= lane_count }
 
 pub fn Batch.world(self, at: Size) -> World { unpacked(@walls[at], @tokens[at], @robots[at]) }
 
-pub fn Batch.push(edit self, world: World) {
+pub fn Batch.push(edit self, world: World, number: Size) {
   claim @size == old @size + 1
   claim every lane in 0..min(@size, lane_count) {
     @world_in(lane) == if lane == old @size { world } else { (old self).world_in(lane) }
   }
 
+  claim every exercise: Exercise {
+    if (old self).is_fair(exercise) and exercise.is_kept_by(world) { @is_fair(exercise) }
+  }
+
   @walls[@size] = world.walls
   @tokens[@size] = world.tokens
   @robots[@size] = packed_robot(u64(world.start), u64(Int(world.facing)))
+  @numbers[@size] = u64(number)
   @size += 1
 }
 

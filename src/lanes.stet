@@ -117,7 +117,7 @@ pub fn Machine.endings(edit self, code: Code, worlds: [World]) -> List<Ending> {
       invariant batch.size == lane
         and every done in 0..lane { batch.world_in(done) == worlds[first + done] }
 
-      batch.push(worlds[first + lane])
+      batch.push(worlds[first + lane], first + lane)
     }
 
     outcomes = @run(code, batch)

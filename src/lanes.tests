@@ -17,7 +17,7 @@ fn expect_same(statements: [Statement], worlds: [World], max_steps: u32) {
   // lookouts.
   machine = Machine.new(compiled, max_steps)
   var batch = Batch {}
-  for world in worlds.first_items(lane_count) { batch.push(world) }
+  for number, world in worlds.first_items(lane_count) { batch.push(world, number) }
   for _ in 0..2 {
     outcomes = machine.screen(compiled, batch)
     for lane in 0..batch.size {

@@ -2,9 +2,8 @@
 import parallel
 import ./batch { Batch }
 import ./code { Code }
-import ./exercise { Exercise, winding_cave }
+import ./exercise { Exercise }
 import ./failure { Failure }
-import ./generator { Generator }
 import ./interpreter { Ending, Outcome }
 import ./lane_masks {
   LaneQueue, Lanes, count_below, count_lanes, is_empty, lane_count, lanes_at_most, no_lanes,
@@ -14,6 +13,7 @@ import ./meaning { is_ending, outcome_of }
 import ./planes { both, either, is_set, without }
 import ./program { Statement }
 import ./solver { finds_solution }
+import ./supply { Supply }
 import ./world { World }
 
 part proofs/tallies
@@ -28,13 +28,6 @@ pub const default_steps: StepLimit = 10_000
 
 // What the mentor asked for.
 pub data Settings { exercise: Exercise, world_count: WorldCount, seed: u64, max_steps: StepLimit }
-
-// With this many caves or more, the winding cave takes the place of the last.
-const min_caves_for_winding = 1000
-
-fn Settings.ends_with_winding_cave(self) -> Bool {
-  @exercise == :cave and @world_count >= min_caves_for_winding
-}
 
 // Which failures may be kept among the simplest. The others are still counted.
 pub type Keeping = any_failure | only_solvable
@@ -145,15 +138,7 @@ fn mark_part(code: Code, settings: Settings, keeping: Keeping, first: Int, end: 
   claim result.are_right(code.source, settings)
 
   var machine = Machine.new(code, settings.max_steps), marks = Marks { keeping }
-  var batch = Batch {}, set_aside = Batch {}, generated_end = end
-
-  // The winding cave shares a batch with generated ones, so it needs no run of its own.
-  if end == settings.world_count and settings.ends_with_winding_cave() {
-    generated_end -= 1
-    batch = batch_with_winding_cave(generated_end)
-  }
-
-  var generator = Generator.new(settings.exercise, settings.seed, first, generated_end)
+  var supply = Supply.new(settings, first, end), batch = Batch {}, set_aside = Batch {}
 
   // The first batch shows how simple a failure has to be, and whether there are endless loops.
   var should_screen = false, has_screening_failed = false
@@ -164,7 +149,7 @@ fn mark_part(code: Code, settings: Settings, keeping: Keeping, first: Int, end: 
         == tally(marks.worlds, code.source, settings.max_steps, way)
     }
 
-    generator.fill(edit batch)
+    supply.fill(edit batch)
     if batch.size == 0 { break }
 
     proof fair_worlds(batch, settings.exercise)
@@ -183,15 +168,6 @@ fn mark_part(code: Code, settings: Settings, keeping: Keeping, first: Int, end: 
 
   marks.run_in_full(edit machine, code, settings, set_aside)
   marks
-}
-
-fn batch_with_winding_cave(number: Int) -> Batch {
-  claim result.is_fair(:cave)
-
-  var batch = Batch {}
-  batch.push(winding_cave)
-  batch.numbers[0] = u64(number)
-  batch
 }
 
 // Counts the batch's worlds that are settled by screening, and sets the rest aside. Returns how
