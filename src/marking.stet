@@ -132,6 +132,12 @@ pub fn Marks.total(self) -> Int { @counts[0] + @counts[1] + @counts[2] + @counts
 // Returns the simplest failures, simplest first.
 pub fn Marks.simplest_failures(self) -> List<Failure> { @simplest.map(failed => failed.failure) }
 
+// A part goes through these in order. Its batches are run in full, except while it's screening.
+type Stage =
+  | first_batch  // shows how simple a failure has to be, and whether there are endless loops
+  | screening
+  | past_screening  // Screening left most of a batch undecided, so it isn't worth doing.
+
 // Most worlds are only screened, since their outcomes are all that's needed. The rest are set aside
 // until there's a batch of them to run in full.
 fn mark_part(code: Code, settings: Settings, keeping: Keeping, first: Int, end: Int) -> Marks {
@@ -139,9 +145,7 @@ fn mark_part(code: Code, settings: Settings, keeping: Keeping, first: Int, end: 
 
   var machine = Machine.new(code, settings.max_steps), marks = Marks { keeping }
   var supply = Supply.new(settings, first, end), batch = Batch {}, set_aside = Batch {}
-
-  // The first batch shows how simple a failure has to be, and whether there are endless loops.
-  var should_screen = false, has_screening_failed = false
+  var stage = Stage.first_batch
   loop {
     // Each world so far has been counted, or is waiting among those set aside.
     invariant every way: Outcome {
@@ -155,15 +159,15 @@ fn mark_part(code: Code, settings: Settings, keeping: Keeping, first: Int, end: 
     proof fair_worlds(batch, settings.exercise)
     proof tallies_add_up(marks.worlds, batch.worlds(), code.source, settings.max_steps)
     marks.worlds = proof_only(marks.worlds + batch.worlds())
-    if should_screen {
+    if stage == :screening {
       undecided = marks.screen(edit machine, code, settings, batch, edit set_aside)
-      has_screening_failed = undecided > lane_count / 2
+      if undecided > lane_count / 2 { stage = :past_screening }
     } else {
       marks.run_in_full(edit machine, code, settings, batch)
+      if stage == :first_batch { stage = :screening }
     }
 
     batch.keep_overflow()
-    should_screen = not has_screening_failed
   }
 
   marks.run_in_full(edit machine, code, settings, set_aside)
