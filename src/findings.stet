@@ -1,11 +1,11 @@
 // Marks a program in generated or drawn worlds, and gathers all that its report is made from.
 import ./code
+import ./example
 import ./failure { Failure }
 import ./given_worlds
 import ./interpreter { Ending }
 import ./marking { Marks, Settings }
 import ./program { Statement }
-import ./stripping
 import ./world { World }
 import ./world_io { Drawn }
 
@@ -42,7 +42,7 @@ fn in_generated_worlds(statements: [Statement], settings: Settings) -> Findings 
   claim result.marks.are_right(statements, settings)
 
   marks = marking.mark(code.compile(statements), settings)
-  shown = stripping.example(statements, settings, marks)
+  shown = example.of_generated(statements, settings, marks)
   Findings { marks, in_file: none, example: shown.map(failure => Example { failure }) }
 }
 
@@ -51,7 +51,7 @@ fn in_drawn_worlds(statements: [Statement], settings: Settings, file: Drawn) -> 
   claim result.marks.are_right(statements, settings) and result.marks.worlds == file.worlds
 
   (marks, endings) = given_worlds.mark(statements, settings, file.worlds)
-  shown = given_worlds.first_failure(statements, settings, file.worlds, endings)
+  shown = example.of_drawn(statements, settings, file.worlds, endings)
   Findings {
     marks,
     in_file: FileResults { file_name: file.file_name, endings },

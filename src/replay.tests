@@ -1,13 +1,13 @@
 import random
 import ./code
 import ./drawings { drawn }
+import ./example
 import ./exercise { Exercise }
 import ./interpreter { Ending }
 import ../test/limits { modest_steps }
 import ./marking { Settings, default_steps }
 import ../test/random_programs { Sample, any_count, any_patient_program, any_program }
 import ./sources { in_lines }
-import ./stripping
 import ./world { Direction, Square, World }
 
 fn replayed(short_source: Str, drawing: Str) -> Text {
@@ -83,7 +83,7 @@ test "the world that's printed is fair, and the program fails there as the text 
   world_count = Int(seed % 4) + 1
   settings = Settings { exercise, world_count, seed, max_steps: modest_steps }
   marks = marking.mark(code.compile(sample.statements), settings)
-  simplest = stripping.simplest(sample.statements, settings, marks.simplest_failures())
+  simplest = example.simplest(sample.statements, settings, marks.simplest_failures())
   expect (simplest is none) == (marks.count(:collected) == world_count)
 
   failure = simplest else return
@@ -113,7 +113,7 @@ test "more steps make no difference to a report, and cost nothing, once its mist
   steps = if ending.outcome == :out_of_steps { max_steps } else { ending.steps }
   late = Failure.of(room, Ending { ..ending, steps }) else panic("it can't pass")
   settings = Settings { exercise: :room, world_count: 1, seed, max_steps }
-  expect stripping.simplest(statements, settings, [late]) == late
+  expect example.simplest(statements, settings, [late]) == late
   expect text(source, statements, late) == text(source, statements, early)
 }
 

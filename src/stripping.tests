@@ -1,23 +1,24 @@
 import ./drawings { drawn }
+import ./example
 import ./exercise { Exercise }
-import ./interpreter { Outcome }
-import ../test/limits { TightLimit, modest_steps }
-import ./quickest { fewest_steps }
+import ./interpreter
+import ../test/limits { modest_steps }
+import ./program { Statement }
 import ../test/random_programs { any_program }
 import ./sources { statements_of }
 import ./world { Direction, side }
 
-fn settings_for(exercise: Exercise) -> Settings {
+pub fn settings_for(exercise: Exercise) -> Settings {
   Settings { exercise, world_count: 1, seed: 0, max_steps: modest_steps }
 }
 
 fn stripped(statements: [Statement], exercise: Exercise, worlds: [World]) -> Failure? {
   failures =
     worlds.filter_map(world => Failure.of(world, interpreter.run(statements, world, modest_steps)))
-  simplest(statements, settings_for(exercise), failures)
+  example.simplest(statements, settings_for(exercise), failures)
 }
 
-fn stripped_drawing(source: Str, exercise: Exercise, drawings: [Str]) -> World? {
+pub fn stripped_drawing(source: Str, exercise: Exercise, drawings: [Str]) -> World? {
   statements = statements_of(source)
   stripped(statements, exercise, drawings.map(drawing => drawn(drawing)))?.world
 }
@@ -32,34 +33,6 @@ test "a token that's collected goes, and the one that's missed stays" {
 
 test "a cave keeps the walls that hold its token" {
   expect stripped_drawing("", :cave, [">.#..#/..#/..o"]) == drawn(">.#/..#/..o")
-}
-
-test "the failure that ends up simplest wins, wherever it started" {
-  expect stripped_drawing("move; take", :wild, [">#/o", ">.o/####"]) == drawn(">.o")
-  expect stripped_drawing("move; take", :wild, [">o"]) is none
-}
-
-test "the simplest failure that can be solved within the limit wins" {
-  statements = program.parse("move\nmove")
-  (far, near) = (drawn(">#/o/o/o/o/o/o/o"), drawn(">.#/.o"))
-  failures =
-    [far, near].filter_map(world => { Failure.of(world, interpreter.run(statements, world, 2)) })
-
-  // The first is stripped to its last token, which takes 9 steps, and the second takes 4.
-  (max_steps, expected) = each((u32(9), drawn(">#///////o")), (u32(8), near), (u32(4), near))
-  expect simplest(statements, Settings { ..settings_for(:wild), max_steps }, failures)?.world
-    == expected
-  expect simplest(statements, Settings { ..settings_for(:wild), max_steps: 3 }, failures) is none
-}
-
-test "the last check accepts the true ending, and no other" (seed: u64, claimed: Outcome) {
-  statements = any_program(seed).statements
-  world = Exercise.wild.generate(seed, 0)
-  ending = interpreter.run(statements, world, modest_steps)
-  for steps in [ending.steps, modest_steps - 1, modest_steps] {
-    failure = Failure.of(world, Ending { outcome: claimed, steps }) else return
-    expect interpreter_agrees(statements, failure, modest_steps) == (failure.ending == ending)
-  }
 }
 
 // Writes a program that goes to every square that it can, and comes back facing the same way.
@@ -138,36 +111,5 @@ test "a stripped world is solvable, fails the same way, and has nothing to spare
     expect smaller == shown
       or not exercise.allows(smaller)
       or interpreter.run(statements, smaller, modest_steps).outcome != outcome
-  }
-}
-
-test "a world that can be solved is found, though it isn't among the simplest failures" {
-  statements = program.parse("move")
-  settings = Settings { exercise: :wild, world_count: 2000, seed: 1, max_steps: 1 }
-  marks = marking.mark(code.compile(statements), settings)
-  expect simplest(statements, settings, marks.simplest_failures()) is none
-
-  shown = example(statements, settings, marks)?.world else panic("there's no example")
-  expect shown.tokens == world.only(shown.start)
-}
-
-test "at a tight limit, an example can be solved, and there's one if any failure can be" (
-  seed: u64,
-  exercise: Exercise,
-  max_steps: TightLimit,
-) {
-  statements = any_program(seed).statements
-  settings = Settings { exercise, world_count: 100, seed, max_steps }
-  marks = marking.mark(code.compile(statements), settings)
-  if example(statements, settings, marks) is some(shown) {
-    expect fewest_steps(shown.world, max_steps) is not none
-    expect interpreter.run(statements, shown.world, max_steps) == shown.ending
-    return
-  }
-
-  for number in 0..settings.world_count {
-    tried = exercise.generate(seed, number)
-    expect interpreter.run(statements, tried, max_steps).outcome == :collected
-      or fewest_steps(tried, max_steps) is none
   }
 }
