@@ -202,7 +202,7 @@ The proofs rest on two definitions. src/meaning.stet says what a program does, s
 | With `--in`, just the worlds that were read are tried. The one that's shown is unchanged, and is the first that fails. Below 442 steps, it's the first that fails and for which the marker finds a solution. | src/given_worlds.stet |
 | Once the report is written, the exit code is 0 if every world passed, 1 if the robot crashed or left tokens in any, and otherwise 3. | `exit_code` |
 | The program really fails in the world that's shown, with that outcome and after that many steps. | `example.of_generated`, `example.of_drawn` |
-| The world that's shown can be solved within the limit, though perhaps only by a program that's written for that world alone. Below 442 steps, this is checked on every run. | `example.of_generated`, `example.of_drawn`, `solver.finds_solution`, src/solving.stet |
+| The world that's shown can be solved within the limit, though perhaps only by a program that's written for that world alone. Below 442 steps, this is checked on every run. | `example.of_generated`, `example.of_drawn`, `solution_search.finds_solution`, src/solvability_proof.stet |
 | With 10,000 steps or more, each of the three right answers in examples/ passes in every fair world of its exercise. | src/answers.stet |
 | The copy of a file that `--save` makes begins with all that was read from the file, unchanged. | `world_file.with_world` |
 

@@ -8,8 +8,8 @@ import ./interpreter { Ending }
 import ./marking { Marks, Settings, is_real }
 import ./meaning { outcome_of }
 import ./program { Statement }
-import ./solver { finds_solution }
-import ./solving { can_be_solved, enough_steps }
+import ./solution_search { finds_solution }
+import ./solvability_proof { can_be_solved, enough_steps }
 import ./stripping
 import ./world { World }
 

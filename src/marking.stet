@@ -12,7 +12,7 @@ import ./lanes { Machine, Outcomes }
 import ./meaning { is_ending, outcome_of }
 import ./planes { both, either, is_set, without }
 import ./program { Statement }
-import ./solver { finds_solution }
+import ./solution_search { finds_solution }
 import ./supply { Supply }
 import ./world { World }
 

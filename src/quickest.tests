@@ -1,4 +1,4 @@
-// A slow model of the solver, which tries every action at every step.
+// A slow model of solution_search, which tries every action at every step.
 import ./world { Direction, World, has, only, side }
 
 // Returns the fewest steps that collect every token, unless that's more than `max_steps`.

@@ -6,7 +6,7 @@
 import ./exercise { Exercise }
 import ./interpreter { Robot }
 import ./meaning { after_action, sees_wall, turned }
-import ./solving
+import ./solvability_proof
 import ./world {
   Direction, Squares, World, around, beside, edge, is_in, is_island, only, shifted, side,
 }

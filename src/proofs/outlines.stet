@@ -180,6 +180,6 @@ proof fn outline_passes_every_token(outline: Poses, cave: World) {
   same_squares(beside(inside) & ~walls & ~inside, 0)
   same_squares(inside & (edge | beside(walls)) & ~outline.squares(), 0)
   inside_fits(outline, walls, 0)
-  solving.enclosed_areas_have_the_tokens(cave, inside)
+  solvability_proof.enclosed_areas_have_the_tokens(cave, inside)
   world.subset_by_squares(cave.tokens, inside)
 }

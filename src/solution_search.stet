@@ -1,8 +1,8 @@
-// Finds out whether a world can be solved within a tight step limit.
+// Searches for a way to solve a world within a tight step limit.
 import masks { first_set_bit }
 import ./interpreter { Robot }
 import ./program { Action, Statement }
-import ./solving { can_be_solved, enough_steps }
+import ./solvability_proof { can_be_solved, enough_steps }
 import ./world {
   Direction, Square, Squares, World, beside, can_walk_to_every_token, has, only, shifted, side,
   west_column,
@@ -15,7 +15,7 @@ pub fn finds_solution(world: World, max_steps: u32) -> Bool {
   claim if max_steps >= enough_steps { result }
 
   if max_steps >= enough_steps {
-    proof solving.walkable_worlds_can_be_solved(world, max_steps)
+    proof solvability_proof.walkable_worlds_can_be_solved(world, max_steps)
     return true
   }
 
