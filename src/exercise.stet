@@ -34,17 +34,7 @@ pub spec fn Exercise.is_kept_by(self, world: World) -> Bool {
 pub fn Exercise.allows(self, world: World) -> Bool {
   claim result == @is_kept_by(world)
 
-  is_layout_fair = match self {
-    :corridor | :wild => true
-    :room => world.walls == 0
-    :cave =>
-      world.start == 0 and world.facing == :east and joined_to_edge(world.walls) == world.walls
-  }
-
-  is_layout_fair
-    and world.tokens != 0
-    and world.tokens & ~@token_places(world) == 0
-    and world.is_solvable()
+  @misfit(world) is none
 }
 
 // Why an exercise doesn't allow a world.
@@ -57,7 +47,7 @@ pub type Misfit =
   | away_from_walls(token: Square)
   | no_token
 
-// Like `allows`, but says what's wrong. Having no token comes last, since it names no square.
+// Returns the first thing that's wrong. Having no token comes last, since it names no square.
 pub fn Exercise.misfit(self, world: World) -> Misfit? {
   claim (result is none) == @is_kept_by(world)
 

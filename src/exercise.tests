@@ -39,13 +39,28 @@ test "a world that doesn't fit is told why, with the first square at fault" {
   for (exercise, drawing, expected) in cases { expect exercise.misfit(drawn(drawing)) == expected }
 }
 
-test "a world has a misfit just when it isn't allowed" (seed: u64, wall: Square, token: Square) {
+// A model of `is_kept_by`, which a test can't run. It states the conditions all at once, and shares
+// only its floods with `misfit`.
+fn is_fair(exercise: Exercise, world: World) -> Bool {
+  world.tokens != 0 and world.tokens & ~world.reachable() == 0 and match exercise {
+    :corridor => world.tokens & ~line_of_sight(world) == 0
+    :room => world.walls == 0
+    :cave => world.start == 0
+      and world.facing == :east
+      and joined_to_edge(world.walls) == world.walls
+      and world.tokens & ~(edge | beside(world.walls)) == 0
+    :wild => true
+  }
+}
+
+test "a world has a misfit just when it isn't fair" (seed: u64, wall: Square, token: Square) {
   for maker in Exercise.all {
     fair = maker.generate(seed, 0)
     walled = World { ..fair, walls: fair.walls | only(wall) }
     for world in [fair, walled, World { ..fair, tokens: only(token) }, fair.cleared(token)] {
       for exercise in Exercise.all {
-        expect (exercise.misfit(world) is none) == exercise.allows(world)
+        expect (exercise.misfit(world) is none) == is_fair(exercise, world)
+        expect exercise.allows(world) == is_fair(exercise, world)
       }
     }
   }
