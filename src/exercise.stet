@@ -3,7 +3,7 @@ import masks { first_set_bit }
 import random
 import ./world {
   Direction, Square, Squares, World, beside, can_walk_to_every_token, edge, has_no_islands, only,
-  reachable_is_exact, shifted, side, straight_ahead,
+  shifted, side, straight_ahead,
 }
 
 pub table Exercise | promise: Str {
@@ -57,9 +57,7 @@ pub fn Exercise.misfit(self, world: World) -> Misfit? {
     if first_of(world.walls & ~joined_to_edge(world.walls)) is some(wall) { return :island(wall) }
   }
 
-  reached = world.reachable()
-  proof reachable_is_exact(world, reached)
-  if first_of(world.tokens & ~reached) is some(token) { return :out_of_reach(token) }
+  if first_of(world.tokens_out_of_reach()) is some(token) { return :out_of_reach(token) }
 
   // In a room or a wild world, a token can be on any square that can be reached.
   if first_of(world.tokens & ~@token_places(world)) is some(token) {

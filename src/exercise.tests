@@ -4,7 +4,7 @@ import ./interpreter
 
 const readme: [u8] = embed "../README.md"
 
-test "no exercise allows a world that's unsolvable, or has no token" {
+test "no exercise allows a world with a token out of reach, or with none" {
   exercise = each(Exercise.all)
   expect exercise.allows(drawn(">o"))
   expect not exercise.allows(drawn(each(">", ">#o/#")))

@@ -3,7 +3,7 @@ import ./interpreter { Ending }
 import ./world { World, can_walk_to_every_token }
 
 pub type Failure { pub readonly world: World, pub readonly ending: Ending }
-  // Nobody is shown a world that can't be solved, or that has nothing to collect.
+  // Nobody is shown a world with a token that's out of reach, or with nothing to collect.
   claim can_walk_to_every_token(@world) and @world.tokens != 0
   claim @ending.outcome != :collected
 

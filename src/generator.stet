@@ -67,7 +67,7 @@ pub fn Generator.new(exercise: Exercise, seed: u64, first: Int, end: Int) -> Gen
 
 // Adds worlds until the batch is full, or there are no more.
 pub simd fn Generator.fill(edit self, edit batch: Batch) {
-  // Every world has a token, can be solved, and keeps its exercise's promise.
+  // Every world has a token, has none out of reach, and keeps its exercise's promise.
   claim if (old batch).is_fair(@exercise) { batch.is_fair(@exercise) }
 
   while not batch.is_full() and @worlds_left > 0 {

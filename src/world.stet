@@ -88,12 +88,14 @@ pub fn World.reachable(self) -> Squares {
   reached
 }
 
-// A world is solvable if the robot isn't inside a wall, and can walk to every token.
-pub fn World.is_solvable(self) -> Bool {
-  claim result == can_walk_to_every_token(self)
+// Returns the tokens that the robot can't walk to. If it's inside a wall, that's all of them.
+pub fn World.tokens_out_of_reach(self) -> Squares {
+  claim can_walk_to_every_token(self) == (result == 0 and not is_in(@walls, @start))
+  claim if is_in(@walls, @start) { result == @tokens }
 
-  proof reachable_is_exact(self, @reachable())
-  not has(@walls, @start) and @tokens & ~@reachable() == 0
+  reached = @reachable()
+  proof reachable_is_exact(self, reached)
+  @tokens & ~reached
 }
 
 pub spec fn can_walk_to_every_token(world: World) -> Bool {

@@ -1,23 +1,23 @@
 import ./drawings { drawn }
 
 test "a token has to be on the robot's side of the walls" {
-  expect drawn(">#o/...").is_solvable()
-  expect not drawn(">#o/#..").is_solvable()
-  expect not drawn(">#/#o").is_solvable()
+  expect drawn(">#o/...").tokens_out_of_reach() == 0
+  expect drawn(">#o/#..").tokens_out_of_reach() != 0
+  expect drawn(">#/#o").tokens_out_of_reach() != 0
 }
 
 test "the robot can't get round an edge to the next row" {
-  expect not drawn("......#>/o......#").is_solvable()
-  expect not drawn("#......o/<#/#").is_solvable()
+  expect drawn("......#>/o......#").tokens_out_of_reach() != 0
+  expect drawn("#......o/<#/#").tokens_out_of_reach() != 0
 }
 
 test "neither the robot nor a token can be inside a wall" {
-  expect not World { ..drawn(">o"), walls: 0b01 }.is_solvable()
-  expect not World { ..drawn(">o"), walls: 0b10 }.is_solvable()
+  expect World { ..drawn(">o"), walls: 0b01 }.tokens_out_of_reach() != 0
+  expect World { ..drawn(">o"), walls: 0b10 }.tokens_out_of_reach() != 0
 }
 
 test "a long winding path is followed to its end" {
-  expect drawn(">/#######././.#######/./#######./o").is_solvable()
+  expect drawn(">/#######././.#######/./#######./o").tokens_out_of_reach() == 0
 }
 
 // A search that goes a square at a time.

@@ -42,7 +42,7 @@ proof fn flood_is_reachable(
   }
 }
 
-proof fn is_solvable(walls: Squares, tokens: Squares, robot: u64, squares: Squares) {
+proof fn tokens_are_in_reach(walls: Squares, tokens: Squares, robot: u64, squares: Squares) {
   require not is_in(walls, robot % 64), can_reach(walls, robot, squares), tokens & ~squares == 0
   claim world.can_walk_to_every_token(unpacked(walls, tokens, robot))
 
@@ -56,7 +56,7 @@ proof fn wild_world_is_fair(walls: Squares, tokens: Squares, robot: u64, squares
   require not is_in(walls, robot % 64), can_reach(walls, robot, squares), tokens & ~squares == 0
   claim tokens == 0 or is_fair_world(:wild, walls, tokens, robot)
 
-  is_solvable(walls, tokens, robot, squares)
+  tokens_are_in_reach(walls, tokens, robot, squares)
 }
 
 proof fn cave_is_fair(
@@ -70,7 +70,7 @@ proof fn cave_is_fair(
   require can_reach(walls, robot, squares), tokens & ~(squares & (edge | beside(walls))) == 0
   claim tokens == 0 or is_fair_world(:cave, walls, tokens, robot)
 
-  is_solvable(walls, tokens, robot, squares)
+  tokens_are_in_reach(walls, tokens, robot, squares)
 }
 
 proof fn bits_are_added(mask: u64, row: u64, wanted: u64, at: Int) {
