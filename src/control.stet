@@ -12,7 +12,8 @@ import ./plans {
 }
 import ./rounds { Rounds }
 import ./rules {
-  Next, Place, Rule, Rulebook, Situation, after_changes, all_fit, are_right, steps_width,
+  Next, Place, Rule, Rulebook, Situation, after_changes, all_fit, are_right, fixed_reading_count,
+  steps_width,
 }
 import ./squad { Color, color_of }
 import ./waiting { Waiting, in_several_spots, nowhere, place_of, ready_at, resting_at }
@@ -242,7 +243,10 @@ inline fn Control.follow_plans(
   if wants_steps { @steps = steps }
   @waiting[color].clear()
   @rounds_left.settle(edit @readings)
-  prove every reading in 0..8 { @readings[reading] == @readings[..8][reading] }
+  prove every reading in 0..fixed_reading_count {
+    @readings[reading] == @readings[..fixed_reading_count][reading]
+  }
+
   proof all_spots_are_done(this_turn, effects, most_steps, self)
   most_steps
 }

@@ -4,7 +4,7 @@ import ./interpreter { Robot }
 import ./lane_masks { Lanes, SquadIndex, lane_count, lanes_of, plane_in, put_plane, squad_count }
 import ./meaning { after_action, sees_wall }
 import ./planes { either, is_set, plane_size, two_bits }
-import ./rules { after_deeds, sees_token }
+import ./rules { after_deeds, sees_token, sensor_reading_count, wall_reading_count }
 import ./squad { Color, Robots, Squad, color_of }
 import ./world { Squares }
 
@@ -107,7 +107,7 @@ pub inline fn Fleet.moved_from(self, positions: Positions) -> Lanes {
 pub spec fn Fleet.shows(self, readings: [Lanes], first: Int, end: Int, lane: Int) -> Bool {
   0 <= first and end <= readings.size and every reading in first..end {
     is_set(readings[reading], lane)
-      == if reading < 4 {
+      == if reading < wall_reading_count {
         sees_wall(@robot(lane), reading, @walls(lane))
       } else {
         sees_token(reading, @robot(lane))
@@ -117,8 +117,8 @@ pub spec fn Fleet.shows(self, readings: [Lanes], first: Int, end: Int, lane: Int
 
 // Sets the readings of walls, and of tokens if they're wanted, for the robots on this color.
 pub simd fn Fleet.look(self, color: Color, wants_tokens: Bool, edit readings: [Lanes]) {
-  require readings.size > rules.token_elsewhere
-  spec count = if wants_tokens { 7 } else { 4 }
+  require readings.size >= sensor_reading_count
+  spec count = rules.looked_at_count(wants_tokens)
   claim every reading in count..readings.size { readings[reading] == (old readings)[reading] }
   claim every lane in 0..lane_count {
     if @uses(lane) and color_of(@robot(lane).square) == color { @shows(readings, 0, count, lane) }
@@ -129,22 +129,24 @@ pub simd fn Fleet.look(self, color: Color, wants_tokens: Bool, edit readings: [L
       if color_of(@robot(lane).square) == color { @shows(readings, 0, count, lane) }
     }
 
-    @look_for_walls(index, color, edit readings[..4])
-    if wants_tokens { @look_for_tokens(index, color, edit readings[..7]) }
+    @look_for_walls(index, color, edit readings[..wall_reading_count])
+    if wants_tokens {
+      @look_for_tokens(index, color, edit readings[..sensor_reading_count])
+    }
   }
 }
 
 inline fn Fleet.look_for_walls(self, index: SquadIndex, color: Color, edit readings: [Lanes]) {
-  require readings.size == 4
+  require readings.size == wall_reading_count
   claim every lane in 0..lane_count {
-    @has_looked(readings, old readings, 0, 4, index, color, lane)
+    @has_looked(readings, old readings, 0, wall_reading_count, index, color, lane)
   } by {
     is_in_squad(self, lane / plane_size, lane)
   }
 
   walls = @squads[index].find_walls(color, @has_walls)
-  for turns in 0..4 {
-    invariant every reading in 0..4 {
+  for turns in 0..wall_reading_count {
+    invariant every reading in 0..wall_reading_count {
       every lane in 0..lane_count {
         is_set(readings[reading], lane)
           == if reading < turns and lane / plane_size == index {
@@ -160,10 +162,18 @@ inline fn Fleet.look_for_walls(self, index: SquadIndex, color: Color, edit readi
 }
 
 inline fn Fleet.look_for_tokens(self, index: SquadIndex, color: Color, edit readings: [Lanes]) {
-  require readings.size == 7
-  claim every reading in 0..4 { readings[reading] == (old readings)[reading] }
+  require readings.size == sensor_reading_count
+  claim every reading in 0..wall_reading_count { readings[reading] == (old readings)[reading] }
   claim every lane in 0..lane_count {
-    @has_looked(readings, old readings, 4, 7, index, color, lane)
+    @has_looked(
+      readings,
+      old readings,
+      wall_reading_count,
+      sensor_reading_count,
+      index,
+      color,
+      lane,
+    )
   } by {
     here_or_elsewhere(@robot(lane).tokens_left, @robot(lane).square)
   }

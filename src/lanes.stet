@@ -17,7 +17,7 @@ import ./lookout { Lookout, Sighting }
 import ./meaning { after_action, is_ending, outcome_of, sees_wall, steps_of }
 import ./planes { both, either, is_set, number_in, one_of_four, without }
 import ./plans { Deed, Deeds, no_deed, seen_by }
-import ./rules { Place, Rule, Situation, after_deeds, sees, steps_width }
+import ./rules { Place, Rule, Situation, after_deeds, fixed_reading_count, sees, steps_width }
 import ./squad { Color, color_of }
 import ./waiting { nowhere }
 import ./world { Squares, World, is_in }

@@ -2,7 +2,10 @@
 import ./counters
 import ./lane_masks { Lanes, lane_count, no_lanes }
 import ./planes { both, differing, either, is_set, low_part, number_in, pick, same_bits }
-import ./rules { Change, after_change, after_changes, all_fit, change_in, many_rounds_width }
+import ./rules {
+  Change, after_change, after_changes, all_fit, change_in, counter_of, first_reading_of,
+  fixed_reading_count, many_rounds, many_rounds_width, reading_count_for, rounds_needed_for,
+}
 
 part proofs/spending
 
@@ -51,9 +54,13 @@ pub spec fn Rounds.is_settled_in(self, lane: Int) -> Bool {
 // Says whether the readings are up to date, for each counter that has no changes to settle.
 pub spec fn Rounds.are_shown_by(self, readings: [Lanes]) -> Bool {
   opaque
-  readings.size == 8 + 2 * @widths.size and every counter, tally in @tallies {
+  readings.size == reading_count_for(@widths.size) and every counter, tally in @tallies {
     tally.is_changed
-      or shows(readings[8 + 2 * counter], readings[9 + 2 * counter], @bits_of(counter))
+      or shows(
+        readings[first_reading_of(counter)],
+        readings[first_reading_of(counter) + 1],
+        @bits_of(counter),
+      )
   }
 }
 
@@ -142,7 +149,9 @@ inline fn set_bits(edit bits: [Lanes], number: u32, lanes: Lanes) {
 // Subtracts what has been spent, and brings the counters' readings up to date.
 pub inline fn Rounds.settle(edit self, edit readings: [Lanes]) {
   proved require @are_shown_by(readings)
-  claim @is_settled() and @are_shown_by(readings) and readings[..8] == (old readings)[..8]
+  claim @is_settled()
+    and @are_shown_by(readings)
+    and readings[..fixed_reading_count] == (old readings)[..fixed_reading_count]
   claim every lane in 0..lane_count {
     has_debts((old self).left(lane)) or @left(lane) == (old self).left(lane)
   }

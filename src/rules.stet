@@ -16,12 +16,19 @@ pub type QuarterTurns = Int where 0 <= it < 4
 
 // What can be known of a robot before its rule starts. These number the rules' readings, of which
 // the first four are whether it would face a wall after turning right that many times.
-pub const token_here = 4
-pub const token_anywhere = 5
-pub const token_elsewhere = 6
-pub const never_true = 7
+pub const wall_reading_count = 4
+pub const token_here = wall_reading_count
+pub const token_anywhere = token_here + 1
+pub const token_elsewhere = token_here + 2
 
-pub inline fn has_a_round(counter: Size) -> Size { 8 + 2 * counter }
+// Those are all that a robot learns by looking around.
+pub const sensor_reading_count = token_elsewhere + 1
+pub const never_true = sensor_reading_count
+
+// Every program has the readings above. After them come two for each of its repeats' counters.
+pub const fixed_reading_count = never_true + 1
+
+pub inline fn has_a_round(counter: Size) -> Size { fixed_reading_count + 2 * counter }
 
 pub inline fn has_many_rounds(counter: Size) -> Size { has_a_round(counter) + 1 }
 
@@ -29,7 +36,7 @@ pub fn reading_count(code: Code) -> Size { has_a_round(code.counter_widths.size)
 
 // A rule can go round a repeat this many times without knowing just how many rounds are left.
 pub const many_rounds_width = 3
-const many_rounds: u32 = 1 << many_rounds_width
+pub const many_rounds: u32 = 1 << many_rounds_width
 
 // A rule's steps fit in this many bits.
 pub const steps_width = 6

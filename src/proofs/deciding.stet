@@ -21,9 +21,11 @@ proof fn one_more_plan(plans: [Plan], plan: Plan, code: Code, places: [Place], m
 
 // Nothing sets `never_true`, or the readings of tokens if the program doesn't ask about them.
 spec fn are_unused(readings: [Lanes], code: Code) -> Bool {
-  readings.size >= 8
+  readings.size >= fixed_reading_count
     and readings[rules.never_true] == no_lanes
-    and (code.asks_about_tokens or every reading in 4..7 { readings[reading] == no_lanes })
+    and (code.asks_about_tokens or every reading in rules.token_here..=rules.token_elsewhere {
+      readings[reading] == no_lanes
+    })
 }
 
 // Says whether this is a later moment of the same Control.
@@ -41,7 +43,7 @@ spec fn have_same_spots(a: [Waiting; 2], b: [Waiting; 2]) -> Bool {
 
 pub spec fn Control.has_readings_of(self, fleet: Fleet, lane: Int) -> Bool {
   opaque
-  @readings.size == 8 + 2 * @rounds_left.left(lane).size
+  @readings.size == rules.reading_count_for(@rounds_left.left(lane).size)
     and every reading, is_seen in seen_by(@readings, lane) {
       is_seen == rules.true_reading(
         reading,
@@ -55,7 +57,7 @@ pub spec fn Control.has_readings_of(self, fleet: Fleet, lane: Int) -> Bool {
 
 proof fn readings_are_true(control: Control, fleet: Fleet, lane: Int) {
   require 0 <= lane < lane_count,
-    fleet.shows(control.readings, 0, if control.code.asks_about_tokens { 7 } else { 4 }, lane)
+    fleet.shows(control.readings, 0, rules.looked_at_count(control.code.asks_about_tokens), lane)
   claim control.has_readings_of(fleet, lane)
 
   lane_masks.no_lane_is_set()
@@ -68,7 +70,7 @@ proof fn readings_are_true(control: Control, fleet: Fleet, lane: Int) {
       control.rounds_left.left(lane),
     )
   } by {
-    if reading >= 8 {
+    if reading >= fixed_reading_count {
       rounds.readings_of_rounds(control.rounds_left, control.readings, reading, lane)
     }
   }
@@ -183,7 +185,9 @@ pub spec fn Control.has_decided(
   deeds: Deeds,
   most_steps: Int,
 ) -> Bool {
-  (every reading in 0..8 { @readings.get(reading) == before.readings.get(reading) })
+  (every reading in 0..fixed_reading_count {
+    @readings.get(reading) == before.readings.get(reading)
+  })
     and every lane in 0..lane_count {
       @waiting[color].spot_of(lane) == nowhere
         and @is_effect(

@@ -140,7 +140,7 @@ spec fn Path.is_fresh(self, code: Code) -> Bool {
 spec fn Place.needed_reading(self, code: Code) -> Int {
   match code.instructions.get(@at) {
     some(:ask(question, _)) => @reading_for(question) else -1
-    some(:next_round(counter, _)) => 8 + 2 * counter
+    some(:next_round(counter, _)) => first_reading_of(counter)
     else => -1
   }
 }

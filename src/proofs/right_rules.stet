@@ -6,6 +6,23 @@ pub spec data Situation { walls: Squares, robot: Robot, rounds: List<Int>, seen:
 
 pub spec fn sees(seen: [Bool], reading: Int) -> Bool { seen.get(reading) else false }
 
+// Where a counter's two readings begin. It's kept apart from `has_a_round`, which it checks.
+pub spec fn first_reading_of(counter: Int) -> Int { fixed_reading_count + 2 * counter }
+
+pub spec fn reading_count_for(counter_count: Int) -> Int { first_reading_of(counter_count) }
+
+// A reading after the fixed ones says whether this counter has at least that many rounds left.
+pub spec fn counter_of(reading: Int) -> Int { (reading - fixed_reading_count) / 2 }
+
+pub spec fn rounds_needed_for(reading: Int) -> Int {
+  if (reading - fixed_reading_count) % 2 == 0 { 1 } else { many_rounds }
+}
+
+// How many of the first readings are set by looking around.
+pub spec fn looked_at_count(wants_tokens: Bool) -> Int {
+  if wants_tokens { sensor_reading_count } else { wall_reading_count }
+}
+
 // The lanes only look for tokens if the program asks about them.
 pub spec fn true_reading(
   reading: Int,
@@ -14,9 +31,9 @@ pub spec fn true_reading(
   robot: Robot,
   rounds: [Int],
 ) -> Bool {
-  if reading < 4 { return sees_wall(robot, reading, walls) }
-  if reading >= 8 {
-    return (rounds.get((reading - 8) / 2) else 0) >= if reading % 2 == 0 { 1 } else { many_rounds }
+  if reading < wall_reading_count { return sees_wall(robot, reading, walls) }
+  if reading >= fixed_reading_count {
+    return (rounds.get(counter_of(reading)) else 0) >= rounds_needed_for(reading)
   }
 
   code.asks_about_tokens and sees_token(reading, robot)
@@ -31,7 +48,7 @@ pub spec fn sees_token(reading: Int, robot: Robot) -> Bool {
 pub spec fn Situation.is_possible(self, code: Code, place: Place) -> Bool {
   opaque
   @arena(code).is_tidy(place.state(@robot, @rounds))
-    and @seen.size == 8 + 2 * @rounds.size
+    and @seen.size == reading_count_for(@rounds.size)
     and every reading, is_seen in @seen {
       is_seen == true_reading(reading, code, @walls, @robot, @rounds)
     }

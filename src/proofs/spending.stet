@@ -31,7 +31,7 @@ spec fn shows(any_left: Lanes, many_left: Lanes, bits: [Lanes]) -> Bool {
   opaque
   every lane in 0..lane_count {
     is_set(any_left, lane) == (number_in(bits, lane) >= 1)
-      and is_set(many_left, lane) == (number_in(bits, lane) >= 8)
+      and is_set(many_left, lane) == (number_in(bits, lane) >= many_rounds)
   }
 }
 
@@ -54,7 +54,8 @@ pub proof fn settled_has_no_debts(rounds: Rounds, lane: Int) {
 
 pub proof fn cleared_rounds(rounds: Rounds, readings: [Lanes]) {
   require rounds.is_settled(), every plane in rounds.bits { plane == no_lanes }
-  require readings.size == 8 + 2 * rounds.widths.size, every plane in readings { plane == no_lanes }
+  require readings.size == reading_count_for(rounds.widths.size),
+    every plane in readings { plane == no_lanes }
   claim rounds.are_shown_by(readings)
   claim every lane in 0..lane_count {
     every left in rounds.left(lane) { left == 0 }
@@ -73,18 +74,19 @@ pub proof fn readings_of_rounds(rounds: Rounds, readings: [Lanes], reading: Int,
   require rounds.is_settled(),
     rounds.are_shown_by(readings),
     0 <= lane < lane_count,
-    8 <= reading < readings.size
-  claim readings.size == 8 + 2 * rounds.widths.size
+    fixed_reading_count <= reading < readings.size
+  claim readings.size == reading_count_for(rounds.widths.size)
   claim is_set(readings[reading], lane)
-    == (rounds.left(lane)[(reading - 8) / 2] >= if reading % 2 == 0 { 1 } else { 8 })
+    == (rounds.left(lane)[counter_of(reading)] >= rounds_needed_for(reading))
 
   empty_planes_hold_nothing([no_lanes; low_width], lane)
 }
 
 pub proof fn other_readings_can_change(rounds: Rounds, readings: [Lanes], changed: [Lanes]) {
   require rounds.are_shown_by(readings)
-  claim readings.size == 8 + 2 * rounds.widths.size
-  claim if changed.size == readings.size and changed[8..] == readings[8..] {
+  claim readings.size == reading_count_for(rounds.widths.size)
+  claim if changed.size == readings.size
+      and changed[fixed_reading_count..] == readings[fixed_reading_count..] {
     rounds.are_shown_by(changed)
   }
 }
@@ -308,11 +310,18 @@ proof fn one_more_settled(
     before.are_shown_by(shown),
     after.differs_in(before, counter)
   require readings.size == shown.size,
-    every i in 0..shown.size { i / 2 == 4 + counter or readings[i] == shown[i] }
+    every i in 0..shown.size {
+      (i >= fixed_reading_count and counter_of(i) == counter) or readings[i] == shown[i]
+    }
+
   require if before.tallies[counter].is_changed {
     not after.tallies[counter].is_changed
-      and 9 + 2 * counter < readings.size
-      and shows(readings[8 + 2 * counter], readings[9 + 2 * counter], after.bits_of(counter))
+      and first_reading_of(counter) + 1 < readings.size
+      and shows(
+        readings[first_reading_of(counter)],
+        readings[first_reading_of(counter) + 1],
+        after.bits_of(counter),
+      )
       and has_subtracted(
         after.bits_of(counter),
         before.bits_of(counter),
@@ -346,9 +355,11 @@ proof fn all_settled(before: Rounds, after: Rounds) {
 
 spec fn borrows(a: u64, b: u64, bit: Int) -> Bool { has_bit((a -% b) ^ a ^ b, bit) }
 
-spec fn has_few(number: u64, bits: Int) -> Bool { low_part(number, bits) & 7 != 0 }
+spec fn has_few(number: u64, bits: Int) -> Bool {
+  low_part(number, bits) & (u64(many_rounds) - 1) != 0
+}
 
-spec fn has_many(number: u64, bits: Int) -> Bool { low_part(number, bits) >= 8 }
+spec fn has_many(number: u64, bits: Int) -> Bool { low_part(number, bits) >= many_rounds }
 
 spec fn Subtraction.is_done_to(
   self,
@@ -447,7 +458,7 @@ proof fn all_subtracted(
     difference = Int(number_in(before, lane)) - number_in(spent, lane)
     (difference < 0 or number_in(bits, lane) == difference)
       and is_set(any_left, lane) == (number_in(bits, lane) >= 1)
-      and is_set(now.many, lane) == (number_in(bits, lane) >= 8)
+      and is_set(now.many, lane) == (number_in(bits, lane) >= many_rounds)
   } by {
     wrapped = number_in(before, lane) -% number_in(spent, lane)
     few_or_many(wrapped, bits.size)

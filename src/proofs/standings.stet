@@ -384,7 +384,7 @@ spec fn Standing.situation(self, seen: [Bool]) -> Situation {
 }
 
 spec fn Standing.has_seen(self, seen: [Bool], code: Code) -> Bool {
-  seen.size == 8 + 2 * @left.size and every reading, is_seen in seen {
+  seen.size == rules.reading_count_for(@left.size) and every reading, is_seen in seen {
     is_seen == rules.true_reading(reading, code, @walls, @robot, @left)
   }
 }
@@ -425,7 +425,7 @@ spec fn Trial.allows(self, turn: Move) -> Bool {
     and ready.spot % 2 == 0
     and @gives(order, color)
     and ready.has_seen(seen, @code)
-    and order.seen == seen[..8]
+    and order.seen == seen[..fixed_reading_count]
     and rule.steps < 64
     and rule.is_right(@code, @places, @place(ready.spot), ready.situation(seen))
     and effect.is_of(rule, ready.left, @is_exact)
@@ -633,7 +633,7 @@ proof fn falls_behind(trial: Trial, turn: Move, sighting: Sighting) {
   require sighting.is_watched,
     trial.is_behind(sighting, ready, true),
     ready.has_seen(turn.seen, trial.code),
-    turn.order.seen == turn.seen[..8]
+    turn.order.seen == turn.seen[..fixed_reading_count]
   require trial.arena().comes_before(trial.state(ready), trial.state(after)),
     after.robot.tokens_left == turn.done().tokens_left
   require turn.rule.takes_token or not trial.place(ready.any_spot()).takes_token

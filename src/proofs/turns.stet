@@ -49,7 +49,7 @@ spec fn Machine.order(
     color,
     deed: deeds.at(lane),
     steps: if is_exact { number_in(@control.steps, lane) } else { 0 },
-    seen: seen_by(@control.readings, lane)[..8],
+    seen: seen_by(@control.readings, lane)[..fixed_reading_count],
     is_exact,
     is_watching,
     most_steps,
@@ -284,7 +284,7 @@ proof fn all_take_a_turn(
     order = decided.order(code, color, deeds, terms.is_exact, terms.is_watching, most_steps, lane)
     seen = seen_by(looked.readings, lane)
 
-    prove order.seen == seen[..8]
+    prove order.seen == seen[..fixed_reading_count]
     prove decided.standing(race_decided, 1 - color, lane) == standing.decided(effect)
     prove not standing.is_used
         or color_of(standing.robot.square) != color
@@ -333,8 +333,8 @@ proof fn takes_a_turn(
   )
   require order.deed == effect.deed,
     order.steps == effect.steps,
-    seen.size >= 8,
-    order.seen == seen[..8],
+    seen.size >= fixed_reading_count,
+    order.seen == seen[..fixed_reading_count],
     after.is_after(ready.decided(effect), order)
 
   claim trial.holds(after, 1 - color, :begun)
