@@ -89,9 +89,13 @@ pub inline fn Control.look(edit self, code: Code, fleet: Fleet, color: Color) {
   fleet.look(color, code.asks_about_tokens, edit @readings)
 }
 
+// Each spot where robots wait costs a pass over all the lanes, in every turn. Holding robots back
+// costs turns, so this many spots are put up with. The number only affects the speed.
+const max_spots_together = 8
+
 // In a long program, the robots can spread over so many places that each has a mask to itself.
 pub inline fn Control.is_spread_out(self, color: Color) -> Bool {
-  @places_in_reach > rules.homework_places and @waiting[color].spots.size > 8
+  @places_in_reach > rules.homework_places and @waiting[color].spots.size > max_spots_together
 }
 
 // In instructions. That's more than homework has.
@@ -251,6 +255,8 @@ inline fn Control.follow_plans(
   most_steps
 }
 
+// This does what `deeds = gathered` would. But copying the record whole has the compiler keep
+// `gathered` in memory, and then load and store it for each rule, as `stet asm` shows.
 inline fn copy_words(gathered: Deeds, edit deeds: Deeds) {
   claim deeds == gathered
 

@@ -358,12 +358,24 @@ inline fn Machine.hold_back_leaders(edit self, color: Color, race: Race, _terms:
   proof all_are_ready(old self, self, race, held, _terms, color)
 }
 
-// A lookout only spots a loop that the robot was already in when it last remembered, and that fits
-// before it next does. The first doubles its gaps, so it spots any loop in the end. The second
-// begins with a gap that fits a lap of most caves, and then goes halfway between the first's.
+// Says whether this turn's lookout remembers the lanes afresh. A lookout only spots a loop that the
+// robot was already in when it last remembered, and that fits before it next does.
 inline fn is_due(turn: Size) -> Bool {
-  if turn & 1 == 0 { return turn >= 4 and u64(turn).is_power_of_two() }
-  turn == 9 or (turn > 96 and turn % 3 == 1 and u64(turn / 3).is_power_of_two())
+  if turn & 1 == 0 { is_first_lookout_due(turn) } else { is_second_lookout_due(turn) }
+}
+
+// The first has the even turns, and remembers at 4, 8, 16 and so on. Its gaps keep doubling, so it
+// spots any loop in the end.
+inline fn is_first_lookout_due(turn: Size) -> Bool { turn >= 4 and u64(turn).is_power_of_two() }
+
+// The second has the odd turns. Its first gap, between these two, fits a lap of most caves.
+const lap_start = 9
+const lap_end = 97
+
+// After that, it remembers halfway between the first's turns. Halfway between two powers of two is
+// 3 times a smaller one, as 96 is 3 * 32, and it takes the odd turn after: 97, 193, 385 and so on.
+inline fn is_second_lookout_due(turn: Size) -> Bool {
+  turn == lap_start or (turn >= lap_end and turn % 3 == 1 and u64(turn / 3).is_power_of_two())
 }
 
 // Going over the same squares again takes no more tokens. So unless the program steers by whether

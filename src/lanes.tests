@@ -99,6 +99,12 @@ test "long programs and large repeats agree" {
   expect_same(program.parse("repeat 2\nrepeat 300\nend\nend"), mixed_worlds(4, 70), 3000)
 }
 
+test "the lookouts remember at the turns that their comments give" {
+  due = List.filled_by(400, turn => turn).filter(turn => is_due(turn))
+  expect due.filter(turn => turn % 2 == 0) == [4, 8, 16, 32, 64, 128, 256]
+  expect due.filter(turn => turn % 2 == 1) == [9, 97, 193, 385]
+}
+
 // Without the lookouts, each of these would take billions of steps.
 test "an endless loop is spotted, however many steps are allowed" {
   body = each(
