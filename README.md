@@ -1,11 +1,15 @@
 # Robot Exercise Marker
-Runs a beginner's robot program in thousands of eight-by-eight worlds, and shows the simplest one where it goes wrong.
+This command marks robot homework for the mentors of a coding club. A learner writes a short program that moves a robot around an eight-by-eight world and collects its tokens. Such programs often work only on the lesson's example. So the marker runs the program in thousands of worlds, counts how it ends, and shows the simplest world it finds where the program goes wrong. The mentor can then go through the replay with the learner, who sees which line to look at.
+
+The counts and the failure that's shown are proved to be right. Reading the files, choosing the marked line and printing the report are only tested. [The last section](#whats-proved-and-what-isnt) has the details.
+
+## Marking a piece of homework
+Build the marker once, from the top of this project. Then give it the file that has the learner's program:
 
     stet build -o tmp/robot-marker
-    tmp/robot-marker --exercise room examples/room.robot
     tmp/robot-marker examples/hasty.robot
 
-The first program passes. The second only worked on the example:
+That program worked in the lesson's cave, but it fails in most others. Here is its report:
 
 ```text
 Marked in 10,000 cave worlds.
@@ -60,12 +64,34 @@ Here is the simplest world found where it crashed.
 Line 7: the robot moves south from H1, and hits a wall.
 ```
 
-With no file, it reads standard input. Save programs as UTF-8: one that begins with the bytes FF FE or FE FF is refused as UTF-16. `--worlds` (10,000) says how many worlds to try, `--steps` (10,000, and from 1 to 4,294,967,295) how many steps the robot gets in each, and `--seed` (1) picks other worlds. `--in` and `--save` are for [worlds of your own](#your-own-worlds).
+The report begins with how many worlds ended in each way. Then it shows one failure: the world before and after, the steps that led to the mistake, and the program, with `=>` at the responsible line.
 
-It exits with 0 if every world passed, 1 if the robot ever crashed or left tokens, 3 if its only trouble was running out of steps, and 2 if the program couldn't be marked or its world couldn't be saved.
+Homework is marked in caves unless you name another [exercise](#exercises). This program is a right answer for rooms, so its report has just the counts:
+
+    tmp/robot-marker --exercise room examples/room.robot
+
+If you name no file, the marker reads the program from standard input.
+
+### Options
+| Option | What it does | Default |
+|-|-|-|
+| `--exercise NAME`, or `-e NAME` | It chooses the [kind of world](#exercises): `corridor`, `room`, `cave` or `wild`. | `cave` |
+| `--worlds N` | It says how many worlds to try. | 10,000 |
+| `--steps N` | It says how many steps the robot gets in each world, from 1 to 4,294,967,295. A low limit [sets a challenge](#setting-a-challenge). | 10,000 |
+| `--seed N` | Another seed gives other worlds. | 1 |
+| `--in FILE` | It tries just [the worlds that you drew](#your-own-worlds) in FILE. | |
+| `--save FILE` | It adds the world that's shown to FILE. | |
+
+### Exit codes
+| Code | What it means |
+|-|-|
+| 0 | The program passed in every world. |
+| 1 | The robot crashed or left tokens behind in at least one world. |
+| 2 | The program couldn't be marked, or its world couldn't be saved. |
+| 3 | The robot's only trouble was running out of steps. |
 
 ## The language
-Write one thing on each line. Capitals and indentation don't matter, and `#` starts a comment. LF, CR LF and CR alone each end a line, and one file may mix them.
+Write one thing on each line. Capitals and indentation don't matter, and `#` starts a comment.
 
 | Write | To |
 |-|-|
@@ -79,6 +105,8 @@ Write one thing on each line. Capitals and indentation don't matter, and `#` sta
 The questions are `wall ahead`, `wall left`, `wall right`, `token here` and `tokens remain`. Any of them can have `not` in front. The edge counts as a wall.
 
 A program passes if it reaches its end with every token taken. A step is one action, one question or one round of a `repeat`.
+
+Save programs as UTF-8. One that begins with the bytes FF FE or FE FF is refused as UTF-16. LF, CR LF and CR alone each end a line, and one file may mix them.
 
 ## Exercises
 Choose one with `--exercise`. Every world has at least one token, and the robot can walk to them all. The report repeats the first sentence of each row.
