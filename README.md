@@ -1,7 +1,7 @@
 # Robot Exercise Marker
 This command marks robot homework for the mentors of a coding club. A learner writes a short program that moves a robot around an eight-by-eight world and collects its tokens. Such programs often work only on the lesson's example. So the marker runs the program in thousands of worlds, counts how it ends, and shows the simplest world it finds where the program goes wrong. The mentor can then go through the replay with the learner, who sees which line to look at.
 
-The counts and the failure that's shown are proved to be right. Reading the files, choosing the marked line and printing the report are only tested. [The last section](#whats-proved-and-what-isnt) has the details.
+It's proved that the counts are right, and that the program really fails in the world that's shown. Reading the files, choosing the marked line and printing the report are only tested. [The last section](#whats-proved-and-what-isnt) has the details.
 
 ## Marking a piece of homework
 Build the marker once, from the top of this project. Then give it the file that has the learner's program:
@@ -206,13 +206,20 @@ Line 2: the program is still going after 60 steps. More wouldn't help, since thi
 ## How it works
 A world is two 64-bit masks. Each core runs 1,024 worlds at once, one in each one-bit SIMD lane, and masks say which lanes take a branch and which have finished.
 
+src/main.stet has the steps of a marking, and this table says where each part of the work is done.
+
 | Step | What happens | In src/ |
 |-|-|-|
-| Generate | Vector code makes 512 worlds at a time. The tests expect the worlds that the plain generator in exercise.stet makes, so the two have to change together. | generator, drafts, floods, streams |
+| Read | The program and any files of worlds are read and checked. | program, world_io, world_file |
+| Generate | Vector code makes 512 worlds at a time. The tests expect the worlds that the plain generator in exercise.stet makes, so the two have to change together. | supply, generator, drafts, floods, streams |
 | Compile | The program becomes rules. Each is a path from one move to the next, such as "with a wall ahead and none to the left, take, turn left and move". | code, rules, plans |
 | Run | In each turn, the robots look, follow their rules, and move together. | lanes, control, fleet, squad |
 | Stop early | A robot that comes round with nothing changed has run out of steps, without having to take them. | lookout |
-| Mark | Most worlds are screened, which finds the outcome without counting steps. A world is run again in full if its robot may be near the limit or was one of the last still going, or if it could be one of the simplest failures. | marking |
+| Mark | Most worlds are screened, which finds the outcome without counting steps. A world is run again in full if its robot may be near the limit or was one of the last still going, or if it could be one of the simplest failures. | findings, marking, given_worlds |
+| Pick the example | The simplest failures are stripped, and one that can be solved within the limit is picked. | example, stripping, solution_search |
+| Report | The plain interpreter replays that failure, to find its line. Then its world is saved, if that was asked for. | report, replay, blame, world_io |
+
+A module's tests are beside it, in a .tests file. src/command/ has the tests of the whole command, with a file for each subject, and the replays that they expect are in test/replays/. The scripts in test/ try the built program. `.ci/run` proves the claims and runs all of the tests.
 
 `bench/time.py tmp/robot-marker` times a club's homework: 21 programs, in 20,000,000 worlds each. On four cores with AVX-512, each takes 35 to 250 ms and about 3 MB. Together they take under 2 s, or about 5 s with AVX2. The example above takes about 2 ms. It's tuned for short programs: one of 3,000 random lines takes 0.3 s and 12 MB for a million worlds. A file of worlds is read whole: two million of them take 3 to 5 s and under 900 MB.
 
@@ -225,17 +232,17 @@ The proofs rest on two definitions. src/meaning.stet says what a program does, s
 | For any program, world and step limit, the marker gets the same outcome and step count as a plain interpreter that takes one step at a time. None of its shortcuts changes an answer. | `Machine.run`, `Machine.screen`, `interpreter.run` |
 | If a program passes, crashes or leaves tokens in a world, it does the same at any higher limit, after the same number of steps. | src/higher_limits.stet |
 | Each world that's tried is counted once, under the right outcome. | `marking.mark`, `given_worlds.mark` |
-| Every world that's counted or shown is fair. | `marking.mark`, `example.of_generated`, `world_file.parse`, src/given_worlds.stet |
+| Every world that's counted or shown is fair. | `marking.mark`, `example.of_generated`, `world_file.parse`, `given_worlds.mark`, `example.of_drawn` |
 | A drawn world is refused for not fitting its exercise only if it really isn't fair. | `Exercise.misfit` |
-| With `--in`, just the worlds that were read are tried. The one that's shown is unchanged, and is the first that fails. Below 442 steps, it's the first that fails and for which the marker finds a solution. | src/given_worlds.stet |
-| Once the report is written, the exit code is 0 if every world passed, 1 if the robot crashed or left tokens in any, and otherwise 3. | `exit_code` |
+| With `--in`, just the worlds that were read are tried. The one that's shown is unchanged, and is the first that fails. Below 442 steps, it's the first that fails and for which the marker finds a solution. | `Findings.of`, `example.of_drawn` |
+| Once the report is written, the exit code is 0 if every world passed, 1 if the robot crashed or left tokens in any, and otherwise 3. | `main.exit_code` |
 | The program really fails in the world that's shown, with that outcome and after that many steps. | `example.of_generated`, `example.of_drawn` |
 | The world that's shown can be solved within the limit, though perhaps only by a program that's written for that world alone. Below 442 steps, this is checked on every run. | `example.of_generated`, `example.of_drawn`, `solution_search.finds_solution`, src/solvability_proof.stet |
 | With 10,000 steps or more, each of the three right answers in examples/ passes in every fair world of its exercise. | src/answers.stet |
 | The copy of a file that `--save` makes begins with all that was read from the file, unchanged. | `world_file.with_world` |
 
 ### Where the proofs stop
-- They cover the marking, and not what comes before or after it. Reading the program, the options and the worlds, choosing the marked line, printing the replay and the report, and writing the file are only tested.
+- They cover the marking, and not what comes before or after it. Reading the program, the options and the worlds, handing the example to the report, choosing the marked line, printing the replay and the report, and writing the file are only tested.
 - They say that the world that's shown is a real failure, but not that it's the simplest. Nor do they say that a program which fails is shown a world at all, except with `--in` and 442 steps or more.
 - They don't say which fair worlds are generated. A generator that made one world over and over would meet them. So a program that passes may still fail in a world that wasn't tried.
 - They say what's true if the marker finishes. They don't rule out a hang, or a panic such as an index out of range, which would stop it without a report.
@@ -248,20 +255,14 @@ If a check fails, the marker stops without a report.
 - Below 442 steps, the marker searches for a solution to that world. The plain interpreter runs it, and it has to collect every token within the limit.
 
 ### Only tested
-- That the generated worlds are varied, and are the same at every limit. They're compared with those of a slow, plain generator.
-- That the winding cave takes the place of the last of 1,000 caves or more, and that no other world changes.
-- That real vector instructions do as the source says. test/vectors.sh runs 3,000 random programs on them, with repeats up to the largest and limits from 1 to about a million steps, and compares each world's outcome and steps with the plain interpreter's.
-- That the report is the same on any computer. test/reports.sh compares whole reports with saved ones, on one core and on several, and with and without AVX-512.
-- That the search finds a solution when there is one, in worlds of up to six tokens, and in crowded ones at limits of up to 12 steps. It's compared with a model that tries everything. In crowded worlds at higher limits it does sometimes miss one.
-- That a program is shown an example if it fails in a generated world that can be solved within the limit.
-- That the 32 simplest failures are the ones kept, and that nothing more can be stripped from the one that's shown.
-- That an endless loop is spotted soon after it comes round, however high the limit.
-- That a program is never told that it might end, if 10,000 steps in that world would show an endless loop.
-- That a program gets the same report or message, whichever line ends it was saved with.
-- That a refused program is told the line of its first mistake, and what's wrong there. The parser is compared with a model that reads a line at a time.
-- That a file's worlds are read as they were drawn, and that a refusal names the right line, fault and square.
-- That a saved world fails again with the same pictures, replay and marked line. This is tried with random programs, and with the homework in bench/.
-- That saving leaves a file that `--in` accepts, with its old worlds and then the new one. Simulations try two runs at once, a kill, a power cut and a failing disk, and test/drawn.sh has sixteen real runs save at once.
-- That "Saved" and "Already saved" mean that the file has the world, at that number, even if the file was changed or removed during the marking.
-- That `--save` refuses a pipe, a device or a socket without waiting.
-- Spotting UTF-16, the rest of the parser, the options, the replay, the choice of line, and the printing.
+**Reading the input.** The parser is compared with a model that reads a line at a time, to check that a refused program is told the line of its first mistake, and what's wrong there. Random programs have to get the same report or message, whichever line ends they were saved with. Other tests check that a file's worlds are read as they were drawn, and that a refusal names the right line, fault and square. The rest of the parser, the options and the spotting of UTF-16 are only tested too.
+
+**Which worlds are tried.** The generated worlds are compared with those of a slow, plain generator, and tests check that they're varied and are the same at every limit. They also check that the winding cave takes the place of the last of 1,000 caves or more, and that no other world changes.
+
+**Running on a real processor.** test/vectors.sh checks that real vector instructions do as the source says. It runs 3,000 random programs on them, with repeats up to the largest and limits from 1 to about a million steps, and compares each world's outcome and steps with the plain interpreter's. test/reports.sh checks that the report is the same on any computer. It compares whole reports with saved ones, on one core and on several, and with and without AVX-512. Tests also check that an endless loop is spotted soon after it comes round, however high the limit.
+
+**Choosing the example.** Tests check that the 32 simplest failures are the ones kept, and that nothing more can be stripped from the one that's shown. They check that a program is shown an example if it fails in a generated world that can be solved within the limit. The search for a solution is compared with a model that tries everything, in worlds of up to six tokens, and in crowded ones at limits of up to 12 steps. There it finds a solution whenever there is one. In crowded worlds at higher limits, it does sometimes miss one.
+
+**The report.** The replay, the choice of line and the printing are tested by comparing whole reports with the expected ones. Random programs check that a learner is never told that a program might end, if 10,000 steps in that world would show an endless loop.
+
+**Saving.** Random programs, and the homework in bench/, check that a saved world fails again with the same pictures, replay and marked line. Saving has to leave a file that `--in` accepts, with its old worlds and then the new one. Simulations try that with two runs at once, a kill, a power cut and a failing disk, and test/drawn.sh has sixteen real runs save at once. Tests also check that "Saved" and "Already saved" mean that the file has the world at that number, even if the file was changed or removed during the marking. Lastly, they check that `--save` refuses a pipe, a device or a socket without waiting.
