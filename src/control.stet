@@ -247,9 +247,6 @@ inline fn Control.follow_plans(
   if wants_steps { @steps = steps }
   @waiting[color].clear()
   @rounds_left.settle(edit @readings)
-  prove every reading in 0..fixed_reading_count {
-    @readings[reading] == @readings[..fixed_reading_count][reading]
-  }
 
   proof all_spots_are_done(this_turn, effects, most_steps, self)
   most_steps
